@@ -1,0 +1,100 @@
+// Triangle meshes. Corners at exactly the same place become one point, so that triangles which
+// touch share their edges, however the file listed them.
+import vectors
+
+pub type Vec = vectors.Vec3<F64>
+
+// The positions of three corners in a mesh's points, counterclockwise as seen from outside.
+pub type Triangle = [u32; 3]
+
+// Three sides for each of this many triangles can still be counted in 32 bits.
+pub const max_triangles = 1 << 29
+
+// The points are finite and all different, and no triangle uses one twice.
+pub type Mesh { pub readonly points: List<Vec>, pub readonly triangles: List<Triangle> }
+
+pub inline fn Mesh.corners(self, triangle: Triangle) -> [Vec; 3] {
+  [@points[triangle[0]], @points[triangle[1]], @points[triangle[2]]]
+}
+
+// The smallest box, with sides along the axes, that holds some points.
+pub data Bounds { low: Vec, high: Vec }
+
+pub fn Bounds.middle(self) -> Vec { @low * 0.5 + @high * 0.5 }
+pub fn Bounds.longest_side(self) -> F64 { (@high - @low).max_abs_component() }
+
+// Returns none for an empty mesh.
+pub fn Mesh.bounds(self) -> Bounds? {
+  first = try @points.first()
+  var low = first, high = first
+  for point in @points { (low, high) = (low.min(point), high.max(point)) }
+  Bounds { low, high }
+}
+
+pub table BuildError | message: Str {
+  not_finite         | "a corner isn't a finite number"
+  too_many           | "it has over 500 million triangles"
+}
+
+// `slots` is a hash table of the points, with linear probing, that's at most half full. A slot
+// holds a point's position plus one, or 0 if it's free.
+pub type Builder { mesh: Mesh, slots: List<u32> }
+
+pub fn Builder.new() -> Builder {
+  Builder { mesh: Mesh { points: [], triangles: [] }, slots: List.filled(16, u32(0)) }
+}
+
+inline fn hash(point: Vec) -> u64 {
+  // Round numbers differ only in their top bits, which a product alone wouldn't spread downward.
+  mixed = point.x.bits() ^ point.y.bits().rotate_left(43) ^ point.z.bits().rotate_left(21)
+  (mixed *% 0x9e37_79b9_7f4a_7c15) ^ mixed.mul_high(0x9e37_79b9_7f4a_7c15)
+}
+
+// Returns the slot that holds this point, or else the free one where it belongs.
+inline fn Builder.slot_for(self, point: Vec) -> Int {
+  mask = @slots.size - 1
+  var slot = Int(hash(point) >> 16) & mask
+  while @slots[slot] != 0 and @mesh.points[@slots[slot] - 1] != point { slot = (slot + 1) & mask }
+  slot
+}
+
+fn Builder.grow(edit self) {
+  @slots = List.filled(@slots.size * 2, u32(0))
+  for index, point in @mesh.points { @slots[@slot_for(point)] = u32(index + 1) }
+}
+
+// Returns the point's position in the mesh, and adds it if it's new.
+pub inline fn Builder.add_point(edit self, place: Vec) -> u32 {
+  point = place + 0.0  // This turns -0 into 0, so that the two have one hash.
+  slot = @slot_for(point)
+  if @slots[slot] != 0 { return @slots[slot] - 1 }
+
+  if not point.is_finite() { fail BuildError.not_finite }
+  count = @mesh.points.size + 1
+  if count > 3 * max_triangles { fail BuildError.too_many }
+  @mesh.points.push(point)
+  @slots[slot] = u32(count)
+  if count * 2 > @slots.size { @grow() }
+  u32(count - 1)
+}
+
+// Takes positions that `add_point` returned. A triangle with two corners in one place is left out,
+// since it covers nothing, and would hide an open edge that it lay along.
+pub inline fn Builder.connect(edit self, a: u32, b: u32, c: u32) {
+  if a == b or b == c or c == a { return }
+  if @mesh.triangles.size == max_triangles { fail BuildError.too_many }
+  @mesh.triangles.push([a, b, c])
+}
+
+pub fn Builder.add_triangle(edit self, corners: [Vec; 3]) {
+  [a, b, c] = corners
+  if a == b or b == c or c == a { return }  // Its corners mustn't widen the bounds either.
+  first = @add_point(a)
+  second = @add_point(b)
+  third = @add_point(c)
+  @connect(first, second, third)
+}
+
+pub fn Builder.triangle_count(self) -> Size { @mesh.triangles.size }
+
+pub fn Builder.finish(take self) -> Mesh { take @mesh }

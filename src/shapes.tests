@@ -1,0 +1,64 @@
+// Shapes for tests, as loose triangles.
+import math { pi, tau }
+import vectors { vec3 }
+import ./mesh { Builder, Mesh, Vec }
+
+pub type Face = [Vec; 3]
+
+pub fn mesh_of(faces: [Face]) -> Mesh {
+  var builder = Builder()
+  for face in faces { builder.add_triangle(face) }
+  builder.finish()
+}
+
+pub fn box(low: Vec, high: Vec) -> List<Face> {
+  corners = List.filled_by(
+    8,
+    i => vec3(
+      if (i & 1) == 0 { low.x } else { high.x },
+      if (i & 2) == 0 { low.y } else { high.y },
+      if (i & 4) == 0 { low.z } else { high.z },
+    ),
+  )
+
+  var faces = List<Face>()
+  sides = [[0, 2, 3, 1], [4, 5, 7, 6], [0, 1, 5, 4], [2, 6, 7, 3], [0, 4, 6, 2], [1, 3, 7, 5]]
+  for [a, b, c, d] in sides {
+    faces.push([corners[a], corners[b], corners[c]])
+    faces.push([corners[a], corners[c], corners[d]])
+  }
+
+  faces
+}
+
+pub fn cube(low: F64, high: F64) -> List<Face> { box(vec3(low, low, low), vec3(high, high, high)) }
+
+// A closed ball around the origin, whose radius at each point comes from `radius`.
+pub fn ball(rings: Int, segments: Int, radius: fn() -> F64) -> List<Face> {
+  var rows = [List.filled(segments, vec3(0.0, 0.0, radius()))] + List<List<Vec>>()
+  for ring in 1..rings {
+    down = pi * F64(ring) / F64(rings)
+    rows.push(List.filled_by(segments, segment => {
+      around = tau * F64(segment) / F64(segments)
+      vec3(down.sin() * around.cos(), down.sin() * around.sin(), down.cos()) * radius()
+    }))
+  }
+
+  rows.push(List.filled(segments, vec3(0.0, 0.0, -radius())))
+  var faces = List<Face>()
+  for ring in 0..rings {
+    for left in 0..segments {
+      right = (left + 1) % segments
+      faces.push([rows[ring][left], rows[ring + 1][left], rows[ring + 1][right]])
+      faces.push([rows[ring][left], rows[ring + 1][right], rows[ring][right]])
+    }
+  }
+
+  faces
+}
+
+pub fn inside_out(faces: [Face]) -> List<Face> { faces.map(face => [face[0], face[2], face[1]]) }
+
+pub fn moved(faces: [Face], move: fn(Vec) -> Vec) -> List<Face> {
+  faces.map(face => [move(face[0]), move(face[1]), move(face[2])])
+}
