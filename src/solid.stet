@@ -1,0 +1,57 @@
+// Decides whether a mesh encloses a solid, and only then gives it figures.
+import extra/space
+import ./body { Body }
+import ./edges { FaultyEdges }
+import ./mesh { Bounds, Mesh }
+import ./sums
+
+// Why a mesh has no volume.
+pub type Flaw =
+  | empty
+  | unclosed(List<FaultyEdges>)
+  | flat
+  | tangled       // It passes through itself so far that no real solid has its figures.
+  | out_of_range  // It's too large or too small for its figures to fit in a float.
+
+// Only `measure` makes one. `shape` has a density of 1, so its mass is the volume.
+pub type Solid { pub readonly shape: Body, pub readonly was_inside_out: Bool }
+
+// Inertia grows as the fifth power of size, which stays well within a float between these.
+const smallest_size = 1e-50
+const largest_size = 1e50
+
+// A sum under this share of the size's cube, or for inertia of its fifth power, may be just
+// rounding.
+const noise = 1e-12
+
+// A real solid has its center inside its bounds, and has some width in every direction.
+fn is_possible(shape: Body, bounds: Bounds) -> Bool {
+  inertia = shape.inertia / bounds.longest_side().powi(5)
+  half_trace = (inertia.x.x + inertia.y.y + inertia.z.z) / 2.0
+  spread = space.Mat3.identity<F64>() * (half_trace + noise) - inertia
+  is_positive_definite = spread.x.x > 0.0
+    and spread.x.x * spread.y.y > spread.x.y * spread.y.x
+    and spread.determinant() > 0.0
+
+  is_positive_definite and shape.center.max(bounds.low).min(bounds.high) == shape.center
+}
+
+// Fails with the Flaw of a mesh that has no volume.
+pub fn measure(surface: Mesh) -> Solid {
+  claim if succeeds {
+    edges.find_faults(surface).is_empty() and result.shape.mass > 0.0
+  }
+
+  faults = edges.find_faults(surface)
+  if not faults.is_empty() { fail Flaw.unclosed(faults) }
+  bounds = surface.bounds() else fail Flaw.empty
+  size = bounds.longest_side()
+  if not (smallest_size <= size <= largest_size) { fail Flaw.out_of_range }
+
+  signed = sums.integrate(surface, bounds.middle())
+  was_inside_out = signed.mass < 0.0
+  shape = if was_inside_out { signed.denser(-1.0) } else { signed }
+  if not (shape.mass > noise * size * size * size) { fail Flaw.flat }
+  if not is_possible(shape, bounds) { fail Flaw.tangled }
+  Solid { shape, was_inside_out }
+}

@@ -1,0 +1,39 @@
+import vectors { vec3 }
+import ./shapes { ball, box, cube, inside_out, mesh_of, moved }
+
+test "a closed mesh is measured, whichever way it faces" {
+  right_way = measure(mesh_of(cube(1.0, 3.0)))
+  expect right_way.shape.mass == 8.0 and not right_way.was_inside_out
+  expect measure(mesh_of(inside_out(cube(1.0, 3.0)))) == Solid { ..right_way, was_inside_out: true }
+}
+
+test "a mesh that has lost any one triangle gets no volume" {
+  var faces = cube(0.0, 1.0)
+  _ = faces.remove(each(0..12))
+  expect measure(mesh_of(faces)) fails :unclosed([FaultyEdges { fault: :open, count: 3, .. }])
+}
+
+test "nothing, and a sheet with two sides, get no volume" {
+  expect measure(mesh_of([])) fails :empty
+  sheet = [[vec3(0.1, 0.2, 0.3), vec3(1.7, 0.1, 0.9), vec3(0.3, 2.1, 0.7)]]
+  expect measure(mesh_of(sheet + inside_out(sheet))) fails :flat
+}
+
+test "foil and wire are solids, at any slant" {
+  turn = space.Quat.from_rotation_vector(vec3(0.3, 0.5, 0.7) * each(0.0, 1.0, 2.0))
+  far_corner = each(vec3(10.0, 10.0, 1e-5), vec3(100.0, 1e-3, 1e-3))
+  faces = moved(box(vec3(0.0, 0.0, 0.0), far_corner), point => turn.rotate(point))
+  volume = far_corner.x * far_corner.y * far_corner.z
+  expect (measure(mesh_of(faces)).shape.mass / volume).is_near(1.0, 1e-6)
+}
+
+test "a box that's pulled through itself gets no volume" {
+  // One end is mirrored, so the box pinches to a line and is inside out beyond it.
+  pinched = moved(cube(-1.0, 1.0), p => if p.z > 0.0 { vec3(-0.8 * p.x, p.y, p.z) } else { p })
+  expect measure(mesh_of(pinched)) fails :tangled
+}
+
+test "a size that would overflow or underflow is refused" {
+  radius = each(1e308, 1e70, 1e-70)
+  expect measure(mesh_of(ball(3, 4, () => radius))) fails :out_of_range
+}
