@@ -2,13 +2,15 @@
 import extra/space
 import ./body { Body }
 import ./edges { FaultyEdges }
-import ./mesh { Bounds, Mesh }
+import ./mesh { Bounds, Mesh, Vec }
+import ./pieces
 import ./sums
 
 // Why a mesh has no volume.
 pub type Flaw =
   | empty
   | unclosed(List<FaultyEdges>)
+  | inside_out_piece(near: Vec)
   | flat
   | tangled       // It passes through itself so far that no real solid has its figures.
   | out_of_range  // It's too large or too small for its figures to fit in a float.
@@ -48,10 +50,15 @@ pub fn measure(surface: Mesh) -> Solid {
   size = bounds.longest_side()
   if not (smallest_size <= size <= largest_size) { fail Flaw.out_of_range }
 
+  least_volume = noise * size * size * size
+  if pieces.find_inside_out(surface, least_volume) is some(near) {
+    fail Flaw.inside_out_piece(near)
+  }
+
   signed = sums.integrate(surface, bounds.middle())
   was_inside_out = signed.mass < 0.0
   shape = if was_inside_out { signed.denser(-1.0) } else { signed }
-  if not (shape.mass > noise * size * size * size) { fail Flaw.flat }
+  if not (shape.mass > least_volume) { fail Flaw.flat }
   if not is_possible(shape, bounds) { fail Flaw.tangled }
   Solid { shape, was_inside_out }
 }

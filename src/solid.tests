@@ -37,3 +37,8 @@ test "a size that would overflow or underflow is refused" {
   radius = each(1e308, 1e70, 1e-70)
   expect measure(mesh_of(ball(3, 4, () => radius))) fails :out_of_range
 }
+
+test "an inside-out piece isn't subtracted, but a cavity is" {
+  expect measure(mesh_of(cube(0.0, 9.0) + inside_out(cube(10.0, 11.0)))) fails :inside_out_piece(_)
+  expect measure(mesh_of(cube(0.0, 9.0) + inside_out(cube(1.0, 2.0)))).shape.mass == 728.0
+}

@@ -1,0 +1,149 @@
+// Finds a separate piece of a closed mesh that's inside out, as a mirrored wing often is. Its edges
+// are sound, but the sums would subtract its volume. That's only right for a cavity, which faces
+// inward too, but lies within the rest of the solid.
+import vectors { vec2 }
+import ./mesh { Mesh, Vec }
+
+// Triangles that are joined by their corners. `volume` is signed, and `extremes` has the piece's
+// lowest and highest point along each axis.
+data Piece { volume: F64, extremes: [Vec; 6] }
+
+fn Piece.widen(edit self, point: Vec) {
+  for axis in 0..3 {
+    along = point.component(axis)
+    if along < @extremes[axis].component(axis) { @extremes[axis] = point }
+    if along > @extremes[axis + 3].component(axis) { @extremes[axis + 3] = point }
+  }
+}
+
+inline fn find_root(edit parents: [u32], start: u32) -> u32 {
+  var at = start
+  while parents[at] != at {
+    parents[at] = parents[parents[at]]
+    at = parents[at]
+  }
+
+  at
+}
+
+// Numbers the pieces from 0, by union-find. Returns each point's piece, and how many there are.
+fn label_points(surface: Mesh) -> (List<u32>, Int) {
+  var parents = List.filled_by(surface.points.size, point => u32(point))
+  for triangle in surface.triangles {
+    a = find_root(edit parents, triangle[0])
+    b = find_root(edit parents, triangle[1])
+    c = find_root(edit parents, triangle[2])
+    root = min(a, min(b, c))
+    parents[a] = root
+    parents[b] = root
+    parents[c] = root
+  }
+
+  // A parent comes before its children, so it has its label by the time that they ask.
+  var labels = List<u32>(), count = 0
+  for point, parent in parents {
+    labels.push(if parent == point { u32(count) } else { labels[parent] })
+    count += Int(parent == point)
+  }
+
+  (labels, count)
+}
+
+fn describe_pieces(surface: Mesh, labels: [u32]) -> List<Piece> {
+  var pieces = List<Piece>()
+  for index, point in surface.points {
+    if labels[index] == pieces.size { pieces.push(Piece { volume: 0.0, extremes: [point; 6] }) }
+    pieces[labels[index]].widen(point)
+  }
+
+  for triangle in surface.triangles {
+    edit piece = pieces[labels[triangle[0]]]
+    [a, b, c] = surface.corners(triangle)
+    piece.volume += (b - a).cross(c - a).dot(a - piece.extremes[0]) / 6.0
+  }
+
+  pieces
+}
+
+type Shadow = vectors.Vec2<F64>
+
+// Where a point is seen from along the rays. They're slanted, because models line up with the axes.
+inline fn shadow_of(point: Vec) -> Shadow {
+  vec2(point.x + 0.3719 * point.z, point.y + 0.6133 * point.z)
+}
+
+// A ray from a point of one piece. `depth` is how many other pieces it leaves, less those it
+// enters.
+data Ray { start: Vec, shadow: Shadow, piece: u32, depth: Int = 0 }
+
+// How this side winds around the origin. The reversed side gives exactly the opposite, whatever the
+// rounding, so a ray can't slip between two triangles or be counted by both.
+inline fn winding(from: Shadow, to: Shadow) -> Int {
+  turn = from.cross(to)
+  Int(from.y <= 0.0 < to.y and turn > 0.0) - Int(to.y <= 0.0 < from.y and turn < 0.0)
+}
+
+fn Ray.cross(edit self, corners: [Vec; 3], shadows: [Shadow; 3]) {
+  (a, b, c) = (shadows[0] - @shadow, shadows[1] - @shadow, shadows[2] - @shadow)
+  facing = winding(a, b) + winding(b, c) + winding(c, a)
+  if facing == 0 { return }
+  ahead = (corners[1] - corners[0]).cross(corners[2] - corners[0]).dot(corners[0] - @start)
+  if (ahead > 0.0) == (facing > 0) { @depth += facing }
+}
+
+// Arranges the rays as a k-d tree, with each split at the middle, so that thousands of cavities
+// don't each have to be tried against every triangle.
+fn arrange(edit rays: [Ray], axis: Int) {
+  if rays.size <= 1 { return }
+  rays.sort_by(ray => ray.shadow.component(axis))
+  middle = rays.size / 2
+  arrange(edit rays[..middle], 1 - axis)
+  arrange(edit rays[middle + 1..], 1 - axis)
+}
+
+// A triangle as the rays see it. `low` and `high` bound its shadows.
+data Target { corners: [Vec; 3], shadows: [Shadow; 3], low: Shadow, high: Shadow, piece: u32 }
+
+fn cross_all(edit rays: [Ray], axis: Int, target: Target) {
+  if rays.is_empty() { return }
+  middle = rays.size / 2
+  split = rays[middle].shadow.component(axis)
+  reaches_below = target.low.component(axis) <= split
+  reaches_above = target.high.component(axis) >= split
+  if reaches_below and reaches_above and rays[middle].piece != target.piece {
+    rays[middle].cross(target.corners, target.shadows)
+  }
+
+  if reaches_below { cross_all(edit rays[..middle], 1 - axis, target) }
+  if reaches_above { cross_all(edit rays[middle + 1..], 1 - axis, target) }
+}
+
+// Returns a point of a piece that faces the other way from the largest one, and sticks out of the
+// rest. A piece whose volume is within `noise` of zero faces neither way.
+pub fn find_inside_out(surface: Mesh, noise: F64) -> Vec? {
+  (labels, count) = label_points(surface)
+  if count < 2 { return none }
+
+  pieces = describe_pieces(surface, labels)
+  largest = pieces.max_by(piece => piece.volume.abs()) else panic("there are several pieces")
+  outward = largest.volume.sign()
+  var rays = List<Ray>()
+  for index, piece in pieces {
+    if piece.volume * outward >= -noise { continue }
+    for start in piece.extremes {
+      rays.push(Ray { start, shadow: shadow_of(start), piece: u32(index) })
+    }
+  }
+
+  if rays.is_empty() { return none }
+  arrange(edit rays, 0)
+  for triangle in surface.triangles {
+    corners = surface.corners(triangle)
+    (a, b, c) = (shadow_of(corners[0]), shadow_of(corners[1]), shadow_of(corners[2]))
+    (low, high) = (a.min(b).min(c), a.max(b).max(c))
+    target = Target { corners, shadows: [a, b, c], low, high, piece: labels[triangle[0]] }
+    cross_all(edit rays, 0, target)
+  }
+
+  rays.first_where(ray => F64(ray.depth) * outward <= 0.0)?.start
+}

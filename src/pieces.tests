@@ -1,0 +1,58 @@
+import vectors { vec3 }
+import ./shapes { Face, ball, box, cube, inside_out, mesh_of, moved }
+
+// The answer has to be the same if the whole mesh is turned inside out.
+fn has_stray(faces: [Face]) -> Bool {
+  found = find_inside_out(mesh_of(faces), 1e-9) is not none
+  expect found == (find_inside_out(mesh_of(inside_out(faces)), 1e-9) is not none)
+  found
+}
+
+test "separate pieces, cavities and pieces inside cavities are sound" {
+  expect not has_stray(cube(0.0, 1.0) + cube(2.0, 4.0))
+  expect not has_stray(cube(0.0, 9.0) + inside_out(cube(1.0, 8.0)))
+  expect not has_stray(cube(0.0, 9.0) + inside_out(cube(1.0, 8.0)) + cube(2.0, 7.0))
+  expect not has_stray(ball(8, 8, () => 1.0) + inside_out(ball(8, 8, () => 0.9999)))
+}
+
+test "a mirrored wing is found" {
+  wing = box(vec3(1.0, 0.0, 0.0), vec3(5.0, 0.2, 2.0))
+  expect has_stray(wing + moved(wing, point => vec3(-point.x, point.y, point.z)))
+}
+
+test "an inside-out piece is found if it sticks out, or floats in a cavity" {
+  expect has_stray(cube(0.0, 4.0) + inside_out(cube(3.0, 5.0)))
+  expect has_stray(cube(0.0, 9.0) + inside_out(cube(1.0, 8.0) + cube(2.0, 3.0)))
+  expect has_stray(ball(8, 8, () => 1.0) + inside_out(cube(0.8, 0.9)))
+}
+
+test "a ray that goes exactly through a corner is counted once" {
+  corner = vec3(0.0, 0.0, 0.0)
+  cavity = box(vec3(-0.3719, -0.6133, -1.0) + vec3(0.7438, 1.2266, 0.0), vec3(0.5, 0.7, -0.5))
+  expect shadow_of(cavity[0][0]) == shadow_of(corner)
+  hull = moved(box(vec3(-1.0, -1.0, -9.0), vec3(1.0, 1.0, 0.0)), p => {
+    if p == vec3(-1.0, -1.0, 0.0) {
+      corner
+    } else if p.z < 0.0 {
+      vec3(9.0 * p.x, 9.0 * p.y, p.z)
+    } else {
+      p * 5.0
+    }
+  })
+
+  expect not has_stray(hull + inside_out(cavity))
+}
+
+type Cell = Int where -3 <= it <= 6
+
+test "small inside-out cubes are sound just if they're all in the hull" (cells: List<[Cell; 3]>) {
+  var faces = cube(-2.0, 6.0), seen = Set<[Cell; 3]>()
+  for cell in cells {
+    if seen.has(cell) { continue }
+    seen.add(cell)
+    low = vec3(F64(cell[0]), F64(cell[1]), F64(cell[2]))
+    faces += inside_out(box(low + 0.25, low + 0.75))
+  }
+
+  expect has_stray(faces) == cells.any(cell => cell.any(along => along < -2 or along >= 6))
+}
