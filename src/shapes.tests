@@ -62,3 +62,29 @@ pub fn inside_out(faces: [Face]) -> List<Face> { faces.map(face => [face[0], fac
 pub fn moved(faces: [Face], move: fn(Vec) -> Vec) -> List<Face> {
   faces.map(face => [move(face[0]), move(face[1]), move(face[2])])
 }
+
+pub fn as_binary_stl(faces: [Face]) -> List<u8> {
+  var file = copy "solid, says this header".pad_end(80).bytes
+  file.put_le32(u32(faces.size))
+  for face in faces {
+    file.grow_by(12, 0)
+    for corner in face {
+      for number in [corner.x, corner.y, corner.z] { file.put_le32(F32(number).bits()) }
+    }
+
+    file.put_le16(0)
+  }
+
+  file
+}
+
+pub fn as_text_stl(faces: [Face]) -> Text {
+  var file = "solid shape\n"
+  for face in faces {
+    file.add("facet normal 0 0 0\n  outer loop\n")
+    for corner in face { file.add("    vertex {corner.x} {corner.y} {corner.z}\n") }
+    file.add("  endloop\nendfacet\n")
+  }
+
+  file + "endsolid shape\n"
+}

@@ -1,0 +1,48 @@
+// What the two text formats for meshes have in common.
+import vectors { vec3 }
+import ./mesh { BuildError, Vec }
+
+// What's wrong with a mesh file.
+pub data Damage { message: Text }
+
+const blank = ascii_set(" \t\r")
+
+// The words of one line, which are read from the left.
+pub type Words { rest: [u8] }
+
+// Returns the next word, which is empty at the end of the line.
+pub inline fn Words.next(edit self) -> [u8] {
+  from_word = @rest[@rest.skip(0, blank)..]
+  end = from_word.find_in_or_end(blank)
+  @rest = from_word[end..]
+  from_word[..end]
+}
+
+fn Words.number(edit self) -> F64 {
+  if @next().to_float() is some(number) and number.is_finite() { return number }
+  fail Damage { message: "a vertex needs three finite numbers" }
+}
+
+pub fn Words.point(edit self) -> Vec {
+  x = @number()
+  y = @number()
+  z = @number()
+  vec3(x, y, z)
+}
+
+// Passes each line to `visit`, and adds the line's number to any failure.
+pub inline fn each_line(text: [u8], visit: fn(edit Words) fails Damage | BuildError) {
+  var number = 0
+  for line in (text.strip_prefix("\u{feff}") else text).split('\n') {
+    number += 1
+    var words = Words { rest: line }
+    visit(edit words) catch e {
+      message: Str = match e {
+        Damage(damage) => damage.message
+        BuildError(error) => error.message
+      }
+
+      fail Damage { message: "line {number}: {message}" }
+    }
+  }
+}

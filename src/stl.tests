@@ -1,0 +1,50 @@
+import ./shapes { as_binary_stl, as_text_stl, cube, mesh_of }
+
+test "both forms read back what was written" (corners: List<[[i8; 3]; 3]>) {
+  faces = corners.map(face => {
+    points = face.map(([x, y, z]) => vec3(F64(x), F64(y), F64(z)) / 8.0)
+    [points[0], points[1], points[2]]
+  })
+
+  expect read(as_binary_stl(faces)) == mesh_of(faces)
+  expect read(as_text_stl(faces)) == mesh_of(faces)
+}
+
+test "text may have capitals, CR LF, a byte-order mark and several solids" {
+  file = as_text_stl(cube(0.0, 1.0)) + as_text_stl(cube(2.0, 3.0))
+  expect read("\u{feff}" + file.upper_ascii().replace("\n", "\r\n"))
+    == mesh_of(cube(0.0, 1.0) + cube(2.0, 3.0))
+}
+
+test "a file that's cut off anywhere is refused" {
+  faces = cube(0.0, 1.0)[..2]
+  binary = as_binary_stl(faces)
+  for size in 0..binary.size { expect read(binary[..size]) fails Damage { .. } }
+  text = as_text_stl(faces).trim_suffix(" shape\n")
+  for size in 0..text.size { expect read(text.bytes[..size]) fails Damage { .. } }
+}
+
+test "damage is described" {
+  faces = cube(0.0, 1.0)
+  expect read(as_binary_stl(faces)[..200]) fails Damage {
+    message: "its 12 triangles should take 684 bytes, but it has 200",
+  }
+
+  expect read(as_binary_stl(faces + cube(0.0, F64.infinity()))) fails Damage {
+    message: "triangle 13: a corner isn't a finite number",
+  }
+
+  expect read("solid\nvertex 1 2 nan\n") fails Damage {
+    message: "line 2: a vertex needs three finite numbers",
+  }
+
+  expect read("solid\nvertex 1 2 3\nendloop\n") fails Damage {
+    message: "line 3: a facet needs three vertices",
+  }
+
+  expect read("solid\nvertex 1 2 3\nendsolid\n") fails Damage {
+    message: "line 3: expected vertex or endloop",
+  }
+
+  expect read("solid\nv 1 2 3\n") fails Damage { message: "line 2: this isn't a line of STL" }
+}
