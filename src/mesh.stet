@@ -78,17 +78,21 @@ pub inline fn Builder.add_point(edit self, place: Vec) -> u32 {
   u32(count - 1)
 }
 
-// Takes positions that `add_point` returned. A triangle with two corners in one place is left out,
-// since it covers nothing, and would hide an open edge that it lay along.
+// Takes positions that `add_point` returned.
 pub inline fn Builder.connect(edit self, a: u32, b: u32, c: u32) {
-  if a == b or b == c or c == a { return }
+  require a != b and b != c and c != a
+
   if @mesh.triangles.size == max_triangles { fail BuildError.too_many }
   @mesh.triangles.push([a, b, c])
 }
 
+// A triangle with two corners in one place is left out of a mesh. It covers nothing, and would hide
+// an open edge that it lay along.
+pub inline fn is_collapsed(a: Vec, b: Vec, c: Vec) -> Bool { a == b or b == c or c == a }
+
 pub fn Builder.add_triangle(edit self, corners: [Vec; 3]) {
   [a, b, c] = corners
-  if a == b or b == c or c == a { return }  // Its corners mustn't widen the bounds either.
+  if is_collapsed(a, b, c) { return }
   first = @add_point(a)
   second = @add_point(b)
   third = @add_point(c)

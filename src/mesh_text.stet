@@ -18,6 +18,9 @@ pub inline fn Words.next(edit self) -> [u8] {
   from_word[..end]
 }
 
+// Returns the rest of the line, which may be a name with spaces in it.
+pub fn Words.remainder(self) -> [u8] { @rest.trim() }
+
 fn Words.number(edit self) -> F64 {
   if @next().to_float() is some(number) and number.is_finite() { return number }
   fail Damage { message: "a vertex needs three finite numbers" }

@@ -88,3 +88,14 @@ pub fn as_text_stl(faces: [Face]) -> Text {
 
   file + "endsolid shape\n"
 }
+
+// The vertices are numbered from the end, so that several of these can be joined into one file.
+pub fn as_obj(faces: [Face]) -> Text {
+  var file = ""
+  for face in faces {
+    for corner in face { file.add("v {corner.x} {corner.y} {corner.z}\n") }
+    file.add("f -3 -2 -1\n")
+  }
+
+  file
+}

@@ -1,0 +1,101 @@
+// Reads Wavefront OBJ: its vertices, its faces, and the names of its objects and groups. All else,
+// such as textures and materials, has no mass and is skipped.
+import ./mesh { Builder, Mesh, Vec }
+import ./mesh_text { Damage, Words, each_line }
+
+// The triangles from `start` to the next section's belong to this object and this group.
+data Section { start: Size, object: Text, group: Text }
+
+pub type Model { pub readonly whole: Frozen<Mesh>, sections: List<Section> }
+
+pub fn Model.of(take whole: Mesh) -> Model { Model { whole: Frozen.of(whole), sections: [] } }
+
+// The names of the objects and groups, in the file's order.
+pub fn Model.names(self) -> List<Text> {
+  names = @sections.flat_map(section => [section.object, section.group])
+  Set.of(names.filter(name => not name.is_empty())).keys()
+}
+
+// Returns the mesh of one object or group, or none if there's no such name.
+pub fn Model.select(self, name: Str) -> Mesh? {
+  var builder = Builder(), is_found = false
+  for index, section in @sections {
+    if section.object != name and section.group != name { continue }
+    is_found = true
+    end = @sections.get(index + 1)?.start else @whole.triangles.size
+    for triangle in @whole.triangles[section.start..end] {
+      builder.add_triangle(@whole.corners(triangle)) catch _ { panic("the whole mesh was built") }
+    }
+  }
+
+  if is_found { builder.finish() } else { none }
+}
+
+// A vertex only joins the mesh when a face uses it, so that a stray one can't widen the bounds.
+data Vertex { place: Vec, point: u32? = none }
+
+type Reader { builder: Builder, vertices: List<Vertex> = [], sections: List<Section> = [] }
+
+// A corner is v, v/vt, v//vn or v/vt/vn, where v counts from 1, or back from the end if negative.
+inline fn Reader.vertex_named(self, corner: [u8]) -> Int {
+  number = corner.cut('/').0.to_int() else fail Damage { message: "a face needs vertex numbers" }
+  index = if number < 0 { @vertices.size + number } else { number - 1 }
+  if not (0 <= index < @vertices.size) { fail Damage { message: "there's no vertex {number}" } }
+  index
+}
+
+inline fn Reader.point_of(edit self, index: Int) -> u32 {
+  edit vertex = @vertices[index]
+  if vertex.point is some(point) { return point }
+  point = @builder.add_point(vertex.place)
+  vertex.point = point
+  point
+}
+
+// Splits a face into a fan of triangles. That's right even for a concave face, since the triangles
+// that stick out of it face backward, and cancel.
+fn Reader.add_face(edit self, edit words: Words) {
+  var first = 0, previous = 0, count = 0
+  loop {
+    word = words.next()
+    if word.is_empty() or word[0] == '#' { break }
+    current = @vertex_named(word)
+    if count == 0 { first = current }
+    if count >= 2 { @add_triangle(first, previous, current) }
+    previous = current
+    count += 1
+  }
+
+  if count < 3 {
+    fail Damage { message: "a face needs at least three corners" }
+  }
+}
+
+inline fn Reader.add_triangle(edit self, a: Int, b: Int, c: Int) {
+  if mesh.is_collapsed(@vertices[a].place, @vertices[b].place, @vertices[c].place) { return }
+  first = @point_of(a)
+  second = @point_of(b)
+  third = @point_of(c)
+  @builder.connect(first, second, third)
+}
+
+fn Reader.start_section(edit self, take object: Text, take group: Text) {
+  @sections.push(Section { start: @builder.triangle_count(), object, group })
+}
+
+pub fn read(file: [u8]) -> Model {
+  var reader = Reader { builder: Builder() }, object = ""
+  each_line(file, (edit words) => match words.next() {
+    ['v'] => reader.vertices.push(Vertex { place: words.point() })
+    ['f'] => reader.add_face(edit words)
+    ['o'] => {
+      object = words.remainder().utf8_lossy()
+      reader.start_section(object, "")
+    }
+    ['g'] => reader.start_section(object, words.remainder().utf8_lossy())
+    else => {}
+  })
+
+  Reader { builder, sections, .. } = take reader
+  Model { whole: Frozen.of(builder.finish()), sections }
+}
