@@ -1,0 +1,47 @@
+// Measures each part where it sits in the ship, and adds the parts up.
+import ./body { Body }
+import ./design { Part }
+import ./edges
+import ./mesh { Mesh, Vec }
+import ./solid { Flaw }
+
+pub type Tanks = full | empty
+
+// `shape` is the part as it's placed in the ship, at a density of 1.
+pub type Finding = measured(shape: Body, was_inside_out: Bool) | flawed(Flaw)
+
+pub data Surveyed { part: Part, surface: Frozen<Mesh>, finding: Finding }
+
+pub fn density_of(part: Part, tanks: Tanks) -> F64 {
+  match tanks {
+    :full => part.density + (part.fuel_density else 0.0)
+    :empty => part.density
+  }
+}
+
+// Where a point of the part's mesh is in the ship.
+pub fn place_of(part: Part, point: Vec) -> Vec { point * part.scale + design.vector(part.at) }
+
+pub fn examine(part: Part, surface: Mesh) -> Finding {
+  claim if result is :measured(_, _) { edges.find_faults(surface).is_empty() }
+
+  measured = solid.measure(surface) catch flaw { return :flawed(flaw) }
+  shape = measured.shape.placed(part.scale, design.vector(part.at))
+  is_in_range = shape.is_in_range()
+    and Tanks.all.all(tanks => shape.denser(density_of(part, tanks)).is_in_range())
+  if is_in_range { :measured(shape, measured.was_inside_out) } else { :flawed(:out_of_range) }
+}
+
+// Returns none unless every part was measured.
+pub fn whole_ship(parts: [Surveyed], tanks: Tanks) -> Body? {
+  claim (result is none) == (parts.is_empty() or parts.any(one => one.finding is :flawed(_)))
+
+  var ship: Body? = none
+  for surveyed in parts {
+    :measured(shape, _) = surveyed.finding else return none
+    added = shape.denser(density_of(surveyed.part, tanks))
+    ship = if ship is some(so_far) { so_far.joined(added) } else { added }
+  }
+
+  ship
+}
