@@ -47,3 +47,8 @@ pub fn Body.is_in_range(self) -> Bool {
   [@mass, moments].all(figure => F64.smallest_normal() <= figure <= F64.max_value())
     and [@center, @inertia.x, @inertia.y, @inertia.z].all(vector => vector.is_finite())
 }
+
+// How far the mass is from the center, as a root mean square.
+pub fn Body.radius(self) -> F64 {
+  (@inertia.x.x + @inertia.y.y + @inertia.z.z).sqrt() / @mass.sqrt() / (2.0).sqrt()
+}
