@@ -48,9 +48,9 @@ pub fn Design.force_of(self, engine: Engine) -> Vec {
   unit_vector(engine.pushes else @forward) * engine.thrust
 }
 
-// Main engines push more forward than sideways. The others are for steering or braking.
+// Main engines push forward, by more than a rounding error. The others are for steering or braking.
 pub fn is_main_engine(force: Vec, nose: Vec) -> Bool {
-  force.dot(nose) > force.cross(nose).length()
+  force.dot(nose) > 1e-9 * force.max_abs_component()
 }
 
 fn check_names(kind: Str, names: [Text]) {

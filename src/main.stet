@@ -16,7 +16,7 @@ Options is cli.Cli { folder as "FOLDER" }
 
 fn check_ship(folder: Path) -> Report {
   design = ship_folder.read_design(folder)
-  report.write(ship_folder.survey_parts(folder, design.parts))
+  report.write(design, ship_folder.survey_parts(folder, design.parts))
 }
 
 fn main() -> u8 {

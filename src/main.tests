@@ -41,6 +41,9 @@ const expected_report = `
     Inertia        8133.33        0        0  kg·m²
                          0  9483.33        0
                          0        0  3083.33
+    Thrust         20000 N, for 6.25 m/s²
+    At full power  SPINS by 45.3°/s²: the nose swings toward +x
+                   about x, y and z, that's (0, -45.3, 0)°/s²
 
   Tanks empty
     Mass           2500 kg
@@ -48,6 +51,9 @@ const expected_report = `
     Inertia        8016.67        0        0  kg·m²
                          0  8232.67        0
                          0        0  1832.67
+    Thrust         20000 N, for 8 m/s²
+    At full power  SPINS by 8.35°/s²: the nose swings toward +x
+                   about x, y and z, that's (0, -8.35, 0)°/s²
 
   `
 

@@ -1,7 +1,10 @@
 // Writes the whole report.
 import unicode
 import ./body { Body }
-import ./figures { figure, rounded, triple }
+import ./design { Design }
+import ./figures { figure, rounded, triple, vector_figure }
+import ./flight { Craft, Motion }
+import ./mesh { Vec }
 import ./part_report { position_places }
 import ./survey { Surveyed, Tanks }
 
@@ -32,7 +35,54 @@ fn add_mass_figures(edit out: Text, ship: Body) {
   add_entry(edit out, "Inertia", unicode.format_table(rows, [:right, :right, :right]))
 }
 
-pub fn write(parts: [Surveyed]) -> Report {
+// Names the axes that a direction mostly follows, as in "+x and -y".
+fn heading(direction: Vec) -> Text {
+  var words = List<Text>()
+  for axis, name in ["x", "y", "z"] {
+    along = direction.component(axis)
+    if along.abs() < direction.max_abs_component() / 3.0 { continue }
+    words.push(if along > 0.0 { "+{name}" } else { "-{name}" })
+  }
+
+  words.join(" and ")
+}
+
+fn degrees(radians: F64) -> Text { "{figure(radians.to_degrees(), 3)}°" }
+
+fn describe_slide(craft: Craft, motion: Motion) -> Text {
+  sideways = motion.force - craft.nose * motion.force.dot(craft.nose)
+  "slides {degrees(craft.slide(motion))} off its nose, toward {heading(sideways)}"
+}
+
+fn describe_spin(craft: Craft, spin: Vec) -> Text {
+  swing = spin.cross(craft.nose)
+  roll = spin.dot(craft.nose).abs()
+  var effects = List<Text>()
+  if swing.length() >= roll / 3.0 { effects.push("the nose swings toward {heading(swing)}") }
+  if roll >= swing.length() / 3.0 { effects.push("the ship rolls") }
+  "SPINS by {degrees(spin.length())}/s²: {effects.join(", and ")}\n"
+    + "about x, y and z, that's {vector_figure(spin.map(F64.to_degrees), 3)}°/s²"
+}
+
+fn describe_flight(craft: Craft, motion: Motion) -> Text {
+  if not craft.is_steady(motion) { return describe_spin(craft, motion.spin) }
+  spin = "{rounded(motion.spin.length().to_degrees(), 4)}°/s² of spin"
+  if craft.flies_straight(motion) { return "flies straight, with {spin}" }
+  "holds steady, with {spin}, but {describe_slide(craft, motion)}"
+}
+
+fn add_flight(edit out: Text, craft: Craft) {
+  motion = craft.motion(craft.full_power())
+  forward = motion.force.dot(craft.nose)
+  add_entry(
+    edit out,
+    "Thrust",
+    "{figure(forward)} N, for {figure(forward / craft.body.mass, 3)} m/s²",
+  )
+  add_entry(edit out, "At full power", describe_flight(craft, motion))
+}
+
+pub fn write(ship_design: Design, parts: [Surveyed]) -> Report {
   var text = part_report.describe(parts)
   has_tanks = parts.any(one => one.part.fuel_density is not none)
   states: List<Tanks> = if has_tanks { [:full, :empty] } else { [:empty] }
@@ -42,9 +92,11 @@ pub fn write(parts: [Surveyed]) -> Report {
       return Report { text, is_complete: false }
     }
 
-    if not ship.is_in_range() { fail OutOfRange {} }
+    craft = Craft.of(ship, ship_design.nose(), flight.thrusters_of(ship_design))
+      else fail OutOfRange {}
     text.add(if has_tanks { "\nTanks {tanks.name}\n" } else { "\nWhole ship, with no tanks\n" })
     add_mass_figures(edit text, ship)
+    add_flight(edit text, craft)
   }
 
   Report { text, is_complete: true }

@@ -1,0 +1,43 @@
+import ./crafts { craft_with, rear_engine }
+
+test "an engine off to one side swings the nose to the other" {
+  craft = craft_with([rear_engine(0.5, 0.0)])
+  motion = craft.motion(craft.full_power())
+  expect (motion.spin - vec3(0.0, -1.0, 0.0)).length() < 1e-12
+  expect motion.spin.cross(craft.nose).x < 0.0
+}
+
+test "straight means at most a degree in ten seconds" {
+  (offset, is_straight) = each((0.0, true), (0.000174, true), (0.000175, false))
+  craft = craft_with([rear_engine(offset, 0.0)])
+  expect craft.flies_straight(craft.motion([full_throttle])) == is_straight
+  expect (crafts.plain_turn(craft.body, craft.thrusters, [1.0]) <= 1.0) == is_straight
+}
+
+test "turning the engines down or off isn't a cure" {
+  craft = craft_with([rear_engine(0.5, 0.0)])
+  expect not craft.is_steady(craft.motion([each(0, 1, 100)]))
+}
+
+test "a slanted push through the balance point slides, but doesn't spin" {
+  craft = craft_with([Thruster { at: vec3(-1.0, 0.0, -1.0), force: vec3(500.0, 0.0, 500.0) }])
+  motion = craft.motion(craft.full_power())
+  expect craft.is_steady(motion) and not craft.flies_straight(motion)
+  expect craft.slide(motion).to_degrees().is_near(45.0, 1e-9)
+}
+
+test "engines for steering and braking are off at full power" {
+  others = [vec3(9.0, 0.0, 0.0), vec3(0.0, 0.0, -9.0)].map(force => Thruster {
+    at: vec3(0.0, 0.0, 3.0),
+    force,
+  })
+
+  expect craft_with([rear_engine(0.0, 0.0)] + others).full_power() == [full_throttle, 0, 0]
+}
+
+test "figures that overflow or underflow are refused" {
+  craft = craft_with([rear_engine(0.0, 0.0)])
+  engine =
+    each(rear_engine(1e300, 0.0), rear_engine(0.0, 0.0, 1e300), rear_engine(0.0, 0.0, 1e-300))
+  expect Craft.of(craft.body, craft.nose, [engine]) is none
+}
