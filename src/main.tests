@@ -44,6 +44,9 @@ const expected_report = `
     Thrust         20000 N, for 6.25 m/s²
     At full power  SPINS by 45.3°/s²: the nose swings toward +x
                    about x, y and z, that's (0, -45.3, 0)°/s²
+    Throttles      left   45.45%
+                   right    100%
+                   That keeps 72.7% of the thrust, and flies straight, with 0.0038°/s² of spin.
 
   Tanks empty
     Mass           2500 kg
@@ -54,6 +57,9 @@ const expected_report = `
     Thrust         20000 N, for 8 m/s²
     At full power  SPINS by 8.35°/s²: the nose swings toward +x
                    about x, y and z, that's (0, -8.35, 0)°/s²
+    Throttles      left   88.68%
+                   right    100%
+                   That keeps 94.3% of the thrust, and flies straight, with 0.0006°/s² of spin.
 
   `
 

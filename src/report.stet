@@ -1,12 +1,13 @@
 // Writes the whole report.
 import unicode
 import ./body { Body }
-import ./design { Design }
+import ./design { Design, Engine }
 import ./figures { figure, rounded, triple, vector_figure }
-import ./flight { Craft, Motion }
+import ./flight { Craft, Motion, Throttle }
 import ./mesh { Vec }
 import ./part_report { position_places }
 import ./survey { Surveyed, Tanks }
+import ./throttles
 
 // The parts are in range one by one, but the ship's figures overflow or underflow.
 pub data OutOfRange {}
@@ -71,7 +72,26 @@ fn describe_flight(craft: Craft, motion: Motion) -> Text {
   "holds steady, with {spin}, but {describe_slide(craft, motion)}"
 }
 
-fn add_flight(edit out: Text, craft: Craft) {
+// Four places of a percentage show a throttle exactly.
+fn percent(throttle: Throttle) -> Text { "{rounded(F64(throttle) / 10_000.0, 4)}%" }
+
+fn describe_throttles(craft: Craft, engines: [Engine]) -> Text {
+  settings = throttles.suggest(craft) else return "found no setting that helps"
+  motion = craft.motion(settings)
+  only_slid = craft.is_steady(craft.motion(craft.full_power()))
+  if only_slid and not craft.flies_straight(motion) { return "found no setting that helps" }
+
+  rows = List.filled_by(engines.size, index => {
+    row: List<Text> = [engines[index].name, percent(settings[index])]
+    row
+  })
+
+  share = rounded(100.0 * craft.thrust_share(motion), 1)
+  unicode.format_table(rows, [:left, :right])
+    + "That keeps {share}% of the thrust, and {describe_flight(craft, motion)}."
+}
+
+fn add_flight(edit out: Text, craft: Craft, engines: [Engine]) {
   motion = craft.motion(craft.full_power())
   forward = motion.force.dot(craft.nose)
   add_entry(
@@ -80,6 +100,8 @@ fn add_flight(edit out: Text, craft: Craft) {
     "{figure(forward)} N, for {figure(forward / craft.body.mass, 3)} m/s²",
   )
   add_entry(edit out, "At full power", describe_flight(craft, motion))
+  if craft.flies_straight(motion) { return }
+  add_entry(edit out, "Throttles", describe_throttles(craft, engines))
 }
 
 pub fn write(ship_design: Design, parts: [Surveyed]) -> Report {
@@ -96,7 +118,7 @@ pub fn write(ship_design: Design, parts: [Surveyed]) -> Report {
       else fail OutOfRange {}
     text.add(if has_tanks { "\nTanks {tanks.name}\n" } else { "\nWhole ship, with no tanks\n" })
     add_mass_figures(edit text, ship)
-    add_flight(edit text, craft)
+    add_flight(edit text, craft, ship_design.engines)
   }
 
   Report { text, is_complete: true }

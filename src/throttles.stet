@@ -1,0 +1,104 @@
+// Finds throttle settings that stop the spin, and keep as much forward thrust as they can.
+import math { pi }
+import ./flight { Craft, Throttle, full_throttle, max_slide, max_spin }
+import ./simplex { Band }
+
+// Settings that keep less of the thrust than this aren't worth suggesting.
+const least_share = 0.01
+
+// If no settings fly straight, ones that stop the spin may slide this far off the nose.
+const widest_slide = pi / 4.0
+
+// How much of the limits on spin and slide the solver may use along each axis. Spin has three axes
+// and slide has two, so `most` is within the limits overall.
+data Leeway { spin: F64, slide: F64 }
+
+const most = Leeway { spin: 0.5, slide: 0.7 }
+const almost_none = 0.001
+
+// Rounds a setting from 0 to 1 to a multiple of `step`. The solver's rounding can leave it a hair
+// outside that range.
+fn throttle_near(setting: F64, step: Throttle) -> Throttle {
+  require step > 0
+  claim never panics
+
+  steps = (setting * F64(full_throttle) / F64(step)).round().to_int_clamped(0, full_throttle / step)
+  steps * step
+}
+
+fn is_acceptable(craft: Craft, throttles: [Throttle], slide_limit: F64) -> Bool {
+  motion = craft.motion(throttles)
+  craft.is_steady(motion)
+    and craft.slide(motion) <= slide_limit
+    and craft.thrust_share(motion) >= least_share
+}
+
+// Returns the settings from 0 to 1 with the most thrust, within the limits for this share of it.
+fn propose(craft: Craft, slide_limit: F64, leeway: Leeway, share: F64) -> List<F64> {
+  spin_bands = List.filled_by(3, axis => {
+    width = max_spin * share * leeway.spin
+    Band { weights: craft.effects.map(one => one.spin.component(axis)), width }
+  })
+
+  across = craft.nose.unit_perpendicular() else panic("the nose is a unit vector")
+  slide_bands = [across, craft.nose.cross(across)].map(side => {
+    width = slide_limit.tan() * craft.full_thrust * share * leeway.slide
+    Band { weights: craft.effects.map(one => one.force.dot(side)), width }
+  })
+
+  // A small price on steering engines keeps them from firing against each other for nothing.
+  gains = craft.effects.map(
+    one => one.force.dot(craft.nose) - 1e-4 * one.force.cross(craft.nose).length()
+  )
+  simplex.maximize(gains, spin_bands + slide_bands)
+}
+
+// What's allowed shrinks with the thrust, which isn't known until there's an answer. So each round
+// assumes the thrust that the one before it found.
+fn search(craft: Craft, slide_limit: F64, leeway: Leeway) -> List<Throttle>? {
+  claim if result is some(throttles) { is_acceptable(craft, throttles, slide_limit) }
+
+  var assumed_share = 1.0
+  while assumed_share >= least_share {
+    settings = propose(craft, slide_limit, leeway, assumed_share)
+    var share = 0.0
+    for step in [100, 10, 1] {  // Shorter numbers are easier to type.
+      throttles = settings.map(setting => throttle_near(setting, step))
+      if is_acceptable(craft, throttles, slide_limit) { return throttles }
+      share = craft.thrust_share(craft.motion(throttles))
+    }
+
+    assumed_share = min(share, 0.9 * assumed_share)
+  }
+
+  none
+}
+
+// The optimum uses up whatever spin it's allowed. So this prefers settings that were allowed almost
+// none, unless those cost real thrust, as when the engines are all a hair out of line.
+fn best_within(craft: Craft, slide_limit: F64, preferred: Leeway) -> List<Throttle>? {
+  claim if result is some(throttles) { is_acceptable(craft, throttles, slide_limit) }
+
+  exact = search(craft, slide_limit, preferred)
+  loose = search(craft, slide_limit, most) else return exact
+  loose_share = craft.thrust_share(craft.motion(loose))
+  if exact is some(throttles)
+      and craft.thrust_share(craft.motion(throttles)) >= 0.95 * loose_share {
+    return throttles
+  }
+
+  loose
+}
+
+// Returns a throttle for each engine. They fly straight if any that it finds do, and otherwise they
+// just stop the spin.
+pub fn suggest(craft: Craft) -> List<Throttle>? {
+  claim if result is some(throttles) {
+    every throttle in throttles { 0 <= throttle <= 1_000_000 }
+  }
+
+  claim if result is some(throttles) { craft.is_steady(craft.motion(throttles)) }
+
+  straight = best_within(craft, max_slide, Leeway { spin: almost_none, slide: almost_none })
+  straight else best_within(craft, widest_slide, Leeway { ..most, spin: almost_none })
+}
