@@ -15,6 +15,12 @@ pub fn rounded(number: F64, places: Int) -> Text {
   if trimmed == "-0" { "0" } else { trimmed }
 }
 
+// The number that `rounded` shows.
+pub fn shortened(number: F64, places: Int) -> F64 {
+  if not number.is_finite() { return number }
+  rounded(number, places).to_float() else panic("a rounded number reads back")
+}
+
 pub fn figure(number: F64, digits: Int = 6) -> Text { rounded(number, places_for(number, digits)) }
 
 pub fn triple(vector: Vec, places: Int) -> Text {

@@ -88,6 +88,15 @@ pub fn Craft.is_steady(self, motion: Motion) -> Bool {
   share > 0.0 and motion.spin.length() <= max_spin * share
 }
 
+pub fn Craft.spins(self) -> Bool { not @is_steady(@motion(@full_power())) }
+
 pub fn Craft.flies_straight(self, motion: Motion) -> Bool {
   @is_steady(motion) and @slide(motion) <= max_slide
+}
+
+// The way from the balance point to the nearest point of the line of thrust, at full power.
+pub fn Craft.thrust_line_offset(self) -> Vec {
+  motion = @motion(@full_power())
+  torque = @body.inertia.apply(motion.spin)
+  motion.force.cross(torque) / motion.force.length_squared()
 }

@@ -36,30 +36,36 @@ const expected_report = `
   tank         12          1     100      700  (1.5, 0, 0)  (16.6667, 16.6667, 16.6667)
 
   Tanks full
-    Mass           3200 kg
-    Balance point  (0.375, 0, 0) m
-    Inertia        8133.33        0        0  kg·m²
-                         0  9483.33        0
-                         0        0  3083.33
-    Thrust         20000 N, for 6.25 m/s²
-    At full power  SPINS by 45.3°/s²: the nose swings toward +x
-                   about x, y and z, that's (0, -45.3, 0)°/s²
-    Throttles      left   45.45%
-                   right    100%
-                   That keeps 72.7% of the thrust, and flies straight, with 0.0038°/s² of spin.
+    Mass            3200 kg
+    Balance point   (0.375, 0, 0) m
+    Inertia         8133.33        0        0  kg·m²
+                          0  9483.33        0
+                          0        0  3083.33
+    Thrust          20000 N, for 6.25 m/s²
+    At full power   SPINS by 45.3°/s²: the nose swings toward +x
+                    about x, y and z, that's (0, -45.3, 0)°/s²
+    Line of thrust  passes (-0.375, 0, 0) m from the balance point
+    Throttles       left   45.45%
+                    right    100%
+                    That keeps 72.7% of the thrust, and flies straight, with 0.0038°/s² of spin.
+    Ballast         1200 kg at (-1, 0, 0) m, on "hull", stops the spin at full power.
+                    But the ship would spin with the tanks empty: the fuel is off the line of thrust.
 
   Tanks empty
-    Mass           2500 kg
-    Balance point  (0.06, 0, 0) m
-    Inertia        8016.67        0        0  kg·m²
-                         0  8232.67        0
-                         0        0  1832.67
-    Thrust         20000 N, for 8 m/s²
-    At full power  SPINS by 8.35°/s²: the nose swings toward +x
-                   about x, y and z, that's (0, -8.35, 0)°/s²
-    Throttles      left   88.68%
-                   right    100%
-                   That keeps 94.3% of the thrust, and flies straight, with 0.0006°/s² of spin.
+    Mass            2500 kg
+    Balance point   (0.06, 0, 0) m
+    Inertia         8016.67        0        0  kg·m²
+                          0  8232.67        0
+                          0        0  1832.67
+    Thrust          20000 N, for 8 m/s²
+    At full power   SPINS by 8.35°/s²: the nose swings toward +x
+                    about x, y and z, that's (0, -8.35, 0)°/s²
+    Line of thrust  passes (-0.06, 0, 0) m from the balance point
+    Throttles       left   88.68%
+                    right    100%
+                    That keeps 94.3% of the thrust, and flies straight, with 0.0006°/s² of spin.
+    Ballast         150 kg at (-1, 0, 0) m, on "hull", stops the spin at full power.
+                    But the ship would spin with the tanks full: the fuel is off the line of thrust.
 
   `
 

@@ -1,11 +1,12 @@
 // Writes the whole report.
 import unicode
+import ./ballast { Ballast }
 import ./body { Body }
 import ./design { Design, Engine }
 import ./figures { figure, rounded, triple, vector_figure }
 import ./flight { Craft, Motion, Throttle }
 import ./mesh { Vec }
-import ./part_report { position_places }
+import ./part_report { position_places, quoted }
 import ./survey { Surveyed, Tanks }
 import ./throttles
 
@@ -18,7 +19,7 @@ pub data Report { text: Text, is_complete: Bool }
 // Adds some lines, with a label beside the first.
 fn add_entry(edit out: Text, label: Str, lines: Str) {
   for index, line in lines.lines() {
-    out.add("  {(if index == 0 { label } else { "" }).pad_end(15)}{line}\n")
+    out.add("  {(if index == 0 { label } else { "" }).pad_end(16)}{line}\n")
   }
 }
 
@@ -78,8 +79,7 @@ fn percent(throttle: Throttle) -> Text { "{rounded(F64(throttle) / 10_000.0, 4)}
 fn describe_throttles(craft: Craft, engines: [Engine]) -> Text {
   settings = throttles.suggest(craft) else return "found no setting that helps"
   motion = craft.motion(settings)
-  only_slid = craft.is_steady(craft.motion(craft.full_power()))
-  if only_slid and not craft.flies_straight(motion) { return "found no setting that helps" }
+  if not craft.spins() and not craft.flies_straight(motion) { return "found no setting that helps" }
 
   rows = List.filled_by(engines.size, index => {
     row: List<Text> = [engines[index].name, percent(settings[index])]
@@ -91,34 +91,72 @@ fn describe_throttles(craft: Craft, engines: [Engine]) -> Text {
     + "That keeps {share}% of the thrust, and {describe_flight(craft, motion)}."
 }
 
+// The numbers are printed in full, since they're the ones that were checked.
+fn describe_ballast(weight: Ballast, parts: [Surveyed]) -> Text {
+  at = [weight.at.x, weight.at.y, weight.at.z].map(number => number.without_exponent()).join(", ")
+  part = quoted(parts[weight.part].part.name)
+  "{weight.mass.without_exponent()} kg at ({at}) m, on {part}, stops the spin at full power."
+}
+
+data State { tanks: Tanks, craft: Craft }
+
+// Ballast stays where it's bolted as the fuel burns, so this also says how it suits the other
+// state.
+fn advise_on_ballast(state: State, states: [State], parts: [Surveyed]) -> Text {
+  weight = ballast.suggest(state.craft, parts)
+    else return "found no spot on the ship that helps. Move or aim the engines."
+  var advice = describe_ballast(weight, parts)
+  for other in states {
+    if other.tanks == state.tanks { continue }
+    advice.add(
+      if ballast.steadies(other.craft, weight) {
+        "\nIt works with the tanks {other.tanks.name} too."
+      } else {
+        "\nBut the ship would spin with the tanks {other.tanks.name}: the fuel is off the line of thrust."
+      }
+    )
+  }
+
+  advice
+}
+
 fn add_flight(edit out: Text, craft: Craft, engines: [Engine]) {
   motion = craft.motion(craft.full_power())
   forward = motion.force.dot(craft.nose)
-  add_entry(
-    edit out,
-    "Thrust",
-    "{figure(forward)} N, for {figure(forward / craft.body.mass, 3)} m/s²",
-  )
+  acceleration = figure(forward / craft.body.mass, 3)
+  add_entry(edit out, "Thrust", "{figure(forward)} N, for {acceleration} m/s²")
   add_entry(edit out, "At full power", describe_flight(craft, motion))
   if craft.flies_straight(motion) { return }
+
+  miss = triple(craft.thrust_line_offset(), position_places(craft.body))
+  add_entry(edit out, "Line of thrust", "passes {miss} m from the balance point")
   add_entry(edit out, "Throttles", describe_throttles(craft, engines))
 }
 
 pub fn write(ship_design: Design, parts: [Surveyed]) -> Report {
-  var text = part_report.describe(parts)
+  var text = part_report.describe(parts), states = List<State>()
   has_tanks = parts.any(one => one.part.fuel_density is not none)
-  states: List<Tanks> = if has_tanks { [:full, :empty] } else { [:empty] }
-  for tanks in states {
+  thrusters = flight.thrusters_of(ship_design)
+  for tanks in Tanks.all {
+    if tanks is :full and not has_tanks { continue }
     ship = survey.whole_ship(parts, tanks) else {
       text.add("\nThe ship can't be balanced until every part has a volume.\n")
       return Report { text, is_complete: false }
     }
 
-    craft = Craft.of(ship, ship_design.nose(), flight.thrusters_of(ship_design))
-      else fail OutOfRange {}
-    text.add(if has_tanks { "\nTanks {tanks.name}\n" } else { "\nWhole ship, with no tanks\n" })
-    add_mass_figures(edit text, ship)
-    add_flight(edit text, craft, ship_design.engines)
+    craft = Craft.of(ship, ship_design.nose(), thrusters) else fail OutOfRange {}
+    states.push(State { tanks, craft })
+  }
+
+  for state in states {
+    text.add(
+      if has_tanks { "\nTanks {state.tanks.name}\n" } else { "\nWhole ship, with no tanks\n" }
+    )
+    add_mass_figures(edit text, state.craft.body)
+    add_flight(edit text, state.craft, ship_design.engines)
+    if state.craft.spins() {
+      add_entry(edit text, "Ballast", advise_on_ballast(state, states, parts))
+    }
   }
 
   Report { text, is_complete: true }

@@ -1,0 +1,48 @@
+import random
+import vectors { vec3 }
+import ./crafts { craft_with, plain_turn, rear_engine }
+import ./design { Part }
+import ./flight { Thruster }
+import ./shapes { Face, ball, box, cube, mesh_of }
+
+fn part_of(faces: [Face], at: [F64; 3] = [0.0, 0.0, 0.0]) -> Surveyed {
+  part = Part { name: "part", mesh: "part.stl", density: 1.0, at }
+  surface = Frozen.of(mesh_of(faces))
+  Surveyed { part, surface, finding: survey.examine(part, surface) }
+}
+
+test "the weight goes on the side of the thrust, as far out as the ship reaches" {
+  craft = craft_with([rear_engine(0.2, 0.0)])
+  hull = part_of(cube(-1.0, 1.0))
+  expect suggest(craft, [hull]) == Ballast { mass: 250.0, at: vec3(1.0, 0.0, 0.0), part: 0 }
+
+  wing = box(vec3(0.0, -0.1, -1.0), vec3(3.2, 0.1, 1.0))
+  expect suggest(craft, [hull, part_of(wing, [1.0, 0.0, 0.0])])
+    == Ballast { mass: 50.0, at: vec3(4.2, 0.0, 0.0), part: 1 }
+
+  // A weight on a high wing would tip the ship another way.
+  expect suggest(craft, [hull, part_of(wing, [1.0, 0.5, 0.0])])?.part == 0
+}
+
+test "there's no spot if the thrust is outside the ship, or nearly" {
+  craft = craft_with([rear_engine(each(0.6, 1.0, 1.5), 0.0)])
+  expect suggest(craft, [part_of(cube(-1.0, 1.0))]) is none
+}
+
+test "no weight stops engines that twist the ship" {
+  twisting = [1.0, -1.0].map(side => {
+    Thruster { at: vec3(side + 0.1, 0.0, -3.0), force: vec3(0.0, 100.0 * side, 1000.0) }
+  })
+
+  expect suggest(craft_with(twisting), [part_of(cube(-1.0, 1.0))]) is none
+}
+
+test "a weight is found on a ball's skin for any small miss, and stops the spin" (seed: u32) {
+  var rng = random.new(seed)
+  [x, y, tilt_x, tilt_y] = List.filled_by(4, _ => rng.float() - 0.5) else panic("there are four")
+  engines = [Thruster { at: vec3(x, y, 0.0), force: vec3(tilt_x, tilt_y, 1.0) * 50_000.0 }]
+  craft = craft_with(engines)
+  weight = suggest(craft, [part_of(ball(8, 12, () => 2.0))]) else panic("no spot was found")
+  expect 1.85 < weight.at.length() < 2.001
+  expect plain_turn(craft.body.joined(Body.point(weight.mass, weight.at)), engines, [1.0]) <= 1.0
+}
