@@ -1,0 +1,109 @@
+#!/usr/bin/env python3
+"""Runs the built program on a million triangles in each format, and on awkward large meshes."""
+import json
+import math
+import os
+import struct
+import subprocess
+import time
+
+RINGS, SEGMENTS = 1000, 500
+MAJOR, MINOR = 4.0, 1.0
+
+
+def torus():
+    points = []
+    for ring in range(RINGS):
+        around = math.tau * ring / RINGS
+        for segment in range(SEGMENTS):
+            tube = math.tau * segment / SEGMENTS
+            radius = MAJOR + MINOR * math.cos(tube)
+            points.append((radius * math.cos(around), radius * math.sin(around), MINOR * math.sin(tube)))
+
+    triangles = []
+    for ring in range(RINGS):
+        here, ahead = ring * SEGMENTS, (ring + 1) % RINGS * SEGMENTS
+        for low in range(SEGMENTS):
+            high = (low + 1) % SEGMENTS
+            triangles += [(here + low, ahead + low, ahead + high), (here + low, ahead + high, here + high)]
+    return points, triangles
+
+
+def hollow_cubes(side):
+    """Cubes that are 1 wide, each with a cavity that's 0.5 wide."""
+    quads = [(0, 2, 3, 1), (4, 5, 7, 6), (0, 1, 5, 4), (2, 6, 7, 3), (0, 4, 6, 2), (1, 3, 7, 5)]
+    points, faces = [], []
+    for cell in range(side**3):
+        center = (cell % side * 2, cell // side % side * 2, cell // side**2 * 2)
+        for half in (0.5, -0.25):  # A negative size turns a cube inside out.
+            faces += [[len(points) + corner for corner in quad] for quad in quads]
+            for corner in range(8):
+                points.append([center[axis] + (half if corner >> axis & 1 else -half) for axis in range(3)])
+    return points, faces
+
+
+def obj(points, faces):
+    lines = ["v %.9f %.9f %.9f\n" % tuple(point) for point in points]
+    lines += ["f %s\n" % " ".join(str(corner + 1) for corner in face) for face in faces]
+    return "".join(lines).encode()
+
+
+def binary_stl(points, triangles):
+    packed = [struct.pack("<3f", *point) for point in points]
+    records = [bytes(12) + packed[a] + packed[b] + packed[c] + bytes(2) for a, b, c in triangles]
+    return bytes(80) + struct.pack("<I", len(triangles)) + b"".join(records)
+
+
+def text_stl(points, triangles):
+    lines = ["vertex %e %e %e\n" % point for point in points]
+    facet = "facet normal 0 0 0\nouter loop\n%s%s%sendloop\nendfacet\n"
+    facets = [facet % (lines[a], lines[b], lines[c]) for a, b, c in triangles]
+    return ("solid\n%sendsolid\n" % "".join(facets)).encode()
+
+
+def run(name, contents, exit_code=0, engine_count=3):
+    """Returns the report on a ship of one mesh, with a ring of engines that's off center."""
+    folder = name.replace(".", "-")
+    os.makedirs(folder, exist_ok=True)
+    angles = [math.tau * index / engine_count for index in range(engine_count)]
+    engines = [
+        {"name": f"engine {angle}", "at": [0.3 + 4 * math.cos(angle), 4 * math.sin(angle), -1], "thrust": 1000}
+        for angle in angles
+    ]
+    parts = [{"name": "hull", "mesh": name, "density": 100}]
+    with open(f"{folder}/ship.json", "w") as file:
+        json.dump({"forward": [0, 0, 1], "parts": parts, "engines": engines}, file)
+    with open(f"{folder}/{name}", "wb") as file:
+        file.write(contents)
+
+    start = time.monotonic()
+    ran = subprocess.run([os.environ["PROGRAM"], folder], capture_output=True, text=True, timeout=60)
+    print(f"{name}: {time.monotonic() - start:.3f} s")
+    assert ran.returncode == exit_code, ran
+    return ran.stdout
+
+
+def volume_in(report):
+    return float(report.splitlines()[1].split()[2])
+
+
+points, triangles = torus()
+
+# By Pappus's theorem, for a polygon that's swept around a polygon.
+section = SEGMENTS / 2 * math.sin(math.tau / SEGMENTS) * MINOR**2
+volume = section * RINGS * math.sin(math.tau / RINGS) * MAJOR
+for name, write in [("binary.stl", binary_stl), ("text.stl", text_stl), ("torus.obj", obj)]:
+    report = run(name, write(points, triangles))
+    assert abs(volume_in(report) - volume) <= 1e-4, report
+    assert "flies straight" in report and "stops the spin" in report, report
+
+# No two of the missing triangles share an edge.
+holed = [triangle for index, triangle in enumerate(triangles) if index % 10 != 0]
+report = run("holed.stl", binary_stl(points, holed), exit_code=1)
+assert '"hull" has 300000 open edges' in report and "Mass" not in report, report
+
+report = run("cavities.obj", obj(*hollow_cubes(32)))
+assert volume_in(report) == 32**3 * 0.875, report
+
+report = run("engines.stl", binary_stl(points, triangles), engine_count=2000)
+assert "flies straight" in report, report
