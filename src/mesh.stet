@@ -40,8 +40,10 @@ pub table BuildError | message: Str {
 // holds a point's position plus one, or 0 if it's free.
 pub type Builder { mesh: Mesh, slots: List<u32> }
 
-pub fn Builder.new() -> Builder {
-  Builder { mesh: Mesh { points: [], triangles: [] }, slots: List.filled(16, u32(0)) }
+// It grows past `expected_points` if it has to.
+pub fn Builder.new(expected_points: Size = 0) -> Builder {
+  slots = List.filled(16 << (expected_points / 4).bit_width(), u32(0))
+  Builder { mesh: Mesh { points: [], triangles: [] }, slots }
 }
 
 inline fn hash(point: Vec) -> u64 {
@@ -50,10 +52,15 @@ inline fn hash(point: Vec) -> u64 {
   (mixed *% 0x9e37_79b9_7f4a_7c15) ^ mixed.mul_high(0x9e37_79b9_7f4a_7c15)
 }
 
+inline fn Builder.first_slot(self, point: Vec) -> Int { Int(hash(point) >> 16) & (@slots.size - 1) }
+
+// Starts to fetch the slot of a point that will be added soon, which would be a cache miss.
+pub inline fn Builder.prefetch(self, place: Vec) { @slots.prefetch(@first_slot(place + 0.0)) }
+
 // Returns the slot that holds this point, or else the free one where it belongs.
 inline fn Builder.slot_for(self, point: Vec) -> Int {
   mask = @slots.size - 1
-  var slot = Int(hash(point) >> 16) & mask
+  var slot = @first_slot(point)
   while @slots[slot] != 0 and @mesh.points[@slots[slot] - 1] != point { slot = (slot + 1) & mask }
   slot
 }

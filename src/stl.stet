@@ -7,6 +7,7 @@ import ./mesh_text { Damage, each_line }
 const count_at = 80
 const header_size = 84
 const record_size = 50  // A normal and three corners, of 12 bytes each, and 2 spare bytes.
+const lookahead = 8     // How many records ahead the hash table's slots are fetched.
 
 inline fn point_at(record: [u8], at: Size) -> Vec {
   require at + 12 <= record.size
@@ -27,9 +28,14 @@ fn read_binary(file: [u8]) -> Mesh {
     }
   }
 
-  var builder = Builder()
+  var builder = Builder(count / 2)  // A closed mesh has about half as many points as triangles.
   for index in 0..count {
     at = header_size + index * record_size
+    if index + lookahead < count {
+      later = file[at + lookahead * record_size..][..record_size]
+      for corner in 1..=3 { builder.prefetch(point_at(later, 12 * corner)) }
+    }
+
     record = file[at..at + record_size]
     builder.add_triangle([
       point_at(record, 12),
