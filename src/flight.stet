@@ -55,7 +55,8 @@ pub fn Craft.of(ship: Body, nose: Vec, thrusters: [Thruster]) -> Craft? {
   largest = effects.sum(effect => effect.force.length() + effect.spin.length())
   if not (0.0 < full_thrust * full_thrust and (largest * largest).is_finite()) { return none }
   if not (full_thrust / ship.mass).is_finite() { return none }
-  Craft { body: ship, nose, thrusters, effects, full_thrust }
+  craft = Craft { body: ship, nose, thrusters, effects, full_thrust }
+  if craft.thrust_line_offset().is_finite() { craft } else { none }
 }
 
 // The main engines at full power, and the others off.

@@ -41,3 +41,10 @@ test "figures that overflow or underflow are refused" {
     each(rear_engine(1e300, 0.0), rear_engine(0.0, 0.0, 1e300), rear_engine(0.0, 0.0, 1e-300))
   expect Craft.of(craft.body, craft.nose, [engine]) is none
 }
+
+test "a line of thrust that overflows is refused, though the spin doesn't" {
+  inertia = space.Mat3.identity<F64>() * 5e86
+  heavy = Body { mass: 1e70, center: vec3(0.0, 0.0, 0.0), inertia }
+  engines = [rear_engine(-1e232, 0.0, 1e8), rear_engine(1e7, 0.0, 1e69)]
+  expect Craft.of(heavy, vec3(0.0, 0.0, 1.0), engines) is none
+}

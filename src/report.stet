@@ -67,7 +67,12 @@ fn describe_spin(craft: Craft, spin: Vec) -> Text {
 }
 
 fn describe_flight(craft: Craft, motion: Motion) -> Text {
-  if not craft.is_steady(motion) { return describe_spin(craft, motion.spin) }
+  if not craft.is_steady(motion) {
+    slides = craft.slide(motion) > flight.max_slide
+    slide = if slides { "\nIt also {describe_slide(craft, motion)}." } else { "" }
+    return describe_spin(craft, motion.spin) + slide
+  }
+
   spin = "{rounded(motion.spin.length().to_degrees(), 4)}°/s² of spin"
   if craft.flies_straight(motion) { return "flies straight, with {spin}" }
   "holds steady, with {spin}, but {describe_slide(craft, motion)}"

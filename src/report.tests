@@ -1,0 +1,103 @@
+// These tests read the advice back out of the report's text, and try it by plain physics.
+import random
+import vectors { vec3 }
+import ./crafts { plain_turn }
+import ./design { Part }
+import ./flight { Thruster }
+import ./plain { Weight }
+import ./shapes { Face, ball, cube, mesh_of }
+
+fn report_on(faces: [Face], take part: Part, take engines: List<Engine>) -> Text {
+  surface = Frozen.of(mesh_of(faces))
+  parts = [Surveyed { part, surface, finding: survey.examine(part, surface) }]
+  write(Design { forward: [0.0, 0.0, 1.0], parts: [part], engines }, parts).text
+}
+
+fn hull() -> Part { Part { name: "hull", mesh: "hull.stl", density: 400.0 } }
+
+// The numbers on the last line that has this text in it.
+fn numbers_beside(text: Str, report: Str) -> List<F64> {
+  line = report.lines().last_where(one => one.contains(text)) else panic("{text} is missing")
+  line.words().filter_map(word => word.trim_chars(ascii_set("(),%")).to_float())
+}
+
+test "the advice works as it's printed" (seed: u32) {
+  var rng = random.new(seed)
+  faces = ball(5, 7, () => 1.8 + 0.4 * rng.float())
+  engines = [("one", -1.0, -0.7), ("two", 1.0, -0.7), ("three", 0.0, 1.0)].map(((name, x, y)) => {
+    Engine {
+      name: "engine {name}",
+      at: [x + 0.2, y, -2.0],
+      thrust: 90_000.0 + 20_000.0 * rng.float(),
+    }
+  })
+
+  report = report_on(faces, hull(), engines)
+  thrusters =
+    engines.map(one => Thruster { at: design.vector(one.at), force: vec3(0.0, 0.0, one.thrust) })
+  weights = plain.weights_of(faces, 400.0)
+  expect report.contains("SPINS") and plain_turn(plain.body_of(weights), thrusters, [1.0; 3]) > 1.0
+
+  settings = engines.map(engine => numbers_beside(engine.name, report)[0] / 100.0)
+  expect settings.all(setting => 0.0 <= setting <= 1.0) and settings.max() == 1.0
+  expect plain_turn(plain.body_of(weights), thrusters, settings) <= 1.0
+
+  [mass, x, y, z] = numbers_beside("Ballast", report) else panic("there's no ballast")
+  loaded = plain.body_of(weights + [Weight { mass, at: vec3(x, y, z) }])
+  expect plain_turn(loaded, thrusters, [1.0; 3]) <= 1.0
+}
+
+test "every throttle is printed exactly" (throttle: Throttle) {
+  printed = percent(throttle).trim_suffix("%").to_float() else panic("it's a number")
+  expect (printed * 10_000.0).round() == F64(throttle)
+}
+
+fn on_cube(take part: Part, at: [F64; 3], pushes: [F64; 3]) -> Text {
+  report_on(cube(-1.0, 1.0), part, [Engine { name: "main", at, thrust: 1000.0, pushes }])
+}
+
+test "a balanced ship needs no advice" {
+  report = on_cube(hull(), [0.0, 0.0, -1.0], [0.0, 0.0, 1.0])
+  expect report.contains("\nWhole ship, with no tanks\n")
+  expect report.ends_with("At full power   flies straight, with 0°/s² of spin\n")
+}
+
+test "a slide is reported, with or without a spin" {
+  steady = on_cube(hull(), [-1.0, 0.0, -1.0], [1.0, 0.0, 1.0])
+  expect steady.contains("holds steady, with 0°/s² of spin, but slides 45° off its nose, toward +x")
+  expect steady.ends_with("Throttles       found no setting that helps\n")
+  expect on_cube(hull(), [-0.9, 0.0, -1.0], [1.0, 0.0, 1.0]).contains("It also slides 45° off")
+}
+
+test "a ship that nothing helps is told so" {
+  report = on_cube(hull(), [0.0, 2.0, -1.0], [0.0, 0.0, 1.0])
+  expect report.contains("the nose swings toward -y\n")
+  expect report.contains("passes (0, 2, 0) m from the balance point")
+  expect report.contains("found no setting that helps") and report.contains("found no spot")
+}
+
+test "ballast is also tried with the tanks the other way" {
+  (fuel_density, verdict) = each(
+    (1e-6, "It works with the tanks empty too."),
+    (800.0, "But the ship would spin with the tanks empty"),
+  )
+
+  expect on_cube(Part { ..hull(), fuel_density }, [0.1, 0.0, -1.0], [0.0, 0.0, 1.0])
+    .contains(verdict)
+}
+
+type Exponent = Int where -300 <= it <= 300
+
+test "extreme numbers give a report or a refusal, and never NaN" (
+  exponents: [Exponent; 5],
+  is_mild: Bool,
+) {
+  sizes = exponents.map(exponent => (10.0).powi(if is_mild { exponent / 15 } else { exponent }))
+  part = Part { ..hull(), density: sizes[0], scale: sizes[1] }
+  engines = [(-sizes[2], sizes[3]), (sizes[1] / 4.0, sizes[4])].map(((x, thrust)) => {
+    Engine { name: "engine", at: [x, 0.0, 0.0], thrust }
+  })
+
+  report = report_on(cube(-1.0, 1.0), part, engines) catch OutOfRange(_) { return }
+  expect not report.lower_ascii().contains("nan") and not report.contains("inf")
+}
