@@ -40,9 +40,8 @@ fn is_possible(shape: Body, bounds: Bounds) -> Bool {
 
 // Fails with the Flaw of a mesh that has no volume.
 pub fn measure(surface: Mesh) -> Solid {
-  claim if succeeds {
-    edges.find_faults(surface).is_empty() and result.shape.mass > 0.0
-  }
+  claim if not edges.find_faults(surface).is_empty() { fails :unclosed(_) }
+  claim if succeeds { result.shape.mass > 0.0 }
 
   faults = edges.find_faults(surface)
   if not faults.is_empty() { fail Flaw.unclosed(faults) }
@@ -51,6 +50,7 @@ pub fn measure(surface: Mesh) -> Solid {
   if not (smallest_size <= size <= largest_size) { fail Flaw.out_of_range }
 
   least_volume = noise * size * size * size
+  prove least_volume >= 0.0
   if pieces.find_inside_out(surface, least_volume) is some(near) {
     fail Flaw.inside_out_piece(near)
   }

@@ -23,7 +23,8 @@ pub fn density_of(part: Part, tanks: Tanks) -> F64 {
 pub fn place_of(part: Part, point: Vec) -> Vec { point * part.scale + design.vector(part.at) }
 
 pub fn examine(part: Part, surface: Mesh) -> Finding {
-  claim if result is :measured(_, _) { edges.find_faults(surface).is_empty() }
+  // A part with faulty edges gets no figures, and they're given as the reason.
+  claim if not edges.find_faults(surface).is_empty() { result is :flawed(:unclosed(_)) }
 
   measured = solid.measure(surface) catch flaw { return :flawed(flaw) }
   shape = measured.shape.placed(part.scale, design.vector(part.at))
