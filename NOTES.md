@@ -14,3 +14,24 @@
 4. A suggested throttle is never below off or above full power.
 5. Advice works: with the throttles or the ballast exactly as printed, the ship stops spinning.
 6. A damaged file gets a message that says what's wrong, and never a crash.
+
+## Other rules that a user would notice
+- Corners are joined only if they're at exactly the same place. A gap of any width is a hole.
+- An edge is open if it has one triangle. Edges with three, five or more, and edges whose triangles
+  face opposite ways, are counted apart, and also cost the part its volume.
+- A triangle with two corners in one place is left out, and isn't counted.
+- A part that's wholly inside out is measured as if it weren't, with a remark.
+- A separate piece that faces inward is a cavity if its outermost points are inside the rest of the
+  part. Otherwise the part is refused. Pieces that share a corner count as one.
+- A part that passes through itself is refused only if no real solid could have its figures.
+- Where parts or pieces overlap, both count.
+- Fuel fills its tank's whole volume. Only full and empty are worked out, and a ship with no tank has
+  one set of figures.
+- "Full power" fires every engine that pushes forward at all. The others only fire in suggested throttles.
+- The allowed spin shrinks with the thrust, so turning all the engines down is never offered as a cure.
+- Throttles keep as much thrust as they can, and at least 1%, but give up to 5% of that to leave almost
+  no spin. If none fly straight, ones that stop the spin and slide at most 45° are offered, and say so.
+- Ballast is one point mass on the ship's surface, no heavier than the ship, and is for full power. It
+  goes where it has the most leverage.
+- Meshes have to be inside the ship's folder, and names of parts, and of engines, have to differ.
+- A mesh can have 2^29 triangles, and a size from 1e-50 to 1e50. Figures that overflow are refused.
