@@ -22,8 +22,9 @@
 - A triangle with two corners in one place is left out, and isn't counted.
 - A part that's wholly inside out is measured as if it weren't, with a remark.
 - A separate piece that faces inward is a cavity if its outermost points are inside the rest of the
-  part. Otherwise the part is refused. Pieces that share a corner count as one.
-- A part that passes through itself is refused only if no real solid could have its figures.
+  part. Otherwise the part is refused.
+- Folds, and inside-out pieces that share a corner with the rest, are looked for at 256 points of the
+  surface. One with under 1% of the area can pass, unless no real solid could have the figures.
 - Where parts or pieces overlap, both count.
 - Fuel fills its tank's whole volume. Only full and empty are worked out, and a ship with no tank has
   one set of figures.

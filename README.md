@@ -72,5 +72,5 @@ skipped is proved. The physics that it uses is only tested.
 - That throttles are found when they exist, and that advice works with its numbers as they're printed.
 - Telling cavities from inside-out pieces, and refusing damaged files without a crash.
 
-**Speed.** On a 4-core Xeon, a million triangles take about 0.16 s as binary STL, 0.3 s as OBJ and 0.9 s
+**Speed.** On a 4-core Xeon, a million triangles take about 0.2 s as binary STL, 0.3 s as OBJ and 0.8 s
 as text STL. The sums take under 10 ms of that, and most of the rest is reading and joining corners.

@@ -1,4 +1,4 @@
-// Finds a separate piece of a closed mesh that's inside out, as a mirrored wing often is. Its edges
+// Finds a piece of a closed mesh that's inside out, as a mirrored wing often is. Its edges
 // are sound, but the sums would subtract its volume. That's only right for a cavity, which faces
 // inward too, but lies within the rest of the solid.
 import vectors { vec2 }
@@ -26,8 +26,8 @@ inline fn find_root(edit parents: [u32], start: u32) -> u32 {
   at
 }
 
-// Numbers the pieces from 0, by union-find. Returns each point's piece, and how many there are.
-fn label_points(surface: Mesh) -> (List<u32>, Int) {
+// Numbers the pieces from 0, by union-find. Returns each point's piece.
+fn label_points(surface: Mesh) -> List<u32> {
   var parents = List.filled_by(surface.points.size, point => u32(point))
   for triangle in surface.triangles {
     a = find_root(edit parents, triangle[0])
@@ -46,7 +46,7 @@ fn label_points(surface: Mesh) -> (List<u32>, Int) {
     count += Int(parent == point)
   }
 
-  (labels, count)
+  labels
 }
 
 fn describe_pieces(surface: Mesh, labels: [u32]) -> List<Piece> {
@@ -72,9 +72,8 @@ inline fn shadow_of(point: Vec) -> Shadow {
   vec2(point.x + 0.3719 * point.z, point.y + 0.6133 * point.z)
 }
 
-// A ray from a point of one piece. `depth` is how many other pieces it leaves, less those it
-// enters.
-data Ray { start: Vec, shadow: Shadow, piece: u32, depth: Int = 0 }
+// `depth` is how many surfaces the ray leaves, less those it enters. It ignores those of `piece`.
+data Ray { start: Vec, shadow: Shadow, piece: u32?, depth: Int = 0 }
 
 // How this side winds around the origin. The reversed side gives exactly the opposite, whatever the
 // rounding, so a ray can't slip between two triangles or be counted by both.
@@ -110,7 +109,7 @@ fn cross_all(edit rays: [Ray], axis: Int, target: Target) {
   split = rays[middle].shadow.component(axis)
   reaches_below = target.low.component(axis) <= split
   reaches_above = target.high.component(axis) >= split
-  if reaches_below and reaches_above and rays[middle].piece != target.piece {
+  if reaches_below and reaches_above and rays[middle].piece != some(target.piece) {
     rays[middle].cross(target.corners, target.shadows)
   }
 
@@ -118,24 +117,7 @@ fn cross_all(edit rays: [Ray], axis: Int, target: Target) {
   if reaches_above { cross_all(edit rays[middle + 1..], 1 - axis, target) }
 }
 
-// Returns a point of a piece that faces the other way from the largest one, and sticks out of the
-// rest. A piece whose volume is within `noise` of zero faces neither way.
-pub fn find_inside_out(surface: Mesh, noise: F64) -> Vec? {
-  (labels, count) = label_points(surface)
-  if count < 2 { return none }
-
-  pieces = describe_pieces(surface, labels)
-  largest = pieces.max_by(piece => piece.volume.abs()) else panic("there are several pieces")
-  outward = largest.volume.sign()
-  var rays = List<Ray>()
-  for index, piece in pieces {
-    if piece.volume * outward >= -noise { continue }
-    for start in piece.extremes {
-      rays.push(Ray { start, shadow: shadow_of(start), piece: u32(index) })
-    }
-  }
-
-  if rays.is_empty() { return none }
+fn cast(edit rays: [Ray], surface: Mesh, labels: [u32]) {
   arrange(edit rays, 0)
   for triangle in surface.triangles {
     corners = surface.corners(triangle)
@@ -144,6 +126,55 @@ pub fn find_inside_out(surface: Mesh, noise: F64) -> Vec? {
     target = Target { corners, shadows: [a, b, c], low, high, piece: labels[triangle[0]] }
     cross_all(edit rays, 0, target)
   }
+}
 
-  rays.first_where(ray => F64(ray.depth) * outward <= 0.0)?.start
+const sample_count = 256
+
+inline fn doubled_area(corners: [Vec; 3]) -> Vec {
+  (corners[1] - corners[0]).cross(corners[2] - corners[0])
+}
+
+// Rays that start at this height over the surface, spread evenly by area.
+fn sample_rays(surface: Mesh, height: F64) -> List<Ray> {
+  total = surface.triangles.sum(triangle => doubled_area(surface.corners(triangle)).length())
+  var rays = List<Ray>(), covered = 0.0
+  for triangle in surface.triangles {
+    [a, b, c] = surface.corners(triangle)
+    normal = doubled_area([a, b, c])
+    covered += normal.length()
+    while (F64(rays.size) + 0.5) * total < covered * F64(sample_count) {
+      start = (a + b + c) / 3.0 + normal * (height / normal.length())
+      rays.push(Ray { start, shadow: shadow_of(start), piece: none })
+    }
+  }
+
+  rays
+}
+
+// Returns a point of a piece that faces the other way from the largest one, and isn't a cavity.
+// `size` is the mesh's longest side. A piece whose volume is within `noise` of zero faces neither
+// way.
+pub fn find_inside_out(surface: Mesh, size: F64, noise: F64) -> Vec? {
+  labels = label_points(surface)
+  pieces = describe_pieces(surface, labels)
+  largest = try pieces.max_by(piece => piece.volume.abs())
+  outward = if largest.volume < 0.0 { -1.0 } else { 1.0 }
+
+  // The samples are for pieces that touch at a corner, and so count as one, and for folds. They
+  // start clear of the rounding in an STL file, which can make two sides of a sheet cross.
+  var rays = sample_rays(surface, 1e-5 * size * outward)
+  for index, piece in pieces {
+    if piece.volume * outward >= -noise { continue }
+    for start in piece.extremes {
+      rays.push(Ray { start, shadow: shadow_of(start), piece: u32(index) })
+    }
+  }
+
+  cast(edit rays, surface, labels)
+  stray = rays.first_where(ray => ray.piece is not none and F64(ray.depth) * outward <= 0.0)
+  if stray is some(ray) { return ray.start }
+
+  // One sample alone may have hit a speck that makes no difference.
+  sunken = rays.filter(ray => ray.piece is none and F64(ray.depth) * outward < 0.0)
+  sunken.get(1)?.start
 }

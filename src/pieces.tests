@@ -3,8 +3,8 @@ import ./shapes { Face, ball, box, cube, inside_out, mesh_of, moved }
 
 // The answer has to be the same if the whole mesh is turned inside out.
 fn has_stray(faces: [Face]) -> Bool {
-  found = find_inside_out(mesh_of(faces), 1e-9) is not none
-  expect found == (find_inside_out(mesh_of(inside_out(faces)), 1e-9) is not none)
+  found = find_inside_out(mesh_of(faces), 10.0, 1e-9) is not none
+  expect found == (find_inside_out(mesh_of(inside_out(faces)), 10.0, 1e-9) is not none)
   found
 }
 
@@ -24,6 +24,13 @@ test "an inside-out piece is found if it sticks out, or floats in a cavity" {
   expect has_stray(cube(0.0, 4.0) + inside_out(cube(3.0, 5.0)))
   expect has_stray(cube(0.0, 9.0) + inside_out(cube(1.0, 8.0) + cube(2.0, 3.0)))
   expect has_stray(ball(8, 8, () => 1.0) + inside_out(cube(0.8, 0.9)))
+}
+
+test "a block that touches at a corner, an edge or a face is found only if it's inside out" {
+  low = each(vec3(2.0, 2.0, 2.0), vec3(2.0, 2.0, 0.0), vec3(2.0, 0.0, 0.0))
+  block = box(low, vec3(2.5, low.y + 2.0, low.z + 2.0))
+  expect not has_stray(cube(0.0, 2.0) + block)
+  expect has_stray(cube(0.0, 2.0) + inside_out(block))
 }
 
 test "a ray that goes exactly through a corner is counted once" {

@@ -51,7 +51,7 @@ pub fn measure(surface: Mesh) -> Solid {
 
   least_volume = noise * size * size * size
   prove least_volume >= 0.0
-  if pieces.find_inside_out(surface, least_volume) is some(near) {
+  if pieces.find_inside_out(surface, size, least_volume) is some(near) {
     fail Flaw.inside_out_piece(near)
   }
 

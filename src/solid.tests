@@ -30,7 +30,17 @@ test "foil and wire are solids, at any slant" {
 test "a box that's pulled through itself gets no volume" {
   // One end is mirrored, so the box pinches to a line and is inside out beyond it.
   pinched = moved(cube(-1.0, 1.0), p => if p.z > 0.0 { vec3(-0.8 * p.x, p.y, p.z) } else { p })
-  expect measure(mesh_of(pinched)) fails :tangled
+  surface = mesh_of(pinched)
+  expect measure(surface) fails :inside_out_piece(_)
+  bounds = surface.bounds() else panic("it has points")
+  expect not is_possible(sums.integrate(surface, bounds.middle()), bounds)
+}
+
+test "a fold that's too small to be sampled is refused if it makes the figures impossible" {
+  // A thread of no thickness joins the cube to a speck far away, which is inside out.
+  thread = [[vec3(1.0, 1.0, 1.0), vec3(1.0, 1.0, 1.0) * 50.0, vec3(1.0, 1.0, 1.0) * 99.0]]
+  speck = inside_out(cube(99.0, 99.04))
+  expect measure(mesh_of(cube(0.0, 1.0) + thread + inside_out(thread) + speck)) fails :tangled
 }
 
 test "a size that would overflow or underflow is refused" {
