@@ -31,7 +31,7 @@ expect_text out '"hull" has 3 open edges'
 
 echo 'f 2 3 4' >> ship/hull.obj
 expect_exit 0 "$PROGRAM" ship
-expect_text out 'Balance point  (1.5, 0.25, 0.25) m'
+expect_text out 'Balance point   (1.5, 0.25, 0.25) m'
 
 # A link can't lead out of the ship's folder.
 mv ship/hull.obj outside.obj
