@@ -1,6 +1,5 @@
 // The plain version of the mass figures. It shares no formula with the program: each tetrahedron
 // is replaced by four weights that have its mass, center and inertia, and those are added singly.
-import arrays
 import vectors { vec3 }
 import extra/space
 import ./body { Body, Matrix }
@@ -31,7 +30,7 @@ pub fn body_of(weights: [Weight]) -> Body {
   center = start + moment / mass
 
   // A column of the inertia tensor is the angular momentum at unit speed about its axis.
-  [x, y, z] = arrays.map([vec3(1.0, 0.0, 0.0), vec3(0.0, 1.0, 0.0), vec3(0.0, 0.0, 1.0)], axis => {
+  columns = [vec3(1.0, 0.0, 0.0), vec3(0.0, 1.0, 0.0), vec3(0.0, 0.0, 1.0)].map(axis => {
     var momentum = vec3(0.0, 0.0, 0.0)
     for weight in weights {
       arm = weight.at - center
@@ -41,7 +40,7 @@ pub fn body_of(weights: [Weight]) -> Body {
     momentum
   })
 
-  Body { mass, center, inertia: space.Mat3 { x, y, z } }
+  Body { mass, center, inertia: space.Mat3 { x: columns[0], y: columns[1], z: columns[2] } }
 }
 
 fn largest_entry(matrix: Matrix) -> F64 {
