@@ -58,7 +58,7 @@ ten-thousandth of L³. Thinner ones lose digits. The report rounds to about six 
 
 **Proved**
 - A part in which open or otherwise faulty edges were found gets no volume, and a ship gets mass
-  figures just when all of its parts do. Finding and counting the edges is only tested.
+  figures only if all of its parts do. Finding and counting the edges is only tested.
 - Whatever number the solver comes up with, it becomes a throttle from off to full power, and a
   suggestion can hold no other kind.
 
