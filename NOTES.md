@@ -1,11 +1,7 @@
 # Notes
 
 ## Open questions
-- SPEC.md names no file formats. A ship is a folder with a ship.json, and meshes in STL or OBJ.
-- It doesn't say how straight is straight. Here, a ship flies straight if ten seconds at full power,
-  from rest, turn it by at most 1°, and its push is within 1° of its nose.
-- It doesn't say what becomes of a ship that has an open part. The closed parts are still listed, but
-  the ship gets no figures and no advice, since they'd be wrong without that part.
+None.
 
 ## What must always hold
 1. A part with open edges is named, with the exact number of them.
@@ -16,6 +12,10 @@
 6. A damaged file gets a message that says what's wrong, and never a crash.
 
 ## Other rules that a user would notice
+- A ship is a folder with a ship.json, and meshes in STL or OBJ.
+- A ship flies straight if ten seconds at full power, from rest, turn it by at most 1°, and its push is
+  within 1° of its nose.
+- A ship with an open part gets no totals and no advice. Its closed parts are still listed.
 - Corners are joined only if they're at exactly the same place. A gap of any width is a hole.
 - An edge is open if it has one triangle. Edges with three, five or more, and edges whose triangles
   face opposite ways, are counted apart, and also cost the part its volume.
