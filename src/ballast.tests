@@ -1,8 +1,12 @@
+import math
 import random
 import vectors { vec3 }
+import extra/space/shapes as geometry
 import ./crafts { craft_with, plain_turn, rear_engine }
 import ./design { Part }
 import ./flight { Thruster }
+import ./obj
+import ./prisms { outlines_as_obj, prism }
 import ./shapes { Face, ball, box, cube, mesh_of }
 
 fn part_of(faces: [Face], at: [F64; 3] = [0.0, 0.0, 0.0]) -> Surveyed {
@@ -45,4 +49,59 @@ test "a weight is found on a ball's skin for any small miss, and stops the spin"
   weight = suggest(craft, [part_of(ball(8, 12, () => 2.0))]) else panic("no spot was found")
   expect 1.85 < weight.at.length() < 2.001
   expect plain_turn(craft.body.joined(Body.point(weight.mass, weight.at)), engines, [1.0]) <= 1.0
+}
+
+fn part_drawn_as(outlines: [List<Vec>]) -> Surveyed {
+  part = Part { name: "part", mesh: "part.obj", density: 1.0 }
+  model = obj.read("o part\n{outlines_as_obj(outlines)}")
+  surface = Frozen.of(model.select("part") else panic("it has that name"))
+  Surveyed { part, surface, finding: survey.examine(part, surface) }
+}
+
+fn distance_to(skin: [Face], point: Vec) -> F64 {
+  gaps =
+    skin.map(([a, b, c]) => (geometry.closest_point_on_triangle(point, a, b, c) - point).length())
+  gaps.min() else panic("there are triangles")
+}
+
+// How far the skin reaches from the z axis, straight along `outward`.
+fn plain_reach(skin: [Face], outward: Vec) -> F64 {
+  var reach = 0.0
+  for [a, b, c] in skin {
+    for (from, to) in [(a.xy(), b.xy()), (b.xy(), c.xy()), (c.xy(), a.xy())] {
+      if outward.xy().cross(from) * outward.xy().cross(to) >= 0.0 { continue }
+      reach = max(reach, from.cross(to) / outward.xy().cross(to - from))
+    }
+  }
+
+  reach
+}
+
+test "a weight is on the part that it names, with the most leverage, whatever its faces" (
+  seed: u32,
+) {
+  var rng = random.new(seed)
+  drawings = List.filled_by(1 + rng.below(2), _ => {
+    shift = vec3(rng.float() - 0.5, rng.float() - 0.5, rng.float() - 0.5) * 4.0
+    prism(edit rng).moved(point => point + shift).rounded(6 + 9 * rng.below(2))
+  })
+
+  parts = drawings.map(drawing => part_drawn_as(drawing.outlines))
+  for _ in 0..8 {
+    (angle, miss) = (math.tau * rng.float(), 0.05 + rng.float())
+    outward = vec3(angle.cos(), angle.sin(), 0.0)
+    engines = [rear_engine(miss * outward.x, miss * outward.y)]
+    craft = craft_with(engines)
+    reach = plain_reach(drawings.flat_map(drawing => drawing.skin), outward)
+
+    // A weight as heavy as the ship moves the balance point halfway to itself.
+    suggested = suggest(craft, parts)
+    expect (suggested is none) == (reach < 2.0 * miss)
+    weight = suggested else continue
+
+    // Spots are printed to a millimeter here.
+    expect distance_to(drawings[weight.part].skin, weight.at) < 0.001
+    expect (weight.at.dot(outward) - reach).abs() < 0.001
+    expect plain_turn(craft.body.joined(Body.point(weight.mass, weight.at)), engines, [1.0]) <= 1.0
+  }
 }

@@ -1,0 +1,106 @@
+// Random prisms for tests, whose ends are flat faces of awkward shapes.
+import math { tau }
+import random { Rng }
+import vectors { vec3 }
+import extra/space
+import ./mesh { Vec }
+import ./shapes { Face, inside_out, moved }
+
+// One surface, twice over: as the faces that a modeler drew, and as triangles that cover just those.
+// The triangles are known from how the shape was made, and not by splitting the faces.
+pub data Drawing { outlines: List<List<Vec>>, skin: List<Face> }
+
+pub fn Drawing.moved(self, move: fn(Vec) -> Vec) -> Drawing {
+  Drawing { outlines: @outlines.map(outline => outline.map(move)), skin: moved(@skin, move) }
+}
+
+// As a file with this many decimal places would have it.
+pub fn Drawing.rounded(self, places: Int) -> Drawing {
+  unit = (10.0).powi(places)
+  @moved(point => point.map(number => (number * unit).round() / unit))
+}
+
+pub fn outlines_as_obj(outlines: [List<Vec>]) -> Text {
+  var file = ""
+  for outline in outlines {
+    for corner in outline { file.add("v {corner.x} {corner.y} {corner.z}\n") }
+    file.add("f {List.filled_by(outline.size, index => "{index - outline.size}").join(" ")}\n")
+  }
+
+  file
+}
+
+pub fn starting_at(outline: [Vec], first: Int) -> List<Vec> { outline[first..] + outline[..first] }
+
+// A shape in the plane z = 0.
+data Section { outline: List<Vec>, tiles: List<Face> }
+
+fn halves(a: Vec, b: Vec, c: Vec, d: Vec) -> List<Face> { [[a, b, c], [a, c, d]] }
+
+fn around(count: Size, radius: fn() -> F64) -> List<Vec> {
+  List.filled_by(count, index => {
+    angle = tau * F64(index) / F64(count)
+    vec3(angle.cos(), angle.sin(), 0.0) * radius()
+  })
+}
+
+// Spikes and notches around a middle, as in an X.
+fn star(edit rng: Rng) -> Section {
+  count = 4 + rng.below(9)
+  outline = around(count, () => 0.5 + 3.5 * rng.float())
+  tiles = List.filled_by(count, i => [vec3(0.0, 0.0, 0.0), outline[i], outline[(i + 1) % count]])
+  Section { outline, tiles }
+}
+
+// Columns side by side, as in an L, a U or an H. Corners are often in line, or listed twice.
+fn comb(edit rng: Rng) -> Section {
+  var bottom = List<Vec>(), top = List<Vec>(), tiles = List<Face>()
+  for column in 0..2 + rng.below(5) {
+    (left, right) = (F64(column), F64(column + 1))
+    (low, high) = (-F64(1 + rng.below(3)), F64(1 + rng.below(3)))
+    (a, b) = (vec3(left, low, 0.0), vec3(right, low, 0.0))
+    (c, d) = (vec3(right, high, 0.0), vec3(left, high, 0.0))
+    bottom.extend([a, b])
+    top.extend([d, c])
+    tiles += halves(a, b, c, d)
+  }
+
+  Section { outline: bottom + top.reversed(), tiles }
+}
+
+// A face with a hole. Its outline goes in to the hole and comes back along the same line.
+fn ring(edit rng: Rng) -> Section {
+  count = 3 + rng.below(6)
+  outer = around(count, () => 2.0 + 2.0 * rng.float())
+  inner = around(count, () => 0.5 + rng.float())
+  var tiles = List<Face>()
+  for i in 0..count {
+    tiles += halves(inner[i], outer[i], outer[(i + 1) % count], inner[(i + 1) % count])
+  }
+
+  Section { outline: outer + [outer[0], inner[0]] + inner.reversed(), tiles }
+}
+
+// A closed prism a few meters across, along the axes or at a slant. Each face starts at any corner.
+pub fn prism(edit rng: Rng) -> Drawing {
+  Section { outline, tiles } = match rng.below(3) {
+    0 => star(edit rng)
+    1 => comb(edit rng)
+    else => ring(edit rng)
+  }
+
+  up = vec3(0.0, 0.0, 1.0 + 3.0 * rng.float())
+  var outlines: List<List<Vec>> = [outline.reversed(), outline.map(corner => corner + up)]
+  var skin = inside_out(tiles) + moved(tiles, corner => corner + up)
+  for index, from in outline {
+    to = outline[(index + 1) % outline.size]
+    if from == to { continue }
+    outlines.push([from, to, to + up, from + up])
+    skin += halves(from, to, to + up, from + up)
+  }
+
+  listed = outlines.map(face => starting_at(face, rng.below(face.size)))
+  slant = vec3(rng.float(), rng.float(), rng.float()) * F64(rng.below(4))
+  turn = space.Quat.from_rotation_vector(slant)
+  Drawing { outlines: listed, skin }.moved(point => turn.rotate(point))
+}
