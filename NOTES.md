@@ -9,6 +9,7 @@ None.
 3. Mass, balance point and inertia agree with a plain version, within the tolerance in README.md.
 4. A suggested throttle is never below off or above full power.
 5. Advice works: with the throttles or the ballast exactly as printed, the ship stops spinning.
+   Ballast is on a face of the part that it names, as that was modeled, to within the printed digits.
 6. A damaged file gets a message that says what's wrong, and never a crash.
 
 ## Other rules that a user would notice

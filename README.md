@@ -50,6 +50,16 @@ Each part has to be closed. One that isn't gets no volume, and a line such as:
 
     "hull" has 4 open edges. One runs from (-1, -1, -3) to (-1, 1, -3). Fill the holes.
 
+**Faces.** An OBJ face can have any number of corners, and can be concave. Ballast goes on a face as it
+was modeled, at a spot with the most leverage. That includes a face that's flat apart from rounding.
+
+A face that's warped, or whose outline crosses itself, has no single surface. It's taken to be the fan
+of triangles around its first corner. Ballast goes only on its outline, or where the fan is inside the
+outline an odd number of times, as seen facing the largest triangle. The limit is that your game may
+split that face another way. The spot can then be off the game's surface by as much as the face is
+warped, and may not have the most leverage, and the mass figures can differ too. To be sure, export
+such faces as triangles.
+
 ## How sure the answers are
 **Tolerance.** The SIMD sums agree with a plain version to one part in a billion: volume and mass
 within 1e-9 of themselves, the center within 1e-9 × L, and inertia within 1e-9 × mass × L², where L is
@@ -70,6 +80,7 @@ skipped is proved. The physics that it uses is only tested.
 - The tolerance, against [the plain version](src/plain.tests), on shapes of many sizes and slants.
 - The edge counts, against a look at every pair of points.
 - That throttles are found when they exist, and that advice works with its numbers as they're printed.
+- That ballast is on the part that it names and has the most leverage, on prisms with concave ends.
 - Telling cavities from inside-out pieces, and refusing damaged files without a crash.
 
 **Speed.** On a 4-core Xeon, a million triangles take about 0.2 s as binary STL, 0.3 s as OBJ and 0.8 s

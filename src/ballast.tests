@@ -6,7 +6,7 @@ import ./crafts { craft_with, plain_turn, rear_engine }
 import ./design { Part }
 import ./flight { Thruster }
 import ./obj
-import ./prisms { outlines_as_obj, prism }
+import ./prisms { outlines_as_obj, prism, starting_at }
 import ./shapes { Face, ball, box, cube, mesh_of }
 
 fn part_of(faces: [Face], at: [F64; 3] = [0.0, 0.0, 0.0]) -> Surveyed {
@@ -104,4 +104,37 @@ test "a weight is on the part that it names, with the most leverage, whatever it
     expect (weight.at.dot(outward) - reach).abs() < 0.001
     expect plain_turn(craft.body.joined(Body.point(weight.mass, weight.at)), engines, [1.0]) <= 1.0
   }
+}
+
+// The farthest spot toward +x, in the plane y = 0, on a sheet that has this face on both sides.
+fn spot_on(outline: [Vec], first: Int) -> Vec? {
+  front = starting_at(outline, first)
+  sheet = part_drawn_as([front, starting_at(front.reversed(), front.size - 1)])
+  farthest_spot([sheet], vec3(0.0, 0.0, 0.0), vec3(1.0, 0.0, 0.0), vec3(0.0, 0.0, 1.0))?.at
+}
+
+fn corners(places: [[Int; 3]]) -> List<Vec> {
+  places.map(([x, y, z]) => vec3(F64(x), F64(y), F64(z)))
+}
+
+test "along a flat side, the spot is level with the center" {
+  side = corners([[1, -1, -3], [1, 1, -3], [1, 1, 3], [1, -1, 3]])
+  expect spot_on(side, each(0..4)) == vec3(1.0, 0.0, 0.0)
+}
+
+test "a spike of no width takes no weight" {
+  spiked = corners([[0, -1, 0], [2, -1, 0], [5, 1, 0], [2, -1, 0], [2, 1, 0], [0, 1, 0]])
+  expect spot_on(spiked, each(0..6)) == vec3(2.0, 0.0, 0.0)
+}
+
+test "a warped face is split from its first corner" {
+  saddle = corners([[2, -1, -3], [1, 1, -3], [2, 1, 3], [1, -1, 3]])
+  expect spot_on(saddle, 0) == vec3(2.0, 0.0, 0.0)
+  expect spot_on(saddle, 1)?.x == 1.5
+}
+
+test "the notch of a warped or a crossed face takes no weight" {
+  warped = corners([[4, -4, 1], [2, 0, 0], [4, 4, 0], [1, 0, 0]])
+  crossed = corners([[1, -1, 0], [3, -1, 0], [1, 1, 0], [3, 1, 0]])
+  expect spot_on(each(warped, crossed), each(0..4)) == vec3(2.0, 0.0, 0.0)
 }

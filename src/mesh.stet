@@ -11,7 +11,22 @@ pub type Triangle = [u32; 3]
 pub const max_triangles = 1 << 29
 
 // The points are finite and all different, and no triangle uses one twice.
-pub type Mesh { pub readonly points: List<Vec>, pub readonly triangles: List<Triangle> }
+//
+// Each face is kept as a fan of triangles around its first corner. The fan of a concave face can
+// stick out of it, in layers that face opposite ways. Those cancel in a sum, but aren't surface, so
+// code that needs to know where a face is has to ask fans.stet.
+pub type Mesh {
+  pub readonly points: List<Vec>,
+  pub readonly triangles: List<Triangle>,
+  face_ends: List<u32>,  // where each face's fan ends in `triangles`
+}
+
+pub fn Mesh.face_count(self) -> Size { @face_ends.size }
+
+pub inline fn Mesh.fan(self, face: Int) -> [Triangle] {
+  start = if face == 0 { 0 } else { @face_ends[face - 1] }
+  @triangles[start..@face_ends[face]]
+}
 
 pub inline fn Mesh.corners(self, triangle: Triangle) -> [Vec; 3] {
   [@points[triangle[0]], @points[triangle[1]], @points[triangle[2]]]
@@ -43,7 +58,7 @@ pub type Builder { mesh: Mesh, slots: List<u32> }
 // It grows past `expected_points` if it has to.
 pub fn Builder.new(expected_points: Size = 0) -> Builder {
   slots = List.filled(16 << (expected_points / 4).bit_width(), u32(0))
-  Builder { mesh: Mesh { points: [], triangles: [] }, slots }
+  Builder { mesh: Mesh { points: [], triangles: [], face_ends: [] }, slots }
 }
 
 inline fn hash(point: Vec) -> u64 {
@@ -85,7 +100,7 @@ pub inline fn Builder.add_point(edit self, place: Vec) -> u32 {
   u32(count - 1)
 }
 
-// Takes positions that `add_point` returned.
+// Adds the next triangle of a face's fan. Takes positions that `add_point` returned.
 pub inline fn Builder.connect(edit self, a: u32, b: u32, c: u32) {
   require a != b and b != c and c != a
 
@@ -93,11 +108,17 @@ pub inline fn Builder.connect(edit self, a: u32, b: u32, c: u32) {
   @mesh.triangles.push([a, b, c])
 }
 
+// Makes one face of the triangles since the last one, if there are any.
+pub inline fn Builder.end_face(edit self) {
+  end = u32(@mesh.triangles.size)
+  if end > (@mesh.face_ends.last() else 0) { @mesh.face_ends.push(end) }
+}
+
 // A triangle with two corners in one place is left out of a mesh. It covers nothing, and would hide
 // an open edge that it lay along.
 pub inline fn is_collapsed(a: Vec, b: Vec, c: Vec) -> Bool { a == b or b == c or c == a }
 
-pub fn Builder.add_triangle(edit self, corners: [Vec; 3]) {
+inline fn Builder.add_to_fan(edit self, corners: [Vec; 3]) {
   [a, b, c] = corners
   if is_collapsed(a, b, c) { return }
   first = @add_point(a)
@@ -106,6 +127,16 @@ pub fn Builder.add_triangle(edit self, corners: [Vec; 3]) {
   @connect(first, second, third)
 }
 
-pub fn Builder.triangle_count(self) -> Size { @mesh.triangles.size }
+pub fn Builder.add_triangle(edit self, corners: [Vec; 3]) {
+  @add_to_fan(corners)
+  @end_face()
+}
+
+pub fn Builder.copy_face(edit self, source: Mesh, face: Int) {
+  for triangle in source.fan(face) { @add_to_fan(source.corners(triangle)) }
+  @end_face()
+}
+
+pub fn Builder.face_count(self) -> Size { @mesh.face_count() }
 
 pub fn Builder.finish(take self) -> Mesh { take @mesh }

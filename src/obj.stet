@@ -3,7 +3,7 @@
 import ./mesh { Builder, Mesh, Vec }
 import ./mesh_text { Damage, Words, each_line }
 
-// The triangles from `start` to the next section's belong to this object and this group.
+// The faces from `start` to the next section's belong to this object and this group.
 data Section { start: Size, object: Text, group: Text }
 
 pub type Model { pub readonly whole: Frozen<Mesh>, sections: List<Section> }
@@ -22,9 +22,9 @@ pub fn Model.select(self, name: Str) -> Mesh? {
   for index, section in @sections {
     if section.object != name and section.group != name { continue }
     is_found = true
-    end = @sections.get(index + 1)?.start else @whole.triangles.size
-    for triangle in @whole.triangles[section.start..end] {
-      builder.add_triangle(@whole.corners(triangle)) catch _ { panic("the whole mesh was built") }
+    end = @sections.get(index + 1)?.start else @whole.face_count()
+    for face in section.start..end {
+      builder.copy_face(@whole, face) catch _ { panic("the whole mesh was built") }
     }
   }
 
@@ -52,8 +52,7 @@ inline fn Reader.point_of(edit self, index: Int) -> u32 {
   point
 }
 
-// Splits a face into a fan of triangles. That's right even for a concave face, since the triangles
-// that stick out of it face backward, and cancel.
+// Splits a face into a fan of triangles around its first corner.
 fn Reader.add_face(edit self, edit words: Words) {
   var first = 0, previous = 0, count = 0
   loop {
@@ -69,6 +68,8 @@ fn Reader.add_face(edit self, edit words: Words) {
   if count < 3 {
     fail Damage { message: "a face needs at least three corners" }
   }
+
+  @builder.end_face()
 }
 
 inline fn Reader.add_triangle(edit self, a: Int, b: Int, c: Int) {
@@ -80,7 +81,7 @@ inline fn Reader.add_triangle(edit self, a: Int, b: Int, c: Int) {
 }
 
 fn Reader.start_section(edit self, take object: Text, take group: Text) {
-  @sections.push(Section { start: @builder.triangle_count(), object, group })
+  @sections.push(Section { start: @builder.face_count(), object, group })
 }
 
 pub fn read(file: [u8]) -> Model {

@@ -2,6 +2,7 @@
 // are sound, but the sums would subtract its volume. That's only right for a cavity, which faces
 // inward too, but lies within the rest of the solid.
 import vectors { vec2 }
+import ./fans { Shadow, doubled_area, winding }
 import ./mesh { Mesh, Vec }
 
 // Triangles that are joined by their corners. `volume` is signed, and `extremes` has the piece's
@@ -65,8 +66,6 @@ fn describe_pieces(surface: Mesh, labels: [u32]) -> List<Piece> {
   pieces
 }
 
-type Shadow = vectors.Vec2<F64>
-
 // Where a point is seen from along the rays. They're slanted, because models line up with the axes.
 inline fn shadow_of(point: Vec) -> Shadow {
   vec2(point.x + 0.3719 * point.z, point.y + 0.6133 * point.z)
@@ -74,13 +73,6 @@ inline fn shadow_of(point: Vec) -> Shadow {
 
 // `depth` is how many surfaces the ray leaves, less those it enters. It ignores those of `piece`.
 data Ray { start: Vec, shadow: Shadow, piece: u32?, depth: Int = 0 }
-
-// How this side winds around the origin. The reversed side gives exactly the opposite, whatever the
-// rounding, so a ray can't slip between two triangles or be counted by both.
-inline fn winding(from: Shadow, to: Shadow) -> Int {
-  turn = from.cross(to)
-  Int(from.y <= 0.0 < to.y and turn > 0.0) - Int(to.y <= 0.0 < from.y and turn < 0.0)
-}
 
 fn Ray.cross(edit self, corners: [Vec; 3], shadows: [Shadow; 3]) {
   (a, b, c) = (shadows[0] - @shadow, shadows[1] - @shadow, shadows[2] - @shadow)
@@ -129,10 +121,6 @@ fn cast(edit rays: [Ray], surface: Mesh, labels: [u32]) {
 }
 
 const sample_count = 256
-
-inline fn doubled_area(corners: [Vec; 3]) -> Vec {
-  (corners[1] - corners[0]).cross(corners[2] - corners[0])
-}
 
 // Rays that start at this height over the surface, spread evenly by area.
 fn sample_rays(surface: Mesh, height: F64) -> List<Ray> {

@@ -6,8 +6,8 @@ import extra/space
 import ./mesh { Vec }
 import ./shapes { Face, inside_out, moved }
 
-// One surface, twice over: as the faces that a modeler drew, and as triangles that cover just those.
-// The triangles are known from how the shape was made, and not by splitting the faces.
+// One surface, twice over: as the faces that a modeler drew, and as triangles that cover just
+// those. The triangles are known from how the shape was made, and not by splitting the faces.
 pub data Drawing { outlines: List<List<Vec>>, skin: List<Face> }
 
 pub fn Drawing.moved(self, move: fn(Vec) -> Vec) -> Drawing {

@@ -1,0 +1,55 @@
+// Recovers a face as it was modeled from its fan of triangles.
+import vectors { vec2 }
+import ./mesh { Mesh, Triangle, Vec }
+
+// Visits each side of a face's outline, and not the seams between its triangles.
+pub inline fn each_edge(fan: [Triangle], visit: fn(u32, u32)) {
+  for index, [hub, from, to] in fan {
+    if index == 0 or fan[index - 1][2] != from { visit(hub, from) }
+    visit(from, to)
+    if index == fan.size - 1 or fan[index + 1][1] != to { visit(to, hub) }
+  }
+}
+
+// The edges that have the face on one side. One that the outline runs along both ways, as it does
+// to reach a hole or an island, may be in the open air.
+pub fn border(fan: [Triangle]) -> List<(u32, u32)> {
+  var edges = Set<(u32, u32)>()
+  each_edge(fan, (from, to) => edges.add((from, to)))
+  edges.keys().filter(((from, to)) => not edges.has((to, from)))
+}
+
+// The direction that a face is seen head-on from, or none if it has no area. It's taken from the
+// largest triangle, since the triangles of an outline that crosses itself can add up to nothing.
+fn normal_of(surface: Mesh, fan: [Triangle]) -> Vec? {
+  largest = try fan.max_by(triangle => doubled_area(surface.corners(triangle)).length_squared())
+  doubled_area(surface.corners(largest)).normalize()
+}
+
+pub inline fn doubled_area(corners: [Vec; 3]) -> Vec {
+  (corners[1] - corners[0]).cross(corners[2] - corners[0])
+}
+
+pub type Shadow = vectors.Vec2<F64>
+
+// How this side winds around the origin. The reversed side gives exactly the opposite, whatever the
+// rounding, so a ray can't slip between two triangles or be counted by both.
+pub inline fn winding(from: Shadow, to: Shadow) -> Int {
+  turn = from.cross(to)
+  Int(from.y <= 0.0 < to.y and turn > 0.0) - Int(to.y <= 0.0 < from.y and turn < 0.0)
+}
+
+// True if the point is inside the face's outline, seen head-on. On the outline, it may go either
+// way.
+pub fn covers(surface: Mesh, fan: [Triangle], point: Vec) -> Bool {
+  normal = normal_of(surface, fan) else return false
+  across = normal.unit_perpendicular() else panic("a normal has a length")
+  up = normal.cross(across)
+  var turns = 0
+  each_edge(fan, (from, to) => {
+    (a, b) = (surface.points[from] - point, surface.points[to] - point)
+    turns += winding(vec2(a.dot(across), a.dot(up)), vec2(b.dot(across), b.dot(up)))
+  })
+
+  turns % 2 != 0
+}
