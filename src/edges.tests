@@ -1,4 +1,6 @@
 import vectors { vec3 }
+import ./obj
+import ./prisms { outlines_as_obj, starting_at }
 import ./shapes { Face, ball, box, cube, inside_out, mesh_of }
 
 fn counts(faces: [Face]) -> List<(Fault, Int)> {
@@ -63,4 +65,14 @@ test "the counts match a look at every pair of points" (triangles: List<[Corner;
       is some(FaultyEdges { fault: :open, example: (a, b), .. }) {
     expect open.has((a, b)) or open.has((b, a))
   }
+}
+
+fn counts_in_obj(outlines: [List<Vec>]) -> List<(Fault, Int)> {
+  find_faults(obj.read(outlines_as_obj(outlines)).whole).map(edges => (edges.fault, edges.count))
+}
+
+test "an open edge across the notch of a V is counted, whichever corner is listed first" {
+  (right, notch, left) = (vec3(4.0, 1.0, 0.0), vec3(0.0, 0.5, 0.0), vec3(-4.0, 1.0, 0.0))
+  v = starting_at([right, notch, left, vec3(0.0, -1.0, 0.0)], each(0..4))
+  expect counts_in_obj([v, [left, notch, right]]) == [(:open, 3)]
 }
