@@ -1,3 +1,4 @@
+import random
 import vectors { vec3 }
 import ./obj
 import ./prisms { outlines_as_obj, starting_at }
@@ -75,4 +76,45 @@ test "an open edge across the notch of a V is counted, whichever corner is liste
   (right, notch, left) = (vec3(4.0, 1.0, 0.0), vec3(0.0, 0.5, 0.0), vec3(-4.0, 1.0, 0.0))
   v = starting_at([right, notch, left, vec3(0.0, -1.0, 0.0)], each(0..4))
   expect counts_in_obj([v, [left, notch, right]]) == [(:open, 3)]
+}
+
+// Drops repeated corners and spikes of no width, until there are none.
+fn tidied(take outline: List<Int>) -> List<Int> {
+  for index in 0..outline.size {
+    (before, after) = ((index + outline.size - 1) % outline.size, (index + 1) % outline.size)
+    if outline[before] == outline[index] or outline[before] == outline[after] {
+      return tidied(outline[..index] + outline[index + 1..])
+    }
+  }
+
+  outline
+}
+
+test "the counts are of the edges that were drawn, for faces of any shape" (seed: u32) {
+  var rng = random.new(seed), runs = [[0; 6]; 6]
+  outlines =
+    List.filled_by(1 + rng.below(5), _ => List.filled_by(3 + rng.below(7), _ => rng.below(6)))
+  for outline in outlines.map(one => tidied(one)) {
+    for index, from in outline { runs[from][outline[(index + 1) % outline.size]] += 1 }
+  }
+
+  drawn = outlines.map(outline => outline.map(place))
+  expect counts_in_obj(drawn) == plain_counts((from, to) => runs[from][to])
+}
+
+// `runs` says how many faces run from one corner to another.
+fn plain_counts(runs: fn(Int, Int) -> Int) -> List<(Fault, Int)> {
+  var open = 0, branched = 0, flipped = 0
+  for from in 0..6 {
+    for to in 0..from {
+      match runs(from, to) + runs(to, from) {
+        1 => open += 1
+        total if total % 2 == 1 => branched += 1
+        else => flipped += Int(runs(from, to) != runs(to, from))
+      }
+    }
+  }
+
+  kinds: List<(Fault, Int)> = [(:open, open), (:branched, branched), (:flipped, flipped)]
+  kinds.filter(((_, count)) => count > 0)
 }
