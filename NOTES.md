@@ -4,7 +4,8 @@
 None.
 
 ## What must always hold
-1. A part with open edges is named, with the exact number of them.
+1. A part with open edges is named, with the exact number of them. That and the mass figures hold for
+   a flat face of any shape, whichever corner is listed first.
 2. No volume is made up: a part that doesn't enclose a solid gets none, and its ship gets no figures.
 3. Mass, balance point and inertia agree with a plain version, within the tolerance in README.md.
 4. A suggested throttle is never below off or above full power.
@@ -18,8 +19,10 @@ None.
   within 1° of its nose.
 - A ship with an open part gets no totals and no advice. Its closed parts are still listed.
 - Corners are joined only if they're at exactly the same place. A gap of any width is a hole.
-- An edge is open if it has one triangle. Edges with three, five or more, and edges whose triangles
-  face opposite ways, are counted apart, and also cost the part its volume.
+- An edge is a side of a face as it was modeled, and is open if it has one face. Edges with three, five
+  or more, and edges whose faces point opposite ways, are counted apart, and also cost the part its volume.
+- A spike of no width in a face's outline has no edges. Neither it nor a line across a gap between two
+  islands of a face takes ballast.
 - A triangle with two corners in one place is left out, and isn't counted.
 - A part that's wholly inside out is measured as if it weren't, with a remark.
 - A separate piece that faces inward is a cavity if its outermost points are inside the rest of the

@@ -1,13 +1,14 @@
 // Finds the edges that keep a mesh from being a closed surface.
-import ./mesh { Mesh, Triangle, Vec }
+import ./fans
+import ./mesh { Mesh, Vec }
 
-// On a closed surface, as many triangles run one way along each edge as the other way.
+// On a closed surface, as many faces run one way along each edge as the other way.
 pub type Fault =
-  | open      // It has just one triangle, so it borders a hole.
+  | open      // It has just one face, so it borders a hole.
   | branched  // It has three, five or more, as where a wall was left inside.
-  | flipped   // Its triangles could pair up, but they disagree about which side is out.
+  | flipped   // Its faces could pair up, but they disagree about which side is out.
 
-// Takes the number of triangles that run each way along an edge.
+// Takes the number of faces that run each way along an edge.
 fn fault_of(forward: Size, backward: Size) -> Fault? {
   claim (result is none) == (forward == backward)
   claim (result == :open) == (forward + backward == 1)
@@ -20,28 +21,46 @@ fn fault_of(forward: Size, backward: Size) -> Fault? {
 // `example` is the two ends of one of the edges, to help the modeler find them.
 pub data FaultyEdges { fault: Fault, count: Int, example: (Vec, Vec) }
 
-// The sides of all the triangles, grouped by their lower point. Those of point p are
+// The sides of all the faces, grouped by their lower point. Those of point p are
 // `sides[starts[p]..starts[p + 1]]`. A side is its higher point times 2, plus 1 if it runs
 // downward.
 type Sides { starts: List<u32>, sides: List<u32> }
 
-inline fn each_side(triangles: [Triangle], visit: fn(u32, u32)) {
-  for [a, b, c] in triangles {
-    visit(a, b)
-    visit(b, c)
-    visit(c, a)
+// Leaves out a spike of no width, where an outline turns straight back. Like a seam, it would hide
+// an open edge that it lay along.
+inline fn each_side(surface: Mesh, visit: fn(u32, u32)) {
+  var kept = List<(u32, u32)>()
+  for face in 0..surface.face_count() {
+    fan = surface.fan(face)
+    if fan.size == 1 {
+      fans.each_edge(fan, visit)
+      continue
+    }
+
+    kept.clear()
+    fans.each_edge(fan, (from, to) => {
+      if kept.last() == (to, from) { _ = kept.pop() } else { kept.push((from, to)) }
+    })
+
+    // The outline may also start partway along a spike.
+    var start = 0, end = kept.size
+    while start < end and kept[start] == (kept[end - 1].1, kept[end - 1].0) {
+      (start, end) = (start + 1, end - 1)
+    }
+
+    for (from, to) in kept[start..end] { visit(from, to) }
   }
 }
 
 // This is a counting sort, which needs less memory and fewer cache misses than a table of edges.
 fn group_sides(surface: Mesh) -> Sides {
   var starts = List.filled(surface.points.size + 1, u32(0))
-  each_side(surface.triangles, (from, to) => starts[min(from, to)] += 1)
+  each_side(surface, (from, to) => starts[min(from, to)] += 1)
   for point in 1..starts.size { starts[point] += starts[point - 1] }
 
   // Each group is filled from its end, which leaves its entry in `starts` at its start.
-  var sides = List.filled(3 * surface.triangles.size, u32(0))
-  each_side(surface.triangles, (from, to) => {
+  var sides = List.filled(starts[surface.points.size], u32(0))
+  each_side(surface, (from, to) => {
     lower = min(from, to)
     starts[lower] -= 1
     sides[starts[lower]] = max(from, to) * 2 + u32(from > to)
