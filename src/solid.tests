@@ -1,4 +1,6 @@
 import vectors { vec3 }
+import ./obj
+import ./prisms { outlines_as_obj, starting_at }
 import ./shapes { ball, box, cube, inside_out, mesh_of, moved }
 
 test "a closed mesh is measured, whichever way it faces" {
@@ -51,4 +53,19 @@ test "a size that would overflow or underflow is refused" {
 test "an inside-out piece isn't subtracted, but a cavity is" {
   expect measure(mesh_of(cube(0.0, 9.0) + inside_out(cube(10.0, 11.0)))) fails :inside_out_piece(_)
   expect measure(mesh_of(cube(0.0, 9.0) + inside_out(cube(1.0, 2.0)))).shape.mass == 728.0
+}
+
+test "a V that's flat but for rounding to millimeters is measured, from any corner" {
+  back: List<Vec> = [
+    vec3(4.0, 1.0, 0.0),
+    vec3(0.0, -1.0, 0.0),
+    vec3(-4.0, 1.0, 0.0),
+    vec3(0.0, -0.5, 0.0),
+  ]
+  var front = back.map(corner => corner + vec3(0.0, 0.0, 4.0))
+  front[3].z += each(0.001, -0.001)
+  walls: List<List<Vec>> =
+    List.filled_by(4, i => [back[(i + 1) % 4], back[i], front[i], front[(i + 1) % 4]])
+  outlines = walls + [back, starting_at(front.reversed(), each(0..4))]
+  expect measure(obj.read(outlines_as_obj(outlines)).whole).shape.mass.is_near(8.0, 0.003)
 }
