@@ -1,6 +1,8 @@
+import random
 import vectors { vec3 }
 import ./obj
-import ./prisms { outlines_as_obj, starting_at }
+import ./plain
+import ./prisms { outlines_as_obj, prism, starting_at }
 import ./shapes { ball, box, cube, inside_out, mesh_of, moved }
 
 test "a closed mesh is measured, whichever way it faces" {
@@ -68,4 +70,30 @@ test "a V that's flat but for rounding to millimeters is measured, from any corn
     List.filled_by(4, i => [back[(i + 1) % 4], back[i], front[i], front[(i + 1) % 4]])
   outlines = walls + [back, starting_at(front.reversed(), each(0..4))]
   expect measure(obj.read(outlines_as_obj(outlines)).whole).shape.mass.is_near(8.0, 0.003)
+}
+
+test "a prism has the plain version's figures, whatever its faces and its rounding" (seed: u32) {
+  var rng = random.new(seed)
+  exact = prism(edit rng)
+  expected = plain.body_of(plain.weights_of(exact.skin, 1.0))
+  surface = obj.read(outlines_as_obj(exact.outlines)).whole
+  size = surface.bounds()?.longest_side() else panic("it has points")
+  expect plain.agree(measure(surface).shape, expected, size)
+
+  // Rounding moves the surface by less than one in the last place.
+  area = exact.skin.sum(([a, b, c]) => (b - a).cross(c - a).length() / 2.0)
+  for places in [2, 3, 4, 6] {
+    rounded = obj.read(outlines_as_obj(exact.rounded(places).outlines)).whole
+    expect (measure(rounded).shape.mass - expected.mass).abs() < area * (0.1).powi(places)
+  }
+}
+
+test "a prism's mirror image is inside out, whatever its faces and its rounding" (seed: u32) {
+  var rng = random.new(seed)
+  one = prism(edit rng)
+  tip = one.outlines[0].max_by(corner => corner.x) else panic("it has corners")
+  image = one.moved(point => tip - (point - tip) * 0.8)
+  places = 2 + rng.below(5)
+  both = outlines_as_obj(one.rounded(places).outlines + image.rounded(places).outlines)
+  expect measure(obj.read(both).whole) fails :inside_out_piece(_)
 }
