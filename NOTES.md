@@ -29,6 +29,8 @@ None.
   part. Otherwise the part is refused.
 - Folds, and inside-out pieces that share a corner with the rest, are looked for at 256 points of the
   surface. One with under 1% of the area can pass, unless no real solid could have the figures.
+- A concave face isn't taken for a fold if it's flat to within 1% of the part's longest side. One
+  that's warped by more can be, and the part is then refused as inside out.
 - Where parts or pieces overlap, both count.
 - Fuel fills its tank's whole volume. Only full and empty are worked out, and a ship with no tank has
   one set of figures.

@@ -57,8 +57,9 @@ A face that's warped, or whose outline crosses itself, has no single surface. It
 of triangles around its first corner. Ballast goes only on its outline, or where the fan is inside the
 outline an odd number of times, as seen facing the largest triangle. The limit is that your game may
 split that face another way. The spot can then be off the game's surface by as much as the face is
-warped, and may not have the most leverage, and the mass figures can differ too. To be sure, export
-such faces as triangles.
+warped, and may not have the most leverage, and the mass figures can differ too. A fan that folds over
+by more than 1% of the part's size can get the part refused as inside out. To be sure, export such
+faces as triangles.
 
 ## How sure the answers are
 **Tolerance.** The SIMD sums agree with a plain version to one part in a billion: volume and mass
@@ -79,6 +80,7 @@ skipped is proved. The physics that it uses is only tested.
 **Only tested**
 - The tolerance, against [the plain version](src/plain.tests), on shapes of many sizes and slants.
 - The edge counts, against a look at every pair of points.
+- That both hold for concave faces from any first corner, and that rounding doesn't get a part refused.
 - That throttles are found when they exist, and that advice works with its numbers as they're printed.
 - That ballast is on the part that it names and has the most leverage, on prisms with concave ends.
 - Telling cavities from inside-out pieces, and refusing damaged files without a crash.

@@ -1,5 +1,6 @@
 // Recovers a face as it was modeled from its fan of triangles.
 import vectors { vec2 }
+import extra/space
 import ./mesh { Mesh, Triangle, Vec }
 
 // Visits each side of a face's outline, and not the seams between its triangles.
@@ -52,4 +53,29 @@ pub fn covers(surface: Mesh, fan: [Triangle], point: Vec) -> Bool {
   })
 
   turns % 2 != 0
+}
+
+// The space that a face's corners span: within `bounds`, and from `low` to `high` along `normal`.
+pub data Slab { bounds: space.Bounds<F64>, normal: Vec, low: F64, high: F64 }
+
+pub fn Slab.thickness(self) -> F64 { @high - @low }
+
+pub inline fn Slab.holds(self, point: Vec) -> Bool {
+  @bounds.contains_point(point) and @low <= point.dot(@normal) <= @high
+}
+
+// If the fan doubles back over itself, returns a slab that holds all of its layers.
+pub fn overlap_of(surface: Mesh, fan: [Triangle]) -> Slab? {
+  if fan.size == 1 { return none }
+  normal = try normal_of(surface, fan)
+  if fan.all(triangle => doubled_area(surface.corners(triangle)).dot(normal) >= 0.0) { return none }
+
+  var bounds = space.Bounds.empty<F64>(), low = F64.infinity(), high = -F64.infinity()
+  each_edge(fan, (from, _) => {
+    corner = surface.points[from]
+    bounds = bounds.expand_to_point(corner)
+    (low, high) = (min(low, corner.dot(normal)), max(high, corner.dot(normal)))
+  })
+
+  Slab { bounds, normal, low, high }
 }

@@ -2,7 +2,7 @@
 // are sound, but the sums would subtract its volume. That's only right for a cavity, which faces
 // inward too, but lies within the rest of the solid.
 import vectors { vec2 }
-import ./fans { Shadow, doubled_area, winding }
+import ./fans { Shadow, Slab, doubled_area, winding }
 import ./mesh { Mesh, Vec }
 
 // Triangles that are joined by their corners. `volume` is signed, and `extremes` has the piece's
@@ -122,8 +122,21 @@ fn cast(edit rays: [Ray], surface: Mesh, labels: [u32]) {
 
 const sample_count = 256
 
-// Rays that start at this height over the surface, spread evenly by area.
-fn sample_rays(surface: Mesh, height: F64) -> List<Ray> {
+// Rounding parts the layers of a fan that overlaps itself, and the gap can look inside out. Returns
+// the gaps that a ray at this height could start in. One that's over 1% of `size` is a real fold.
+fn rounding_gaps(surface: Mesh, size: F64, height: F64) -> List<Slab> {
+  var gaps = List<Slab>()
+  for face in 0..surface.face_count() {
+    slab = fans.overlap_of(surface, surface.fan(face)) else continue
+    if height.abs() < slab.thickness() <= 0.01 * size { gaps.push(slab) }
+  }
+
+  gaps
+}
+
+// Rays that start at this height over the surface and clear of its gaps, spread evenly by area.
+fn sample_rays(surface: Mesh, size: F64, height: F64) -> List<Ray> {
+  gaps = rounding_gaps(surface, size, height)
   total = surface.triangles.sum(triangle => doubled_area(surface.corners(triangle)).length())
   var rays = List<Ray>(), covered = 0.0
   for triangle in surface.triangles {
@@ -131,7 +144,13 @@ fn sample_rays(surface: Mesh, height: F64) -> List<Ray> {
     normal = doubled_area([a, b, c])
     covered += normal.length()
     while (F64(rays.size) + 0.5) * total < covered * F64(sample_count) {
-      start = (a + b + c) / 3.0 + normal * (height / normal.length())
+      lift = normal * (height / normal.length())
+      var start = (a + b + c) / 3.0 + lift
+      if gaps.first_where(one => one.holds(start)) is some(gap) {
+        away = if gap.normal.dot(lift) < 0.0 { -gap.normal } else { gap.normal }
+        start += away * gap.thickness()
+      }
+
       rays.push(Ray { start, shadow: shadow_of(start), piece: none })
     }
   }
@@ -150,7 +169,7 @@ pub fn find_inside_out(surface: Mesh, size: F64, noise: F64) -> Vec? {
 
   // The samples are for pieces that touch at a corner, and so count as one, and for folds. They
   // start clear of the rounding in an STL file, which can make two sides of a sheet cross.
-  var rays = sample_rays(surface, 1e-5 * size * outward)
+  var rays = sample_rays(surface, size, 1e-5 * size * outward)
   for index, piece in pieces {
     if piece.volume * outward >= -noise { continue }
     for start in piece.extremes {
