@@ -57,6 +57,24 @@ test "an inside-out piece isn't subtracted, but a cavity is" {
   expect measure(mesh_of(cube(0.0, 9.0) + inside_out(cube(1.0, 2.0)))).shape.mass == 728.0
 }
 
+// Both ends are listed clockwise from above. Their faces start `first` corners later.
+fn volume_between(back: [Vec], front: [Vec], first: Int) -> F64 {
+  var outlines: List<List<Vec>> = [starting_at(back, first), starting_at(front.reversed(), first)]
+  for from in 0..back.size {
+    to = (from + 1) % back.size
+    outlines.push([back[to], back[from], front[from], front[to]])
+  }
+
+  measure(obj.read(outlines_as_obj(outlines)).whole).shape.mass
+}
+
+test "steps are measured, though a triangle of their fan has its middle on a corner" {
+  steps = [(0, 2), (1, 2), (1, 3), (2, 3), (2, 4), (3, 4), (3, 6), (4, 6), (4, 0), (0, 0)]
+  back = steps.map(((x, y)) => vec3(F64(x), F64(y), 0.0))
+  front = back.map(corner => corner + vec3(0.0, 0.0, 1.0))
+  expect volume_between(back, front, each(0..10)).is_near(15.0, 1e-12)
+}
+
 test "a V that's flat but for rounding to millimeters is measured, from any corner" {
   back: List<Vec> = [
     vec3(4.0, 1.0, 0.0),
@@ -66,10 +84,7 @@ test "a V that's flat but for rounding to millimeters is measured, from any corn
   ]
   var front = back.map(corner => corner + vec3(0.0, 0.0, 4.0))
   front[3].z += each(0.001, -0.001)
-  walls: List<List<Vec>> =
-    List.filled_by(4, i => [back[(i + 1) % 4], back[i], front[i], front[(i + 1) % 4]])
-  outlines = walls + [back, starting_at(front.reversed(), each(0..4))]
-  expect measure(obj.read(outlines_as_obj(outlines)).whole).shape.mass.is_near(8.0, 0.003)
+  expect volume_between(back, front, each(0..4)).is_near(8.0, 0.003)
 }
 
 test "a prism has the plain version's figures, whatever its faces and its rounding" (seed: u32) {
