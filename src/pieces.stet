@@ -145,7 +145,9 @@ fn sample_rays(surface: Mesh, size: F64, height: F64) -> List<Ray> {
     covered += normal.length()
     while (F64(rays.size) + 0.5) * total < covered * F64(sample_count) {
       lift = normal * (height / normal.length())
-      var start = (a + b + c) / 3.0 + lift
+
+      // On a grid, the exact middle of a fan's triangle can be on the edge of another face.
+      var start = (a + b + c) / 3.0 + (b - a) * 3.719e-10 + (c - a) * 6.133e-10 + lift
       if gaps.first_where(one => one.holds(start)) is some(gap) {
         away = if gap.normal.dot(lift) < 0.0 { -gap.normal } else { gap.normal }
         start += away * gap.thickness()
