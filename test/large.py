@@ -42,6 +42,20 @@ def hollow_cubes(side):
     return points, faces
 
 
+def gear(corners):
+    """A prism that's 2 long, whose ends are each one concave face."""
+    outline = []
+    for corner in range(corners):
+        angle = math.tau * corner / corners
+        radius = 3 + math.cos(7 * angle + math.pi)
+        outline.append((radius * math.cos(angle), radius * math.sin(angle)))
+
+    points = [(x, y, z) for z in (-1, 1) for x, y in outline]
+    order = [(corner + corners // 14) % corners for corner in range(corners)]  # from a tooth's tip
+    walls = [(a, b, b + corners, a + corners) for a, b in zip(order, order[1:] + order[:1])]
+    return points, [order[::-1], [corner + corners for corner in order]] + walls
+
+
 def obj(points, faces):
     lines = ["v %.9f %.9f %.9f\n" % tuple(point) for point in points]
     lines += ["f %s\n" % " ".join(str(corner + 1) for corner in face) for face in faces]
@@ -104,6 +118,10 @@ assert '"hull" has 300000 open edges' in report and "Mass" not in report, report
 
 report = run("cavities.obj", obj(*hollow_cubes(32)))
 assert volume_in(report) == 32**3 * 0.875, report
+
+# The thrust is toward a gap between two teeth.
+report = run("gear.obj", obj(*gear(250_005)))
+assert abs(volume_in(report) - 19 * math.pi) <= 1e-4 and " kg at (2, 0, " in report, report
 
 report = run("engines.stl", binary_stl(points, triangles), engine_count=2000)
 assert "flies straight" in report, report
