@@ -95,9 +95,12 @@ test "a weight is on the part that it names, with the most leverage, whatever it
     reach = plain_reach(drawings.flat_map(drawing => drawing.skin), outward)
 
     // A weight as heavy as the ship moves the balance point halfway to itself.
-    suggested = suggest(craft, parts)
-    expect (suggested is none) == (reach < 2.0 * miss)
-    weight = suggested else continue
+    weight = suggest(craft, parts) else {
+      expect reach < 2.0 * miss
+      continue
+    }
+
+    expect weight.mass <= craft.body.mass
 
     // Spots are printed to a millimeter here.
     expect distance_to(drawings[weight.part].skin, weight.at) < 0.001
