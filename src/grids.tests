@@ -98,3 +98,10 @@ pub fn Grid.triangles(self) -> List<Face> {
 }
 
 pub fn Grid.mesh(self) -> Mesh { obj.read(@as_obj()).whole.value }
+
+// Reads bytes as an open file would.
+pub fn read_from(file: [u8], at: Size, edit into: [u8]) -> Int {
+  found = file[min(at, file.size)..].first_items(into.size)
+  into[..found.size].copy_from(found)
+  found.size
+}

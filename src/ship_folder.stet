@@ -3,19 +3,23 @@ import cores
 import io
 import parallel
 import ./design { Design, Part }
-import ./mesh { Mesh }
-import ./obj { Model }
+import ./obj
+import ./quick_stl
 import ./stl
+import ./surfaces { Surface }
 import ./survey { Surveyed }
 
 // A file is missing or damaged. The message names it.
 pub data Unreadable { message: Text }
 
-fn read_file(folder: Path, name: Str) -> List<u8> {
-  path = folder.resolve_inside(name) catch _ {
+fn path_of(folder: Path, name: Str) -> Path {
+  folder.resolve_inside(name) catch _ {
     fail Unreadable { message: "{name}: a mesh has to be inside the ship's folder" }
   }
+}
 
+fn read_file(folder: Path, name: Str) -> List<u8> {
+  path = path_of(folder, name)
   io.read(path) catch e { fail Unreadable { message: "{e.unquoted()}" } }
 }
 
@@ -24,34 +28,111 @@ pub fn read_design(folder: Path) -> Design {
   design.parse(file) catch e { fail Unreadable { message: "ship.json: {e.message}" } }
 }
 
-fn read_model(folder: Path, name: Str) -> Model {
-  is_obj = name.lower_ascii().ends_with(".obj")
-  if not is_obj and not name.lower_ascii().ends_with(".stl") {
-    fail Unreadable { message: "{name}: a mesh has to be an .stl or an .obj file" }
-  }
+type Format = obj | stl
 
-  file = read_file(folder, name)
-  (if is_obj { obj.read(file) } else { Model.of(stl.read(file)) }) catch e {
-    fail Unreadable { message: "{name}: {e.message}" }
+fn format_of(name: Str) -> Format {
+  if name.lower_ascii().ends_with(".obj") { return :obj }
+  if name.lower_ascii().ends_with(".stl") { return :stl }
+  fail Unreadable { message: "{name}: a mesh has to be an .stl or an .obj file" }
+}
+
+// A mesh file, as one of the readers left it.
+type Contents = plain(obj.Model) | quick_stl(Frozen<Surface>)
+
+fn Contents.names(self) -> List<Text> {
+  match self {
+    :plain(model) => model.names()
+    :quick_stl(_) => []
   }
 }
 
-fn mesh_for(part: Part, model: Model) -> Frozen<Mesh> {
-  object = part.object else return model.whole
-  Frozen.of(model.select(object) else {
-    names = model.names()
-    choices = if names.is_empty() { "It has no names" } else { "It has: {names.join(", ")}" }
-    fail Unreadable { message: "{part.mesh}: nothing is named \"{object}\". {choices}" }
+// Returns one object or group, or with no name all of the file.
+fn Contents.select(self, object: Text?) -> Frozen<Surface>? {
+  match (self, object) {
+    (:plain(model), none) => Frozen.of(Surface.of(model.whole))
+    (:plain(model), some(name)) => Frozen.of(Surface.of(try model.select(name)))
+    (:quick_stl(whole), none) => whole
+    (:quick_stl(_), some(_)) => none
+  }
+}
+
+fn read_plainly(folder: Path, name: Str, format: Format) -> Contents {
+  file = read_file(folder, name)
+  model = (if format is :obj { obj.read(file) } else { obj.Model.of(stl.read(file)) }) catch e {
+    fail Unreadable { message: "{name}: {e.message}" }
+  }
+
+  :plain(model)
+}
+
+fn read_quickly(path: Path, format: Format) -> Contents? {
+  // A pipe mustn't be opened twice.
+  if io.stat(path)?.kind != :file { return none }
+  file = io.open(path)
+  file.fail_if_changed(() => {
+    size = file.size()
+    match format {
+      :obj => none
+      :stl => {
+        surface = try quick_stl.read(size, (at, edit into) => file.read_at(at, edit into))
+        Contents.quick_stl(Frozen.of(surface))
+      }
+    }
   })
+}
+
+// Whatever stops a quick reader, the plain one either copes with it or says what's wrong.
+fn read_mesh(folder: Path, name: Str) -> Contents {
+  format = format_of(name)
+  contents = read_quickly(path_of(folder, name), format) catch _ { none }
+  contents else read_plainly(folder, name, format)
+}
+
+// Problems are kept until the end, so that the order of the work can't change which is reported.
+type Outcome = surveyed(Surveyed) | bad_file(Unreadable) | bad_name(Unreadable)
+
+fn survey_part(part: Part, contents: Contents) -> Outcome {
+  surface = contents.select(part.object) else {
+    names = contents.names()
+    choices = if names.is_empty() { "It has no names" } else { "It has: {names.join(", ")}" }
+    message = "{part.mesh}: nothing is named \"{part.object else ""}\". {choices}"
+    return :bad_name(Unreadable { message })
+  }
+
+  welded = Frozen.of(surface.welded())
+  :surveyed(Surveyed { part, surface: welded, finding: survey.examine(part, welded) })
+}
+
+// `users` has the positions of the parts that it's the mesh of. `size` only plans the work.
+data MeshFile { name: Text, size: Int, users: List<Int> }
+
+fn mesh_files(folder: Path, parts: [Part]) -> List<MeshFile> {
+  positions = List.filled_by(parts.size, position => position)
+  positions.group_by(position => parts[position].mesh).map((name, users) => {
+    stat = io.stat(path_of(folder, name)) catch _ { none }
+    MeshFile { name, size: stat?.size else 0, users }
+  })
+}
+
+fn survey_file(folder: Path, file: MeshFile, parts: [Part]) -> List<(Int, Outcome)> {
+  contents = read_mesh(folder, file.name) catch e {
+    return file.users.map(user => (user, Outcome.bad_file(e)))
+  }
+
+  parallel.map(file.users, user => (user, survey_part(parts[user], contents)))
 }
 
 // Reads each file once, however many parts use it, and measures the parts on all cores.
 pub fn survey_parts(folder: Path, parts: [Part]) -> List<Surveyed> {
-  names = Set.of(parts.map(part => part.mesh)).keys()
-  models = Map.of_pairs(cores.map(names, name => (name, read_model(folder, name))))
-  parallel.map(parts, part => {
-    model = models.get(part.mesh) else panic("every part's file was read")
-    surface = mesh_for(part, model)
-    Surveyed { part, surface, finding: survey.examine(part, surface) }
+  files = mesh_files(folder, parts).sorted_by(file => -file.size)
+  outcomes = cores.map(files, file => survey_file(folder, file, parts)).flatten()
+  in_order = outcomes.sorted_by(((user, _)) => user)
+  for (_, outcome) in in_order {
+    if outcome is :bad_file(problem) { fail problem }
+  }
+
+  in_order.map(((_, outcome)) => match outcome {
+    :surveyed(surveyed) => surveyed
+    :bad_file(problem) | :bad_name(problem) => fail problem
   })
 }

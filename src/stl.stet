@@ -5,9 +5,9 @@ import ./mesh { Builder, Mesh, Vec }
 import ./mesh_text { Damage, each_line }
 
 const count_at = 80
-const header_size = 84
-const record_size = 50  // A normal and three corners, of 12 bytes each, and 2 spare bytes.
-const lookahead = 8     // How many records ahead the hash table's slots are fetched.
+pub const header_size = 84
+pub const record_size = 50  // A normal and three corners, of 12 bytes each, and 2 spare bytes.
+const lookahead = 8         // How many records ahead the hash table's slots are fetched.
 
 inline fn point_at(record: [u8], at: Size) -> Vec {
   require at + 12 <= record.size
@@ -85,6 +85,14 @@ fn is_text(file: [u8]) -> Bool {
   start = (file.strip_prefix("\u{feff}") else file).trim_start()
   start.first_items(5).equals_no_case_ascii("solid")
     and not file.first_items(header_size + record_size).has(0)
+}
+
+// Returns the number of triangles, if a file that starts like this is surely binary and has the
+// right size for them.
+pub fn binary_count(start: [u8], file_size: Size) -> Size? {
+  count = Int(try start.le32(count_at))
+  is_binary = start.first_items(header_size + record_size).has(0)
+  if is_binary and file_size == header_size + count * record_size { count } else { none }
 }
 
 pub fn read(file: [u8]) -> Mesh {

@@ -1,0 +1,304 @@
+// Reads a sound binary STL file quickly, a piece at a time. Any other is left to stl.stet, which
+// can say what's wrong with it.
+//
+// STL repeats a point for each of its triangles. In a row of quads the repeats come in a pattern,
+// so they can be compared where they lie, and only each rail's first point has to be looked up.
+import ./mesh
+import ./point_store { Columns, PointStore }
+import ./stl { header_size, record_size }
+import ./strip_list { Strip, long_strip }
+import ./surfaces { Surface }
+
+const quad_size = 2 * record_size
+
+// The bits of a corner's x and y, and of its z.
+type Bits = (u64, u32)
+
+inline fn bits_at(records: [u8], at: Size) -> Bits {
+  (records.load_le64(at), records.load_le32(at + 8))
+}
+
+// Where a corner is, if those of all the records are numbered in turn.
+inline fn offset_of(corner: Size) -> Size { corner / 3 * record_size + corner % 3 * 12 + 12 }
+
+// Adding 0 turns -0 into 0.
+inline fn number_at(records: [u8], at: Size) -> F32 { F32.from_bits(records.load_le32(at)) + 0.0 }
+
+// How the six corners of each quad in a row repeat. The offsets are from the quad before it.
+data Pattern {
+  rails: [u8; 6],          // which rail each corner is on
+  steps: [u8; 6],          // 1 if the corner is at the quad's far end, and else 0
+  fresh: [u8; 2],          // the offset of each rail's next point
+  repeats: [(u8, u8); 4],  // the offsets of each other corner, and of the one that it repeats
+}
+
+// Guesses at a pattern from the first two quads. Returns none unless they share just one side.
+fn find_pattern(records: [u8]) -> Pattern? {
+  var corners = [(u64(0), u32(0)); 12]
+  for corner in 0..12 { corners[corner] = bits_at(records, offset_of(corner)) }
+  var pattern = Pattern { rails: [0; 6], steps: [0; 6], fresh: [0; 2], repeats: [(0, 0); 4] }
+  var sources = [0; 6], fresh = 0, repeats = 0
+  for corner in 0..6 {
+    source = try corners.find(corners[6 + corner])
+    sources[corner] = source
+    if source == 6 + corner {
+      if fresh == 2 { return none }
+      (pattern.rails[corner], pattern.fresh[fresh]) = (u8(fresh), u8(offset_of(source)))
+      fresh += 1
+    } else {
+      if repeats == 4 { return none }
+      pattern.repeats[repeats] = (u8(offset_of(6 + corner)), u8(offset_of(source)))
+      repeats += 1
+    }
+  }
+
+  // Each corner has to be a fresh point of its own quad, or of the one before.
+  for corner, source in sources {
+    if sources[source % 6] != 6 + source % 6 { return none }
+    (pattern.rails[corner], pattern.steps[corner]) = (pattern.rails[source % 6], u8(source / 6))
+  }
+
+  pattern
+}
+
+// Any offset of a pattern can be read from a window of this size. The buffer has that much to
+// spare.
+const window_size = 256 + 16
+
+inline fn Pattern.fits(self, window: [u8]) -> Bool {
+  require window.size == window_size
+
+  var changes = [u8(0); 16], changed: u32 = 0
+  for index in 0..4 {
+    (at, source) = (Int(@repeats[index].0), Int(@repeats[index].1))
+    for k in 0..16 { changes[k] |= window[at + k] ^ window[source + k] }
+  }
+
+  for k in 0..16 {
+    changed |= if changes[k] != 0 { u32(1) << k } else { 0 }
+  }
+
+  (changed & 0xfff) == 0
+}
+
+// A longer row is read as several.
+const longest_row = 4095
+
+// The x, y and z of one rail's points. The spare room keeps the rows out of each other's cache
+// sets.
+type Rail = [[F32; longest_row + 17]; 3]
+
+inline fn copy_point(edit rail: Rail, index: Size, records: [u8], at: Size) {
+  for axis in 0..3 {
+    rail[axis][index] = F32.from_bits(records.load_le32(at + 4 * axis))
+  }
+}
+
+// `records` starts with the last of the `known` quads of a row. Follows the row to its end, or to
+// `limit` quads in all, and returns how many it then has.
+simd fn Pattern.follow(
+  self,
+  records: [u8],
+  known: Size,
+  limit: Size,
+  edit rails: [Rail; 2],
+) -> Size {
+  require known <= limit <= longest_row
+
+  var at: Size = 0
+  for count in known..limit {
+    window = records[at..at + window_size]
+    if not @fits(window) { return count }
+    for rail in 0..2 {
+      copy_point(edit rails[rail], count + 1, window, @fresh[rail])
+    }
+
+    at += quad_size
+  }
+
+  limit
+}
+
+// `slots` is a hash table as in mesh.Builder, of the points that were looked up.
+type Reader {
+  points: Columns<F32> = Columns<F32> {},
+  strips: List<Strip> = [],
+  slots: List<u32> = List.filled(1024, u32(0)),
+  used_slots: Size = 0,
+}
+
+// Returns the slot that holds this point, or else the free one where it belongs.
+inline fn Reader.slot_for(self, x: F32, y: F32, z: F32) -> Int {
+  mixed = ((u64(x.bits()) << 32) | u64(y.bits())) ^ (u64(z.bits()) *% 0xd6e8_feb8_6659_fd93)
+  hash = (mixed *% 0x9e37_79b9_7f4a_7c15) ^ mixed.mul_high(0x9e37_79b9_7f4a_7c15)
+  mask = @slots.size - 1
+  var slot = Int(hash >> 16) & mask
+  while @slots[slot] != 0 {
+    point = @slots[slot] - 1
+    if @points.x[point] == x and @points.y[point] == y and @points.z[point] == z { break }
+    slot = (slot + 1) & mask
+  }
+
+  slot
+}
+
+fn Reader.fill_slot(edit self, slot: Int, point: u32) {
+  @used_slots += Int(@slots[slot] == 0)
+  @slots[slot] = point + 1
+  if 2 * @used_slots <= @slots.size { return }
+  larger = List.filled(4 * @slots.size, u32(0))
+  for entry in replace(edit @slots, larger) {
+    if entry == 0 { continue }
+    @slots[@slot_for(@points.x[entry - 1], @points.y[entry - 1], @points.z[entry - 1])] = entry
+  }
+}
+
+inline fn Reader.add_point(edit self, record: [u8], at: Size) -> u32 {
+  (x, y, z) = (number_at(record, at), number_at(record, at + 4), number_at(record, at + 8))
+  slot = @slot_for(x, y, z)
+  if @slots[slot] != 0 { return @slots[slot] - 1 }
+  point = u32(@points.x.size)
+  @points.push(x, y, z)
+  @fill_slot(slot, point)
+  point
+}
+
+fn Reader.add_triangle(edit self, record: [u8]) {
+  require record.size == record_size
+
+  var triangle = [u32(0); 3]
+  for corner in 0..3 { triangle[corner] = @add_point(record, offset_of(corner)) }
+  strip_list.add_loose(edit @strips, triangle, false)
+}
+
+inline fn begins_with(numbers: [F32], start: [F32]) -> Bool {
+  if numbers.size < start.size { return false }
+  var differs: u32 = 0
+  for k in 0..start.size { differs |= u32(numbers[k] != start[k]) }
+  differs == 0
+}
+
+inline fn add_numbers(edit column: List<F32>, numbers: [F32]) {
+  for number in numbers { column.push(number + 0.0) }
+}
+
+// Returns the number of the rail's first point. It's usually a rail of the row before, or all new.
+simd fn Reader.add_rail(edit self, rail: Rail, count: Size) -> u32 {
+  (x, y, z) = (rail[0][..count], rail[1][..count], rail[2][..count])
+  slot = @slot_for(x[0] + 0.0, y[0] + 0.0, z[0] + 0.0)
+  known = Int(@slots[slot]) - 1
+  if known >= 0
+      and begins_with(@points.x[known..], x)
+      and begins_with(@points.y[known..], y)
+      and begins_with(@points.z[known..], z) {
+    return u32(known)
+  }
+
+  first = u32(@points.x.size)
+  add_numbers(edit @points.x, x)
+  add_numbers(edit @points.y, y)
+  add_numbers(edit @points.z, z)
+  @fill_slot(slot, first)
+  first
+}
+
+fn Reader.add_row(edit self, pattern: Pattern, rails: [Rail; 2], quad_count: Size) {
+  var firsts = [u32(0); 2], pair = [[u32(0); 3]; 2]
+  for rail in 0..2 { firsts[rail] = @add_rail(rails[rail], quad_count + 1) }
+  for corner in 0..6 {
+    pair[corner / 3][corner % 3] = firsts[pattern.rails[corner]] + u32(pattern.steps[corner])
+  }
+
+  @strips.push(Strip { pair, joins: [false, false], triangle_count: u32(2 * quad_count) })
+}
+
+// If the records start with a long row, puts its first `long_strip` quads in `rails`.
+fn start_row(records: [u8], edit rails: [Rail; 2]) -> Pattern? {
+  pattern = try find_pattern(records)
+  if pattern.follow(records, 1, long_strip, edit rails) < long_strip { return none }
+
+  // No quad comes before the first, so its corners can only be checked against each other.
+  var seen: [[Bits?; 2]; 2] = [[none; 2]; 2]
+  for corner in 0..6 {
+    (rail, step, at) = (pattern.rails[corner], pattern.steps[corner], offset_of(corner))
+    if seen[rail][step] is some(bits) and bits != bits_at(records, at) { return none }
+    seen[rail][step] = bits_at(records, at)
+    copy_point(edit rails[rail], step, records, at)
+  }
+
+  pattern
+}
+
+// The bytes of a file from `start` to `end`.
+type Buffer { bytes: List<u8>, file_size: Size, start: Size = 0, end: Size = 0 }
+
+// Makes sure that it has `size` bytes from `at` on, or the rest of the file. Returns false if the
+// file has shrunk.
+inline fn Buffer.reach<E>(
+  edit self,
+  at: Size,
+  size: Size,
+  read_at: fn(Size, edit [u8]) -> Int fails E,
+) -> Bool {
+  if min(at + size, @file_size) <= @end { return true }
+  @start = at - at % 64
+  @end = min(@start + @bytes.size - window_size, @file_size)
+  wanted = @end - @start
+  read_at(@start, edit @bytes[..wanted]) == wanted
+}
+
+inline fn Buffer.from(self, at: Size) -> [u8] { @bytes[at - @start..] }
+
+simd fn are_finite(numbers: [F32]) -> Bool {
+  var strays: u32 = 0
+  for number in numbers { strays |= u32(number - number != 0.0) }
+  strays == 0
+}
+
+// `read_at` fills a slice from an offset in the file, and returns how many bytes it got.
+pub fn read<E>(
+  file_size: Size,
+  read_at: fn(Size, edit [u8]) -> Int fails E,
+  piece_size: Size = 1 << 17,
+) -> Surface? {
+  require piece_size >= 1024
+
+  var buffer = Buffer { bytes: List.filled(min(piece_size, file_size) + window_size, 0), file_size }
+  if file_size < header_size or not buffer.reach(0, header_size, read_at) { return none }
+  count = try stl.binary_count(buffer.bytes[..buffer.end], file_size)
+  if count > mesh.max_triangles { return none }
+
+  var reader = Reader {}, rails: [Rail; 2] = [[[0.0; longest_row + 17]; 3]; 2]
+  reader.points.reserve(count / 2 + count / 32)
+  var at: Size = header_size, row_end = at, next_try = at
+  while at < file_size {
+    if not buffer.reach(at, long_strip * quad_size, read_at) { return none }
+    may_be_row = next_try <= at and at + long_strip * quad_size <= file_size
+    pattern = (if may_be_row { start_row(buffer.from(at), edit rails) } else { none }) else {
+      // The longer that it's been since a row, the less often it's worth looking for one.
+      if may_be_row { next_try = at + min((at - row_end) / 2048, 64 * record_size) }
+      reader.add_triangle(buffer.from(at)[..record_size])
+      at += record_size
+      continue
+    }
+
+    var quads: Size = long_strip
+    loop {
+      last = at + (quads - 1) * quad_size
+      if not buffer.reach(last, 2 * quad_size, read_at) { return none }
+      limit = min((buffer.end - at) / quad_size, longest_row)
+      known = replace(edit quads, pattern.follow(buffer.from(last), quads, limit, edit rails))
+      if quads < limit or quads == known { break }
+    }
+
+    reader.add_row(pattern, rails, quads)
+    at += quads * quad_size
+    row_end = at
+  }
+
+  Reader { points, strips, .. } = take reader
+  if not (are_finite(points.x) and are_finite(points.y) and are_finite(points.z)) { return none }
+  var surface = Surface(Frozen.of(PointStore.of([:singles(points)])))
+  surface.add(strips)
+  surface
+}

@@ -1,0 +1,46 @@
+import random
+import ./grids { any_grid, read_from }
+import ./shapes { as_binary_stl, as_text_stl, ball, cube }
+
+fn read_bytes(file: [u8], piece_size: Size = 1024) -> Surface? {
+  read(file.size, (at, edit into) => read_from(file, at, edit into), piece_size)
+}
+
+test "it reads what the plain reader does, however the file is cut into pieces" (seed: u32) {
+  var rng = random.new(seed)
+  file = as_binary_stl(any_grid(edit rng).triangles())
+  expect read_bytes(file, 1024 + rng.below(9000))?.welded() == stl.read(file)
+}
+
+test "a change to any one number of a row is seen" {
+  file = as_binary_stl(ball(3, 11, () => 1.0)[22..44])
+  expect read_bytes(file)?.strips.size == 1
+  for corner in 0..66 {
+    for axis in 0..3 {
+      var changed = copy file
+      changed[header_size + offset_of(corner) + 4 * axis] ^= 1
+      expect read_bytes(changed)?.welded() == stl.read(changed)
+    }
+  }
+}
+
+test "rows share their rails" {
+  surface = read_bytes(as_binary_stl(ball(6, 30, () => 1.0))) else panic("it's sound")
+  rails = surface.strips.filter(strip => strip.is_long()).map(strip => strip.rails())
+  expect rails.size == 4 and Set.of(rails.flat_map(one => [one.up, one.down])).size == 5
+}
+
+test "a very long row is read as several" {
+  length = longest_row + 20
+  file = as_binary_stl(ball(3, length, () => 1.0)[2 * length..4 * length])
+  surface = read_bytes(file) else panic("it's sound")
+  expect surface.strips.size == 2 and surface.welded() == stl.read(file)
+}
+
+test "text, damage and a file that shrinks are left to the plain reader" {
+  file = as_binary_stl(ball(6, 30, () => 1.0))
+  expect read_bytes(file[..each(0, 83, 84, 5000)]) is none
+  expect read_bytes(as_text_stl(cube(0.0, 1.0))) is none
+  expect read_bytes(as_binary_stl(cube(0.0, each(F64.infinity(), F64.nan())))) is none
+  expect read(file.size, (at, edit into) => read_from(file[..5000], at, edit into), 1024) is none
+}
