@@ -10,6 +10,8 @@ const blank = ascii_set(" \t\r")
 // The words of one line, which are read from the left.
 pub type Words { rest: [u8] }
 
+pub fn Words.new(line: [u8]) -> Words { Words { rest: line } }
+
 // Returns the next word, which is empty at the end of the line.
 pub inline fn Words.next(edit self) -> [u8] {
   from_word = @rest[@rest.skip(0, blank)..]
@@ -38,7 +40,7 @@ pub inline fn each_line(text: [u8], visit: fn(edit Words) fails Damage | BuildEr
   var number = 0
   for line in (text.strip_prefix("\u{feff}") else text).split('\n') {
     number += 1
-    var words = Words { rest: line }
+    var words = Words(line)
     visit(edit words) catch e {
       message: Str = match e {
         Damage(damage) => damage.message

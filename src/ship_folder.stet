@@ -4,6 +4,7 @@ import io
 import parallel
 import ./design { Design, Part }
 import ./obj
+import ./quick_obj
 import ./quick_stl
 import ./stl
 import ./surfaces { Surface }
@@ -37,11 +38,12 @@ fn format_of(name: Str) -> Format {
 }
 
 // A mesh file, as one of the readers left it.
-type Contents = plain(obj.Model) | quick_stl(Frozen<Surface>)
+type Contents = plain(obj.Model) | quick_obj(quick_obj.Model) | quick_stl(Frozen<Surface>)
 
 fn Contents.names(self) -> List<Text> {
   match self {
     :plain(model) => model.names()
+    :quick_obj(model) => model.names()
     :quick_stl(_) => []
   }
 }
@@ -51,6 +53,7 @@ fn Contents.select(self, object: Text?) -> Frozen<Surface>? {
   match (self, object) {
     (:plain(model), none) => Frozen.of(Surface.of(model.whole))
     (:plain(model), some(name)) => Frozen.of(Surface.of(try model.select(name)))
+    (:quick_obj(model), _) => Frozen.of(try model.select(object))
     (:quick_stl(whole), none) => whole
     (:quick_stl(_), some(_)) => none
   }
@@ -65,20 +68,27 @@ fn read_plainly(folder: Path, name: Str, format: Format) -> Contents {
   :plain(model)
 }
 
+const segment_size = 1 << 21
+
+fn read_segments(file: io.File, size: Size) -> quick_obj.Model {
+  starts = List.filled_by(size.ceil_div(segment_size), index => index * segment_size)
+  quick_obj.Model.of(cores.map(starts, start => {
+    end = min(start + segment_size, size)
+    quick_obj.read_segment(start, end, (at, edit into) => file.read_at(at, edit into))
+  }))
+}
+
+fn read_open_file(file: io.File, format: Format) -> Contents? {
+  if format is :obj { return :quick_obj(read_segments(file, file.size())) }
+  surface = try quick_stl.read(file.size(), (at, edit into) => file.read_at(at, edit into))
+  :quick_stl(Frozen.of(surface))
+}
+
 fn read_quickly(path: Path, format: Format) -> Contents? {
   // A pipe mustn't be opened twice.
   if io.stat(path)?.kind != :file { return none }
   file = io.open(path)
-  file.fail_if_changed(() => {
-    size = file.size()
-    match format {
-      :obj => none
-      :stl => {
-        surface = try quick_stl.read(size, (at, edit into) => file.read_at(at, edit into))
-        Contents.quick_stl(Frozen.of(surface))
-      }
-    }
-  })
+  file.fail_if_changed(() => read_open_file(file, format))
 }
 
 // Whatever stops a quick reader, the plain one either copes with it or says what's wrong.
@@ -106,6 +116,11 @@ fn survey_part(part: Part, contents: Contents) -> Outcome {
 // `users` has the positions of the parts that it's the mesh of. `size` only plans the work.
 data MeshFile { name: Text, size: Int, users: List<Int> }
 
+// A file's segments only get cores of their own while no other file is being read.
+fn MeshFile.takes_all_cores(self) -> Bool {
+  @size > 8 * segment_size and (format_of(@name) catch _ { return false }) is :obj
+}
+
 fn mesh_files(folder: Path, parts: [Part]) -> List<MeshFile> {
   positions = List.filled_by(parts.size, position => position)
   positions.group_by(position => parts[position].mesh).map((name, users) => {
@@ -119,13 +134,20 @@ fn survey_file(folder: Path, file: MeshFile, parts: [Part]) -> List<(Int, Outcom
     return file.users.map(user => (user, Outcome.bad_file(e)))
   }
 
-  parallel.map(file.users, user => (user, survey_part(parts[user], contents)))
+  largest_first = file.users.sorted_by(user => {
+    if contents is :quick_obj(model) { -model.size_of(parts[user].object) } else { 0 }
+  })
+
+  parallel.map(largest_first, user => (user, survey_part(parts[user], contents)))
 }
 
 // Reads each file once, however many parts use it, and measures the parts on all cores.
 pub fn survey_parts(folder: Path, parts: [Part]) -> List<Surveyed> {
   files = mesh_files(folder, parts).sorted_by(file => -file.size)
-  outcomes = cores.map(files, file => survey_file(folder, file, parts)).flatten()
+  (large, others) =
+    (files.filter(MeshFile.takes_all_cores), files.filter(file => not file.takes_all_cores()))
+  outcomes = large.flat_map(file => survey_file(folder, file, parts))
+    + cores.map(others, file => survey_file(folder, file, parts)).flatten()
   in_order = outcomes.sorted_by(((user, _)) => user)
   for (_, outcome) in in_order {
     if outcome is :bad_file(problem) { fail problem }

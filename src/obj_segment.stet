@@ -1,0 +1,245 @@
+// Reads the lines in one stretch of an OBJ file, without knowing what came before them.
+import masks
+import ./mesh { Vec }
+import ./mesh_text { Words }
+import ./obj_layout { Layout, lead, window_size }
+import ./point_store { Columns, Coordinate, Sheet }
+import ./strip_list { Strip }
+
+// The file is damaged, or is too large for this reader.
+pub data Unusual {}
+
+// A corner that counts back is numbered as if the segment's first vertex were `own_first`. That
+// keeps it apart from the other corners, which are all below `max_vertices`.
+pub const max_vertices = 1 << 30
+pub const own_first = 5 << 29
+
+pub type Heading = continued | object(Text) | group(Text)
+
+// The faces from one o or g line to the next.
+pub data Passage { heading: Heading, strips: List<Strip> }
+
+// Its faces are only sound if at least `needs_earlier` vertices come before it.
+pub data Segment { sheet: Sheet, passages: List<Passage>, needs_earlier: Int }
+
+// The vertices so far are those of `wide` and then those of `narrow`. `layouts` has the ones that
+// were seen, by their hash.
+pub type Reader {
+  wide: Columns<F64> = Columns<F64> {},
+  narrow: Columns<i32> = Columns<i32> {},
+  passages: List<Passage> = [],
+  heading: Heading = :continued,
+  strips: List<Strip> = [],
+  needs_earlier: Int = 0,
+  layouts: List<Layout> = List.filled(64, Layout.unknown()),
+  expected_vertices: Size,
+}
+
+// `size` is about how many bytes it will be given.
+pub fn Reader.new(size: Size) -> Reader { Reader { expected_vertices: size / 28 } }
+
+inline fn Reader.vertex_count(self) -> Int { @wide.x.size + @narrow.x.size }
+
+fn Reader.widen(edit self) {
+  narrow = replace(edit @narrow, Columns<i32> {})
+  for index in 0..narrow.x.size {
+    point = narrow.at(index)
+    @wide.push(point.x, point.y, point.z)
+  }
+}
+
+fn in_millionths(number: F64) -> i32? {
+  count = try i32.of(try (number * 1e6).round().to_int())
+  if count.value() == number { count } else { none }
+}
+
+fn Reader.add_vertex(edit self, point: Vec) {
+  if @wide.x.is_empty()
+      and (in_millionths(point.x), in_millionths(point.y), in_millionths(point.z))
+        is (some(x), some(y), some(z)) {
+    return @narrow.push(x, y, z)
+  }
+
+  @widen()
+  @wide.push(point.x + 0.0, point.y + 0.0, point.z + 0.0)
+}
+
+// Takes a vertex's number as a face gives it.
+inline fn Reader.corner_for(edit self, number: Int) -> u32 {
+  if number == 0 or not (-max_vertices <= number <= max_vertices) { fail Unusual {} }
+  @needs_earlier = max(@needs_earlier, number.abs() - @vertex_count())
+  u32(if number > 0 { number - 1 } else { own_first + @vertex_count() + number })
+}
+
+fn Reader.add_face(edit self, edit words: Words) {
+  var first: u32 = 0, previous: u32 = 0, count = 0
+  loop {
+    word = words.next()
+    if word.is_empty() or word[0] == '#' { break }
+    number = word.cut('/').0.to_int() else fail Unusual {}
+    current = @corner_for(number)
+    if count == 0 { first = current }
+    if count >= 2 {
+      strip_list.add_triangle(edit @strips, [first, previous, current], count > 2)
+    }
+
+    previous = current
+    count += 1
+  }
+
+  if count < 3 { fail Unusual {} }
+}
+
+fn Reader.start_passage(edit self, take heading: Heading) {
+  @passages.push(Passage { heading: replace(edit @heading, heading), strips: @strips.take() })
+}
+
+// Reads any line, a word at a time.
+fn Reader.add_line(edit self, line: [u8]) {
+  var words = Words(line)
+  match words.next() {
+    ['v'] => @add_vertex(words.point() catch _ { fail Unusual {} })
+    ['f'] => @add_face(edit words)
+    ['o'] => @start_passage(:object(words.remainder().utf8_lossy()))
+    ['g'] => @start_passage(:group(words.remainder().utf8_lossy()))
+    else => {}
+  }
+}
+
+// The functions below take text as `add_lines` does, and return the size of the lines that they
+// read.
+
+const batch_size = 256
+
+simd fn Reader.add_vertices(
+  edit self,
+  text: [u8],
+  layout: Layout,
+  edit batch: [[i32; batch_size]; 3],
+) -> Size {
+  var at: Size = 0, count: Size = 0
+  while count < batch_size and at + window_size < text.size {
+    window = text[at..at + window_size]
+    if not layout.fits_vertex(window) { break }
+    point = layout.millionths(window)
+    for axis in 0..3 { batch[axis][count] = point[axis] }
+    count += 1
+    at += layout.size
+  }
+
+  if @vertex_count() == 0 { @narrow.reserve(@expected_vertices) }
+  @narrow.x.extend(batch[0][..count])
+  @narrow.y.extend(batch[1][..count])
+  @narrow.z.extend(batch[2][..count])
+  at
+}
+
+// How many faces in a row have this layout, with each corner one vertex on from the face before.
+inline fn row_length(text: [u8], layout: Layout, first: [u64; 4]) -> Size {
+  var at: Size = layout.size, count: Size = 1, expected = first
+  while at + window_size < text.size {
+    window = text[at..at + window_size]
+    corners = layout.corners(window)
+    var same: u32 = 0
+    for k in 0..4 { expected[k] = expected[k] +% u64.wrap(layout.signs[k]) }
+    for k in 0..4 {
+      same |= if corners[k] == expected[k] { u32(1) << k } else { 0 }
+    }
+
+    if same != 15 or not layout.fits(window) { break }
+    count += 1
+    at += layout.size
+  }
+
+  count
+}
+
+simd fn Reader.add_faces(edit self, text: [u8], layout: Layout) -> Size {
+  var at: Size = 0
+  while at + window_size < text.size and layout.fits(text[at..at + window_size]) {
+    numbers = layout.corners(text[at..at + window_size])
+    var corners = [u32(0); 4]
+    for k in 0..3 { corners[k] = @corner_for(Int(numbers[k]) * layout.signs[k]) }
+    [a, b, c, _] = corners
+    if layout.kind is :triangle {
+      strip_list.add_triangle(edit @strips, [a, b, c], false)
+      at += layout.size
+      continue
+    }
+
+    d = @corner_for(Int(numbers[3]) * layout.signs[3])
+    count = row_length(text[at..], layout, numbers)
+    if count > 1 {
+      // The row's last face has to be sound too, and then so are those between.
+      for k in 0..4 {
+        _ = @corner_for(Int(numbers[k]) * layout.signs[k] + count - 1)
+      }
+    }
+
+    row = Strip {
+      pair: [[a, b, c], [a, c, d]],
+      joins: [false, true],
+      triangle_count: u32(2 * count),
+    }
+
+    strip_list.add_quads(edit @strips, row)
+    at += count * layout.size
+  }
+
+  at
+}
+
+// Passes over lines whose first word starts with v and isn't just v, such as normals.
+simd fn skip_attributes(text: [u8]) -> Size {
+  var at: Size = 0
+  while at + window_size < text.size {
+    block = text[at + lead..at + lead + 66]
+    stops =
+      masks.bitmask_x64(k => (block[k] == '\n') & ((block[k + 1] != 'v') | (block[k + 2] <= ' ')))
+    if stops != 0 { return at + masks.first_set_bit(stops) + 1 }
+    at += 64
+  }
+
+  at
+}
+
+// `text` is whole lines with their LFs. It has `lead` spare bytes before them, and enough after
+// them to make `window_size` in all.
+pub simd fn Reader.add_lines(edit self, text: [u8]) {
+  var at: Size = 0, batch = [[i32(0); batch_size]; 3], layouts = @layouts.take()
+  while at + window_size < text.size {
+    (rest, window) = (text[at..], text[at..at + window_size])
+    (first, second) = (window[lead], window[lead + 1])
+    if first == 'v' and second > ' ' {
+      at += skip_attributes(rest)
+      continue
+    }
+
+    edit layout = layouts[obj_layout.hash(window) / 4]
+    if second != ' ' or not layout.fits(window) {
+      line = rest[lead..].cut('\n').0
+      layout = Layout.of(line) else {
+        @add_line(line)
+        at += line.size + 1
+        continue
+      }
+    }
+
+    at += if layout.kind is :vertex {
+      @add_vertices(rest, layout, edit batch)
+    } else {
+      @add_faces(rest, layout)
+    }
+  }
+
+  @layouts = layouts
+}
+
+pub fn Reader.finish(take self) -> Segment {
+  var reader = take self
+  reader.start_passage(:continued)
+  if not reader.wide.x.is_empty() { reader.widen() }
+  Reader { wide, narrow, passages, needs_earlier, .. } = take reader
+  sheet: Sheet = if wide.x.is_empty() { :millionths(narrow) } else { :doubles(wide) }
+  Segment { sheet, passages, needs_earlier }
+}
