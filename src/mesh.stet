@@ -38,6 +38,24 @@ pub data Bounds { low: Vec, high: Vec }
 pub fn Bounds.middle(self) -> Vec { @low * 0.5 + @high * 0.5 }
 pub fn Bounds.longest_side(self) -> F64 { (@high - @low).max_abs_component() }
 
+// These skip the care that `min` and `max` take over NaN and -0, which no point has.
+pub inline fn lesser<T: Ordered + Plain>(a: T, b: T) -> T {
+  if b < a { b } else { a }
+}
+
+pub inline fn greater<T: Ordered + Plain>(a: T, b: T) -> T {
+  if b > a { b } else { a }
+}
+
+pub inline fn Bounds.widen(edit self, low: Vec, high: Vec) {
+  @low = Vec { x: lesser(@low.x, low.x), y: lesser(@low.y, low.y), z: lesser(@low.z, low.z) }
+  @high = Vec {
+    x: greater(@high.x, high.x),
+    y: greater(@high.y, high.y),
+    z: greater(@high.z, high.z),
+  }
+}
+
 // Returns none for an empty mesh.
 pub fn Mesh.bounds(self) -> Bounds? {
   first = try @points.first()

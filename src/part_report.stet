@@ -55,7 +55,7 @@ fn remarks(surveyed: Surveyed) -> List<Text> {
 
 fn row(surveyed: Surveyed) -> List<Text> {
   Surveyed { part, surface, finding } = surveyed
-  start: List<Text> = [part.name, "{surface.triangles.size}"]
+  start: List<Text> = [part.name, "{surface.triangle_count}"]
   :measured(shape, _) = finding else return start + ["unknown"]
   inertia = shape.inertia * part.density
   start + [

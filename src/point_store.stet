@@ -1,7 +1,7 @@
 // A file's points, by number. They're kept in the narrowest form that holds them exactly, with a
 // list for each axis, so that points in a row can be loaded as vectors.
 import vectors { vec3 }
-import ./mesh { Vec }
+import ./mesh { Bounds, Vec, greater, lesser }
 
 pub trait Coordinate { value(self) -> F64 }
 
@@ -135,6 +135,39 @@ pub inline fn PointStore.each_row(self, first: u32, count: Size, visit: fn(Size,
     :millionths(columns) => columns.each_row(index, count, visit)
     :singles(columns) => columns.each_row(index, count, visit)
     :doubles(columns) => columns.each_row(index, count, visit)
+  }
+}
+
+inline fn range_of<T: Coordinate + Ordered + Plain>(numbers: [T]) -> (F64, F64) {
+  var lows = [numbers[0]; row_size], highs = copy lows
+  each_row_start(numbers.size, at => {
+    row = numbers[at..at + row_size]
+    for k in 0..row_size {
+      (lows[k], highs[k]) = (lesser(lows[k], row[k]), greater(highs[k], row[k]))
+    }
+  })
+
+  var low = lows[0], high = highs[0]
+  for k in 1..row_size {
+    (low, high) = (lesser(low, lows[k]), greater(high, highs[k]))
+  }
+
+  (low.value(), high.value())
+}
+
+inline fn Columns.bounds<T: Coordinate + Ordered + Plain>(self, first: Int, count: Size) -> Bounds {
+  (x, y) = (range_of(@x[first..][..count]), range_of(@y[first..][..count]))
+  z = range_of(@z[first..][..count])
+  Bounds { low: vec3(x.0, y.0, z.0), high: vec3(x.1, y.1, z.1) }
+}
+
+pub simd fn PointStore.bounds(self, first: u32, count: Size) -> Bounds {
+  page = @page_of(first)
+  index = Int(first) - page.start
+  match page.sheet {
+    :millionths(columns) => columns.bounds(index, count)
+    :singles(columns) => columns.bounds(index, count)
+    :doubles(columns) => columns.bounds(index, count)
   }
 }
 

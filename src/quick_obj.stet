@@ -122,12 +122,10 @@ pub fn Model.size_of(self, selection: Text?) -> Int {
 
 // Returns one object or group, or with no name all of the file. Returns none for an unknown name.
 pub fn Model.select(self, selection: Text?) -> Surface? {
-  var surface = Surface(@points), is_found = selection is none
+  var stretches = List<[Strip]>()
   for section in @sections {
-    if not section.is_in(selection) { continue }
-    is_found = true
-    surface.add(section.strips)
+    if section.is_in(selection) { stretches.push(section.strips) }
   }
 
-  if is_found { surface } else { none }
+  if stretches.is_empty() and selection is not none { none } else { Surface(@points, stretches) }
 }

@@ -298,7 +298,5 @@ pub fn read<E>(
 
   Reader { points, strips, .. } = take reader
   if not (are_finite(points.x) and are_finite(points.y) and are_finite(points.z)) { return none }
-  var surface = Surface(Frozen.of(PointStore.of([:singles(points)])))
-  surface.add(strips)
-  surface
+  Surface(Frozen.of(PointStore.of([:singles(points)])), [strips[..]])
 }

@@ -6,10 +6,17 @@ import ./design { Part }
 import ./flight { Thruster }
 import ./plain { Weight }
 import ./shapes { Face, ball, cube, mesh_of }
+import ./surfaces { Surface }
 
 fn report_on(faces: [Face], take part: Part, take engines: List<Engine>) -> Text {
   surface = Frozen.of(mesh_of(faces))
-  parts = [Surveyed { part, surface, finding: survey.examine(part, surface) }]
+  parts = [
+    Surveyed {
+      part,
+      surface: Frozen.of(Surface.of(surface)),
+      finding: survey.examine(part, surface),
+    },
+  ]
   write(Design { forward: [0.0, 0.0, 1.0], parts: [part], engines }, parts).text
 }
 

@@ -109,8 +109,7 @@ fn survey_part(part: Part, contents: Contents) -> Outcome {
     return :bad_name(Unreadable { message })
   }
 
-  welded = Frozen.of(surface.welded())
-  :surveyed(Surveyed { part, surface: welded, finding: survey.examine(part, welded) })
+  :surveyed(Surveyed { part, surface, finding: survey.examine(part, surface.welded()) })
 }
 
 // `users` has the positions of the parts that it's the mesh of. `size` only plans the work.

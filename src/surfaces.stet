@@ -1,8 +1,10 @@
 // A part's faces, in the compact form that they're measured in. Unlike in a Mesh, two points may be
 // in the same place, as finding them all would take longer than the measuring does.
-import ./mesh { Builder, Mesh, Triangle, Vec }
+import ./mesh { Bounds, Builder, Mesh, Triangle, Vec }
 import ./point_store { Columns, PointStore }
 import ./strip_list { Strip, long_strip }
+
+pub const bundle_size = 16
 
 // No triangle has two corners in one place. Each long strip has rails, for which
 // `points.make_quads` holds. The parts of one file share its points, so some may be unused.
@@ -10,22 +12,21 @@ pub type Surface {
   pub readonly points: Frozen<PointStore>,
   pub readonly strips: List<Strip> = [],
   pub readonly triangle_count: Size = 0,
-  is_face_open: Bool = false,  // whether a triangle of the face that's being added was kept
+  pub readonly bundles: List<Bounds> = [],  // the bounds of each `bundle_size` strips
 }
-
-pub fn Surface.new(take points: Frozen<PointStore>) -> Surface { Surface { points } }
 
 pub inline fn Surface.corners(self, triangle: Triangle) -> [Vec; 3] {
   [@points.at(triangle[0]), @points.at(triangle[1]), @points.at(triangle[2])]
 }
 
-inline fn Surface.add_singly(edit self, strip: Strip) {
+// `is_face_open` says whether any triangle of the latest face was kept.
+inline fn Surface.add_singly(edit self, strip: Strip, edit is_face_open: Bool) {
   for index in 0..Int(strip.triangle_count) {
     triangle = strip.triangle(index)
-    if not strip.joins[index % 2] { @is_face_open = false }
+    if not strip.joins[index % 2] { is_face_open = false }
     [a, b, c] = @corners(triangle)
     if mesh.is_collapsed(a, b, c) { continue }
-    strip_list.add_loose(edit @strips, triangle, replace(edit @is_face_open, true))
+    strip_list.add_loose(edit @strips, triangle, replace(edit is_face_open, true))
     @triangle_count += 1
   }
 }
@@ -42,8 +43,8 @@ fn Surface.front_of(self, strip: Strip) -> (Strip, Bool) {
 }
 
 // Adds whole faces, without their collapsed triangles.
-pub simd fn Surface.add(edit self, strips: [Strip]) {
-  @strips.reserve(strips.size)
+simd fn Surface.add(edit self, strips: [Strip]) {
+  var is_face_open = false
   for strip in strips {
     var rest = strip
     loop {
@@ -51,15 +52,57 @@ pub simd fn Surface.add(edit self, strips: [Strip]) {
       if is_sound {
         @strips.push(front)
         @triangle_count += front.triangle_count
-        @is_face_open = true
+        is_face_open = true
       } else {
-        @add_singly(front)
+        @add_singly(front, edit is_face_open)
       }
 
       if front.triangle_count == rest.triangle_count { break }
       rest = rest.quads(front.quad_count(), rest.quad_count() - front.quad_count())
     }
   }
+}
+
+simd fn Surface.bounds_of(self, strips: [Strip]) -> Bounds {
+  first = @points.at(strips[0].pair[0][0])
+  var bounds = Bounds { low: first, high: first }, covered = [(u32(0), 0); 2]
+  for strip in strips {
+    if not strip.is_long() {
+      for index in 0..Int(strip.triangle_count) {
+        for corner in @corners(strip.triangle(index)) { bounds.widen(corner, corner) }
+      }
+
+      continue
+    }
+
+    // A strip usually shares a rail with the one before it.
+    (rails, count) = (strip.rails(), strip.quad_count() + 1)
+    for rail in [rails.up, rails.down] {
+      if covered.has((rail, count)) { continue }
+      Bounds { low, high } = @points.bounds(rail, count)
+      bounds.widen(low, high)
+    }
+
+    covered = [(rails.up, count), (rails.down, count)]
+  }
+
+  bounds
+}
+
+// Each stretch of strips has whole faces.
+pub fn Surface.new(take points: Frozen<PointStore>, stretches: [[Strip]]) -> Surface {
+  var surface = Surface { points }
+  surface.strips.reserve(stretches.sum(strips => strips.size))
+  for strips in stretches { surface.add(strips) }
+  surface.bundles = surface.strips.chunks(bundle_size).map(strips => surface.bounds_of(strips))
+  surface
+}
+
+// Returns none for an empty surface.
+pub fn Surface.bounds(self) -> Bounds? {
+  var bounds = try @bundles.first()
+  for bundle in @bundles { bounds.widen(bundle.low, bundle.high) }
+  bounds
 }
 
 pub fn Surface.of(source: Mesh) -> Surface {
@@ -72,9 +115,7 @@ pub fn Surface.of(source: Mesh) -> Surface {
     }
   }
 
-  var surface = Surface(Frozen.of(PointStore.of([:doubles(columns)])))
-  surface.add(strips)
-  surface
+  Surface(Frozen.of(PointStore.of([:doubles(columns)])), [strips[..]])
 }
 
 // Gives one number to all the points that are in one place. `recent` remembers the last few
@@ -119,4 +160,44 @@ pub simd fn Surface.welded(self) -> Mesh {
   }
 
   welder.finish()
+}
+
+// Where a triangle is listed.
+pub data Place { strip: Size, index: Size }
+
+pub Place is Ordered
+
+fn Surface.before(self, place: Place) -> Place {
+  if place.index > 0 { return Place { ..place, index: place.index - 1 } }
+  Place { strip: place.strip - 1, index: @strips[place.strip - 1].triangle_count - 1 }
+}
+
+inline fn Surface.after(self, place: Place) -> Place {
+  if place.index + 1 < @strips[place.strip].triangle_count {
+    return Place { ..place, index: place.index + 1 }
+  }
+
+  Place { strip: place.strip + 1, index: 0 }
+}
+
+inline fn Surface.joins(self, place: Place) -> Bool {
+  place.strip < @strips.size and @strips[place.strip].joins[place.index % 2]
+}
+
+// Visits each triangle of the face that has this one, and returns the place after them.
+pub inline fn Surface.each_in_face(self, member: Place, visit: fn(Strip, Size)) -> Place {
+  var place = member
+  while @joins(place) { place = @before(place) }
+  loop {
+    visit(@strips[place.strip], place.index)
+    place = @after(place)
+    if not @joins(place) { return place }
+  }
+}
+
+// Returns the face that has this triangle as a mesh of its own, and the place after it.
+pub fn Surface.face_at(self, member: Place) -> (Mesh, Place) {
+  var welder = Welder(4)
+  end = @each_in_face(member, (strip, index) => welder.add(@points, strip, index))
+  (welder.finish(), end)
 }

@@ -4,13 +4,14 @@ import ./design { Part }
 import ./edges
 import ./mesh { Mesh, Vec }
 import ./solid { Flaw }
+import ./surfaces { Surface }
 
 pub type Tanks = full | empty
 
 // `shape` is the part as it's placed in the ship, at a density of 1.
 pub type Finding = measured(shape: Body, was_inside_out: Bool) | flawed(Flaw)
 
-pub data Surveyed { part: Part, surface: Frozen<Mesh>, finding: Finding }
+pub data Surveyed { part: Part, surface: Frozen<Surface>, finding: Finding }
 
 pub fn density_of(part: Part, tanks: Tanks) -> F64 {
   match tanks {
@@ -20,7 +21,9 @@ pub fn density_of(part: Part, tanks: Tanks) -> F64 {
 }
 
 // Where a point of the part's mesh is in the ship.
-pub fn place_of(part: Part, point: Vec) -> Vec { point * part.scale + design.vector(part.at) }
+pub inline fn place_of(part: Part, point: Vec) -> Vec {
+  point * part.scale + design.vector(part.at)
+}
 
 pub fn examine(part: Part, surface: Mesh) -> Finding {
   // A part with faulty edges gets no figures, and they're given as the reason.

@@ -5,7 +5,7 @@ import ./shapes { Face, ball, cube, mesh_of, moved }
 
 fn surveyed(part: Part, faces: [Face]) -> Surveyed {
   surface = Frozen.of(mesh_of(faces))
-  Surveyed { part, surface, finding: examine(part, surface) }
+  Surveyed { part, surface: Frozen.of(Surface.of(surface)), finding: examine(part, surface) }
 }
 
 fn hull() -> Part { Part { name: "hull", mesh: "hull.stl", density: 10.0 } }
