@@ -5,16 +5,16 @@ import extra/space/shapes as geometry
 import ./crafts { craft_with, plain_turn, rear_engine }
 import ./design { Part }
 import ./flight { Thruster }
-import ./grids { any_grid }
+import ./grids { any_surface }
 import ./obj
 import ./plain_ballast
 import ./prisms { outlines_as_obj, prism, starting_at }
-import ./shapes { Face, ball, box, cube, mesh_of }
+import ./shapes { Face, ball, box, cube, surface_of }
 
 fn part_of(faces: [Face], at: [F64; 3] = [0.0, 0.0, 0.0]) -> Surveyed {
   part = Part { name: "part", mesh: "part.stl", density: 1.0, at }
-  surface = Frozen.of(mesh_of(faces))
-  Surveyed { part, surface: Frozen.of(Surface.of(surface)), finding: survey.examine(part, surface) }
+  surface = Frozen.of(surface_of(faces))
+  Surveyed { part, surface, finding: survey.examine(part, surface) }
 }
 
 test "the weight goes on the side of the thrust, as far out as the ship reaches" {
@@ -56,8 +56,8 @@ test "a weight is found on a ball's skin for any small miss, and stops the spin"
 fn part_drawn_as(outlines: [List<Vec>]) -> Surveyed {
   part = Part { name: "part", mesh: "part.obj", density: 1.0 }
   model = obj.read("o part\n{outlines_as_obj(outlines)}")
-  surface = Frozen.of(model.select("part") else panic("it has that name"))
-  Surveyed { part, surface: Frozen.of(Surface.of(surface)), finding: survey.examine(part, surface) }
+  surface = Frozen.of(Surface.of(model.select("part") else panic("it has that name")))
+  Surveyed { part, surface, finding: survey.examine(part, surface) }
 }
 
 fn distance_to(skin: [Face], point: Vec) -> F64 {
@@ -146,17 +146,15 @@ test "the notch of a warped or a crossed face takes no weight" {
 
 test "the spot is the plain version's, even where several tie" (seed: u32) {
   var rng = random.new(seed)
-  meshes = List
+  parts = List
     .filled_by(1 + rng.below(2), _ => {
       (scale, at) = (F64(1 + rng.below(3)) / 2.0, [F64(rng.below(2)), 0.0, 0.0])
-      (Part { name: "part", mesh: "part.obj", density: 1.0, scale, at }, any_grid(edit rng).mesh())
+      part = Part { name: "part", mesh: "part.obj", density: 1.0, scale, at }
+      Surveyed { part, surface: Frozen.of(any_surface(edit rng)), finding: :flawed(:empty) }
     })
     .repeat(1 + rng.below(2))
 
-  parts = meshes.map(((part, source)) => {
-    Surveyed { part, surface: Frozen.of(Surface.of(source)), finding: :flawed(:empty) }
-  })
-
+  meshes = parts.map(one => (one.part, one.surface.welded()))
   for slant in [0.0, 0.0, 1.0, 1.0, 1.0] {
     center = vec3(rng.float(), rng.float(), rng.float()) * (0.3 * slant)
     tilted = vec3(rng.float() - 0.5, (rng.float() - 0.5) * slant, (rng.float() - 0.5) * slant)

@@ -53,30 +53,29 @@ inline fn each_side(surface: Mesh, visit: fn(u32, u32)) {
 }
 
 // This is a counting sort, which needs less memory and fewer cache misses than a table of edges.
-fn group_sides(surface: Mesh) -> Sides {
-  var starts = List.filled(surface.points.size + 1, u32(0))
-  each_side(surface, (from, to) => starts[min(from, to)] += 1)
+fn group_sides(listed: [(u32, u32)], point_count: Size) -> Sides {
+  var starts = List.filled(point_count + 1, u32(0))
+  for (from, to) in listed { starts[min(from, to)] += 1 }
   for point in 1..starts.size { starts[point] += starts[point - 1] }
 
   // Each group is filled from its end, which leaves its entry in `starts` at its start.
-  var sides = List.filled(starts[surface.points.size], u32(0))
-  each_side(surface, (from, to) => {
+  var sides = List.filled(listed.size, u32(0))
+  for (from, to) in listed {
     lower = min(from, to)
     starts[lower] -= 1
     sides[starts[lower]] = max(from, to) * 2 + u32(from > to)
-  })
+  }
 
   Sides { starts, sides }
 }
 
-// Returns an entry for each kind of fault that the mesh has, and so none if it's closed.
-pub fn find_faults(surface: Mesh) -> List<FaultyEdges> {
-  Sides { starts, sides } = group_sides(surface)
-  var found = List<FaultyEdges>()
+// Passes each faulty edge to `visit`, with its lower and its higher point.
+inline fn each_fault(listed: [(u32, u32)], point_count: Size, visit: fn(Fault, Int, Int)) {
+  Sides { starts, sides } = group_sides(listed, point_count)
 
   // For each higher point, how many sides run up to it from the current one, and how many down.
-  var tallies = List.filled(2 * surface.points.size, u32(0))
-  for lower in 0..surface.points.size {
+  var tallies = List.filled(2 * point_count, u32(0))
+  for lower in 0..point_count {
     group = sides[starts[lower]..starts[lower + 1]]
     for side in group { tallies[side] += 1 }
     for side in group {
@@ -84,15 +83,31 @@ pub fn find_faults(surface: Mesh) -> List<FaultyEdges> {
       higher = Int(side / 2)
       forward = replace(edit tallies[2 * higher], 0)
       backward = replace(edit tallies[2 * higher + 1], 0)
-      fault = fault_of(forward, backward) else continue
-      if edit found.first_where(edges => edges.fault == fault) is some(edges) {
-        edges.count += 1
-      } else {
-        example = (surface.points[lower], surface.points[higher])
-        found.push(FaultyEdges { fault, count: 1, example })
-      }
+      if fault_of(forward, backward) is some(fault) { visit(fault, lower, higher) }
     }
   }
+}
+
+// True if as many of these sides run one way between any two points as the other way.
+pub fn are_paired(sides: [(u32, u32)], point_count: Size) -> Bool {
+  var has_fault = false
+  each_fault(sides, point_count, (_, _, _) => has_fault = true)
+  not has_fault
+}
+
+// Returns an entry for each kind of fault that the mesh has, and so none if it's closed.
+pub fn find_faults(surface: Mesh) -> List<FaultyEdges> {
+  var sides = List<(u32, u32)>(), found = List<FaultyEdges>()
+  sides.reserve(3 * surface.triangles.size)
+  each_side(surface, (from, to) => sides.push((from, to)))
+  each_fault(sides, surface.points.size, (fault, lower, higher) => {
+    if edit found.first_where(edges => edges.fault == fault) is some(edges) {
+      edges.count += 1
+    } else {
+      example = (surface.points[lower], surface.points[higher])
+      found.push(FaultyEdges { fault, count: 1, example })
+    }
+  })
 
   found.sorted_by(edges => Int(edges.fault))
 }

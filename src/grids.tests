@@ -4,7 +4,10 @@ import random { Rng }
 import vectors { vec3 }
 import ./mesh { Mesh, Vec }
 import ./obj
-import ./shapes { Face }
+import ./quick_obj
+import ./quick_stl
+import ./shapes { Face, as_binary_stl }
+import ./surfaces { Surface }
 
 // A face lists positions in `vertices`.
 pub data Grid { vertices: List<Vec> = [], faces: List<List<Int>> = [] }
@@ -104,4 +107,27 @@ pub fn read_from(file: [u8], at: Size, edit into: [u8]) -> Int {
   found = file[min(at, file.size)..].first_items(into.size)
   into[..found.size].copy_from(found)
   found.size
+}
+
+// A grid as either quick reader leaves it, with its points in any of their forms.
+pub fn any_surface(edit rng: Rng) -> Surface {
+  var grid = any_grid(edit rng)
+  if rng.below(3) == 0 {
+    file = as_binary_stl(grid.triangles())
+    return quick_stl.read(file.size, (at, edit into) => read_from(file, at, edit into))
+      else panic("the file is sound")
+  }
+
+  rounded = [0, 1, 2, 2][rng.below(4)] * grid.vertices.size / 2
+  for edit point in grid.vertices[..rounded] { point = point.map(n => (n * 1e6).round() / 1e6) }
+  (file, size) = (grid.as_obj(), 1000 + rng.below(9000))
+  segments = List.filled_by(file.size.ceil_div(size), index => {
+    quick_obj.read_segment(
+      index * size,
+      (index + 1) * size,
+      (at, edit into) => read_from(file, at, edit into),
+    )
+  })
+
+  quick_obj.Model.of(segments).select(none) else panic("no name was asked for")
 }

@@ -1,6 +1,7 @@
 import vectors { vec3 }
 import ./shapes { as_obj, cube, mesh_of }
 import ./solid
+import ./surfaces { Surface }
 
 // A prism on an L of area 3, whose ends are concave faces that start at a bad corner for a fan.
 const prism = """
@@ -36,7 +37,7 @@ const prism = """
 
 test "faces may be concave, and have textures and normals" {
   whole = read(prism.replace("\n", each("\n", "\r\n"))).whole
-  expect solid.measure(whole).shape.mass.is_near(15.0, 1e-12)
+  expect solid.measure(Surface.of(whole)).shape.mass.is_near(15.0, 1e-12)
   expect whole.points.size == 12
 }
 

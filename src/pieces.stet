@@ -17,7 +17,7 @@ fn Piece.widen(edit self, point: Vec) {
   }
 }
 
-inline fn find_root(edit parents: [u32], start: u32) -> u32 {
+pub inline fn find_root(edit parents: [u32], start: u32) -> u32 {
   var at = start
   while parents[at] != at {
     parents[at] = parents[parents[at]]
@@ -28,7 +28,7 @@ inline fn find_root(edit parents: [u32], start: u32) -> u32 {
 }
 
 // Numbers the pieces from 0, by union-find. Returns each point's piece.
-fn label_points(surface: Mesh) -> List<u32> {
+pub fn label_points(surface: Mesh) -> List<u32> {
   var parents = List.filled_by(surface.points.size, point => u32(point))
   for triangle in surface.triangles {
     a = find_root(edit parents, triangle[0])

@@ -5,18 +5,11 @@ import ./crafts { plain_turn }
 import ./design { Part }
 import ./flight { Thruster }
 import ./plain { Weight }
-import ./shapes { Face, ball, cube, mesh_of }
-import ./surfaces { Surface }
+import ./shapes { Face, ball, cube, surface_of }
 
 fn report_on(faces: [Face], take part: Part, take engines: List<Engine>) -> Text {
-  surface = Frozen.of(mesh_of(faces))
-  parts = [
-    Surveyed {
-      part,
-      surface: Frozen.of(Surface.of(surface)),
-      finding: survey.examine(part, surface),
-    },
-  ]
+  surface = Frozen.of(surface_of(faces))
+  parts = [Surveyed { part, surface, finding: survey.examine(part, surface) }]
   write(Design { forward: [0.0, 0.0, 1.0], parts: [part], engines }, parts).text
 }
 

@@ -2,6 +2,7 @@
 import math { pi, tau }
 import vectors { vec3 }
 import ./mesh { Builder, Mesh, Vec }
+import ./surfaces { Surface }
 
 pub type Face = [Vec; 3]
 
@@ -10,6 +11,8 @@ pub fn mesh_of(faces: [Face]) -> Mesh {
   for face in faces { builder.add_triangle(face) }
   builder.finish()
 }
+
+pub fn surface_of(faces: [Face]) -> Surface { Surface.of(mesh_of(faces)) }
 
 pub fn box(low: Vec, high: Vec) -> List<Face> {
   corners = List.filled_by(

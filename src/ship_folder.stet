@@ -109,7 +109,7 @@ fn survey_part(part: Part, contents: Contents) -> Outcome {
     return :bad_name(Unreadable { message })
   }
 
-  :surveyed(Surveyed { part, surface, finding: survey.examine(part, surface.welded()) })
+  :surveyed(Surveyed { part, surface, finding: survey.examine(part, surface) })
 }
 
 // `users` has the positions of the parts that it's the mesh of. `size` only plans the work.

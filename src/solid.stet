@@ -2,9 +2,11 @@
 import extra/space
 import ./body { Body }
 import ./edges { FaultyEdges }
-import ./mesh { Bounds, Mesh, Vec }
+import ./mesh { Bounds, Vec }
 import ./pieces
+import ./seams
 import ./sums
+import ./surfaces { Surface }
 
 // Why a mesh has no volume.
 pub type Flaw =
@@ -39,11 +41,11 @@ fn is_possible(shape: Body, bounds: Bounds) -> Bool {
 }
 
 // Fails with the Flaw of a mesh that has no volume.
-pub fn measure(surface: Mesh) -> Solid {
-  claim if not edges.find_faults(surface).is_empty() { fails :unclosed(_) }
+pub fn measure(surface: Surface) -> Solid {
+  claim if not seams.inspect(surface).faults.is_empty() { fails :unclosed(_) }
   claim if succeeds { result.shape.mass > 0.0 }
 
-  faults = edges.find_faults(surface)
+  faults = seams.inspect(surface).faults
   if not faults.is_empty() { fail Flaw.unclosed(faults) }
   bounds = surface.bounds() else fail Flaw.empty
   size = bounds.longest_side()
@@ -51,11 +53,12 @@ pub fn measure(surface: Mesh) -> Solid {
 
   least_volume = noise * size * size * size
   prove least_volume >= 0.0
-  if pieces.find_inside_out(surface, size, least_volume) is some(near) {
+  welded = surface.welded()
+  if pieces.find_inside_out(welded, size, least_volume) is some(near) {
     fail Flaw.inside_out_piece(near)
   }
 
-  signed = sums.integrate(surface, bounds.middle())
+  signed = sums.integrate(welded, bounds.middle())
   was_inside_out = signed.mass < 0.0
   shape = if was_inside_out { signed.denser(-1.0) } else { signed }
   if not (shape.mass > least_volume) { fail Flaw.flat }

@@ -3,24 +3,25 @@ import vectors { vec3 }
 import ./obj
 import ./plain
 import ./prisms { outlines_as_obj, prism, starting_at }
-import ./shapes { ball, box, cube, inside_out, mesh_of, moved }
+import ./shapes { ball, box, cube, inside_out, surface_of, moved }
 
 test "a closed mesh is measured, whichever way it faces" {
-  right_way = measure(mesh_of(cube(1.0, 3.0)))
+  right_way = measure(surface_of(cube(1.0, 3.0)))
   expect right_way.shape.mass == 8.0 and not right_way.was_inside_out
-  expect measure(mesh_of(inside_out(cube(1.0, 3.0)))) == Solid { ..right_way, was_inside_out: true }
+  expect measure(surface_of(inside_out(cube(1.0, 3.0))))
+    == Solid { ..right_way, was_inside_out: true }
 }
 
 test "a mesh that has lost any one triangle gets no volume" {
   var faces = cube(0.0, 1.0)
   _ = faces.remove(each(0..12))
-  expect measure(mesh_of(faces)) fails :unclosed([FaultyEdges { fault: :open, count: 3, .. }])
+  expect measure(surface_of(faces)) fails :unclosed([FaultyEdges { fault: :open, count: 3, .. }])
 }
 
 test "nothing, and a sheet with two sides, get no volume" {
-  expect measure(mesh_of([])) fails :empty
+  expect measure(surface_of([])) fails :empty
   sheet = [[vec3(0.1, 0.2, 0.3), vec3(1.7, 0.1, 0.9), vec3(0.3, 2.1, 0.7)]]
-  expect measure(mesh_of(sheet + inside_out(sheet))) fails :flat
+  expect measure(surface_of(sheet + inside_out(sheet))) fails :flat
 }
 
 test "foil and wire are solids, at any slant" {
@@ -28,33 +29,35 @@ test "foil and wire are solids, at any slant" {
   far_corner = each(vec3(10.0, 10.0, 1e-5), vec3(100.0, 1e-3, 1e-3))
   faces = moved(box(vec3(0.0, 0.0, 0.0), far_corner), point => turn.rotate(point))
   volume = far_corner.x * far_corner.y * far_corner.z
-  expect (measure(mesh_of(faces)).shape.mass / volume).is_near(1.0, 1e-6)
+  expect (measure(surface_of(faces)).shape.mass / volume).is_near(1.0, 1e-6)
 }
 
 test "a box that's pulled through itself gets no volume" {
   // One end is mirrored, so the box pinches to a line and is inside out beyond it.
   pinched = moved(cube(-1.0, 1.0), p => if p.z > 0.0 { vec3(-0.8 * p.x, p.y, p.z) } else { p })
-  surface = mesh_of(pinched)
+  surface = surface_of(pinched)
   expect measure(surface) fails :inside_out_piece(_)
   bounds = surface.bounds() else panic("it has points")
-  expect not is_possible(sums.integrate(surface, bounds.middle()), bounds)
+  expect not is_possible(sums.integrate(surface.welded(), bounds.middle()), bounds)
 }
 
 test "a fold that's too small to be sampled is refused if it makes the figures impossible" {
   // A thread of no thickness joins the cube to a speck far away, which is inside out.
   thread = [[vec3(1.0, 1.0, 1.0), vec3(1.0, 1.0, 1.0) * 50.0, vec3(1.0, 1.0, 1.0) * 99.0]]
   speck = inside_out(cube(99.0, 99.04))
-  expect measure(mesh_of(cube(0.0, 1.0) + thread + inside_out(thread) + speck)) fails :tangled
+  expect measure(surface_of(cube(0.0, 1.0) + thread + inside_out(thread) + speck)) fails :tangled
 }
 
 test "a size that would overflow or underflow is refused" {
   radius = each(1e308, 1e70, 1e-70)
-  expect measure(mesh_of(ball(3, 4, () => radius))) fails :out_of_range
+  expect measure(surface_of(ball(3, 4, () => radius))) fails :out_of_range
 }
 
 test "an inside-out piece isn't subtracted, but a cavity is" {
-  expect measure(mesh_of(cube(0.0, 9.0) + inside_out(cube(10.0, 11.0)))) fails :inside_out_piece(_)
-  expect measure(mesh_of(cube(0.0, 9.0) + inside_out(cube(1.0, 2.0)))).shape.mass == 728.0
+  expect measure(surface_of(cube(0.0, 9.0) + inside_out(cube(10.0, 11.0)))) fails :inside_out_piece(
+    _
+  )
+  expect measure(surface_of(cube(0.0, 9.0) + inside_out(cube(1.0, 2.0)))).shape.mass == 728.0
 }
 
 // Both ends are listed clockwise from above. Their faces start `first` corners later.
@@ -65,7 +68,7 @@ fn volume_between(back: [Vec], front: [Vec], first: Int) -> F64 {
     outlines.push([back[to], back[from], front[from], front[to]])
   }
 
-  measure(obj.read(outlines_as_obj(outlines)).whole).shape.mass
+  measure(Surface.of(obj.read(outlines_as_obj(outlines)).whole)).shape.mass
 }
 
 test "steps are measured, though a triangle of their fan has its middle on a corner" {
@@ -91,14 +94,14 @@ test "a prism has the plain version's figures, whatever its faces and its roundi
   var rng = random.new(seed)
   exact = prism(edit rng)
   expected = plain.body_of(plain.weights_of(exact.skin, 1.0))
-  surface = obj.read(outlines_as_obj(exact.outlines)).whole
+  surface = Surface.of(obj.read(outlines_as_obj(exact.outlines)).whole)
   size = surface.bounds()?.longest_side() else panic("it has points")
   expect plain.agree(measure(surface).shape, expected, size)
 
   // Rounding moves the surface by less than one in the last place.
   area = exact.skin.sum(([a, b, c]) => (b - a).cross(c - a).length() / 2.0)
   for places in [2, 3, 4, 6] {
-    rounded = obj.read(outlines_as_obj(exact.rounded(places).outlines)).whole
+    rounded = Surface.of(obj.read(outlines_as_obj(exact.rounded(places).outlines)).whole)
     expect (measure(rounded).shape.mass - expected.mass).abs() < area * (0.1).powi(places)
   }
 }
@@ -110,5 +113,5 @@ test "a prism's mirror image is inside out, whatever its faces and its rounding"
   image = one.moved(point => tip - (point - tip) * 0.8)
   places = 2 + rng.below(5)
   both = outlines_as_obj(one.rounded(places).outlines + image.rounded(places).outlines)
-  expect measure(obj.read(both).whole) fails :inside_out_piece(_)
+  expect measure(Surface.of(obj.read(both).whole)) fails :inside_out_piece(_)
 }

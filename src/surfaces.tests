@@ -1,5 +1,5 @@
 import random
-import ./grids { any_grid }
+import ./grids { any_grid, any_surface }
 import ./shapes { ball, mesh_of }
 
 test "a surface has just the faces of its mesh" (seed: u32) {
@@ -12,4 +12,10 @@ test "a surface has just the faces of its mesh" (seed: u32) {
 test "a row of quads is one strip" {
   surface = Surface.of(mesh_of(ball(6, 100, () => 1.0)))
   expect surface.strips.count(strip => strip.quad_count() > 90) == 4
+}
+
+test "the bounds are those of the points that faces use" (seed: u32) {
+  var rng = random.new(seed)
+  surface = any_surface(edit rng)
+  expect surface.bounds() == surface.welded().bounds()
 }

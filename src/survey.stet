@@ -1,8 +1,8 @@
 // Measures each part where it sits in the ship, and adds the parts up.
 import ./body { Body }
 import ./design { Part }
-import ./edges
-import ./mesh { Mesh, Vec }
+import ./mesh { Vec }
+import ./seams
 import ./solid { Flaw }
 import ./surfaces { Surface }
 
@@ -25,9 +25,9 @@ pub inline fn place_of(part: Part, point: Vec) -> Vec {
   point * part.scale + design.vector(part.at)
 }
 
-pub fn examine(part: Part, surface: Mesh) -> Finding {
+pub fn examine(part: Part, surface: Surface) -> Finding {
   // A part with faulty edges gets no figures, and they're given as the reason.
-  claim if not edges.find_faults(surface).is_empty() { result is :flawed(:unclosed(_)) }
+  claim if not seams.inspect(surface).faults.is_empty() { result is :flawed(:unclosed(_)) }
 
   measured = solid.measure(surface) catch flaw { return :flawed(flaw) }
   shape = measured.shape.placed(part.scale, design.vector(part.at))

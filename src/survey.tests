@@ -1,11 +1,11 @@
 import random
 import vectors { vec3 }
 import ./plain
-import ./shapes { Face, ball, cube, mesh_of, moved }
+import ./shapes { Face, ball, cube, surface_of, moved }
 
 fn surveyed(part: Part, faces: [Face]) -> Surveyed {
-  surface = Frozen.of(mesh_of(faces))
-  Surveyed { part, surface: Frozen.of(Surface.of(surface)), finding: examine(part, surface) }
+  surface = Frozen.of(surface_of(faces))
+  Surveyed { part, surface, finding: examine(part, surface) }
 }
 
 fn hull() -> Part { Part { name: "hull", mesh: "hull.stl", density: 10.0 } }
@@ -24,7 +24,7 @@ test "one open part leaves the ship without figures" {
 
 test "a scale or a density that overflows is refused" {
   part = each(Part { ..hull(), scale: 1e80 }, Part { ..hull(), fuel_density: 1e308 })
-  expect examine(part, mesh_of(cube(0.0, 9.0))) is :flawed(:out_of_range)
+  expect examine(part, surface_of(cube(0.0, 9.0))) is :flawed(:out_of_range)
 }
 
 type PartCount = Int where 1 <= it <= 5
@@ -45,6 +45,6 @@ test "a whole ship agrees with the plain version" (seed: u32, count: PartCount, 
   }
 
   ship = whole_ship(parts, tanks) else panic("every part is closed")
-  bounds = mesh_of(all_faces).bounds() else panic("there's a part")
+  bounds = surface_of(all_faces).bounds() else panic("there's a part")
   expect plain.agree(ship, plain.body_of(weights), bounds.longest_side())
 }

@@ -1,0 +1,106 @@
+// Finds out whether a surface is closed and in one piece, without visiting each of its edges.
+//
+// Inside a long strip every edge has a face on each side, so only its outline matters. The two long
+// sides of that mostly cancel against its neighbors', a whole rail at a time.
+import ./edges { FaultyEdges }
+import ./pieces { find_root }
+import ./point_store { PointStore }
+import ./surfaces { Surface, Welder }
+
+// `is_one_piece` may be false for one piece, where its strips only touch away from their ends.
+pub data Seams { faults: List<FaultyEdges>, is_one_piece: Bool }
+
+// The sides that are left after canceling, and a union-find over their ends.
+type Outline {
+  welder: Welder,
+  sides: List<(u32, u32)> = [],
+  parents: List<u32> = [],
+  piece_count: Int = 0,
+}
+
+inline fn Outline.number(edit self, points: PointStore, point: u32) -> u32 {
+  number = @welder.number(points, point)
+  if number == @parents.size {
+    @parents.push(number)
+    @piece_count += 1
+  }
+
+  number
+}
+
+inline fn Outline.link(edit self, one: u32, other: u32) {
+  a = find_root(edit @parents, one)
+  b = find_root(edit @parents, other)
+  @parents[max(a, b)] = min(a, b)
+  @piece_count -= Int(a != b)
+}
+
+// `change` is how many more rails run upward than downward after this point than before it.
+data RailEnd { point: u32, change: i32 }
+
+// Adds the parts of the rails that don't cancel.
+simd fn Outline.add_rails(edit self, points: PointStore, take ends: List<RailEnd>) {
+  ends.sort_by_int(end => end.point)
+  var upward = 0, reached: u32 = 0
+  for end in ends {
+    if upward != 0 {
+      for point in reached..end.point {
+        low = @number(points, u32(point))
+        high = @number(points, u32(point + 1))
+        @link(low, high)
+        for _ in 0..upward.abs() {
+          @sides.push(if upward > 0 { (low, high) } else { (high, low) })
+        }
+      }
+    }
+
+    (upward, reached) = (upward + end.change, end.point)
+  }
+}
+
+simd fn outline_of(surface: Surface) -> Outline {
+  var outline = Outline { welder: Welder(surface.strips.size + 1000) }, ends = List<RailEnd>()
+  for strip in surface.strips {
+    if strip.is_long() {
+      (rails, length) = (strip.rails(), u32(strip.quad_count()))
+      var corners = [rails.up, rails.up + length, rails.down + length, rails.down]
+      for index, edit corner in corners {
+        ends.push(RailEnd { point: corner, change: if index % 2 == 0 { 1 } else { -1 } })
+        corner = outline.number(surface.points, corner)
+      }
+
+      for index in 1..4 { outline.link(corners[0], corners[index]) }
+      outline.sides.extend([(corners[1], corners[2]), (corners[3], corners[0])])
+      continue
+    }
+
+    for index in 0..Int(strip.triangle_count) {
+      var corners = strip.triangle(index)
+      for edit corner in corners { corner = outline.number(surface.points, corner) }
+      [a, b, c] = corners
+      outline.link(a, c)
+
+      // The second half of a quad usually starts back along the first's last side.
+      if outline.sides.last() == (b, a) {
+        _ = outline.sides.pop()
+      } else {
+        outline.link(a, b)
+        outline.sides.push((a, b))
+      }
+
+      outline.sides.push((b, c))
+      outline.sides.push((c, a))
+    }
+  }
+
+  outline.add_rails(surface.points, ends)
+  outline
+}
+
+pub fn inspect(surface: Surface) -> Seams {
+  outline = outline_of(surface)
+  is_closed = edges.are_paired(outline.sides, outline.parents.size)
+  is_one_piece = outline.piece_count == 1
+  _ = take outline  // This frees its memory for the mesh.
+  Seams { faults: if is_closed { [] } else { edges.find_faults(surface.welded()) }, is_one_piece }
+}
