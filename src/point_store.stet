@@ -138,6 +138,51 @@ pub inline fn PointStore.each_row(self, first: u32, count: Size, visit: fn(Size,
   }
 }
 
+inline fn weave_numbers<T: Coordinate + Plain>(evens: [T], odds: [T], edit out: [F64]) {
+  require odds.size == evens.size, out.size == 2 * evens.size
+
+  each_row_start(evens.size, at => {
+    (even, odd) = (evens[at..at + row_size], odds[at..at + row_size])
+    var woven = [even[0]; 2 * row_size]
+    for k in 0..row_size { (woven[2 * k], woven[2 * k + 1]) = (even[k], odd[k]) }
+    edit row = out[2 * at..2 * at + 2 * row_size]
+    for k in 0..2 * row_size { row[k] = woven[k].value() }
+  })
+}
+
+inline fn weave_columns<T: Coordinate + Plain, n>(
+  a: Columns<T>,
+  i: Int,
+  b: Columns<T>,
+  j: Int,
+  count: Size,
+  edit axes: [[F64; n]; 3],
+  at: Size,
+) {
+  weave_numbers(a.x[i..][..count], b.x[j..][..count], edit axes[0][at..][..2 * count])
+  weave_numbers(a.y[i..][..count], b.y[j..][..count], edit axes[1][at..][..2 * count])
+  weave_numbers(a.z[i..][..count], b.z[j..][..count], edit axes[2][at..][..2 * count])
+}
+
+// Writes points to `axes` from `at` on, taking them in turn from two ranges in the same form.
+pub simd fn PointStore.weave<n>(
+  self,
+  evens: u32,
+  odds: u32,
+  count: Size,
+  edit axes: [[F64; n]; 3],
+  at: Size,
+) {
+  (left, right) = (@page_of(evens), @page_of(odds))
+  (i, j) = (Int(evens) - left.start, Int(odds) - right.start)
+  match (left.sheet, right.sheet) {
+    (:millionths(a), :millionths(b)) => weave_columns(a, i, b, j, count, edit axes, at)
+    (:singles(a), :singles(b)) => weave_columns(a, i, b, j, count, edit axes, at)
+    (:doubles(a), :doubles(b)) => weave_columns(a, i, b, j, count, edit axes, at)
+    else => panic("the ranges are in the same form")
+  }
+}
+
 inline fn range_of<T: Coordinate + Ordered + Plain>(numbers: [T]) -> (F64, F64) {
   var lows = [numbers[0]; row_size], highs = copy lows
   each_row_start(numbers.size, at => {

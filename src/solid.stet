@@ -58,7 +58,7 @@ pub fn measure(surface: Surface) -> Solid {
     fail Flaw.inside_out_piece(near)
   }
 
-  signed = sums.integrate(welded, bounds.middle())
+  (signed, _) = sums.integrate(surface, bounds.middle())
   was_inside_out = signed.mass < 0.0
   shape = if was_inside_out { signed.denser(-1.0) } else { signed }
   if not (shape.mass > least_volume) { fail Flaw.flat }

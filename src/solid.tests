@@ -38,7 +38,7 @@ test "a box that's pulled through itself gets no volume" {
   surface = surface_of(pinched)
   expect measure(surface) fails :inside_out_piece(_)
   bounds = surface.bounds() else panic("it has points")
-  expect not is_possible(sums.integrate(surface.welded(), bounds.middle()), bounds)
+  expect not is_possible(sums.integrate(surface, bounds.middle()).0, bounds)
 }
 
 test "a fold that's too small to be sampled is refused if it makes the figures impossible" {

@@ -7,16 +7,18 @@
 //     of 1:   d / 6
 //     of x:   d sx / 24
 //     of xy:  d (ax ay + bx by + cx cy + sx sy) / 120
-import parallel
+import masks
 import vectors { vec3 }
 import extra/space
 import ./body { Body, inertia_of_point }
-import ./mesh { Mesh, Triangle, Vec }
+import ./fans
+import ./mesh { Vec }
+import ./strip_list { long_strip }
+import ./surfaces { Surface }
 
 const lanes = 4  // This many F64s fill an AVX2 register.
 
-// Each block is summed apart, on any core, and the blocks are then added in order. So the answer
-// doesn't depend on the number of cores, and rounding errors don't pile up in one long sum.
+// Each block is summed apart, so that rounding errors don't pile up in one long sum.
 const block_size = 4096
 
 // The integrals, before their divisions. `products` is of yz, zx and xy.
@@ -27,71 +29,118 @@ Sums is vector
 // One number for each of the triangles that are summed side by side.
 type Row = [F64; lanes]
 
-// Returns the x, y and z of one corner of each triangle.
-inline fn load_corner(points: [Vec], group: [Triangle], corner: Int, origin: Vec) -> [Row; 3] {
-  require group.size == lanes, 0 <= corner < 3
+// Triangles are laid out for the sums a batch at a time, which stays in the nearest cache. The last
+// few quads of a strip may spill over, and are moved to the next batch.
+const batch_size = 256
+const batch_room = batch_size + 4 * long_strip + 8
 
-  var x = [0.0; lanes], y = [0.0; lanes], z = [0.0; lanes]
-  for k in 0..lanes {
-    point = points[group[k][corner]]
-    (x[k], y[k], z[k]) = (point.x, point.y, point.z)
-  }
+// For each corner and each axis, a number for each triangle.
+type Batch = [[[F64; batch_room]; 3]; 3]
 
-  for k in 0..lanes {
-    (x[k], y[k], z[k]) = (x[k] - origin.x, y[k] - origin.y, z[k] - origin.z)
-  }
+// The x, y and z of each triangle's normal, after those of the triangle before the batch.
+type Normals = [[F64; lanes + batch_size]; 3]
 
-  [x, y, z]
+pub const mark_spacing = 8
+
+// What the search for folds needs to know of each triangle, which costs little to note on the way.
+// - `area` is twice the surface's, and `marks` has its running total after every 8th triangle.
+// - `creases` has a bit for each triangle, that's clear only if it plainly faces the same side as
+//   the one before it. It's empty if all the faces are triangles.
+pub data Relief { area: F64 = 0.0, marks: List<F64> = [], creases: List<u64> = [] }
+
+// `totals` has a row for each number in Sums, in the same order. It's for the unfinished block.
+type Sweep {
+  batch: Batch = [[[0.0; batch_room]; 3]; 3],
+  normals: Normals = [[0.0; lanes + batch_size]; 3],
+  totals: [Row; 10] = [[0.0; lanes]; 10],
+  sums: Sums,
+  relief: Relief = Relief {},
+  origin: Vec,
+  has_fans: Bool,
+  waiting: Size = 0,
+  done: Size = 0,
 }
 
-// `totals` has a row for each number in Sums, in the same order.
-inline fn add_group(edit totals: [Row; 10], points: [Vec], group: [Triangle], origin: Vec) {
-  require group.size == lanes
+inline fn corner_at(batch: Batch, corner: Int, index: Size) -> Vec {
+  vec3(batch[corner][0][index], batch[corner][1][index], batch[corner][2][index])
+}
 
-  [ax, ay, az] = load_corner(points, group, 0, origin)
-  [bx, by, bz] = load_corner(points, group, 1, origin)
-  [cx, cy, cz] = load_corner(points, group, 2, origin)
-  for k in 0..lanes {
-    d = ax[k] * (by[k] * cz[k] - bz[k] * cy[k])
-      + ay[k] * (bz[k] * cx[k] - bx[k] * cz[k])
-      + az[k] * (bx[k] * cy[k] - by[k] * cx[k])
+// Takes a whole number of marks.
+simd fn Sweep.add_up(edit self, count: Size) {
+  require count <= batch_size
 
-    sx = ax[k] + bx[k] + cx[k]
-    sy = ay[k] + by[k] + cy[k]
-    sz = az[k] + bz[k] + cz[k]
-    totals[0][k] += d
-    totals[1][k] += d * sx
-    totals[2][k] += d * sy
-    totals[3][k] += d * sz
-    totals[4][k] += d * (ax[k] * ax[k] + bx[k] * bx[k] + cx[k] * cx[k] + sx * sx)
-    totals[5][k] += d * (ay[k] * ay[k] + by[k] * by[k] + cy[k] * cy[k] + sy * sy)
-    totals[6][k] += d * (az[k] * az[k] + bz[k] * bz[k] + cz[k] * cz[k] + sz * sz)
-    totals[7][k] += d * (ay[k] * az[k] + by[k] * bz[k] + cy[k] * cz[k] + sy * sz)
-    totals[8][k] += d * (az[k] * ax[k] + bz[k] * bx[k] + cz[k] * cx[k] + sz * sx)
-    totals[9][k] += d * (ax[k] * ay[k] + bx[k] * by[k] + cx[k] * cy[k] + sx * sy)
+  var totals = copy @totals, area = @relief.area, running = [0.0; batch_size / lanes]
+  origin = @origin
+  for group in 0..count / lanes {
+    var areas = [0.0; lanes]
+    for k in 0..lanes {
+      at = lanes * group + k
+      corners = [corner_at(@batch, 0, at), corner_at(@batch, 1, at), corner_at(@batch, 2, at)]
+      normal = fans.doubled_area(corners)
+      (@normals[0][lanes + at], @normals[1][lanes + at], @normals[2][lanes + at]) =
+        (normal.x, normal.y, normal.z)
+      areas[k] = normal.length()
+    }
+
+    for k in 0..lanes {
+      at = lanes * group + k
+      a = corner_at(@batch, 0, at) - origin
+      b = corner_at(@batch, 1, at) - origin
+      c = corner_at(@batch, 2, at) - origin
+      (d, s) = (a.dot(b.cross(c)), a + b + c)
+      totals[0][k] += d
+      totals[1][k] += d * s.x
+      totals[2][k] += d * s.y
+      totals[3][k] += d * s.z
+      totals[4][k] += d * (a.x * a.x + b.x * b.x + c.x * c.x + s.x * s.x)
+      totals[5][k] += d * (a.y * a.y + b.y * b.y + c.y * c.y + s.y * s.y)
+      totals[6][k] += d * (a.z * a.z + b.z * b.z + c.z * c.z + s.z * s.z)
+      totals[7][k] += d * (a.y * a.z + b.y * b.z + c.y * c.z + s.y * s.z)
+      totals[8][k] += d * (a.z * a.x + b.z * b.x + c.z * c.x + s.z * s.x)
+      totals[9][k] += d * (a.x * a.y + b.x * b.y + c.x * c.y + s.x * s.y)
+    }
+
+    for k in 0..lanes { area += areas[k] }
+    running[group] = area
+  }
+
+  for mark in 1..=count / mark_spacing {
+    @relief.marks.push(running[mark * mark_spacing / lanes - 1])
+  }
+
+  (@totals, @relief.area) = (totals, area)
+}
+
+inline fn normal_at(normals: Normals, index: Size) -> Vec {
+  vec3(normals[0][index], normals[1][index], normals[2][index])
+}
+
+// The product is over the limit only if it's far more than its terms' rounding or underflow.
+inline fn plainly_agree(one: Vec, other: Vec) -> Bool {
+  terms = one * other
+  terms.x + terms.y + terms.z > 1e-9 * (terms.x.abs() + terms.y.abs()) + 1e-200
+}
+
+simd fn Sweep.note_creases(edit self) {
+  for word in 0..batch_size / 64 {
+    @relief.creases.push(~masks.bitmask_x64(k => {
+      at = lanes + 64 * word + k
+      plainly_agree(normal_at(@normals, at - 1), normal_at(@normals, at))
+    }))
+  }
+
+  for axis in 0..3 {
+    @normals[axis][lanes - 1] = @normals[axis][lanes - 1 + batch_size]
   }
 }
 
-simd fn sum_block(points: [Vec], triangles: [Triangle], origin: Vec) -> Sums {
-  var totals = [[0.0; lanes]; 10], at: Size = 0
-  while at + lanes <= triangles.size {
-    add_group(edit totals, points, triangles[at..at + lanes], origin)
-    at += lanes
-  }
-
-  if at < triangles.size {
-    // The spare lanes get a triangle that's a single point, whose d is exactly 0.
-    var last_group = [[u32(0); 3]; lanes]
-    last_group[..triangles.size - at].copy_from(triangles[at..])
-    add_group(edit totals, points, last_group, origin)
-  }
-
+fn Sweep.end_block(edit self) {
   var sums = [0.0; 10]
-  for index in 0..10 {
-    for k in 0..lanes { sums[index] += totals[index][k] }
+  for index, row in replace(edit @totals, [[0.0; lanes]; 10]) {
+    for number in row { sums[index] += number }
   }
 
-  Sums {
+  @sums += Sums {
     volume: sums[0],
     first: vec3(sums[1], sums[2], sums[3]),
     squares: vec3(sums[4], sums[5], sums[6]),
@@ -99,21 +148,74 @@ simd fn sum_block(points: [Vec], triangles: [Triangle], origin: Vec) -> Sums {
   }
 }
 
-// Returns the body that fills a closed mesh at a density of 1, so its mass is the volume. The mass
-// and the inertia are negative if the mesh is inside out. An origin far from the mesh loses digits.
-pub fn integrate(surface: Mesh, origin: Vec) -> Body {
-  blocks = parallel.filled_by(surface.triangles.size.ceil_div(block_size), index => {
-    sum_block(
-      surface.points,
-      surface.triangles[index * block_size..].first_items(block_size),
-      origin,
-    )
-  })
+fn Sweep.end_batch(edit self) {
+  count = min(@waiting, batch_size)
+  @add_up(count)
+  if @has_fans { @note_creases() }
+  (@waiting, @done) = (@waiting - count, @done + count)
+  if @done % block_size == 0 { @end_block() }
+  if @waiting == 0 { return }
+  for edit corner in @batch {
+    for edit numbers in corner { numbers.copy_items(batch_size, 0, @waiting) }
+  }
+}
 
+inline fn Sweep.add_triangle(edit self, corners: [Vec; 3]) {
+  for corner in 0..3 {
+    for axis in 0..3 {
+      @batch[corner][axis][@waiting] = corners[corner].component(axis)
+    }
+  }
+
+  @waiting += 1
+  if @waiting >= batch_size { @end_batch() }
+}
+
+simd fn Sweep.add_surface(edit self, surface: Surface) {
+  for strip in surface.strips {
+    if not strip.is_long() {
+      for index in 0..Int(strip.triangle_count) {
+        @add_triangle(surface.corners(strip.triangle(index)))
+      }
+
+      continue
+    }
+
+    var first: Size = 0
+    while first < strip.quad_count() {
+      // Vector code can't take a piece that's shorter than a long strip, so none is left.
+      (left, room) =
+        (strip.quad_count() - first, max((batch_size - @waiting).ceil_div(2), long_strip))
+      count = if left < room + long_strip { left } else { room }
+      [evens, odds] = strip.quads(first, count).pair
+      for corner in 0..3 {
+        surface.points.weave(evens[corner], odds[corner], count, edit @batch[corner], @waiting)
+      }
+
+      (first, @waiting) = (first + count, @waiting + 2 * count)
+      if @waiting >= batch_size { @end_batch() }
+    }
+  }
+
+  // The spare lanes get a triangle that's a single point, which adds exactly 0.
+  while @waiting % mark_spacing != 0 { @add_triangle([@origin; 3]) }
+  @end_batch()
+  @end_block()
+}
+
+// Returns the body that fills a closed surface at a density of 1, so its mass is the volume. The
+// mass and the inertia are negative if it's inside out. An origin far from the surface loses
+// digits.
+pub fn integrate(surface: Surface, origin: Vec) -> (Body, Relief) {
   zero = vec3(0.0, 0.0, 0.0)
-  var sums = Sums { volume: 0.0, first: zero, squares: zero, products: zero }
-  for block in blocks { sums += block }
+  sums = Sums { volume: 0.0, first: zero, squares: zero, products: zero }
+  var sweep = Sweep { sums, origin, has_fans: surface.strips.any(strip => strip.joins.has(true)) }
+  sweep.relief.marks.reserve(surface.triangle_count.ceil_div(mark_spacing))
+  sweep.add_surface(surface)
+  (body_of(sweep.sums, origin), take sweep.relief)
+}
 
+fn body_of(sums: Sums, origin: Vec) -> Body {
   volume = sums.volume / 6.0
   offset = sums.first / 24.0 / volume
   squares = sums.squares / 120.0

@@ -1,12 +1,14 @@
 import math { pi }
 import random
+import ./grids { any_surface }
+import ./mesh { Mesh }
 import ./plain
-import ./shapes { Face, ball, box, cube, inside_out, mesh_of, moved }
+import ./shapes { Face, ball, box, cube, inside_out, surface_of, moved }
 
 fn integrated(faces: [Face]) -> (Body, F64) {
-  surface = mesh_of(faces)
+  surface = surface_of(faces)
   bounds = surface.bounds() else panic("the shape is empty")
-  (integrate(surface, bounds.middle()), bounds.longest_side())
+  (integrate(surface, bounds.middle()).0, bounds.longest_side())
 }
 
 fn agrees_with_plain(faces: [Face]) -> Bool {
@@ -63,9 +65,48 @@ test "lumpy shapes agree with the plain version, at any size, slant and distance
 
 test "any number of triangles can be left over for the last group" {
   faces = ball(4, 5, () => 1.0).filter(f => f[0] != f[1] and f[1] != f[2] and f[2] != f[0])
-  surface = mesh_of(faces)
   count = each(0..=2 * lanes + 1)
   expected = faces[..count].sum(([a, b, c]) => a.dot(b.cross(c)))
-  sums = sum_block(surface.points, surface.triangles[..count], vec3(0.0, 0.0, 0.0))
-  expect sums.volume.is_near(expected, 1e-12)
+  (partial, _) = integrate(surface_of(faces[..count]), vec3(0.0, 0.0, 0.0))
+  expect (6.0 * partial.mass).is_near(expected, 1e-12)
+}
+
+// Adds a triangle at a time, to the total for its lane of its block.
+fn plain_sums(source: Mesh, origin: Vec) -> Sums {
+  zero = vec3(0.0, 0.0, 0.0)
+  nothing = Sums { volume: 0.0, first: zero, squares: zero, products: zero }
+  var sums = nothing
+  for block in source.triangles.chunks(4096) {
+    var by_lane = [nothing; 4]
+    for index, triangle in block {
+      [a, b, c] = source.corners(triangle).map(corner => corner - origin) else panic("it has three")
+      (d, s) = (a.dot(b.cross(c)), a + b + c)
+      var squares = zero, products = zero
+      for p in [a, b, c, s] {
+        (squares, products) = (squares + p * p, products + vec3(p.y * p.z, p.z * p.x, p.x * p.y))
+      }
+
+      by_lane[index % 4] += Sums { volume: 1.0, first: s, squares, products } * d
+    }
+
+    sums += by_lane[0] + by_lane[1] + by_lane[2] + by_lane[3]
+  }
+
+  sums
+}
+
+fn expect_same_as_plain(surface: Surface) {
+  (source, origin) = (surface.welded(), vec3(0.1, 0.2, 0.3))
+  (actual, relief) = integrate(surface, origin)
+  expect actual == body_of(plain_sums(source, origin), origin)
+  expect relief.area == source.triangles.sum(one => fans.doubled_area(source.corners(one)).length())
+}
+
+test "strips add up to just what their triangles do" (seed: u32) {
+  var rng = random.new(seed)
+  expect_same_as_plain(any_surface(edit rng))
+}
+
+test "strips add up to just what their triangles do, across blocks" {
+  expect_same_as_plain(surface_of(ball(12, 431, () => 1.0)))
 }
