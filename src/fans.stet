@@ -22,9 +22,9 @@ pub fn border(fan: [Triangle]) -> List<(u32, u32)> {
 
 // The direction that a face is seen head-on from, or none if it has no area. It's taken from the
 // largest triangle, since the triangles of an outline that crosses itself can add up to nothing.
-fn normal_of(surface: Mesh, fan: [Triangle]) -> Vec? {
-  largest = try fan.max_by(triangle => doubled_area(surface.corners(triangle)).length_squared())
-  doubled_area(surface.corners(largest)).normalize()
+fn normal_of(fan: [[Vec; 3]]) -> Vec? {
+  largest = try fan.max_by(corners => doubled_area(corners).length_squared())
+  doubled_area(largest).normalize()
 }
 
 pub inline fn doubled_area(corners: [Vec; 3]) -> Vec {
@@ -43,7 +43,7 @@ pub inline fn winding(from: Shadow, to: Shadow) -> Int {
 // True if the point is inside the face's outline, seen head-on. On the outline, it may go either
 // way.
 pub fn covers(surface: Mesh, fan: [Triangle], point: Vec) -> Bool {
-  normal = normal_of(surface, fan) else return false
+  normal = normal_of(fan.map(triangle => surface.corners(triangle))) else return false
   across = normal.unit_perpendicular() else panic("a normal has a length")
   up = normal.cross(across)
   var turns = 0
@@ -65,17 +65,17 @@ pub inline fn Slab.holds(self, point: Vec) -> Bool {
 }
 
 // If the fan doubles back over itself, returns a slab that holds all of its layers.
-pub fn overlap_of(surface: Mesh, fan: [Triangle]) -> Slab? {
-  if fan.size == 1 { return none }
-  normal = try normal_of(surface, fan)
-  if fan.all(triangle => doubled_area(surface.corners(triangle)).dot(normal) >= 0.0) { return none }
+pub fn overlap_of(fan: [[Vec; 3]]) -> Slab? {
+  normal = try normal_of(fan)
+  if fan.all(corners => doubled_area(corners).dot(normal) >= 0.0) { return none }
 
   var bounds = space.Bounds.empty<F64>(), low = F64.infinity(), high = -F64.infinity()
-  each_edge(fan, (from, _) => {
-    corner = surface.points[from]
-    bounds = bounds.expand_to_point(corner)
-    (low, high) = (min(low, corner.dot(normal)), max(high, corner.dot(normal)))
-  })
+  for corners in fan {
+    for corner in corners {
+      bounds = bounds.expand_to_point(corner)
+      (low, high) = (min(low, corner.dot(normal)), max(high, corner.dot(normal)))
+    }
+  }
 
   Slab { bounds, normal, low, high }
 }

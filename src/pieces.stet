@@ -1,9 +1,11 @@
 // Finds a piece of a closed mesh that's inside out, as a mirrored wing often is. Its edges
 // are sound, but the sums would subtract its volume. That's only right for a cavity, which faces
 // inward too, but lies within the rest of the solid.
-import vectors { vec2 }
-import ./fans { Shadow, Slab, doubled_area, winding }
+import ./casting { Ray }
+import ./fans { Slab, doubled_area }
 import ./mesh { Mesh, Vec }
+import ./sums { Relief, mark_spacing }
+import ./surfaces { Place, Surface }
 
 // Triangles that are joined by their corners. `volume` is signed, and `extremes` has the piece's
 // lowest and highest point along each axis.
@@ -66,124 +68,142 @@ fn describe_pieces(surface: Mesh, labels: [u32]) -> List<Piece> {
   pieces
 }
 
-// Where a point is seen from along the rays. They're slanted, because models line up with the axes.
-inline fn shadow_of(point: Vec) -> Shadow {
-  vec2(point.x + 0.3719 * point.z, point.y + 0.6133 * point.z)
-}
-
-// `depth` is how many surfaces the ray leaves, less those it enters. It ignores those of `piece`.
-data Ray { start: Vec, shadow: Shadow, piece: u32?, depth: Int = 0 }
-
-fn Ray.cross(edit self, corners: [Vec; 3], shadows: [Shadow; 3]) {
-  (a, b, c) = (shadows[0] - @shadow, shadows[1] - @shadow, shadows[2] - @shadow)
-  facing = winding(a, b) + winding(b, c) + winding(c, a)
-  if facing == 0 { return }
-  ahead = (corners[1] - corners[0]).cross(corners[2] - corners[0]).dot(corners[0] - @start)
-  if (ahead > 0.0) == (facing > 0) { @depth += facing }
-}
-
-// Arranges the rays as a k-d tree, with each split at the middle, so that thousands of cavities
-// don't each have to be tried against every triangle.
-fn arrange(edit rays: [Ray], axis: Int) {
-  if rays.size <= 1 { return }
-  rays.sort_by(ray => ray.shadow.component(axis))
-  middle = rays.size / 2
-  arrange(edit rays[..middle], 1 - axis)
-  arrange(edit rays[middle + 1..], 1 - axis)
-}
-
-// A triangle as the rays see it. `low` and `high` bound its shadows.
-data Target { corners: [Vec; 3], shadows: [Shadow; 3], low: Shadow, high: Shadow, piece: u32 }
-
-fn cross_all(edit rays: [Ray], axis: Int, target: Target) {
-  if rays.is_empty() { return }
-  middle = rays.size / 2
-  split = rays[middle].shadow.component(axis)
-  reaches_below = target.low.component(axis) <= split
-  reaches_above = target.high.component(axis) >= split
-  if reaches_below and reaches_above and rays[middle].piece != some(target.piece) {
-    rays[middle].cross(target.corners, target.shadows)
-  }
-
-  if reaches_below { cross_all(edit rays[..middle], 1 - axis, target) }
-  if reaches_above { cross_all(edit rays[middle + 1..], 1 - axis, target) }
-}
-
-fn cast(edit rays: [Ray], surface: Mesh, labels: [u32]) {
-  arrange(edit rays, 0)
-  for triangle in surface.triangles {
-    corners = surface.corners(triangle)
-    (a, b, c) = (shadow_of(corners[0]), shadow_of(corners[1]), shadow_of(corners[2]))
-    (low, high) = (a.min(b).min(c), a.max(b).max(c))
-    target = Target { corners, shadows: [a, b, c], low, high, piece: labels[triangle[0]] }
-    cross_all(edit rays, 0, target)
-  }
-}
-
 const sample_count = 256
 
 // Rounding parts the layers of a fan that overlaps itself, and the gap can look inside out. Returns
 // the gaps that a ray at this height could start in. One that's over 1% of `size` is a real fold.
-fn rounding_gaps(surface: Mesh, size: F64, height: F64) -> List<Slab> {
-  var gaps = List<Slab>()
-  for face in 0..surface.face_count() {
-    slab = fans.overlap_of(surface, surface.fan(face)) else continue
+simd fn rounding_gaps(surface: Surface, relief: Relief, size: F64, height: F64) -> List<Slab> {
+  var gaps = List<Slab>(), fan = List<[Vec; 3]>(), untried = Place { strip: 0, index: 0 }
+  each_doubtful(surface, relief, place => {
+    if place < untried { return }
+    fan.clear()
+    untried = surface.each_in_face(
+      place,
+      (strip, index) => fan.push(surface.corners(strip.triangle(index))),
+    )
+    slab = fans.overlap_of(fan) else return
     if height.abs() < slab.thickness() <= 0.01 * size { gaps.push(slab) }
-  }
+  })
 
   gaps
 }
 
-// Rays that start at this height over the surface and clear of its gaps, spread evenly by area.
-fn sample_rays(surface: Mesh, size: F64, height: F64) -> List<Ray> {
-  gaps = rounding_gaps(surface, size, height)
-  total = surface.triangles.sum(triangle => doubled_area(surface.corners(triangle)).length())
-  var rays = List<Ray>(), covered = 0.0
-  for triangle in surface.triangles {
-    [a, b, c] = surface.corners(triangle)
-    normal = doubled_area([a, b, c])
-    covered += normal.length()
-    while (F64(rays.size) + 0.5) * total < covered * F64(sample_count) {
-      lift = normal * (height / normal.length())
-
-      // On a grid, the exact middle of a fan's triangle can be on the edge of another face.
-      var start = (a + b + c) / 3.0 + (b - a) * 3.719e-10 + (c - a) * 6.133e-10 + lift
-      if gaps.first_where(one => one.holds(start)) is some(gap) {
-        away = if gap.normal.dot(lift) < 0.0 { -gap.normal } else { gap.normal }
-        start += away * gap.thickness()
+// Visits a triangle or more of each face whose fan may overlap itself. That's any with over two
+// triangles, and any with a crease between its two.
+inline fn each_doubtful(surface: Surface, relief: Relief, visit: fn(Place)) {
+  if relief.creases.is_empty() { return }
+  var done: Size = 0, last_joined = false
+  for position, strip in surface.strips {
+    var index: Size = 0
+    while index < strip.triangle_count {
+      ahead = relief.creases[(done + index) / 64] >> ((done + index) % 64)
+      is_third = if index == 0 { last_joined } else { strip.joins[(index - 1) % 2] }
+      if strip.joins[index % 2] and (is_third or ahead % 2 == 1) {
+        visit(Place { strip: position, index })
       }
 
-      rays.push(Ray { start, shadow: shadow_of(start), piece: none })
+      // The faces of a long strip are quads at most, so this can skip to its next crease.
+      index += if strip.is_long() {
+        max(min(ahead.trailing_zeros(), 64 - (done + index) % 64), 1)
+      } else {
+        1
+      }
+    }
+
+    (done, last_joined) = (done + strip.triangle_count, strip.joins[(strip.triangle_count - 1) % 2])
+  }
+}
+
+// Returns a ray that starts at this height over the triangle, and clear of the gaps.
+fn ray_over(corners: [Vec; 3], height: F64, gaps: [Slab]) -> Ray {
+  [a, b, c] = corners
+  normal = doubled_area(corners)
+  lift = normal * (height / normal.length())
+
+  // On a grid, the exact middle of a fan's triangle can be on the edge of another face.
+  var start = (a + b + c) / 3.0 + (b - a) * 3.719e-10 + (c - a) * 6.133e-10 + lift
+  if gaps.first_where(one => one.holds(start)) is some(gap) {
+    away = if gap.normal.dot(lift) < 0.0 { -gap.normal } else { gap.normal }
+    start += away * gap.thickness()
+  }
+
+  Ray(start, none)
+}
+
+// True if the next sample belongs within the area that's been covered.
+inline fn is_due(taken: Size, covered: F64, total: F64) -> Bool {
+  (F64(taken) + 0.5) * total < covered * F64(sample_count)
+}
+
+// Rays that start at this height over the surface and clear of its gaps, spread evenly by area.
+simd fn sample_rays(surface: Surface, relief: Relief, size: F64, height: F64) -> List<Ray> {
+  gaps = rounding_gaps(surface, relief, size, height)
+  var rays = List<Ray>(), strip: Size = 0, strip_start: Size = 0
+  while is_due(rays.size, relief.area, relief.area) {
+    mark = relief.marks.partition_point(covered => not is_due(rays.size, covered, relief.area))
+    var covered = if mark == 0 { 0.0 } else { relief.marks[mark - 1] }
+    var triangle = mark * mark_spacing
+    while is_due(rays.size, relief.marks[mark], relief.area) {
+      while triangle >= strip_start + surface.strips[strip].triangle_count {
+        (strip, strip_start) = (strip + 1, strip_start + surface.strips[strip].triangle_count)
+      }
+
+      corners = surface.corners(surface.strips[strip].triangle(triangle - strip_start))
+      covered += doubled_area(corners).length()
+      while is_due(rays.size, covered, relief.area) { rays.push(ray_over(corners, height, gaps)) }
+      triangle += 1
     }
   }
 
   rays
 }
 
-// Returns a point of a piece that faces the other way from the largest one, and isn't a cavity.
-// `size` is the mesh's longest side. A piece whose volume is within `noise` of zero faces neither
-// way.
-pub fn find_inside_out(surface: Mesh, size: F64, noise: F64) -> Vec? {
+// `outward` is the sign of the largest piece's volume, and `rays` start from the extremes of the
+// pieces that face the other way. `labels` is as casting.stet takes it.
+data Census { outward: F64, rays: List<Ray> = [], labels: List<u32> = [] }
+
+fn take_census(surface: Mesh, noise: F64) -> Census? {
   labels = label_points(surface)
   pieces = describe_pieces(surface, labels)
   largest = try pieces.max_by(piece => piece.volume.abs())
-  outward = if largest.volume < 0.0 { -1.0 } else { 1.0 }
+  var census = Census { outward: if largest.volume < 0.0 { -1.0 } else { 1.0 } }
+  for index, piece in pieces {
+    if piece.volume * census.outward >= -noise { continue }
+    for start in piece.extremes { census.rays.push(Ray(start, u32(index))) }
+  }
+
+  if not census.rays.is_empty() { census.labels = surface.triangles.map(one => labels[one[0]]) }
+  census
+}
+
+// Returns a point of a piece that faces the other way from the largest one, and isn't a cavity.
+// `size` is the surface's longest side. A piece whose volume is within `noise` of zero faces
+// neither way. `lone_volume` is the signed volume, if the surface is known to be one piece.
+pub fn find_inside_out(
+  surface: Surface,
+  relief: Relief,
+  size: F64,
+  noise: F64,
+  lone_volume: F64?,
+) -> Vec? {
+  // A volume that's over this has the same sign however it's added up.
+  rounding = 1e-14 * F64(surface.triangle_count) * size * (size * size + relief.area)
+  Census { outward, rays, labels } = if lone_volume is some(volume) and volume.abs() > rounding {
+    Census { outward: if volume < 0.0 { -1.0 } else { 1.0 } }
+  } else {
+    try take_census(surface.welded(), noise)
+  }
 
   // The samples are for pieces that touch at a corner, and so count as one, and for folds. They
   // start clear of the rounding in an STL file, which can make two sides of a sheet cross.
-  var rays = sample_rays(surface, size, 1e-5 * size * outward)
-  for index, piece in pieces {
-    if piece.volume * outward >= -noise { continue }
-    for start in piece.extremes {
-      rays.push(Ray { start, shadow: shadow_of(start), piece: u32(index) })
-    }
-  }
+  samples = sample_rays(surface, relief, size, 1e-5 * size * outward)
+  wrong = casting.find_wrong(samples + rays, surface, labels, ray => {
+    depth = F64(ray.depth) * outward
+    if ray.piece is none { depth < 0.0 } else { depth <= 0.0 }
+  })
 
-  cast(edit rays, surface, labels)
-  stray = rays.first_where(ray => ray.piece is not none and F64(ray.depth) * outward <= 0.0)
-  if stray is some(ray) { return ray.start }
+  if wrong.first_where(ray => ray.piece is not none) is some(stray) { return stray.start }
 
   // One sample alone may have hit a speck that makes no difference.
-  sunken = rays.filter(ray => ray.piece is none and F64(ray.depth) * outward < 0.0)
-  sunken.get(1)?.start
+  wrong.get(1)?.start
 }

@@ -1,10 +1,30 @@
+import random
 import vectors { vec3 }
-import ./shapes { Face, ball, box, cube, inside_out, mesh_of, moved }
+import ./casting { shadow_of }
+import ./grids { any_surface }
+import ./obj
+import ./plain_pieces
+import ./prisms { outlines_as_obj, prism }
+import ./seams
+import ./shapes { Face, ball, box, cube, inside_out, moved, surface_of }
+
+// The samples and the answer have to be the plain version's.
+fn stray_in(surface: Surface, size: F64) -> Vec? {
+  welded = surface.welded()
+  (signed, relief) = sums.integrate(surface, surface.bounds()?.middle() else panic("it has faces"))
+  expect sample_rays(surface, relief, size, 1e-5 * size).map(ray => ray.start)
+    == plain_pieces.sample_rays(welded, size, 1e-5 * size).map(ray => ray.start)
+
+  lone_volume = if seams.inspect(surface).is_one_piece { some(signed.mass) } else { none }
+  found = find_inside_out(surface, relief, size, 1e-9, lone_volume)
+  expect found == plain_pieces.find_inside_out(welded, size, 1e-9)
+  found
+}
 
 // The answer has to be the same if the whole mesh is turned inside out.
 fn has_stray(faces: [Face]) -> Bool {
-  found = find_inside_out(mesh_of(faces), 10.0, 1e-9) is not none
-  expect found == (find_inside_out(mesh_of(inside_out(faces)), 10.0, 1e-9) is not none)
+  found = stray_in(surface_of(faces), 10.0) is not none
+  expect found == (stray_in(surface_of(inside_out(faces)), 10.0) is not none)
   found
 }
 
@@ -62,4 +82,20 @@ test "small inside-out cubes are sound just if they're all in the hull" (cells: 
   }
 
   expect has_stray(faces) == cells.any(cell => cell.any(along => along < -2 or along >= 6))
+}
+
+test "rows of quads get the plain version's answer" (seed: u32) {
+  var rng = random.new(seed)
+  surface = any_surface(edit rng)
+  size = surface.bounds()?.longest_side() else panic("it has faces")
+  if not seams.inspect(surface).faults.is_empty() { return }
+
+  // At the larger size, a crumpled quad counts as a gap.
+  for scale in [1.0, 100.0] { _ = stray_in(surface, size * scale) }
+}
+
+test "rounded, concave faces get the plain version's answer" (seed: u32) {
+  var rng = random.new(seed)
+  drawing = prism(edit rng).rounded(2 + rng.below(2))
+  _ = stray_in(Surface.of(obj.read(outlines_as_obj(drawing.outlines)).whole), 10.0)
 }

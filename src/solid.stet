@@ -4,7 +4,7 @@ import ./body { Body }
 import ./edges { FaultyEdges }
 import ./mesh { Bounds, Vec }
 import ./pieces
-import ./seams
+import ./seams { Seams }
 import ./sums
 import ./surfaces { Surface }
 
@@ -45,7 +45,7 @@ pub fn measure(surface: Surface) -> Solid {
   claim if not seams.inspect(surface).faults.is_empty() { fails :unclosed(_) }
   claim if succeeds { result.shape.mass > 0.0 }
 
-  faults = seams.inspect(surface).faults
+  Seams { faults, is_one_piece } = seams.inspect(surface)
   if not faults.is_empty() { fail Flaw.unclosed(faults) }
   bounds = surface.bounds() else fail Flaw.empty
   size = bounds.longest_side()
@@ -53,12 +53,12 @@ pub fn measure(surface: Surface) -> Solid {
 
   least_volume = noise * size * size * size
   prove least_volume >= 0.0
-  welded = surface.welded()
-  if pieces.find_inside_out(welded, size, least_volume) is some(near) {
+  (signed, relief) = sums.integrate(surface, bounds.middle())
+  lone_volume = if is_one_piece { some(signed.mass) } else { none }
+  if pieces.find_inside_out(surface, relief, size, least_volume, lone_volume) is some(near) {
     fail Flaw.inside_out_piece(near)
   }
 
-  (signed, _) = sums.integrate(surface, bounds.middle())
   was_inside_out = signed.mass < 0.0
   shape = if was_inside_out { signed.denser(-1.0) } else { signed }
   if not (shape.mass > least_volume) { fail Flaw.flat }
