@@ -28,7 +28,7 @@ fn point_on(form: Form, along: F64, around: F64) -> Vec {
 
 // Adds a closed piece. A negative size turns it inside out.
 fn Grid.add_piece(edit self, edit rng: Rng, center: Vec, size: F64) {
-  (form, rows, columns) = (Form.all[rng.below(3)], 3 + rng.below(4), 6 + rng.below(40))
+  (form, rows, columns) = (Form.all[rng.below(3)], 3 + rng.below(4), 10 + rng.below(50))
   (first, has_seams, roughness) = (@vertices.size, rng.below(2), F64(rng.below(3) / 2) * 0.2)
   point_rows = rows + if form is :torus { has_seams } else { 1 }
   point_columns = columns + has_seams

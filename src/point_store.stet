@@ -1,5 +1,6 @@
 // A file's points, by number. They're kept in the narrowest form that holds them exactly, with a
 // list for each axis, so that points in a row can be loaded as vectors.
+import masks
 import vectors { vec3 }
 import ./mesh { Bounds, Vec, greater, lesser }
 
@@ -94,7 +95,7 @@ pub inline fn PointStore.at(self, point: u32) -> Vec {
 // points, and each range has to be within one sheet.
 pub fn PointStore.room_at(self, point: u32) -> Int { Int(@page_of(point).end) - point }
 
-pub const row_size = 8
+pub const row_size = 16
 
 // One coordinate of several points.
 pub type Row = [F64; row_size]
@@ -138,51 +139,6 @@ pub inline fn PointStore.each_row(self, first: u32, count: Size, visit: fn(Size,
   }
 }
 
-inline fn weave_numbers<T: Coordinate + Plain>(evens: [T], odds: [T], edit out: [F64]) {
-  require odds.size == evens.size, out.size == 2 * evens.size
-
-  each_row_start(evens.size, at => {
-    (even, odd) = (evens[at..at + row_size], odds[at..at + row_size])
-    var woven = [even[0]; 2 * row_size]
-    for k in 0..row_size { (woven[2 * k], woven[2 * k + 1]) = (even[k], odd[k]) }
-    edit row = out[2 * at..2 * at + 2 * row_size]
-    for k in 0..2 * row_size { row[k] = woven[k].value() }
-  })
-}
-
-inline fn weave_columns<T: Coordinate + Plain, n>(
-  a: Columns<T>,
-  i: Int,
-  b: Columns<T>,
-  j: Int,
-  count: Size,
-  edit axes: [[F64; n]; 3],
-  at: Size,
-) {
-  weave_numbers(a.x[i..][..count], b.x[j..][..count], edit axes[0][at..][..2 * count])
-  weave_numbers(a.y[i..][..count], b.y[j..][..count], edit axes[1][at..][..2 * count])
-  weave_numbers(a.z[i..][..count], b.z[j..][..count], edit axes[2][at..][..2 * count])
-}
-
-// Writes points to `axes` from `at` on, taking them in turn from two ranges in the same form.
-pub simd fn PointStore.weave<n>(
-  self,
-  evens: u32,
-  odds: u32,
-  count: Size,
-  edit axes: [[F64; n]; 3],
-  at: Size,
-) {
-  (left, right) = (@page_of(evens), @page_of(odds))
-  (i, j) = (Int(evens) - left.start, Int(odds) - right.start)
-  match (left.sheet, right.sheet) {
-    (:millionths(a), :millionths(b)) => weave_columns(a, i, b, j, count, edit axes, at)
-    (:singles(a), :singles(b)) => weave_columns(a, i, b, j, count, edit axes, at)
-    (:doubles(a), :doubles(b)) => weave_columns(a, i, b, j, count, edit axes, at)
-    else => panic("the ranges are in the same form")
-  }
-}
-
 inline fn range_of<T: Coordinate + Ordered + Plain>(numbers: [T]) -> (F64, F64) {
   var lows = [numbers[0]; row_size], highs = copy lows
   each_row_start(numbers.size, at => {
@@ -216,23 +172,6 @@ pub simd fn PointStore.bounds(self, first: u32, count: Size) -> Bounds {
   }
 }
 
-inline fn have_match<T: Equal + Plain>(
-  a: Columns<T>,
-  i: Int,
-  b: Columns<T>,
-  j: Int,
-  count: Size,
-) -> Bool {
-  (ax, ay, az) = (a.x[i..][..count], a.y[i..][..count], a.z[i..][..count])
-  (bx, by, bz) = (b.x[j..][..count], b.y[j..][..count], b.z[j..][..count])
-  var matches: u32 = 0
-  for k in 0..count {
-    matches |= u32((ax[k] == bx[k]) & (ay[k] == by[k]) & (az[k] == bz[k]))
-  }
-
-  matches != 0
-}
-
 inline fn are_apart<T: Equal + Plain>(
   a: Columns<T>,
   i: Int,
@@ -240,11 +179,31 @@ inline fn are_apart<T: Equal + Plain>(
   j: Int,
   count: Size,
 ) -> Bool {
-  for (one, other) in [(i, j), (i, j + 1), (i + 1, j)] {
-    if have_match(a, one, b, other, count + Int(one == i and other == j)) { return false }
-  }
+  size = count + 1
+  (ax, ay, az) = (a.x[i..][..size], a.y[i..][..size], a.z[i..][..size])
+  (bx, by, bz) = (b.x[j..][..size], b.y[j..][..size], b.z[j..][..size])
+  var matches: u16 = 0
+  each_row_start(count, at => {
+    matches |= masks.bitmask_x16(k => {
+      (near, far) = (at + k, at + k + 1)
+      x = [ax[near], ax[far], bx[near], bx[far]]
+      y = [ay[near], ay[far], by[near], by[far]]
+      z = [az[near], az[far], bz[near], bz[far]]
+      meet(x, y, z, 0, 1)
+        | meet(x, y, z, 0, 2)
+        | meet(x, y, z, 0, 3)
+        | meet(x, y, z, 1, 2)
+        | meet(x, y, z, 1, 3)
+        | meet(x, y, z, 2, 3)
+    })
+  })
 
-  not have_match(a, i, a, i + 1, count) and not have_match(b, j, b, j + 1, count)
+  matches == 0
+}
+
+// True if two corners of a quad are in one place.
+inline fn meet<T: Equal + Plain>(x: [T; 4], y: [T; 4], z: [T; 4], one: Int, other: Int) -> Bool {
+  (x[one] == x[other]) & (y[one] == y[other]) & (z[one] == z[other])
 }
 
 // True if the two ranges of `count + 1` points are in the same form, and each of the `count` quads

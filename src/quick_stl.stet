@@ -261,7 +261,7 @@ pub fn read<E>(
   read_at: fn(Size, edit [u8]) -> Int fails E,
   piece_size: Size = 1 << 17,
 ) -> Surface? {
-  require piece_size >= 1024
+  require piece_size >= 2048
 
   var buffer = Buffer { bytes: List.filled(min(piece_size, file_size) + window_size, 0), file_size }
   if file_size < header_size or not buffer.reach(0, header_size, read_at) { return none }

@@ -2,20 +2,20 @@ import random
 import ./grids { any_grid, read_from }
 import ./shapes { as_binary_stl, as_text_stl, ball, cube }
 
-fn read_bytes(file: [u8], piece_size: Size = 1024) -> Surface? {
+fn read_bytes(file: [u8], piece_size: Size = 2048) -> Surface? {
   read(file.size, (at, edit into) => read_from(file, at, edit into), piece_size)
 }
 
 test "it reads what the plain reader does, however the file is cut into pieces" (seed: u32) {
   var rng = random.new(seed)
   file = as_binary_stl(any_grid(edit rng).triangles())
-  expect read_bytes(file, 1024 + rng.below(9000))?.welded() == stl.read(file)
+  expect read_bytes(file, 2048 + rng.below(9000))?.welded() == stl.read(file)
 }
 
 test "a change to any one number of a row is seen" {
-  file = as_binary_stl(ball(3, 11, () => 1.0)[22..44])
+  file = as_binary_stl(ball(3, 18, () => 1.0)[36..72])
   expect read_bytes(file)?.strips.size == 1
-  for corner in 0..66 {
+  for corner in 0..108 {
     for axis in 0..3 {
       var changed = copy file
       changed[header_size + offset_of(corner) + 4 * axis] ^= 1
@@ -42,5 +42,5 @@ test "text, damage and a file that shrinks are left to the plain reader" {
   expect read_bytes(file[..each(0, 83, 84, 5000)]) is none
   expect read_bytes(as_text_stl(cube(0.0, 1.0))) is none
   expect read_bytes(as_binary_stl(cube(0.0, each(F64.infinity(), F64.nan())))) is none
-  expect read(file.size, (at, edit into) => read_from(file[..5000], at, edit into), 1024) is none
+  expect read(file.size, (at, edit into) => read_from(file[..5000], at, edit into), 2048) is none
 }

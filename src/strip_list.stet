@@ -1,6 +1,7 @@
 // Lists triangles by the strip. A finely modeled part is mostly rows of quads between two rows of
 // points, and a whole such row takes no more room here than one quad does.
 import ./mesh { Triangle }
+import ./point_store
 
 // One triangle, any two, or a row of quads. Each quad is the one before it, with 1 added to the
 // number of every corner. `joins` says which of the two belong to the same face as the triangle
@@ -27,13 +28,18 @@ pub inline fn Strip.quads(self, first: Size, count: Size) -> Strip {
 }
 
 // Vector code works on strips of at least this many quads. The rest go a triangle at a time.
-pub const long_strip = 8
+pub const long_strip = point_store.row_size
 
 pub inline fn Strip.is_long(self) -> Bool { @triangle_count >= 2 * long_strip }
 
 // The first points of the two rows that a strip lies between. The outline of its first quad is
 // `up`, `up + 1`, `down + 1`, `down`.
 pub data Rails { up: u32, down: u32 }
+
+// Takes a corner of the first quad. Returns 1 if it's on `down`, and how far along its rail it is.
+pub inline fn Rails.locate(self, corner: u32) -> (Int, Int) {
+  if corner == @up or corner == @up + 1 { (0, corner - @up) } else { (1, corner - @down) }
+}
 
 inline fn is_turn_of(triangle: Triangle, a: Int, b: Int, c: Int) -> Bool {
   corners = (Int(triangle[0]), Int(triangle[1]), Int(triangle[2]))

@@ -7,13 +7,13 @@
 //     of 1:   d / 6
 //     of x:   d sx / 24
 //     of xy:  d (ax ay + bx by + cx cy + sx sy) / 120
-import masks
 import vectors { vec3 }
 import extra/space
 import ./body { Body, inertia_of_point }
 import ./fans
 import ./mesh { Vec }
-import ./strip_list { long_strip }
+import ./point_store { PointStore, row_size }
+import ./strip_list { Rails, Strip, long_strip }
 import ./surfaces { Surface }
 
 const lanes = 4  // This many F64s fill an AVX2 register.
@@ -31,14 +31,18 @@ type Row = [F64; lanes]
 
 // Triangles are laid out for the sums a batch at a time, which stays in the nearest cache. The last
 // few quads of a strip may spill over, and are moved to the next batch.
-const batch_size = 256
-const batch_room = batch_size + 4 * long_strip + 8
+const batch_size = 128
+const batch_room = batch_size + 4 * long_strip + 16
 
 // For each corner and each axis, a number for each triangle.
 type Batch = [[[F64; batch_room]; 3]; 3]
 
+// One coordinate of the points along a rail.
+type RailRow = [F64; batch_room / 2]
+
 // The x, y and z of each triangle's normal, after those of the triangle before the batch.
-type Normals = [[F64; lanes + batch_size]; 3]
+const normals_lead = 8
+type Normals = [[F64; normals_lead + batch_size]; 3]
 
 pub const mark_spacing = 8
 
@@ -51,7 +55,9 @@ pub data Relief { area: F64 = 0.0, marks: List<F64> = [], creases: List<u64> = [
 // `totals` has a row for each number in Sums, in the same order. It's for the unfinished block.
 type Sweep {
   batch: Batch = [[[0.0; batch_room]; 3]; 3],
-  normals: Normals = [[0.0; lanes + batch_size]; 3],
+  rails: [[RailRow; 3]; 2] = [[[0.0; batch_room / 2]; 3]; 2],
+  normals: Normals = [[0.0; normals_lead + batch_size]; 3],
+  areas: [F64; mark_spacing + batch_size] = [0.0; mark_spacing + batch_size],  // after some zeros
   totals: [Row; 10] = [[0.0; lanes]; 10],
   sums: Sums,
   relief: Relief = Relief {},
@@ -65,49 +71,52 @@ inline fn corner_at(batch: Batch, corner: Int, index: Size) -> Vec {
   vec3(batch[corner][0][index], batch[corner][1][index], batch[corner][2][index])
 }
 
-// Takes a whole number of marks.
+// Takes a whole number of marks. The triangles of a mark are worked on side by side.
 simd fn Sweep.add_up(edit self, count: Size) {
-  require count <= batch_size
+  require mark_spacing <= count <= batch_size
 
-  var totals = copy @totals, area = @relief.area, running = [0.0; batch_size / lanes]
+  var totals = copy @totals, area = @relief.area
+  var running = [0.0; batch_size / mark_spacing]
   origin = @origin
-  for group in 0..count / lanes {
-    var areas = [0.0; lanes]
-    for k in 0..lanes {
-      at = lanes * group + k
+  for mark in 0..count / mark_spacing {
+    // The areas are added one at a time, and a mark late, so that nothing waits for their roots.
+    for k in 0..mark_spacing { area += @areas[mark_spacing * mark + k] }
+    running[mark] = area
+
+    var terms = [[0.0; mark_spacing]; 10]
+    for k in 0..mark_spacing {
+      at = mark_spacing * mark + k
       corners = [corner_at(@batch, 0, at), corner_at(@batch, 1, at), corner_at(@batch, 2, at)]
       normal = fans.doubled_area(corners)
-      (@normals[0][lanes + at], @normals[1][lanes + at], @normals[2][lanes + at]) =
-        (normal.x, normal.y, normal.z)
-      areas[k] = normal.length()
-    }
+      @normals[0][normals_lead + at] = normal.x
+      @normals[1][normals_lead + at] = normal.y
+      @normals[2][normals_lead + at] = normal.z
+      @areas[mark_spacing + at] = normal.length()
 
-    for k in 0..lanes {
-      at = lanes * group + k
-      a = corner_at(@batch, 0, at) - origin
-      b = corner_at(@batch, 1, at) - origin
-      c = corner_at(@batch, 2, at) - origin
+      (a, b, c) = (corners[0] - origin, corners[1] - origin, corners[2] - origin)
       (d, s) = (a.dot(b.cross(c)), a + b + c)
-      totals[0][k] += d
-      totals[1][k] += d * s.x
-      totals[2][k] += d * s.y
-      totals[3][k] += d * s.z
-      totals[4][k] += d * (a.x * a.x + b.x * b.x + c.x * c.x + s.x * s.x)
-      totals[5][k] += d * (a.y * a.y + b.y * b.y + c.y * c.y + s.y * s.y)
-      totals[6][k] += d * (a.z * a.z + b.z * b.z + c.z * c.z + s.z * s.z)
-      totals[7][k] += d * (a.y * a.z + b.y * b.z + c.y * c.z + s.y * s.z)
-      totals[8][k] += d * (a.z * a.x + b.z * b.x + c.z * c.x + s.z * s.x)
-      totals[9][k] += d * (a.x * a.y + b.x * b.y + c.x * c.y + s.x * s.y)
+      terms[0][k] = d
+      terms[1][k] = d * s.x
+      terms[2][k] = d * s.y
+      terms[3][k] = d * s.z
+      terms[4][k] = d * (a.x * a.x + b.x * b.x + c.x * c.x + s.x * s.x)
+      terms[5][k] = d * (a.y * a.y + b.y * b.y + c.y * c.y + s.y * s.y)
+      terms[6][k] = d * (a.z * a.z + b.z * b.z + c.z * c.z + s.z * s.z)
+      terms[7][k] = d * (a.y * a.z + b.y * b.z + c.y * c.z + s.y * s.z)
+      terms[8][k] = d * (a.z * a.x + b.z * b.x + c.z * c.x + s.z * s.x)
+      terms[9][k] = d * (a.x * a.y + b.x * b.y + c.x * c.y + s.x * s.y)
     }
 
-    for k in 0..lanes { area += areas[k] }
-    running[group] = area
+    for row in 0..10 {
+      for k in 0..lanes {
+        totals[row][k] = totals[row][k] + terms[row][k] + terms[row][lanes + k]
+      }
+    }
   }
 
-  for mark in 1..=count / mark_spacing {
-    @relief.marks.push(running[mark * mark_spacing / lanes - 1])
-  }
-
+  for k in 0..mark_spacing { area += @areas[count + k] }
+  @relief.marks.extend(running[1..count / mark_spacing])
+  @relief.marks.push(area)
   (@totals, @relief.area) = (totals, area)
 }
 
@@ -123,14 +132,23 @@ inline fn plainly_agree(one: Vec, other: Vec) -> Bool {
 
 simd fn Sweep.note_creases(edit self) {
   for word in 0..batch_size / 64 {
-    @relief.creases.push(~masks.bitmask_x64(k => {
-      at = lanes + 64 * word + k
-      plainly_agree(normal_at(@normals, at - 1), normal_at(@normals, at))
-    }))
+    var agreements: u64 = 0
+    for group in 0..8 {
+      var bits: u8 = 0
+      for k in 0..8 {
+        at = normals_lead + 64 * word + 8 * group + k
+        agrees = plainly_agree(normal_at(@normals, at - 1), normal_at(@normals, at))
+        bits |= if agrees { u8(1) << k } else { 0 }
+      }
+
+      agreements |= u64(bits) << (8 * group)
+    }
+
+    @relief.creases.push(~agreements)
   }
 
   for axis in 0..3 {
-    @normals[axis][lanes - 1] = @normals[axis][lanes - 1 + batch_size]
+    @normals[axis][normals_lead - 1] = @normals[axis][normals_lead - 1 + batch_size]
   }
 }
 
@@ -150,6 +168,7 @@ fn Sweep.end_block(edit self) {
 
 fn Sweep.end_batch(edit self) {
   count = min(@waiting, batch_size)
+  if count == 0 { return }
   @add_up(count)
   if @has_fans { @note_creases() }
   (@waiting, @done) = (@waiting - count, @done + count)
@@ -171,6 +190,49 @@ inline fn Sweep.add_triangle(edit self, corners: [Vec; 3]) {
   if @waiting >= batch_size { @end_batch() }
 }
 
+// Takes numbers from two rows in turn. It may write past the last of the `count` pairs.
+inline fn weave(evens: [F64], odds: [F64], count: Size, edit out: [F64]) {
+  size = count.round_up(8)
+  (first, second) = (evens[..size], odds[..size])
+  edit woven = out[..2 * size]
+  for group in 0..size / 8 {
+    var both = [0.0; 16]
+    for k in 0..8 { both[k] = first[8 * group + k] }
+    for k in 0..8 { both[8 + k] = second[8 * group + k] }
+    for k in 0..16 { woven[16 * group + k] = both[k / 2 + k % 2 * 8] }
+  }
+}
+
+// Lays out `count` quads of a long strip, from its `first`.
+simd fn Sweep.add_quads(
+  edit self,
+  points: PointStore,
+  strip: Strip,
+  rails: Rails,
+  first: Size,
+  count: Size,
+) {
+  for index, rail in [rails.up, rails.down] {
+    edit axes = @rails[index]
+    points.each_row(rail + u32(first), count + 1, (at, x, y, z) => {
+      axes[0][at..at + row_size].copy_from(x)
+      axes[1][at..at + row_size].copy_from(y)
+      axes[2][at..at + row_size].copy_from(z)
+    })
+  }
+
+  for corner in 0..3 {
+    (even, even_step) = rails.locate(strip.pair[0][corner])
+    (odd, odd_step) = rails.locate(strip.pair[1][corner])
+    for axis in 0..3 {
+      (evens, odds) = (@rails[even][axis][even_step..], @rails[odd][axis][odd_step..])
+      weave(evens, odds, count, edit @batch[corner][axis][@waiting..])
+    }
+  }
+
+  @waiting += 2 * count
+}
+
 simd fn Sweep.add_surface(edit self, surface: Surface) {
   for strip in surface.strips {
     if not strip.is_long() {
@@ -181,18 +243,15 @@ simd fn Sweep.add_surface(edit self, surface: Surface) {
       continue
     }
 
+    rails = strip.rails()
     var first: Size = 0
     while first < strip.quad_count() {
       // Vector code can't take a piece that's shorter than a long strip, so none is left.
       (left, room) =
         (strip.quad_count() - first, max((batch_size - @waiting).ceil_div(2), long_strip))
       count = if left < room + long_strip { left } else { room }
-      [evens, odds] = strip.quads(first, count).pair
-      for corner in 0..3 {
-        surface.points.weave(evens[corner], odds[corner], count, edit @batch[corner], @waiting)
-      }
-
-      (first, @waiting) = (first + count, @waiting + 2 * count)
+      @add_quads(surface.points, strip, rails, first, count)
+      first += count
       if @waiting >= batch_size { @end_batch() }
     }
   }
