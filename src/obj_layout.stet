@@ -6,19 +6,20 @@ import masks
 // A line is passed as a window that starts `lead` bytes before it, so that any number can be loaded
 // as the 8 bytes that end with it. What's in the window outside the line makes no difference.
 pub const lead = 8
-pub const window_size = 256 + lead
+pub const window_size = 256 + 2 * lead
 const longest_line = 128
 
 pub type Kind = vertex | triangle | quad
 
 // A byte fits if it's at most `span` above `low`. Each number is loaded from its entry of
-// `offsets`, and masked by its 8 bytes of `keep`, which leaves the values of its digits.
+// `offsets`, and masked by its entry of `keep`, which leaves the values of its last eight digits.
 pub type Layout {
   low: [u8; longest_line] = [0; longest_line],
   span: [u8; longest_line] = [0; longest_line],
-  keep: [u8; 32] = [0; 32],
+  keep: [u64; 4] = [0; 4],
+  has_hundreds: [Bool; 3] = [false; 3],
   offsets: [u8; 4] = [0; 4],
-  pub readonly signs: [i8; 4] = [1; 4],
+  signs: [i8; 4] = [1; 4],
   pub readonly size: u8 = 0,  // with the line's ending
   pub readonly kind: Kind = :vertex,
 }
@@ -26,28 +27,25 @@ pub type Layout {
 // No vertex or face fits this.
 pub fn Layout.unknown() -> Layout { Layout {} }
 
-// Checks the first `rows` times 32 bytes, which have to cover the line.
+// Checks the first `rows` times 64 bytes, which have to cover the line.
 inline fn Layout.fits_rows(self, window: [u8], rows: Int) -> Bool {
-  require window.size == window_size, rows <= 4
+  require window.size == window_size, rows <= 2
 
-  var excess = [u8(0); 32]
+  var excess = [u8(0); 64]
   for row in 0..rows {
-    for k in 0..32 {
-      at = 32 * row + k
+    for k in 0..64 {
+      at = 64 * row + k
       excess[k] |= (window[lead + at] -% @low[at]).saturating_sub(@span[at])
     }
   }
 
-  masks.bitmask_x32(k => excess[k] == 0) == 0xffff_ffff
+  masks.bitmask_x64(k => excess[k] == 0) == u64.max_value()
 }
 
-pub inline fn Layout.fits(self, window: [u8]) -> Bool { @fits_rows(window, 4) }
-
-// A vertex that has a layout takes at most 64 bytes.
-pub inline fn Layout.fits_vertex(self, window: [u8]) -> Bool { @fits_rows(window, 2) }
+pub simd fn Layout.fits(self, window: [u8]) -> Bool { @fits_rows(window, 2) }
 
 // Returns a number from 0 to 255 that depends only on where the line's digits are.
-pub inline fn hash(window: [u8]) -> u8 {
+pub simd fn hash(window: [u8]) -> u8 {
   require window.size == window_size
 
   var mixed: u64 = 0
@@ -61,42 +59,105 @@ pub inline fn hash(window: [u8]) -> u8 {
   u8(mixed >> 56)
 }
 
-// The vertex numbers of a face, without their signs. A triangle's fourth is 0.
-pub inline fn Layout.corners(self, window: [u8]) -> [u64; 4] {
-  require window.size == window_size
+pub const batch_size = 128
+pub const group_size = 16
 
-  var words = [u64(0); 4], digits = [u8(0); 32], twos = [i16(0); 16], fours = [i32(0); 8]
-  for k in 0..4 { words[k] = window.load_le64(@offsets[k]) }
-  for k in 0..4 { digits.store_le64(8 * k, words[k]) }
-  for k in 0..32 { digits[k] &= @keep[k] & 15 }
-  for k in 0..16 { twos[k] = i16(digits[2 * k]) * 10 + i16(digits[2 * k + 1]) }
-  for k in 0..8 { fours[k] = i32(twos[2 * k]) * 100 + i32(twos[2 * k + 1]) }
-  for k in 0..4 {
-    words[k] = u64(u32.wrap(fours[2 * k])) * 10_000 + u64(u32.wrap(fours[2 * k + 1]))
-  }
-
-  words
+// The numbers of several lines: x, y and z in millionths, or a face's vertex numbers. There's a
+// spare group at the end, so that a whole one can be loaded from any line.
+pub type Batch {
+  digits: [[u8; 8 * batch_size]; 4] = [[0; 8 * batch_size]; 4],
+  pub readonly numbers: [[i32; batch_size + group_size]; 4] = [[0; batch_size + group_size]; 4],
 }
 
-// The x, y and z of a vertex. The eight digits from its tens down are read as one number.
-pub inline fn Layout.millionths(self, window: [u8]) -> [i32; 3] {
-  require window.size == window_size
+pub fn Batch.new() -> Batch { Batch {} }
 
-  var counts = [i32(0); 3]
-  for axis in 0..3 {
-    at = Int(@offsets[axis])
-    without_point = u64(window.load_le16(at + 1)) | (window.load_le64(at + 2) & ~u64(0xffff))
-    digits = without_point & @keep.load_le64(8 * axis)
+type Count = Int where 0 <= it <= batch_size
 
-    // Each product adds neighboring fields, with 10, 100 or 10,000 times the first of them.
-    twos = ((digits *% 0x0a01) >> 8) & 0x00ff_00ff_00ff_00ff
-    fours = ((twos *% 0x0064_0001) >> 16) & 0x0000_ffff_0000_ffff
-    eight = Int((fours *% 0x2710_0000_0001) >> 32)
-    hundreds = Int(window[at] & @keep[24 + axis])
-    counts[axis] = i32((hundreds * 100_000_000 + eight) * @signs[axis])
+// Visits the lines that fit in their first `rows`, up to a batch of them, and returns how many.
+inline fn Layout.each_fitting(self, text: [u8], rows: Int, visit: fn(Int, [u8])) -> Count {
+  var at: Size = 0
+  for line in 0..batch_size {
+    if at + window_size >= text.size { return line }
+    window = text[at..at + window_size]
+    for row in 0..rows { text.prefetch(at + 1024 + 64 * row) }
+    if not @fits_rows(window, rows) { return line }
+    visit(line, window)
+    at += @size
   }
 
-  counts
+  batch_size
+}
+
+simd fn Layout.gather_vertices(self, text: [u8], edit batch: Batch) -> Count {
+  @each_fitting(text, 1, (line, window) => {
+    for axis in 0..3 {
+      // The tens and the units go over the point, which leaves eight digits in a row.
+      at = Int(@offsets[axis])
+      batch.digits[axis].store_le64(8 * line, window.load_le64(at + 2))
+      batch.digits[axis].store_le16(8 * line, window.load_le16(at + 1))
+    }
+  })
+}
+
+simd fn Layout.gather_faces(self, text: [u8], edit batch: Batch) -> Count {
+  @each_fitting(text, 2, (line, window) => {
+    for corner in 0..4 {
+      batch.digits[corner].store_le64(8 * line, window.load_le64(@offsets[corner]))
+    }
+  })
+}
+
+// Converts a group of numbers that have eight digits each.
+inline fn values_of(digits: [u8], keep: u64, sign: i8) -> [i32; group_size] {
+  require digits.size == 8 * group_size
+
+  var kept = [u8(0); 128], twos = [i16(0); 64], fours = [i32(0); 32], narrow = [i16(0); 32]
+  var values = [i32(0); 16]
+  for k in 0..16 { kept.store_le64(8 * k, digits.load_le64(8 * k) & keep) }
+  for k in 0..64 { twos[k] = i16((kept.load_le16(2 * k) *% 0x0a01) >> 8) }  // 10 × one + the next
+  for k in 0..32 { fours[k] = i32(twos[2 * k]) * 100 + i32(twos[2 * k + 1]) }
+  for k in 0..32 { narrow[k] = i16.wrap(fours[k]) }
+  for k in 0..16 {
+    values[k] = (i32(narrow[2 * k]) * 10_000 + i32(narrow[2 * k + 1])) *% i32(sign)
+  }
+
+  values
+}
+
+simd fn Layout.convert(self, edit batch: Batch, count: Count) {
+  for line in 0..count by group_size {
+    for column in 0..if @kind is :quad { 4 } else { 3 } {
+      digits = batch.digits[column][8 * line..][..8 * group_size]
+      values = values_of(digits, @keep[column], @signs[column])
+      for k in 0..group_size { batch.numbers[column][line + k] = values[k] }
+    }
+  }
+}
+
+// Reads the lines at the start of `text` that fit, and returns how many. The last `window_size`
+// bytes of `text` are spare, and no line's window starts in them.
+pub fn Layout.read(self, text: [u8], edit batch: Batch) -> Count {
+  count = if @kind is :vertex {
+    @gather_vertices(text, edit batch)
+  } else {
+    @gather_faces(text, edit batch)
+  }
+
+  @convert(edit batch, count)
+  for axis in 0..3 {
+    if not @has_hundreds[axis] { continue }
+    (digits, unit) = (text[@offsets[axis]..], i32(@signs[axis]) * 100_000_000)
+    for line in 0..count {
+      batch.numbers[axis][line] += i32(digits[line * @size] - '0') * unit
+    }
+  }
+
+  count
+}
+
+// A mask for the values of the digits in these bytes of a word.
+fn digits_between(start: Int, end: Int) -> u64 {
+  (u64(0x0f0f_0f0f_0f0f_0f0f) >> (8 * (8 - end + start))) << (8 * start)
 }
 
 const digit = ascii_set("0123456789")
@@ -112,8 +173,8 @@ fn Layout.add_coordinate(edit self, axis: Int, word: [u8], at: Size) -> Bool {
   }
 
   @offsets[axis] = u8(lead + at + point - 3)
-  @keep[8 * axis + Int(point == 1)..8 * axis + 2 + places].fill(15)
-  if point == 3 { @keep[24 + axis] = 15 }
+  @keep[axis] = digits_between(Int(point == 1), 2 + places)
+  @has_hundreds[axis] = point == 3
   true
 }
 
@@ -122,7 +183,7 @@ fn Layout.add_corner(edit self, corner: Int, word: [u8], at: Size) -> Bool {
   end = word.skip(0, digit)
   if corner == 4 or not (1 <= end <= 8) or (end < word.size and word[end] != '/') { return false }
   @offsets[corner] = u8(lead + at + end - 8)
-  @keep[8 * corner + 8 - end..8 * corner + 8].fill(15)
+  @keep[corner] = digits_between(8 - end, 8)
   true
 }
 

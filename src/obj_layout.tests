@@ -4,17 +4,20 @@ fn window_of(line: Str) -> List<u8> {
 
 fn layout_of(line: Str) -> Layout { Layout.of(line) else panic("it's a usual line") }
 
+fn numbers_in(line: Str, like: Str) -> List<i32> {
+  var batch = Batch()
+  expect layout_of(like).read(window_of(line) + [0], edit batch) == 1
+  batch.numbers.map(column => column[0])
+}
+
 test "a vertex is read in millionths" {
-  layout = layout_of("v -00.000000 0  000.00\r")
-  window = window_of("v -12.345678 9  981.25\r")
-  expect layout.fits_vertex(window)
-  expect layout.millionths(window) == [-12_345_678, 9_000_000, 981_250_000]
+  expect numbers_in("v -12.345678 9  -981.25\r", "v -00.000000 0  -000.00\r")
+    == [-12_345_678, 9_000_000, -981_250_000, 0]
 }
 
 test "a face is read without its textures and normals" {
   line = "f 99999999/1/2 7//3 -120/4 12345678"
-  expect layout_of(line).corners(window_of(line)) == [99_999_999, 7, 120, 12_345_678]
-  expect layout_of(line).signs == [1, 1, -1, 1]
+  expect numbers_in(line, line) == [99_999_999, 7, -120, 12_345_678]
 }
 
 test "a line fits just if it differs only in the values of its digits" {

@@ -2,7 +2,7 @@
 import masks
 import ./mesh { Vec }
 import ./mesh_text { Words }
-import ./obj_layout { Layout, lead, window_size }
+import ./obj_layout { Batch, Kind, Layout, group_size, lead, window_size }
 import ./point_store { Columns, Coordinate, Sheet }
 import ./strip_list { Strip }
 
@@ -106,93 +106,58 @@ fn Reader.add_line(edit self, line: [u8]) {
   }
 }
 
-// The functions below take text as `add_lines` does, and return the size of the lines that they
-// read.
-
-const batch_size = 256
-
-simd fn Reader.add_vertices(
-  edit self,
-  text: [u8],
-  layout: Layout,
-  edit batch: [[i32; batch_size]; 3],
-) -> Size {
-  var at: Size = 0, count: Size = 0
-  while count < batch_size and at + window_size < text.size {
-    window = text[at..at + window_size]
-    if not layout.fits_vertex(window) { break }
-    point = layout.millionths(window)
-    for axis in 0..3 { batch[axis][count] = point[axis] }
-    count += 1
-    at += layout.size
-  }
-
+fn Reader.add_vertices(edit self, batch: Batch, count: Size) {
   if @vertex_count() == 0 { @narrow.reserve(@expected_vertices) }
-  @narrow.x.extend(batch[0][..count])
-  @narrow.y.extend(batch[1][..count])
-  @narrow.z.extend(batch[2][..count])
-  at
+  @narrow.x.extend(batch.numbers[0][..count])
+  @narrow.y.extend(batch.numbers[1][..count])
+  @narrow.z.extend(batch.numbers[2][..count])
 }
 
-// How many faces in a row have this layout, with each corner one vertex on from the face before.
-inline fn row_length(text: [u8], layout: Layout, first: [u64; 4]) -> Size {
-  var at: Size = layout.size, count: Size = 1, expected = first
-  while at + window_size < text.size {
-    window = text[at..at + window_size]
-    corners = layout.corners(window)
-    var same: u32 = 0
-    for k in 0..4 { expected[k] = expected[k] +% u64.wrap(layout.signs[k]) }
-    for k in 0..4 {
-      same |= if corners[k] == expected[k] { u32(1) << k } else { 0 }
+// Returns where a row of quads ends, in which each corner is one vertex on from the face before.
+inline fn row_end(batch: Batch, start: Size, count: Size) -> Size {
+  for line in start..count by group_size {
+    var misses = [i32(0); group_size]
+    for corner in 0..4 {
+      numbers = batch.numbers[corner][line..line + group_size + 1]
+      for k in 0..group_size { misses[k] |= (numbers[k + 1] -% numbers[k]) ^ 1 }
     }
 
-    if same != 15 or not layout.fits(window) { break }
-    count += 1
-    at += layout.size
+    breaks = masks.bitmask_x16(k => misses[k] != 0)
+    if breaks != 0 { return min(line + breaks.trailing_zeros() + 1, count) }
   }
 
   count
 }
 
-simd fn Reader.add_faces(edit self, text: [u8], layout: Layout) -> Size {
-  var at: Size = 0
-  while at + window_size < text.size and layout.fits(text[at..at + window_size]) {
-    numbers = layout.corners(text[at..at + window_size])
-    var corners = [u32(0); 4]
-    for k in 0..3 { corners[k] = @corner_for(Int(numbers[k]) * layout.signs[k]) }
-    [a, b, c, _] = corners
-    if layout.kind is :triangle {
+simd fn Reader.add_faces(edit self, batch: Batch, count: Size, kind: Kind) {
+  var line: Size = 0
+  while line < count {
+    a = @corner_for(batch.numbers[0][line])
+    b = @corner_for(batch.numbers[1][line])
+    c = @corner_for(batch.numbers[2][line])
+    if kind is :triangle {
       strip_list.add_triangle(edit @strips, [a, b, c], false)
-      at += layout.size
+      line += 1
       continue
     }
 
-    d = @corner_for(Int(numbers[3]) * layout.signs[3])
-    count = row_length(text[at..], layout, numbers)
-    if count > 1 {
-      // The row's last face has to be sound too, and then so are those between.
-      for k in 0..4 {
-        _ = @corner_for(Int(numbers[k]) * layout.signs[k] + count - 1)
-      }
-    }
+    d = @corner_for(batch.numbers[3][line])
+    end = row_end(batch, line, count)
 
-    row = Strip {
-      pair: [[a, b, c], [a, c, d]],
-      joins: [false, true],
-      triangle_count: u32(2 * count),
-    }
-
+    // The row's last face has to be sound too, and then so are those between.
+    for corner in 0..4 { _ = @corner_for(batch.numbers[corner][end - 1]) }
+    triangle_count = u32(2 * (end - line))
+    row = Strip { pair: [[a, b, c], [a, c, d]], joins: [false, true], triangle_count }
     strip_list.add_quads(edit @strips, row)
-    at += count * layout.size
+    line = end
   }
-
-  at
 }
 
-// Passes over lines whose first word starts with v and isn't just v, such as normals.
+// Returns the size of the lines whose first word starts with v and isn't just v, such as normals.
 simd fn skip_attributes(text: [u8]) -> Size {
   var at: Size = 0
   while at + window_size < text.size {
+    text.prefetch(at + 1024)
     block = text[at + lead..at + lead + 66]
     stops =
       masks.bitmask_x64(k => (block[k] == '\n') & ((block[k + 1] != 'v') | (block[k + 2] <= ' ')))
@@ -205,8 +170,8 @@ simd fn skip_attributes(text: [u8]) -> Size {
 
 // `text` is whole lines with their LFs. It has `lead` spare bytes before them, and enough after
 // them to make `window_size` in all.
-pub simd fn Reader.add_lines(edit self, text: [u8]) {
-  var at: Size = 0, batch = [[i32(0); batch_size]; 3], layouts = @layouts.take()
+pub fn Reader.add_lines(edit self, text: [u8]) {
+  var at: Size = 0, batch = Batch(), layouts = @layouts.take()
   while at + window_size < text.size {
     (rest, window) = (text[at..], text[at..at + window_size])
     (first, second) = (window[lead], window[lead + 1])
@@ -225,11 +190,14 @@ pub simd fn Reader.add_lines(edit self, text: [u8]) {
       }
     }
 
-    at += if layout.kind is :vertex {
-      @add_vertices(rest, layout, edit batch)
+    count = layout.read(rest, edit batch)
+    if layout.kind is :vertex {
+      @add_vertices(batch, count)
     } else {
-      @add_faces(rest, layout)
+      @add_faces(batch, count, layout.kind)
     }
+
+    at += count * layout.size
   }
 
   @layouts = layouts

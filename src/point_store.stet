@@ -109,7 +109,7 @@ inline fn row_of<T: Coordinate>(numbers: [T]) -> Row {
 }
 
 // Covers `0..count` with whole rows. The last overlaps the one before it, so there's no odd end.
-inline fn each_row_start(count: Size, visit: fn(Size)) {
+pub inline fn each_row_start(count: Size, visit: fn(Size)) {
   require count >= row_size
 
   for start in 0..count by row_size { visit(min(start, count - row_size)) }

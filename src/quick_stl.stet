@@ -3,8 +3,9 @@
 //
 // STL repeats a point for each of its triangles. In a row of quads the repeats come in a pattern,
 // so they can be compared where they lie, and only each rail's first point has to be looked up.
+import masks
 import ./mesh
-import ./point_store { Columns, PointStore }
+import ./point_store { Columns, PointStore, each_row_start, row_size }
 import ./stl { header_size, record_size }
 import ./strip_list { Strip, long_strip }
 import ./surfaces { Surface }
@@ -82,16 +83,13 @@ inline fn Pattern.fits(self, window: [u8]) -> Bool {
 }
 
 // A longer row is read as several.
-const longest_row = 4095
+const longest_row = 4111
 
-// The x, y and z of one rail's points. The spare room keeps the rows out of each other's cache
-// sets.
-type Rail = [[F32; longest_row + 17]; 3]
+// The x, y and z of each of a rail's points, and a spare number that lets it be copied as a vector.
+type Rail = [u8; 16 * (longest_row + 1)]
 
 inline fn copy_point(edit rail: Rail, index: Size, records: [u8], at: Size) {
-  for axis in 0..3 {
-    rail[axis][index] = F32.from_bits(records.load_le32(at + 4 * axis))
-  }
+  rail[16 * index..16 * index + 16].copy_from(records[at..at + 16])
 }
 
 // `records` starts with the last of the `known` quads of a row. Follows the row to its end, or to
@@ -108,6 +106,7 @@ simd fn Pattern.follow(
   var at: Size = 0
   for count in known..limit {
     window = records[at..at + window_size]
+    for line in 0..2 { records.prefetch(at + 1024 + 64 * line) }
     if not @fits(window) { return count }
     for rail in 0..2 {
       copy_point(edit rails[rail], count + 1, window, @fresh[rail])
@@ -125,6 +124,8 @@ type Reader {
   strips: List<Strip> = [],
   slots: List<u32> = List.filled(1024, u32(0)),
   used_slots: Size = 0,
+  is_finite: Bool = true,
+  axes: [[F32; longest_row + 1]; 3] = [[0.0; longest_row + 1]; 3],  // scratch space for a rail
 }
 
 // Returns the slot that holds this point, or else the free one where it belongs.
@@ -157,6 +158,7 @@ inline fn Reader.add_point(edit self, record: [u8], at: Size) -> u32 {
   (x, y, z) = (number_at(record, at), number_at(record, at + 4), number_at(record, at + 8))
   slot = @slot_for(x, y, z)
   if @slots[slot] != 0 { return @slots[slot] - 1 }
+  if not (x.is_finite() and y.is_finite() and z.is_finite()) { @is_finite = false }
   point = u32(@points.x.size)
   @points.push(x, y, z)
   @fill_slot(slot, point)
@@ -172,20 +174,36 @@ fn Reader.add_triangle(edit self, record: [u8]) {
 }
 
 inline fn begins_with(numbers: [F32], start: [F32]) -> Bool {
-  if numbers.size < start.size { return false }
-  var differs: u32 = 0
-  for k in 0..start.size { differs |= u32(numbers[k] != start[k]) }
-  differs == 0
-}
+  front = numbers.slice(0, start.size) else return false
+  var changes: u16 = 0
+  each_row_start(start.size, at => {
+    (ours, theirs) = (front[at..at + row_size], start[at..at + row_size])
+    changes |= masks.bitmask_x16(k => ours[k] != theirs[k])
+  })
 
-inline fn add_numbers(edit column: List<F32>, numbers: [F32]) {
-  for number in numbers { column.push(number + 0.0) }
+  changes == 0
 }
 
 // Returns the number of the rail's first point. It's usually a rail of the row before, or all new.
 simd fn Reader.add_rail(edit self, rail: Rail, count: Size) -> u32 {
-  (x, y, z) = (rail[0][..count], rail[1][..count], rail[2][..count])
-  slot = @slot_for(x[0] + 0.0, y[0] + 0.0, z[0] + 0.0)
+  require row_size <= count <= longest_row + 1
+
+  // A number less itself is 0 unless it's infinite or NaN.
+  var strays = [F32(0); row_size]
+  each_row_start(count, at => {
+    points = rail[16 * at..16 * (at + row_size)]
+    var numbers = [F32(0); 4 * row_size], axes = [[F32(0); row_size]; 3]
+    for k in 0..4 * row_size { numbers[k] = F32.from_bits(points.load_le32(4 * k)) }
+    for axis in 0..3 {
+      for k in 0..row_size { axes[axis][k] = numbers[4 * k + axis] + 0.0 }
+      for k in 0..row_size { strays[k] += axes[axis][k] - axes[axis][k] }
+      @axes[axis][at..at + row_size].copy_from(axes[axis])
+    }
+  })
+
+  if masks.bitmask_x16(k => strays[k] != 0.0) != 0 { @is_finite = false }
+  (x, y, z) = (@axes[0][..count], @axes[1][..count], @axes[2][..count])
+  slot = @slot_for(x[0], y[0], z[0])
   known = Int(@slots[slot]) - 1
   if known >= 0
       and begins_with(@points.x[known..], x)
@@ -195,9 +213,9 @@ simd fn Reader.add_rail(edit self, rail: Rail, count: Size) -> u32 {
   }
 
   first = u32(@points.x.size)
-  add_numbers(edit @points.x, x)
-  add_numbers(edit @points.y, y)
-  add_numbers(edit @points.z, z)
+  @points.x.extend(x)
+  @points.y.extend(y)
+  @points.z.extend(z)
   @fill_slot(slot, first)
   first
 }
@@ -249,12 +267,6 @@ inline fn Buffer.reach<E>(
 
 inline fn Buffer.from(self, at: Size) -> [u8] { @bytes[at - @start..] }
 
-simd fn are_finite(numbers: [F32]) -> Bool {
-  var strays: u32 = 0
-  for number in numbers { strays |= u32(number - number != 0.0) }
-  strays == 0
-}
-
 // `read_at` fills a slice from an offset in the file, and returns how many bytes it got.
 pub fn read<E>(
   file_size: Size,
@@ -268,10 +280,10 @@ pub fn read<E>(
   count = try stl.binary_count(buffer.bytes[..buffer.end], file_size)
   if count > mesh.max_triangles { return none }
 
-  var reader = Reader {}, rails: [Rail; 2] = [[[0.0; longest_row + 17]; 3]; 2]
+  var reader = Reader {}, rails: [Rail; 2] = [[0; 16 * (longest_row + 1)]; 2]
   reader.points.reserve(count / 2 + count / 32)
   var at: Size = header_size, row_end = at, next_try = at
-  while at < file_size {
+  while at < file_size and reader.is_finite {
     if not buffer.reach(at, long_strip * quad_size, read_at) { return none }
     may_be_row = next_try <= at and at + long_strip * quad_size <= file_size
     pattern = (if may_be_row { start_row(buffer.from(at), edit rails) } else { none }) else {
@@ -296,7 +308,7 @@ pub fn read<E>(
     row_end = at
   }
 
-  Reader { points, strips, .. } = take reader
-  if not (are_finite(points.x) and are_finite(points.y) and are_finite(points.z)) { return none }
+  Reader { points, strips, is_finite, .. } = take reader
+  if not is_finite { return none }
   Surface(Frozen.of(PointStore.of([:singles(points)])), [strips[..]])
 }
