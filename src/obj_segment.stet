@@ -207,6 +207,8 @@ pub fn Reader.finish(take self) -> Segment {
   var reader = take self
   reader.start_passage(:continued)
   if not reader.wide.x.is_empty() { reader.widen() }
+  reader.narrow.shrink_to_fit()
+  reader.wide.shrink_to_fit()
   Reader { wide, narrow, passages, needs_earlier, .. } = take reader
   sheet: Sheet = if wide.x.is_empty() { :millionths(narrow) } else { :doubles(wide) }
   Segment { sheet, passages, needs_earlier }

@@ -138,9 +138,15 @@ inline fn is_due(taken: Size, covered: F64, total: F64) -> Bool {
 // Rays that start at this height over the surface and clear of its gaps, spread evenly by area.
 simd fn sample_rays(surface: Surface, relief: Relief, size: F64, height: F64) -> List<Ray> {
   gaps = rounding_gaps(surface, relief, size, height)
-  var rays = List<Ray>(), strip: Size = 0, strip_start: Size = 0
+  var rays = List<Ray>(), mark: Size = 0, strip: Size = 0, strip_start: Size = 0
   while is_due(rays.size, relief.area, relief.area) {
-    mark = relief.marks.partition_point(covered => not is_due(rays.size, covered, relief.area))
+    for stride in [256, 16, 1] {
+      while relief.marks.get(mark + stride - 1) is some(area)
+          and not is_due(rays.size, area, relief.area) {
+        mark += stride
+      }
+    }
+
     var covered = if mark == 0 { 0.0 } else { relief.marks[mark - 1] }
     var triangle = mark * mark_spacing
     while is_due(rays.size, relief.marks[mark], relief.area) {

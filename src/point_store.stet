@@ -33,9 +33,15 @@ pub inline fn Columns.push<T: Plain>(edit self, x: T, y: T, z: T) {
 }
 
 pub fn Columns.reserve<T: Plain>(edit self, more: Size) {
-  @x.reserve(more)
-  @y.reserve(more)
-  @z.reserve(more)
+  @x.reserve_exact(more)
+  @y.reserve_exact(more)
+  @z.reserve_exact(more)
+}
+
+pub fn Columns.shrink_to_fit<T: Plain>(edit self) {
+  @x.shrink_to_fit()
+  @y.shrink_to_fit()
+  @z.shrink_to_fit()
 }
 
 pub inline fn Columns.at<T: Coordinate>(self, index: Int) -> Vec {

@@ -231,20 +231,25 @@ fn Reader.add_row(edit self, pattern: Pattern, rails: [Rail; 2], quad_count: Siz
 }
 
 // If the records start with a long row, puts its first `long_strip` quads in `rails`.
-fn start_row(records: [u8], edit rails: [Rail; 2]) -> Pattern? {
+fn start_row(records: [u8], previous: Pattern?, edit rails: [Rail; 2]) -> Pattern? {
+  if previous is some(pattern) and pattern.starts(records, edit rails) { return pattern }
   pattern = try find_pattern(records)
-  if pattern.follow(records, 1, long_strip, edit rails) < long_strip { return none }
+  if pattern.starts(records, edit rails) { pattern } else { none }
+}
+
+fn Pattern.starts(self, records: [u8], edit rails: [Rail; 2]) -> Bool {
+  if @follow(records, 1, long_strip, edit rails) < long_strip { return false }
 
   // No quad comes before the first, so its corners can only be checked against each other.
   var seen: [[Bits?; 2]; 2] = [[none; 2]; 2]
   for corner in 0..6 {
-    (rail, step, at) = (pattern.rails[corner], pattern.steps[corner], offset_of(corner))
-    if seen[rail][step] is some(bits) and bits != bits_at(records, at) { return none }
+    (rail, step, at) = (@rails[corner], @steps[corner], offset_of(corner))
+    if seen[rail][step] is some(bits) and bits != bits_at(records, at) { return false }
     seen[rail][step] = bits_at(records, at)
     copy_point(edit rails[rail], step, records, at)
   }
 
-  pattern
+  true
 }
 
 // The bytes of a file from `start` to `end`.
@@ -282,11 +287,15 @@ pub fn read<E>(
 
   var reader = Reader {}, rails: [Rail; 2] = [[0; 16 * (longest_row + 1)]; 2]
   reader.points.reserve(count / 2 + count / 32)
-  var at: Size = header_size, row_end = at, next_try = at
+  var at: Size = header_size, row_end = at, next_try = at, previous: Pattern? = none
   while at < file_size and reader.is_finite {
     if not buffer.reach(at, long_strip * quad_size, read_at) { return none }
     may_be_row = next_try <= at and at + long_strip * quad_size <= file_size
-    pattern = (if may_be_row { start_row(buffer.from(at), edit rails) } else { none }) else {
+    pattern = (if may_be_row {
+      start_row(buffer.from(at), previous, edit rails)
+    } else {
+      none
+    }) else {
       // The longer that it's been since a row, the less often it's worth looking for one.
       if may_be_row { next_try = at + min((at - row_end) / 2048, 64 * record_size) }
       reader.add_triangle(buffer.from(at)[..record_size])
@@ -305,7 +314,7 @@ pub fn read<E>(
 
     reader.add_row(pattern, rails, quads)
     at += quads * quad_size
-    row_end = at
+    (row_end, previous) = (at, pattern)
   }
 
   Reader { points, strips, is_finite, .. } = take reader

@@ -143,6 +143,9 @@ fn survey_file(folder: Path, file: MeshFile, parts: [Part]) -> List<(Int, Outcom
 // Reads each file once, however many parts use it, and measures the parts on all cores.
 pub fn survey_parts(folder: Path, parts: [Part]) -> List<Surveyed> {
   files = mesh_files(folder, parts).sorted_by(file => -file.size)
+
+  // These save a large ship's page faults. They'd only cost a small one memory.
+  if files.sum(file => i128(file.size)) > 1 << 26 { cores.use_huge_pages() }
   (large, others) =
     (files.filter(MeshFile.takes_all_cores), files.filter(file => not file.takes_all_cores()))
   outcomes = large.flat_map(file => survey_file(folder, file, parts))
