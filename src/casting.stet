@@ -2,10 +2,10 @@
 import masks
 import vectors { vec2, vec3 }
 import ./fans { Shadow, winding }
-import ./mesh { Vec, greater, lesser }
+import ./mesh { Bounds, Vec, greater, lesser }
 import ./point_store { row_size }
 import ./strip_list { Strip }
-import ./surfaces { Surface }
+import ./surfaces { Surface, bundle_size }
 
 // Where a point is seen from along the rays. They're slanted, because models line up with the axes.
 pub inline fn shadow_of(point: Vec) -> Shadow {
@@ -121,16 +121,26 @@ fn Sieve.of(rays: [Ray]) -> Sieve? {
   Sieve { base, places, across, up }
 }
 
-// Visits all the rays within these bounds, and some that are near them.
-inline fn Sieve.each_near(self, low: Rough, high: Rough, visit: fn(Int)) {
+// Returns all the rays within these bounds, and some that are near them.
+inline fn Sieve.near(self, low: Rough, high: Rough) -> RaySet {
   (left, right) = (@across.band_of(low.x), @across.band_of(high.x) + 1)
   (bottom, top) = (@up.band_of(low.y), @up.band_of(high.y) + 1)
-  var near: RaySet = [0; sieve_size / 64], words: u64 = 0
+  var near: RaySet = [0; sieve_size / 64]
   for k in 0..sieve_size / 64 {
     near[k] = (@across.before[right][k] ^ @across.before[left][k])
       & (@up.before[top][k] ^ @up.before[bottom][k])
   }
 
+  near
+}
+
+inline fn Sieve.misses(self, bounds: Bounds) -> Bool {
+  near = @near(rough(shadow_of(bounds.low), @base), rough(shadow_of(bounds.high), @base))
+  near.all(word => word == 0)
+}
+
+inline fn Sieve.each_near(self, low: Rough, high: Rough, visit: fn(Int)) {
+  var near = @near(low, high), words: u64 = 0
   for k in 0..sieve_size / 64 {
     words |= if near[k] != 0 { u64(1) << k } else { 0 }
   }
@@ -222,7 +232,17 @@ simd fn Sieve.sift(self, one: RailShadows, other: RailShadows, edit hits: List<(
 simd fn cast_by_sieve(edit rays: [Ray], surface: Surface, labels: [u32]) -> Bool {
   sieve = Sieve.of(rays) else return false
   var one = RailShadows {}, other = RailShadows {}, hits = List<(Int, Int)>(), done = 0, tries = 0
-  for strip in surface.strips {
+  var is_clear = false
+  for position, strip in surface.strips {
+    if position % bundle_size == 0 {
+      is_clear = sieve.misses(surface.bundles[position / bundle_size])
+    }
+
+    if is_clear {
+      done += strip.triangle_count
+      continue
+    }
+
     if strip.is_long() {
       // A strip usually shares a rail with the one before it.
       (rails, count) = (strip.rails(), strip.quad_count() + 1)

@@ -69,8 +69,9 @@ fn group_sides(listed: [(u32, u32)], point_count: Size) -> Sides {
   Sides { starts, sides }
 }
 
-// Passes each faulty edge to `visit`, with its lower and its higher point.
-inline fn each_fault(listed: [(u32, u32)], point_count: Size, visit: fn(Fault, Int, Int)) {
+// Passes each faulty edge to `visit`, with its lower and its higher point, and how many
+// more of its sides run upward than downward.
+inline fn each_fault(listed: [(u32, u32)], point_count: Size, visit: fn(Fault, Int, Int, Int)) {
   Sides { starts, sides } = group_sides(listed, point_count)
 
   // For each higher point, how many sides run up to it from the current one, and how many down.
@@ -83,16 +84,22 @@ inline fn each_fault(listed: [(u32, u32)], point_count: Size, visit: fn(Fault, I
       higher = Int(side / 2)
       forward = replace(edit tallies[2 * higher], 0)
       backward = replace(edit tallies[2 * higher + 1], 0)
-      if fault_of(forward, backward) is some(fault) { visit(fault, lower, higher) }
+      if fault_of(forward, backward) is some(fault) {
+        visit(fault, lower, higher, Int(forward) - backward)
+      }
     }
   }
 }
 
-// True if as many of these sides run one way between any two points as the other way.
-pub fn are_paired(sides: [(u32, u32)], point_count: Size) -> Bool {
-  var has_fault = false
-  each_fault(sides, point_count, (_, _, _) => has_fault = true)
-  not has_fault
+// Returns the sides that are left once each is paired with one that runs the other way.
+pub fn unpaired(sides: [(u32, u32)], point_count: Size) -> List<(u32, u32)> {
+  var left = List<(u32, u32)>()
+  each_fault(sides, point_count, (_, lower, higher, upward) => {
+    (from, to) = if upward > 0 { (lower, higher) } else { (higher, lower) }
+    left.grow_by(upward.abs(), (u32(from), u32(to)))
+  })
+
+  left
 }
 
 // Returns an entry for each kind of fault that the mesh has, and so none if it's closed.
@@ -100,7 +107,7 @@ pub fn find_faults(surface: Mesh) -> List<FaultyEdges> {
   var sides = List<(u32, u32)>(), found = List<FaultyEdges>()
   sides.reserve(3 * surface.triangles.size)
   each_side(surface, (from, to) => sides.push((from, to)))
-  each_fault(sides, surface.points.size, (fault, lower, higher) => {
+  each_fault(sides, surface.points.size, (fault, lower, higher, _) => {
     if edit found.first_where(edges => edges.fault == fault) is some(edges) {
       edges.count += 1
     } else {

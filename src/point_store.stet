@@ -2,7 +2,7 @@
 // list for each axis, so that points in a row can be loaded as vectors.
 import masks
 import vectors { vec3 }
-import ./mesh { Bounds, Vec, greater, lesser }
+import ./mesh { Bounds, Triangle, Vec, greater, lesser }
 
 pub trait Coordinate { value(self) -> F64 }
 
@@ -94,6 +94,26 @@ pub inline fn PointStore.at(self, point: u32) -> Vec {
     :millionths(columns) => columns.at(index)
     :singles(columns) => columns.at(index)
     :doubles(columns) => columns.at(index)
+  }
+}
+
+inline fn Columns.corners<T: Coordinate>(self, a: u32, b: u32, c: u32) -> [Vec; 3] {
+  [@at(a), @at(b), @at(c)]
+}
+
+inline fn PointStore.scattered_corners(self, triangle: Triangle) -> [Vec; 3] {
+  [@at(triangle[0]), @at(triangle[1]), @at(triangle[2])]
+}
+
+pub inline fn PointStore.corners(self, triangle: Triangle) -> [Vec; 3] {
+  [a, b, c] = triangle
+  page = @page_of(max(max(a, b), c))
+  start = page.start
+  if a < start or b < start or c < start { return @scattered_corners(triangle) }
+  match page.sheet {
+    :millionths(columns) => columns.corners(a - start, b - start, c - start)
+    :singles(columns) => columns.corners(a - start, b - start, c - start)
+    :doubles(columns) => columns.corners(a - start, b - start, c - start)
   }
 }
 

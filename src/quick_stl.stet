@@ -118,59 +118,77 @@ simd fn Pattern.follow(
   limit
 }
 
-// `slots` is a hash table as in mesh.Builder, of the points that were looked up.
+// A point's bits, and its number plus one, or 0 if the slot is free.
+data Slot { xy: u64 = 0, z: u32 = 0, entry: u32 = 0 }
+
+// `slots` is a hash table with linear probing, of the points that were looked up. It starts small,
+// since rows need few, but may have to grow to hold all the `expected_points`.
 type Reader {
   points: Columns<F32> = Columns<F32> {},
   strips: List<Strip> = [],
-  slots: List<u32> = List.filled(1024, u32(0)),
+  slots: List<Slot> = List.filled(2048, Slot {}),
   used_slots: Size = 0,
+  expected_points: Size,
   is_finite: Bool = true,
   axes: [[F32; longest_row + 1]; 3] = [[0.0; longest_row + 1]; 3],  // scratch space for a rail
 }
 
-// Returns the slot that holds this point, or else the free one where it belongs.
-inline fn Reader.slot_for(self, x: F32, y: F32, z: F32) -> Int {
-  mixed = ((u64(x.bits()) << 32) | u64(y.bits())) ^ (u64(z.bits()) *% 0xd6e8_feb8_6659_fd93)
+inline fn Reader.first_slot(self, bits: Bits) -> Int {
+  mixed = bits.0 ^ (u64(bits.1) *% 0xd6e8_feb8_6659_fd93)
   hash = (mixed *% 0x9e37_79b9_7f4a_7c15) ^ mixed.mul_high(0x9e37_79b9_7f4a_7c15)
-  mask = @slots.size - 1
-  var slot = Int(hash >> 16) & mask
-  while @slots[slot] != 0 {
-    point = @slots[slot] - 1
-    if @points.x[point] == x and @points.y[point] == y and @points.z[point] == z { break }
-    slot = (slot + 1) & mask
-  }
-
-  slot
+  Int(hash >> 16) & (@slots.size - 1)
 }
 
-fn Reader.fill_slot(edit self, slot: Int, point: u32) {
-  @used_slots += Int(@slots[slot] == 0)
-  @slots[slot] = point + 1
-  if 2 * @used_slots <= @slots.size { return }
-  larger = List.filled(4 * @slots.size, u32(0))
-  for entry in replace(edit @slots, larger) {
-    if entry == 0 { continue }
-    @slots[@slot_for(@points.x[entry - 1], @points.y[entry - 1], @points.z[entry - 1])] = entry
+// Returns the slot that holds this point, or else the free one where it belongs.
+inline fn Reader.slot_for(self, bits: Bits) -> Int {
+  var index = @first_slot(bits)
+  loop {
+    slot = @slots[index]
+    if (slot.entry == 0) | ((slot.xy == bits.0) & (slot.z == bits.1)) { return index }
+    index = (index + 1) & (@slots.size - 1)
   }
+}
+
+fn Reader.grow(edit self) {
+  least = if @slots.size < 1 << 15 { 0 } else { 1 << (2 * @expected_points).bit_width() }
+  larger = List.filled(max(2 * @slots.size, least), Slot {})
+  for slot in replace(edit @slots, larger) {
+    if slot.entry != 0 { @slots[@slot_for((slot.xy, slot.z))] = slot }
+  }
+}
+
+inline fn Reader.fill_slot(edit self, index: Int, bits: Bits, point: u32) {
+  @used_slots += Int(@slots[index].entry == 0)
+  @slots[index] = Slot { xy: bits.0, z: bits.1, entry: point + 1 }
+  if 2 * @used_slots > @slots.size { @grow() }
 }
 
 inline fn Reader.add_point(edit self, record: [u8], at: Size) -> u32 {
+  bits = bits_at(record, at)
+  slot = @slot_for(bits)
+  if @slots[slot].entry != 0 { return @slots[slot].entry - 1 }
+
   (x, y, z) = (number_at(record, at), number_at(record, at + 4), number_at(record, at + 8))
-  slot = @slot_for(x, y, z)
-  if @slots[slot] != 0 { return @slots[slot] - 1 }
   if not (x.is_finite() and y.is_finite() and z.is_finite()) { @is_finite = false }
   point = u32(@points.x.size)
   @points.push(x, y, z)
-  @fill_slot(slot, point)
+  @fill_slot(slot, bits, point)
   point
 }
 
-fn Reader.add_triangle(edit self, record: [u8]) {
-  require record.size == record_size
+const lookahead = 8  // How many records ahead the hash table's slots are fetched.
 
-  var triangle = [u32(0); 3]
-  for corner in 0..3 { triangle[corner] = @add_point(record, offset_of(corner)) }
-  strip_list.add_loose(edit @strips, triangle, false)
+// Adds the first of the records.
+fn Reader.add_triangle(edit self, records: [u8]) {
+  if records.slice(lookahead * record_size, (lookahead + 1) * record_size) is some(later) {
+    for at in [12, 24, 36] { @slots.prefetch(@first_slot(bits_at(later, at))) }
+  }
+
+  record = records[..record_size]
+  a = @add_point(record, 12)
+  b = @add_point(record, 24)
+  c = @add_point(record, 36)
+  strip_list.add_loose(edit @strips, [a, b, c], false)
 }
 
 inline fn begins_with(numbers: [F32], start: [F32]) -> Bool {
@@ -203,8 +221,8 @@ simd fn Reader.add_rail(edit self, rail: Rail, count: Size) -> u32 {
 
   if masks.bitmask_x16(k => strays[k] != 0.0) != 0 { @is_finite = false }
   (x, y, z) = (@axes[0][..count], @axes[1][..count], @axes[2][..count])
-  slot = @slot_for(x[0], y[0], z[0])
-  known = Int(@slots[slot]) - 1
+  slot = @slot_for(bits_at(rail, 0))
+  known = Int(@slots[slot].entry) - 1
   if known >= 0
       and begins_with(@points.x[known..], x)
       and begins_with(@points.y[known..], y)
@@ -216,7 +234,7 @@ simd fn Reader.add_rail(edit self, rail: Rail, count: Size) -> u32 {
   @points.x.extend(x)
   @points.y.extend(y)
   @points.z.extend(z)
-  @fill_slot(slot, first)
+  @fill_slot(slot, bits_at(rail, 0), first)
   first
 }
 
@@ -285,8 +303,10 @@ pub fn read<E>(
   count = try stl.binary_count(buffer.bytes[..buffer.end], file_size)
   if count > mesh.max_triangles { return none }
 
-  var reader = Reader {}, rails: [Rail; 2] = [[0; 16 * (longest_row + 1)]; 2]
-  reader.points.reserve(count / 2 + count / 32)
+  // A closed mesh has about half as many points as triangles.
+  var reader = Reader { expected_points: count / 2 + count / 64 }
+  var rails: [Rail; 2] = [[0; 16 * (longest_row + 1)]; 2]
+  reader.points.reserve(reader.expected_points)
   var at: Size = header_size, row_end = at, next_try = at, previous: Pattern? = none
   while at < file_size and reader.is_finite {
     if not buffer.reach(at, long_strip * quad_size, read_at) { return none }
@@ -298,7 +318,7 @@ pub fn read<E>(
     }) else {
       // The longer that it's been since a row, the less often it's worth looking for one.
       if may_be_row { next_try = at + min((at - row_end) / 2048, 64 * record_size) }
-      reader.add_triangle(buffer.from(at)[..record_size])
+      reader.add_triangle(buffer.from(at))
       at += record_size
       continue
     }

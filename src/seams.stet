@@ -5,23 +5,46 @@
 import ./edges { FaultyEdges }
 import ./pieces { find_root }
 import ./point_store { PointStore }
+import ./strip_list { Strip }
 import ./surfaces { Surface, Welder }
 
 // `is_one_piece` may be false for one piece, where its strips only touch away from their ends.
 pub data Seams { faults: List<FaultyEdges>, is_one_piece: Bool }
 
+const unseen = u32.max_value()
+
 // The sides that are left after canceling, and a union-find over their ends.
+//
+// If those are few of the points, `welder` numbers them by their place. If they're most, hashing
+// them all would be slow, so they keep their own numbers less `lowest`, until `join_loose_ends`.
 type Outline {
   welder: Welder,
+  lowest: u32? = none,
   sides: List<(u32, u32)> = [],
   parents: List<u32> = [],
   piece_count: Int = 0,
 }
 
+fn Outline.new(strips: [Strip]) -> Outline {
+  var lowest = unseen, highest: u32 = 0
+  for strip in strips {
+    for triangle in strip.pair {
+      for corner in triangle {
+        (lowest, highest) = (min(lowest, corner), max(highest, corner + u32(strip.quad_count())))
+      }
+    }
+  }
+
+  range = Int(highest) + 1 - lowest
+  if not (0 < range <= 4 * strips.size) { return Outline { welder: Welder(2 * strips.size) } }
+  Outline { welder: Welder(strips.size / 64), lowest, parents: List.filled(range, unseen) }
+}
+
 inline fn Outline.number(edit self, points: PointStore, point: u32) -> u32 {
-  number = @welder.number(points, point)
-  if number == @parents.size {
-    @parents.push(number)
+  number = if @lowest is some(lowest) { point - lowest } else { @welder.number(points, point) }
+  if number == @parents.size { @parents.push(unseen) }
+  if @parents[number] == unseen {
+    @parents[number] = number
     @piece_count += 1
   }
 
@@ -58,8 +81,28 @@ simd fn Outline.add_rails(edit self, points: PointStore, take ends: List<RailEnd
   }
 }
 
+// Renumbers the sides by the places of their ends, and pairs them again.
+fn Outline.join_loose_ends(edit self, points: PointStore, lowest: u32) {
+  var firsts = List<u32>(), sides = List<(u32, u32)>()
+  for (from, to) in @sides.take() {
+    var ends = [from, to]
+    for edit end in ends {
+      number = @welder.number(points, lowest + end)
+      if number == firsts.size { firsts.push(end) }
+      @link(end, firsts[number])
+      end = number
+    }
+
+    sides.push((ends[0], ends[1]))
+  }
+
+  @sides = edges.unpaired(sides, firsts.size)
+}
+
+// The outline has no sides just if the surface is closed.
 simd fn outline_of(surface: Surface) -> Outline {
-  var outline = Outline { welder: Welder(surface.strips.size + 1000) }, ends = List<RailEnd>()
+  var outline = Outline(surface.strips), ends = List<RailEnd>()
+  outline.sides.reserve_exact(4 * surface.strips.size + surface.strips.size / 16)
   for strip in surface.strips {
     if strip.is_long() {
       (rails, length) = (strip.rails(), u32(strip.quad_count()))
@@ -75,9 +118,10 @@ simd fn outline_of(surface: Surface) -> Outline {
     }
 
     for index in 0..Int(strip.triangle_count) {
-      var corners = strip.triangle(index)
-      for edit corner in corners { corner = outline.number(surface.points, corner) }
-      [a, b, c] = corners
+      triangle = strip.triangle(index)
+      a = outline.number(surface.points, triangle[0])
+      b = outline.number(surface.points, triangle[1])
+      c = outline.number(surface.points, triangle[2])
       outline.link(a, c)
 
       // The second half of a quad usually starts back along the first's last side.
@@ -94,12 +138,14 @@ simd fn outline_of(surface: Surface) -> Outline {
   }
 
   outline.add_rails(surface.points, ends)
+  outline.sides = edges.unpaired(outline.sides, outline.parents.size)
+  if outline.lowest is some(lowest) { outline.join_loose_ends(surface.points, lowest) }
   outline
 }
 
 pub fn inspect(surface: Surface) -> Seams {
   outline = outline_of(surface)
-  is_closed = edges.are_paired(outline.sides, outline.parents.size)
+  is_closed = outline.sides.is_empty()
   is_one_piece = outline.piece_count == 1
   _ = take outline  // This frees its memory for the mesh.
   Seams { faults: if is_closed { [] } else { edges.find_faults(surface.welded()) }, is_one_piece }

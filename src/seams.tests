@@ -5,8 +5,7 @@ test "the outline pairs up just if the mesh is closed, and never hides a second 
   var rng = random.new(seed)
   surface = any_surface(edit rng)
   (outline, welded) = (outline_of(surface), surface.welded())
-  expect edges.are_paired(outline.sides, outline.parents.size)
-    == edges.find_faults(welded).is_empty()
+  expect outline.sides.is_empty() == edges.find_faults(welded).is_empty()
   expect inspect(surface).faults == edges.find_faults(welded)
   if outline.piece_count == 1 { expect pieces.label_points(welded).max() == 0 }
 }

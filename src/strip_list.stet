@@ -88,11 +88,10 @@ inline fn paired(one: Strip, other: Strip) -> Strip {
 
 // Adds a triangle that isn't expected to be in a row.
 pub inline fn add_loose(edit strips: List<Strip>, triangle: Triangle, joins: Bool) {
-  added = Strip.single(triangle, joins)
   if edit strips.last() is some(last) and last.triangle_count == 1 {
-    last = paired(last, added)
+    (last.pair[1], last.joins[1], last.triangle_count) = (triangle, joins, 2)
   } else {
-    strips.push(added)
+    strips.push(Strip.single(triangle, joins))
   }
 }
 

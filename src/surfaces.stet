@@ -2,7 +2,7 @@
 // in the same place, as finding them all would take longer than the measuring does.
 import ./mesh { Bounds, Builder, Mesh, Triangle, Vec }
 import ./point_store { Columns, PointStore }
-import ./strip_list { Strip, long_strip }
+import ./strip_list { Rails, Strip, long_strip }
 
 pub const bundle_size = 16
 
@@ -15,8 +15,32 @@ pub type Surface {
   pub readonly bundles: List<Bounds> = [],  // the bounds of each `bundle_size` strips
 }
 
-pub inline fn Surface.corners(self, triangle: Triangle) -> [Vec; 3] {
-  [@points.at(triangle[0]), @points.at(triangle[1]), @points.at(triangle[2])]
+pub inline fn Surface.corners(self, triangle: Triangle) -> [Vec; 3] { @points.corners(triangle) }
+
+// Takes the bounds of some of the last strip.
+inline fn Surface.cover(edit self, bounds: Bounds) {
+  bundle = (@strips.size - 1) / bundle_size
+  if bundle == @bundles.size { @bundles.push(bounds) }
+  @bundles[bundle].widen(bounds.low, bounds.high)
+}
+
+fn Surface.add_long(edit self, strip: Strip, rails: Rails) {
+  // A strip usually shares a rail with the one before it, which may be in the same bundle.
+  earlier = if @strips.size % bundle_size != 0
+      and @strips.last() is some(last)
+      and last.triangle_count == strip.triangle_count {
+    some(last.rails())
+  } else {
+    none
+  }
+
+  @strips.push(strip)
+  @triangle_count += strip.triangle_count
+  for rail in [rails.up, rails.down] {
+    if earlier?.up != rail and earlier?.down != rail {
+      @cover(@points.bounds(rail, strip.quad_count() + 1))
+    }
+  }
 }
 
 // `is_face_open` says whether any triangle of the latest face was kept.
@@ -28,18 +52,22 @@ inline fn Surface.add_singly(edit self, strip: Strip, edit is_face_open: Bool) {
     if mesh.is_collapsed(a, b, c) { continue }
     strip_list.add_loose(edit @strips, triangle, replace(edit is_face_open, true))
     @triangle_count += 1
+    var bounds = Bounds { low: a, high: a }
+    for corner in [b, c] { bounds.widen(corner, corner) }
+    @cover(bounds)
   }
 }
 
-// Returns the strip's first few quads, up to the end of a sheet, and whether they can stay a strip.
-fn Surface.front_of(self, strip: Strip) -> (Strip, Bool) {
-  rails = strip_list.rails_of(strip.pair) else return (strip, false)
+// Returns the strip's first few quads, up to the end of a sheet, and their rails if they can stay a
+// strip.
+fn Surface.front_of(self, strip: Strip) -> (Strip, Rails?) {
+  rails = strip_list.rails_of(strip.pair) else return (strip, none)
   room = min(@points.room_at(rails.up), @points.room_at(rails.down))
   count = min(strip.quad_count(), max(room - 1, 1))
   is_sound =
     count >= long_strip and not strip.joins[0] and @points.make_quads(rails.up, rails.down, count)
 
-  (strip.quads(0, count), is_sound)
+  (strip.quads(0, count), if is_sound { some(rails) } else { none })
 }
 
 // Adds whole faces, without their collapsed triangles.
@@ -48,10 +76,9 @@ simd fn Surface.add(edit self, strips: [Strip]) {
   for strip in strips {
     var rest = strip
     loop {
-      (front, is_sound) = if rest.is_long() { @front_of(rest) } else { (rest, false) }
-      if is_sound {
-        @strips.push(front)
-        @triangle_count += front.triangle_count
+      (front, sound_rails) = if rest.is_long() { @front_of(rest) } else { (rest, none) }
+      if sound_rails is some(rails) {
+        @add_long(front, rails)
         is_face_open = true
       } else {
         @add_singly(front, edit is_face_open)
@@ -63,38 +90,11 @@ simd fn Surface.add(edit self, strips: [Strip]) {
   }
 }
 
-simd fn Surface.bounds_of(self, strips: [Strip]) -> Bounds {
-  first = @points.at(strips[0].pair[0][0])
-  var bounds = Bounds { low: first, high: first }, covered = [(u32(0), 0); 2]
-  for strip in strips {
-    if not strip.is_long() {
-      for index in 0..Int(strip.triangle_count) {
-        for corner in @corners(strip.triangle(index)) { bounds.widen(corner, corner) }
-      }
-
-      continue
-    }
-
-    // A strip usually shares a rail with the one before it.
-    (rails, count) = (strip.rails(), strip.quad_count() + 1)
-    for rail in [rails.up, rails.down] {
-      if covered.has((rail, count)) { continue }
-      Bounds { low, high } = @points.bounds(rail, count)
-      bounds.widen(low, high)
-    }
-
-    covered = [(rails.up, count), (rails.down, count)]
-  }
-
-  bounds
-}
-
 // Each stretch of strips has whole faces.
 pub fn Surface.new(take points: Frozen<PointStore>, stretches: [[Strip]]) -> Surface {
   var surface = Surface { points }
-  surface.strips.reserve(stretches.sum(strips => strips.size))
+  surface.strips.reserve_exact(stretches.sum(strips => strips.size) * 65 / 64)
   for strips in stretches { surface.add(strips) }
-  surface.bundles = surface.strips.chunks(bundle_size).map(strips => surface.bounds_of(strips))
   surface
 }
 
