@@ -101,15 +101,20 @@ fn read_mesh(folder: Path, name: Str) -> Contents {
 // Problems are kept until the end, so that the order of the work can't change which is reported.
 type Outcome = surveyed(Surveyed) | bad_file(Unreadable) | bad_name(Unreadable)
 
-fn survey_part(part: Part, contents: Contents) -> Outcome {
-  surface = contents.select(part.object) else {
+// Takes the positions of parts that use the same object of a file, and can share its surface.
+fn survey_object(contents: Contents, users: [Int], parts: [Part]) -> List<(Int, Outcome)> {
+  Part { mesh, object, .. } = parts[users[0]]
+  surface = contents.select(object) else {
     names = contents.names()
     choices = if names.is_empty() { "It has no names" } else { "It has: {names.join(", ")}" }
-    message = "{part.mesh}: nothing is named \"{part.object else ""}\". {choices}"
-    return :bad_name(Unreadable { message })
+    message = "{mesh}: nothing is named \"{object else ""}\". {choices}"
+    return users.map(user => (user, Outcome.bad_name(Unreadable { message })))
   }
 
-  :surveyed(Surveyed { part, surface, finding: survey.examine(part, surface) })
+  parallel.map(users, user => {
+    part = parts[user]
+    (user, Outcome.surveyed(Surveyed { part, surface, finding: survey.examine(part, surface) }))
+  })
 }
 
 // `users` has the positions of the parts that it's the mesh of. `size` only plans the work.
@@ -133,11 +138,11 @@ fn survey_file(folder: Path, file: MeshFile, parts: [Part]) -> List<(Int, Outcom
     return file.users.map(user => (user, Outcome.bad_file(e)))
   }
 
-  largest_first = file.users.sorted_by(user => {
-    if contents is :quick_obj(model) { -model.size_of(parts[user].object) } else { 0 }
+  largest_first = file.users.group_by(user => parts[user].object).values().sorted_by(users => {
+    if contents is :quick_obj(model) { -model.size_of(parts[users[0]].object) } else { 0 }
   })
 
-  parallel.map(largest_first, user => (user, survey_part(parts[user], contents)))
+  parallel.map(largest_first, users => survey_object(contents, users, parts)).flatten()
 }
 
 // Reads each file once, however many parts use it, and measures the parts on all cores.
