@@ -153,12 +153,14 @@ inline fn Sieve.each_near(self, low: Rough, high: Rough, visit: fn(Int)) {
   }
 }
 
-inline fn Ray.try_target(edit self, target: Target) {
+// Returns false if the ray is outside the target's bounds.
+inline fn Ray.try_target(edit self, target: Target) -> Bool {
   is_within = (target.low.x <= @shadow.x)
     & (@shadow.x <= target.high.x)
     & (target.low.y <= @shadow.y)
     & (@shadow.y <= target.high.y)
   if is_within and @piece != some(target.piece) { @cross(target.corners, target.shadows) }
+  is_within
 }
 
 // This many quads of a strip are sifted at once.
@@ -231,7 +233,7 @@ simd fn Sieve.sift(self, one: RailShadows, other: RailShadows, edit hits: List<(
 // Gives up and returns false if the rays are so bunched that the sieve lets too many through.
 simd fn cast_by_sieve(edit rays: [Ray], surface: Surface, labels: [u32]) -> Bool {
   sieve = Sieve.of(rays) else return false
-  var one = RailShadows {}, other = RailShadows {}, hits = List<(Int, Int)>(), done = 0, tries = 0
+  var one = RailShadows {}, other = RailShadows {}, hits = List<(Int, Int)>(), done = 0, wasted = 0
   var is_clear = false
   for position, strip in surface.strips {
     if position % bundle_size == 0 {
@@ -251,24 +253,23 @@ simd fn cast_by_sieve(edit rays: [Ray], surface: Surface, labels: [u32]) -> Bool
       other.load(surface, rails.down, count, sieve.base)
       hits.clear()
       sieve.sift(one, other, edit hits)
-      tries += hits.size
       for (ray, quad) in hits {
         for index in 2 * quad..2 * quad + 2 {
-          rays[ray].try_target(target_in(surface, strip, index, label_of(labels, done + index)))
+          target = target_in(surface, strip, index, label_of(labels, done + index))
+          wasted += Int(not rays[ray].try_target(target))
         }
       }
     } else {
       for index in 0..Int(strip.triangle_count) {
         target = target_in(surface, strip, index, label_of(labels, done + index))
         sieve.each_near(rough(target.low, sieve.base), rough(target.high, sieve.base), ray => {
-          rays[ray].try_target(target)
-          tries += 1
+          wasted += Int(not rays[ray].try_target(target))
         })
       }
     }
 
     done += strip.triangle_count
-    if tries > 8 * surface.triangle_count + 64 * sieve_size { return false }
+    if wasted > 8 * surface.triangle_count + 64 * sieve_size { return false }
   }
 
   true

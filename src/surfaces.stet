@@ -130,6 +130,8 @@ pub fn Welder.new(expected_points: Size) -> Welder {
 pub inline fn Welder.number(edit self, points: PointStore, point: u32) -> u32 {
   edit slot = @recent[Int(point) & (@recent.size - 1)]
   if slot.0 != point + 1 {
+    // Points are mostly first used in order, so this fetches a slot that will be needed soon.
+    if points.room_at(point) > 4 { @builder.prefetch(points.at(point + 4)) }
     number = @builder.add_point(points.at(point)) catch _ { panic("a surface fits in a mesh") }
     slot = (point + 1, number)
   }
