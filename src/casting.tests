@@ -35,3 +35,15 @@ test "nor is one missed if the rays are too many, or too far apart or too close 
   rays = List.filled_by(count, _ => Ray(vec3(rng.float(), rng.float(), rng.float()) * size, none))
   expect find_wrong(rays, surface, [], _ => true) == plain_cast(rays, surface)
 }
+
+test "rays that are bunched go by the tree, and start again from nothing" {
+  surface = surface_of(ball(12, 12, () => 1.0))
+  var rng = random.new(1)
+  rays = List.filled_by(150, index => {
+    Ray(vec3(rng.float(), rng.float(), 0.0) * if index == 1 { 1e6 } else { 0.5 }, none)
+  })
+
+  var sifted = copy rays
+  expect not cast_by_sieve(edit sifted, surface, []) and sifted != rays
+  expect find_wrong(rays, surface, [], _ => true) == plain_cast(rays, surface)
+}

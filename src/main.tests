@@ -134,6 +134,20 @@ test "a ship that can't be read gets one line and exit code 2" with scenarios {
   })
 }
 
+test "the first bad file is reported, ahead of a larger one or a wrong name" with scenarios {
+  listed = [`"hull.stl", "object": "Fin"`, `"short.stl"`, `"long.obj"`].map(mesh => {
+    "\{\"name\": \"{mesh.size}\", \"density\": 1, \"mesh\": {mesh}}"
+  })
+
+  with_ship(() => {
+    write_file("ship/short.stl", "oops")
+    write_file("ship/long.obj", "f 1 2 3\n".repeat(99))
+    write_file("ship/ship.json", ship_json(listed.join(", "), engines))
+    stderr = "balance: short.stl: it's too short to be an STL file\n"
+    expect run_command("ship") == CommandResult { exit_code: 2, stderr }
+  })
+}
+
 test "a name can't control the terminal" with scenarios {
   with_ship(() => {
     write_file("ship/hull.stl", as_binary_stl(each(hull(), hull()[1..].map(face => face))))

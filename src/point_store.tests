@@ -18,3 +18,13 @@ test "points are numbered across sheets of any size" {
   for point in 0..count { expect store.at(u32(point)).x == F64(point) }
   expect store.room_at(1025) == 2
 }
+
+test "two rails make no quads if any two corners of one meet" {
+  (quad, (one, other)) =
+    (each(0, 15, 16, 19), each((0, 1), (0, 21), (0, 22), (1, 21), (1, 22), (21, 22)))
+  var columns = Columns<i32> {}
+  for point in 0..42 { columns.push(7, i32(point), 7) }
+  expect PointStore.of([:millionths(columns)]).make_quads(0, 21, 20)
+  columns.y[quad + one] = columns.y[quad + other]
+  expect not PointStore.of([:millionths(columns)]).make_quads(0, 21, 20)
+}

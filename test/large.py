@@ -62,6 +62,15 @@ def obj(points, faces):
     return "".join(lines).encode()
 
 
+def modeled_obj(points, triangles):
+    """Each two triangles as a quad, with six decimal places, normals and texture coordinates."""
+    lines = ["o hull\n"] + ["v %.6f %.6f %.6f\n" % point for point in points]
+    lines += ["vn 0.0000 0.0000 1.0000\nvt 0.500000 0.500000\n"] * len(points)
+    for one, other in zip(triangles[::2], triangles[1::2]):
+        lines.append("f %s\n" % " ".join("{0}/{0}/{0}".format(corner + 1) for corner in (*one, other[2])))
+    return "".join(lines).encode()
+
+
 def binary_stl(points, triangles):
     packed = [struct.pack("<3f", *point) for point in points]
     records = [bytes(12) + packed[a] + packed[b] + packed[c] + bytes(2) for a, b, c in triangles]
@@ -106,7 +115,8 @@ points, triangles = torus()
 # By Pappus's theorem, for a polygon that's swept around a polygon.
 section = SEGMENTS / 2 * math.sin(math.tau / SEGMENTS) * MINOR**2
 volume = section * RINGS * math.sin(math.tau / RINGS) * MAJOR
-for name, write in [("binary.stl", binary_stl), ("text.stl", text_stl), ("torus.obj", obj)]:
+formats = [("binary.stl", binary_stl), ("text.stl", text_stl), ("torus.obj", obj), ("quads.obj", modeled_obj)]
+for name, write in formats:
     report = run(name, write(points, triangles))
     assert abs(volume_in(report) - volume) <= 1e-4, report
     assert "flies straight" in report and "stops the spin" in report, report
