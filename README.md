@@ -83,7 +83,21 @@ skipped is proved. The physics that it uses is only tested.
 - That both hold for concave faces from any first corner, and that rounding doesn't get a part refused.
 - That throttles are found when they exist, and that advice works with its numbers as they're printed.
 - That ballast is on the part that it names and has the most leverage, on prisms with concave ends.
+- That the fast code gives exactly the answers of plain versions, on rows of quads that are sound or
+  spoiled. That covers reading files, pairing edges, the sums, and the searches for folds and ballast.
 - Telling cavities from inside-out pieces, and refusing damaged files without a crash.
 
-**Speed.** On a 4-core Xeon, a million triangles take about 0.2 s as binary STL, 0.3 s as OBJ and 0.8 s
-as text STL. The sums take under 10 ms of that, and most of the rest is reading and joining corners.
+## Speed
+[slow/fine_ship.py](slow/fine_ship.py) times a ship of 40 parts and 6.3 million triangles. On a 4-core
+Xeon, with the files in the system's cache:
+
+| Its faces are listed | As one OBJ file of 540 MB | As 40 binary STL files |
+|-|-|-|
+| in rows | 70 ms, 63 MB | 51 ms, 58 MB |
+| in tiles of 4 by 4 | 270 ms, 250 MB | 310 ms, 240 MB |
+| shuffled | 610 ms, 330 MB | 480 ms, 250 MB |
+
+Rows of 16 quads or more, as a lathe, a loft or a grid makes, are fastest, because each is kept and
+checked as one [strip](src/strip_list.stet). That holds if they're split into triangles too. Each part
+is measured on one core. A part with faulty edges or several pieces takes 0.1 to 0.2 s more for each
+million triangles, since all its corners then have to be joined. Text STL takes about 0.8 s a million.

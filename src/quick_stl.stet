@@ -82,7 +82,8 @@ inline fn Pattern.fits(self, window: [u8]) -> Bool {
   (changed & 0xfff) == 0
 }
 
-// A longer row is read as several.
+// A longer row is read as several. A power of two would put the scratch rows in the same cache
+// sets.
 const longest_row = 4111
 
 // The x, y and z of each of a rail's points, and a spare number that lets it be copied as a vector.
@@ -311,11 +312,8 @@ pub fn read<E>(
   while at < file_size and reader.is_finite {
     if not buffer.reach(at, long_strip * quad_size, read_at) { return none }
     may_be_row = next_try <= at and at + long_strip * quad_size <= file_size
-    pattern = (if may_be_row {
-      start_row(buffer.from(at), previous, edit rails)
-    } else {
-      none
-    }) else {
+    found = if may_be_row { start_row(buffer.from(at), previous, edit rails) } else { none }
+    pattern = found else {
       // The longer that it's been since a row, the less often it's worth looking for one.
       if may_be_row { next_try = at + min((at - row_end) / 2048, 64 * record_size) }
       reader.add_triangle(buffer.from(at))

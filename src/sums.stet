@@ -16,7 +16,9 @@ import ./point_store { PointStore, row_size }
 import ./strip_list { Rails, Strip, long_strip }
 import ./surfaces { Surface }
 
-const lanes = 4  // This many F64s fill an AVX2 register.
+// A triangle goes to the total for its position modulo this. Any other order of additions would
+// change the figures' last bits, and now and then a printed digit.
+const lanes = 4
 
 // Each block is summed apart, so that rounding errors don't pile up in one long sum.
 const block_size = 4096
@@ -26,7 +28,6 @@ data Sums { volume: F64, first: Vec, squares: Vec, products: Vec }
 
 Sums is vector
 
-// One number for each of the triangles that are summed side by side.
 type Row = [F64; lanes]
 
 // Triangles are laid out for the sums a batch at a time, which stays in the nearest cache. The last
@@ -40,8 +41,9 @@ type Batch = [[[F64; batch_room]; 3]; 3]
 // One coordinate of the points along a rail.
 type RailRow = [F64; batch_room / 2]
 
-// The x, y and z of each triangle's normal, after those of the triangle before the batch.
 const normals_lead = 8
+
+// The x, y and z of each triangle's normal. The lead ends with the triangle before the batch.
 type Normals = [[F64; normals_lead + batch_size]; 3]
 
 pub const mark_spacing = 8
