@@ -6,9 +6,9 @@ import ./body { Body, Matrix }
 import ./design { Design }
 import ./mesh { Vec }
 
-// A throttle is a whole number of millionths, so the setting that's checked is the one that's
-// printed.
-pub const full_throttle = 1_000_000
+// A throttle is a whole number of trillionths, so the setting that's checked is the one that's
+// printed. A millionth of a strong engine is enough to spin a small ship.
+pub const full_throttle = 1_000_000_000_000
 pub type Throttle = Int where 0 <= it <= full_throttle
 
 // 0.02°/s² turns a ship by 1° in its first ten seconds.

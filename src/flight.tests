@@ -16,7 +16,7 @@ test "straight means at most a degree in ten seconds" {
 
 test "turning the engines down or off isn't a cure" {
   craft = craft_with([rear_engine(0.5, 0.0)])
-  expect not craft.is_steady(craft.motion([each(0, 1, 100)]))
+  expect not craft.is_steady(craft.motion([each(0, 1, 1_000_000, 100_000_000)]))
 }
 
 test "a slanted push through the balance point slides, but doesn't spin" {

@@ -78,8 +78,8 @@ fn describe_flight(craft: Craft, motion: Motion) -> Text {
   "holds steady, with {spin}, but {describe_slide(craft, motion)}"
 }
 
-// Four places of a percentage show a throttle exactly.
-fn percent(throttle: Throttle) -> Text { "{rounded(F64(throttle) / 10_000.0, 4)}%" }
+// Ten places of a percentage show a throttle exactly.
+fn percent(throttle: Throttle) -> Text { "{rounded(F64(throttle) / 1e10, 10)}%" }
 
 fn describe_throttles(craft: Craft, engines: [Engine]) -> Text {
   settings = throttles.suggest(craft) else return "found no setting that helps"

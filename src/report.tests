@@ -49,7 +49,7 @@ test "the advice works as it's printed" (seed: u32) {
 
 test "every throttle is printed exactly" (throttle: Throttle) {
   printed = percent(throttle).trim_suffix("%").to_float() else panic("it's a number")
-  expect (printed * 10_000.0).round() == F64(throttle)
+  expect (printed * 1e10).round() == F64(throttle)
 }
 
 fn on_cube(take part: Part, at: [F64; 3], pushes: [F64; 3]) -> Text {

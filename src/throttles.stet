@@ -62,7 +62,8 @@ fn search(craft: Craft, slide_limit: F64, leeway: Leeway) -> List<Throttle>? {
   while assumed_share >= least_share {
     settings = propose(craft, slide_limit, leeway, assumed_share)
     var share = 0.0
-    for step in [100, 10, 1] {  // Shorter numbers are easier to type.
+    for digits in 4..=12 {  // Shorter numbers are easier to type.
+      step = full_throttle / 10.pow(digits)
       throttles = settings.map(setting => throttle_near(setting, step))
       if is_acceptable(craft, throttles, slide_limit) { return throttles }
       share = craft.thrust_share(craft.motion(throttles))
@@ -94,7 +95,7 @@ fn best_within(craft: Craft, slide_limit: F64, preferred: Leeway) -> List<Thrott
 // just stop the spin.
 pub fn suggest(craft: Craft) -> List<Throttle>? {
   claim if result is some(throttles) {
-    every throttle in throttles { 0 <= throttle <= 1_000_000 }
+    every throttle in throttles { 0 <= throttle <= 1_000_000_000_000 }
   }
 
   claim if result is some(throttles) { craft.is_steady(craft.motion(throttles)) }
