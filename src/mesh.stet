@@ -1,6 +1,7 @@
 // Triangle meshes. Corners at exactly the same place become one point, so that triangles which
 // touch share their edges, however the file listed them.
 import vectors
+import ./point_set { PointSet, are_distinct }
 
 pub type Vec = vectors.Vec3<F64>
 
@@ -10,7 +11,7 @@ pub type Triangle = [u32; 3]
 // Three sides for each of this many triangles can still be counted in 32 bits.
 pub const max_triangles = 1 << 29
 
-// The points are finite and all different, and no triangle uses one twice.
+// The points are finite and all different, no triangle uses one twice, and each is in a face.
 //
 // Each face is kept as a fan of triangles around its first corner. The fan of a concave face can
 // stick out of it, in layers that face opposite ways. Those cancel in a sum, but aren't surface, so
@@ -18,7 +19,18 @@ pub const max_triangles = 1 << 29
 pub type Mesh {
   pub readonly points: List<Vec>,
   pub readonly triangles: List<Triangle>,
-  face_ends: List<u32>,  // where each face's fan ends in `triangles`
+  pub readonly face_ends: List<u32>,  // where each face's fan ends in `triangles`
+}
+  claim are_distinct(@points) and are_triangles(@triangles, @points.size)
+  claim (@face_ends.last() else 0) == @triangles.size
+
+spec fn are_triangles(triangles: [Triangle], point_count: Int) -> Bool {
+  every triangle in triangles { is_triangle(triangle, point_count) }
+}
+
+spec fn is_triangle(triangle: Triangle, point_count: Int) -> Bool {
+  [a, b, c] = triangle
+  a < point_count and b < point_count and c < point_count and a != b and b != c and c != a
 }
 
 pub fn Mesh.face_count(self) -> Size { @face_ends.size }
@@ -69,67 +81,38 @@ pub table BuildError | message: Str {
   too_many           | "it has over 500 million triangles"
 }
 
-// `slots` is a hash table of the points, with linear probing, that's at most half full. A slot
-// holds a point's position plus one, or 0 if it's free.
-pub type Builder { mesh: Mesh, slots: List<u32> }
+pub type Builder {
+  pub readonly known: PointSet,
+  pub readonly triangles: List<Triangle> = [],
+  face_ends: List<u32> = [],
+}
+  claim are_triangles(@triangles, @known.points.size)
+  claim (@face_ends.last() else 0) <= @triangles.size
 
 // It grows past `expected_points` if it has to.
 pub fn Builder.new(expected_points: Size = 0) -> Builder {
-  slots = List.filled(16 << (expected_points / 4).bit_width(), u32(0))
-  Builder { mesh: Mesh { points: [], triangles: [], face_ends: [] }, slots }
+  Builder { known: PointSet(expected_points) }
 }
-
-inline fn hash(point: Vec) -> u64 {
-  // Round numbers differ only in their top bits, which a product alone wouldn't spread downward.
-  mixed = point.x.bits() ^ point.y.bits().rotate_left(43) ^ point.z.bits().rotate_left(21)
-  (mixed *% 0x9e37_79b9_7f4a_7c15) ^ mixed.mul_high(0x9e37_79b9_7f4a_7c15)
-}
-
-inline fn Builder.first_slot(self, point: Vec) -> Int { Int(hash(point) >> 16) & (@slots.size - 1) }
 
 // Starts to fetch the slot of a point that will be added soon, which would be a cache miss.
-pub inline fn Builder.prefetch(self, place: Vec) { @slots.prefetch(@first_slot(place + 0.0)) }
-
-// Returns the slot that holds this point, or else the free one where it belongs.
-inline fn Builder.slot_for(self, point: Vec) -> Int {
-  mask = @slots.size - 1
-  var slot = @first_slot(point)
-  while @slots[slot] != 0 and @mesh.points[@slots[slot] - 1] != point { slot = (slot + 1) & mask }
-  slot
-}
-
-fn Builder.grow(edit self) {
-  @slots = List.filled(@slots.size * 2, u32(0))
-  for index, point in @mesh.points { @slots[@slot_for(point)] = u32(index + 1) }
-}
+pub inline fn Builder.prefetch(self, place: Vec) { @known.prefetch(place) }
 
 // Returns the point's position in the mesh, and adds it if it's new.
-pub inline fn Builder.add_point(edit self, place: Vec) -> u32 {
-  point = place + 0.0  // This turns -0 into 0, so that the two have one hash.
-  slot = @slot_for(point)
-  if @slots[slot] != 0 { return @slots[slot] - 1 }
-
-  if not point.is_finite() { fail BuildError.not_finite }
-  count = @mesh.points.size + 1
-  if count > 3 * max_triangles { fail BuildError.too_many }
-  @mesh.points.push(point)
-  @slots[slot] = u32(count)
-  if count * 2 > @slots.size { @grow() }
-  u32(count - 1)
-}
+pub inline fn Builder.add_point(edit self, place: Vec) -> u32 { @known.add(place) }
 
 // Adds the next triangle of a face's fan. Takes positions that `add_point` returned.
 pub inline fn Builder.connect(edit self, a: u32, b: u32, c: u32) {
   require a != b and b != c and c != a
+  require max(a, max(b, c)) < @known.points.size
 
-  if @mesh.triangles.size == max_triangles { fail BuildError.too_many }
-  @mesh.triangles.push([a, b, c])
+  if @triangles.size == max_triangles { fail BuildError.too_many }
+  @triangles.push([a, b, c])
 }
 
 // Makes one face of the triangles since the last one, if there are any.
 pub inline fn Builder.end_face(edit self) {
-  end = u32(@mesh.triangles.size)
-  if end > (@mesh.face_ends.last() else 0) { @mesh.face_ends.push(end) }
+  end = u32(@triangles.size)
+  if end > (@face_ends.last() else 0) { @face_ends.push(end) }
 }
 
 // A triangle with two corners in one place is left out of a mesh. It covers nothing, and would hide
@@ -155,6 +138,12 @@ pub fn Builder.copy_face(edit self, source: Mesh, face: Int) {
   @end_face()
 }
 
-pub fn Builder.face_count(self) -> Size { @mesh.face_count() }
+pub fn Builder.face_count(self) -> Size { @face_ends.size }
 
-pub fn Builder.finish(take self) -> Mesh { take @mesh }
+// Ends the last face too.
+pub fn Builder.finish(take self) -> Mesh {
+  var builder = take self
+  builder.end_face()
+  Builder { known, triangles, face_ends } = take builder
+  Mesh { points: known.into_points(), triangles, face_ends }
+}

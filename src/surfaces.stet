@@ -148,11 +148,7 @@ inline fn Welder.add(edit self, points: PointStore, strip: Strip, index: Size) {
   @builder.connect(first, second, third) catch _ { panic("a surface fits in a mesh") }
 }
 
-fn Welder.finish(take self) -> Mesh {
-  var builder = take @builder
-  builder.end_face()
-  builder.finish()
-}
+fn Welder.finish(take self) -> Mesh { (take @builder).finish() }
 
 // The same faces in the same order, with the points that are in one place joined.
 pub simd fn Surface.welded(self) -> Mesh {
