@@ -3,6 +3,7 @@
 // Inside a long strip every edge has a face on each side, so only its outline matters. The two long
 // sides of that mostly cancel against its neighbors', a whole rail at a time.
 import ./edges { FaultyEdges }
+import ./pairing
 import ./pieces { find_root }
 import ./point_store { PointStore }
 import ./strip_list { Strip }
@@ -96,7 +97,7 @@ fn Outline.join_loose_ends(edit self, points: PointStore, lowest: u32) {
     sides.push((ends[0], ends[1]))
   }
 
-  @sides = edges.unpaired(sides, firsts.size)
+  @sides = pairing.unpaired(sides, firsts.size)
 }
 
 // The outline has no sides just if the surface is closed.
@@ -138,7 +139,7 @@ simd fn outline_of(surface: Surface) -> Outline {
   }
 
   outline.add_rails(surface.points, ends)
-  outline.sides = edges.unpaired(outline.sides, outline.parents.size)
+  outline.sides = pairing.unpaired(outline.sides, outline.parents.size)
   if outline.lowest is some(lowest) { outline.join_loose_ends(surface.points, lowest) }
   outline
 }
