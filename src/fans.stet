@@ -2,21 +2,54 @@
 import vectors { vec2 }
 import extra/space
 import ./mesh { Mesh, Triangle, Vec }
+import ./pairing { Side }
 
-// Visits each side of a face's outline, and not the seams between its triangles.
-pub inline fn each_edge(fan: [Triangle], visit: fn(u32, u32)) {
+// True if two triangles of a fan share the side that ends the first and starts the second.
+pub inline fn is_seam(one: Triangle, next: Triangle) -> Bool {
+  one[0] == next[0] and one[2] == next[1]
+}
+
+// The sides that a triangle gives to its face's outline, which are those that aren't seams.
+pub spec fn outer_sides(fan: [Triangle], index: Int) -> [Side] {
+  require 0 <= index < fan.size
+
+  [hub, from, to] = fan[index]
+  first: [Side] = if index > 0 and is_seam(fan[index - 1], fan[index]) { [] } else { [(hub, from)] }
+  is_shared = index + 1 < fan.size and is_seam(fan[index], fan[index + 1])
+  first + [(from, to)] + if is_shared { [] } else { [(to, hub)] }
+}
+
+// A face's outline, as far as its first `count` triangles.
+pub spec fn outline_to(fan: [Triangle], count: Int) -> [Side] {
+  require 0 <= count <= fan.size
+  decreases count
+
+  if count == 0 { [] } else { outline_to(fan, count - 1) + outer_sides(fan, count - 1) }
+}
+
+// Adds each side of a face's outline, and not the seams between its triangles.
+pub inline fn add_outline(fan: [Triangle], edit sides: List<Side>) {
+  claim sides == old sides + outline_to(fan, fan.size)
+
   for index, [hub, from, to] in fan {
-    if index == 0 or fan[index - 1][2] != from { visit(hub, from) }
-    visit(from, to)
-    if index == fan.size - 1 or fan[index + 1][1] != to { visit(to, hub) }
+    invariant sides == old sides + outline_to(fan, index)
+
+    if index == 0 or not is_seam(fan[index - 1], fan[index]) { sides.push((hub, from)) }
+    sides.push((from, to))
+    if index == fan.size - 1 or not is_seam(fan[index], fan[index + 1]) { sides.push((to, hub)) }
   }
+}
+
+fn outline(fan: [Triangle]) -> List<Side> {
+  var sides = List<Side>()
+  add_outline(fan, edit sides)
+  sides
 }
 
 // The edges that have the face on one side. One that the outline runs along both ways, as it does
 // to reach a hole or an island, may be in the open air.
-pub fn border(fan: [Triangle]) -> List<(u32, u32)> {
-  var edges = Set<(u32, u32)>()
-  each_edge(fan, (from, to) => edges.add((from, to)))
+pub fn border(fan: [Triangle]) -> List<Side> {
+  edges = Set.of(outline(fan))
   edges.keys().filter(((from, to)) => not edges.has((to, from)))
 }
 
@@ -47,10 +80,10 @@ pub fn covers(surface: Mesh, fan: [Triangle], point: Vec) -> Bool {
   across = normal.unit_perpendicular() else panic("a normal has a length")
   up = normal.cross(across)
   var turns = 0
-  each_edge(fan, (from, to) => {
+  for (from, to) in outline(fan) {
     (a, b) = (surface.points[from] - point, surface.points[to] - point)
     turns += winding(vec2(a.dot(across), a.dot(up)), vec2(b.dot(across), b.dot(up)))
-  })
+  }
 
   turns % 2 != 0
 }

@@ -22,20 +22,43 @@ pub type Mesh {
   pub readonly face_ends: List<u32>,  // where each face's fan ends in `triangles`
 }
   claim are_distinct(@points) and are_triangles(@triangles, @points.size)
-  claim (@face_ends.last() else 0) == @triangles.size
+  claim are_rising(@face_ends) and (@face_ends.last() else 0) == @triangles.size
 
-spec fn are_triangles(triangles: [Triangle], point_count: Int) -> Bool {
+spec fn are_rising(ends: [u32]) -> Bool {
+  every later in 0..ends.size {
+    ends[later] > 0 and every earlier in 0..later { ends[earlier] < ends[later] }
+  }
+}
+
+pub spec fn are_triangles(triangles: [Triangle], point_count: Int) -> Bool {
   every triangle in triangles { is_triangle(triangle, point_count) }
 }
 
-spec fn is_triangle(triangle: Triangle, point_count: Int) -> Bool {
+pub spec fn is_triangle(triangle: Triangle, point_count: Int) -> Bool {
   [a, b, c] = triangle
   a < point_count and b < point_count and c < point_count and a != b and b != c and c != a
 }
 
 pub fn Mesh.face_count(self) -> Size { @face_ends.size }
 
+// How many triangles the faces before this one have.
+pub spec fn Mesh.face_start(self, face: Int) -> Int {
+  claim 0 <= result <= @triangles.size
+
+  if 0 < face <= @face_ends.size { @face_ends[face - 1] } else { 0 }
+}
+
+pub spec fn Mesh.fan_of(self, face: Int) -> [Triangle] {
+  if 0 <= face < @face_ends.size {
+    @triangles[@face_start(face)..@face_start(face + 1)]
+  } else {
+    []
+  }
+}
+
 pub inline fn Mesh.fan(self, face: Int) -> [Triangle] {
+  claim result == @fan_of(face) and are_triangles(result, @points.size)
+
   start = if face == 0 { 0 } else { @face_ends[face - 1] }
   @triangles[start..@face_ends[face]]
 }
@@ -87,7 +110,7 @@ pub type Builder {
   face_ends: List<u32> = [],
 }
   claim are_triangles(@triangles, @known.points.size)
-  claim (@face_ends.last() else 0) <= @triangles.size
+  claim are_rising(@face_ends) and (@face_ends.last() else 0) <= @triangles.size
 
 // It grows past `expected_points` if it has to.
 pub fn Builder.new(expected_points: Size = 0) -> Builder {
