@@ -1,8 +1,11 @@
 // A file's points, by number. They're kept in the narrowest form that holds them exactly, with a
 // list for each axis, so that points in a row can be loaded as vectors.
+part proofs/point_store
+
 import masks
 import vectors { vec3 }
 import ./mesh { Bounds, Triangle, Vec, greater, lesser }
+import ./point_set { normalized }
 
 pub trait Coordinate { value(self) -> F64 }
 
@@ -48,6 +51,12 @@ pub inline fn Columns.at<T: Coordinate>(self, index: Int) -> Vec {
   vec3(@x[index].value(), @y[index].value(), @z[index].value())
 }
 
+spec fn Columns.point<T: Coordinate + Plain>(self, index: Int) -> Vec {
+  (some(x), some(y), some(z)) =
+    (@x.get(index), @y.get(index), @z.get(index)) else return vec3(0.0, 0.0, 0.0)
+  vec3(x.value(), y.value(), z.value())
+}
+
 // The points that one core read from one stretch of a file.
 pub type Sheet = millionths(Columns<i32>) | singles(Columns<F32>) | doubles(Columns<F64>)
 
@@ -59,6 +68,14 @@ pub fn Sheet.count(self) -> Size {
   }
 }
 
+spec fn Sheet.point(self, index: Int) -> Vec {
+  match self {
+    :millionths(columns) => columns.point(index)
+    :singles(columns) => columns.point(index)
+    :doubles(columns) => columns.point(index)
+  }
+}
+
 // A sheet that has the points from `start` up to `end`.
 data Page { start: u32, end: u32, sheet: Sheet }
 
@@ -67,10 +84,38 @@ const hint_spacing = 1024
 // The sheets are never joined, since that would copy them. `hints` has the page of every 1024th
 // point.
 pub type PointStore { pages: List<Page>, hints: List<u32> }
+  claim are_in_order(@pages) and are_hints(@hints, @pages)
+
+spec fn are_in_order(pages: [Page]) -> Bool {
+  every later, page in pages {
+    page.end == page.start + page.sheet.count()
+      and every earlier in 0..later { pages[earlier].end <= page.start }
+  }
+}
+
+spec fn are_hints(hints: [u32], pages: [Page]) -> Bool {
+  every index, hint in hints {
+    hint < pages.size and every page in 0..Int(hint) { pages[page].end <= index * hint_spacing }
+  }
+}
+
+// A point as it was read, found without the hints.
+pub spec fn PointStore.point(self, number: Int) -> Vec {
+  opaque
+
+  page = @pages.first_where(one => number < one.end) else return vec3(0.0, 0.0, 0.0)
+  page.sheet.point(number - page.start)
+}
+
+// Two points are in one place just if these are identical.
+pub spec fn PointStore.place(self, number: Int) -> Vec { normalized(@point(number)) }
 
 pub fn PointStore.of(take sheets: List<Sheet>) -> PointStore {
   var pages = List<Page>(), hints = List<u32>(), start: u32 = 0
   for sheet in take sheets {
+    invariant are_in_order(pages) and are_hints(hints, pages)
+    invariant hints.size * hint_spacing >= start and every page in pages { page.end <= start }
+
     end = start + u32(sheet.count())
     if end == start { continue }
     hints.grow_to(Int(end).ceil_div(hint_spacing), u32(pages.size))
@@ -82,12 +127,21 @@ pub fn PointStore.of(take sheets: List<Sheet>) -> PointStore {
 }
 
 inline fn PointStore.page_of(self, point: u32) -> read Page {
+  claim @pages.first_where(page => point < page.end) is some(page) and identical(page, result)
+
   var index = Int(@hints[point / hint_spacing])
-  while point >= @pages[index].end { index += 1 }
+  while point >= @pages[index].end {
+    invariant every page in 0..index { @pages[page].end <= point }
+
+    index += 1
+  }
+
   @pages[index]
 }
 
 pub inline fn PointStore.at(self, point: u32) -> Vec {
+  claim identical(result, @point(point))
+
   page = @page_of(point)
   index = Int(point) - page.start
   match page.sheet {
@@ -106,6 +160,8 @@ inline fn PointStore.scattered_corners(self, triangle: Triangle) -> [Vec; 3] {
 }
 
 pub inline fn PointStore.corners(self, triangle: Triangle) -> [Vec; 3] {
+  claim every corner in 0..3 { identical(result[corner], @point(triangle[corner])) }
+
   [a, b, c] = triangle
   page = @page_of(max(max(a, b), c))
   start = page.start
@@ -205,6 +261,12 @@ inline fn are_apart<T: Equal + Plain>(
   j: Int,
   count: Size,
 ) -> Bool {
+  claim i >= 0 and i + count < min(a.x.size, min(a.y.size, a.z.size))
+  claim j >= 0 and j + count < min(b.x.size, min(b.y.size, b.z.size))
+  claim if result {
+    every quad in 0..count { is_apart(a, i + quad, b, j + quad) }
+  }
+
   size = count + 1
   (ax, ay, az) = (a.x[i..][..size], a.y[i..][..size], a.z[i..][..size])
   (bx, by, bz) = (b.x[j..][..size], b.y[j..][..size], b.z[j..][..size])
@@ -227,20 +289,63 @@ inline fn are_apart<T: Equal + Plain>(
   matches == 0
 }
 
+spec fn is_apart<T: Equal + Plain>(a: Columns<T>, i: Int, b: Columns<T>, j: Int) -> Bool {
+  differ(a, i, a, i + 1)
+    and differ(b, j, b, j + 1)
+    and differ(a, i, b, j)
+    and differ(a, i, b, j + 1)
+    and differ(a, i + 1, b, j)
+    and differ(a, i + 1, b, j + 1)
+}
+
+spec fn differ<T: Equal + Plain>(a: Columns<T>, i: Int, b: Columns<T>, j: Int) -> Bool {
+  a.x.get(i) != b.x.get(j) or a.y.get(i) != b.y.get(j) or a.z.get(i) != b.z.get(j)
+}
+
 // True if two corners of a quad are in one place.
 inline fn meet<T: Equal + Plain>(x: [T; 4], y: [T; 4], z: [T; 4], one: Int, other: Int) -> Bool {
   (x[one] == x[other]) & (y[one] == y[other]) & (z[one] == z[other])
 }
 
+// True if these two points, and the one after each, are in four different places.
+pub spec fn PointStore.is_quad(self, one: Int, other: Int) -> Bool {
+  are_four(@point(one), @point(one + 1), @point(other), @point(other + 1))
+}
+
+spec fn are_four(a: Vec, b: Vec, c: Vec, d: Vec) -> Bool {
+  a != b and a != c and a != d and b != c and b != d and c != d
+}
+
+pub spec fn PointStore.is_in_one_sheet(self, first: Int, count: Int) -> Bool {
+  any page in @pages { page.start <= first and first + count <= page.end }
+}
+
 // True if the two ranges of `count + 1` points are in the same form, and each of the `count` quads
 // between them has its corners in four different places.
 pub simd fn PointStore.make_quads(self, one: u32, other: u32, count: Size) -> Bool {
+  claim if result {
+    every quad in 0..count { @is_quad(one + quad, other + quad) }
+  }
+
+  claim if result {
+    @is_in_one_sheet(one, count + 1) and @is_in_one_sheet(other, count + 1)
+  }
+
   (left, right) = (@page_of(one), @page_of(other))
   (i, j) = (Int(one) - left.start, Int(other) - right.start)
-  match (left.sheet, right.sheet) {
+  is_sound = match (left.sheet, right.sheet) {
     (:millionths(a), :millionths(b)) => are_apart(a, i, b, j, count)
     (:singles(a), :singles(b)) => are_apart(a, i, b, j, count)
     (:doubles(a), :doubles(b)) => are_apart(a, i, b, j, count)
     else => false
   }
+
+  prove every quad in 0..count {
+    if is_sound { @is_quad(one + quad, other + quad) }
+  } by {
+    prove is_stored_quad(left.sheet, i + quad, right.sheet, j + quad)
+    a_stored_quad_is_a_quad(self, left, one + quad, right, other + quad)
+  }
+
+  is_sound
 }
