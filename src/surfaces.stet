@@ -1,30 +1,85 @@
 // A part's faces, in the compact form that they're measured in. Unlike in a Mesh, two points may be
 // in the same place, as finding them all would take longer than the measuring does.
+part proofs/surfaces
+
 import ./mesh { Bounds, Builder, Mesh, Triangle, Vec }
 import ./point_store { Columns, PointStore }
-import ./strip_list { Rails, Strip, long_strip }
+import ./strip_list { Member, Rails, Strip, long_strip, members_of }
 
 pub const bundle_size = 16
 
-// No triangle has two corners in one place. Each long strip has rails, for which
-// `points.make_quads` holds. The parts of one file share its points, so some may be unused.
+// The parts of one file share its points, so some may be unused.
 pub type Surface {
   pub readonly points: Frozen<PointStore>,
   pub readonly strips: List<Strip> = [],
   pub readonly triangle_count: Size = 0,
   pub readonly bundles: List<Bounds> = [],  // the bounds of each `bundle_size` strips
 }
+  claim @triangle_count == members_of(@strips).size
+  claim @bundles.size == @strips.size.ceil_div(bundle_size)
+  claim every strip in @strips { not strip.is_long() or is_row(@points, strip) }
+  claim every member in members_of(@strips) { not is_collapsed(@points, member) }
+
+// What vector code takes for granted about a long strip: it has rails, each within one sheet, and
+// its faces are quads at most.
+pub spec fn is_row(points: PointStore, strip: Strip) -> Bool {
+  strip_list.rails_of(strip.pair) is some(rails)
+    and points.is_in_one_sheet(rails.up, strip.triangle_count / 2 + 1)
+    and points.is_in_one_sheet(rails.down, strip.triangle_count / 2 + 1)
+    and not strip.joins[0]
+}
+
+// True if two of its corners are in one place.
+spec fn is_collapsed(points: PointStore, member: Member) -> Bool {
+  opaque
+
+  mesh.is_collapsed(points.point(member.a), points.point(member.b), points.point(member.c))
+}
+
+// The same faces without their collapsed triangles. The first that's left of each starts its face.
+spec fn uncollapsed(points: PointStore, members: [Member]) -> [Member] {
+  last = members.last() else return []
+  earlier = members[..members.size - 1]
+  if is_collapsed(points, last) { return uncollapsed(points, earlier) }
+  uncollapsed(points, earlier)
+    + [Member { ..last, joins: last.joins and ends_open(points, earlier) }]
+}
+
+// True if any triangle of the latest face is kept.
+spec fn ends_open(points: PointStore, members: [Member]) -> Bool {
+  last = members.last() else return false
+  not is_collapsed(points, last) or (last.joins and ends_open(points, members[..members.size - 1]))
+}
+
+// True if `surface` is `before` with these faces added.
+spec fn has_added(
+  surface: Surface,
+  before: Surface,
+  members: [Member],
+  is_face_open: Bool,
+) -> Bool {
+  identical(surface.points, before.points)
+    and members_of(surface.strips)
+      == members_of(before.strips) + uncollapsed(before.points, members)
+    and is_face_open == ends_open(before.points, members)
+}
 
 pub inline fn Surface.corners(self, triangle: Triangle) -> [Vec; 3] { @points.corners(triangle) }
 
 // Takes the bounds of some of the last strip.
-inline fn Surface.cover(edit self, bounds: Bounds) {
-  bundle = (@strips.size - 1) / bundle_size
-  if bundle == @bundles.size { @bundles.push(bounds) }
-  @bundles[bundle].widen(bounds.low, bounds.high)
+inline fn cover(edit bundles: List<Bounds>, strip_count: Size, bounds: Bounds) {
+  claim bundles.size == max((old bundles).size, (strip_count - 1) / bundle_size + 1)
+
+  bundle = (strip_count - 1) / bundle_size
+  if bundle == bundles.size { bundles.push(bounds) }
+  bundles[bundle].widen(bounds.low, bounds.high)
 }
 
 fn Surface.add_long(edit self, strip: Strip, rails: Rails) {
+  proved require strip.is_long() and is_row(@points, strip)
+  proved require every member in strip.members() { not is_collapsed(@points, member) }
+  claim identical(@points, old @points) and @strips == old @strips + [strip]
+
   // A strip usually shares a rail with the one before it, which may be in the same bundle.
   earlier = if @strips.size % bundle_size != 0
       and @strips.last() is some(last)
@@ -38,60 +93,105 @@ fn Surface.add_long(edit self, strip: Strip, rails: Rails) {
   @triangle_count += strip.triangle_count
   for rail in [rails.up, rails.down] {
     if earlier?.up != rail and earlier?.down != rail {
-      @cover(@points.bounds(rail, strip.quad_count() + 1))
+      cover(edit @bundles, @strips.size, @points.bounds(rail, strip.quad_count() + 1))
     }
   }
 }
 
 // `is_face_open` says whether any triangle of the latest face was kept.
-inline fn Surface.add_singly(edit self, strip: Strip, edit is_face_open: Bool) {
-  for index in 0..Int(strip.triangle_count) {
-    triangle = strip.triangle(index)
-    if not strip.joins[index % 2] { is_face_open = false }
-    [a, b, c] = @corners(triangle)
-    if mesh.is_collapsed(a, b, c) { continue }
-    strip_list.add_loose(edit @strips, triangle, replace(edit is_face_open, true))
-    @triangle_count += 1
-    var bounds = Bounds { low: a, high: a }
-    for corner in [b, c] { bounds.widen(corner, corner) }
-    @cover(bounds)
+inline fn Surface.add_one(edit self, strip: Strip, index: Size, edit is_face_open: Bool) {
+  spec member = strip.member(index)
+  spec joins = member.joins and old is_face_open
+  claim identical(@points, old @points)
+  claim if is_collapsed(@points, member) {
+    @strips == old @strips and is_face_open == joins
+  } else {
+    members_of(@strips) == members_of(old @strips) + [Member { ..member, joins }] and is_face_open
   }
+
+  triangle = strip.triangle(index)
+  if not strip.joins[index % 2] { is_face_open = false }
+  [a, b, c] = @corners(triangle)
+  if mesh.is_collapsed(a, b, c) { return }
+  strip_list.add_loose(edit @strips, triangle, replace(edit is_face_open, true))
+  @triangle_count += 1
+  var bounds = Bounds { low: a, high: a }
+  for corner in [b, c] { bounds.widen(corner, corner) }
+  cover(edit @bundles, @strips.size, bounds)
 }
 
 // Returns the strip's first few quads, up to the end of a sheet, and their rails if they can stay a
 // strip.
 fn Surface.front_of(self, strip: Strip) -> (Strip, Rails?) {
+  proved require strip.is_long()
+  claim result.0.triangle_count <= strip.triangle_count and result.0.triangle_count % 2 == 0
+  claim result.0.members() == strip.members_to(result.0.triangle_count)
+  claim if result.1 is not none {
+    result.0.is_long()
+      and is_row(@points, result.0)
+      and every member in result.0.members() { not is_collapsed(@points, member) }
+  }
+
   rails = strip_list.rails_of(strip.pair) else return (strip, none)
   room = min(@points.room_at(rails.up), @points.room_at(rails.down))
   count = min(strip.quad_count(), max(room - 1, 1))
   is_sound =
     count >= long_strip and not strip.joins[0] and @points.make_quads(rails.up, rails.down, count)
 
+  prove every index in 0..2 * count {
+    if is_sound { not is_collapsed(@points, strip.member(index)) }
+  } by {
+    half_of_a_quad_is_whole(@points, strip, rails, index)
+  }
+
   (strip.quads(0, count), if is_sound { some(rails) } else { none })
 }
 
 // Adds whole faces, without their collapsed triangles.
 simd fn Surface.add(edit self, strips: [Strip]) {
+  claim identical(@points, old @points)
+  claim members_of(@strips) == members_of(old @strips) + uncollapsed(@points, members_of(strips))
+
   var is_face_open = false
-  for strip in strips {
+  spec var done: [Member] = []
+  for position, strip in strips {
+    invariant done == members_of(strips[..position])
+    invariant has_added(self, old self, done, is_face_open)
+
     var rest = strip
     loop {
+      invariant done + rest.members() == members_of(strips[..position + 1])
+      invariant has_added(self, old self, done, is_face_open)
+
       (front, sound_rails) = if rest.is_long() { @front_of(rest) } else { (rest, none) }
       if sound_rails is some(rails) {
+        proof a_row_is_kept_whole(@points, done, front, front.triangle_count)
         @add_long(front, rails)
         is_face_open = true
       } else {
-        @add_singly(front, edit is_face_open)
+        for index in 0..Int(front.triangle_count) {
+          invariant has_added(self, old self, done + front.members_to(index), is_face_open)
+
+          proof adding_one(@points, done, front, index)
+          @add_one(front, index, edit is_face_open)
+        }
       }
 
+      spec done = done + front.members()
       if front.triangle_count == rest.triangle_count { break }
+      spec whole = rest.members()
       rest = rest.quads(front.quad_count(), rest.quad_count() - front.quad_count())
+      prove whole == front.members() + rest.members()
     }
   }
 }
 
 // Each stretch of strips has whole faces.
 pub fn Surface.new(take points: Frozen<PointStore>, stretches: [[Strip]]) -> Surface {
+  claim identical(result.points, old points)
+  claim members_of(result.strips)
+    == stretches.flat_map(strips => uncollapsed(result.points, members_of(strips)))
+
   var surface = Surface { points }
   surface.strips.reserve_exact(stretches.sum(strips => strips.size) * 65 / 64)
   for strips in stretches { surface.add(strips) }
