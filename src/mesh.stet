@@ -107,7 +107,7 @@ pub table BuildError | message: Str {
 pub type Builder {
   pub readonly known: PointSet,
   pub readonly triangles: List<Triangle> = [],
-  face_ends: List<u32> = [],
+  pub readonly face_ends: List<u32> = [],
 }
   claim are_triangles(@triangles, @known.points.size)
   claim are_rising(@face_ends) and (@face_ends.last() else 0) <= @triangles.size

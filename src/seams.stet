@@ -5,8 +5,6 @@
 import ./edges { FaultyEdges }
 import ./pairing
 import ./pieces { find_root }
-import ./point_store { PointStore }
-import ./strip_list { Strip }
 import ./surfaces { Surface, Welder }
 
 // `is_one_piece` may be false for one piece, where its strips only touch away from their ends.
@@ -26,7 +24,8 @@ type Outline {
   piece_count: Int = 0,
 }
 
-fn Outline.new(strips: [Strip]) -> Outline {
+fn Outline.new(surface: Surface) -> Outline {
+  strips = surface.strips
   var lowest = unseen, highest: u32 = 0
   for strip in strips {
     for triangle in strip.pair {
@@ -37,12 +36,19 @@ fn Outline.new(strips: [Strip]) -> Outline {
   }
 
   range = Int(highest) + 1 - lowest
-  if not (0 < range <= 4 * strips.size) { return Outline { welder: Welder(2 * strips.size) } }
-  Outline { welder: Welder(strips.size / 64), lowest, parents: List.filled(range, unseen) }
+  if not (0 < range <= 4 * strips.size) {
+    return Outline { welder: Welder(surface.points, 2 * strips.size) }
+  }
+
+  Outline {
+    welder: Welder(surface.points, strips.size / 64),
+    lowest,
+    parents: List.filled(range, unseen),
+  }
 }
 
-inline fn Outline.number(edit self, points: PointStore, point: u32) -> u32 {
-  number = if @lowest is some(lowest) { point - lowest } else { @welder.number(points, point) }
+inline fn Outline.number(edit self, point: u32) -> u32 {
+  number = if @lowest is some(lowest) { point - lowest } else { @welder.number(point) }
   if number == @parents.size { @parents.push(unseen) }
   if @parents[number] == unseen {
     @parents[number] = number
@@ -63,14 +69,14 @@ inline fn Outline.link(edit self, one: u32, other: u32) {
 data RailEnd { point: u32, change: i32 }
 
 // Adds the parts of the rails that don't cancel.
-simd fn Outline.add_rails(edit self, points: PointStore, take ends: List<RailEnd>) {
+simd fn Outline.add_rails(edit self, take ends: List<RailEnd>) {
   ends.sort_by_int(end => end.point)
   var upward = 0, reached: u32 = 0
   for end in ends {
     if upward != 0 {
       for point in reached..end.point {
-        low = @number(points, u32(point))
-        high = @number(points, u32(point + 1))
+        low = @number(u32(point))
+        high = @number(u32(point + 1))
         @link(low, high)
         for _ in 0..upward.abs() {
           @sides.push(if upward > 0 { (low, high) } else { (high, low) })
@@ -83,12 +89,12 @@ simd fn Outline.add_rails(edit self, points: PointStore, take ends: List<RailEnd
 }
 
 // Renumbers the sides by the places of their ends, and pairs them again.
-fn Outline.join_loose_ends(edit self, points: PointStore, lowest: u32) {
+fn Outline.join_loose_ends(edit self, lowest: u32) {
   var firsts = List<u32>(), sides = List<(u32, u32)>()
   for (from, to) in @sides.take() {
     var ends = [from, to]
     for edit end in ends {
-      number = @welder.number(points, lowest + end)
+      number = @welder.number(lowest + end)
       if number == firsts.size { firsts.push(end) }
       @link(end, firsts[number])
       end = number
@@ -102,7 +108,7 @@ fn Outline.join_loose_ends(edit self, points: PointStore, lowest: u32) {
 
 // The outline has no sides just if the surface is closed.
 simd fn outline_of(surface: Surface) -> Outline {
-  var outline = Outline(surface.strips), ends = List<RailEnd>()
+  var outline = Outline(surface), ends = List<RailEnd>()
   outline.sides.reserve_exact(4 * surface.strips.size + surface.strips.size / 16)
   for strip in surface.strips {
     if strip.is_long() {
@@ -110,7 +116,7 @@ simd fn outline_of(surface: Surface) -> Outline {
       var corners = [rails.up, rails.up + length, rails.down + length, rails.down]
       for index, edit corner in corners {
         ends.push(RailEnd { point: corner, change: if index % 2 == 0 { 1 } else { -1 } })
-        corner = outline.number(surface.points, corner)
+        corner = outline.number(corner)
       }
 
       for index in 1..4 { outline.link(corners[0], corners[index]) }
@@ -120,9 +126,9 @@ simd fn outline_of(surface: Surface) -> Outline {
 
     for index in 0..Int(strip.triangle_count) {
       triangle = strip.triangle(index)
-      a = outline.number(surface.points, triangle[0])
-      b = outline.number(surface.points, triangle[1])
-      c = outline.number(surface.points, triangle[2])
+      a = outline.number(triangle[0])
+      b = outline.number(triangle[1])
+      c = outline.number(triangle[2])
       outline.link(a, c)
 
       // The second half of a quad usually starts back along the first's last side.
@@ -138,9 +144,9 @@ simd fn outline_of(surface: Surface) -> Outline {
     }
   }
 
-  outline.add_rails(surface.points, ends)
+  outline.add_rails(ends)
   outline.sides = pairing.unpaired(outline.sides, outline.parents.size)
-  if outline.lowest is some(lowest) { outline.join_loose_ends(surface.points, lowest) }
+  if outline.lowest is some(lowest) { outline.join_loose_ends(lowest) }
   outline
 }
 

@@ -220,41 +220,134 @@ pub fn Surface.of(source: Mesh) -> Surface {
 
 // Gives one number to all the points that are in one place. `recent` remembers the last few
 // answers, which saves most of the hashing. A slot has a point's number plus 1, and its answer.
-pub type Welder { pub builder: Builder, recent: List<(u32, u32)> }
+pub type Welder {
+  pub readonly points: read PointStore,
+  pub readonly builder: Builder,
+  recent: List<(u32, u32)>,
+}
+  claim every slot in @recent {
+    slot.0 == 0 or stands_for(@builder.known.points, slot.1, @points.place(slot.0 - 1))
+  }
 
-pub fn Welder.new(expected_points: Size) -> Welder {
-  slots = 1 << min(expected_points.bit_width(), 14)
-  Welder { builder: Builder(expected_points), recent: List.filled(slots, (u32(0), u32(0))) }
+pub spec fn stands_for(places: [Vec], number: Int, place: Vec) -> Bool {
+  0 <= number < places.size and identical(places[number], place)
 }
 
-pub inline fn Welder.number(edit self, points: PointStore, point: u32) -> u32 {
+// The place that each number stands for.
+pub spec fn Welder.places(self) -> [Vec] { @builder.known.points }
+
+pub spec fn is_extended(places: [Vec], earlier: [Vec]) -> Bool {
+  earlier.size <= places.size
+    and every number, place in earlier { identical(places[number], place) }
+}
+
+pub fn Welder.new(points: PointStore, expected_points: Size) -> Welder {
+  claim identical(result.points, points) and result.places().is_empty()
+  claim result.builder.triangles.is_empty() and result.builder.face_ends.is_empty()
+
+  slots = 1 << min(expected_points.bit_width(), 14)
+  Welder { points, builder: Builder(expected_points), recent: List.filled(slots, (u32(0), u32(0))) }
+}
+
+pub inline fn Welder.number(edit self, point: u32) -> u32 {
+  claim identical(@points, old @points) and is_extended(@places(), (old self).places())
+  claim stands_for(@places(), result, @points.place(point))
+  claim @builder.triangles == old @builder.triangles
+    and @builder.face_ends == old @builder.face_ends
+
   edit slot = @recent[Int(point) & (@recent.size - 1)]
   if slot.0 != point + 1 {
     // Points are mostly first used in order, so this fetches a slot that will be needed soon.
-    if points.room_at(point) > 4 { @builder.prefetch(points.at(point + 4)) }
-    number = @builder.add_point(points.at(point)) catch _ { panic("a surface fits in a mesh") }
+    if @points.room_at(point) > 4 { @builder.prefetch(@points.at(point + 4)) }
+    number = @builder.add_point(@points.at(point)) catch _ { panic("a surface fits in a mesh") }
     slot = (point + 1, number)
   }
 
   slot.1
 }
 
-inline fn Welder.add(edit self, points: PointStore, strip: Strip, index: Size) {
+// True if each triangle has the places of its member.
+spec fn have_places(
+  places: [Vec],
+  triangles: [Triangle],
+  points: PointStore,
+  members: [Member],
+) -> Bool {
+  triangles.size == members.size
+    and every index, member in members { has_places(places, triangles[index], points, member) }
+}
+
+spec fn has_places(places: [Vec], triangle: Triangle, points: PointStore, member: Member) -> Bool {
+  stands_for(places, triangle[0], points.place(member.a))
+    and stands_for(places, triangle[1], points.place(member.b))
+    and stands_for(places, triangle[2], points.place(member.c))
+}
+
+// True if a face ends before each member that doesn't join the one before it, and nowhere else.
+spec fn have_faces(face_ends: [u32], members: [Member]) -> Bool {
+  every index in 1..members.size { ends_at(face_ends, index) == not members[index].joins }
+}
+
+spec fn ends_at(face_ends: [u32], index: Int) -> Bool {
+  any end in face_ends { end == index }
+}
+
+spec fn Welder.holds(self, members: [Member]) -> Bool {
+  have_places(@places(), @builder.triangles, @points, members)
+    and have_faces(@builder.face_ends, members)
+    and every end in @builder.face_ends { end < members.size }
+}
+
+spec fn Welder.is_one_on_from(self, before: Welder, member: Member) -> Bool {
+  (count, ends) = (before.builder.triangles.size, before.builder.face_ends)
+  identical(@points, before.points)
+    and is_extended(@places(), before.places())
+    and @builder.triangles.size == count + 1
+    and @builder.triangles[..count] == before.builder.triangles
+    and has_places(@places(), @builder.triangles[count], @points, member)
+    and if member.joins or (ends.last() else 0) == count {
+      @builder.face_ends == ends
+    } else {
+      count <= u32.max_value() and @builder.face_ends == ends + [u32(count)]
+    }
+}
+
+inline fn Welder.add(edit self, strip: Strip, index: Size) {
+  claim @is_one_on_from(old self, strip.member(index))
+
   if not strip.joins[index % 2] { @builder.end_face() }
   [a, b, c] = strip.triangle(index)
-  first = @number(points, a)
-  second = @number(points, b)
-  third = @number(points, c)
+  first = @number(a)
+  second = @number(b)
+  third = @number(c)
   @builder.connect(first, second, third) catch _ { panic("a surface fits in a mesh") }
 }
 
 fn Welder.finish(take self) -> Mesh { (take @builder).finish() }
 
+// True if the mesh has the same triangles in the same places, and groups them into the same faces.
+pub spec fn Surface.is_same_as(self, joined: Mesh) -> Bool {
+  have_places(joined.points, joined.triangles, @points, members_of(@strips))
+    and have_faces(joined.face_ends, members_of(@strips))
+}
+
 // The same faces in the same order, with the points that are in one place joined.
 pub simd fn Surface.welded(self) -> Mesh {
-  var welder = Welder(@triangle_count / 2)
-  for strip in @strips {
-    for index in 0..Int(strip.triangle_count) { welder.add(@points, strip, index) }
+  claim @is_same_as(result)
+
+  var welder = Welder(@points, @triangle_count / 2)
+  for position, strip in @strips {
+    invariant identical(welder.points, @points.value)
+      and welder.holds(members_of(@strips[..position]))
+
+    for index in 0..Int(strip.triangle_count) {
+      invariant identical(welder.points, @points.value)
+      invariant welder.holds(members_of(@strips[..position]) + strip.members_to(index))
+
+      spec before = welder
+      welder.add(strip, index)
+      proof welding_one(before, welder, members_of(@strips[..position]), strip, index)
+    }
   }
 
   welder.finish()
@@ -295,7 +388,7 @@ pub inline fn Surface.each_in_face(self, member: Place, visit: fn(Strip, Size)) 
 
 // Returns the face that has this triangle as a mesh of its own, and the place after it.
 pub fn Surface.face_at(self, member: Place) -> (Mesh, Place) {
-  var welder = Welder(4)
-  end = @each_in_face(member, (strip, index) => welder.add(@points, strip, index))
+  var welder = Welder(@points, 4)
+  end = @each_in_face(member, (strip, index) => welder.add(strip, index))
   (welder.finish(), end)
 }

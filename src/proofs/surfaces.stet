@@ -35,3 +35,18 @@ proof fn a_row_is_kept_whole(points: PointStore, done: [Member], strip: Strip, c
   if count > 1 { a_row_is_kept_whole(points, done, strip, count - 1) }
   adding_one(points, done, strip, count - 1)
 }
+
+proof fn welding_one(before: Welder, after: Welder, done: [Member], strip: Strip, index: Int) {
+  require index >= 0, before.holds(done + strip.members_to(index))
+  require after.is_one_on_from(before, strip.member(index))
+  claim after.holds(done + strip.members_to(index + 1))
+
+  members = done + strip.members_to(index)
+  prove done + strip.members_to(index + 1) == members + [strip.member(index)]
+  prove every at in 0..members.size {
+    ends_at(after.builder.face_ends, at) == ends_at(before.builder.face_ends, at)
+  }
+
+  prove members.size == 0
+    or ends_at(after.builder.face_ends, members.size) == not strip.member(index).joins
+}
