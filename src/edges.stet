@@ -26,14 +26,14 @@ pub data FaultyEdges { fault: Fault, count: Int, example: (Vec, Vec) }
 
 // An outline without its spikes of no width, where it turns straight back. Like a seam, one would
 // hide an open edge that it lay along.
-spec fn without_spikes(outline: [Side]) -> [Side] {
+pub spec fn without_spikes(outline: [Side]) -> [Side] {
   (from, to) = outline.last() else return []
   kept = without_spikes(outline[..outline.size - 1])
   if kept.last() == (to, from) { kept[..kept.size - 1] } else { kept + [(from, to)] }
 }
 
 // The outline may also start partway along a spike.
-spec fn trimmed(outline: [Side]) -> [Side] {
+pub spec fn trimmed(outline: [Side]) -> [Side] {
   decreases outline.size
 
   if outline.size < 2 { return outline }
@@ -47,7 +47,7 @@ pub spec fn face_sides(fan: [Triangle]) -> [Side] {
 }
 
 // The sides of a mesh's first `count` faces.
-spec fn sides_to(surface: Mesh, count: Int) -> [Side] {
+pub spec fn sides_to(surface: Mesh, count: Int) -> [Side] {
   decreases count
 
   if count <= 0 {
@@ -142,7 +142,7 @@ pub fn find_faults(surface: Mesh) -> List<FaultyEdges> {
   claim every edges in result { is_example(surface, edges.example, edges.fault) }
 
   mismatches = pairing.find_mismatches(list_sides(surface), surface.points.size)
-  proof no_side_is_a_loop(surface, surface.face_ends.size)
+  proof sides_join_two_points(surface, surface.face_ends.size)
   var found = List<FaultyEdges>()
   for done, fault in [Fault.open, :branched, :flipped] {
     invariant every edges in found { edges.count == edge_count(surface, edges.fault) > 0 }

@@ -1,34 +1,37 @@
 part of edges
 
-spec fn has_no_loops(sides: [Side]) -> Bool {
-  every side in sides { side.0 != side.1 }
+// True if each side joins two different points.
+pub spec fn are_proper(sides: [Side], point_count: Int) -> Bool {
+  every side in sides { side.0 != side.1 and max(side.0, side.1) < point_count }
 }
 
-proof fn outlines_have_no_loops(fan: [Triangle], count: Int) {
-  require 0 <= count <= fan.size, every triangle in fan { has_three_corners(triangle) }
-  claim has_no_loops(fans.outline_to(fan, count))
+proof fn outlines_are_proper(fan: [Triangle], count: Int, point_count: Int) {
+  require 0 <= count <= fan.size, mesh.are_triangles(fan, point_count)
+  claim are_proper(fans.outline_to(fan, count), point_count)
 }
 
-proof fn tidying_adds_no_loops(outline: [Side]) {
-  require has_no_loops(outline)
-  claim has_no_loops(without_spikes(outline))
+proof fn tidying_keeps_them_proper(outline: [Side], point_count: Int) {
+  require are_proper(outline, point_count)
+  claim are_proper(without_spikes(outline), point_count)
 }
 
-proof fn trimming_adds_no_loops(outline: [Side]) {
-  require has_no_loops(outline)
-  claim has_no_loops(trimmed(outline))
+proof fn trimming_keeps_them_proper(outline: [Side], point_count: Int) {
+  require are_proper(outline, point_count)
+  claim are_proper(trimmed(outline), point_count)
 }
 
-proof fn no_side_is_a_loop(surface: Mesh, count: Int) {
-  claim has_no_loops(sides_to(surface, count))
+pub proof fn sides_join_two_points(surface: Mesh, count: Int) {
+  spec size = surface.points.size
+  claim are_proper(sides_to(surface, count), size)
+
   decreases count
 
   if count > 0 {
-    no_side_is_a_loop(surface, count - 1)
+    sides_join_two_points(surface, count - 1)
     fan = surface.fan_of(count - 1)
-    outlines_have_no_loops(fan, fan.size)
-    tidying_adds_no_loops(fans.outline_to(fan, fan.size))
-    trimming_adds_no_loops(without_spikes(fans.outline_to(fan, fan.size)))
+    outlines_are_proper(fan, fan.size, size)
+    tidying_keeps_them_proper(fans.outline_to(fan, fan.size), size)
+    trimming_keeps_them_proper(without_spikes(fans.outline_to(fan, fan.size)), size)
   }
 }
 
@@ -65,7 +68,7 @@ proof fn mismatches_are_faults(surface: Mesh, found: [Mismatch], fault: Fault) {
   spec sides = sides_of(surface)
   spec size = surface.points.size
 
-  require has_no_loops(sides), every one in found { pairing.is_right(one, sides, size) }
+  require are_proper(sides, size), every one in found { pairing.is_right(one, sides, size) }
   require every lower: Int, higher: Int {
     pairing.mentions(found, lower, higher) == Int(pairing.is_mismatched(sides, lower, higher))
   }
