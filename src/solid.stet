@@ -1,6 +1,7 @@
 // Decides whether a mesh encloses a solid, and only then gives it figures.
 import extra/space
 import ./body { Body }
+import ./closure { are_counts_for, is_closed }
 import ./edges { FaultyEdges }
 import ./mesh { Bounds, Vec }
 import ./pieces
@@ -42,7 +43,16 @@ fn is_possible(shape: Body, bounds: Bounds) -> Bool {
 
 // Fails with the Flaw of a mesh that has no volume.
 pub fn measure(surface: Surface) -> Solid {
-  claim if not seams.inspect(surface).faults.is_empty() { fails :unclosed(_) }
+  claim (fails :unclosed(_)) == not is_closed(surface)
+  claim if fails :unclosed(faults) { not faults.is_empty() and are_counts_for(surface, faults) }
+
+  // Whatever a visit to every edge would find is given as the reason.
+  claim if surface.welded() returns joined {
+    if edges.find_faults(joined) returns faults {
+      faults.is_empty() or (fails :unclosed(given) and identical(given, faults))
+    }
+  }
+
   claim if succeeds { result.shape.mass > 0.0 }
 
   Seams { faults, is_one_piece } = seams.inspect(surface)

@@ -1,8 +1,9 @@
 // Measures each part where it sits in the ship, and adds the parts up.
 import ./body { Body }
+import ./closure { are_counts_for, is_closed }
 import ./design { Part }
+import ./edges
 import ./mesh { Vec }
-import ./seams
 import ./solid { Flaw }
 import ./surfaces { Surface }
 
@@ -25,9 +26,20 @@ pub inline fn place_of(part: Part, point: Vec) -> Vec {
   point * part.scale + design.vector(part.at)
 }
 
+// True if it says that the surface isn't closed just when it isn't, and has the exact counts.
+pub spec fn is_true_of(finding: Finding, surface: Surface) -> Bool {
+  :flawed(:unclosed(faults)) = finding else return is_closed(surface)
+  not is_closed(surface) and not faults.is_empty() and are_counts_for(surface, faults)
+}
+
 pub fn examine(part: Part, surface: Surface) -> Finding {
   // A part with faulty edges gets no figures, and they're given as the reason.
-  claim if not seams.inspect(surface).faults.is_empty() { result is :flawed(:unclosed(_)) }
+  claim is_true_of(result, surface)
+  claim if surface.welded() returns joined {
+    if edges.find_faults(joined) returns faults {
+      faults.is_empty() or (result is :flawed(:unclosed(given)) and identical(given, faults))
+    }
+  }
 
   measured = solid.measure(surface) catch flaw { return :flawed(flaw) }
   shape = measured.shape.placed(part.scale, design.vector(part.at))

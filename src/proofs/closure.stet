@@ -207,3 +207,11 @@ proof fn no_count_means_no_fault(joined: Mesh, fault: Fault) {
     every other in one + 1..size { not edges.has_fault(sides, one, other, fault) }
   }
 }
+
+pub proof fn closed_just_if_none_are_found(surface: Surface, joined: Mesh, found: [FaultyEdges]) {
+  require surface.is_same_as(joined), edges.are_faults_of(joined, found)
+  claim is_closed(surface) == found.is_empty()
+
+  closed_just_if_no_edge_is_faulty(surface, joined)
+  if found.first() is some(first) { prove edges.edge_count(joined, first.fault) > 0 }
+}
