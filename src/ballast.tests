@@ -14,7 +14,7 @@ import ./shapes { Face, ball, box, cube, surface_of }
 fn part_of(faces: [Face], at: [F64; 3] = [0.0, 0.0, 0.0]) -> Surveyed {
   part = Part { name: "part", mesh: "part.stl", density: 1.0, at }
   surface = Frozen.of(surface_of(faces))
-  Surveyed { part, surface, finding: survey.examine(part, surface) }
+  Surveyed(part, surface)
 }
 
 test "the weight goes on the side of the thrust, as far out as the ship reaches" {
@@ -57,7 +57,7 @@ fn part_drawn_as(outlines: [List<Vec>]) -> Surveyed {
   part = Part { name: "part", mesh: "part.obj", density: 1.0 }
   model = obj.read("o part\n{outlines_as_obj(outlines)}")
   surface = Frozen.of(Surface.of(model.select("part") else panic("it has that name")))
-  Surveyed { part, surface, finding: survey.examine(part, surface) }
+  Surveyed(part, surface)
 }
 
 fn distance_to(skin: [Face], point: Vec) -> F64 {
@@ -150,7 +150,7 @@ test "the spot is the plain version's, even where several tie" (seed: u32) {
     .filled_by(1 + rng.below(2), _ => {
       (scale, at) = (F64(1 + rng.below(3)) / 2.0, [F64(rng.below(2)), 0.0, 0.0])
       part = Part { name: "part", mesh: "part.obj", density: 1.0, scale, at }
-      Surveyed { part, surface: Frozen.of(any_surface(edit rng)), finding: :flawed(:empty) }
+      Surveyed(part, Frozen.of(any_surface(edit rng)))
     })
     .repeat(1 + rng.below(2))
 

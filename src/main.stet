@@ -4,6 +4,7 @@
 import cli
 import io
 import system
+import ./closure { is_closed }
 import ./report { OutOfRange, Report }
 import ./ship_folder { Unreadable }
 
@@ -20,6 +21,18 @@ fn check_ship(folder: Path) -> Report {
 }
 
 fn main() -> u8 {
+  // It prints just the report, and the exit code says whether that's complete.
+  claim every report.write(_, _) returned written {
+    io.printed() == written.text.trim_end() + "\n"
+      and result == if written.is_complete { 0 } else { 1 }
+  }
+
+  claim every ship_folder.survey_parts(_, _) returned parts {
+    if any one in parts { not is_closed(one.surface) } { result == 1 }
+  }
+
+  claim if check_ship failed _ { result == 2 and Console.print never called }
+
   options = cli.read<Options>("balance") catch e { return cli.report(e) }
   checked = check_ship(options.folder.path()) catch e {
     message: Str = match e {

@@ -15,6 +15,8 @@ pub fn quoted(name: Str) -> Text { "\"{printf.replace_control_chars(name)}\"" }
 pub fn position_places(of: Body) -> Int { figures.places_for(of.radius(), 5) }
 
 fn describe_edges(found: FaultyEdges) -> Text {
+  claim if found.fault is :open { result.starts_with("has {found.count} open edge") }
+
   (from, to) = found.example
   example = "One runs from {vector_figure(from)} to {vector_figure(to)}."
   match found.fault {
@@ -46,6 +48,12 @@ fn describe_flaw(flaw: Flaw) -> List<Text> {
 }
 
 fn remarks(surveyed: Surveyed) -> List<Text> {
+  claim if surveyed.finding is :flawed(:unclosed(faults)) {
+    result.size == faults.size and every index, found in faults {
+      if found.fault is :open { result[index].starts_with("has {found.count} open edge") }
+    }
+  }
+
   match surveyed.finding {
     :flawed(flaw) => describe_flaw(flaw)
     :measured(_, true) => ["is inside out. It was measured as if it weren't."]
@@ -54,6 +62,11 @@ fn remarks(surveyed: Surveyed) -> List<Text> {
 }
 
 fn row(surveyed: Surveyed) -> List<Text> {
+  // A part that wasn't measured has no figures beside its name.
+  claim if surveyed.finding is :flawed(_) {
+    result == [surveyed.part.name, "{surveyed.surface.triangle_count}", "unknown"]
+  }
+
   Surveyed { part, surface, finding } = surveyed
   start: List<Text> = [part.name, "{surface.triangle_count}"]
   :measured(shape, _) = finding else return start + ["unknown"]
@@ -67,12 +80,62 @@ fn row(surveyed: Surveyed) -> List<Text> {
   ]
 }
 
-pub fn describe(parts: [Surveyed]) -> Text {
+// True if the text has the part's name and its count of open edges, if it has any.
+pub spec fn names_open_edges(text: [u8], one: Surveyed) -> Bool {
+  :flawed(:unclosed(faults)) = one.finding else return true
+  every found in faults {
+    found.fault is not :open or text.contains(open_edges_line(one, found))
+  }
+}
+
+spec fn open_edges_line(one: Surveyed, found: FaultyEdges) -> [u8] {
+  "\"".bytes + safe_name(one) + "\" has ".bytes + signed_decimal(found.count) + " open edge".bytes
+}
+
+spec fn safe_name(one: Surveyed) -> [u8] { printf.replace_control_chars(one.part.name).bytes }
+
+fn table_of(parts: [Surveyed]) -> Text {
   heading: List<Text> = [
     "Part", "Triangles", "Volume m³", "Dry kg", "Fuel kg", "Center m", "Dry inertia kg·m²",
   ]
-  rows = [heading] + parts.map(row)
-  table = unicode.format_table(rows, [:left, :right, :right, :right, :right])
-  lines = parts.flat_map(one => remarks(one).map(remark => "{quoted(one.part.name)} {remark}\n"))
-  if lines.is_empty() { table } else { "{table}\n{lines.join("")}" }
+  unicode.format_table([heading] + parts.map(row), [:left, :right, :right, :right, :right])
+}
+
+fn add_remarks(edit out: Text, one: Surveyed) {
+  claim (old out).bytes.is_prefix_of(out.bytes) and names_open_edges(out, one)
+
+  name = quoted(one.part.name)
+  lines = remarks(one)
+  for done, remark in lines {
+    invariant (old out).bytes.is_prefix_of(out.bytes)
+    invariant if one.finding is :flawed(:unclosed(faults)) {
+      every found in faults[..done] {
+        found.fault is not :open or out.bytes.contains(open_edges_line(one, found))
+      }
+    }
+
+    spec before = out.bytes
+    out.add("{name} {remark}\n")
+    prove if one.finding is :flawed(:unclosed(faults)) and faults[done].fault is :open {
+      appears_at(out.bytes, open_edges_line(one, faults[done]), before.size)
+    }
+
+    prove every phrase: List<u8> {
+      if before.contains(phrase) { out.bytes.contains(phrase) }
+    }
+  }
+}
+
+pub fn describe(parts: [Surveyed]) -> Text {
+  claim result.starts_with(table_of(parts))
+  claim every one in parts { names_open_edges(result, one) }
+
+  var lines = ""
+  for done, one in parts {
+    invariant every earlier in parts[..done] { names_open_edges(lines, earlier) }
+
+    add_remarks(edit lines, one)
+  }
+
+  if lines.is_empty() { table_of(parts) } else { "{table_of(parts)}\n{lines}" }
 }

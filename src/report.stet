@@ -2,6 +2,7 @@
 import unicode
 import ./ballast { Ballast }
 import ./body { Body }
+import ./closure { is_closed }
 import ./design { Design, Engine }
 import ./figures { figure, rounded, triple, vector_figure }
 import ./flight { Craft, Motion, Throttle }
@@ -138,14 +139,34 @@ fn add_flight(edit out: Text, craft: Craft, engines: [Engine]) {
   add_entry(edit out, "Throttles", describe_throttles(craft, engines))
 }
 
+const no_figures = "\nThe ship can't be balanced until every part has a volume.\n"
+
 pub fn write(ship_design: Design, parts: [Surveyed]) -> Report {
+  // No part of the ship is left out.
+  require parts.map(one => one.part) == ship_design.parts
+
+  claim if succeeds {
+    result.is_complete
+      == (not parts.is_empty() and parts.all(one => one.finding is :measured(_, _)))
+  }
+
+  // One open part is enough to leave the ship with no figures and no advice.
+  claim if any one in parts { not is_closed(one.surface) } { succeeds and not result.is_complete }
+  claim if succeeds and not result.is_complete {
+    result.text == part_report.describe(parts) + no_figures
+  }
+
+  claim if succeeds {
+    every one in parts { part_report.names_open_edges(result.text, one) }
+  }
+
   var text = part_report.describe(parts), states = List<State>()
   has_tanks = parts.any(one => one.part.fuel_density is not none)
   thrusters = flight.thrusters_of(ship_design)
   for tanks in Tanks.all {
     if tanks is :full and not has_tanks { continue }
     ship = survey.whole_ship(parts, tanks) else {
-      text.add("\nThe ship can't be balanced until every part has a volume.\n")
+      text.add(no_figures)
       return Report { text, is_complete: false }
     }
 

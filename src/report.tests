@@ -9,7 +9,7 @@ import ./shapes { Face, ball, cube, surface_of }
 
 fn report_on(faces: [Face], take part: Part, take engines: List<Engine>) -> Text {
   surface = Frozen.of(surface_of(faces))
-  parts = [Surveyed { part, surface, finding: survey.examine(part, surface) }]
+  parts = [Surveyed(part, surface)]
   write(Design { forward: [0.0, 0.0, 1.0], parts: [part], engines }, parts).text
 }
 

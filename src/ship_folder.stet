@@ -111,10 +111,7 @@ fn survey_object(contents: Contents, users: [Int], parts: [Part]) -> List<(Int, 
     return users.map(user => (user, Outcome.bad_name(Unreadable { message })))
   }
 
-  parallel.map(users, user => {
-    part = parts[user]
-    (user, Outcome.surveyed(Surveyed { part, surface, finding: survey.examine(part, surface) }))
-  })
+  parallel.map(users, user => (user, Outcome.surveyed(Surveyed(parts[user], surface))))
 }
 
 // `users` has the positions of the parts that it's the mesh of. `size` only plans the work.

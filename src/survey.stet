@@ -12,7 +12,17 @@ pub type Tanks = full | empty
 // `shape` is the part as it's placed in the ship, at a density of 1.
 pub type Finding = measured(shape: Body, was_inside_out: Bool) | flawed(Flaw)
 
-pub data Surveyed { part: Part, surface: Frozen<Surface>, finding: Finding }
+pub type Surveyed {
+  pub readonly part: Part,
+  pub readonly surface: Frozen<Surface>,
+  pub readonly finding: Finding,
+}
+  claim is_true_of(@finding, @surface)
+
+pub fn Surveyed.new(take part: Part, take surface: Frozen<Surface>) -> Surveyed {
+  finding = examine(part, surface)
+  Surveyed { part, surface, finding }
+}
 
 pub fn density_of(part: Part, tanks: Tanks) -> F64 {
   match tanks {

@@ -5,7 +5,7 @@ import ./shapes { Face, ball, cube, surface_of, moved }
 
 fn surveyed(part: Part, faces: [Face]) -> Surveyed {
   surface = Frozen.of(surface_of(faces))
-  Surveyed { part, surface, finding: examine(part, surface) }
+  Surveyed(part, surface)
 }
 
 fn hull() -> Part { Part { name: "hull", mesh: "hull.stl", density: 10.0 } }
