@@ -37,9 +37,12 @@ pub type Craft {
   pub readonly effects: List<Motion>,  // what each thruster does alone, at full power
   pub readonly full_thrust: F64,       // the forward force of all the main engines
 }
+  claim @effects.size == @thrusters.size
 
 // Returns none if a figure overflows or underflows, or no engine pushes forward.
 pub fn Craft.of(ship: Body, nose: Vec, thrusters: [Thruster]) -> Craft? {
+  claim if result is some(craft) { identical(craft.body, ship) }
+
   if not ship.is_in_range() { return none }
 
   // The inertia is inverted at a size near 1, since its determinant could be out of range.

@@ -80,21 +80,56 @@ fn describe_flight(craft: Craft, motion: Motion) -> Text {
 }
 
 // Ten places of a percentage show a throttle exactly.
-fn percent(throttle: Throttle) -> Text { "{rounded(F64(throttle) / 1e10, 10)}%" }
+type Percentage = Decimal(10)
 
-fn describe_throttles(craft: Craft, engines: [Engine]) -> Text {
-  settings = throttles.suggest(craft) else return "found no setting that helps"
-  motion = craft.motion(settings)
-  if not craft.spins() and not craft.flies_straight(motion) { return "found no setting that helps" }
+fn percent(throttle: Throttle) -> Text {
+  // Only zeros, and a point with nothing after it, are left off the exact number.
+  claim result.ends_with("%")
+  claim is_short_for(result.bytes[..result.size - 1], fixed_point_text(throttle, 10))
 
-  rows = List.filled_by(engines.size, index => {
+  exact = Percentage.units(throttle).text()
+  "{exact.trim_end_chars("0").trim_suffix(".")}%"
+}
+
+spec fn is_short_for(shown: [u8], exact: [u8]) -> Bool {
+  shown.is_prefix_of(exact)
+    and (shown.has('.') or exact.get(shown.size) == '.')
+    and every byte in exact[shown.size..] { byte == '0' or byte == '.' }
+}
+
+fn throttle_rows(engines: [Engine], settings: [Throttle]) -> List<List<Text>> {
+  claim result.size == engines.size
+  claim every index, row in result { row == [engines[index].name, percent(settings[index])] }
+
+  List.filled_by(engines.size, index => {
     row: List<Text> = [engines[index].name, percent(settings[index])]
     row
   })
+}
 
+fn describe_settings(craft: Craft, engines: [Engine], settings: [Throttle]) -> Text {
+  claim result.starts_with(unicode.format_table(throttle_rows(engines, settings), [:left, :right]))
+
+  motion = craft.motion(settings)
   share = rounded(100.0 * craft.thrust_share(motion), 1)
-  unicode.format_table(rows, [:left, :right])
+  unicode.format_table(throttle_rows(engines, settings), [:left, :right])
     + "That keeps {share}% of the thrust, and {describe_flight(craft, motion)}."
+}
+
+const no_settings = "found no setting that helps"
+
+fn describe_throttles(craft: Craft, engines: [Engine]) -> Text {
+  // Settings that were found are only held back if they'd change nothing that matters.
+  claim if throttles.suggest(craft) is some(settings)
+      and (craft.spins() or craft.flies_straight(craft.motion(settings))) {
+    result == describe_settings(craft, engines, settings)
+  } else {
+    result == no_settings
+  }
+
+  settings = throttles.suggest(craft) else return no_settings
+  if not craft.spins() and not craft.flies_straight(craft.motion(settings)) { return no_settings }
+  describe_settings(craft, engines, settings)
 }
 
 // The numbers are printed in full, since they're the ones that were checked.
@@ -139,6 +174,12 @@ fn add_flight(edit out: Text, craft: Craft, engines: [Engine]) {
   add_entry(edit out, "Throttles", describe_throttles(craft, engines))
 }
 
+spec fn is_whole_ship(craft: Craft, parts: [Surveyed]) -> Bool {
+  any tanks: Tanks {
+    survey.whole_ship(parts, tanks) is some(ship) and identical(craft.body, ship)
+  }
+}
+
 const no_figures = "\nThe ship can't be balanced until every part has a volume.\n"
 
 pub fn write(ship_design: Design, parts: [Surveyed]) -> Report {
@@ -158,6 +199,24 @@ pub fn write(ship_design: Design, parts: [Surveyed]) -> Report {
 
   claim if succeeds {
     every one in parts { part_report.names_open_edges(result.text, one) }
+  }
+
+  // The only throttles that it prints are one for each engine, from off to full, that stop the
+  // spin.
+  claim never uses percent except [describe_settings]
+  claim before describe_settings(craft, engines, settings) {
+    is_whole_ship(craft, parts)
+      and identical(engines, ship_design.engines[..])
+      and settings.size == engines.size
+      and (every throttle in settings { 0 <= throttle <= flight.full_throttle })
+      and craft.is_steady(craft.motion(settings))
+  }
+
+  claim before describe_ballast(weight, _) {
+    last ballast.suggest(craft, _) returned some(found)
+      and identical(found, weight)
+      and is_whole_ship(craft, parts)
+      and ballast.steadies(craft, weight)
   }
 
   var text = part_report.describe(parts), states = List<State>()

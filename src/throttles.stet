@@ -94,6 +94,7 @@ fn best_within(craft: Craft, slide_limit: F64, preferred: Leeway) -> List<Thrott
 // Returns a throttle for each engine. They fly straight if any that it finds do, and otherwise they
 // just stop the spin.
 pub fn suggest(craft: Craft) -> List<Throttle>? {
+  claim if result is some(throttles) { throttles.size == craft.thrusters.size }
   claim if result is some(throttles) {
     every throttle in throttles { 0 <= throttle <= 1_000_000_000_000 }
   }
