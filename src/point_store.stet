@@ -184,6 +184,7 @@ pub type Row = [F64; row_size]
 
 inline fn row_of<T: Coordinate>(numbers: [T]) -> Row {
   require numbers.size == row_size
+  claim every k in 0..row_size { identical(result[k], numbers[k].value()) }
 
   var row = [0.0; row_size]
   for k in 0..row_size { row[k] = numbers[k].value() }
@@ -219,6 +220,49 @@ pub inline fn PointStore.each_row(self, first: u32, count: Size, visit: fn(Size,
     :singles(columns) => columns.each_row(index, count, visit)
     :doubles(columns) => columns.each_row(index, count, visit)
   }
+}
+
+// Copies a range of points to the start of a row for each axis.
+pub inline fn PointStore.copy_points<n>(self, first: u32, count: Size, edit axes: [[F64; n]; 3]) {
+  claim count <= n and every at in 0..count {
+    identical(vec3(axes[0][at], axes[1][at], axes[2][at]), @point(first + at))
+  }
+
+  page = @page_of(first)
+  index = Int(first) - page.start
+  match page.sheet {
+    :millionths(columns) => columns.copy_points(index, count, edit axes)
+    :singles(columns) => columns.copy_points(index, count, edit axes)
+    :doubles(columns) => columns.copy_points(index, count, edit axes)
+  }
+
+  prove every at in 0..count { identical(@point(first + at), page.sheet.point(index + at)) } by {
+    a_point_is_on_its_page(self, page, index + at)
+  }
+}
+
+inline fn Columns.copy_points<T: Coordinate + Plain, n>(
+  self,
+  first: Int,
+  count: Size,
+  edit axes: [[F64; n]; 3],
+) {
+  claim first >= 0 and first + count <= @x.size
+  claim count <= n and every at in 0..count {
+    identical(vec3(axes[0][at], axes[1][at], axes[2][at]), @point(first + at))
+  }
+
+  spec var done = 0
+  @each_row(first, count, (at, x, y, z) => {
+    invariant min(done, count) <= n and every k in 0..min(done, count) {
+      identical(vec3(axes[0][k], axes[1][k], axes[2][k]), @point(first + k))
+    }
+
+    spec done += row_size
+    axes[0][at..at + row_size].copy_from(x)
+    axes[1][at..at + row_size].copy_from(y)
+    axes[2][at..at + row_size].copy_from(z)
+  })
 }
 
 inline fn range_of<T: Coordinate + Ordered + Plain>(numbers: [T]) -> (F64, F64) {

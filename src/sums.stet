@@ -7,13 +7,15 @@
 //     of 1:   d / 6
 //     of x:   d sx / 24
 //     of xy:  d (ax ay + bx by + cx cy + sx sy) / 120
+part plain_sums, proofs/sums
+
 import vectors { vec3 }
 import extra/space
 import ./body { Body, inertia_of_point }
 import ./fans
 import ./mesh { Vec }
-import ./point_store { PointStore, row_size }
-import ./strip_list { Rails, Strip, long_strip }
+import ./point_store { PointStore }
+import ./strip_list { Member, Rails, Strip, long_strip, members_of }
 import ./surfaces { Surface }
 
 // A triangle goes to the total for its position modulo this. Any other order of additions would
@@ -64,6 +66,7 @@ type Sweep {
   sums: Sums,
   relief: Relief = Relief {},
   origin: Vec,
+  source: ProofOnly<Source>,
   has_fans: Bool,
   waiting: Size = 0,
   done: Size = 0,
@@ -73,22 +76,40 @@ inline fn corner_at(batch: Batch, corner: Int, index: Size) -> Vec {
   vec3(batch[corner][0][index], batch[corner][1][index], batch[corner][2][index])
 }
 
+inline fn add_terms(edit totals: [Row; 10], terms: [[F64; mark_spacing]; 10]) {
+  claim have_terms_added(totals, old totals, terms)
+
+  for row in 0..10 {
+    for k in 0..lanes {
+      totals[row][k] = totals[row][k] + terms[row][k] + terms[row][lanes + k]
+    }
+  }
+}
+
 // Takes a whole number of marks. The triangles of a mark are worked on side by side.
 simd fn Sweep.add_up(edit self, count: Size) {
   require mark_spacing <= count <= batch_size
+  proved require count % mark_spacing == 0 and count <= @waiting and @done % lanes == 0
+  proved require @is_laid_out() and are_totals(@totals, @source, @block_start(), @done)
+  claim are_totals(@totals, @source, @block_start(), @done + count)
 
   var totals = copy @totals, area = @relief.area
   var running = [0.0; batch_size / mark_spacing]
   origin = @origin
   for mark in 0..count / mark_spacing {
+    invariant are_totals(totals, @source, @block_start(), @done + mark_spacing * mark)
+
     // The areas are added one at a time, and a mark late, so that nothing waits for their roots.
     for k in 0..mark_spacing { area += @areas[mark_spacing * mark + k] }
     running[mark] = area
 
     var terms = [[0.0; mark_spacing]; 10]
     for k in 0..mark_spacing {
+      invariant are_terms(terms, @source, @done + mark_spacing * mark, k)
+
       at = mark_spacing * mark + k
       corners = [corner_at(@batch, 0, at), corner_at(@batch, 1, at), corner_at(@batch, 2, at)]
+      prove identical(corners, @source.corners(@done + at))
       normal = fans.doubled_area(corners)
       @normals[0][normals_lead + at] = normal.x
       @normals[1][normals_lead + at] = normal.y
@@ -107,13 +128,14 @@ simd fn Sweep.add_up(edit self, count: Size) {
       terms[7][k] = d * (a.y * a.z + b.y * b.z + c.y * c.z + s.y * s.z)
       terms[8][k] = d * (a.z * a.x + b.z * b.x + c.z * c.x + s.z * s.x)
       terms[9][k] = d * (a.x * a.y + b.x * b.y + c.x * c.y + s.x * s.y)
-    }
-
-    for row in 0..10 {
-      for k in 0..lanes {
-        totals[row][k] = totals[row][k] + terms[row][k] + terms[row][lanes + k]
+      prove every row in 0..10 { identical(terms[row][k], @source.term(@done + at, row)) } by {
+        cases row
       }
     }
+
+    spec before = totals
+    add_terms(edit totals, terms)
+    proof adding_a_mark(before, totals, terms, @source, @block_start(), @done + mark_spacing * mark)
   }
 
   for k in 0..mark_spacing { area += @areas[count + k] }
@@ -155,6 +177,9 @@ simd fn Sweep.note_creases(edit self) {
 }
 
 fn Sweep.end_block(edit self) {
+  claim identical(@sums, old @sums + sums_of(old @totals))
+  claim identical(@totals, [[0.0; lanes]; 10])
+
   var sums = [0.0; 10]
   for index, row in replace(edit @totals, [[0.0; lanes]; 10]) {
     for number in row { sums[index] += number }
@@ -169,19 +194,44 @@ fn Sweep.end_block(edit self) {
 }
 
 fn Sweep.end_batch(edit self) {
+  proved require @is_up_to_date() and @done % batch_size == 0
+  proved require @waiting >= batch_size or @waiting % mark_spacing == 0
+  claim @is_up_to_date() and @position() == (old self).position()
+  claim @done == old @done + min(old @waiting, batch_size)
+
   count = min(@waiting, batch_size)
   if count == 0 { return }
   @add_up(count)
   if @has_fans { @note_creases() }
   (@waiting, @done) = (@waiting - count, @done + count)
-  if @done % block_size == 0 { @end_block() }
+  if @done % block_size == 0 {
+    proof totals_are_the_block(@totals, @source, @done - block_size, @done)
+    @end_block()
+  }
+
+  prove @is_summed()
   if @waiting == 0 { return }
-  for edit corner in @batch {
-    for edit numbers in corner { numbers.copy_items(batch_size, 0, @waiting) }
+  move_spill(edit @batch, @waiting)
+}
+
+inline fn move_spill(edit batch: Batch, count: Size) {
+  claim batch_size + count <= batch_room and every corner in 0..3 {
+    every axis in 0..3 {
+      every at in 0..count {
+        identical(batch[corner][axis][at], (old batch)[corner][axis][batch_size + at])
+      }
+    }
+  }
+
+  for corner in 0..3 {
+    for axis in 0..3 { batch[corner][axis].copy_items(batch_size, 0, count) }
   }
 }
 
 inline fn Sweep.add_triangle(edit self, corners: [Vec; 3]) {
+  proved require @is_ready() and identical(corners, @source.corners(@position()))
+  claim @is_ready() and @position() == (old self).position() + 1
+
   for corner in 0..3 {
     for axis in 0..3 {
       @batch[corner][axis][@waiting] = corners[corner].component(axis)
@@ -194,10 +244,19 @@ inline fn Sweep.add_triangle(edit self, corners: [Vec; 3]) {
 
 // Takes numbers from two rows in turn. It may write past the last of the `count` pairs.
 inline fn weave(evens: [F64], odds: [F64], count: Size, edit out: [F64]) {
+  claim count <= min(evens.size, odds.size) and 2 * count <= out.size
+  claim every at in 0..2 * count {
+    identical(out[at], if at % 2 == 0 { evens[at / 2] } else { odds[at / 2] })
+  }
+
   size = count.round_up(8)
   (first, second) = (evens[..size], odds[..size])
   edit woven = out[..2 * size]
   for group in 0..size / 8 {
+    invariant every at in 0..16 * group {
+      identical(woven[at], if at % 2 == 0 { first[at / 2] } else { second[at / 2] })
+    }
+
     var both = [0.0; 16]
     for k in 0..8 { both[k] = first[8 * group + k] }
     for k in 0..8 { both[8 + k] = second[8 * group + k] }
@@ -214,21 +273,58 @@ simd fn Sweep.add_quads(
   first: Size,
   count: Size,
 ) {
+  proved require strip_list.lies_between(strip.pair, rails) and identical(points, @source.points)
+  proved require @is_laid_out() and @source.has_strip(strip, @position() - 2 * first)
+  proved require 2 * (first + count) <= strip.triangle_count
+  claim @is_laid_out() and @waiting == old @waiting + 2 * count
+
   for index, rail in [rails.up, rails.down] {
-    edit axes = @rails[index]
-    points.each_row(rail + u32(first), count + 1, (at, x, y, z) => {
-      axes[0][at..at + row_size].copy_from(x)
-      axes[1][at..at + row_size].copy_from(y)
-      axes[2][at..at + row_size].copy_from(z)
-    })
+    points.copy_points(rail + u32(first), count + 1, edit @rails[index])
   }
 
+  prove has_rail(@rails[0], points, rails.up + first, count + 1)
+  prove has_rail(@rails[1], points, rails.down + first, count + 1)
   for corner in 0..3 {
+    invariant are_laid_out(@batch, @source, @done, @waiting)
+    invariant every earlier in 0..corner {
+      every axis in 0..3 {
+        is_row(@batch, @source, earlier, axis, @done, @waiting + 2 * count)
+      }
+    }
+
     (even, even_step) = rails.locate(strip.pair[0][corner])
     (odd, odd_step) = rails.locate(strip.pair[1][corner])
     for axis in 0..3 {
+      invariant are_laid_out(@batch, @source, @done, @waiting)
+      invariant every earlier in 0..corner {
+        every other in 0..3 {
+          is_row(@batch, @source, earlier, other, @done, @waiting + 2 * count)
+        }
+      }
+
+      invariant every earlier in 0..axis {
+        is_row(@batch, @source, corner, earlier, @done, @waiting + 2 * count)
+      }
+
       (evens, odds) = (@rails[even][axis][even_step..], @rails[odd][axis][odd_step..])
       weave(evens, odds, count, edit @batch[corner][axis][@waiting..])
+      prove every at in 0..2 * count {
+        identical(
+          @batch[corner][axis][@waiting + at],
+          @source.coordinate(@position() + at, corner, axis),
+        )
+      } by {
+        a_corner_is_on_its_rail(
+          @source,
+          strip,
+          rails,
+          @position() - 2 * first,
+          2 * first + at,
+          corner,
+        )
+      }
+
+      prove is_row(@batch, @source, corner, axis, @done, @waiting + 2 * count)
     }
   }
 
@@ -236,9 +332,20 @@ simd fn Sweep.add_quads(
 }
 
 simd fn Sweep.add_surface(edit self, surface: Surface) {
-  for strip in surface.strips {
+  proved require @is_ready()
+    and @position() == 0
+    and identical(@source, source_of(surface, @origin))
+  claim identical(@sums, @source.sums())
+
+  for position, strip in surface.strips {
+    invariant @is_ready() and @position() == members_of(surface.strips[..position]).size
+
+    spec start = @position()
+    proof the_source_has_each_strip(surface, @origin, position)
     if not strip.is_long() {
       for index in 0..Int(strip.triangle_count) {
+        invariant @is_ready() and @position() == start + index
+
         @add_triangle(surface.corners(strip.triangle(index)))
       }
 
@@ -248,6 +355,8 @@ simd fn Sweep.add_surface(edit self, surface: Surface) {
     rails = strip.rails()
     var first: Size = 0
     while first < strip.quad_count() {
+      invariant @is_ready() and @position() == start + 2 * first and first <= strip.quad_count()
+
       // Vector code can't take a piece that's shorter than a long strip, so none is left.
       (left, room) =
         (strip.quad_count() - first, max((batch_size - @waiting).ceil_div(2), long_strip))
@@ -259,8 +368,14 @@ simd fn Sweep.add_surface(edit self, surface: Surface) {
   }
 
   // The spare lanes get a triangle that's a single point, which adds exactly 0.
-  while @waiting % mark_spacing != 0 { @add_triangle([@origin; 3]) }
+  while @waiting % mark_spacing != 0 {
+    invariant @is_ready() and surface.triangle_count <= @position() <= @source.padded_count()
+
+    @add_triangle([@origin; 3])
+  }
+
   @end_batch()
+  proof totals_are_the_block(@totals, @source, @block_start(), @done)
   @end_block()
 }
 
@@ -268,9 +383,17 @@ simd fn Sweep.add_surface(edit self, surface: Surface) {
 // mass and the inertia are negative if it's inside out. An origin far from the surface loses
 // digits.
 pub fn integrate(surface: Surface, origin: Vec) -> (Body, Relief) {
+  // To the last bit, it's what adding one triangle at a time gives.
+  claim identical(result.0, body_of(source_of(surface, origin).sums(), origin))
+
   zero = vec3(0.0, 0.0, 0.0)
-  sums = Sums { volume: 0.0, first: zero, squares: zero, products: zero }
-  var sweep = Sweep { sums, origin, has_fans: surface.strips.any(strip => strip.joins.has(true)) }
+  var sweep = Sweep {
+    sums: Sums { volume: 0.0, first: zero, squares: zero, products: zero },
+    origin,
+    source: proof_only(source_of(surface, origin)),
+    has_fans: surface.strips.any(strip => strip.joins.has(true)),
+  }
+
   sweep.relief.marks.reserve(surface.triangle_count.ceil_div(mark_spacing))
   sweep.add_surface(surface)
   (body_of(sweep.sums, origin), take sweep.relief)
