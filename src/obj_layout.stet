@@ -1,6 +1,8 @@
 // The layout of a vertex or a face in OBJ text: which of its bytes are digits, and what the others
 // are. A modeling program writes millions of lines in a few layouts, so each layout is worked out
 // once. A line that fits one is then checked and converted with no branch for each byte.
+part proofs/obj_layout
+
 import masks
 
 // A line is passed as a window that starts `lead` bytes before it, so that any number can be loaded
@@ -23,26 +25,65 @@ pub type Layout {
   pub readonly size: u8 = 0,  // with the line's ending
   pub readonly kind: Kind = :vertex,
 }
+  claim every column in 0..4 { is_mask(@keep[column]) and @signs[column].abs() == 1 }
+
+// It keeps at most the low half of each byte, which is a digit's value.
+spec fn is_mask(keep: u64) -> Bool { keep & 0xf0f0_f0f0_f0f0_f0f0 == 0 }
+
+// The eight digits of a word as a number. The first is in the lowest byte.
+spec fn number_in(word: u64) -> Int {
+  opaque
+
+  claim result >= 0
+
+  two_digits(word) * 1_000_000
+    + two_digits(word >> 16) * 10_000
+    + two_digits(word >> 32) * 100
+    + two_digits(word >> 48)
+}
+
+spec fn two_digits(word: u64) -> Int { Int(word & 0xff) * 10 + Int((word >> 8) & 0xff) }
+
+// True if the window's first `size` bytes after its lead are each within their range.
+spec fn Layout.allows(self, window: [u8], size: Int) -> Bool {
+  every at in 0..size { @allows_byte(window, at) }
+}
+
+spec fn Layout.allows_byte(self, window: [u8], at: Int) -> Bool {
+  0 <= at < min(longest_line, window.size - lead) and window[lead + at] -% @low[at] <= @span[at]
+}
 
 // No vertex or face fits this.
 pub fn Layout.unknown() -> Layout { Layout {} }
 
 // Checks the first `rows` times 64 bytes, which have to cover the line.
 inline fn Layout.fits_rows(self, window: [u8], rows: Int) -> Bool {
-  require window.size == window_size, rows <= 2
+  require window.size == window_size, 0 <= rows <= 2
+  claim result == @allows(window, 64 * rows)
 
   var excess = [u8(0); 64]
   for row in 0..rows {
+    invariant every lane in 0..64 { (excess[lane] == 0) == @allows_lane(window, lane, row) }
+
     for k in 0..64 {
+      invariant every lane in 0..64 {
+        (excess[lane] == 0) == @allows_lane(window, lane, row + Int(lane < k))
+      }
+
       at = 64 * row + k
       excess[k] |= (window[lead + at] -% @low[at]).saturating_sub(@span[at])
     }
   }
 
+  proof lanes_cover_the_rows(self, window, rows)
   masks.bitmask_x64(k => excess[k] == 0) == u64.max_value()
 }
 
-pub simd fn Layout.fits(self, window: [u8]) -> Bool { @fits_rows(window, 2) }
+pub simd fn Layout.fits(self, window: [u8]) -> Bool {
+  claim result == @allows(window, longest_line)
+
+  @fits_rows(window, 2)
+}
 
 // Returns a number from 0 to 255 that depends only on where the line's digits are.
 pub simd fn hash(window: [u8]) -> u8 {
@@ -110,23 +151,67 @@ simd fn Layout.gather_faces(self, text: [u8], edit batch: Batch) -> Count {
 // Converts a group of numbers that have eight digits each.
 inline fn values_of(digits: [u8], keep: u64, sign: i8) -> [i32; group_size] {
   require digits.size == 8 * group_size
+  proved require is_mask(keep) and sign.abs() == 1
+  claim every k in 0..group_size {
+    result[k] == sign * number_in(digits.load_le64(8 * k) & keep)
+  }
 
   var kept = [u8(0); 128], twos = [i16(0); 64], fours = [i32(0); 32], narrow = [i16(0); 32]
   var values = [i32(0); 16]
-  for k in 0..16 { kept.store_le64(8 * k, digits.load_le64(8 * k) & keep) }
-  for k in 0..64 { twos[k] = i16((kept.load_le16(2 * k) *% 0x0a01) >> 8) }  // 10 × one + the next
+  for k in 0..16 {
+    invariant every done in 0..k {
+      kept.load_le64(8 * done) == digits.load_le64(8 * done) & keep
+    }
+
+    kept.store_le64(8 * k, digits.load_le64(8 * k) & keep)
+  }
+
+  for k in 0..64 {
+    invariant every done in 0..k { twos[done] == pair_at(kept, 2 * done) }
+
+    twos[k] = i16((kept.load_le16(2 * k) *% 0x0a01) >> 8)  // 10 × one + the next
+  }
+
   for k in 0..32 { fours[k] = i32(twos[2 * k]) * 100 + i32(twos[2 * k + 1]) }
   for k in 0..32 { narrow[k] = i16.wrap(fours[k]) }
   for k in 0..16 {
+    invariant every done in 0..k {
+      values[done] == sign * number_in(digits.load_le64(8 * done) & keep)
+    }
+
+    proof pairs_make_the_number(kept, 8 * k, digits.load_le64(8 * k), keep)
+    prove fours[2 * k] == 100 * pair_at(kept, 8 * k) + pair_at(kept, 8 * k + 2)
+    prove fours[2 * k + 1] == 100 * pair_at(kept, 8 * k + 4) + pair_at(kept, 8 * k + 6)
+    prove narrow[2 * k] == fours[2 * k] and narrow[2 * k + 1] == fours[2 * k + 1]
     values[k] = (i32(narrow[2 * k]) * 10_000 + i32(narrow[2 * k + 1])) *% i32(sign)
   }
 
   values
 }
 
+spec fn Layout.columns(self) -> Int {
+  if @kind is :quad { 4 } else { 3 }
+}
+
+spec fn Layout.has_converted(self, batch: Batch, column: Int, count: Int) -> Bool {
+  0 <= column < 4 and count <= batch_size and every line in 0..count {
+    batch.numbers[column][line]
+      == @signs[column] * number_in(batch.digits[column].load_le64(8 * line) & @keep[column])
+  }
+}
+
 simd fn Layout.convert(self, edit batch: Batch, count: Count) {
+  claim batch.digits == old batch.digits
+  claim every column in 0..@columns() { @has_converted(batch, column, count) }
+
   for line in 0..count by group_size {
+    invariant every column in 0..@columns() { @has_converted(batch, column, line) }
+
     for column in 0..if @kind is :quad { 4 } else { 3 } {
+      invariant every other in 0..@columns() {
+        @has_converted(batch, other, line + if other < column { group_size } else { 0 })
+      }
+
       digits = batch.digits[column][8 * line..][..8 * group_size]
       values = values_of(digits, @keep[column], @signs[column])
       for k in 0..group_size { batch.numbers[column][line + k] = values[k] }
@@ -157,6 +242,8 @@ pub fn Layout.read(self, text: [u8], edit batch: Batch) -> Count {
 
 // A mask for the values of the digits in these bytes of a word.
 fn digits_between(start: Int, end: Int) -> u64 {
+  claim is_mask(result)
+
   (u64(0x0f0f_0f0f_0f0f_0f0f) >> (8 * (8 - end + start))) << (8 * start)
 }
 

@@ -66,6 +66,13 @@ fn Reader.add_vertex(edit self, point: Vec) {
 
 // Takes a vertex's number as a face gives it.
 inline fn Reader.corner_for(edit self, number: Int) -> u32 {
+  // A face that passes only names vertices that come before it, once `needs_earlier` is met.
+  claim if succeeds {
+    number != 0 and number.abs() <= @needs_earlier + @vertex_count()
+  }
+
+  claim @needs_earlier >= old @needs_earlier
+
   if number == 0 or not (-max_vertices <= number <= max_vertices) { fail Unusual {} }
   @needs_earlier = max(@needs_earlier, number.abs() - @vertex_count())
   u32(if number > 0 { number - 1 } else { own_first + @vertex_count() + number })
@@ -113,16 +120,47 @@ fn Reader.add_vertices(edit self, batch: Batch, count: Size) {
   @narrow.z.extend(batch.numbers[2][..count])
 }
 
+// True if the next line's first few corners are each one more than this line's.
+spec fn steps_on(batch: Batch, line: Int, corners: Int) -> Bool {
+  0 <= line < obj_layout.batch_size + group_size - 1
+    and corners <= 4
+    and every corner in 0..corners {
+      batch.numbers[corner][line + 1] -% batch.numbers[corner][line] == 1
+    }
+}
+
 // Returns where a row of quads ends, in which each corner is one vertex on from the face before.
 inline fn row_end(batch: Batch, start: Size, count: Size) -> Size {
+  require start < count <= obj_layout.batch_size
+  claim start < result <= count
+  claim every line in start..result - 1 { steps_on(batch, line, 4) }
+
   for line in start..count by group_size {
+    invariant every earlier in start..min(line, count - 1) { steps_on(batch, earlier, 4) }
+
     var misses = [i32(0); group_size]
     for corner in 0..4 {
+      invariant every lane in 0..group_size {
+        misses[lane] != 0 or steps_on(batch, line + lane, corner)
+      }
+
       numbers = batch.numbers[corner][line..line + group_size + 1]
-      for k in 0..group_size { misses[k] |= (numbers[k + 1] -% numbers[k]) ^ 1 }
+      for k in 0..group_size {
+        invariant every lane in 0..group_size {
+          misses[lane] != 0 or steps_on(batch, line + lane, corner + Int(lane < k))
+        }
+
+        misses[k] |= (numbers[k + 1] -% numbers[k]) ^ 1
+      }
     }
 
     breaks = masks.bitmask_x16(k => misses[k] != 0)
+    prove every later in line..line + min(breaks.trailing_zeros(), group_size) {
+      steps_on(batch, later, 4)
+    } by {
+      prove misses[later - line] == 0
+    }
+
     if breaks != 0 { return min(line + breaks.trailing_zeros() + 1, count) }
   }
 

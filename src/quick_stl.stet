@@ -66,16 +66,45 @@ fn find_pattern(records: [u8]) -> Pattern? {
 // spare.
 const window_size = 256 + 16
 
+// True if the quad after the one at this offset repeats its corners as the pattern says, bit for
+// bit.
+spec fn Pattern.holds_at(self, records: [u8], at: Int) -> Bool {
+  every byte in 0..12 { @repeats_byte(records, at, byte, 4) }
+}
+
+// True if this byte of each of the first few repeated corners matches.
+spec fn Pattern.repeats_byte(self, records: [u8], at: Int, byte: Int, count: Int) -> Bool {
+  0 <= at <= records.size - window_size
+    and 0 <= byte < 16
+    and count <= 4
+    and every index in 0..count {
+      records[at + @repeats[index].0 + byte] == records[at + @repeats[index].1 + byte]
+    }
+}
+
 inline fn Pattern.fits(self, window: [u8]) -> Bool {
   require window.size == window_size
+  claim result == @holds_at(window, 0)
 
   var changes = [u8(0); 16], changed: u32 = 0
   for index in 0..4 {
+    invariant every byte in 0..16 {
+      (changes[byte] == 0) == @repeats_byte(window, 0, byte, index)
+    }
+
     (at, source) = (Int(@repeats[index].0), Int(@repeats[index].1))
-    for k in 0..16 { changes[k] |= window[at + k] ^ window[source + k] }
+    for k in 0..16 {
+      invariant every byte in 0..16 {
+        (changes[byte] == 0) == @repeats_byte(window, 0, byte, index + Int(byte < k))
+      }
+
+      changes[k] |= window[at + k] ^ window[source + k]
+    }
   }
 
   for k in 0..16 {
+    invariant ((changed & 0xfff) == 0) == every byte in 0..min(k, 12) { changes[byte] == 0 }
+
     changed |= if changes[k] != 0 { u32(1) << k } else { 0 }
   }
 
@@ -103,9 +132,15 @@ simd fn Pattern.follow(
   edit rails: [Rail; 2],
 ) -> Size {
   require known <= limit <= longest_row
+  claim known <= result <= limit
+  claim every quad in 0..result - known { @holds_at(records, quad * quad_size) }
+  claim result == limit or not @holds_at(records, (result - known) * quad_size)
 
   var at: Size = 0
   for count in known..limit {
+    invariant at == (count - known) * quad_size
+    invariant every quad in 0..count - known { @holds_at(records, quad * quad_size) }
+
     window = records[at..at + window_size]
     for line in 0..2 { records.prefetch(at + 1024 + 64 * line) }
     if not @fits(window) { return count }
@@ -132,6 +167,26 @@ type Reader {
   expected_points: Size,
   is_finite: Bool = true,
   axes: [[F32; longest_row + 1]; 3] = [[0.0; longest_row + 1]; 3],  // scratch space for a rail
+}
+  claim @points.x.size == @points.y.size == @points.z.size
+
+// True if this point has the three numbers at this offset.
+spec fn Reader.has_point(self, point: Int, records: [u8], at: Int) -> Bool {
+  0 <= point < @points.x.size
+    and 0 <= at <= records.size - 12
+    and is_same(@points.x[point], number_at(records, at))
+    and is_same(@points.y[point], number_at(records, at + 4))
+    and is_same(@points.z[point], number_at(records, at + 8))
+}
+
+spec fn is_same(one: F32, other: F32) -> Bool { one == other or identical(one, other) }
+
+spec fn Reader.keeps_points_of(self, before: Reader) -> Bool {
+  count = before.points.x.size
+  count <= @points.x.size
+    and identical(@points.x[..count], before.points.x[..])
+    and identical(@points.y[..count], before.points.y[..])
+    and identical(@points.z[..count], before.points.z[..])
 }
 
 inline fn Reader.first_slot(self, bits: Bits) -> Int {
@@ -193,6 +248,10 @@ fn Reader.add_triangle(edit self, records: [u8]) {
 }
 
 inline fn begins_with(numbers: [F32], start: [F32]) -> Bool {
+  claim if result {
+    start.size <= numbers.size and every at, number in start { numbers[at] == number }
+  }
+
   front = numbers.slice(0, start.size) else return false
   var changes: u16 = 0
   each_row_start(start.size, at => {
@@ -203,9 +262,17 @@ inline fn begins_with(numbers: [F32], start: [F32]) -> Bool {
   changes == 0
 }
 
+spec fn has_axis(numbers: [F32], rail: Rail, axis: Int, count: Int) -> Bool {
+  0 <= axis < 3 and count <= min(numbers.size, longest_row + 1) and every index in 0..count {
+    identical(numbers[index], number_at(rail, 16 * index + 4 * axis))
+  }
+}
+
 // Returns the number of the rail's first point. It's usually a rail of the row before, or all new.
 simd fn Reader.add_rail(edit self, rail: Rail, count: Size) -> u32 {
   require row_size <= count <= longest_row + 1
+  claim every index in 0..count { @has_point(result + index, rail, 16 * index) }
+  claim @keeps_points_of(old self)
 
   // A number less itself is 0 unless it's infinite or NaN.
   var strays = [F32(0); row_size]
@@ -214,7 +281,15 @@ simd fn Reader.add_rail(edit self, rail: Rail, count: Size) -> u32 {
     var numbers = [F32(0); 4 * row_size], axes = [[F32(0); row_size]; 3]
     for k in 0..4 * row_size { numbers[k] = F32.from_bits(points.load_le32(4 * k)) }
     for axis in 0..3 {
+      invariant every other in 0..3 {
+        has_axis(@axes[other], rail, other, if other < axis { at + row_size } else { at })
+      }
+
       for k in 0..row_size { axes[axis][k] = numbers[4 * k + axis] + 0.0 }
+      prove every k in 0..row_size {
+        identical(axes[axis][k], number_at(rail, 16 * (at + k) + 4 * axis))
+      }
+
       for k in 0..row_size { strays[k] += axes[axis][k] - axes[axis][k] }
       @axes[axis][at..at + row_size].copy_from(axes[axis])
     }
