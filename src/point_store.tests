@@ -28,3 +28,17 @@ test "two rails make no quads if any two corners of one meet" {
   columns.y[quad + one] = columns.y[quad + other]
   expect not PointStore.of([:millionths(columns)]).make_quads(0, 21, 20)
 }
+
+test "the bounds of a range take in each of its points" {
+  count = each(16, 17, 40)
+  for stray in 0..count {
+    var columns = Columns<i32> {}
+    for point in 0..count {
+      far = if point == stray { i32(1_000_000) } else { 0 }
+      columns.push(far, -far, 2 * far)
+    }
+
+    expect PointStore.of([:millionths(columns)]).bounds(0, count)
+      == Bounds { low: vec3(0.0, -1.0, 0.0), high: vec3(1.0, 0.0, 2.0) }
+  }
+}

@@ -77,3 +77,8 @@ test "a row of faces can't run past the vertices" {
   faces = each("f 1 2 4 3\nf 2 3 5 4\nv 0 0 0\n", "f -4 -3 -1 -2\nf -3 -2 -0 -1\n")
   expect read_bytes("v 1 0 0\nv 2 0 0\nv 1 1 0\nv 2 1 0\n{faces}", 99, 99) fails Unusual {}
 }
+
+test "a vertex that's a hair from a whole millionth isn't moved onto it" {
+  near = each("0.25000000001", "0.25000000000000006", "0.24999999999999997")
+  expect_same_as_plain("v 0 0 0\nv 0.25 0 0\nv {near} 0 0\nv 0 1 0\nf 1 2 4\nf 1 4 3\n", 99, 99)
+}

@@ -169,6 +169,27 @@ type Reader {
   axes: [[F32; longest_row + 1]; 3] = [[0.0; longest_row + 1]; 3],  // scratch space for a rail
 }
   claim @points.x.size == @points.y.size == @points.z.size
+  claim are_slots_for(@slots, @points)
+
+// True if each slot that's in use names a point that has its bits.
+spec fn are_slots_for(slots: [Slot], points: Columns<F32>) -> Bool {
+  every slot in slots {
+    slot.entry == 0 or has_bits(points, slot.entry - 1, (slot.xy, slot.z))
+  }
+}
+
+spec fn has_bits(points: Columns<F32>, point: Int, bits: Bits) -> Bool {
+  0 <= point < min(points.x.size, min(points.y.size, points.z.size))
+    and is_same(points.x[point], F32.from_bits(u32.wrap(bits.0)) + 0.0)
+    and is_same(points.y[point], F32.from_bits(u32.wrap(bits.0 >> 32)) + 0.0)
+    and is_same(points.z[point], F32.from_bits(bits.1) + 0.0)
+}
+
+proof fn bits_are_numbers(records: [u8], at: Size) {
+  require at + 12 <= records.size
+  claim u32.wrap(records.load_le64(at)) == records.load_le32(at)
+  claim u32.wrap(records.load_le64(at) >> 32) == records.load_le32(at + 4)
+}
 
 // True if this point has the three numbers at this offset.
 spec fn Reader.has_point(self, point: Int, records: [u8], at: Int) -> Bool {
@@ -206,6 +227,8 @@ inline fn Reader.slot_for(self, bits: Bits) -> Int {
 }
 
 fn Reader.grow(edit self) {
+  claim identical(@points, old @points)
+
   least = if @slots.size < 1 << 15 { 0 } else { 1 << (2 * @expected_points).bit_width() }
   larger = List.filled(max(2 * @slots.size, least), Slot {})
   for slot in replace(edit @slots, larger) {
@@ -214,13 +237,19 @@ fn Reader.grow(edit self) {
 }
 
 inline fn Reader.fill_slot(edit self, index: Int, bits: Bits, point: u32) {
+  proved require has_bits(@points, point, bits)
+  claim identical(@points, old @points)
+
   @used_slots += Int(@slots[index].entry == 0)
   @slots[index] = Slot { xy: bits.0, z: bits.1, entry: point + 1 }
   if 2 * @used_slots > @slots.size { @grow() }
 }
 
 inline fn Reader.add_point(edit self, record: [u8], at: Size) -> u32 {
+  claim @has_point(result, record, at) and @keeps_points_of(old self)
+
   bits = bits_at(record, at)
+  proof bits_are_numbers(record, at)
   slot = @slot_for(bits)
   if @slots[slot].entry != 0 { return @slots[slot].entry - 1 }
 
@@ -310,6 +339,7 @@ simd fn Reader.add_rail(edit self, rail: Rail, count: Size) -> u32 {
   @points.x.extend(x)
   @points.y.extend(y)
   @points.z.extend(z)
+  proof bits_are_numbers(rail, 0)
   @fill_slot(slot, bits_at(rail, 0), first)
   first
 }

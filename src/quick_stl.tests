@@ -1,4 +1,6 @@
+import arrays
 import random
+import vectors { vec3 }
 import ./grids { any_grid, read_from }
 import ./shapes { as_binary_stl, as_text_stl, ball, cube }
 
@@ -43,4 +45,34 @@ test "text, damage and a file that shrinks are left to the plain reader" {
   expect read_bytes(as_text_stl(cube(0.0, 1.0))) is none
   expect read_bytes(as_binary_stl(cube(0.0, each(F64.infinity(), F64.nan())))) is none
   expect read(file.size, (at, edit into) => read_from(file[..5000], at, edit into), 2048) is none
+}
+
+test "a number that isn't finite is seen anywhere in a row" {
+  file = as_binary_stl(ball(3, 18, () => 1.0)[36..72])
+  stray = each(F32.infinity(), F32.nan())
+  for corner in 0..108 {
+    // Each repeat of the corner changes with it, so that the row is still a row.
+    var changed = copy file
+    for other in 0..108 {
+      at = header_size + offset_of(other)
+      if bits_at(file, at) == bits_at(file, header_size + offset_of(corner)) {
+        changed.store_le32(at + 4 * (corner % 3), stray.bits())
+      }
+    }
+
+    expect read_bytes(changed) is none
+  }
+}
+
+test "thousands of points that differ along just one axis stay apart, as the table grows" {
+  (axis, count) = (each(0..3), 3000)
+  var rng = random.new(1)
+  faces = List.filled_by(count, _ => arrays.map([0, 1, 2], _ => {
+    var numbers = [1.0; 3]
+    numbers[axis] = F64(rng.below(count))
+    vec3(numbers[0], numbers[1], numbers[2])
+  }))
+
+  file = as_binary_stl(faces)
+  expect read_bytes(file)?.welded() == stl.read(file)
 }
