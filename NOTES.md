@@ -38,6 +38,8 @@ None.
 - The allowed spin shrinks with the thrust, so turning all the engines down is never offered as a cure.
 - Throttles keep as much thrust as they can, and at least 1%, but give up to 5% of that to leave almost
   no spin. If none fly straight, ones that stop the spin and slide at most 45° are offered, and say so.
+- The strongest suggested throttle is full power. The search can fall up to a tenth short of the most
+  thrust, and can miss settings that only work within the last 1% of the limit on spin or slide.
 - A throttle is printed with as few places as will work, from two to ten of a percentage.
 - Ballast is one point mass on the ship's surface, no heavier than the ship, and is for full power. It
   goes where it has the most leverage.

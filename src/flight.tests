@@ -14,6 +14,13 @@ test "straight means at most a degree in ten seconds" {
   expect (crafts.plain_turn(craft.body, craft.thrusters, [1.0]) <= 1.0) == is_straight
 }
 
+test "straight means a push within a degree of the nose" {
+  (degrees, is_straight) = each((0.99, true), (1.01, false))
+  force = vec3(degrees.to_radians().sin(), 0.0, degrees.to_radians().cos())
+  craft = craft_with([Thruster { at: -force, force }])
+  expect craft.flies_straight(craft.motion([full_throttle])) == is_straight
+}
+
 test "turning the engines down or off isn't a cure" {
   craft = craft_with([rear_engine(0.5, 0.0)])
   expect not craft.is_steady(craft.motion([each(0, 1, 1_000_000, 100_000_000)]))

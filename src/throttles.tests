@@ -163,3 +163,80 @@ test "settings are found for a ship of any size, shape, power and heading" (seed
     expect pushed.z >= 0.95 * forward
   }
 }
+
+// In each case, only one mix of the engines comes close.
+test "settings that use nearly all of a limit are found, with an engine at full power" {
+  pair = [rear_engine(-1.0, 0.0), rear_engine(1.0, 0.0)]
+  (craft, is_straight) = each(
+    (craft_at(vec3(0.3, each(5e-5, 6e-5, 6.9e-5), 0.0), pair), true),
+    (craft_with([rear_engine(each(0.03, 0.034), 0.0), side_engine(2.0, 20_000.0)]), true),
+    (
+      craft_with([rear_engine(each(0.04, 1.7, 1.95, 1.995), 0.0), side_engine(2.0, 20_000.0)]),
+      false,
+    ),
+  )
+
+  throttles = suggest(craft) else panic("no settings were found")
+  expect throttles.max() == full_throttle
+  expect craft.flies_straight(craft.motion(throttles)) == is_straight
+  expect plain_turn(craft.body, craft.thrusters, fractions(throttles)) <= 1.0
+}
+
+test "the slide is kept within its limit toward any side" {
+  bearing = F64(each(0..24)) * pi / 12.0
+  slanted = Thruster {
+    at: vec3(0.0, 0.0, 0.0),
+    force: vec3(bearing.cos(), bearing.sin(), 5.0) * 2000.0,
+  }
+
+  craft = craft_with([rear_engine(0.0, 0.0), slanted])
+  throttles = suggest(craft) else panic("no settings were found")
+
+  // At a degree of slide, the slanted engine is at 9.56%.
+  motion = craft.motion(throttles)
+  expect craft.flies_straight(motion) and motion.force.z >= 0.95 * 10_956.0
+}
+
+test "nothing is offered that spins, slides over 45° or keeps under 1% of the thrust" {
+  expect suggest(craft_at(vec3(0.3, 7.1e-5, 0.0), [rear_engine(-1.0, 0.0), rear_engine(1.0, 0.0)]))
+    is none
+  expect suggest(craft_with([rear_engine(2.05, 0.0), side_engine(2.0, 20_000.0)])) is none
+  expect suggest(craft_with([rear_engine(-1.0, 0.0, 45.0), rear_engine(1.0, 0.0)])) is none
+  expect suggest(craft_with([rear_engine(-1.0, 0.0, 55.0), rear_engine(1.0, 0.0)])) is not none
+}
+
+test "a little thrust is given up to leave almost no spin, but not a lot" {
+  // Only the second engine is out of line, and the ship is just steady with it on.
+  (thrust, setting) = each((400.0, 0.0), (700.0, 1.0))
+  engines = [rear_engine(0.0, 0.0), rear_engine(1.2 / thrust, 0.0, thrust)]
+  settings = fractions(suggest(craft_with(engines)) else panic("no settings were found"))
+  expect settings[0] == 1.0 and settings[1].is_near(setting, 0.01)
+}
+
+// The ship is put out of line until the planted settings use most of the limits on spin and slide.
+test "settings are found when the best ones still leave some spin and slide" (seed: u32) {
+  var rng = random.new(seed)
+  for _ in 0..20 {
+    reach = vec3(2.0, 2.0, 4.0)
+    lumps =
+      plain.body_of(List.filled_by(8, _ => Weight { mass: 125.0, at: in_box(edit rng, reach) }))
+    engines = List.filled_by(2 + rng.below(3), _ => {
+      rear_engine(4.0 * rng.float() - 2.0, 0.0, between(edit rng, 3000.0, 30_000.0))
+    })
+
+    planted = engines.map(_ => 0.2 + 0.8 * rng.float())
+    forces = List.filled_by(engines.size, index => engines[index].force.z * planted[index])
+    middle = List.filled_by(engines.size, index => engines[index].at.x * forces[index]).sum()
+      / forces.sum()
+    share = forces.sum() / engines.sum(engine => engine.force.z)
+    turn_per_meter = plain_turn(Body { ..lumps, center: vec3(middle, 1.0, 0.0) }, engines, planted)
+    ship = Body { ..lumps, center: vec3(middle, 0.97 * rng.float() * share / turn_per_meter, 0.0) }
+    (tilt, bearing) = ((0.97 * rng.float()).to_radians(), 7.0 * rng.float())
+    nose = vec3(tilt.sin() * bearing.cos(), tilt.sin() * bearing.sin(), tilt.cos())
+
+    craft = Craft.of(ship, nose, engines) else panic("the figures are ordinary")
+    throttles = suggest(craft) else panic("no settings were found")
+    expect plain_turn(ship, engines, fractions(throttles)) <= 1.0
+    expect craft.motion(throttles).force.z >= 0.95 * forces.sum()
+  }
+}
