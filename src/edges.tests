@@ -1,5 +1,6 @@
 import random
 import vectors { vec3 }
+import ./grids { tidied }
 import ./obj
 import ./prisms { outlines_as_obj, starting_at }
 import ./shapes { Face, ball, box, cube, inside_out, mesh_of }
@@ -76,18 +77,6 @@ test "an open edge across the notch of a V is counted, whichever corner is liste
   (right, notch, left) = (vec3(4.0, 1.0, 0.0), vec3(0.0, 0.5, 0.0), vec3(-4.0, 1.0, 0.0))
   v = starting_at([right, notch, left, vec3(0.0, -1.0, 0.0)], each(0..4))
   expect counts_in_obj([v, [left, notch, right]]) == [(:open, 3)]
-}
-
-// Drops repeated corners and spikes of no width, until there are none.
-fn tidied(take outline: List<Int>) -> List<Int> {
-  for index in 0..outline.size {
-    (before, after) = ((index + outline.size - 1) % outline.size, (index + 1) % outline.size)
-    if outline[before] == outline[index] or outline[before] == outline[after] {
-      return tidied(outline[..index] + outline[index + 1..])
-    }
-  }
-
-  outline
 }
 
 test "the counts are of the edges that were drawn, for faces of any shape" (seed: u32) {

@@ -1,6 +1,8 @@
 // These tests run the real main on a simulated machine.
+import random
 import vectors { vec3 }
 import server/scenarios { CommandResult, run_command, write_file }
+import ./grids { any_grid, plain_open_edges }
 import ./shapes { as_binary_stl, as_obj, as_text_stl, box, cube, inside_out }
 
 const parts = `
@@ -91,6 +93,28 @@ test "an open part is named with its edge count, and the ship gets no figures" w
 
       `
     expect run_command("ship") == CommandResult { exit_code: 1, stdout }
+  })
+}
+
+// This covers the readers too, where the proofs about open edges begin only after them.
+test "the printed count of open edges is that of the file" (seed: u32) with scenarios {
+  var rng = random.new(seed)
+  var grid = any_grid(edit rng)
+  for _ in 0..rng.below(3) { _ = grid.faces.remove(rng.below(grid.faces.size)) }
+  for edit point in grid.vertices { point = point.to_f32().to_f64() }
+  polygons = grid.faces.map(face => face.map(corner => grid.vertices[corner]))
+  triangles = grid.triangles().map(face => face.map(corner => corner))
+  with_ship(() => {
+    write_file("ship/hull.obj", grid.as_obj())
+    write_file("ship/hull.stl", as_binary_stl(grid.triangles()))
+    for (name, faces) in [("hull.obj", polygons), ("hull.stl", triangles)] {
+      write_file("ship/ship.json", ship_json(parts.replace("hull.stl", name), engines))
+      (ran, count) = (run_command("ship"), plain_open_edges(faces))
+      expect ran.stderr == "" and ran.stdout.contains("open edge") == (count > 0)
+      if count == 0 { continue }
+      expect ran.stdout.contains("\n\"hull\" has {count} open edge") and ran.exit_code == 1
+      expect not ran.stdout.contains("Mass")
+    }
   })
 }
 

@@ -90,6 +90,20 @@ test "a V that's flat but for rounding to millimeters is measured, from any corn
   expect volume_between(back, front, each(0..4)).is_near(8.0, 0.003)
 }
 
+test "a V that's warped into a fold is refused only past 1% of its size" {
+  back: List<Vec> = [
+    vec3(4.0, 1.0, 0.0),
+    vec3(0.0, -1.0, 0.0),
+    vec3(-4.0, 1.0, 0.0),
+    vec3(0.0, -0.5, 0.0),
+  ]
+  var front = back.map(corner => corner + vec3(0.0, 0.0, 4.0))
+  front[3].z += 0.07
+  expect volume_between(back, front, 1) succeeds
+  front[3].z += 0.03
+  expect volume_between(back, front, 1) fails :inside_out_piece(_)
+}
+
 test "a prism has the plain version's figures, whatever its faces and its rounding" (seed: u32) {
   var rng = random.new(seed)
   exact = prism(edit rng)
