@@ -97,11 +97,7 @@ inline fn add_face(
   proved require every triangle in fan { has_three_corners(triangle) }
   claim sides == old sides + face_sides(fan)
 
-  if fan.size == 1 {
-    proof a_triangle_has_its_three_sides(fan[0])
-    prove fan == [fan[0]]
-    return fans.add_outline(fan, edit sides)
-  }
+  if fan.size == 1 { return fans.add_outline(fan, edit sides) }
 
   outline.clear()
   fans.add_outline(fan, edit outline)
@@ -128,8 +124,6 @@ fn list_sides(surface: Mesh) -> List<Side> {
   var sides = List<Side>(), outline = List<Side>(), kept = List<Side>()
   sides.reserve(3 * surface.triangles.size)
   for face in 0..surface.face_count() {
-    invariant sides == sides_to(surface, face)
-
     add_face(surface.fan(face), edit sides, edit outline, edit kept)
   }
 
@@ -146,7 +140,6 @@ pub fn find_faults(surface: Mesh) -> List<FaultyEdges> {
   var found = List<FaultyEdges>()
   for done, fault in [Fault.open, :branched, :flipped] {
     invariant every edges in found { edges.count == edge_count(surface, edges.fault) > 0 }
-    invariant every edges in found { is_example(surface, edges.example, edges.fault) }
     invariant every kind: Fault {
       found.count(edges => edges.fault == kind)
         == Int(Int(kind) < done and edge_count(surface, kind) > 0)
@@ -156,7 +149,6 @@ pub fn find_faults(surface: Mesh) -> List<FaultyEdges> {
     first = mismatches.first_where(one => has_kind(one, fault)) else continue
     count = mismatches.count(one => has_kind(one, fault))
     example = (surface.points[first.lower], surface.points[first.higher])
-    prove has_fault(sides_of(surface), first.lower, first.higher, fault)
     found.push(FaultyEdges { fault, count, example })
   }
 
@@ -186,10 +178,6 @@ pub proof fn a_triangle_has_its_three_sides(triangle: Triangle) {
   spec (a, b, c) = (triangle[0], triangle[1], triangle[2])
   claim face_sides([triangle]) == [(a, b), (b, c), (c, a)]
   claim fans.outline_to([triangle], 1) == [(a, b), (b, c), (c, a)]
-
-  prove without_spikes([(a, b)]) == [(a, b)]
-  prove without_spikes([(a, b), (b, c)]) == [(a, b), (b, c)]
-  prove without_spikes([(a, b), (b, c), (c, a)]) == [(a, b), (b, c), (c, a)]
 }
 
 // The seams of a fan aren't edges, and no side that was drawn is lost, whatever the face's shape.
@@ -201,10 +189,6 @@ pub proof fn a_polygon_has_the_sides_that_were_drawn(corners: [u32], fan: [Trian
   last = corners.size - 1
   the_outline_is_the_path(corners, fan, fan.size - 1)
   a_path_has_no_spikes(corners, last)
-  drawn = path_to(corners, last) + [(corners[last], corners[0])]
-  prove fans.outline_to(fan, fan.size) == drawn
-  prove drawn[..drawn.size - 1] == path_to(corners, last)
-  prove without_spikes(drawn) == drawn
 }
 
 spec fn are_different(corners: [u32]) -> Bool {

@@ -32,8 +32,6 @@ pub inline fn add_outline(fan: [Triangle], edit sides: List<Side>) {
   claim sides == old sides + outline_to(fan, fan.size)
 
   for index, [hub, from, to] in fan {
-    invariant sides == old sides + outline_to(fan, index)
-
     if index == 0 or not is_seam(fan[index - 1], fan[index]) { sides.push((hub, from)) }
     sides.push((from, to))
     if index == fan.size - 1 or not is_seam(fan[index], fan[index + 1]) { sides.push((to, hub)) }

@@ -66,16 +66,11 @@ inline fn Layout.fits_rows(self, window: [u8], rows: Int) -> Bool {
     invariant every lane in 0..64 { (excess[lane] == 0) == @allows_lane(window, lane, row) }
 
     for k in 0..64 {
-      invariant every lane in 0..64 {
-        (excess[lane] == 0) == @allows_lane(window, lane, row + Int(lane < k))
-      }
-
       at = 64 * row + k
       excess[k] |= (window[lead + at] -% @low[at]).saturating_sub(@span[at])
     }
   }
 
-  proof lanes_cover_the_rows(self, window, rows)
   masks.bitmask_x64(k => excess[k] == 0) == u64.max_value()
 }
 
@@ -167,8 +162,6 @@ inline fn values_of(digits: [u8], keep: u64, sign: i8) -> [i32; group_size] {
   }
 
   for k in 0..64 {
-    invariant every done in 0..k { twos[done] == pair_at(kept, 2 * done) }
-
     twos[k] = i16((kept.load_le16(2 * k) *% 0x0a01) >> 8)  // 10 × one + the next
   }
 
@@ -181,7 +174,6 @@ inline fn values_of(digits: [u8], keep: u64, sign: i8) -> [i32; group_size] {
 
     proof pairs_make_the_number(kept, 8 * k, digits.load_le64(8 * k), keep)
     prove fours[2 * k] == 100 * pair_at(kept, 8 * k) + pair_at(kept, 8 * k + 2)
-    prove fours[2 * k + 1] == 100 * pair_at(kept, 8 * k + 4) + pair_at(kept, 8 * k + 6)
     prove narrow[2 * k] == fours[2 * k] and narrow[2 * k + 1] == fours[2 * k + 1]
     values[k] = (i32(narrow[2 * k]) * 10_000 + i32(narrow[2 * k + 1])) *% i32(sign)
   }

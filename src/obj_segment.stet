@@ -136,8 +136,6 @@ inline fn row_end(batch: Batch, start: Size, count: Size) -> Size {
   claim every line in start..result - 1 { steps_on(batch, line, 4) }
 
   for line in start..count by group_size {
-    invariant every earlier in start..min(line, count - 1) { steps_on(batch, earlier, 4) }
-
     var misses = [i32(0); group_size]
     for corner in 0..4 {
       invariant every lane in 0..group_size {
@@ -145,21 +143,10 @@ inline fn row_end(batch: Batch, start: Size, count: Size) -> Size {
       }
 
       numbers = batch.numbers[corner][line..line + group_size + 1]
-      for k in 0..group_size {
-        invariant every lane in 0..group_size {
-          misses[lane] != 0 or steps_on(batch, line + lane, corner + Int(lane < k))
-        }
-
-        misses[k] |= (numbers[k + 1] -% numbers[k]) ^ 1
-      }
+      for k in 0..group_size { misses[k] |= (numbers[k + 1] -% numbers[k]) ^ 1 }
     }
 
     breaks = masks.bitmask_x16(k => misses[k] != 0)
-    prove every later in line..line + min(breaks.trailing_zeros(), group_size) {
-      steps_on(batch, later, 4)
-    } by {
-      prove misses[later - line] == 0
-    }
 
     if breaks != 0 { return min(line + breaks.trailing_zeros() + 1, count) }
   }

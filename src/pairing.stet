@@ -99,7 +99,6 @@ pub fn find_mismatches(sides: [Side], point_count: Size) -> List<Mismatch> {
   Groups { starts, codes } = group_sides(sides, point_count)
   var found = List<Mismatch>(), tallies = List.filled(2 * point_count, u32(0))
   for point in 0..point_count {
-    invariant every tally in tallies { tally == 0 }
     invariant every one in found { is_right(one, sides, point_count) }
     invariant every lower: Int, higher: Int {
       mentions(found, lower, higher) == Int(lower < point and is_mismatched(sides, lower, higher))
@@ -140,20 +139,13 @@ inline fn add_mismatches(
       == mentions(old found, point, higher) + Int(point == lower and is_uneven(group, higher))
   }
 
-  for done, code in group {
-    invariant every one in 0..tallies.size { tallies[one] == tally_of(group[..done], one) }
-    invariant every one in group[..done] { one < tallies.size }
-
-    tallies[code] += 1
-  }
+  for code in group { tallies[code] += 1 }
 
   for done, code in group {
     invariant every one in 0..tallies.size {
       tallies[one] == if is_seen(group, done, one / 2) { 0 } else { tally_of(group, one) }
     }
 
-    invariant (old found).is_prefix_of(found)
-    invariant every at in (old found).size..found.size { is_tallied(found[at], group, lower) }
     invariant every point: Int, higher: Int {
       mentions(found, point, higher)
         == mentions(old found, point, higher)
@@ -176,7 +168,6 @@ pub fn unpaired(sides: [Side], point_count: Size) -> List<Side> {
   var left = List<Side>()
   found = find_mismatches(sides, point_count)
   for done, Mismatch { lower, higher, upward, downward } in found {
-    invariant are_among(left, point_count)
     invariant every from: Int, to: Int {
       if from < to {
         surplus(left, from, to) == mentions(found[..done], from, to) * surplus(sides, from, to)

@@ -107,7 +107,6 @@ fn add_remarks(edit out: Text, one: Surveyed) {
   name = quoted(one.part.name)
   lines = remarks(one)
   for done, remark in lines {
-    invariant (old out).bytes.is_prefix_of(out.bytes)
     invariant if one.finding is :flawed(:unclosed(faults)) {
       every found in faults[..done] {
         found.fault is not :open or out.bytes.contains(open_edges_line(one, found))
@@ -118,10 +117,6 @@ fn add_remarks(edit out: Text, one: Surveyed) {
     out.add("{name} {remark}\n")
     prove if one.finding is :flawed(:unclosed(faults)) and faults[done].fault is :open {
       appears_at(out.bytes, open_edges_line(one, faults[done]), before.size)
-    }
-
-    prove every phrase: List<u8> {
-      if before.contains(phrase) { out.bytes.contains(phrase) }
     }
   }
 }

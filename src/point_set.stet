@@ -100,6 +100,7 @@ inline fn slot_for(slots: [u32], points: [Vec], point: Vec) -> Int {
 
   var slot = first_slot(point, slots.size)
   while slots[slot] != 0 and points[slots[slot] - 1] != point {
+    // No slot that it has passed could have held the point.
     invariant has_passed(slots, points, point, slot)
 
     slot = next_slot(slot, slots.size)
@@ -127,10 +128,7 @@ fn table_of(points: [Vec], size: Size) -> List<u32> {
     invariant is_table_of(slots, points, index)
 
     slot = slot_for(slots, points, point)
-    prove identical(point, normalized(point))
     proof equal_just_if_identical(point)
-    prove slots[slot] == 0
-    proof filling_adds_a_point(slots, points, index, slot)
     slots[slot] = u32(index + 1)
   }
 
@@ -147,14 +145,11 @@ pub inline fn PointSet.add(edit self, place: Vec) -> u32 {
 
   point = place + 0.0  // This turns -0 into 0, so that the two have one hash.
   slot = slot_for(@slots, @points, point)
-  prove identical(point, normalized(place))
   proof equal_just_if_identical(place)
   if @slots[slot] != 0 { return @slots[slot] - 1 }
 
   if not point.is_finite() { fail BuildError.not_finite }
   proof normalized_is_usual(place)
-  proof a_free_slot_means_new(@slots, @points, point, slot)
-  proof a_new_point_can_wait(@slots, @points, point)
   proof filling_adds_a_point(@slots, @points + [point], @points.size, slot)
   count = @points.size + 1
   if count > 3 * max_triangles { fail BuildError.too_many }

@@ -113,7 +113,6 @@ pub spec fn PointStore.place(self, number: Int) -> Vec { normalized(@point(numbe
 pub fn PointStore.of(take sheets: List<Sheet>) -> PointStore {
   var pages = List<Page>(), hints = List<u32>(), start: u32 = 0
   for sheet in take sheets {
-    invariant are_in_order(pages) and are_hints(hints, pages)
     invariant hints.size * hint_spacing >= start and every page in pages { page.end <= start }
 
     end = start + u32(sheet.count())
@@ -130,11 +129,7 @@ inline fn PointStore.page_of(self, point: u32) -> read Page {
   claim @pages.first_where(page => point < page.end) is some(page) and identical(page, result)
 
   var index = Int(@hints[point / hint_spacing])
-  while point >= @pages[index].end {
-    invariant every page in 0..index { @pages[page].end <= point }
-
-    index += 1
-  }
+  while point >= @pages[index].end { index += 1 }
 
   @pages[index]
 }
@@ -235,10 +230,6 @@ pub inline fn PointStore.copy_points<n>(self, first: u32, count: Size, edit axes
     :singles(columns) => columns.copy_points(index, count, edit axes)
     :doubles(columns) => columns.copy_points(index, count, edit axes)
   }
-
-  prove every at in 0..count { identical(@point(first + at), page.sheet.point(index + at)) } by {
-    a_point_is_on_its_page(self, page, index + at)
-  }
 }
 
 inline fn Columns.copy_points<T: Coordinate + Plain, n>(
@@ -252,13 +243,7 @@ inline fn Columns.copy_points<T: Coordinate + Plain, n>(
     identical(vec3(axes[0][at], axes[1][at], axes[2][at]), @point(first + at))
   }
 
-  spec var done = 0
   @each_row(first, count, (at, x, y, z) => {
-    invariant min(done, count) <= n and every k in 0..min(done, count) {
-      identical(vec3(axes[0][k], axes[1][k], axes[2][k]), @point(first + k))
-    }
-
-    spec done += row_size
     axes[0][at..at + row_size].copy_from(x)
     axes[1][at..at + row_size].copy_from(y)
     axes[2][at..at + row_size].copy_from(z)
@@ -387,7 +372,6 @@ pub simd fn PointStore.make_quads(self, one: u32, other: u32, count: Size) -> Bo
   prove every quad in 0..count {
     if is_sound { @is_quad(one + quad, other + quad) }
   } by {
-    prove is_stored_quad(left.sheet, i + quad, right.sheet, j + quad)
     a_stored_quad_is_a_quad(self, left, one + quad, right, other + quad)
   }
 

@@ -138,9 +138,6 @@ simd fn Pattern.follow(
 
   var at: Size = 0
   for count in known..limit {
-    invariant at == (count - known) * quad_size
-    invariant every quad in 0..count - known { @holds_at(records, quad * quad_size) }
-
     window = records[at..at + window_size]
     for line in 0..2 { records.prefetch(at + 1024 + 64 * line) }
     if not @fits(window) { return count }
@@ -183,12 +180,6 @@ spec fn has_bits(points: Columns<F32>, point: Int, bits: Bits) -> Bool {
     and is_same(points.x[point], F32.from_bits(u32.wrap(bits.0)) + 0.0)
     and is_same(points.y[point], F32.from_bits(u32.wrap(bits.0 >> 32)) + 0.0)
     and is_same(points.z[point], F32.from_bits(bits.1) + 0.0)
-}
-
-proof fn bits_are_numbers(records: [u8], at: Size) {
-  require at + 12 <= records.size
-  claim u32.wrap(records.load_le64(at)) == records.load_le32(at)
-  claim u32.wrap(records.load_le64(at) >> 32) == records.load_le32(at + 4)
 }
 
 // True if this point has the three numbers at this offset.
@@ -249,7 +240,6 @@ inline fn Reader.add_point(edit self, record: [u8], at: Size) -> u32 {
   claim @has_point(result, record, at) and @keeps_points_of(old self)
 
   bits = bits_at(record, at)
-  proof bits_are_numbers(record, at)
   slot = @slot_for(bits)
   if @slots[slot].entry != 0 { return @slots[slot].entry - 1 }
 
@@ -339,7 +329,6 @@ simd fn Reader.add_rail(edit self, rail: Rail, count: Size) -> u32 {
   @points.x.extend(x)
   @points.y.extend(y)
   @points.z.extend(z)
-  proof bits_are_numbers(rail, 0)
   @fill_slot(slot, bits_at(rail, 0), first)
   first
 }

@@ -203,8 +203,9 @@ fn Outline.join_loose_ends(edit self, lowest: u32) -> List<Side> {
   var firsts = List<u32>(), sides = List<Side>()
   loose = @sides.take()
   for done, (from, to) in loose {
-    invariant @follows(old self) and sides.size == done
-    invariant every at, side in sides { @is_renumbered(side, loose[at], lowest) }
+    // Each new side runs between the same two places as the one that it replaces.
+    invariant sides.size == done
+      and every at, side in sides { @is_renumbered(side, loose[at], lowest) }
 
     start = @join(from, lowest, edit firsts)
     end = @join(to, lowest, edit firsts)

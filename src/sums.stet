@@ -97,6 +97,7 @@ simd fn Sweep.add_up(edit self, count: Size) {
   var running = [0.0; batch_size / mark_spacing]
   origin = @origin
   for mark in 0..count / mark_spacing {
+    // Each lane has had its triangles in the plain version's order.
     invariant are_totals(totals, @source, @block_start(), @done + mark_spacing * mark)
 
     // The areas are added one at a time, and a mark late, so that nothing waits for their roots.
@@ -128,9 +129,7 @@ simd fn Sweep.add_up(edit self, count: Size) {
       terms[7][k] = d * (a.y * a.z + b.y * b.z + c.y * c.z + s.y * s.z)
       terms[8][k] = d * (a.z * a.x + b.z * b.x + c.z * c.x + s.z * s.x)
       terms[9][k] = d * (a.x * a.y + b.x * b.y + c.x * c.y + s.x * s.y)
-      prove every row in 0..10 { identical(terms[row][k], @source.term(@done + at, row)) } by {
-        cases row
-      }
+      prove every row in 0..10 { identical(terms[row][k], @source.term(@done + at, row)) }
     }
 
     spec before = totals
@@ -253,10 +252,6 @@ inline fn weave(evens: [F64], odds: [F64], count: Size, edit out: [F64]) {
   (first, second) = (evens[..size], odds[..size])
   edit woven = out[..2 * size]
   for group in 0..size / 8 {
-    invariant every at in 0..16 * group {
-      identical(woven[at], if at % 2 == 0 { first[at / 2] } else { second[at / 2] })
-    }
-
     var both = [0.0; 16]
     for k in 0..8 { both[k] = first[8 * group + k] }
     for k in 0..8 { both[8 + k] = second[8 * group + k] }
@@ -286,21 +281,11 @@ simd fn Sweep.add_quads(
   prove has_rail(@rails[1], points, rails.down + first, count + 1)
   for corner in 0..3 {
     invariant are_laid_out(@batch, @source, @done, @waiting)
-    invariant every earlier in 0..corner {
-      every axis in 0..3 {
-        is_row(@batch, @source, earlier, axis, @done, @waiting + 2 * count)
-      }
-    }
 
     (even, even_step) = rails.locate(strip.pair[0][corner])
     (odd, odd_step) = rails.locate(strip.pair[1][corner])
     for axis in 0..3 {
       invariant are_laid_out(@batch, @source, @done, @waiting)
-      invariant every earlier in 0..corner {
-        every other in 0..3 {
-          is_row(@batch, @source, earlier, other, @done, @waiting + 2 * count)
-        }
-      }
 
       invariant every earlier in 0..axis {
         is_row(@batch, @source, corner, earlier, @done, @waiting + 2 * count)
@@ -323,8 +308,6 @@ simd fn Sweep.add_quads(
           corner,
         )
       }
-
-      prove is_row(@batch, @source, corner, axis, @done, @waiting + 2 * count)
     }
   }
 

@@ -155,7 +155,6 @@ simd fn Surface.add(edit self, strips: [Strip]) {
   var is_face_open = false
   spec var done: [Member] = []
   for position, strip in strips {
-    invariant done == members_of(strips[..position])
     invariant has_added(self, old self, done, is_face_open)
 
     var rest = strip
@@ -172,16 +171,13 @@ simd fn Surface.add(edit self, strips: [Strip]) {
         for index in 0..Int(front.triangle_count) {
           invariant has_added(self, old self, done + front.members_to(index), is_face_open)
 
-          proof adding_one(@points, done, front, index)
           @add_one(front, index, edit is_face_open)
         }
       }
 
       spec done = done + front.members()
       if front.triangle_count == rest.triangle_count { break }
-      spec whole = rest.members()
       rest = rest.quads(front.quad_count(), rest.quad_count() - front.quad_count())
-      prove whole == front.members() + rest.members()
     }
   }
 }

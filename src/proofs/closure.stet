@@ -32,9 +32,6 @@ proof fn removing_a_side(sides: [Side], at: Int, from: Int, to: Int) {
   require 0 <= at < sides.size
   claim runs(sides.without(at), from, to)
     == runs(sides, from, to) - Int(sides[at].0 == from and sides[at].1 == to)
-
-  prove sides == sides[..at] + [sides[at]] + sides[at + 1..]
-  prove sides.without(at) == sides[..at] + sides[at + 1..]
 }
 
 proof fn balanced_sides_cancel(sides: [Side], numbering: Numbering, edge: Edge) {
@@ -44,16 +41,13 @@ proof fn balanced_sides_cancel(sides: [Side], numbering: Numbering, edge: Edge) 
 
   if sides.last() is some((from, to)) {
     rest = sides[..sides.size - 1]
-    prove sides == rest + [(from, to)]
     if from == to {
       balanced_sides_cancel(rest, numbering, edge)
     } else {
       prove surplus(sides, from, to) == 0 and runs(rest, to, from) > 0
       if rest.find_where(side => side.0 == to and side.1 == from) is some(back) {
         prove every one: Int, other: Int { surplus(rest.without(back), one, other) == 0 } by {
-          prove surplus(sides, one, other) == 0
           removing_a_side(rest, back, one, other)
-          removing_a_side(rest, back, other, one)
         }
 
         sum_without(rest, back, side => step(numbering, side.0, side.1, edge))
@@ -65,20 +59,11 @@ proof fn balanced_sides_cancel(sides: [Side], numbering: Numbering, edge: Edge) 
 
 spec fn turned(sides: [Side]) -> [Side] { sides.map(side => (side.1, side.0)) }
 
-proof fn turning_negates(sides: [Side], numbering: Numbering, edge: Edge) {
-  claim flow(turned(sides), numbering, edge) == -flow(sides, numbering, edge)
-}
-
 // Canceling by number is sound whatever places the numbers stand for.
 pub proof fn same_surplus_same_flow(one: [Side], other: [Side], numbering: Numbering) {
   require every from: Int, to: Int { surplus(one, from, to) == surplus(other, from, to) }
   claim every edge: Edge { flow(one, numbering, edge) == flow(other, numbering, edge) } by {
-    prove every from: Int, to: Int { surplus(one + turned(other), from, to) == 0 } by {
-      prove surplus(turned(other), from, to) == -surplus(other, from, to)
-    }
-
     balanced_sides_cancel(one + turned(other), numbering, edge)
-    turning_negates(other, numbering, edge)
   }
 }
 
@@ -88,11 +73,6 @@ proof fn flow_is_surplus(sides: [Side], places: [Vec], from: Int, to: Int) {
 
   spec edge = Edge { from: places[from], to: places[to] }
   claim flow(sides, :listed(places), edge) == surplus(sides, from, to)
-
-  prove every side in sides {
-    step(:listed(places), side.0, side.1, edge)
-      == Int(side.0 == from and side.1 == to) - Int(side.0 == to and side.1 == from)
-  }
 }
 
 spec fn turn(numbering: Numbering, triangle: Triangle, edge: Edge) -> Int {
@@ -130,7 +110,6 @@ proof fn ends_cancel(outline: [Side], numbering: Numbering, edge: Edge) {
 
   if outline.size >= 2 {
     middle = outline[1..outline.size - 1]
-    prove outline == [outline[0]] + middle + [outline[outline.size - 1]]
     ends_cancel(middle, numbering, edge)
   }
 }
@@ -182,22 +161,7 @@ proof fn no_faults_just_if_balanced(joined: Mesh) {
   }
 
   if every fault: Fault { edges.edge_count(joined, fault) == 0 } {
-    prove every from: Int, to: Int { surplus(sides, from, to) == 0 } by {
-      (one, other) = (min(from, to), max(from, to))
-      if 0 <= one < other < size {
-        prove not edges.has_fault(sides, one, other, :open)
-        prove not edges.has_fault(sides, one, other, :branched)
-        prove not edges.has_fault(sides, one, other, :flipped)
-      }
-    }
-  }
-
-  if is_balanced(sides) {
-    prove every fault: Fault, one: Int, other: Int {
-      not edges.has_fault(sides, one, other, fault)
-    } by {
-      prove surplus(sides, one, other) == 0
-    }
+    prove every from: Int, to: Int { surplus(sides, from, to) == 0 }
   }
 }
 

@@ -94,12 +94,6 @@ proof fn mismatches_are_faults(surface: Mesh, found: [Mismatch], fault: Fault) {
     } by {
       prove pairing.mentions(found, lower, higher)
         == Int(pairing.is_mismatched(sides, lower, higher))
-      prove count_in_cell(found, fault, lower, higher)
-        == if has_fault(sides, lower, higher, fault) {
-          pairing.mentions(found, lower, higher)
-        } else {
-          0
-        }
     }
   }
 
@@ -119,8 +113,5 @@ proof fn a_path_has_no_spikes(corners: [u32], last: Int) {
   claim without_spikes(path_to(corners, last)) == path_to(corners, last)
   decreases last
 
-  if last > 0 {
-    a_path_has_no_spikes(corners, last - 1)
-    prove path_to(corners, last)[..last - 1] == path_to(corners, last - 1)
-  }
+  if last > 0 { a_path_has_no_spikes(corners, last - 1) }
 }

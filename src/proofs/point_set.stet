@@ -14,9 +14,6 @@ proof fn equal_to_usual(other: Vec, place: Vec) {
   require is_usual(other)
   claim (other == normalized(place)) == identical(other, normalized(place))
 
-  prove identical(normalized(place), place + 0.0) and identical(normalized(other), other + 0.0)
-  prove other.is_finite() and identical(other + 0.0, other)
-
   equal_numbers(other.x, place.x)
   equal_numbers(other.y, place.y)
   equal_numbers(other.z, place.z)
@@ -26,7 +23,6 @@ proof fn equal_numbers(one: F64, other: F64) {
   require one.is_finite(), identical(one + 0.0, one)
   claim (one == other + 0.0) == identical(one, other + 0.0)
 
-  prove identical(other + 0.0 + 0.0, other + 0.0)
   prove (one == other + 0.0) == identical(one + 0.0, other + 0.0 + 0.0)
 }
 
@@ -34,20 +30,7 @@ proof fn normalized_is_usual(place: Vec) {
   require normalized(place).is_finite()
   claim is_usual(normalized(place)) and normalized(place) == normalized(place)
 
-  prove identical(normalized(place), place + 0.0)
-  prove identical(normalized(place + 0.0), place + 0.0 + 0.0)
   prove identical(place + 0.0 + 0.0, place + 0.0)
-}
-
-proof fn a_free_slot_means_new(slots: [u32], points: [Vec], point: Vec, slot: Int) {
-  require is_table_of(slots, points, points.size), has_passed(slots, points, point, slot)
-  require 0 <= slot < slots.size, slots[slot] == 0, point == point
-  claim every index in 0..points.size { not identical(points[index], point) }
-}
-
-proof fn a_new_point_can_wait(slots: [u32], points: [Vec], point: Vec) {
-  require is_table_of(slots, points, points.size)
-  claim is_table_of(slots, points + [point], points.size)
 }
 
 proof fn filling_adds_a_point(slots: [u32], points: [Vec], count: Int, slot: Int) {
@@ -55,12 +38,5 @@ proof fn filling_adds_a_point(slots: [u32], points: [Vec], count: Int, slot: Int
   require 0 <= slot < slots.size, slots[slot] == 0, has_passed(slots, points, points[count], slot)
   claim if count < u32.max_value() {
     is_table_of(slots.with_item_at(slot, u32(count + 1)), points, count + 1)
-  }
-
-  if count < u32.max_value() {
-    filled = slots.with_item_at(slot, u32(count + 1))
-    prove filled[slot] == count + 1
-    prove is_listed(filled, points[count], count)
-    prove every index in 0..count { is_listed(filled, points[index], index) }
   }
 }

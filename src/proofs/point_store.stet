@@ -41,11 +41,7 @@ proof fn widening_keeps_points_apart(left: Sheet, i: Int, right: Sheet, j: Int) 
       millionths_differ(a.z[i], b.z[j])
     }
 
-    if (left, right) is (:singles(a), :singles(b)) {
-      singles_differ(a.x[i], b.x[j])
-      singles_differ(a.y[i], b.y[j])
-      singles_differ(a.z[i], b.z[j])
-    }
+    if (left, right) is (:singles(a), :singles(b)) { singles_differ(a.x[i], b.x[j]) }
   }
 }
 

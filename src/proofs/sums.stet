@@ -106,9 +106,7 @@ proof fn adding_four(source: Source, row: Int, lane: Int, start: Int, end: Int) 
   claim identical(
     source.lane_total(row, lane, start, end + lanes),
     source.lane_total(row, lane, start, end) + source.term(end + lane, row),
-  ) by {
-    unfold source.lane_total(row, lane, start, end + lanes) 4
-  }
+  )
 }
 
 proof fn adding_a_mark(
@@ -128,7 +126,6 @@ proof fn adding_a_mark(
       identical(after[row][lane], source.lane_total(row, lane, start, end + mark_spacing))
     }
   } by {
-    adding_four(source, row, lane, start, end)
     adding_four(source, row, lane, start, end + lanes)
   }
 }
@@ -136,18 +133,6 @@ proof fn adding_a_mark(
 proof fn totals_are_the_block(totals: [Row; 10], source: Source, start: Int, end: Int) {
   require are_totals(totals, source, start, end)
   claim identical(sums_of(totals), source.block(start, end))
-
-  prove every row in 0..10 {
-    identical(total_of(totals[row]), source.total(row, start, end))
-  }
-}
-
-proof fn members_begin_alike(strips: [Strip], count: Int) {
-  require 0 <= count <= strips.size
-  claim members_of(strips[..count]).is_prefix_of(members_of(strips))
-  decreases strips.size
-
-  if count < strips.size { members_begin_alike(strips[..strips.size - 1], count) }
 }
 
 proof fn the_source_has_each_strip(surface: Surface, origin: Vec, position: Int) {
@@ -156,8 +141,6 @@ proof fn the_source_has_each_strip(surface: Surface, origin: Vec, position: Int)
   spec (strip, start) = (surface.strips[position], members_of(surface.strips[..position]).size)
   claim source_of(surface, origin).has_strip(strip, start)
   claim members_of(surface.strips[..position + 1]).size == start + strip.triangle_count
-
-  members_begin_alike(surface.strips, position + 1)
 }
 
 proof fn a_corner_is_on_its_rail(
@@ -174,6 +157,4 @@ proof fn a_corner_is_on_its_rail(
   spec number = Int(strip.pair[index % 2][corner])
   claim identical(source.corners(start + index)[corner], source.points.point(number + index / 2))
   claim 0 <= number - rails.up <= 1 or 0 <= number - rails.down <= 1
-
-  prove source.members[start + index] == strip.member(index)
 }

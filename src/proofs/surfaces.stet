@@ -6,22 +6,6 @@ proof fn half_of_a_quad_is_whole(points: PointStore, strip: Strip, rails: Rails,
   claim not is_collapsed(points, strip.member(index))
 }
 
-proof fn adding_one(points: PointStore, done: [Member], strip: Strip, index: Int) {
-  require index >= 0
-
-  spec (before, after) = (done + strip.members_to(index), done + strip.members_to(index + 1))
-  spec member = strip.member(index)
-  spec joins = member.joins and ends_open(points, before)
-  claim if is_collapsed(points, member) {
-    uncollapsed(points, after) == uncollapsed(points, before) and ends_open(points, after) == joins
-  } else {
-    uncollapsed(points, after) == uncollapsed(points, before) + [Member { ..member, joins }]
-      and ends_open(points, after)
-  }
-
-  prove after == before + [member] and after[..after.size - 1] == before
-}
-
 proof fn a_row_is_kept_whole(points: PointStore, done: [Member], strip: Strip, count: Int) {
   require count > 0, not strip.joins[0]
   require every index in 0..count { not is_collapsed(points, strip.member(index)) }
@@ -33,20 +17,10 @@ proof fn a_row_is_kept_whole(points: PointStore, done: [Member], strip: Strip, c
   decreases count
 
   if count > 1 { a_row_is_kept_whole(points, done, strip, count - 1) }
-  adding_one(points, done, strip, count - 1)
 }
 
 proof fn welding_one(before: Welder, after: Welder, done: [Member], strip: Strip, index: Int) {
   require index >= 0, before.holds(done + strip.members_to(index))
   require after.is_one_on_from(before, strip.member(index))
   claim after.holds(done + strip.members_to(index + 1))
-
-  members = done + strip.members_to(index)
-  prove done + strip.members_to(index + 1) == members + [strip.member(index)]
-  prove every at in 0..members.size {
-    ends_at(after.builder.face_ends, at) == ends_at(before.builder.face_ends, at)
-  }
-
-  prove members.size == 0
-    or ends_at(after.builder.face_ends, members.size) == not strip.member(index).joins
 }
