@@ -41,7 +41,9 @@ pub type Craft {
 
 // Returns none if a figure overflows or underflows, or no engine pushes forward.
 pub fn Craft.of(ship: Body, nose: Vec, thrusters: [Thruster]) -> Craft? {
-  claim if result is some(craft) { identical(craft.body, ship) }
+  claim if result is some(craft) {
+    identical((craft.body, craft.nose), (ship, nose)) and identical(craft.thrusters[..], thrusters)
+  }
 
   if not ship.is_in_range() { return none }
 

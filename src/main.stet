@@ -21,6 +21,9 @@ fn check_ship(folder: Path) -> Report {
 }
 
 fn main() -> u8 {
+  // Once it has a folder, it either writes a report or exits with 2.
+  claim cli.read<Options> failed _ or report.write returned _ or result == 2
+
   // It prints just the report, and the exit code says whether that's complete.
   claim every report.write(_, _) returned written {
     io.printed() == written.text.trim_end() + "\n"

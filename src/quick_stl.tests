@@ -1,4 +1,3 @@
-import arrays
 import random
 import vectors { vec3 }
 import ./grids { any_grid, read_from }
@@ -67,12 +66,14 @@ test "a number that isn't finite is seen anywhere in a row" {
 test "thousands of points that differ along just one axis stay apart, as the table grows" {
   (axis, count) = (each(0..3), 3000)
   var rng = random.new(1)
-  faces = List.filled_by(count, _ => arrays.map([0, 1, 2], _ => {
+  corners = List.filled_by(3 * count, _ => {
     var numbers = [1.0; 3]
     numbers[axis] = F64(rng.below(count))
     vec3(numbers[0], numbers[1], numbers[2])
-  }))
+  })
 
+  faces =
+    List.filled_by(count, face => [corners[3 * face], corners[3 * face + 1], corners[3 * face + 2]])
   file = as_binary_stl(faces)
   expect read_bytes(file)?.welded() == stl.read(file)
 }

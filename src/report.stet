@@ -174,10 +174,12 @@ fn add_flight(edit out: Text, craft: Craft, engines: [Engine]) {
   add_entry(edit out, "Throttles", describe_throttles(craft, engines))
 }
 
-spec fn is_whole_ship(craft: Craft, parts: [Surveyed]) -> Bool {
-  any tanks: Tanks {
-    survey.whole_ship(parts, tanks) is some(ship) and identical(craft.body, ship)
-  }
+spec fn is_whole_ship(craft: Craft, ship_design: Design, parts: [Surveyed]) -> Bool {
+  identical(craft.nose, ship_design.nose())
+    and identical(craft.thrusters, flight.thrusters_of(ship_design))
+    and any tanks: Tanks {
+      survey.whole_ship(parts, tanks) is some(ship) and identical(craft.body, ship)
+    }
 }
 
 const no_figures = "\nThe ship can't be balanced until every part has a volume.\n"
@@ -205,7 +207,7 @@ pub fn write(ship_design: Design, parts: [Surveyed]) -> Report {
   // spin.
   claim never uses percent except [describe_settings]
   claim before describe_settings(craft, engines, settings) {
-    is_whole_ship(craft, parts)
+    is_whole_ship(craft, ship_design, parts)
       and identical(engines, ship_design.engines[..])
       and settings.size == engines.size
       and (every throttle in settings { 0 <= throttle <= flight.full_throttle })
@@ -215,7 +217,7 @@ pub fn write(ship_design: Design, parts: [Surveyed]) -> Report {
   claim before describe_ballast(weight, _) {
     last ballast.suggest(craft, _) returned some(found)
       and identical(found, weight)
-      and is_whole_ship(craft, parts)
+      and is_whole_ship(craft, ship_design, parts)
       and ballast.steadies(craft, weight)
   }
 
