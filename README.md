@@ -67,24 +67,44 @@ within 1e-9 of themselves, the center within 1e-9 × L, and inertia within 1e-9 
 the longest side of the box around the part or ship. That's for parts that fill at least a
 ten-thousandth of L³. Thinner ones lose digits. The report rounds to about six digits.
 
-**Proved**
-- A part in which open or otherwise faulty edges were found gets no volume, and a ship gets mass
-  figures only if all of its parts do. Finding and counting the edges is only tested.
-- Whatever number the solver comes up with, it becomes a throttle from off to full power, and a
-  suggestion can hold no other kind.
+**Proved,** starting from the triangles that were read from a file. A proof covers the runs that end
+without a crash.
+- A part is refused for its edges just if it isn't [closed](src/closure.stet): between some two places,
+  more of its triangles' sides run one way than the other. The shortcut for rows of quads never changes
+  what a visit to every edge would find.
+- The counts of open and otherwise faulty edges are exact, as [a look at every pair of
+  points](src/edges.stet) gives them. Corners count as one just if they're in the same place, and the
+  edges of a face with no repeated corner are the sides that were drawn.
+- Such a part gets no figures, and the report has its name and its count of any open edges. Its ship
+  gets no totals and no advice, and the command prints that report and exits with 1. After a report,
+  the exit code is 0 just if every part was measured.
+- Packing triangles into strips leaves out those with two corners in one place, and no others. Every
+  long strip has the rails that the vector code needs.
+- The SIMD sums are, to the last bit, those of [adding a triangle at a time](src/plain_sums.stet) in
+  a fixed order. That the formulas are right, and their rounding within the tolerance, is only tested.
+- Suggested throttles are one for each engine, from off to full power, and each is written with its
+  exact value. Laying them out in the report is only tested.
+- Some steps of the fast readers: testing and converting the digits of an OBJ line, and checking that
+  an STL point which is shared has the numbers in the file. Reading as a whole is only tested.
 
-**Checked on every run.** Throttles and ballast are tried before they're suggested, and dropped unless
-they leave at most 0.02°/s² of spin, which is 1° in the first ten seconds. That this check can't be
-skipped is proved. The physics that it uses is only tested.
+**Checked on every run**
+- Throttles and ballast are tried on the whole ship before they're suggested, and dropped unless they
+  leave at most 0.02°/s² of spin, which is 1° in the first ten seconds. That the report can't skip this
+  check is proved. The physics that it uses is only tested.
+- The report is on just the parts that ship.json lists.
 
 **Only tested**
-- The tolerance, against [the plain version](src/plain.tests), on shapes of many sizes and slants.
-- The edge counts, against a look at every pair of points.
-- That both hold for concave faces from any first corner, and that rounding doesn't get a part refused.
-- That throttles are found when they exist, and that advice works with its numbers as they're printed.
+- That a file's faces are read as they're written. The fast readers are compared with plain ones, and
+  the printed count of open edges with one made from the file's faces.
+- That a sound ship is measured, and not refused for some other reason, such as rounding.
+- The tolerance, against [the plain version](src/plain.tests), on shapes of many sizes and slants, and
+  with concave faces from any first corner.
+- That throttles are found when they exist, for ships of 100 g to 10,000 tonnes, with engines of up to
+  10,000 times their weight. [NOTES.md](NOTES.md) says what the search can miss.
+- That advice works with its numbers as they're printed.
 - That ballast is on the part that it names and has the most leverage, on prisms with concave ends.
-- That the fast code gives exactly the answers of plain versions, on rows of quads that are sound or
-  spoiled. That covers reading files, pairing edges, the sums, and the searches for folds and ballast.
+- That the fast searches for folds and ballast give exactly the answers of plain versions, and that a
+  second piece is never overlooked.
 - Telling cavities from inside-out pieces, and refusing damaged files without a crash.
 
 ## Speed
