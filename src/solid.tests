@@ -3,7 +3,7 @@ import vectors { vec3 }
 import ./obj
 import ./plain
 import ./prisms { outlines_as_obj, prism, starting_at }
-import ./shapes { ball, box, cube, inside_out, surface_of, moved }
+import ./shapes { as_obj, ball, box, cube, inside_out, surface_of, moved }
 
 test "a closed mesh is measured, whichever way it faces" {
   right_way = measure(surface_of(cube(1.0, 3.0)))
@@ -22,6 +22,27 @@ test "nothing, and a sheet with two sides, get no volume" {
   expect measure(surface_of([])) fails :empty
   sheet = [[vec3(0.1, 0.2, 0.3), vec3(1.7, 0.1, 0.9), vec3(0.3, 2.1, 0.7)]]
   expect measure(surface_of(sheet + inside_out(sheet))) fails :flat
+}
+
+// A flat fin with a face on each side, at a slant, and rounded to six places.
+const fin = """
+  v 1.529684 1.576146 -0.419321
+  v 3.824211 2.966819 1.254351
+  v 3.824211 2.577401 2.175412
+  v 1.529684 0.797309 1.422801
+  f 1 2 3 4
+  f 4 3 2 1
+
+  """
+
+fn measure_obj(file: Str) -> Solid { measure(Surface.of(obj.read(file).whole)) }
+
+test "a slanted or a twisted fin with two sides gets no volume" {
+  expect measure_obj(each(fin, fin.replace("2.577401", "3.1"))) fails :flat
+}
+
+test "a fin with two sides doesn't cost a hull its volume" {
+  expect measure_obj(fin + as_obj(cube(-1.0, 1.0))).shape.mass == 8.0
 }
 
 test "foil and wire are solids, at any slant" {
