@@ -1,5 +1,6 @@
-import random
+import random { Rng }
 import vectors { vec3 }
+import ./grids { any_grid }
 import ./obj
 import ./plain
 import ./prisms { outlines_as_obj, prism, starting_at }
@@ -43,6 +44,61 @@ test "a slanted or a twisted fin with two sides gets no volume" {
 
 test "a fin with two sides doesn't cost a hull its volume" {
   expect measure_obj(fin + as_obj(cube(-1.0, 1.0))).shape.mass == 8.0
+}
+
+fn any_turn(edit rng: Rng) -> space.Quat<F64> {
+  space.Quat.from_rotation_vector(vec3(rng.float(), rng.float(), rng.float()) * 3.0)
+}
+
+// Some faces of a prism, or rows of quads, bent by any amount. Each has a back from any corner.
+fn bent_sheet(edit rng: Rng) -> List<List<Vec>> {
+  faces = if rng.below(4) == 0 {
+    grid = any_grid(edit rng)
+    grid.faces.map(face => face.map(corner => grid.vertices[corner]))
+  } else {
+    prism(edit rng).rounded(2 + rng.below(5)).outlines
+  }
+
+  bend = [0.0, 0.001, 0.3][rng.below(3)]
+  fronts = faces.last_items(1 + rng.below(faces.size)).map(face => {
+    face.map(p => p + vec3(p.y * p.z, p.z * p.x, p.x * p.y).map(n => n.sin()) * bend)
+  })
+
+  fronts + fronts.map(face => starting_at(face.reversed(), rng.below(face.size)))
+}
+
+// Flat panels in a zigzag, as an STL file has them. The two sides of each are split differently.
+fn split_sheet(edit rng: Rng) -> List<List<Vec>> {
+  (turn, places) = (any_turn(edit rng), 4 + rng.below(5))
+  var sheet = prisms.Drawing { outlines: [], skin: [] }, a = vec3(0.0, 0.0, 0.0)
+  for _ in 0..1 + rng.below(5) {
+    b = a + vec3(0.2 + rng.float(), rng.float() - 0.5, 0.0)
+    (c, d) = (b + vec3(0.0, 0.0, 2.0), a + vec3(0.0, 0.0, 2.0))
+    sheet.outlines.append([[a, b, c], [a, c, d], [d, c, b], [d, b, a]])
+    a = b
+  }
+
+  sheet.moved(point => turn.rotate(point)).rounded(places).outlines
+}
+
+test "a sheet with two sides has no volume, and makes no difference to a solid" (seed: u32) {
+  var rng = random.new(seed)
+  sheet = outlines_as_obj(if seed % 3 == 0 { split_sheet(edit rng) } else { bent_sheet(edit rng) })
+  expect measure_obj(sheet) fails :flat
+
+  hull = as_obj(each(cube(7.0, 9.0), inside_out(cube(7.0, 9.0))))
+  expect measure_obj(sheet + hull) == measure_obj(hull)
+}
+
+// Its rim is as sharp as a sheet's. The peak is over the middle, a side or a corner of the base.
+test "a pyramid is a solid, however low it is" (seed: u32) {
+  var rng = random.new(seed)
+  (turn, height) = (any_turn(edit rng), (0.1).powi(rng.below(6)))
+  base = [vec3(0.0, 0.0, 0.0), vec3(3.0, 0.0, 0.0), vec3(0.0, 2.0, 0.0)]
+  peak = each(vec3(1.0, 0.5, height), vec3(1.0, 0.0, height), vec3(3.0, 0.0, height))
+  sides = List.filled_by(3, index => [base[index], base[(index + 1) % 3], peak])
+  faces = moved(sides + inside_out([base]), point => turn.rotate(point))
+  expect (measure(surface_of(faces)).shape.mass / height).is_near(1.0, 1e-6)
 }
 
 test "foil and wire are solids, at any slant" {
