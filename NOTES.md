@@ -24,6 +24,9 @@ None.
 - A spike of no width in a face's outline has no edges. Neither it nor a line across a gap between two
   islands of a face takes ballast.
 - A triangle with two corners in one place is left out, and isn't counted.
+- A sheet with faces on both sides has no volume, however it's bent. One that's a separate piece is left
+  out of its part's figures, and a part that has nothing else is refused as flat. A piece is a sheet if
+  its faces are back to back at every corner, to about half a degree.
 - A part that's wholly inside out is measured as if it weren't, with a remark.
 - A separate piece that faces inward is a cavity if its outermost points are inside the rest of the
   part. Otherwise the part is refused.

@@ -105,7 +105,9 @@ without a crash.
 - That ballast is on the part that it names and has the most leverage, on prisms with concave ends.
 - That the fast searches for folds and ballast give exactly the answers of plain versions, and that a
   second piece is never overlooked.
-- Telling cavities from inside-out pieces, and refusing damaged files without a crash.
+- That a part which is closed, but is no solid, gets no volume. That's telling a sheet with two sides
+  from foil, and an inside-out piece from a cavity.
+- That damaged files are refused without a crash.
 
 ## Speed
 [slow/fine_ship.py](slow/fine_ship.py) times a ship of 40 parts and 6.3 million triangles. On a 4-core

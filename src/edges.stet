@@ -87,8 +87,8 @@ pub spec fn are_faults_of(surface: Mesh, found: [FaultyEdges]) -> Bool {
     }
 }
 
-// `outline` and `kept` are scratch space.
-inline fn add_face(
+// Adds a face's sides, in order. `outline` and `kept` are scratch space.
+pub inline fn add_face(
   fan: [Triangle],
   edit sides: List<Side>,
   edit outline: List<Side>,

@@ -184,17 +184,20 @@ fn take_census(surface: Mesh, noise: F64) -> Census? {
 
 // Returns a point of a piece that faces the other way from the largest one, and isn't a cavity.
 // `size` is the surface's longest side. A piece whose volume is within `noise` of zero faces
-// neither way. `lone_volume` is the signed volume, if the surface is known to be one piece.
+// neither way. `volume` is signed. `joined` is the surface welded, which one piece can do without.
 pub fn find_inside_out(
   surface: Surface,
+  joined: Mesh?,
   relief: Relief,
   size: F64,
   noise: F64,
-  lone_volume: F64?,
+  volume: F64,
 ) -> Vec? {
   // A volume that's over this has the same sign however it's added up.
   rounding = 1e-14 * F64(surface.triangle_count) * size * (size * size + relief.area)
-  Census { outward, rays, labels } = if lone_volume is some(volume) and volume.abs() > rounding {
+  Census { outward, rays, labels } = if joined is some(whole) {
+    try take_census(whole, noise)
+  } else if volume.abs() > rounding {
     Census { outward: if volume < 0.0 { -1.0 } else { 1.0 } }
   } else {
     try take_census(surface.welded(), noise)

@@ -15,8 +15,8 @@ fn stray_in(surface: Surface, size: F64) -> Vec? {
   expect sample_rays(surface, relief, size, 1e-5 * size).map(ray => ray.start)
     == plain_pieces.sample_rays(welded, size, 1e-5 * size).map(ray => ray.start)
 
-  lone_volume = if seams.inspect(surface).is_one_piece { some(signed.mass) } else { none }
-  found = find_inside_out(surface, relief, size, 1e-9, lone_volume)
+  joined = if seams.inspect(surface).is_one_piece { none } else { some(welded) }
+  found = find_inside_out(surface, joined, relief, size, 1e-9, signed.mass)
   expect found == plain_pieces.find_inside_out(welded, size, 1e-9)
   found
 }

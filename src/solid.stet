@@ -3,9 +3,10 @@ import extra/space
 import ./body { Body }
 import ./closure { are_counts_for, is_closed }
 import ./edges { FaultyEdges }
-import ./mesh { Bounds, Vec }
+import ./mesh { Bounds, Mesh, Vec }
 import ./pieces
 import ./seams { Seams }
+import ./sheets
 import ./sums
 import ./surfaces { Surface }
 
@@ -41,6 +42,35 @@ fn is_possible(shape: Body, bounds: Bounds) -> Bool {
   is_positive_definite and shape.center.max(bounds.low).min(bounds.high) == shape.center
 }
 
+fn bounds_in_range(surface: Surface) -> Bounds {
+  claim never fails :unclosed(_)
+  claim if succeeds { result.longest_side() > 0.0 }
+
+  bounds = surface.bounds() else fail Flaw.empty
+  if not (smallest_size <= bounds.longest_side() <= largest_size) { fail Flaw.out_of_range }
+  bounds
+}
+
+// Takes a closed surface with no sheets. `joined` is the same welded, or none if it's one piece.
+fn measure_pieces(surface: Surface, joined: Mesh?) -> Solid {
+  claim never fails :unclosed(_)
+  claim if succeeds { result.shape.mass > 0.0 }
+
+  bounds = bounds_in_range(surface)
+  size = bounds.longest_side()
+  least_volume = noise * size * size * size
+  prove least_volume >= 0.0
+  (signed, relief) = sums.integrate(surface, bounds.middle())
+  stray = pieces.find_inside_out(surface, joined, relief, size, least_volume, signed.mass)
+  if stray is some(near) { fail Flaw.inside_out_piece(near) }
+
+  was_inside_out = signed.mass < 0.0
+  shape = if was_inside_out { signed.denser(-1.0) } else { signed }
+  if not (shape.mass > least_volume) { fail Flaw.flat }
+  if not is_possible(shape, bounds) { fail Flaw.tangled }
+  Solid { shape, was_inside_out }
+}
+
 // Fails with the Flaw of a mesh that has no volume.
 pub fn measure(surface: Surface) -> Solid {
   claim (fails :unclosed(_)) == not is_closed(surface)
@@ -57,21 +87,12 @@ pub fn measure(surface: Surface) -> Solid {
 
   Seams { faults, is_one_piece } = seams.inspect(surface)
   if not faults.is_empty() { fail Flaw.unclosed(faults) }
-  bounds = surface.bounds() else fail Flaw.empty
-  size = bounds.longest_side()
-  if not (smallest_size <= size <= largest_size) { fail Flaw.out_of_range }
+  _ = bounds_in_range(surface)
 
-  least_volume = noise * size * size * size
-  prove least_volume >= 0.0
-  (signed, relief) = sums.integrate(surface, bounds.middle())
-  lone_volume = if is_one_piece { some(signed.mass) } else { none }
-  if pieces.find_inside_out(surface, relief, size, least_volume, lone_volume) is some(near) {
-    fail Flaw.inside_out_piece(near)
-  }
-
-  was_inside_out = signed.mass < 0.0
-  shape = if was_inside_out { signed.denser(-1.0) } else { signed }
-  if not (shape.mass > least_volume) { fail Flaw.flat }
-  if not is_possible(shape, bounds) { fail Flaw.tangled }
-  Solid { shape, was_inside_out }
+  // Joining every corner is slow, and the usual part has no need of it.
+  if is_one_piece and sheets.has_solid_tip(surface) { return measure_pieces(surface, none) }
+  joined = surface.welded()
+  rest = sheets.remove_from(joined) else return measure_pieces(surface, joined)
+  if rest.triangles.is_empty() { fail Flaw.flat }
+  measure_pieces(Surface.of(rest), rest)
 }
