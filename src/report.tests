@@ -77,6 +77,16 @@ test "a slide is reported, with or without a spin" {
   expect on_cube(hull(), [-0.9, 0.0, -1.0], [1.0, 0.0, 1.0]).contains("It also slides 45° off")
 }
 
+fn with_engine_at(x: F64) -> Text {
+  engine = Engine { name: "main", at: [x, 0.0, -1.5], thrust: 300_000.0 }
+  report_on(cube(-1.5, 1.5), hull(), [engine])
+}
+
+test "moving the engine by the opposite of the line of thrust stops the spin" {
+  miss = numbers_beside("Line of thrust", with_engine_at(0.12344))[0]
+  expect with_engine_at(0.12344 - miss).contains("flies straight")
+}
+
 test "a ship that nothing helps is told so" {
   report = on_cube(hull(), [0.0, 2.0, -1.0], [0.0, 0.0, 1.0])
   expect report.contains("the nose swings toward -y\n")
