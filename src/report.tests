@@ -1,5 +1,5 @@
 // These tests read the advice back out of the report's text, and try it by plain physics.
-import random
+import random { Rng }
 import vectors { vec3 }
 import ./crafts { plain_turn }
 import ./design { Part }
@@ -85,6 +85,36 @@ fn with_engine_at(x: F64) -> Text {
 test "moving the engine by the opposite of the line of thrust stops the spin" {
   miss = numbers_beside("Line of thrust", with_engine_at(0.12344))[0]
   expect with_engine_at(0.12344 - miss).contains("flies straight")
+}
+
+fn jitter(edit rng: Rng) -> Vec { vec3(rng.float(), rng.float(), rng.float()) - 0.5 }
+
+fn engines_like(thrusters: [Thruster]) -> List<Engine> {
+  thrusters.map(one => {
+    (at, pushes) = ([one.at.x, one.at.y, one.at.z], [one.force.x, one.force.y, one.force.z])
+    Engine { name: "engine", at, thrust: one.force.length(), pushes }
+  })
+}
+
+// Ships of 10 cm to 100 m, with engines of up to 10,000 g. Only canted engines can twist a ship.
+test "moving the engines as it's printed stops the spin, or the report says why not" (seed: u32) {
+  var rng = random.new(seed)
+  size = (10.0).pow(3.0 * rng.float() - 1.0)
+  faces = ball(4, 5, () => size * (0.4 + 0.2 * rng.float()))
+  ship = plain.body_of(plain.weights_of(faces, 400.0))
+  (thrust, cant) = (ship.mass * (10.0).pow(5.0 * rng.float()), [0.0, 1e-4, 0.3][rng.below(3)])
+  thrusters = List.filled_by(3, _ => {
+    aim = vec3(0.0, 0.0, 1.0) + jitter(edit rng) * cant
+    Thruster { at: jitter(edit rng) * size, force: aim * thrust }
+  })
+
+  report = report_on(faces, hull(), engines_like(thrusters))
+  if plain_turn(ship, thrusters, [1.0; 3]) <= 1.0 { return }
+  [x, y, z] = numbers_beside("Line of thrust", report) else panic("it has three numbers")
+  moved = thrusters.map(one => Thruster { ..one, at: one.at - vec3(x, y, z) })
+  is_warned = report.contains("the engines twist")
+  expect (plain_turn(ship, moved, [1.0; 3]) > 1.0) == is_warned
+  expect cant > 0.0 or not is_warned
 }
 
 test "a ship that nothing helps is told so" {
