@@ -9,7 +9,8 @@ None.
 2. No volume is made up: a part that doesn't enclose a solid gets none, and its ship gets no figures.
 3. Mass, balance point and inertia agree with a plain version, within the tolerance in README.md.
 4. A suggested throttle is never below off or above full power.
-5. Advice works: with the throttles or the ballast exactly as printed, the ship stops spinning.
+5. Advice works: with the throttles or the ballast exactly as printed, the ship stops spinning. So it
+   does if the engines are moved by the opposite of the line of thrust, unless the report says it won't.
    Ballast is on a face of the part that it names, as that was modeled, to within the printed digits.
 6. A damaged file gets a message that says what's wrong, and never a crash.
 

@@ -27,6 +27,7 @@ After a table of the parts, that prints this, and then the same with the tanks e
                       But the ship would spin with the tanks empty: the fuel is off the line of thrust.
 
 Use the throttles or the ballast, not both. Or move every engine by the opposite of "Line of thrust".
+That's enough unless the engines are aimed so that they twist the ship, and the report says if they are.
 The inertia is the tensor about the balance point, and the spin is how fast turning builds up from rest.
 
 The exit code is 0 after a full report, 1 if a part has no volume, and 2 if the ship can't be read.

@@ -106,3 +106,10 @@ pub fn Craft.thrust_line_offset(self) -> Vec {
   torque = @body.inertia.apply(motion.spin)
   motion.force.cross(torque) / motion.force.length_squared()
 }
+
+// True if it holds steady at full power once every engine has been moved this far.
+pub fn Craft.is_cured_by_moving(self, shift: Vec) -> Bool {
+  thrusters = @thrusters.map(one => Thruster { ..one, at: one.at + shift })
+  moved = Craft.of(@body, @nose, thrusters) else return false
+  not moved.spins()
+}

@@ -161,6 +161,25 @@ fn advise_on_ballast(state: State, states: [State], parts: [Surveyed]) -> Text {
   advice
 }
 
+// Returns the fewest places of the line of thrust that are enough to move the engines by.
+fn places_to_move_by(craft: Craft) -> Int? {
+  fewest = position_places(craft.body)
+  for places in fewest..fewest + 12 {
+    shown = craft.thrust_line_offset().map(number => figures.shortened(number, places))
+    if craft.is_cured_by_moving(-shown) { return places }
+  }
+
+  none
+}
+
+fn describe_line_of_thrust(craft: Craft) -> Text {
+  places = places_to_move_by(craft)
+  miss = triple(craft.thrust_line_offset(), places else position_places(craft.body))
+  line = "passes {miss} m from the balance point"
+  if places is not none { return line }
+  "{line}\nMoving that line won't stop the spin: the engines twist the ship around it."
+}
+
 fn add_flight(edit out: Text, craft: Craft, engines: [Engine]) {
   motion = craft.motion(craft.full_power())
   forward = motion.force.dot(craft.nose)
@@ -169,8 +188,7 @@ fn add_flight(edit out: Text, craft: Craft, engines: [Engine]) {
   add_entry(edit out, "At full power", describe_flight(craft, motion))
   if craft.flies_straight(motion) { return }
 
-  miss = triple(craft.thrust_line_offset(), position_places(craft.body))
-  add_entry(edit out, "Line of thrust", "passes {miss} m from the balance point")
+  add_entry(edit out, "Line of thrust", describe_line_of_thrust(craft))
   add_entry(edit out, "Throttles", describe_throttles(craft, engines))
 }
 
