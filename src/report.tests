@@ -134,6 +134,21 @@ test "ballast is also tried with the tanks the other way" {
     .contains(verdict)
 }
 
+// A report on a cube, with a smaller one as its tank.
+fn with_tank(at: Vec, scale: F64, thrusters: [Thruster]) -> Text {
+  tank = Part { ..hull(), name: "tank", density: 50.0, fuel_density: 800.0, scale }
+  parts: List<Part> = [hull(), Part { ..tank, at: [at.x, at.y, at.z] }]
+  surveyed = parts.map(part => Surveyed(part, Frozen.of(surface_of(cube(-1.0, 1.0)))))
+  write(Design { forward: [0.0, 0.0, 1.0], parts, engines: engines_like(thrusters) }, surveyed).text
+}
+
+test "fuel that's on the line of thrust isn't said to be off it" {
+  engine = Thruster { at: vec3(0.0, 0.13, -4.0), force: vec3(0.0, 0.0, 300_000.0) }
+  report = with_tank(vec3(0.0, 0.13, -2.5), 0.8, [engine])
+  expect not report.contains("the fuel is off")
+  expect report.contains("It works with the tanks empty too.")
+}
+
 type Exponent = Int where -300 <= it <= 300
 
 test "extreme numbers give a report or a refusal, and never NaN" (
