@@ -149,6 +149,35 @@ test "fuel that's on the line of thrust isn't said to be off it" {
   expect report.contains("It works with the tanks empty too.")
 }
 
+// A twist has more effect on the empty ship, so it can spoil ballast for just that state.
+test "with the tank on the line of thrust, ballast works full and empty" (seed: u32) {
+  var rng = random.new(seed)
+  force = (vec3(0.0, 0.0, 1.0) + jitter(edit rng) * 0.2) * (10.0).pow(4.0 + 4.0 * rng.float())
+  engine = Thruster { at: vec3(0.15, 0.0, 0.0) + jitter(edit rng) * 0.1, force }
+  (at, scale) = (engine.at - force * (2.0 * rng.float() / force.z), 0.3 + 0.5 * rng.float())
+  if seed % 4 == 0 {
+    pair = [1.0, -1.0].map(side => Thruster {
+      at: engine.at + vec3(side, 0.0, 0.0),
+      force: force + vec3(0.0, side * 0.4, 0.0),
+    })
+
+    expect not with_tank(at, scale, pair).contains("the fuel is off")
+    return
+  }
+
+  report = with_tank(at, scale, [engine])
+  expect report.count("It works with the tanks") == 2
+  tank = shapes.moved(cube(-1.0, 1.0), point => point * scale + at)
+  for line in report.lines().filter(one => one.contains("Ballast")) {
+    [mass, x, y, z] = numbers_beside("Ballast", line) else panic("there's no ballast")
+    rest = plain.weights_of(cube(-1.0, 1.0), 400.0) + [Weight { mass, at: vec3(x, y, z) }]
+    for density in [50.0, 850.0] {
+      loaded = plain.body_of(rest + plain.weights_of(tank, density))
+      expect plain_turn(loaded, [engine], [1.0]) <= 1.0
+    }
+  }
+}
+
 type Exponent = Int where -300 <= it <= 300
 
 test "extreme numbers give a report or a refusal, and never NaN" (
