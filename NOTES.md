@@ -46,6 +46,7 @@ None.
   thrust, and can miss settings that only work within the last 1% of the limit on spin or slide.
 - A throttle is printed with as few places as will work, from two to ten of a percentage.
 - Ballast is one point mass on the ship's surface, no heavier than the ship, and is for full power. It
-  goes where it has the most leverage.
+  goes where it has the most leverage. It's printed with as few digits as will work, and with more if
+  that makes it work with the tanks both full and empty.
 - Meshes have to be inside the ship's folder, and names of parts, and of engines, have to differ.
 - A mesh can have 2^29 triangles, and a size from 1e-50 to 1e50. Figures that overflow are refused.

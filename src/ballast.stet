@@ -15,10 +15,14 @@ import ./survey { Surveyed }
 // A point mass. `part` is the position in the ship's list of the part that it's bolted to.
 pub data Ballast { mass: F64, at: Vec, part: Size }
 
+// The ship with this weight on it, or none if its figures are then out of range.
+pub fn load(craft: Craft, weight: Ballast) -> Craft? {
+  Craft.of(craft.body.joined(Body.point(weight.mass, weight.at)), craft.nose, craft.thrusters)
+}
+
 // True if the ship holds steady at full power with this weight on it.
 pub fn steadies(craft: Craft, weight: Ballast) -> Bool {
-  heavier = craft.body.joined(Body.point(weight.mass, weight.at))
-  loaded = Craft.of(heavier, craft.nose, craft.thrusters) else return false
+  loaded = load(craft, weight) else return false
   not loaded.spins()
 }
 
@@ -178,8 +182,9 @@ fn farthest_spot(parts: [Surveyed], center: Vec, outward: Vec, along: Vec) -> Sp
 }
 
 // Returns none if the line of thrust is outside the ship, if the weight would outweigh the ship, or
-// if the engines twist it about that line. The numbers have as few digits as will work.
-pub fn suggest(craft: Craft, parts: [Surveyed]) -> Ballast? {
+// if the engines twist it about that line. The numbers have as few digits as will work, and more if
+// that makes them work for the `others` too, which are the same ship with more or less fuel.
+pub fn suggest(craft: Craft, parts: [Surveyed], others: [Craft] = []) -> Ballast? {
   claim if result is some(weight) { steadies(craft, weight) }
   claim if result is some(weight) { 0.0 < weight.mass <= craft.body.mass }
 
@@ -188,14 +193,17 @@ pub fn suggest(craft: Craft, parts: [Surveyed]) -> Ballast? {
   outward = try miss.normalize()
   along = try craft.motion(craft.full_power()).force.normalize()
   spot = try farthest_spot(parts, ship.center, outward, along)
+  var shortest: Ballast? = none
   for digits in 4..=16 {
     places = figures.places_for(ship.radius(), digits)
     at = spot.at.map(coordinate => figures.shortened(coordinate, places))
     exact_mass = ship.mass * miss.length() / ((at - ship.center).dot(outward) - miss.length())
     mass = figures.shortened(exact_mass, figures.places_for(exact_mass, digits))
     weight = Ballast { mass, at, part: spot.part }
-    if 0.0 < mass <= ship.mass and steadies(craft, weight) { return weight }
+    if not (0.0 < mass <= ship.mass and steadies(craft, weight)) { continue }
+    if others.all(other => steadies(other, weight)) { return weight }
+    if shortest is none { shortest = weight }
   }
 
-  none
+  shortest
 }

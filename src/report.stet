@@ -141,22 +141,24 @@ fn describe_ballast(weight: Ballast, parts: [Surveyed]) -> Text {
 
 data State { tanks: Tanks, craft: Craft }
 
+// Says how a weight that was found for one state suits another.
+fn describe_fit(weight: Ballast, other: State) -> Text {
+  tanks = other.tanks.name
+  if ballast.steadies(other.craft, weight) { return "It works with the tanks {tanks} too." }
+  is_twisted = ballast.load(other.craft, weight) is some(loaded)
+    and not loaded.is_cured_by_moving(-loaded.thrust_line_offset())
+  cause = if is_twisted { "the engines twist it" } else { "the fuel is off the line of thrust" }
+  "But the ship would spin with the tanks {tanks}: {cause}."
+}
+
 // Ballast stays where it's bolted as the fuel burns, so this also says how it suits the other
 // state.
 fn advise_on_ballast(state: State, states: [State], parts: [Surveyed]) -> Text {
-  weight = ballast.suggest(state.craft, parts)
+  others = states.filter(other => other.tanks != state.tanks)
+  weight = ballast.suggest(state.craft, parts, others.map(other => other.craft))
     else return "found no spot on the ship that helps. Move or aim the engines."
   var advice = describe_ballast(weight, parts)
-  for other in states {
-    if other.tanks == state.tanks { continue }
-    advice.add(
-      if ballast.steadies(other.craft, weight) {
-        "\nIt works with the tanks {other.tanks.name} too."
-      } else {
-        "\nBut the ship would spin with the tanks {other.tanks.name}: the fuel is off the line of thrust."
-      }
-    )
-  }
+  for other in others { advice.add("\n{describe_fit(weight, other)}") }
 
   advice
 }
@@ -233,7 +235,7 @@ pub fn write(ship_design: Design, parts: [Surveyed]) -> Report {
   }
 
   claim before describe_ballast(weight, _) {
-    last ballast.suggest(craft, _) returned some(found)
+    last ballast.suggest(craft, _, _) returned some(found)
       and identical(found, weight)
       and is_whole_ship(craft, ship_design, parts)
       and ballast.steadies(craft, weight)
