@@ -107,9 +107,13 @@ pub fn Craft.thrust_line_offset(self) -> Vec {
   motion.force.cross(torque) / motion.force.length_squared()
 }
 
-// True if it holds steady at full power once every engine has been moved this far.
-pub fn Craft.is_cured_by_moving(self, shift: Vec) -> Bool {
-  thrusters = @thrusters.map(one => Thruster { ..one, at: one.at + shift })
-  moved = Craft.of(@body, @nose, thrusters) else return false
-  not moved.spins()
+// Returns none if its figures would be out of range.
+pub fn Craft.with_engines_moved(self, shift: Vec) -> Craft? {
+  Craft.of(@body, @nose, @thrusters.map(one => Thruster { ..one, at: one.at + shift }))
+}
+
+// The spin at full power that would be left with the line of thrust through the balance point.
+pub fn Craft.twist(self) -> F64? {
+  centered = try @with_engines_moved(-@thrust_line_offset())
+  centered.motion(@full_power()).spin.length()
 }

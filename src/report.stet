@@ -145,10 +145,12 @@ data State { tanks: Tanks, craft: Craft }
 fn describe_fit(weight: Ballast, other: State) -> Text {
   tanks = other.tanks.name
   if ballast.steadies(other.craft, weight) { return "It works with the tanks {tanks} too." }
-  is_twisted = ballast.load(other.craft, weight) is some(loaded)
-    and not loaded.is_cured_by_moving(-loaded.thrust_line_offset())
-  cause = if is_twisted { "the engines twist it" } else { "the fuel is off the line of thrust" }
-  "But the ship would spin with the tanks {tanks}: {cause}."
+  warning = "But the ship would spin with the tanks {tanks}"
+
+  // A twist that uses up much of the allowed spin can cause this, wherever the fuel is.
+  twist = ballast.load(other.craft, weight)?.twist()
+  if twist is some(spin) and spin > flight.max_spin / 2.0 { return "{warning}." }
+  "{warning}: the fuel is off the line of thrust."
 }
 
 // Ballast stays where it's bolted as the fuel burns, so this also says how it suits the other
@@ -168,7 +170,7 @@ fn places_to_move_by(craft: Craft) -> Int? {
   fewest = position_places(craft.body)
   for places in fewest..fewest + 12 {
     shown = craft.thrust_line_offset().map(number => figures.shortened(number, places))
-    if craft.is_cured_by_moving(-shown) { return places }
+    if craft.with_engines_moved(-shown) is some(moved) and not moved.spins() { return places }
   }
 
   none

@@ -149,16 +149,17 @@ test "fuel that's on the line of thrust isn't said to be off it" {
   expect report.contains("It works with the tanks empty too.")
 }
 
-// A twist has more effect on the empty ship, so it can spoil ballast for just that state.
-test "with the tank on the line of thrust, ballast works full and empty" (seed: u32) {
+// A twist that's near the limit can spoil ballast for just one state.
+fn check_tank_on_the_line(seed: u32) {
   var rng = random.new(seed)
   force = (vec3(0.0, 0.0, 1.0) + jitter(edit rng) * 0.2) * (10.0).pow(4.0 + 4.0 * rng.float())
   engine = Thruster { at: vec3(0.15, 0.0, 0.0) + jitter(edit rng) * 0.1, force }
   (at, scale) = (engine.at - force * (2.0 * rng.float() / force.z), 0.3 + 0.5 * rng.float())
   if seed % 4 == 0 {
+    twist = 0.35 + 0.2 * rng.float()
     pair = [1.0, -1.0].map(side => Thruster {
       at: engine.at + vec3(side, 0.0, 0.0),
-      force: force + vec3(0.0, side * 0.4, 0.0),
+      force: force + vec3(0.0, side * twist, 0.0),
     })
 
     expect not with_tank(at, scale, pair).contains("the fuel is off")
@@ -176,6 +177,14 @@ test "with the tank on the line of thrust, ballast works full and empty" (seed: 
       expect plain_turn(loaded, [engine], [1.0]) <= 1.0
     }
   }
+}
+
+test "with the tank on the line of thrust, ballast works full and empty" (seed: u32) {
+  check_tank_on_the_line(seed)
+}
+
+test "the fuel isn't blamed when a twist is a hair under the limit, or over it" {
+  check_tank_on_the_line(each(4294901768, 2126186232))
 }
 
 type Exponent = Int where -300 <= it <= 300
