@@ -254,6 +254,14 @@ test "ballast goes in the notch of a V, whichever corner is listed first" with s
   })
 }
 
+test "a face that's continued on the next line is read whole" with scenarios {
+  wrapped = each("f 1/1 2/1 3/1\\\n4/1", "f 1 2 \\\n3 4")
+  scenarios.run(main, autostart: false, () => {
+    model = "vt 0 0\n" + wing.replace("f 1 2 3 4", wrapped)
+    expect report_on(model, object_part("hull"), "0, 0.25, 2") == wing_report
+  })
+}
+
 test "ballast on a V goes on the part that reaches farthest, or nowhere" with scenarios {
   alone = object_part("hull")
   placed = object_part("hull", `, "scale": 2, "at": [1, 2, 3]`)
