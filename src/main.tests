@@ -262,6 +262,36 @@ test "a face that's continued on the next line is read whole" with scenarios {
   })
 }
 
+// Just one line is wrapped, since any that the quick reader gives up on would hide the others.
+// Comments and paths that end in a backslash mustn't take the next line with them.
+test "wrapping any line of an OBJ file leaves the report as it was" (seed: u32) with scenarios {
+  var rng = random.new(seed), wrapped = ""
+  whole = any_grid(edit rng).as_obj()
+  (texture, cut) = (["", "/1", "/1/1"][rng.below(3)], [" \\\n", "\\\n", "\\ \n  "][rng.below(3)])
+  chosen = rng.below(whole.count("\n"))
+  for number, line in whole.lines() {
+    var words = line.words().map(word => Text(word))
+    if words[0] == "f" {
+      for edit corner in words[1..] { corner.add(texture) }
+    }
+
+    wrapped.add(words[0])
+    for word in words[1..] {
+      wrapped.add("{if number == chosen and rng.below(2) == 0 { cut } else { " " }}{word}")
+    }
+
+    wrapped.add(["\n", "\n", " # \\\n", "\n# C:\\ships\\\n", "\nmtllib paint\\\n"][number % 5])
+  }
+
+  with_ship(() => {
+    write_file("ship/ship.json", ship_json(parts.replace("hull.stl", "hull.obj"), engines))
+    write_file("ship/hull.obj", whole)
+    expected = run_command("ship")
+    write_file("ship/hull.obj", wrapped.replace("\n", each("\n", "\r\n")))
+    expect run_command("ship") == expected
+  })
+}
+
 test "ballast on a V goes on the part that reaches farthest, or nowhere" with scenarios {
   alone = object_part("hull")
   placed = object_part("hull", `, "scale": 2, "at": [1, 2, 3]`)
