@@ -16,6 +16,7 @@ None.
 
 ## Other rules that a user would notice
 - A ship is a folder with a ship.json, and meshes in STL or OBJ.
+- In an OBJ file, a backslash at the end of a vertex's or a face's line continues it. Elsewhere it's text.
 - A ship flies straight if ten seconds at full power, from rest, turn it by at most 1°, and its push is
   within 1° of its nose.
 - A ship with an open part gets no totals and no advice. Its closed parts are still listed.

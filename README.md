@@ -124,3 +124,4 @@ Rows of 16 quads or more, as a lathe, a loft or a grid makes, are fastest, becau
 checked as one [strip](src/strip_list.stet). That holds if they're split into triangles too. Each part
 is measured on one core. A part with faulty edges or several pieces takes 0.1 to 0.2 s more for each
 million triangles, since all its corners then have to be joined. Text STL takes about 0.8 s a million.
+An OBJ file with wrapped lines is read by the plain reader, on one core.

@@ -34,7 +34,12 @@ pub fn Model.select(self, name: Str) -> Mesh? {
 // A vertex only joins the mesh when a face uses it, so that a stray one can't widen the bounds.
 data Vertex { place: Vec, point: u32? = none }
 
-type Reader { builder: Builder, vertices: List<Vertex> = [], sections: List<Section> = [] }
+type Reader {
+  builder: Builder,
+  vertices: List<Vertex> = [],
+  sections: List<Section> = [],
+  object: Text = "",
+}
 
 // A corner is v, v/vt, v//vn or v/vt/vn, where v counts from 1, or back from the end if negative.
 inline fn Reader.vertex_named(self, corner: [u8]) -> Int {
@@ -80,23 +85,52 @@ inline fn Reader.add_triangle(edit self, a: Int, b: Int, c: Int) {
   @builder.connect(first, second, third)
 }
 
-fn Reader.start_section(edit self, take object: Text, take group: Text) {
-  @sections.push(Section { start: @builder.face_count(), object, group })
+fn Reader.start_section(edit self, take group: Text) {
+  @sections.push(Section { start: @builder.face_count(), object: @object, group })
+}
+
+fn Reader.add_line(edit self, edit words: Words) {
+  match words.next() {
+    ['v'] => @vertices.push(Vertex { place: words.point() })
+    ['f'] => @add_face(edit words)
+    ['o'] => {
+      @object = words.remainder().utf8_lossy()
+      @start_section("")
+    }
+    ['g'] => @start_section(words.remainder().utf8_lossy())
+    else => {}
+  }
+}
+
+// Returns a line without its backslash, if it ends in one that isn't in a comment.
+inline fn before_backslash(line: [u8]) -> [u8]? {
+  start = try line.trim().strip_suffix(`\`)
+  if start.has('#') { none } else { start }
+}
+
+// True for a vertex or a face that goes on in the next line. Other lines may end in a Windows path.
+pub inline fn is_wrapped(line: [u8]) -> Bool {
+  var words = Words(before_backslash(line) else return false)
+  words.next() is ['v'] | ['f']
 }
 
 pub fn read(file: [u8]) -> Model {
-  var reader = Reader { builder: Builder() }, object = ""
-  each_line(file, (edit words) => match words.next() {
-    ['v'] => reader.vertices.push(Vertex { place: words.point() })
-    ['f'] => reader.add_face(edit words)
-    ['o'] => {
-      object = words.remainder().utf8_lossy()
-      reader.start_section(object, "")
+  // `held` has a wrapped line so far.
+  var reader = Reader { builder: Builder() }, held = List<u8>()
+  each_line(file, (edit words) => {
+    line = words.remainder()
+    if held.is_empty() and not is_wrapped(line) { return reader.add_line(edit words) }
+    start = before_backslash(line)
+    held.extend(start else line)
+    held.push(' ')
+    if start is none {
+      var joined = Words(held)
+      reader.add_line(edit joined)
+      held.clear()
     }
-    ['g'] => reader.start_section(object, words.remainder().utf8_lossy())
-    else => {}
   })
 
+  if not held.is_empty() { fail Damage { message: "it's cut off after a backslash" } }
   Reader { builder, sections, .. } = take reader
   Model { whole: Frozen.of(builder.finish()), sections }
 }

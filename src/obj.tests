@@ -68,6 +68,11 @@ test "damage is described" {
   }
 
   expect read("v 1 2 3\nf 1 x 1") fails Damage { message: "line 2: a face needs vertex numbers" }
+  expect read("v 1 2 3\nf 1 1 1 \\") fails Damage { message: "it's cut off after a backslash" }
+  expect read("v 1 \\\n2 3\nf 1 \\\nx") fails Damage {
+    message: "line 4: a face needs vertex numbers",
+  }
+
   number = each(0, 2, -2, Int.min_value(), Int.max_value())
   expect read("v 1 2 3\nf 1 1 {number}") fails Damage {
     message: "line 2: there's no vertex {number}",

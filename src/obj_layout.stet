@@ -271,6 +271,7 @@ pub fn Layout.of(line: [u8]) -> Layout? {
   is_vertex = line.starts_with("v ")
   if not is_vertex and not line.starts_with("f ") { return none }
   if line.size >= if is_vertex { 64 } else { longest_line } { return none }
+  if line.has('\\') { return none }  // It may go on in the next line.
 
   var layout = Layout { size: u8(line.size + 1) }, count = 0, at = line.skip(1, blank)
   while at < line.size {

@@ -2,11 +2,12 @@
 import masks
 import ./mesh { Vec }
 import ./mesh_text { Words }
+import ./obj
 import ./obj_layout { Batch, Kind, Layout, group_size, lead, window_size }
 import ./point_store { Columns, Coordinate, Sheet }
 import ./strip_list { Strip }
 
-// The file is damaged, or is too large for this reader.
+// The file is damaged, has a wrapped line, or is too large for this reader.
 pub data Unusual {}
 
 // A corner that counts back is numbered as if the segment's first vertex were `own_first`. That
@@ -103,6 +104,7 @@ fn Reader.start_passage(edit self, take heading: Heading) {
 
 // Reads any line, a word at a time.
 fn Reader.add_line(edit self, line: [u8]) {
+  if obj.is_wrapped(line) { fail Unusual {} }
   var words = Words(line)
   match words.next() {
     ['v'] => @add_vertex(words.point() catch _ { fail Unusual {} })
