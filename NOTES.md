@@ -1,7 +1,22 @@
 # Notes
 
 ## Open questions
-None.
+The spec is silent on these. Each was tried, and none gives a warning unless it says so.
+1. **Should a warped face be remarked on, or refused?** It's split from its first corner. A 4 × 2 × 0.1 m
+   wing with one corner bent by 0.2 m gets 0.53, 0.8 or 1.07 m³, by which corners are listed first. A
+   twisted sheet with two sides that shares a corner with a solid is such a case too: one of 2 × 2 m, bent
+   by 0.3 m, adds 0.2 m³ or gets the part refused as inside out.
+2. **Should a mesh that's in a part twice be refused?** Overlapping pieces both count, so a cube that was
+   duplicated in place by mistake gets 16 m³, not 8. Refusing it would slow every large part.
+3. **Should inside-out pieces that share a corner with the rest be searched for in full?** They're only
+   sampled, and one that's missed has its volume subtracted. With the faces shuffled, a block with 1.2%
+   of the area passed 12 times in 60, and one with 3% passed once. A full search would be slower.
+4. **Is `g hull fin` one name or two?** Here it's one, with a space, as some programs write it. The OBJ
+   format says two. So `"object": "hull"` leaves those faces out if there's also a plain `g hull`.
+5. **Should the report list what no part uses?** Objects that ship.json doesn't name, and curved (`surf`)
+   surfaces, are left out of the mass.
+6. **Should ballast use the allowed spin, as throttles do?** It aims for no spin at all. An 800 kg cube
+   that spins by 0.03°/s² is told that no spot helps, where 300 kg would leave only 0.0125°/s².
 
 ## What must always hold
 1. A part with open edges is named, with the exact number of them. That and the mass figures hold for
@@ -26,17 +41,19 @@ None.
 - A spike of no width in a face's outline has no edges. Neither it nor a line across a gap between two
   islands of a face takes ballast.
 - A triangle with two corners in one place is left out, and isn't counted.
-- A sheet with faces on both sides has no volume, however it's bent. One that's a separate piece is left
-  out of its part's figures, and a part that has nothing else is refused as flat. A piece is a sheet if
-  its faces are back to back at every corner, to about half a degree.
+- A separate piece that's only a sheet with two sides is left out of its part's figures, however it's
+  bent, and a part that has nothing else is refused as flat. A piece is a sheet if its faces are back to
+  back at every corner, to about half a degree.
 - A part that's wholly inside out is measured as if it weren't, with a remark.
 - A separate piece that faces inward is a cavity if its outermost points are inside the rest of the
   part. Otherwise the part is refused.
 - Folds, and inside-out pieces that share a corner with the rest, are looked for at 256 points of the
-  surface. One with under 1% of the area can pass, unless no real solid could have the figures.
+  surface. One with under 1% of the area can pass, or with a few percent if its faces are scattered
+  through the file, unless no real solid could have the figures.
 - A concave face isn't taken for a fold if it's flat to within 1% of the part's longest side. One
   that's warped by more can be, and the part is then refused as inside out.
 - Where parts or pieces overlap, both count.
+- A part's `object` takes every object and every group that has that name.
 - Fuel fills its tank's whole volume. Only full and empty are worked out, and a ship with no tank has
   one set of figures.
 - "Full power" fires every engine that pushes forward at all. The others only fire in suggested throttles.
@@ -48,6 +65,7 @@ None.
 - A throttle is printed with as few places as will work, from two to ten of a percentage.
 - Ballast is one point mass on the ship's surface, no heavier than the ship, and is for full power. It
   goes where it has the most leverage. It's printed with as few digits as will work, and with more if
-  that makes it work with the tanks both full and empty.
+  that makes it work with the tanks both full and empty. If it can't, the fuel is given as the cause,
+  unless the engines' twist uses over half of the allowed spin.
 - Meshes have to be inside the ship's folder, and names of parts, and of engines, have to differ.
 - A mesh can have 2^29 triangles, and a size from 1e-50 to 1e50. Figures that overflow are refused.

@@ -102,12 +102,13 @@ without a crash.
   with concave faces from any first corner.
 - That throttles are found when they exist, for ships of 100 g to 10,000 tonnes, with engines of up to
   10,000 times their weight. [NOTES.md](NOTES.md) says what the search can miss.
-- That advice works with its numbers as they're printed.
+- That advice works with its numbers as they're printed, including the line of thrust, and that ballast
+  works both full and empty if the fuel is on that line.
 - That ballast is on the part that it names and has the most leverage, on prisms with concave ends.
 - That the fast searches for folds and ballast give exactly the answers of plain versions, and that a
   second piece is never overlooked.
 - That a part which is closed, but is no solid, gets no volume. That's telling a sheet with two sides
-  from foil, and an inside-out piece from a cavity.
+  from foil, and an inside-out piece from a cavity. Sheets are left out of the sums, and nothing else is.
 - That damaged files are refused without a crash.
 
 ## Speed
