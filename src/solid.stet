@@ -87,7 +87,7 @@ pub fn measure(surface: Surface) -> Solid {
 
   Seams { faults, is_one_piece } = seams.inspect(surface)
   if not faults.is_empty() { fail Flaw.unclosed(faults) }
-  _ = bounds_in_range(surface)
+  _ = bounds_in_range(surface)  // Corners that overflow would look like a sheet's.
 
   // Joining every corner is slow, and the usual part has no need of it.
   if is_one_piece and sheets.has_solid_tip(surface) { return measure_pieces(surface, none) }
