@@ -3,7 +3,9 @@ import random
 import vectors { vec3 }
 import server/scenarios { CommandResult, run_command, write_file }
 import ./grids { any_grid, plain_open_edges }
-import ./shapes { as_binary_stl, as_obj, as_text_stl, box, cube, inside_out }
+import ./mesh { Vec }
+import ./prisms { outlines_as_obj }
+import ./shapes { as_binary_stl, as_obj, as_text_stl, box, box_outlines, cube, inside_out }
 
 const parts = `
   {"name": "hull", "mesh": "hull.stl", "density": 100},
@@ -341,5 +343,60 @@ test "ballast goes on the bar of an H, and not between its posts" with scenarios
     report = report_on("o hull\n{model}", object_part("hull"), "0, 0.2, 2")
     expect report.contains("44         64    9600        -  (0, 0, 0)  (25632, 52600, 52632)\n")
     expect report.contains(`Ballast         2133 kg at (0, 1.1, 2) m, on "hull", stops`)
+  })
+}
+
+// A box as six quads, whose vertices are numbered from the end.
+fn block(low: Vec, high: Vec) -> Text { outlines_as_obj(box_outlines(low, high)) }
+
+fn cube_block() -> Text { block(vec3(-1.0, -1.0, -1.0), vec3(1.0, 1.0, 1.0)) }
+fn fin_block() -> Text { block(vec3(1.25, -0.1, 0.0), vec3(3.0, 0.1, 1.0)) }
+fn mast_block() -> Text { block(vec3(-0.1, 1.25, 0.0), vec3(0.1, 3.0, 0.2)) }
+
+// Runs a ship with one part and one engine. `fields` are more of the part's.
+fn run_hull(mesh: Str, model: [u8], fields: Str = "") -> CommandResult {
+  part = "\{\"name\": \"hull\", \"mesh\": \"{mesh}\", \"density\": 100{fields}}"
+  write_file("ship/ship.json", ship_json(part, `{"name": "main", "at": [0, 0, 1], "thrust": 1000}`))
+  write_file("ship/{mesh}", model)
+  run_command("ship")
+}
+
+const cube_table = `
+  Part  Triangles  Volume m³  Dry kg  Fuel kg  Center m   Dry inertia kg·m²
+  hull         12          8     800        -  (0, 0, 0)  (533.333, 533.333, 533.333)
+
+  `
+
+const cube_totals = `
+
+  Whole ship, with no tanks
+    Mass            800 kg
+    Balance point   (0, 0, 0) m
+    Inertia         533.333        0        0  kg·m²
+                          0  533.333        0
+                          0        0  533.333
+    Thrust          1000 N, for 1.25 m/s²
+    At full power   flies straight, with 0°/s² of spin
+
+  `
+
+const curves = "has curved surfaces, which aren't in the figures. Export them as triangles.\n"
+
+test "objects that no part uses are named" with scenarios {
+  model = "o fin\n{fin_block()}o hull\n{cube_block()}o camera\no mast\n{mast_block()}"
+  stdout = "{cube_table}\nship.obj has faces that no part uses, in: fin, mast\n{cube_totals}"
+  scenarios.run(main, autostart: false, () => {
+    expect run_hull("ship.obj", model, `, "object": "hull"`) == CommandResult { stdout }
+  })
+}
+
+test "so are faces with no name, a group with two words, and curved surfaces" with scenarios {
+  canopy = "v 2 0 0\nv 3 0 0\nv 2 1 0\nv 3 1 0\ncstype bspline\ndeg 1 1\n"
+    + "surf 0 1 0 1 -4 -3 -2 -1\nparm u 0 0 1 1\nparm v 0 0 1 1\nend\n"
+  model = "{mast_block()}o ship\ng hull\n{cube_block()}g hull fin\n{fin_block()}o canopy\n{canopy}"
+  remarks = "ship.obj has faces that no part uses, in: (no name), hull fin\nship.obj {curves}"
+  scenarios.run(main, autostart: false, () => {
+    expect run_hull("ship.obj", model, `, "object": "hull"`)
+      == CommandResult { stdout: "{cube_table}\n{remarks}{cube_totals}" }
   })
 }

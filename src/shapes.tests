@@ -14,7 +14,7 @@ pub fn mesh_of(faces: [Face]) -> Mesh {
 
 pub fn surface_of(faces: [Face]) -> Surface { Surface.of(mesh_of(faces)) }
 
-pub fn box(low: Vec, high: Vec) -> List<Face> {
+pub fn box_outlines(low: Vec, high: Vec) -> List<List<Vec>> {
   corners = List.filled_by(
     8,
     i => vec3(
@@ -24,15 +24,18 @@ pub fn box(low: Vec, high: Vec) -> List<Face> {
     ),
   )
 
-  var faces = List<Face>()
   sides = [[0, 2, 3, 1], [4, 5, 7, 6], [0, 1, 5, 4], [2, 6, 7, 3], [0, 4, 6, 2], [1, 3, 7, 5]]
-  for [a, b, c, d] in sides {
-    faces.push([corners[a], corners[b], corners[c]])
-    faces.push([corners[a], corners[c], corners[d]])
-  }
-
-  faces
+  sides.map(side => side.map(corner => corners[corner]))
 }
+
+// Splits each outline around its first corner.
+pub fn triangles_of(outlines: [List<Vec>]) -> List<Face> {
+  outlines.flat_map(outline => {
+    List.filled_by(outline.size - 2, index => [outline[0], outline[index + 1], outline[index + 2]])
+  })
+}
+
+pub fn box(low: Vec, high: Vec) -> List<Face> { triangles_of(box_outlines(low, high)) }
 
 pub fn cube(low: F64, high: F64) -> List<Face> { box(vec3(low, low, low), vec3(high, high, high)) }
 
