@@ -11,11 +11,7 @@ The spec is silent on these. Each was tried, and none gives a warning unless it 
 3. **Should inside-out pieces that share a corner with the rest be searched for in full?** They're only
    sampled, and one that's missed has its volume subtracted. With the faces shuffled, a block with 1.2%
    of the area passed 12 times in 60, and one with 3% passed once. A full search would be slower.
-4. **Is `g hull fin` one name or two?** Here it's one, with a space, as some programs write it. The OBJ
-   format says two. So `"object": "hull"` leaves those faces out if there's also a plain `g hull`.
-5. **Should the report list what no part uses?** Objects that ship.json doesn't name, and curved (`surf`)
-   surfaces, are left out of the mass.
-6. **Should ballast use the allowed spin, as throttles do?** It aims for no spin at all. An 800 kg cube
+4. **Should ballast use the allowed spin, as throttles do?** It aims for no spin at all. An 800 kg cube
    that spins by 0.03°/s² is told that no spot helps, where 300 kg would leave only 0.0125°/s².
 
 ## What must always hold
@@ -28,6 +24,7 @@ The spec is silent on these. Each was tried, and none gives a warning unless it 
    does if the engines are moved by the opposite of the line of thrust, unless the report says it won't.
    Ballast is on a face of the part that it names, as that was modeled, to within the printed digits.
 6. A damaged file gets a message that says what's wrong, and never a crash.
+7. Every face of a ship's mesh files is in some part, or the report says where it was left out.
 
 ## Other rules that a user would notice
 - A ship is a folder with a ship.json, and meshes in STL or OBJ.
@@ -54,6 +51,12 @@ The spec is silent on these. Each was tried, and none gives a warning unless it 
   that's warped by more can be, and the part is then refused as inside out.
 - Where parts or pieces overlap, both count.
 - A part's `object` takes every object and every group that has that name.
+- Each OBJ file gets a line that names its unused faces: by their group, else their object, else as
+  `(no name)`, each name once, in the order of its first unused face. Any `f` line is a face here, even
+  one with no area. A file with any `surf` line then gets a line for that, whatever object it's in.
+- Those lines follow the remarks about parts, even if a part has no volume, and change nothing else.
+  Files come in the order that ship.json first names them. Two spellings of one file, or two links to
+  it, are one file, and go by the first.
 - Fuel fills its tank's whole volume. Only full and empty are worked out, and a ship with no tank has
   one set of figures.
 - "Full power" fires every engine that pushes forward at all. The others only fire in suggested throttles.

@@ -51,6 +51,14 @@ Each part has to be closed. One that isn't gets no volume, and a line such as:
 
     "hull" has 4 open edges. One runs from (-1, -1, -3) to (-1, 1, -3). Fill the holes.
 
+**What's left out.** Faces of an OBJ file that no part uses aren't in the figures, and nor are its curved
+(`surf`) surfaces. The report says so under the table of parts:
+
+    ship.obj has faces that no part uses, in: fin, mast
+
+The whole of an `o` or `g` line is one name. So `g hull fin` is the group "hull fin", which
+`"object": "hull"` doesn't ask for. If it's left out, that line shows it.
+
 **Faces.** An OBJ face can have any number of corners, and can be concave. Ballast goes on a face as it
 was modeled, at a spot with the most leverage. That includes a face that's flat apart from rounding.
 

@@ -17,7 +17,8 @@ Options is cli.Cli { folder as "FOLDER" }
 
 fn check_ship(folder: Path) -> Report {
   design = ship_folder.read_design(folder)
-  report.write(design, ship_folder.survey_parts(folder, design.parts))
+  survey = ship_folder.survey_parts(folder, design.parts)
+  report.write(design, survey.parts, survey.omissions)
 }
 
 fn main() -> u8 {
@@ -25,13 +26,13 @@ fn main() -> u8 {
   claim cli.read<Options> failed _ or report.write returned _ or result == 2
 
   // It prints just the report, and the exit code says whether that's complete.
-  claim every report.write(_, _) returned written {
+  claim every report.write(_, _, _) returned written {
     io.printed() == written.text.trim_end() + "\n"
       and result == if written.is_complete { 0 } else { 1 }
   }
 
-  claim every ship_folder.survey_parts(_, _) returned parts {
-    if any one in parts { not is_closed(one.surface) } { result == 1 }
+  claim every ship_folder.survey_parts(_, _) returned survey {
+    if any one in survey.parts { not is_closed(one.surface) } { result == 1 }
   }
 
   claim if check_ship failed _ { result == 2 and Console.print never called }

@@ -39,6 +39,8 @@ const expected_report = `
   hull         12         24    2400        -  (0, 0, 0)    (8000, 8000, 1600)
   tank         12          1     100      700  (1.5, 0, 0)  (16.6667, 16.6667, 16.6667)
 
+  ./bits/all.OBJ has faces that no part uses, in: Spare
+
   Tanks full
     Mass            3200 kg
     Balance point   (0.375, 0, 0) m
@@ -90,6 +92,7 @@ test "an open part is named with its edge count, and the ship gets no figures" w
       tank         12          1     100      700  (1.5, 0, 0)  (16.6667, 16.6667, 16.6667)
 
       "hull" has 4 open edges. One runs from (-1, -1, -3) to (-1, 1, -3). Fill the holes.
+      ./bits/all.OBJ has faces that no part uses, in: Spare
 
       The ship can't be balanced until every part has a volume.
 
@@ -232,6 +235,8 @@ fn report_on(model: Str, part_list: Str, engine_at: Str) -> Text {
 const wing_report = `
   Part  Triangles  Volume m³  Dry kg  Fuel kg  Center m        Dry inertia kg·m²
   hull         12         24    3600        -  (0, 0.1667, 0)  (5462, 14400, 10262)
+
+  ship.obj has faces that no part uses, in: cabin
 
   Whole ship, with no tanks
     Mass            3600 kg

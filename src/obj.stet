@@ -1,14 +1,19 @@
 // Reads Wavefront OBJ: its vertices, its faces, and the names of its objects and groups. All else,
-// such as textures and materials, has no mass and is skipped.
+// such as textures and materials, has no mass and is skipped. Curved surfaces are only noted.
 import ./mesh { Builder, Mesh, Vec }
 import ./mesh_text { Damage, Words, each_line }
+import ./omissions { Inventory, Naming }
 
 // The faces from `start` to the next section's belong to this object and this group.
 data Section { start: Size, object: Text, group: Text }
 
-pub type Model { pub readonly whole: Frozen<Mesh>, sections: List<Section> }
+pub type Model {
+  pub readonly whole: Frozen<Mesh>,
+  pub readonly inventory: Inventory = Inventory {},
+  sections: List<Section> = [],
+}
 
-pub fn Model.of(take whole: Mesh) -> Model { Model { whole: Frozen.of(whole), sections: [] } }
+pub fn Model.of(take whole: Mesh) -> Model { Model { whole: Frozen.of(whole) } }
 
 // The names of the objects and groups, in the file's order.
 pub fn Model.names(self) -> List<Text> {
@@ -34,11 +39,14 @@ pub fn Model.select(self, name: Str) -> Mesh? {
 // A vertex only joins the mesh when a face uses it, so that a stray one can't widen the bounds.
 data Vertex { place: Vec, point: u32? = none }
 
+// `unlisted` names the latest section until its first face, which adds that to the inventory.
 type Reader {
   builder: Builder,
   vertices: List<Vertex> = [],
   sections: List<Section> = [],
   object: Text = "",
+  inventory: Inventory = Inventory {},
+  unlisted: Naming? = Naming { object: "", group: "" },
 }
 
 // A corner is v, v/vt, v//vn or v/vt/vn, where v counts from 1, or back from the end if negative.
@@ -75,6 +83,7 @@ fn Reader.add_face(edit self, edit words: Words) {
   }
 
   @builder.end_face()
+  if @unlisted.take() is some(naming) { @inventory.namings.push(naming) }
 }
 
 inline fn Reader.add_triangle(edit self, a: Int, b: Int, c: Int) {
@@ -86,6 +95,7 @@ inline fn Reader.add_triangle(edit self, a: Int, b: Int, c: Int) {
 }
 
 fn Reader.start_section(edit self, take group: Text) {
+  @unlisted = Naming { object: @object, group }
   @sections.push(Section { start: @builder.face_count(), object: @object, group })
 }
 
@@ -98,6 +108,7 @@ fn Reader.add_line(edit self, edit words: Words) {
       @start_section("")
     }
     ['g'] => @start_section(words.remainder().utf8_lossy())
+    ['s', 'u', 'r', 'f'] => @inventory.has_curves = true
     else => {}
   }
 }
@@ -131,6 +142,6 @@ pub fn read(file: [u8]) -> Model {
   })
 
   if not held.is_empty() { fail Damage { message: "it's cut off after a backslash" } }
-  Reader { builder, sections, .. } = take reader
-  Model { whole: Frozen.of(builder.finish()), sections }
+  Reader { builder, sections, inventory, .. } = take reader
+  Model { whole: Frozen.of(builder.finish()), inventory, sections }
 }

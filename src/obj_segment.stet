@@ -21,7 +21,7 @@ pub type Heading = continued | object(Text) | group(Text)
 pub data Passage { heading: Heading, strips: List<Strip> }
 
 // Its faces are only sound if at least `needs_earlier` vertices come before it.
-pub data Segment { sheet: Sheet, passages: List<Passage>, needs_earlier: Int }
+pub data Segment { sheet: Sheet, passages: List<Passage>, needs_earlier: Int, has_curves: Bool }
 
 // The vertices so far are those of `wide` and then those of `narrow`. `layouts` has the ones that
 // were seen, by their hash.
@@ -32,6 +32,7 @@ pub type Reader {
   heading: Heading = :continued,
   strips: List<Strip> = [],
   needs_earlier: Int = 0,
+  has_curves: Bool = false,
   layouts: List<Layout> = List.filled(64, Layout.unknown()),
   expected_vertices: Size,
 }
@@ -111,6 +112,7 @@ fn Reader.add_line(edit self, line: [u8]) {
     ['f'] => @add_face(edit words)
     ['o'] => @start_passage(:object(words.remainder().utf8_lossy()))
     ['g'] => @start_passage(:group(words.remainder().utf8_lossy()))
+    ['s', 'u', 'r', 'f'] => @has_curves = true
     else => {}
   }
 }
@@ -236,7 +238,7 @@ pub fn Reader.finish(take self) -> Segment {
   if not reader.wide.x.is_empty() { reader.widen() }
   reader.narrow.shrink_to_fit()
   reader.wide.shrink_to_fit()
-  Reader { wide, narrow, passages, needs_earlier, .. } = take reader
+  Reader { wide, narrow, passages, needs_earlier, has_curves, .. } = take reader
   sheet: Sheet = if wide.x.is_empty() { :millionths(narrow) } else { :doubles(wide) }
-  Segment { sheet, passages, needs_earlier }
+  Segment { sheet, passages, needs_earlier, has_curves }
 }

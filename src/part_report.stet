@@ -1,10 +1,11 @@
-// The report's table of parts, and what's wrong with any of them.
+// The report's table of parts, and what's wrong with any of them, and what they leave out.
 import printf
 import unicode
 import vectors { vec3 }
 import ./body { Body }
 import ./edges { FaultyEdges }
 import ./figures { figure, triple, vector_figure }
+import ./omissions { Omission }
 import ./solid { Flaw }
 import ./survey { Surveyed }
 
@@ -121,7 +122,24 @@ fn add_remarks(edit out: Text, one: Surveyed) {
   }
 }
 
-pub fn describe(parts: [Surveyed]) -> Text {
+fn describe_omission(omission: Omission) -> Text {
+  file = printf.replace_control_chars(omission.file)
+  var lines = ""
+  if not omission.unused.is_empty() {
+    names = printf.replace_control_chars(omission.unused.join(", "))
+    lines.add("{file} has faces that no part uses, in: {names}\n")
+  }
+
+  if omission.has_curves {
+    lines.add(
+      "{file} has curved surfaces, which aren't in the figures. Export them as triangles.\n"
+    )
+  }
+
+  lines
+}
+
+pub fn describe(parts: [Surveyed], left_out: [Omission]) -> Text {
   claim result.starts_with(table_of(parts))
   claim every one in parts { names_open_edges(result, one) }
 
@@ -132,5 +150,6 @@ pub fn describe(parts: [Surveyed]) -> Text {
     add_remarks(edit lines, one)
   }
 
+  lines.add(left_out.map(describe_omission).join(""))
   if lines.is_empty() { table_of(parts) } else { "{table_of(parts)}\n{lines}" }
 }

@@ -3,6 +3,7 @@
 import ./mesh
 import ./obj_layout { lead, window_size }
 import ./obj_segment { Reader, Segment, Unusual, max_vertices, own_first }
+import ./omissions { Inventory, Naming }
 import ./point_store { PointStore, Sheet }
 import ./strip_list { Strip }
 import ./surfaces { Surface }
@@ -60,7 +61,11 @@ pub fn read_segment<E>(
 // The faces before the first o or g line have neither name, and no part can ask for a blank one.
 data Section { object: Text, group: Text, strips: List<Strip>, triangle_count: Int }
 
-pub type Model { points: Frozen<PointStore>, sections: List<Section> }
+pub type Model {
+  pub readonly inventory: Inventory,
+  points: Frozen<PointStore>,
+  sections: List<Section>,
+}
 
 // Numbers the corners that count back, now that the segment's first vertex is known.
 fn renumber(edit strips: [Strip], first_vertex: Int) {
@@ -76,9 +81,10 @@ fn renumber(edit strips: [Strip], first_vertex: Int) {
 // Takes all of a file's segments, in order.
 pub fn Model.of(take segments: List<Segment>) -> Model {
   var sheets = List<Sheet>(), sections = List<Section>(), object = "", group = ""
-  var vertex_count = 0
+  var vertex_count = 0, inventory = Inventory {}
   for segment in take segments {
-    Segment { sheet, passages, needs_earlier } = take segment
+    Segment { sheet, passages, needs_earlier, has_curves } = take segment
+    if has_curves { inventory.has_curves = true }
     if needs_earlier > vertex_count or vertex_count + sheet.count() > max_vertices {
       fail Unusual {}
     }
@@ -93,6 +99,7 @@ pub fn Model.of(take segments: List<Segment>) -> Model {
       var strips = take passage.strips
       renumber(edit strips, vertex_count)
       triangle_count = strips.sum(strip => Int(strip.triangle_count))
+      if triangle_count > 0 { inventory.namings.push(Naming { object, group }) }
       sections.push(Section { object, group, strips, triangle_count })
     }
 
@@ -101,7 +108,7 @@ pub fn Model.of(take segments: List<Segment>) -> Model {
   }
 
   if sections.sum(section => section.triangle_count) > mesh.max_triangles { fail Unusual {} }
-  Model { points: Frozen.of(PointStore.of(sheets)), sections }
+  Model { inventory, points: Frozen.of(PointStore.of(sheets)), sections }
 }
 
 // The names of the objects and groups, in the file's order.

@@ -7,6 +7,7 @@ import ./design { Design, Engine }
 import ./figures { figure, rounded, triple, vector_figure }
 import ./flight { Craft, Motion, Throttle }
 import ./mesh { Vec }
+import ./omissions { Omission }
 import ./part_report { position_places, quoted }
 import ./survey { Surveyed, Tanks }
 import ./throttles
@@ -206,7 +207,7 @@ spec fn is_whole_ship(craft: Craft, ship_design: Design, parts: [Surveyed]) -> B
 
 const no_figures = "\nThe ship can't be balanced until every part has a volume.\n"
 
-pub fn write(ship_design: Design, parts: [Surveyed]) -> Report {
+pub fn write(ship_design: Design, parts: [Surveyed], left_out: [Omission]) -> Report {
   // No part of the ship is left out.
   require parts.map(one => one.part) == ship_design.parts
 
@@ -218,7 +219,7 @@ pub fn write(ship_design: Design, parts: [Surveyed]) -> Report {
   // One open part is enough to leave the ship with no figures and no advice.
   claim if any one in parts { not is_closed(one.surface) } { succeeds and not result.is_complete }
   claim if succeeds and not result.is_complete {
-    result.text == part_report.describe(parts) + no_figures
+    result.text == part_report.describe(parts, left_out) + no_figures
   }
 
   claim if succeeds {
@@ -243,7 +244,7 @@ pub fn write(ship_design: Design, parts: [Surveyed]) -> Report {
       and ballast.steadies(craft, weight)
   }
 
-  var text = part_report.describe(parts), states = List<State>()
+  var text = part_report.describe(parts, left_out), states = List<State>()
   has_tanks = parts.any(one => one.part.fuel_density is not none)
   thrusters = flight.thrusters_of(ship_design)
   for tanks in Tanks.all {

@@ -10,7 +10,7 @@ import ./shapes { Face, ball, cube, surface_of }
 fn report_on(faces: [Face], take part: Part, take engines: List<Engine>) -> Text {
   surface = Frozen.of(surface_of(faces))
   parts = [Surveyed(part, surface)]
-  write(Design { forward: [0.0, 0.0, 1.0], parts: [part], engines }, parts).text
+  write(Design { forward: [0.0, 0.0, 1.0], parts: [part], engines }, parts, []).text
 }
 
 fn hull() -> Part { Part { name: "hull", mesh: "hull.stl", density: 400.0 } }
@@ -139,7 +139,11 @@ fn with_tank(at: Vec, scale: F64, thrusters: [Thruster]) -> Text {
   tank = Part { ..hull(), name: "tank", density: 50.0, fuel_density: 800.0, scale }
   parts: List<Part> = [hull(), Part { ..tank, at: [at.x, at.y, at.z] }]
   surveyed = parts.map(part => Surveyed(part, Frozen.of(surface_of(cube(-1.0, 1.0)))))
-  write(Design { forward: [0.0, 0.0, 1.0], parts, engines: engines_like(thrusters) }, surveyed).text
+  write(
+    Design { forward: [0.0, 0.0, 1.0], parts, engines: engines_like(thrusters) },
+    surveyed,
+    [],
+  ).text
 }
 
 test "fuel that's on the line of thrust isn't said to be off it" {

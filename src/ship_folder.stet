@@ -4,6 +4,7 @@ import io
 import parallel
 import ./design { Design, Part }
 import ./obj
+import ./omissions { Inventory, Omission }
 import ./quick_obj
 import ./quick_stl
 import ./stl
@@ -45,6 +46,14 @@ fn Contents.names(self) -> List<Text> {
     :plain(model) => model.names()
     :quick_obj(model) => model.names()
     :quick_stl(_) => []
+  }
+}
+
+fn Contents.inventory(self) -> Inventory {
+  match self {
+    :plain(model) => model.inventory
+    :quick_obj(model) => model.inventory
+    :quick_stl(_) => Inventory {}
   }
 }
 
@@ -115,7 +124,8 @@ fn survey_object(contents: Contents, users: [Int], parts: [Part]) -> List<(Int, 
 }
 
 // `users` has the positions of the parts that it's the mesh of. `size` only plans the work.
-data MeshFile { name: Text, size: Int, users: List<Int> }
+// `identity` is the same for two spellings of one file.
+data MeshFile { name: Text, size: Int, identity: (Int, Int)?, users: List<Int> }
 
 // A file's segments only get cores of their own while no other file is being read.
 fn MeshFile.takes_all_cores(self) -> Bool {
@@ -126,39 +136,65 @@ fn mesh_files(folder: Path, parts: [Part]) -> List<MeshFile> {
   positions = List.filled_by(parts.size, position => position)
   positions.group_by(position => parts[position].mesh).map((name, users) => {
     stat = io.stat(path_of(folder, name)) catch _ { none }
-    MeshFile { name, size: stat?.size else 0, users }
+    MeshFile {
+      name,
+      size: stat?.size else 0,
+      identity: stat.map(one => (one.device, one.inode)),
+      users,
+    }
   })
 }
 
-fn survey_file(folder: Path, file: MeshFile, parts: [Part]) -> List<(Int, Outcome)> {
+// `outcomes` has each user's position with what became of it.
+data Reading { file: MeshFile, inventory: Inventory = Inventory {}, outcomes: List<(Int, Outcome)> }
+
+fn survey_file(folder: Path, file: MeshFile, parts: [Part]) -> Reading {
   contents = read_mesh(folder, file.name) catch e {
-    return file.users.map(user => (user, Outcome.bad_file(e)))
+    return Reading { file, outcomes: file.users.map(user => (user, Outcome.bad_file(e))) }
   }
 
   largest_first = file.users.group_by(user => parts[user].object).values().sorted_by(users => {
     if contents is :quick_obj(model) { -model.size_of(parts[users[0]].object) } else { 0 }
   })
 
-  parallel.map(largest_first, users => survey_object(contents, users, parts)).flatten()
+  outcomes = parallel.map(largest_first, users => survey_object(contents, users, parts)).flatten()
+  Reading { file, inventory: contents.inventory(), outcomes }
 }
 
+// Returns an entry for each file, in the order that the parts first name them.
+fn find_omissions(readings: [Reading], parts: [Part]) -> List<Omission> {
+  in_order = readings.sorted_by(reading => reading.file.users[0])
+  in_order.group_by(reading => reading.file.identity).map((_, spellings) => {
+    var objects = List<Text?>()
+    for reading in spellings {
+      for user in reading.file.users { objects.push(parts[user].object) }
+    }
+
+    omissions.find(spellings[0].file.name, spellings[0].inventory, objects)
+  })
+}
+
+pub data Survey { parts: List<Surveyed>, omissions: List<Omission> }
+
 // Reads each file once, however many parts use it, and measures the parts on all cores.
-pub fn survey_parts(folder: Path, parts: [Part]) -> List<Surveyed> {
+pub fn survey_parts(folder: Path, parts: [Part]) -> Survey {
   files = mesh_files(folder, parts).sorted_by(file => -file.size)
 
   // These save a large ship's page faults. They'd only cost a small one memory.
   if files.sum(file => i128(file.size)) > 1 << 26 { cores.use_huge_pages() }
   (large, others) =
     (files.filter(MeshFile.takes_all_cores), files.filter(file => not file.takes_all_cores()))
-  outcomes = large.flat_map(file => survey_file(folder, file, parts))
-    + cores.map(others, file => survey_file(folder, file, parts)).flatten()
-  in_order = outcomes.sorted_by(((user, _)) => user)
+  readings = large.map(file => survey_file(folder, file, parts))
+    + cores.map(others, file => survey_file(folder, file, parts))
+  in_order = readings.flat_map(reading => reading.outcomes).sorted_by(((user, _)) => user)
   for (_, outcome) in in_order {
     if outcome is :bad_file(problem) { fail problem }
   }
 
-  in_order.map(((_, outcome)) => match outcome {
+  surveyed_parts = in_order.map(((_, outcome)) => match outcome {
     :surveyed(surveyed) => surveyed
     :bad_file(problem) | :bad_name(problem) => fail problem
   })
+
+  Survey { parts: surveyed_parts, omissions: find_omissions(readings, parts) }
 }
