@@ -5,7 +5,9 @@ import server/scenarios { CommandResult, run_command, write_file }
 import ./grids { any_grid, plain_open_edges }
 import ./mesh { Vec }
 import ./prisms { outlines_as_obj }
-import ./shapes { as_binary_stl, as_obj, as_text_stl, box, box_outlines, cube, inside_out }
+import ./shapes {
+  as_binary_stl, as_obj, as_text_stl, box, box_outlines, cube, inside_out, tetrahedron,
+}
 
 const parts = `
   {"name": "hull", "mesh": "hull.stl", "density": 100},
@@ -494,5 +496,47 @@ test "every face is in a part, or the report says where it's left out" (seed: u3
     } else {
       expect "{paragraph}\n" == about_parts.join("") + expected
     }
+  })
+}
+
+// The report on a hull that has no volume.
+fn refusal(triangles: Int, remark: Str) -> CommandResult {
+  stdout = "Part  Triangles  Volume m³  Dry kg  Fuel kg  Center m  Dry inertia kg·m²\n"
+    + "hull  {"{triangles}".pad_start(9)}    unknown\n\n\"hull\" {remark}\n\n"
+    + "The ship can't be balanced until every part has a volume.\n"
+  CommandResult { exit_code: 1, stdout }
+}
+
+test "a small inside-out block on a corner is refused, at its least corner" with scenarios {
+  speck = tetrahedron(
+    vec3(-1.0, -1.0, -1.0),
+    vec3(-1.0625, -1.125, -1.0625),
+    vec3(-1.125, -1.0625, -1.0625),
+    vec3(-1.0625, -1.0625, -1.125),
+  )
+
+  remark = "has a piece that's inside out, at (-1.125, -1.0625, -1.0625). Recalculate its normals."
+  scenarios.run(main, autostart: false, () => {
+    expect run_hull("ship.obj", cube_block() + as_obj(inside_out(speck))) == refusal(16, remark)
+  })
+}
+
+test "a twisted fin with two sides on a corner is left out" with scenarios {
+  twisted = "v 1 1 1\nv 3 1 1\nv 3 {each(0.75, 1.25)} 3\nv 1 1 3\nf 1 2 3 4\nf 4 3 2 1\n"
+  scenarios.run(main, autostart: false, () => {
+    expect run_hull("ship.obj", twisted + cube_block())
+      == CommandResult { stdout: cube_table.replace("12", "16") + cube_totals }
+  })
+}
+
+test "a cavity that touches the wall at a corner is subtracted" with scenarios {
+  cavity =
+    tetrahedron(vec3(1.0, 1.0, 1.0), vec3(0.5, 0.0, 0.5), vec3(0.0, 0.5, 0.5), vec3(0.5, 0.5, 0.0))
+  row =
+    "16    7.91667  791.667        -  (-0.0053, -0.0053, -0.0053)  (528.706, 528.706, 528.706)\n"
+  scenarios.run(main, autostart: false, () => {
+    ran = run_hull("ship.obj", cube_block() + as_obj(inside_out(cavity)))
+    expect ran.exit_code == 0 and ran.stdout.contains("{row}\nWhole ship")
+    expect ran.stdout.contains(`4.167 kg at (1, 1, -1) m, on "hull", stops the spin`)
   })
 }

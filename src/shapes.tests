@@ -39,6 +39,12 @@ pub fn box(low: Vec, high: Vec) -> List<Face> { triangles_of(box_outlines(low, h
 
 pub fn cube(low: F64, high: F64) -> List<Face> { box(vec3(low, low, low), vec3(high, high, high)) }
 
+// It faces outward, whichever order its corners come in.
+pub fn tetrahedron(a: Vec, b: Vec, c: Vec, d: Vec) -> List<Face> {
+  faces: List<Face> = [[a, c, b], [a, b, d], [a, d, c], [b, c, d]]
+  if (b - a).cross(c - a).dot(d - a) > 0.0 { faces } else { inside_out(faces) }
+}
+
 // A closed ball around the origin, whose radius at each point comes from `radius`.
 pub fn ball(rings: Int, segments: Int, radius: fn() -> F64) -> List<Face> {
   var rows = [List.filled(segments, vec3(0.0, 0.0, radius()))] + List<List<Vec>>()
