@@ -1,10 +1,16 @@
 import random { Rng }
 import vectors { vec3 }
+import ./exports {
+  Faces, as_faces, from_any_corners, in_any_order, least_corner, placed, reversed, through_obj,
+  through_stl,
+}
 import ./grids { any_grid }
 import ./obj
 import ./plain
 import ./prisms { outlines_as_obj, prism, starting_at }
-import ./shapes { as_obj, ball, box, cube, inside_out, surface_of, moved }
+import ./shapes {
+  as_obj, ball, box, box_outlines, cube, inside_out, moved, surface_of, tetrahedron, triangles_of,
+}
 
 test "a closed mesh is measured, whichever way it faces" {
   right_way = measure(surface_of(cube(1.0, 3.0)))
@@ -205,4 +211,88 @@ test "a prism's mirror image is inside out, whatever its faces and its rounding"
   places = 2 + rng.below(5)
   both = outlines_as_obj(one.rounded(places).outlines + image.rounded(places).outlines)
   expect measure(Surface.of(obj.read(both).whole)) fails :inside_out_piece(_)
+}
+
+// A convex solid that's about 1 from the origin all round: a cube, or a ball in long rows.
+fn any_hull(edit rng: Rng) -> Faces {
+  turn = any_turn(edit rng)
+  if rng.below(2) == 0 {
+    faces = ball(4 + rng.below(3), 18 + rng.below(9), () => 1.0)
+    return placed(as_faces(faces.filter(([a, b, c]) => a != b and b != c and c != a)), p => p)
+  }
+
+  faces = box_outlines(vec3(-1.0, -1.0, -1.0), vec3(1.0, 1.0, 1.0))
+  if rng.below(2) == 0 { faces } else { placed(as_faces(triangles_of(faces)), p => turn.rotate(p)) }
+}
+
+// Three points around the line from the origin to `tip`, that far beyond it.
+fn points_beyond(tip: Vec, distance: F64) -> List<Vec> {
+  across = tip.unit_perpendicular() else panic("the tip isn't at the origin")
+  up = tip.cross(across)
+  sides: List<Vec> = [across, up, -(across + up)]
+  sides.map(side => tip + (tip + side * 0.2) * distance)
+}
+
+fn spike(tip: Vec, length: F64) -> Faces {
+  base = points_beyond(tip, length)
+  placed(as_faces(tetrahedron(tip, base[0], base[1], base[2])), point => point)
+}
+
+fn flaw_of(surface: Surface) -> Flaw? {
+  _ = measure(surface) catch flaw { return flaw }
+  none
+}
+
+fn volume_of(faces: Faces) -> F64 {
+  plain.weights_of(triangles_of(faces), 1.0).sum(weight => weight.mass)
+}
+
+test "a piece on a corner is judged as a separate one is, at any size, in any order" (seed: u32) {
+  var rng = random.new(seed)
+  hull = any_hull(edit rng)
+  var faces = copy hull, volume = volume_of(hull), strays: Faces = [], has_fin = false
+  var tips = List<Vec>()
+  for _ in 0..1 + rng.below(3) { tips.push_unique(hull[rng.below(hull.size)][rng.below(3)]) }
+  for tip in tips {
+    size = 0.3 * (0.1).powi(rng.below(5))
+    kind = rng.below(4)
+    fin_outline = [tip] + points_beyond(tip, size)
+    piece = match kind {
+      0 => spike(tip, size)
+      1 => reversed(spike(tip, size))
+      2 => reversed(spike(tip, -0.3 * size))
+      else => placed([fin_outline, fin_outline.reversed()], point => point)
+    }
+
+    faces += piece
+    if kind == 0 or kind == 2 { volume += volume_of(piece) }
+    if kind == 1 { strays += piece }
+    if kind == 3 { has_fin = true }
+  }
+
+  // An STL file would turn a twisted fin into a solid.
+  listed = in_any_order(from_any_corners(each(faces, reversed(faces)), edit rng), edit rng)
+  surface = if has_fin or rng.below(2) == 0 { through_obj(listed) } else { through_stl(listed) }
+  if strays.is_empty() {
+    expect measure(surface).shape.mass.is_near(volume, 1e-12)
+  } else {
+    expect flaw_of(surface) == :inside_out_piece(least_corner(strays))
+  }
+}
+
+// The piece may be outside the hull, inside it, or through its wall by any amount.
+test "the order of the faces never decides how a piece on a corner is judged" (seed: u32) {
+  var rng = random.new(seed)
+  hull = if rng.below(2) == 0 { any_hull(edit rng) } else { prism(edit rng).outlines }
+  (tip, size) = (hull[rng.below(hull.size)][0], rng.float())
+  base = List.filled_by(3, _ => {
+    nudge = vec3(rng.float(), rng.float(), rng.float()) - 0.5
+    tip.mix(hull[rng.below(hull.size)][0] * 0.7 + nudge, size)
+  })
+
+  faces = hull + reversed(as_faces(tetrahedron(tip, base[0], base[1], base[2])))
+  expected = flaw_of(through_obj(faces))
+  for _ in 0..4 {
+    expect flaw_of(through_obj(in_any_order(faces, edit rng))) == expected
+  }
 }
