@@ -3,15 +3,10 @@
 ## Open questions
 The spec is silent on these. Each was tried, and none gives a warning unless it says so.
 1. **Should a warped face be remarked on, or refused?** It's split from its first corner. A 4 × 2 × 0.1 m
-   wing with one corner bent by 0.2 m gets 0.53, 0.8 or 1.07 m³, by which corners are listed first. A
-   twisted sheet with two sides that shares a corner with a solid is such a case too: one of 2 × 2 m, bent
-   by 0.3 m, adds 0.2 m³ or gets the part refused as inside out.
+   wing with one corner bent by 0.2 m gets 0.53, 0.8 or 1.07 m³, by which corners are listed first.
 2. **Should a mesh that's in a part twice be refused?** Overlapping pieces both count, so a cube that was
    duplicated in place by mistake gets 16 m³, not 8. Refusing it would slow every large part.
-3. **Should inside-out pieces that share a corner with the rest be searched for in full?** They're only
-   sampled, and one that's missed has its volume subtracted. With the faces shuffled, a block with 1.2%
-   of the area passed 12 times in 60, and one with 3% passed once. A full search would be slower.
-4. **Should ballast use the allowed spin, as throttles do?** It aims for no spin at all. An 800 kg cube
+3. **Should ballast use the allowed spin, as throttles do?** It aims for no spin at all. An 800 kg cube
    that spins by 0.03°/s² is told that no spot helps, where 300 kg would leave only 0.0125°/s².
 
 ## What must always hold
@@ -25,6 +20,7 @@ The spec is silent on these. Each was tried, and none gives a warning unless it 
    Ballast is on a face of the part that it names, as that was modeled, to within the printed digits.
 6. A damaged file gets a message that says what's wrong, and never a crash.
 7. Every face of a ship's mesh files is in some part, or the report says where it was left out.
+8. The order of a file's faces never decides whether a piece on a corner is noticed.
 
 ## Other rules that a user would notice
 - A ship is a folder with a ship.json, and meshes in STL or OBJ.
@@ -38,15 +34,22 @@ The spec is silent on these. Each was tried, and none gives a warning unless it 
 - A spike of no width in a face's outline has no edges. Neither it nor a line across a gap between two
   islands of a face takes ballast.
 - A triangle with two corners in one place is left out, and isn't counted.
-- A separate piece that's only a sheet with two sides is left out of its part's figures, however it's
+- A piece is faces that are joined by their edges. One that only shares corners with the rest is judged
+  as a separate one is, however small it is. A spike that lies along an edge joins pieces too.
+- A piece that's only a sheet with two sides is left out of its part's figures, however it's
   bent, and a part that has nothing else is refused as flat. A piece is a sheet if its faces are back to
   back at every corner, to about half a degree.
 - A part that's wholly inside out is measured as if it weren't, with a remark.
-- A separate piece that faces inward is a cavity if its outermost points are inside the rest of the
-  part. Otherwise the part is refused.
-- Folds, and inside-out pieces that share a corner with the rest, are looked for at 256 points of the
-  surface. One with under 1% of the area can pass, or with a few percent if its faces are scattered
-  through the file, unless no real solid could have the figures.
+- A piece that faces the other way from the largest is a cavity if its outermost points are inside the
+  rest of the part, and no fold is found. Otherwise the part is refused, at the least corner of any such
+  piece, by x, then y, then z. If the largest two are the same size, the inside-out one is blamed.
+- A cavity may share corners with the wall, and may then lie along it too. One that reaches the wall
+  and shares no corner with it can be refused.
+- Folds, and inside-out pieces that share an edge with the rest, are looked for at about 256 points of
+  the surface. One with under 1% of the area can pass, or with a few percent if its faces are scattered
+  through the file or a cavity shares a corner, unless no real solid could have the figures.
+- A twisted sheet that shares an edge with a solid is measured as part of it, like any warped face. One
+  of 2 × 2 m, bent by 0.3 m, adds 0.2 m³ or gets the part refused as inside out.
 - A concave face isn't taken for a fold if it's flat to within 1% of the part's longest side. One
   that's warped by more can be, and the part is then refused as inside out.
 - Where parts or pieces overlap, both count.

@@ -13,7 +13,8 @@ pub inline fn shadow_of(point: Vec) -> Shadow {
 }
 
 // `depth` is how many surfaces the ray leaves, less those it enters. It ignores those of `piece`.
-pub data Ray { start: Vec, shadow: Shadow, piece: u32?, depth: Int = 0 }
+// A sample of the surface has no piece, and starts `over` a triangle.
+pub data Ray { start: Vec, shadow: Shadow, piece: u32?, over: u32 = 0, depth: i32 = 0 }
 
 pub fn Ray.new(start: Vec, piece: u32?) -> Ray { Ray { start, shadow: shadow_of(start), piece } }
 
@@ -22,7 +23,7 @@ inline fn Ray.cross(edit self, corners: [Vec; 3], shadows: [Shadow; 3]) {
   facing = winding(a, b) + winding(b, c) + winding(c, a)
   if facing == 0 { return }
   ahead = (corners[1] - corners[0]).cross(corners[2] - corners[0]).dot(corners[0] - @start)
-  if (ahead > 0.0) == (facing > 0) { @depth += facing }
+  if (ahead > 0.0) == (facing > 0) { @depth += i32(facing) }
 }
 
 // Arranges the rays as a k-d tree, with each split at the middle, so that thousands of cavities
@@ -52,10 +53,7 @@ fn cross_all(edit rays: [Ray], axis: Int, target: Target) {
   split = rays[middle].shadow.component(axis)
   reaches_below = target.low.component(axis) <= split
   reaches_above = target.high.component(axis) >= split
-  if reaches_below and reaches_above and rays[middle].piece != some(target.piece) {
-    rays[middle].cross(target.corners, target.shadows)
-  }
-
+  if reaches_below and reaches_above { _ = rays[middle].try_target(target) }
   if reaches_below { cross_all(edit rays[..middle], 1 - axis, target) }
   if reaches_above { cross_all(edit rays[middle + 1..], 1 - axis, target) }
 }

@@ -135,7 +135,7 @@ pub fn find_faults(surface: Mesh) -> List<FaultyEdges> {
   claim are_faults_of(surface, result)
   claim every edges in result { is_example(surface, edges.example, edges.fault) }
 
-  mismatches = pairing.find_mismatches(list_sides(surface), surface.points.size)
+  mismatches = pairing.find_mismatches(list_sides(surface), surface.points.size, [], (_, _) => {})
   proof sides_join_two_points(surface, surface.face_ends.size)
   var found = List<FaultyEdges>()
   for done, fault in [Fault.open, :branched, :flipped] {

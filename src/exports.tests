@@ -1,11 +1,13 @@
 // Writes one model in any of the ways that a modeling program might, and reads it back.
 import random { Rng }
+import vectors { vec3 }
 import ./grids { read_from }
 import ./mesh { Vec }
 import ./obj
 import ./prisms { outlines_as_obj, starting_at }
+import ./quick_obj
 import ./quick_stl
-import ./shapes { as_binary_stl, triangles_of }
+import ./shapes { as_binary_stl, box_outlines, triangles_of }
 import ./surfaces { Surface }
 
 // The outline of each face.
@@ -45,4 +47,27 @@ pub fn through_stl(faces: Faces) -> Surface {
   file = as_binary_stl(triangles_of(faces))
   quick_stl.read(file.size, (at, edit into) => read_from(file, at, edit into))
     else panic("the file is sound")
+}
+
+pub fn read_quickly(file: Str) -> Surface {
+  segment = quick_obj.read_segment(0, file.size, (at, edit into) => read_from(file, at, edit into))
+  quick_obj.Model.of([segment]).select(none) else panic("no name was asked for")
+}
+
+// Each face has vertices of its own, which this reader doesn't join.
+pub fn through_quick_obj(faces: Faces) -> Surface { read_quickly(outlines_as_obj(faces)) }
+
+// A bar of unit squares on a small lattice, along x. It may be long enough for its sides to be
+// rows.
+pub fn any_bar(edit rng: Rng) -> Faces {
+  low = vec3(F64(rng.below(3)), F64(rng.below(3)), F64(rng.below(2)))
+  length = [1, 1, 2, 20][rng.below(4)]
+  cubes = List.filled_by(length, step => {
+    start = low + vec3(F64(step), 0.0, 0.0)
+    box_outlines(start, start + 1.0)
+  })
+
+  var faces: Faces = [cubes[0][4], cubes[length - 1][5]]
+  for side in 0..4 { faces += cubes.map(one => one[side]) }
+  faces
 }

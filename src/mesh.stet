@@ -73,6 +73,11 @@ pub data Bounds { low: Vec, high: Vec }
 pub fn Bounds.middle(self) -> Vec { @low * 0.5 + @high * 0.5 }
 pub fn Bounds.longest_side(self) -> F64 { (@high - @low).max_abs_component() }
 
+pub inline fn Bounds.holds(self, point: Vec) -> Bool { point.max(@low).min(@high) == point }
+
+// Places are in order by x, then y, then z.
+pub inline fn rank(place: Vec) -> (F64, F64, F64) { (place.x, place.y, place.z) }
+
 // These skip the care that `min` and `max` take over NaN and -0, which no point has.
 pub inline fn lesser<T: Ordered + Plain>(a: T, b: T) -> T {
   if b < a { b } else { a }

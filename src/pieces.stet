@@ -1,71 +1,89 @@
 // Finds a piece of a closed mesh that's inside out, as a mirrored wing often is. Its edges
 // are sound, but the sums would subtract its volume. That's only right for a cavity, which faces
 // inward too, but lies within the rest of the solid.
+import vectors { vec3 }
 import ./casting { Ray }
 import ./fans { Slab, doubled_area }
-import ./mesh { Mesh, Vec }
+import ./joints { Split }
+import ./mesh { Bounds, Mesh, Vec }
+import ./point_set { fingerprint }
+import ./sheets
+import ./strip_list { Strip }
 import ./sums { Relief, mark_spacing }
-import ./surfaces { Place, Surface }
+import ./surfaces { Place, Surface, bundle_size }
 
-// Triangles that are joined by their corners. `volume` is signed, and `extremes` has the piece's
-// lowest and highest point along each axis.
-data Piece { volume: F64, extremes: [Vec; 6] }
-
-fn Piece.widen(edit self, point: Vec) {
-  for axis in 0..3 {
-    along = point.component(axis)
-    if along < @extremes[axis].component(axis) { @extremes[axis] = point }
-    if along > @extremes[axis + 3].component(axis) { @extremes[axis + 3] = point }
-  }
+// The signed volume between a triangle and a point.
+inline fn volume_under(corners: [Vec; 3], apex: Vec) -> F64 {
+  doubled_area(corners).dot(corners[0] - apex) * (1.0 / 6.0)
 }
 
-pub inline fn find_root(edit parents: [u32], start: u32) -> u32 {
-  var at = start
-  while parents[at] != at {
-    parents[at] = parents[parents[at]]
-    at = parents[at]
+inline fn volume_under_strip(surface: Surface, strip: Strip, apex: Vec) -> F64 {
+  var volume = 0.0
+  for index in 0..Int(strip.triangle_count) {
+    volume += volume_under(surface.corners(strip.triangle(index)), apex)
   }
 
-  at
+  volume
 }
 
-// Numbers the pieces from 0, by union-find. Returns each point's piece.
-pub fn label_points(surface: Mesh) -> List<u32> {
-  var parents = List.filled_by(surface.points.size, point => u32(point))
-  for triangle in surface.triangles {
-    a = find_root(edit parents, triangle[0])
-    b = find_root(edit parents, triangle[1])
-    c = find_root(edit parents, triangle[2])
-    root = min(a, min(b, c))
-    parents[a] = root
-    parents[b] = root
-    parents[c] = root
-  }
+// `corners` is the sum of the piece's corners at its `first` point.
+data Glimpse { first: Vec, volume: F64 = 0.0, corners: Vec = vec3(0.0, 0.0, 0.0) }
 
-  // A parent comes before its children, so it has its label by the time that they ask.
-  var labels = List<u32>(), count = 0
-  for point, parent in parents {
-    labels.push(if parent == point { u32(count) } else { labels[parent] })
-    count += Int(parent == point)
-  }
+// Looks at each piece, but leaves the volume of the `main` one unfinished.
+simd fn glimpse_each(surface: Surface, labels: [u32], main: u32) -> List<Glimpse> {
+  var pieces = List<Glimpse>(), done: Size = 0, untried = Place { strip: 0, index: 0 }
+  var path = List<Vec>()
+  for position, strip in surface.strips {
+    own = labels[done..][..strip.triangle_count]
+    done += strip.triangle_count
+    if own[0] == own[own.size - 1]
+        and edit pieces.get(own[0]) is some(known)
+        and not surface.bundles[position / bundle_size].holds(known.first) {
+      if own[0] != main {
+        known.volume += volume_under_strip(surface, strip, known.first)
+      }
 
-  labels
-}
+      continue
+    }
 
-fn describe_pieces(surface: Mesh, labels: [u32]) -> List<Piece> {
-  var pieces = List<Piece>()
-  for index, point in surface.points {
-    if labels[index] == pieces.size { pieces.push(Piece { volume: 0.0, extremes: [point; 6] }) }
-    pieces[labels[index]].widen(point)
-  }
-
-  for triangle in surface.triangles {
-    edit piece = pieces[labels[triangle[0]]]
-    [a, b, c] = surface.corners(triangle)
-    piece.volume += (b - a).cross(c - a).dot(a - piece.extremes[0]) / 6.0
+    for index, label in own {
+      corners = surface.corners(strip.triangle(index))
+      if label == pieces.size { pieces.push(Glimpse { first: corners[0] }) }
+      edit piece = pieces[label]
+      piece.volume += volume_under(corners, piece.first)
+      place = Place { strip: position, index }
+      if not corners.has(piece.first) or place < untried { continue }
+      untried = surface.trace(place, edit path)
+      piece.corners += sheets.corners_at(path, piece.first)
+    }
   }
 
   pieces
+}
+
+// What can be seen of a surface's pieces without joining its corners. `are_solid` is true if
+// plainly none is a sheet, and `volumes` has the signed volumes of all but one.
+pub type Glance { are_solid: Bool, volumes: List<F64> = [] }
+
+// `labels` is as `Seams` has it.
+pub fn Glance.at(surface: Surface, labels: [u32]) -> Glance {
+  if labels.is_empty() { return Glance { are_solid: sheets.has_solid_tip(surface) } }
+
+  // Any piece would do, but this is likely to be the one with the most triangles.
+  main = labels[labels.size / 2]
+  var pieces = glimpse_each(surface, labels, main)
+  are_solid = pieces.all(piece => sheets.shows_a_solid(piece.corners))
+  _ = pieces.swap_remove(main)
+  Glance { are_solid, volumes: pieces.map(piece => piece.volume) }
+}
+
+// True if the pieces are solids that all face the same way, so that they can be measured as one.
+// `volume` is their signed total.
+pub fn Glance.are_alike(self, volume: F64) -> Bool {
+  // The last piece has what the others leave, which has to be more than the total's rounding.
+  @are_solid
+    and @volumes.all(one => one * volume > 0.0)
+    and @volumes.sum().abs() <= volume.abs() * (1.0 - 1e-6)
 }
 
 const sample_count = 256
@@ -115,7 +133,7 @@ inline fn each_doubtful(surface: Surface, relief: Relief, visit: fn(Place)) {
 }
 
 // Returns a ray that starts at this height over the triangle, and clear of the gaps.
-fn ray_over(corners: [Vec; 3], height: F64, gaps: [Slab]) -> Ray {
+fn ray_over(triangle: Size, corners: [Vec; 3], height: F64, gaps: [Slab]) -> Ray {
   [a, b, c] = corners
   normal = doubled_area(corners)
   lift = normal * (height / normal.length())
@@ -127,7 +145,7 @@ fn ray_over(corners: [Vec; 3], height: F64, gaps: [Slab]) -> Ray {
     start += away * gap.thickness()
   }
 
-  Ray(start, none)
+  Ray { ..Ray(start, none), over: u32(triangle) }
 }
 
 // True if the next sample belongs within the area that's been covered.
@@ -156,7 +174,10 @@ simd fn sample_rays(surface: Surface, relief: Relief, size: F64, height: F64) ->
 
       corners = surface.corners(surface.strips[strip].triangle(triangle - strip_start))
       covered += doubled_area(corners).length()
-      while is_due(rays.size, covered, relief.area) { rays.push(ray_over(corners, height, gaps)) }
+      while is_due(rays.size, covered, relief.area) {
+        rays.push(ray_over(triangle, corners, height, gaps))
+      }
+
       triangle += 1
     }
   }
@@ -164,30 +185,118 @@ simd fn sample_rays(surface: Surface, relief: Relief, size: F64, height: F64) ->
   rays
 }
 
-// `outward` is the sign of the largest piece's volume, and `rays` start from the extremes of the
-// pieces that face the other way. `labels` is as casting.stet takes it.
-data Census { outward: F64, rays: List<Ray> = [], labels: List<u32> = [] }
-
-fn take_census(surface: Mesh, noise: F64) -> Census? {
-  labels = label_points(surface)
-  pieces = describe_pieces(surface, labels)
-  largest = try pieces.max_by(piece => piece.volume.abs())
-  var census = Census { outward: if largest.volume < 0.0 { -1.0 } else { 1.0 } }
-  for index, piece in pieces {
-    if piece.volume * census.outward >= -noise { continue }
-    for start in piece.extremes { census.rays.push(Ray(start, u32(index))) }
+// The same, but each triangle draws lots for its share, so the order of the faces doesn't matter.
+fn unordered_rays(
+  surface: Surface,
+  whole: Mesh,
+  relief: Relief,
+  size: F64,
+  height: F64,
+) -> List<Ray> {
+  gaps = rounding_gaps(surface, relief, size, height)
+  var rays = List<Ray>()
+  for index, triangle in whole.triangles {
+    corners = whole.corners(triangle)
+    share = doubled_area(corners).length() / relief.area * F64(sample_count)
+    lot = fingerprint(corners[0]) +% fingerprint(corners[1]) +% fingerprint(corners[2])
+    var due = share + F64(lot >> 11) / F64(1 << 53)
+    while due >= 1.0 {
+      rays.push(ray_over(index, corners, height, gaps))
+      due -= 1.0
+    }
   }
 
-  if not census.rays.is_empty() { census.labels = surface.triangles.map(one => labels[one[0]]) }
-  census
+  rays
 }
 
-// Returns a point of a piece that faces the other way from the largest one, and isn't a cavity.
-// `size` is the surface's longest side. A piece whose volume is within `noise` of zero faces
-// neither way. `volume` is signed. `joined` is the surface welded, which one piece can do without.
+// Returns each piece's signed volume.
+fn volumes_of(split: Split) -> List<F64> {
+  var firsts = List<Vec>(), volumes = List.filled(split.piece_count, 0.0)
+  for index, piece in split.labels {
+    corners = split.whole.corners(split.whole.triangles[index])
+    if piece == firsts.size { firsts.push(corners[0]) }
+    volumes[piece] += volume_under(corners, firsts[piece])
+  }
+
+  volumes
+}
+
+// A piece that faces the other way from the largest. `least` is its least corner, and `touches`
+// says whether it shares any. For each axis, `extremes` has the first and the last of its lowest
+// points, and of its highest, which makes all eight corners of a box.
+data Suspect { least: Vec, extremes: [Vec; 12], touches: Bool = false }
+
+inline fn Suspect.widen(edit self, point: Vec) {
+  for index in 0..12 {
+    (axis, along, across) = (index / 4, 1.0 - F64(index & 2), 1.0 - 2.0 * F64(index & 1))
+    step = point - @extremes[index]
+    lead = along * step.component(axis)
+    if lead > 0.0 { continue }
+    ties = (across * step.component((axis + 1) % 3), across * step.component((axis + 2) % 3))
+    if lead < 0.0 or ties < (0.0, 0.0) { @extremes[index] = point }
+  }
+}
+
+fn Suspect.longest_side(self) -> F64 {
+  var bounds = Bounds { low: @extremes[0], high: @extremes[0] }
+  for point in @extremes { bounds.widen(point, point) }
+  bounds.longest_side()
+}
+
+// The points that have to be inside the rest of the part, if it's a cavity. One that's on a corner
+// may also lie along the wall there, so its points are drawn in a little.
+fn Suspect.test_points(self) -> List<Vec> {
+  var points = List<Vec>()
+  for point in @extremes { points.push_unique(point) }
+  if not @touches { return points }
+  var middle = vec3(0.0, 0.0, 0.0)
+  for point in points { middle += point / F64(points.size) }
+  points.map(point => point.mix(middle, 1e-5))
+}
+
+fn describe_suspects(split: Split, is_suspect: [Bool]) -> Map<u32, Suspect> {
+  points = split.whole.points
+  var suspects = Map<u32, Suspect>(), is_done = List.filled(points.size, false)
+  split.each_corner(
+    face => is_suspect[split.piece_of(face)],
+    (piece, _, at, after) => {
+      is_shared = split.is_shared[at]
+      if replace(edit is_done[at], true) and not is_shared { return }
+
+      // A shared corner is on the wall, so the middles of its edges stand for it.
+      point = if is_shared { (points[at] + points[after]) / 2.0 } else { points[at] }
+      edit suspect =
+        suspects.get_or_insert_by(piece, () => Suspect { least: points[at], extremes: [point; 12] })
+      suspect.widen(point)
+      if is_shared { suspect.touches = true }
+      if mesh.rank(points[at]) < mesh.rank(suspect.least) { suspect.least = points[at] }
+    },
+  )
+
+  suspects
+}
+
+// `outward` is the sign of the largest piece's volume. `suspects` are by their labels.
+data Census { outward: F64, suspects: Map<u32, Suspect> = Map() }
+
+fn take_census(split: Split, noise: F64) -> Census {
+  volumes = volumes_of(split)
+
+  // Of two mirror images, it's the inside-out one that's blamed, however their sums are rounded.
+  (lowest, highest) = (volumes.min() else 0.0, volumes.max() else 0.0)
+  outward = if -lowest > highest * (1.0 + 1e-9) { -1.0 } else { 1.0 }
+  var suspects = describe_suspects(split, volumes.map(volume => volume * outward < 0.0))
+  suspects.retain((piece, suspect) => volumes[piece].abs() > noise * suspect.longest_side().powi(3))
+  Census { outward, suspects }
+}
+
+// Returns the least corner of any piece that faces the other way from the largest one and isn't a
+// cavity, or else a point of a fold. `size` is the surface's longest side, and `volume` is signed.
+// A piece whose volume is under `noise` times the cube of its own size faces neither way. `split`
+// may be none if the pieces are alike.
 pub fn find_inside_out(
   surface: Surface,
-  joined: Mesh?,
+  split: Split?,
   relief: Relief,
   size: F64,
   noise: F64,
@@ -195,24 +304,36 @@ pub fn find_inside_out(
 ) -> Vec? {
   // A volume that's over this has the same sign however it's added up.
   rounding = 1e-14 * F64(surface.triangle_count) * size * (size * size + relief.area)
-  Census { outward, rays, labels } = if joined is some(whole) {
-    try take_census(whole, noise)
+  Census { outward, suspects } = if split is some(known) {
+    take_census(known, noise)
   } else if volume.abs() > rounding {
     Census { outward: if volume < 0.0 { -1.0 } else { 1.0 } }
   } else {
-    try take_census(surface.welded(), noise)
+    take_census(Split(surface.welded(), []), noise)
   }
 
-  // The samples are for pieces that touch at a corner, and so count as one, and for folds. They
+  // The samples are for folds, and for a suspect that crosses the wall between its extremes. They
   // start clear of the rounding in an STL file, which can make two sides of a sheet cross.
-  samples = sample_rays(surface, relief, size, 1e-5 * size * outward)
-  wrong = casting.find_wrong(samples + rays, surface, labels, ray => {
+  height = 1e-5 * size * outward
+  var rays = if split is some(known) and suspects.any((_, suspect) => suspect.touches) {
+    unordered_rays(surface, known.whole, relief, size, height)
+  } else {
+    sample_rays(surface, relief, size, height)
+  }
+
+  for piece, suspect in suspects {
+    for start in suspect.test_points() { rays.push(Ray(start, piece)) }
+  }
+
+  labels: [u32] = if split is some(known) { known.labels } else { [] }
+  wrong = casting.find_wrong(rays, surface, labels, ray => {
     depth = F64(ray.depth) * outward
     if ray.piece is none { depth < 0.0 } else { depth <= 0.0 }
   })
 
-  if wrong.first_where(ray => ray.piece is not none) is some(stray) { return stray.start }
-
   // One sample alone may have hit a speck that makes no difference.
-  wrong.get(1)?.start
+  var strays = wrong.filter_map(ray => ray.piece)
+  if strays.is_empty() and wrong.size > 1 { strays = wrong.filter_map(ray => labels.get(ray.over)) }
+  least = strays.filter_map(piece => suspects.get(piece)?.least).min_by(mesh.rank)
+  least else wrong.get(1)?.start
 }

@@ -15,8 +15,14 @@ fn stray_in(surface: Surface, size: F64) -> Vec? {
   expect sample_rays(surface, relief, size, 1e-5 * size).map(ray => ray.start)
     == plain_pieces.sample_rays(welded, size, 1e-5 * size).map(ray => ray.start)
 
-  joined = if seams.inspect(surface).is_one_piece { none } else { some(welded) }
-  found = find_inside_out(surface, joined, relief, size, 1e-9, signed.mass)
+  labels = seams.inspect(surface).labels
+  split = if Glance.at(surface, labels).are_alike(signed.mass) {
+    none
+  } else {
+    some(Split(welded, labels))
+  }
+
+  found = find_inside_out(surface, split, relief, size, 1e-9, signed.mass)
   expect found == plain_pieces.find_inside_out(welded, size, 1e-9)
   found
 }

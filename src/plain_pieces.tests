@@ -1,75 +1,91 @@
 // The plain version of the search for inside-out pieces, which takes every triangle through every
 // step.
-import vectors { vec2 }
+import vectors { vec2, vec3 }
+import ./edges
 import ./fans { Shadow, Slab, doubled_area, winding }
 import ./mesh { Mesh, Vec }
+import ./pairing { Side }
+import ./point_set { fingerprint }
 
-// Triangles that are joined by their corners. `volume` is signed, and `extremes` has the piece's
-// lowest and highest point along each axis.
-data Piece { volume: F64, extremes: [Vec; 6] }
-
-fn Piece.widen(edit self, point: Vec) {
-  for axis in 0..3 {
-    along = point.component(axis)
-    if along < @extremes[axis].component(axis) { @extremes[axis] = point }
-    if along > @extremes[axis + 3].component(axis) { @extremes[axis + 3] = point }
-  }
-}
-
-fn find_root(edit parents: [u32], start: u32) -> u32 {
-  var at = start
-  while parents[at] != at {
-    parents[at] = parents[parents[at]]
-    at = parents[at]
+// Returns each triangle's piece, by spreading from each face to all that share an edge with it.
+pub fn label_triangles(surface: Mesh) -> List<u32> {
+  var outlines = List<List<Side>>(), users = Map<Side, List<Int>>()
+  for face in 0..surface.face_count() {
+    var sides = List<Side>()
+    fans.add_outline(surface.fan(face), edit sides)
+    outlines.push(sides.map(((from, to)) => (min(from, to), max(from, to))))
+    for edge in outlines[face] { users.get_or_insert(edge, []).push(face) }
   }
 
-  at
-}
+  var pieces = Map<Int, u32>(), count: u32 = 0, labels = List<u32>()
+  for first in 0..surface.face_count() {
+    var reached: List<Int> = [first]
+    if not pieces.has(first) { count += 1 }
+    while reached.pop() is some(face) {
+      if pieces.has(face) { continue }
+      pieces[face] = count - 1
+      for edge in outlines[face] { reached.extend(users[edge]) }
+    }
 
-// Numbers the pieces from 0, by union-find. Returns each point's piece.
-fn label_points(surface: Mesh) -> List<u32> {
-  var parents = List.filled_by(surface.points.size, point => u32(point))
-  for triangle in surface.triangles {
-    a = find_root(edit parents, triangle[0])
-    b = find_root(edit parents, triangle[1])
-    c = find_root(edit parents, triangle[2])
-    root = min(a, min(b, c))
-    parents[a] = root
-    parents[b] = root
-    parents[c] = root
-  }
-
-  // A parent comes before its children, so it has its label by the time that they ask.
-  var labels = List<u32>(), count = 0
-  for point, parent in parents {
-    labels.push(if parent == point { u32(count) } else { labels[parent] })
-    count += Int(parent == point)
+    labels.grow_by(surface.fan(first).size, pieces[first])
   }
 
   labels
 }
 
-fn describe_pieces(surface: Mesh, labels: [u32]) -> List<Piece> {
-  var pieces = List<Piece>()
-  for index, point in surface.points {
-    if labels[index] == pieces.size { pieces.push(Piece { volume: 0.0, extremes: [point; 6] }) }
-    pieces[labels[index]].widen(point)
+// `volume` is signed. `points` has its corners, but for one that's shared the middles of its edges.
+data Piece { volume: F64, corners: List<Vec>, points: List<Vec>, touches: Bool }
+
+fn describe_piece(surface: Mesh, labels: [u32], label: u32) -> Piece {
+  var piece = Piece { volume: 0.0, corners: [], points: [], touches: false }
+  var elsewhere = Set<u32>(), sides = List<Side>(), outline = List<Side>(), kept = List<Side>()
+  for face, end in surface.face_ends {
+    if labels[end - 1] != label {
+      for triangle in surface.fan(face) { elsewhere.extend(triangle) }
+      continue
+    }
+
+    edges.add_face(surface.fan(face), edit sides, edit outline, edit kept)
+    for triangle in surface.fan(face) {
+      [a, b, c] = surface.corners(triangle)
+      piece.corners.extend([a, b, c])
+      piece.volume += (b - a).cross(c - a).dot(a - piece.corners[0]) / 6.0
+    }
   }
 
-  for triangle in surface.triangles {
-    edit piece = pieces[labels[triangle[0]]]
-    [a, b, c] = surface.corners(triangle)
-    piece.volume += (b - a).cross(c - a).dot(a - piece.extremes[0]) / 6.0
+  piece.corners = sides.map(((from, _)) => surface.points[from])
+  piece.touches = sides.any(((from, _)) => elsewhere.has(from))
+  piece.points = sides.map(((from, to)) => {
+    (here, next) = (surface.points[from], surface.points[to])
+    if elsewhere.has(from) { (here + next) / 2.0 } else { here }
+  })
+
+  piece
+}
+
+// Its lowest and highest points along each axis. Of several, it takes the first and the last.
+fn Piece.extremes(self) -> List<Vec> {
+  var found = List<Vec>()
+  for axis in 0..3 {
+    for (along, across) in [(1.0, 1.0), (1.0, -1.0), (-1.0, 1.0), (-1.0, -1.0)] {
+      extreme = @points.min_by(point => {
+        (a, b, c) =
+          (point.component(axis), point.component((axis + 1) % 3), point.component((axis + 2) % 3))
+        (along * a + 0.0, across * b + 0.0, across * c + 0.0)
+      })
+
+      if extreme is some(point) { found.push_unique(point) }
+    }
   }
 
-  pieces
+  found
 }
 
 // Where a point is seen from along the rays. They're slanted, because models line up with the axes.
 fn shadow_of(point: Vec) -> Shadow { vec2(point.x + 0.3719 * point.z, point.y + 0.6133 * point.z) }
 
 // `depth` is how many surfaces the ray leaves, less those it enters. It ignores those of `piece`.
-pub data Ray { start: Vec, shadow: Shadow, piece: u32?, depth: Int = 0 }
+pub data Ray { start: Vec, shadow: Shadow, piece: u32?, over: Int = 0, depth: Int = 0 }
 
 fn Ray.cross(edit self, corners: [Vec; 3], shadows: [Shadow; 3]) {
   (a, b, c) = (shadows[0] - @shadow, shadows[1] - @shadow, shadows[2] - @shadow)
@@ -108,11 +124,11 @@ fn cross_all(edit rays: [Ray], axis: Int, target: Target) {
 
 fn cast(edit rays: [Ray], surface: Mesh, labels: [u32]) {
   arrange(edit rays, 0)
-  for triangle in surface.triangles {
+  for index, triangle in surface.triangles {
     corners = surface.corners(triangle)
     (a, b, c) = (shadow_of(corners[0]), shadow_of(corners[1]), shadow_of(corners[2]))
     (low, high) = (a.min(b).min(c), a.max(b).max(c))
-    target = Target { corners, shadows: [a, b, c], low, high, piece: labels[triangle[0]] }
+    target = Target { corners, shadows: [a, b, c], low, high, piece: labels[index] }
     cross_all(edit rays, 0, target)
   }
 }
@@ -131,16 +147,23 @@ fn rounding_gaps(surface: Mesh, size: F64, height: F64) -> List<Slab> {
   gaps
 }
 
-// Rays that start at this height over the surface and clear of its gaps, spread evenly by area.
-pub fn sample_rays(surface: Mesh, size: F64, height: F64) -> List<Ray> {
+// Rays that start at this height over the surface and clear of its gaps, spread evenly by area. If
+// they're `by_lot`, what a triangle gets doesn't depend on those before it.
+pub fn sample_rays(surface: Mesh, size: F64, height: F64, by_lot: Bool = false) -> List<Ray> {
   gaps = rounding_gaps(surface, size, height)
   total = surface.triangles.sum(triangle => doubled_area(surface.corners(triangle)).length())
   var rays = List<Ray>(), covered = 0.0
-  for triangle in surface.triangles {
+  for index, triangle in surface.triangles {
     [a, b, c] = surface.corners(triangle)
     normal = doubled_area([a, b, c])
     covered += normal.length()
-    while (F64(rays.size) + 0.5) * total < covered * F64(sample_count) {
+    lot = F64(fingerprint(a) +% fingerprint(b) +% fingerprint(c)) / (2.0).powi(64)
+    due = F64(rays.size) + (normal.length() / total * F64(sample_count) + lot).floor()
+    while if by_lot {
+      F64(rays.size) < due
+    } else {
+      (F64(rays.size) + 0.5) * total < covered * F64(sample_count)
+    } {
       lift = normal * (height / normal.length())
 
       // On a grid, the exact middle of a fan's triangle can be on the edge of another face.
@@ -150,37 +173,52 @@ pub fn sample_rays(surface: Mesh, size: F64, height: F64) -> List<Ray> {
         start += away * gap.thickness()
       }
 
-      rays.push(Ray { start, shadow: shadow_of(start), piece: none })
+      rays.push(Ray { start, shadow: shadow_of(start), piece: none, over: index })
     }
   }
 
   rays
 }
 
-// Returns a point of a piece that faces the other way from the largest one, and isn't a cavity.
-// `size` is the mesh's longest side. A piece whose volume is within `noise` of zero faces neither
-// way.
+// Returns the least corner of any piece that faces the other way from the largest one and isn't a
+// cavity, or else a point of a fold. `size` is the mesh's longest side. A piece whose volume is
+// under `noise` times the cube of its own size faces neither way.
 pub fn find_inside_out(surface: Mesh, size: F64, noise: F64) -> Vec? {
-  labels = label_points(surface)
-  pieces = describe_pieces(surface, labels)
-  largest = try pieces.max_by(piece => piece.volume.abs())
+  labels = label_triangles(surface)
+  pieces = List.filled_by(
+    try labels.max().map(last => last + 1),
+    label => describe_piece(surface, labels, u32(label)),
+  )
+  largest = try pieces.max_by(piece => max(-piece.volume, piece.volume * (1.0 + 1e-9)))
   outward = if largest.volume < 0.0 { -1.0 } else { 1.0 }
 
-  // The samples are for pieces that touch at a corner, and so count as one, and for folds. They
-  // start clear of the rounding in an STL file, which can make two sides of a sheet cross.
-  var rays = sample_rays(surface, size, 1e-5 * size * outward)
-  for index, piece in pieces {
-    if piece.volume * outward >= -noise { continue }
-    for start in piece.extremes {
-      rays.push(Ray { start, shadow: shadow_of(start), piece: u32(index) })
+  var suspects = List<u32>(), rays = List<Ray>()
+  for label, piece in pieces {
+    extremes = piece.extremes()
+    side = extremes.flat_map(one => extremes.map(other => (one - other).max_abs_component())).max()
+    if side is none or piece.volume * outward >= -noise * (side else 0.0).powi(3) { continue }
+    suspects.push(u32(label))
+    var middle = vec3(0.0, 0.0, 0.0)
+    for point in extremes { middle += point / F64(extremes.size) }
+    for point in extremes {
+      start = if piece.touches { point.mix(middle, 1e-5) } else { point }
+      rays.push(Ray { start, shadow: shadow_of(start), piece: u32(label) })
     }
   }
 
+  // The samples start clear of the rounding in an STL file, which can make two sides of a sheet
+  // cross.
+  by_lot = suspects.any(label => pieces[label].touches)
+  rays = sample_rays(surface, size, 1e-5 * size * outward, by_lot) + rays
   cast(edit rays, surface, labels)
-  stray = rays.first_where(ray => ray.piece is not none and F64(ray.depth) * outward <= 0.0)
-  if stray is some(ray) { return ray.start }
+  var strays = rays.filter(ray => F64(ray.depth) * outward <= 0.0).filter_map(ray => ray.piece)
 
   // One sample alone may have hit a speck that makes no difference.
   sunken = rays.filter(ray => ray.piece is none and F64(ray.depth) * outward < 0.0)
-  sunken.get(1)?.start
+  if strays.is_empty() and sunken.size > 1 {
+    strays = sunken.map(ray => labels[ray.over]).filter(label => suspects.has(label))
+  }
+
+  corners = strays.flat_map(label => pieces[label].corners)
+  corners.min_by(corner => (corner.x, corner.y, corner.z)) else sunken.get(1)?.start
 }

@@ -74,6 +74,14 @@ inline fn hash(point: Vec) -> u64 {
   (mixed *% 0x9e37_79b9_7f4a_7c15) ^ mixed.mul_high(0x9e37_79b9_7f4a_7c15)
 }
 
+inline fn stirred(bits: u64) -> u64 { (bits ^ (bits >> 32)) *% 0xd6e8_feb8_6659_fd93 }
+
+// 64 bits that can stand for a place, as they're mixed well enough that even sums of them don't
+// clash.
+pub inline fn fingerprint(place: Vec) -> u64 {
+  stirred(stirred(stirred(stirred(place.x.bits() +% 1) ^ place.y.bits()) ^ place.z.bits()))
+}
+
 inline fn first_slot(point: Vec, size: Size) -> Int {
   claim result == home_of(point, size)
 

@@ -1,4 +1,5 @@
-// Finds out whether a surface is closed and in one piece, without visiting each of its edges.
+// Finds out whether a surface is closed, and what its pieces are, without visiting each of its
+// edges.
 //
 // Inside a long strip every edge has a face on each side, so only its outline matters. The two long
 // sides of that mostly cancel against its neighbors', a whole rail at a time.
@@ -6,28 +7,29 @@ part proofs/seams
 
 import ./closure { Edge, Numbering, along, around, excess, flow }
 import ./edges { FaultyEdges }
+import ./joints { Patches }
 import ./mesh { Mesh, Triangle, Vec }
 import ./pairing { Side }
-import ./pieces { find_root }
 import ./point_store { PointStore }
 import ./strip_list { Member, Rails, Strip, members_of }
-import ./surfaces { Surface, Welder, is_extended, stands_for }
+import ./surfaces { Place, Surface, Welder, is_extended, stands_for }
 
-// `is_one_piece` may be false for one piece, where its strips only touch away from their ends.
-pub data Seams { faults: List<FaultyEdges>, is_one_piece: Bool }
+// `labels` has each triangle's piece, or is empty if there's just one. Each is closed if the
+// surface is, but a true piece may be cut into several, where more than two faces share an edge.
+pub data Seams { faults: List<FaultyEdges>, labels: List<u32> }
 
-const unseen = u32.max_value()
-
-// The sides that are left after canceling, and a union-find over their ends.
+// The sides that are left after canceling, and the patch that owns each.
 //
 // If those are few of the points, `welder` numbers them by their place. If they're most, hashing
 // them all would be slow, so they keep their own numbers less `lowest`, until `join_loose_ends`.
+// Those are below `range`.
 type Outline {
   welder: Welder,
   lowest: u32? = none,
+  range: Size = 0,
   sides: List<Side> = [],
-  parents: List<u32> = [],
-  piece_count: Int = 0,
+  owners: List<u32> = [],
+  patches: Patches = Patches(),
 }
   claim @lowest is not none or pairing.are_among(@sides, @welder.places().size)
 
@@ -35,7 +37,7 @@ fn Outline.new(surface: Surface) -> Outline {
   claim identical(result.welder.points, surface.points.value) and result.sides.is_empty()
 
   strips = surface.strips
-  var lowest = unseen, highest: u32 = 0
+  var lowest = u32.max_value(), highest: u32 = 0
   for strip in strips {
     for triangle in strip.pair {
       for corner in triangle {
@@ -49,11 +51,7 @@ fn Outline.new(surface: Surface) -> Outline {
     return Outline { welder: Welder(surface.points, 2 * strips.size) }
   }
 
-  Outline {
-    welder: Welder(surface.points, strips.size / 64),
-    lowest,
-    parents: List.filled(range, unseen),
-  }
+  Outline { welder: Welder(surface.points, strips.size / 64), lowest, range }
 }
 
 inline fn Outline.number(edit self, point: u32) -> u32 {
@@ -62,28 +60,13 @@ inline fn Outline.number(edit self, point: u32) -> u32 {
 
   number = if @lowest is some(lowest) { point - lowest } else { @welder.number(point) }
   proof numbering_more_keeps_the_flow(self, old self)
-  if number == @parents.size { @parents.push(unseen) }
-  if @parents[number] == unseen {
-    @parents[number] = number
-    @piece_count += 1
-  }
-
   number
-}
-
-inline fn Outline.link(edit self, one: u32, other: u32) {
-  claim identical(@welder, old @welder) and @lowest == old @lowest and @sides == old @sides
-
-  a = find_root(edit @parents, one)
-  b = find_root(edit @parents, other)
-  @parents[max(a, b)] = min(a, b)
-  @piece_count -= Int(a != b)
 }
 
 // `change` is how many more rails run upward than downward after this point than before it.
 data RailEnd { point: u32, change: i32 }
 
-inline fn Outline.add_triangle(edit self, triangle: Triangle) {
+inline fn Outline.add_triangle(edit self, triangle: Triangle, joins: Bool) {
   spec member = strip_list.member_of(triangle, false)
   claim @follows(old self)
   claim every edge: Edge {
@@ -93,18 +76,36 @@ inline fn Outline.add_triangle(edit self, triangle: Triangle) {
   a = @number(triangle[0])
   b = @number(triangle[1])
   c = @number(triangle[2])
-  @link(a, c)
+  patch = @patches.add(1, joins)
 
   // The second half of a quad usually starts back along the first's last side.
   if @sides.last() == (b, a) {
     _ = @sides.pop()
+    @patches.link(@owners.pop() else panic("each side has an owner"), patch)
   } else {
-    @link(a, b)
     @sides.push((a, b))
+    @owners.push(patch)
   }
 
   @sides.push((b, c))
   @sides.push((c, a))
+  @owners.push(patch)
+  @owners.push(patch)
+}
+
+// Where a face has two corners in one place, the halves of a seam can have different numbers. This
+// gives the triangle the number that the one before it ended on, so that the seam cancels at once.
+inline fn stitched(points: PointStore, triangle: Triangle, previous: u32) -> Triangle {
+  claim result[0] == triangle[0] and result[2] == triangle[2]
+  claim identical(points.place(result[1]), points.place(triangle[1]))
+
+  [hub, from, to] = triangle
+  if from == previous { return triangle }
+  (one, other) = (points.at(from), points.at(previous))
+  is_same = one.x.bits() == other.x.bits()
+    and one.y.bits() == other.y.bits()
+    and one.z.bits() == other.z.bits()
+  if is_same { [hub, previous, to] } else { triangle }
 }
 
 // Adds the two short sides of a long strip, and leaves its rails in `ends`.
@@ -126,9 +127,11 @@ inline fn Outline.add_row(edit self, rails: Rails, length: u32, edit ends: List<
   b = @number(corners[1])
   c = @number(corners[2])
   d = @number(corners[3])
-  for corner in [b, c, d] { @link(a, corner) }
   @sides.push((b, c))
   @sides.push((d, a))
+  patch = @patches.add(2 * length, false)
+  @owners.grow_by(2, patch)
+  for rail in [rails.up, rails.down] { @patches.add_rail(rail, length, patch) }
 }
 
 // Adds `upward` sides from this point to the next, or if that's negative, sides that run back.
@@ -140,7 +143,6 @@ inline fn Outline.add_step(edit self, point: u32, upward: Int) {
 
   low = @number(point)
   high = @number(point + 1)
-  @link(low, high)
   side = if upward > 0 { (low, high) } else { (high, low) }
   for count in 0..upward.abs() {
     invariant @follows(old self) and @names(low, point) and @names(high, point + 1)
@@ -151,6 +153,8 @@ inline fn Outline.add_step(edit self, point: u32, upward: Int) {
 
     @sides.push(side)
   }
+
+  @owners.grow_to(@sides.size, @patches.row_at(point))
 }
 
 // Adds the parts of the rails that don't cancel.
@@ -162,6 +166,7 @@ simd fn Outline.add_rails(edit self, take ends: List<RailEnd>) {
     @flow(edge) == (old self).flow(edge) + owed(points, old ends, edge)
   }
 
+  @patches.join_rails()
   ends.sort_by_int(end => end.point)
   prove every edge: Edge { owed(points, ends, edge) == owed(points, old ends, edge) }
   var upward = 0, reached: u32 = 0
@@ -200,49 +205,44 @@ fn Outline.join_loose_ends(edit self, lowest: u32) -> List<Side> {
     flow(result, :listed(@welder.places()), edge) == (old self).flow(edge)
   }
 
-  var firsts = List<u32>(), sides = List<Side>()
+  var sides = List<Side>()
   loose = @sides.take()
   for done, (from, to) in loose {
     // Each new side runs between the same two places as the one that it replaces.
     invariant sides.size == done
       and every at, side in sides { @is_renumbered(side, loose[at], lowest) }
 
-    start = @join(from, lowest, edit firsts)
-    end = @join(to, lowest, edit firsts)
+    start = @welder.number(lowest + from)
+    end = @welder.number(lowest + to)
     sides.push((start, end))
   }
 
-  left = pairing.unpaired(sides, firsts.size)
+  left = pairing.unpaired(
+    sides,
+    @welder.builder.known.points.size,
+    edit @owners,
+    (one, other) => @patches.link(one, other),
+  )
   proof renumbering_keeps_the_flow(self, sides, loose, lowest)
   proof closure.same_surplus_same_flow(left, sides, :listed(@welder.places()))
   left
 }
 
-// Returns the number of this end's place. `firsts` has the first end that was seen in each place.
-inline fn Outline.join(edit self, end: u32, lowest: u32, edit firsts: List<u32>) -> u32 {
-  proved require @lowest == lowest
-  claim @follows(old self)
-  claim stands_for(@welder.places(), result, @welder.points.place(lowest + end))
-
-  number = @welder.number(lowest + end)
-  if number == firsts.size { firsts.push(end) }
-  @link(end, firsts[number])
-  number
-}
-
 // `is_closed` is what the outline shows.
-data Verdict { is_closed: Bool, piece_count: Int }
+data Verdict { is_closed: Bool, labels: List<u32> }
 
 simd fn check_outline(surface: Surface) -> Verdict {
   claim if result.is_closed { closure.is_closed(surface) }
 
   spec points = surface.points.value
-  var outline = Outline(surface), ends = List<RailEnd>()
+  var outline = Outline(surface), ends = List<RailEnd>(), previous: u32 = 0
   outline.sides.reserve_exact(4 * surface.strips.size + surface.strips.size / 16)
+  outline.owners.reserve_exact(4 * surface.strips.size + surface.strips.size / 16)
   for position, strip in surface.strips {
     invariant outline.accounts_for(points, ends, members_of(surface.strips[..position]))
 
-    if strip.is_long() {
+    // A row's last quad may be the start of a larger face, and then one of its sides is no edge.
+    if strip.is_long() and not surface.joins(Place { strip: position + 1, index: 0 }) {
       rails = strip.rails()
       spec (before, earlier) = (outline, ends)
       outline.add_row(rails, u32(strip.quad_count()), edit ends)
@@ -264,7 +264,11 @@ simd fn check_outline(surface: Surface) -> Verdict {
         members_of(surface.strips[..position]) + strip.members_to(index),
       )
 
-      outline.add_triangle(strip.triangle(index))
+      var triangle = strip.triangle(index)
+      joins = strip.joins[index % 2]
+      if joins { triangle = stitched(surface.points, triangle, previous) }
+      outline.add_triangle(triangle, joins)
+      previous = triangle[2]
     }
   }
 
@@ -273,7 +277,13 @@ simd fn check_outline(surface: Surface) -> Verdict {
     outline.flow(edge) == excess(points, members_of(surface.strips), edge)
   }
 
-  left = pairing.unpaired(outline.sides, outline.parents.size)
+  point_count = max(outline.range, outline.welder.builder.known.points.size)
+  left = pairing.unpaired(
+    outline.sides,
+    point_count,
+    edit outline.owners,
+    (one, other) => outline.patches.link(one, other),
+  )
   proof closure.same_surplus_same_flow(left, outline.sides, outline.numbering())
   is_closed = if outline.lowest is some(lowest) {
     outline.sides = left
@@ -282,7 +292,7 @@ simd fn check_outline(surface: Surface) -> Verdict {
     left.is_empty()
   }
 
-  Verdict { is_closed, piece_count: outline.piece_count }
+  Verdict { is_closed, labels: (take outline.patches).into_labels() }
 }
 
 pub fn inspect(surface: Surface) -> Seams {
@@ -294,7 +304,7 @@ pub fn inspect(surface: Surface) -> Seams {
   claim result.faults.is_empty() == closure.is_closed(surface)
   claim result.faults.is_empty() or closure.are_counts_for(surface, result.faults)
 
-  Verdict { is_closed, piece_count } = check_outline(surface)
+  Verdict { is_closed, labels } = check_outline(surface)
   prove every joined: Mesh, found: List<FaultyEdges> {
     if surface.is_same_as(joined) and edges.are_faults_of(joined, found) {
       closure.is_closed(surface) == found.is_empty()
@@ -304,5 +314,5 @@ pub fn inspect(surface: Surface) -> Seams {
   }
 
   faults = if is_closed { [] } else { edges.find_faults(surface.welded()) }
-  Seams { faults, is_one_piece: piece_count == 1 }
+  Seams { faults, labels }
 }

@@ -5,10 +5,8 @@
 // those of its back cancel those of its front. Any solid has a point where they don't.
 import vectors { vec3 }
 import extra/space
-import ./edges
-import ./mesh { Builder, Mesh, Vec }
-import ./pairing { Side }
-import ./pieces
+import ./joints { Split }
+import ./mesh { Vec }
 import ./surfaces { Place, Surface, bundle_size }
 
 // Corners cancel if they leave less than this angle, in radians. It allows for a file's rounding.
@@ -20,50 +18,61 @@ fn corner_vector(before: Vec, at: Vec, after: Vec) -> Vec? {
   (try ahead.cross(behind).normalize()) * space.angle_between(ahead, behind)
 }
 
-// Adds up the corners at each wanted point. The other points get zero.
-inline fn corner_sums(surface: Mesh, is_wanted: fn(u32) -> Bool) -> List<Vec> {
-  points = surface.points
-  var sums = List.filled(points.size, vec3(0.0, 0.0, 0.0))
-  var sides = List<Side>(), outline = List<Side>(), kept = List<Side>()
-  for face in 0..surface.face_count() {
-    fan = surface.fan(face)
-    if not fan.any(triangle => triangle.any(is_wanted)) { continue }
-    sides.clear()
-    edges.add_face(fan, edit sides, edit outline, edit kept)
-    for index, (before, at) in sides {
-      if not is_wanted(at) { continue }
-      after = sides[(index + 1) % sides.size].1
-      sums[at] += corner_vector(points[before], points[at], points[after]) else continue
-    }
+// Adds up a face's corners that are in one place. `path` is from `Surface.trace`.
+pub fn corners_at(path: [Vec], place: Vec) -> Vec {
+  var sum = vec3(0.0, 0.0, 0.0)
+  for index in 1..path.size {
+    if path[index] != place { continue }
+    after = path[index % (path.size - 1) + 1]
+    sum += corner_vector(path[index - 1], place, after) else continue
   }
+
+  sum
+}
+
+// Takes the sum of a piece's corners at one point. If it's true, that piece is no sheet.
+pub fn shows_a_solid(sum: Vec) -> Bool { sum.length() >= negligible_angle }
+
+// Adds up each piece's corners at the points that are wanted of it.
+inline fn corner_sums(
+  split: Split,
+  is_wanted: readonly fn(u32, u32) -> Bool,
+) -> Map<(u32, u32), Vec> {
+  points = split.whole.points
+  var sums = Map<(u32, u32), Vec>()
+  split.each_corner(
+    face => {
+      piece = split.piece_of(face)
+      split.whole.fan(face).any(triangle => triangle.any(point => is_wanted(piece, point)))
+    },
+    (piece, before, at, after) => {
+      if not is_wanted(piece, at) { return }
+      corner = corner_vector(points[before], points[at], points[after]) else return
+      sums.get_or_insert((piece, at), vec3(0.0, 0.0, 0.0)) += corner
+    },
+  )
 
   sums
 }
 
-// Returns the rest of the mesh, or none if it has no sheets.
-pub fn remove_from(surface: Mesh) -> Mesh? {
-  labels = pieces.label_points(surface)
-  var firsts = List<Size>()
-  for point, piece in labels {
-    if piece == firsts.size { firsts.push(point) }
+// Says of each piece whether it's a sheet.
+pub fn find(split: Split) -> List<Bool> {
+  var firsts = List<u32>(), is_sheet = List.filled(split.piece_count, true)
+  for triangle, piece in split.labels {
+    if piece == firsts.size { firsts.push(split.whole.triangles[triangle][0]) }
   }
 
   // One point is enough to rule out nearly any solid, and angles are slow to work out.
-  first_sums = corner_sums(surface, point => firsts[labels[point]] == point)
-  var is_sheet = firsts.map(point => first_sums[point].length() < negligible_angle)
-  if not is_sheet.has(true) { return none }
-  for point, sum in corner_sums(surface, point => is_sheet[labels[point]]) {
-    if sum.length() >= negligible_angle { is_sheet[labels[point]] = false }
+  for (piece, _), sum in corner_sums(split, (piece, point) => firsts[piece] == point) {
+    if shows_a_solid(sum) { is_sheet[piece] = false }
   }
 
-  if not is_sheet.has(true) { return none }
-  var rest = Builder()
-  for face in 0..surface.face_count() {
-    if is_sheet[labels[surface.fan(face)[0][0]]] { continue }
-    rest.copy_face(surface, face) catch _ { panic("the whole mesh was built") }
+  if not is_sheet.has(true) { return is_sheet }
+  for (piece, _), sum in corner_sums(split, (piece, _) => is_sheet[piece]) {
+    if shows_a_solid(sum) { is_sheet[piece] = false }
   }
 
-  rest.finish()
+  is_sheet
 }
 
 inline fn each_in_bundle(surface: Surface, bundle: Size, visit: fn(Place, [Vec; 3])) {
@@ -86,16 +95,15 @@ pub fn has_solid_tip(surface: Surface) -> Bool {
     }
   })
 
-  var sum = vec3(0.0, 0.0, 0.0), untried = Place { strip: 0, index: 0 }
+  var sum = vec3(0.0, 0.0, 0.0), untried = Place { strip: 0, index: 0 }, path = List<Vec>()
   for bundle, bounds in surface.bundles {
-    if tip.max(bounds.low).min(bounds.high) != tip { continue }
+    if not bounds.holds(tip) { continue }
     each_in_bundle(surface, bundle, (place, corners) => {
       if place < untried or not corners.has(tip) { return }
-      (face, end) = surface.face_at(place)
-      untried = end
-      for corner in corner_sums(face, point => face.points[point] == tip) { sum += corner }
+      untried = surface.trace(place, edit path)
+      sum += corners_at(path, tip)
     })
   }
 
-  sum.length() >= negligible_angle
+  shows_a_solid(sum)
 }

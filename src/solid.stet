@@ -1,13 +1,15 @@
 // Decides whether a mesh encloses a solid, and only then gives it figures.
+import parallel
 import extra/space
 import ./body { Body }
 import ./closure { are_counts_for, is_closed }
 import ./edges { FaultyEdges }
-import ./mesh { Bounds, Mesh, Vec }
-import ./pieces
+import ./joints { Split }
+import ./mesh { Bounds, Vec }
+import ./pieces { Glance }
 import ./seams { Seams }
 import ./sheets
-import ./sums
+import ./sums { Relief }
 import ./surfaces { Surface }
 
 // Why a mesh has no volume.
@@ -51,8 +53,9 @@ fn bounds_in_range(surface: Surface) -> Bounds {
   bounds
 }
 
-// Takes a closed surface with no sheets. `joined` is the same welded, or none if it's one piece.
-fn measure_pieces(surface: Surface, joined: Mesh?) -> Solid {
+// Takes a closed surface with no sheets. `split` is the same, or none if its pieces are alike.
+// `summed` is what `sums.integrate` makes of it.
+fn measure_pieces(surface: Surface, split: Split?, summed: (Body, Relief)) -> Solid {
   claim never fails :unclosed(_)
   claim if succeeds { result.shape.mass > 0.0 }
 
@@ -60,8 +63,8 @@ fn measure_pieces(surface: Surface, joined: Mesh?) -> Solid {
   size = bounds.longest_side()
   least_volume = noise * size * size * size
   prove least_volume >= 0.0
-  (signed, relief) = sums.integrate(surface, bounds.middle())
-  stray = pieces.find_inside_out(surface, joined, relief, size, least_volume, signed.mass)
+  (signed, relief) = summed
+  stray = pieces.find_inside_out(surface, split, relief, size, noise, signed.mass)
   if stray is some(near) { fail Flaw.inside_out_piece(near) }
 
   was_inside_out = signed.mass < 0.0
@@ -85,14 +88,21 @@ pub fn measure(surface: Surface) -> Solid {
 
   claim if succeeds { result.shape.mass > 0.0 }
 
-  Seams { faults, is_one_piece } = seams.inspect(surface)
+  Seams { faults, labels } = seams.inspect(surface)
   if not faults.is_empty() { fail Flaw.unclosed(faults) }
-  _ = bounds_in_range(surface)  // Corners that overflow would look like a sheet's.
+  bounds = bounds_in_range(surface)  // Corners that overflow would look like a sheet's.
+  (summed, glance) = parallel.both_complete(
+    () => sums.integrate(surface, bounds.middle()),
+    () => Glance.at(surface, labels),
+  )
 
   // Joining every corner is slow, and the usual part has no need of it.
-  if is_one_piece and sheets.has_solid_tip(surface) { return measure_pieces(surface, none) }
-  joined = surface.welded()
-  rest = sheets.remove_from(joined) else return measure_pieces(surface, joined)
-  if rest.triangles.is_empty() { fail Flaw.flat }
-  measure_pieces(Surface.of(rest), rest)
+  if glance.are_alike(summed.0.mass) { return measure_pieces(surface, none, summed) }
+  split = Split(surface.welded(), labels)
+  is_sheet = sheets.find(split)
+  if not is_sheet.has(true) { return measure_pieces(surface, split, summed) }
+  if not is_sheet.has(false) { fail Flaw.flat }
+  rest = split.without(is_sheet)
+  solids = Surface.of(rest.whole)
+  measure_pieces(solids, rest, sums.integrate(solids, bounds_in_range(solids).middle()))
 }

@@ -125,10 +125,15 @@ test "a box that's pulled through itself gets no volume" {
 }
 
 test "a fold that's too small to be sampled is refused if it makes the figures impossible" {
-  // A thread of no thickness joins the cube to a speck far away, which is inside out.
-  thread = [[vec3(1.0, 1.0, 1.0), vec3(1.0, 1.0, 1.0) * 50.0, vec3(1.0, 1.0, 1.0) * 99.0]]
-  speck = inside_out(cube(99.0, 99.04))
-  expect measure(surface_of(cube(0.0, 1.0) + thread + inside_out(thread) + speck)) fails :tangled
+  // A ribbon of no thickness joins an edge of the cube to one of a far speck, which is inside out.
+  (near, far) = (vec3(1.0, 1.0, 1.0), vec3(99.0, 99.0, 99.0))
+  ribbon = [[vec3(1.0, 1.0, 0.0), near, far], [near, vec3(99.0, 99.0, 99.04), far]]
+  both = cube(0.0, 1.0) + inside_out(cube(99.0, 99.04))
+  expect measure(surface_of(both + ribbon + inside_out(ribbon))) fails :tangled
+
+  // A thread only joins their corners, which leaves the speck a piece of its own.
+  thread = [[near, near * 50.0, far]]
+  expect flaw_of(surface_of(both + thread + inside_out(thread))) == :inside_out_piece(far)
 }
 
 test "a size that would overflow or underflow is refused" {
@@ -295,4 +300,30 @@ test "the order of the faces never decides how a piece on a corner is judged" (s
   for _ in 0..4 {
     expect flaw_of(through_obj(in_any_order(faces, edit rng))) == expected
   }
+}
+
+fn cube_faces(low: F64, high: F64) -> Faces {
+  box_outlines(vec3(low, low, low), vec3(high, high, high))
+}
+
+test "a cavity may share all of its corners, or lie along the wall from one" (seed: u32) {
+  var rng = random.new(seed)
+  inscribed =
+    tetrahedron(vec3(0.0, 0.0, 0.0), vec3(3.0, 3.0, 0.0), vec3(3.0, 0.0, 3.0), vec3(0.0, 3.0, 3.0))
+  (cavity, volume) =
+    each((as_faces(inscribed), 18.0), (cube_faces(0.0, 1.0), 26.0), (cube_faces(2.0, 3.0), 26.0))
+  faces = from_any_corners(cube_faces(0.0, 3.0) + reversed(cavity), edit rng)
+  expect measure(through_obj(in_any_order(faces, edit rng))).shape.mass.is_near(volume, 1e-12)
+}
+
+test "of two mirror images, the place is that of the inside-out one" {
+  (left, right) = (cube_faces(0.0, 1.0), cube_faces(1.0, 2.0))
+  faces = each(left + reversed(right), reversed(right) + left)
+  expect flaw_of(through_obj(faces)) == :inside_out_piece(vec3(1.0, 1.0, 1.0))
+}
+
+test "an inside-out bar between two blocks is refused at its least corner, though its ends are in" {
+  blocks = cube(0.0, 4.0) + box(vec3(6.0, 0.0, 0.0), vec3(10.0, 4.0, 4.0))
+  bar = inside_out(box(vec3(3.0, 1.0, 1.0), vec3(7.0, 3.0, 3.0)))
+  expect flaw_of(surface_of(blocks + bar)) == :inside_out_piece(vec3(3.0, 1.0, 1.0))
 }

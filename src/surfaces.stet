@@ -367,7 +367,7 @@ inline fn Surface.after(self, place: Place) -> Place {
   Place { strip: place.strip + 1, index: 0 }
 }
 
-inline fn Surface.joins(self, place: Place) -> Bool {
+pub inline fn Surface.joins(self, place: Place) -> Bool {
   place.strip < @strips.size and @strips[place.strip].joins[place.index % 2]
 }
 
@@ -387,4 +387,28 @@ pub fn Surface.face_at(self, member: Place) -> (Mesh, Place) {
   var welder = Welder(@points, 4)
   end = @each_in_face(member, (strip, index) => welder.add(strip, index))
   (welder.finish(), end)
+}
+
+inline fn walk_to(edit path: List<Vec>, corner: Vec) {
+  if path.size >= 2 and path[path.size - 2] == corner {
+    _ = path.pop()
+  } else if path.last() != corner {
+    path.push(corner)
+  }
+}
+
+// Makes `path` the outline of the face that has this triangle, without its seams and spikes, from a
+// corner round to the same one. Returns the place after the face.
+pub fn Surface.trace(self, member: Place, edit path: List<Vec>) -> Place {
+  path.clear()
+  end = @each_in_face(member, (strip, index) => {
+    [a, b, c] = @corners(strip.triangle(index))
+    for corner in [a, b, c, a] { walk_to(edit path, corner) }
+  })
+
+  var spike = 0
+  while 2 * spike + 3 < path.size and path[spike + 1] == path[path.size - spike - 2] { spike += 1 }
+  path.truncate(path.size - spike)
+  path.remove_range(0, spike)
+  end
 }
