@@ -4,7 +4,7 @@ import vectors { vec3 }
 import server/scenarios { CommandResult, run_command, write_file }
 import ./grids { any_grid, plain_open_edges }
 import ./mesh { Vec }
-import ./prisms { outlines_as_obj }
+import ./prisms { outlines_as_obj, starting_at }
 import ./shapes {
   as_binary_stl, as_obj, as_text_stl, box, box_outlines, cube, inside_out, tetrahedron,
 }
@@ -538,5 +538,39 @@ test "a cavity that touches the wall at a corner is subtracted" with scenarios {
     ran = run_hull("ship.obj", cube_block() + as_obj(inside_out(cavity)))
     expect ran.exit_code == 0 and ran.stdout.contains("{row}\nWhole ship")
     expect ran.stdout.contains(`4.167 kg at (1, 1, -1) m, on "hull", stops the spin`)
+  })
+}
+
+test "a hull that was duplicated in place is refused, from any first corners" with scenarios {
+  faces = box_outlines(vec3(-1.0, -1.0, -1.0), vec3(1.0, 1.0, 1.0))
+  first = each(0..4)
+  again = outlines_as_obj(faces.map(face => starting_at(face, first)))
+  scenarios.run(main, autostart: false, () => {
+    expect run_hull("ship.obj", "o hull\n{cube_block()}o hull.001\n{again}")
+      == refusal(24, "has a piece that's there twice, at (-1, -1, -1). Remove the copy.")
+  })
+}
+
+test "so is a copy of a small piece, at its place in the mesh's own units" with scenarios {
+  spike =
+    tetrahedron(vec3(1.0, 1.0, 1.0), vec3(2.0, 1.0, 1.0), vec3(1.0, 2.0, 1.0), vec3(1.0, 1.0, 2.0))
+  var faces = spike + cube(-1.0, 1.0) + spike, rng = random.new(1)
+  rng.shuffle(edit faces)
+  scenarios.run(main, autostart: false, () => {
+    expect run_hull("ship.stl", as_text_stl(faces), `, "scale": 2`)
+      == refusal(20, "has a piece that's there twice, at (1, 1, 1). Remove the copy.")
+  })
+}
+
+test "pieces that overlap and share a face both count, and so do two parts" with scenarios {
+  longer = block(vec3(-1.0, -1.0, -1.0), vec3(1.0, 1.0, 3.0))
+  row = "24         24    2400        -  (0, 0, 0.6667)  (3733.33, 3733.33, 1600)\n"
+  scenarios.run(main, autostart: false, () => {
+    ran = run_hull("ship.obj", cube_block() + longer)
+    expect ran.exit_code == 0 and ran.stdout.contains("{row}\nWhole ship")
+
+    twins =
+      "{object_part("hull")}, {object_part("hull").replace(`"name": "hull"`, `"name": "twin"`)}"
+    expect report_on("o hull\n{cube_block()}", twins, "0, 0, 1").contains("Mass            2400 kg")
   })
 }
