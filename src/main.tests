@@ -2,11 +2,16 @@
 import random
 import vectors { vec3 }
 import server/scenarios { CommandResult, run_command, write_file }
+import ./exports {
+  Faces, any_bar, as_faces, from_any_corners, in_any_order, least_corner, placed, reversed,
+}
+import ./figures { vector_figure }
 import ./grids { any_grid, plain_open_edges }
 import ./mesh { Vec }
-import ./prisms { outlines_as_obj, starting_at }
+import ./prisms { outlines_as_obj, prism, starting_at }
 import ./shapes {
   as_binary_stl, as_obj, as_text_stl, box, box_outlines, cube, inside_out, tetrahedron,
+  triangles_of,
 }
 
 const parts = `
@@ -572,5 +577,89 @@ test "pieces that overlap and share a face both count, and so do two parts" with
     twins =
       "{object_part("hull")}, {object_part("hull").replace(`"name": "hull"`, `"name": "twin"`)}"
     expect report_on("o hull\n{cube_block()}", twins, "0, 0, 1").contains("Mass            2400 kg")
+  })
+}
+
+// Its faces may be concave or have holes, or be in rows, or be a sheet's two sides.
+fn any_piece(edit rng: random.Rng) -> Faces {
+  faces = match rng.below(5) {
+    0 | 1 => prism(edit rng).outlines
+    2 | 3 => any_bar(edit rng)
+    else => {
+      front = prism(edit rng).outlines[..3]
+      front + reversed(front)
+    }
+  }
+
+  placed(if rng.below(4) == 0 { reversed(faces) } else { faces }, corner => corner)
+}
+
+// Lists the faces in any order, for any of the four readers.
+fn run_in_any_format(faces: Faces, is_stl: Bool, edit rng: random.Rng) -> CommandResult {
+  listed = in_any_order(from_any_corners(faces, edit rng), edit rng)
+  match (is_stl, rng.below(2)) {
+    (true, 0) => run_hull("ship.stl", as_binary_stl(triangles_of(listed)))
+    (true, _) => run_hull("ship.stl", as_text_stl(triangles_of(listed)))
+    (false, 0) => run_hull("ship.obj", outlines_as_obj(listed))
+    (false, _) => run_hull("ship.obj", "v 0 \\\n0 0\n{outlines_as_obj(listed)}")
+  }
+}
+
+// The other pieces are boxes, which may overlap or touch the copy, or be inside out.
+test "a piece that's there twice is found, whatever else the part has" (seed: u32) with scenarios {
+  var rng = random.new(seed), copied: Faces = [], others: Faces = []
+  for number in 0..1 + rng.below(2) {
+    copied += placed(any_piece(edit rng), corner => corner + vec3(0.0, 0.0, 20.0 * F64(number)))
+  }
+
+  for number in 0..rng.below(4) {
+    low = vec3(F64(rng.below(3) - 1), F64(rng.below(3)), F64(rng.below(2)))
+    other = box_outlines(low, low + vec3(F64(3 + number), 1.0, 1.0))
+    others += if rng.below(4) == 0 { reversed(other) } else { other }
+  }
+
+  is_stl = rng.below(2) == 0
+  if is_stl {
+    (copied, others) = (as_faces(triangles_of(copied)), as_faces(triangles_of(others)))
+  }
+
+  faces = copied + others + List.filled(1 + rng.below(2), copied).flatten()
+  remark =
+    "has a piece that's there twice, at {vector_figure(least_corner(copied))}. Remove the copy."
+  scenarios.run(main, autostart: false, () => {
+    ran = run_in_any_format(faces, is_stl, edit rng)
+    expect ran.exit_code == 1 and ran.stdout.contains("\n\n\"hull\" {remark}\n\n")
+
+    // A hole is all that's reported.
+    hole = as_faces(cube(50.0, 51.0)[1..])
+    holed = run_in_any_format(faces + hole, is_stl, edit rng).stdout
+    expect holed.contains("has 3 open edges") and not holed.contains("twice")
+  })
+}
+
+// They have many faces in common, either way round. Two may end where two others start.
+test "different boxes all count, however they overlap or touch" (seed: u32) with scenarios {
+  var rng = random.new(seed), spans = List<(Int, Int, Int)>(), faces: Faces = [], volume = 0
+  for _ in 0..2 + rng.below(5) {
+    (start, length) = (2 * rng.below(3), 2 * (1 + rng.below(2)))
+    spans.push_unique(
+      if rng.below(2) == 0 {
+        (start, length, 0)
+      } else {
+        (start - length, length, rng.below(4) / 3)
+      }
+    )
+  }
+
+  if seed % 4 == 0 { spans = [(-2, 2, 0), (-4, 4, 0), (0, 2, 0), (0, 4, 0)] }
+  for (start, length, level) in spans {
+    low = vec3(F64(start), F64(level), 0.0)
+    faces += box_outlines(low, low + vec3(F64(length), 1.0, 1.0))
+    volume += length
+  }
+
+  scenarios.run(main, autostart: false, () => {
+    ran = run_in_any_format(faces, rng.below(2) == 0, edit rng)
+    expect ran.exit_code == 0 and ran.stdout.lines()[1].words().get(2) == "{volume}"
   })
 }
