@@ -4,9 +4,7 @@
 The spec is silent on these. Each was tried, and none gives a warning unless it says so.
 1. **Should a warped face be remarked on, or refused?** It's split from its first corner. A 4 × 2 × 0.1 m
    wing with one corner bent by 0.2 m gets 0.53, 0.8 or 1.07 m³, by which corners are listed first.
-2. **Should a mesh that's in a part twice be refused?** Overlapping pieces both count, so a cube that was
-   duplicated in place by mistake gets 16 m³, not 8. Refusing it would slow every large part.
-3. **Should ballast use the allowed spin, as throttles do?** It aims for no spin at all. An 800 kg cube
+2. **Should ballast use the allowed spin, as throttles do?** It aims for no spin at all. An 800 kg cube
    that spins by 0.03°/s² is told that no spot helps, where 300 kg would leave only 0.0125°/s².
 
 ## What must always hold
@@ -20,7 +18,7 @@ The spec is silent on these. Each was tried, and none gives a warning unless it 
    Ballast is on a face of the part that it names, as that was modeled, to within the printed digits.
 6. A damaged file gets a message that says what's wrong, and never a crash.
 7. Every face of a ship's mesh files is in some part, or the report says where it was left out.
-8. The order of a file's faces never decides whether a piece on a corner is noticed.
+8. The order of a file's faces never decides whether a copy, or a piece on a corner, is noticed.
 
 ## Other rules that a user would notice
 - A ship is a folder with a ship.json, and meshes in STL or OBJ.
@@ -52,7 +50,12 @@ The spec is silent on these. Each was tried, and none gives a warning unless it 
   of 2 × 2 m, bent by 0.3 m, adds 0.2 m³ or gets the part refused as inside out.
 - A concave face isn't taken for a fold if it's flat to within 1% of the part's longest side. One
   that's warped by more can be, and the part is then refused as inside out.
-- Where parts or pieces overlap, both count.
+- A part gets no volume if it has a closed set of faces that are each there twice or more, with the same
+  corners and facing the same way. Only faulty edges come before that as the reason. The place is the
+  least corner of any such set, in the mesh's own units.
+- A copy that's split into faces differently, or moved by any amount, only overlaps.
+- A wall where two pieces end and two others start isn't a copy, though a fin that's there twice is.
+- Where parts or pieces otherwise overlap or touch, both count. So do two parts that use one mesh.
 - A part's `object` takes every object and every group that has that name.
 - Each OBJ file gets a line that names its unused faces: by their group, else their object, else as
   `(no name)`, each name once, in the order of its first unused face. Any `f` line is a face here, even

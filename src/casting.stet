@@ -48,7 +48,12 @@ inline fn target_in(surface: Surface, strip: Strip, index: Size, piece: u32) -> 
 }
 
 fn cross_all(edit rays: [Ray], axis: Int, target: Target) {
-  if rays.is_empty() { return }
+  // For a few rays, it's quicker to try them all than to choose.
+  if rays.size <= 16 {
+    for edit ray in rays { _ = ray.try_target(target) }
+    return
+  }
+
   middle = rays.size / 2
   split = rays[middle].shadow.component(axis)
   reaches_below = target.low.component(axis) <= split

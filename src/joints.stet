@@ -118,6 +118,7 @@ pub fn Patches.into_labels(take self) -> List<u32> {
   var patches = take self, labels = List<u32>()
   patches.catch_up()
   if patches.unions.count <= 1 { return labels }
+  labels.reserve_exact(patches.sizes.sum(size => Int(size)))
   for patch, label in patches.unions.labels() { labels.grow_by(patches.sizes[patch], label) }
   labels
 }

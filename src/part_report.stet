@@ -39,6 +39,9 @@ fn describe_flaw(flaw: Flaw) -> List<Text> {
   match flaw {
     :unclosed(faults) => faults.map(describe_edges)
     :empty => ["has no triangles."]
+    :doubled_piece(at) => {
+      ["has a piece that's there twice, at {vector_figure(at)}. Remove the copy."]
+    }
     :inside_out_piece(near) => {
       ["has a piece that's inside out, at {vector_figure(near)}. Recalculate its normals."]
     }

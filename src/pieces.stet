@@ -199,7 +199,7 @@ fn unordered_rays(
     corners = whole.corners(triangle)
     share = doubled_area(corners).length() / relief.area * F64(sample_count)
     lot = fingerprint(corners[0]) +% fingerprint(corners[1]) +% fingerprint(corners[2])
-    var due = share + F64(lot >> 11) / F64(1 << 53)
+    var due = share + F64(lot) / F64(1 << 32)
     while due >= 1.0 {
       rays.push(ray_over(index, corners, height, gaps))
       due -= 1.0

@@ -157,7 +157,7 @@ pub fn sample_rays(surface: Mesh, size: F64, height: F64, by_lot: Bool = false) 
     [a, b, c] = surface.corners(triangle)
     normal = doubled_area([a, b, c])
     covered += normal.length()
-    lot = F64(fingerprint(a) +% fingerprint(b) +% fingerprint(c)) / (2.0).powi(64)
+    lot = F64(fingerprint(a) +% fingerprint(b) +% fingerprint(c)) / (2.0).powi(32)
     due = F64(rays.size) + (normal.length() / total * F64(sample_count) + lot).floor()
     while if by_lot {
       F64(rays.size) < due

@@ -74,12 +74,16 @@ inline fn hash(point: Vec) -> u64 {
   (mixed *% 0x9e37_79b9_7f4a_7c15) ^ mixed.mul_high(0x9e37_79b9_7f4a_7c15)
 }
 
-inline fn stirred(bits: u64) -> u64 { (bits ^ (bits >> 32)) *% 0xd6e8_feb8_6659_fd93 }
+inline fn stirred(bits: u32) -> u32 { (bits ^ (bits >> 16)) *% 0x9e37_79b1 }
 
-// 64 bits that can stand for a place, as they're mixed well enough that even sums of them don't
-// clash.
-pub inline fn fingerprint(place: Vec) -> u64 {
-  stirred(stirred(stirred(stirred(place.x.bits() +% 1) ^ place.y.bits()) ^ place.z.bits()))
+// 32 bits that look random, and depend only on the place and the salt.
+pub inline fn fingerprint(place: Vec, salt: u32 = 1) -> u32 {
+  var mixed = salt
+  for number in [place.x, place.y, place.z] {
+    mixed = stirred(mixed ^ u32.wrap(number.bits() ^ (number.bits() >> 32)))
+  }
+
+  stirred(mixed)
 }
 
 inline fn first_slot(point: Vec, size: Size) -> Int {

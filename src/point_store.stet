@@ -168,6 +168,23 @@ pub inline fn PointStore.corners(self, triangle: Triangle) -> [Vec; 3] {
   }
 }
 
+// Maps the points from `first` on, up to `count` of them.
+pub inline fn PointStore.map<U: Plain>(self, first: u32, count: Size, f: fn(Vec) -> U) -> List<U> {
+  var mapped = List<U>()
+  mapped.reserve_exact(count)
+  for page in @pages {
+    (start, end) =
+      (Int(max(first, page.start)) - page.start, min(first + count, page.end) - page.start)
+    match page.sheet {
+      :millionths(columns) => for index in start..end { mapped.push(f(columns.at(index))) }
+      :singles(columns) => for index in start..end { mapped.push(f(columns.at(index))) }
+      :doubles(columns) => for index in start..end { mapped.push(f(columns.at(index))) }
+    }
+  }
+
+  mapped
+}
+
 // How many points there are from this one to the end of its sheet. The calls below take ranges of
 // points, and each range has to be within one sheet.
 pub fn PointStore.room_at(self, point: u32) -> Int { Int(@page_of(point).end) - point }

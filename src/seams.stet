@@ -12,7 +12,7 @@ import ./mesh { Mesh, Triangle, Vec }
 import ./pairing { Side }
 import ./point_store { PointStore }
 import ./strip_list { Member, Rails, Strip, members_of }
-import ./surfaces { Place, Surface, Welder, is_extended, stands_for }
+import ./surfaces { Surface, Welder, is_extended, stands_for }
 
 // `labels` has each triangle's piece, or is empty if there's just one. Each is closed if the
 // surface is, but a true piece may be cut into several, where more than two faces share an edge.
@@ -37,16 +37,7 @@ fn Outline.new(surface: Surface) -> Outline {
   claim identical(result.welder.points, surface.points.value) and result.sides.is_empty()
 
   strips = surface.strips
-  var lowest = u32.max_value(), highest: u32 = 0
-  for strip in strips {
-    for triangle in strip.pair {
-      for corner in triangle {
-        (lowest, highest) = (min(lowest, corner), max(highest, corner + u32(strip.quad_count())))
-      }
-    }
-  }
-
-  range = Int(highest) + 1 - lowest
+  (lowest, range) = surface.point_range()
   if not (0 < range <= 4 * strips.size) {
     return Outline { welder: Welder(surface.points, 2 * strips.size) }
   }
@@ -241,8 +232,7 @@ simd fn check_outline(surface: Surface) -> Verdict {
   for position, strip in surface.strips {
     invariant outline.accounts_for(points, ends, members_of(surface.strips[..position]))
 
-    // A row's last quad may be the start of a larger face, and then one of its sides is no edge.
-    if strip.is_long() and not surface.joins(Place { strip: position + 1, index: 0 }) {
+    if surface.is_whole_row(position) {
       rails = strip.rails()
       spec (before, earlier) = (outline, ends)
       outline.add_row(rails, u32(strip.quad_count()), edit ends)

@@ -3,6 +3,7 @@ import parallel
 import extra/space
 import ./body { Body }
 import ./closure { are_counts_for, is_closed }
+import ./copies
 import ./edges { FaultyEdges }
 import ./joints { Split }
 import ./mesh { Bounds, Vec }
@@ -16,6 +17,7 @@ import ./surfaces { Surface }
 pub type Flaw =
   | empty
   | unclosed(List<FaultyEdges>)
+  | doubled_piece(at: Vec)
   | inside_out_piece(near: Vec)
   | flat
   | tangled       // It passes through itself so far that no real solid has its figures.
@@ -88,8 +90,35 @@ pub fn measure(surface: Surface) -> Solid {
 
   claim if succeeds { result.shape.mass > 0.0 }
 
+  // The search for copies goes on beside the rest, so that a sound part needn't wait for it.
+  (outcome, may_have_copy) =
+    parallel.both_complete(() => try_to_measure(surface), () => copies.is_likely(surface))
+  if may_have_copy
+      and outcome is not :flawed(:unclosed(_))
+      and copies.find(surface.welded()) is some(at) {
+    fail Flaw.doubled_piece(at)
+  }
+
+  match outcome {
+    :measured(solid) => solid
+    :flawed(flaw) => fail flaw
+  }
+}
+
+type Outcome = measured(Solid) | flawed(Flaw)
+
+// Takes no notice of copies.
+fn try_to_measure(surface: Surface) -> Outcome {
   Seams { faults, labels } = seams.inspect(surface)
-  if not faults.is_empty() { fail Flaw.unclosed(faults) }
+  if not faults.is_empty() { return :flawed(:unclosed(faults)) }
+  :measured(measure_closed(surface, labels) catch flaw { return :flawed(flaw) })
+}
+
+// `labels` is as `Seams` has it.
+fn measure_closed(surface: Surface, labels: [u32]) -> Solid {
+  claim never fails :unclosed(_)
+  claim if succeeds { result.shape.mass > 0.0 }
+
   bounds = bounds_in_range(surface)  // Corners that overflow would look like a sheet's.
   (summed, glance) = parallel.both_complete(
     () => sums.integrate(surface, bounds.middle()),

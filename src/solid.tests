@@ -87,12 +87,30 @@ fn split_sheet(edit rng: Rng) -> List<List<Vec>> {
   sheet.moved(point => turn.rotate(point)).rounded(places).outlines
 }
 
+fn has_repeats(faces: Faces) -> Bool {
+  outlines = faces.map(face => {
+    bits = face.map(corner => [corner.x.bits(), corner.y.bits(), corner.z.bits()])
+    List.filled_by(face.size, index => (bits[index], bits[(index + 1) % face.size])).sorted()
+  })
+
+  Set.of(outlines).size < faces.size
+}
+
 test "a sheet with two sides has no volume, and makes no difference to a solid" (seed: u32) {
   var rng = random.new(seed)
-  sheet = outlines_as_obj(if seed % 3 == 0 { split_sheet(edit rng) } else { bent_sheet(edit rng) })
-  expect measure_obj(sheet) fails :flat
-
+  faces = if seed % 3 == 0 { split_sheet(edit rng) } else { bent_sheet(edit rng) }
+  sheet = outlines_as_obj(faces)
   hull = as_obj(each(cube(7.0, 9.0), inside_out(cube(7.0, 9.0))))
+
+  // The fronts may repeat a face, or be back to back already. Then there may be a copy, which comes
+  // first, so that's set aside.
+  if has_repeats(faces) {
+    expect try_to_measure(Surface.of(obj.read(sheet).whole)) == :flawed(:flat)
+    expect try_to_measure(Surface.of(obj.read(sheet + hull).whole)) == :measured(measure_obj(hull))
+    return
+  }
+
+  expect measure_obj(sheet) fails :flat
   expect measure_obj(sheet + hull) == measure_obj(hull)
 }
 
@@ -326,4 +344,25 @@ test "an inside-out bar between two blocks is refused at its least corner, thoug
   blocks = cube(0.0, 4.0) + box(vec3(6.0, 0.0, 0.0), vec3(10.0, 4.0, 4.0))
   bar = inside_out(box(vec3(3.0, 1.0, 1.0), vec3(7.0, 3.0, 3.0)))
   expect flaw_of(surface_of(blocks + bar)) == :inside_out_piece(vec3(3.0, 1.0, 1.0))
+}
+
+test "a copy comes before any other reason but faulty edges" {
+  size = each(1.0, 1e70, 1e-70, 1e308, 1e-300)
+  piece = each(cube(0.0, size), inside_out(cube(0.0, size)))
+  expect flaw_of(surface_of(piece + piece)) == :doubled_piece(vec3(0.0, 0.0, 0.0))
+}
+
+test "a fin that's there twice is a copy, even on an edge of the hull" {
+  wing = [[vec3(1.0, 1.0, 0.0), vec3(1.0, 1.0, 1.0), vec3(2.0, 2.0, 0.5)]]
+  sheet = wing + inside_out(wing)
+  expect flaw_of(surface_of(cube(0.0, 1.0) + sheet)) is none
+  expect flaw_of(surface_of(cube(0.0, 1.0) + sheet + sheet)) == :doubled_piece(vec3(1.0, 1.0, 0.0))
+}
+
+test "a shared face beside a copy isn't taken for part of it" {
+  (low, high) = (vec3(-1.0, 0.0, 0.0), vec3(0.0, 1.0, 1.0))
+  overlapping = box(low - vec3(0.0, 1.0, 0.0), high) + box(low, high)
+  sharing = box(vec3(-1.0, 0.0, -1.0), vec3(0.0, 1.0, 1.0)) + box(vec3(-1.0, 0.0, -2.0), high)
+  faces = each(overlapping, sharing) + cube(0.0, 1.0) + cube(0.0, 1.0)
+  expect flaw_of(surface_of(faces)) == :doubled_piece(vec3(0.0, 0.0, 0.0))
 }

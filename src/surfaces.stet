@@ -201,6 +201,18 @@ pub fn Surface.bounds(self) -> Bounds? {
   bounds
 }
 
+// Returns the lowest number of a point that it uses, and a count from there that covers the rest.
+pub fn Surface.point_range(self) -> (u32, Size) {
+  var lowest = u32.max_value(), highest: u32 = 0
+  for strip in @strips {
+    [[a, b, c], [d, e, f]] = strip.pair
+    lowest = min(lowest, min(min(min(a, b), min(c, d)), min(e, f)))
+    highest = max(highest, max(max(max(a, b), max(c, d)), max(e, f)) + u32(strip.quad_count()))
+  }
+
+  (lowest, max(Int(highest) + 1 - lowest, 0))
+}
+
 pub fn Surface.of(source: Mesh) -> Surface {
   var columns = Columns<F64> {}, strips = List<Strip>()
   columns.reserve(source.points.size)
@@ -367,8 +379,13 @@ inline fn Surface.after(self, place: Place) -> Place {
   Place { strip: place.strip + 1, index: 0 }
 }
 
-pub inline fn Surface.joins(self, place: Place) -> Bool {
+inline fn Surface.joins(self, place: Place) -> Bool {
   place.strip < @strips.size and @strips[place.strip].joins[place.index % 2]
+}
+
+// True for a long strip, unless its last quad is only the start of a larger face.
+pub inline fn Surface.is_whole_row(self, position: Size) -> Bool {
+  @strips[position].is_long() and not @joins(Place { strip: position + 1, index: 0 })
 }
 
 // Visits each triangle of the face that has this one, and returns the place after them.
@@ -387,6 +404,16 @@ pub fn Surface.face_at(self, member: Place) -> (Mesh, Place) {
   var welder = Welder(@points, 4)
   end = @each_in_face(member, (strip, index) => welder.add(strip, index))
   (welder.finish(), end)
+}
+
+// Returns the faces that have these triangles, as a mesh of their own.
+pub fn Surface.faces_at(self, members: [Place]) -> Mesh {
+  var welder = Welder(@points, members.size)
+  for member in members {
+    _ = @each_in_face(member, (strip, index) => welder.add(strip, index))
+  }
+
+  welder.finish()
 }
 
 inline fn walk_to(edit path: List<Vec>, corner: Vec) {
