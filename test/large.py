@@ -135,3 +135,19 @@ assert abs(volume_in(report) - 19 * math.pi) <= 1e-4 and " kg at (2, 0, " in rep
 
 report = run("engines.stl", binary_stl(points, triangles), engine_count=2000)
 assert "flies straight" in report, report
+
+report = run("twice.stl", binary_stl(points, triangles + triangles), exit_code=1)
+assert '"hull" has a piece that\'s there twice, at (-5, 0, 0).' in report, report
+
+# A speck on one corner of the torus, which is in the middle of a row.
+tip, first = SEGMENTS // 4, len(points)
+x, y, z = points[tip]
+speck = [(tip, first + 1, first), (tip, first + 2, first + 1), (tip, first, first + 2), (first, first + 1, first + 2)]
+for name, rise, is_flipped in [("speck", 0.01, False), ("pit", -0.01, False), ("stray", 0.01, True)]:
+    corners = [(x + 0.001, y, z + rise), (x - 0.001, y + 0.001, z + rise), (x - 0.001, y - 0.001, z + rise)]
+    faces = triangles + [face[::-1] if is_flipped else face for face in speck]
+    report = run(f"{name}.obj", obj(points + corners, faces), exit_code=int(is_flipped))
+    if is_flipped:
+        assert "inside out, at (3.999, -0.001, 1.01)." in report, report
+    else:
+        assert abs(volume_in(report) - volume) <= 1e-4, report
