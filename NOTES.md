@@ -1,11 +1,13 @@
 # Notes
 
 ## Open questions
-The spec is silent on these. Each was tried, and none gives a warning unless it says so.
-1. **Should a warped face be remarked on, or refused?** It's split from its first corner. A 4 × 2 × 0.1 m
-   wing with one corner bent by 0.2 m gets 0.53, 0.8 or 1.07 m³, by which corners are listed first.
-2. **Should ballast use the allowed spin, as throttles do?** It aims for no spin at all. An 800 kg cube
-   that spins by 0.03°/s² is told that no spot helps, where 300 kg would leave only 0.0125°/s².
+1. **Is it all right that a large part is slower if it has a cavity or a sheet on a corner?** It now takes
+   as long as if that piece were separate, which is over the quarter more that was allowed: 140 ms in
+   place of 20 for two million triangles in rows, and two to four times as long in other orders. All its
+   corners have to be joined, to be sure that the piece shares no edge. Solid pieces on a corner don't.
+2. **Should pieces be refused if, between them, they repeat every face of a closed shape?** Three bars
+   of unit squares that cross each have four faces of the cube in the middle. Those are the very faces
+   of one solid and a cube that's there twice, so the part is refused as having a copy.
 
 ## What must always hold
 1. A part with open edges is named, with the exact number of them. That and the mass figures hold for
@@ -48,6 +50,8 @@ The spec is silent on these. Each was tried, and none gives a warning unless it 
   through the file or a cavity shares a corner, unless no real solid could have the figures.
 - A twisted sheet that shares an edge with a solid is measured as part of it, like any warped face. One
   of 2 × 2 m, bent by 0.3 m, adds 0.2 m³ or gets the part refused as inside out.
+- A warped face is split from its first corner, with no remark. A 4 × 2 × 0.1 m wing with one corner bent
+  by 0.2 m gets 0.53, 0.8 or 1.07 m³, by which corners are listed first.
 - A concave face isn't taken for a fold if it's flat to within 1% of the part's longest side. One
   that's warped by more can be, and the part is then refused as inside out.
 - A part gets no volume if it has a closed set of faces that are each there twice or more, with the same
@@ -56,7 +60,7 @@ The spec is silent on these. Each was tried, and none gives a warning unless it 
 - A copy that's split into faces differently, or moved by any amount, only overlaps.
 - A wall where two pieces end and two others start isn't a copy, though a fin that's there twice is.
 - Where parts or pieces otherwise overlap or touch, both count. So do two parts that use one mesh.
-- A part's `object` takes every object and every group that has that name.
+- A part's `object` takes every object and every group that has that name. `g hull fin` is one name.
 - Each OBJ file gets a line that names its unused faces: by their group, else their object, else as
   `(no name)`, each name once, in the order of its first unused face. Any `f` line is a face here, even
   one with no area. A file with any `surf` line then gets a line for that, whatever object it's in.
@@ -76,5 +80,7 @@ The spec is silent on these. Each was tried, and none gives a warning unless it 
   goes where it has the most leverage. It's printed with as few digits as will work, and with more if
   that makes it work with the tanks both full and empty. If it can't, the fuel is given as the cause,
   unless the engines' twist uses over half of the allowed spin.
+- Ballast aims for no spin at all, and doesn't use the allowed spin as throttles do. So a ship that
+  barely spins can be told that no spot helps.
 - Meshes have to be inside the ship's folder, and names of parts, and of engines, have to differ.
 - A mesh can have 2^29 triangles, and a size from 1e-50 to 1e50. Figures that overflow are refused.

@@ -51,6 +51,12 @@ Each part has to be closed. One that isn't gets no volume, and a line such as:
 
     "hull" has 4 open edges. One runs from (-1, -1, -3) to (-1, 1, -3). Fill the holes.
 
+**Pieces.** A part can have several pieces, and where they overlap, both count. A piece that faces inward
+inside the rest is a cavity, and one that's only a sheet is left out. Any other that's inside out, or
+one that was duplicated in place, costs the part its volume. That goes for a piece on a corner too.
+
+    "hull" has a piece that's there twice, at (-1, -1, -1). Remove the copy.
+
 **What's left out.** Faces of an OBJ file that no part uses aren't in the figures, and nor are its curved
 (`surf`) surfaces. The report says so under the table of parts:
 
@@ -93,6 +99,8 @@ without a crash.
   a fixed order. That the formulas are right, and their rounding within the tolerance, is only tested.
 - Suggested throttles are one for each engine, from off to full power, and each is written with its
   exact value. Laying them out in the report is only tested.
+- Of the names that a reader found faces under, one is listed as unused just if no part asks for some
+  of those faces. Finding the names, matching two spellings of a file and printing are only tested.
 - Some steps of the fast readers: testing and converting the digits of an OBJ line, and checking that
   an STL point which is shared has the numbers in the file. Reading as a whole is only tested.
 
@@ -117,20 +125,23 @@ without a crash.
   second piece is never overlooked.
 - That a part which is closed, but is no solid, gets no volume. That's telling a sheet with two sides
   from foil, and an inside-out piece from a cavity. Sheets are left out of the sums, and nothing else is.
+- That a copy is found, and a piece on a corner is judged as a separate one is, in any order of faces.
+  The pieces are compared with those of a plain search along every edge.
 - That damaged files are refused without a crash.
 
 ## Speed
 [slow/fine_ship.py](slow/fine_ship.py) times a ship of 40 parts and 6.3 million triangles. On a 4-core
-Xeon, with the files in the system's cache:
+EPYC, with the files in the system's cache:
 
 | Its faces are listed | As one OBJ file of 540 MB | As 40 binary STL files |
 |-|-|-|
-| in rows | 70 ms, 63 MB | 51 ms, 58 MB |
-| in tiles of 4 by 4 | 270 ms, 250 MB | 310 ms, 240 MB |
-| shuffled | 610 ms, 330 MB | 480 ms, 250 MB |
+| in rows | 43 ms, 68 MB | 34 ms, 61 MB |
+| in tiles of 4 by 4 | 160 ms, 300 MB | 210 ms, 270 MB |
+| shuffled | 450 ms, 370 MB | 430 ms, 280 MB |
 
 Rows of 16 quads or more, as a lathe, a loft or a grid makes, are fastest, because each is kept and
 checked as one [strip](src/strip_list.stet). That holds if they're split into triangles too. Each part
-is measured on one core. A part with faulty edges or several pieces takes 0.1 to 0.2 s more for each
-million triangles, since all its corners then have to be joined. Text STL takes about 0.8 s a million.
+is summed on one core. A part with faulty edges, a cavity or a sheet takes 0.1 to 0.2 s more for each
+million triangles, since all its corners then have to be joined, and over 0.5 s more if they're
+shuffled. One in which most faces are repeated takes about 0.6 s a million, and text STL about 0.8 s.
 An OBJ file with wrapped lines is read by the plain reader, on one core.
