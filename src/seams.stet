@@ -49,9 +49,7 @@ inline fn Outline.number(edit self, point: u32) -> u32 {
   claim @follows(old self) and @names(result, point) and @sides == old @sides
   claim every edge: Edge { @flow(edge) == (old self).flow(edge) }
 
-  number = if @lowest is some(lowest) { point - lowest } else { @welder.number(point) }
-  proof numbering_more_keeps_the_flow(self, old self)
-  number
+  if @lowest is some(lowest) { point - lowest } else { @welder.number(point) }
 }
 
 // `change` is how many more rails run upward than downward after this point than before it.

@@ -20,11 +20,6 @@ spec fn Outline.follows(self, before: Outline) -> Bool {
     and is_extended(@welder.places(), before.welder.places())
 }
 
-proof fn numbering_more_keeps_the_flow(after: Outline, before: Outline) {
-  require after.follows(before), after.sides == before.sides
-  claim every edge: Edge { after.flow(edge) == before.flow(edge) }
-}
-
 spec fn Outline.is_renumbered(self, side: Side, loose: Side, lowest: Int) -> Bool {
   stands_for(@welder.places(), side.0, @welder.points.place(lowest + loose.0))
     and stands_for(@welder.places(), side.1, @welder.points.place(lowest + loose.1))
