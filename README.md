@@ -141,7 +141,7 @@ EPYC, with the files in the system's cache:
 
 Rows of 16 quads or more, as a lathe, a loft or a grid makes, are fastest, because each is kept and
 checked as one [strip](src/strip_list.stet). That holds if they're split into triangles too. Each part
-is summed on one core. A part with faulty edges, a cavity or a sheet takes 0.1 to 0.2 s more for each
+is summed on one core. A part with faulty edges, a cavity or a sheet takes about 0.1 s more for each
 million triangles, since all its corners then have to be joined, and over 0.5 s more if they're
 shuffled. One in which most faces are repeated takes about 0.6 s a million, and text STL about 0.8 s.
 An OBJ file with wrapped lines is read by the plain reader, on one core.
