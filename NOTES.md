@@ -1,13 +1,7 @@
 # Notes
 
 ## Open questions
-1. **Is it all right that a large part is slower if it has a cavity or a sheet on a corner?** It now takes
-   as long as if that piece were separate, which is over the quarter more that was allowed: 140 ms in
-   place of 20 for two million triangles in rows, and two to four times as long in other orders. All its
-   corners have to be joined, to be sure that the piece shares no edge. Solid pieces on a corner don't.
-2. **Should pieces be refused if, between them, they repeat every face of a closed shape?** Three bars
-   of unit squares that cross each have four faces of the cube in the middle. Those are the very faces
-   of one solid and a cube that's there twice, so the part is refused as having a copy.
+None.
 
 ## What must always hold
 1. A part with open edges is named, with the exact number of them. That and the mass figures hold for
@@ -21,6 +15,9 @@
 6. A damaged file gets a message that says what's wrong, and never a crash.
 7. Every face of a ship's mesh files is in some part, or the report says where it was left out.
 8. The order of a file's faces never decides whether a copy, or a piece on a corner, is noticed.
+9. At every level that a burn table covers, its throttles, blended exactly as printed, fly straight, and
+   lie between off and full power.
+10. Every level of fuel is in a table or a gap.
 
 ## Other rules that a user would notice
 - A ship is a folder with a ship.json, and meshes in STL or OBJ.
@@ -67,8 +64,14 @@
 - Those lines follow the remarks about parts, even if a part has no volume, and change nothing else.
   Files come in the order that ship.json first names them. Two spellings of one file, or two links to
   it, are one file, and go by the first.
-- Fuel fills its tank's whole volume. Only full and empty are worked out, and a ship with no tank has
-  one set of figures.
+- Fuel is spread evenly through its tank, however little is left. Without `--burn`, only full and empty
+  are worked out. A ship with no tank has one set of figures.
+- Tanks run dry in the order of their `drain`, and those with the same number stay equally full.
+  `drain` is read as the file's other numbers are, so 2.0 is 2. A null is refused.
+- `--burn` adds a section on every level of fuel, in steps of 0.01%: the worst spin, a table of throttles
+  or a gap for each stretch, and whether a suggested weight holds all the way.
+- Each 1% of the burn is a gap if no throttles that fly straight are found at one of its levels. A table
+  has a row at each end, where a tank runs dry, and halfway between two rows whose blend fails.
 - "Full power" fires every engine that pushes forward at all. The others only fire in suggested throttles.
 - The allowed spin shrinks with the thrust, so turning all the engines down is never offered as a cure.
 - Throttles keep as much thrust as they can, and at least 1%, but give up to 5% of that to leave almost
@@ -83,4 +86,10 @@
 - Ballast aims for no spin at all, and doesn't use the allowed spin as throttles do. So a ship that
   barely spins can be told that no spot helps.
 - Meshes have to be inside the ship's folder, and names of parts, and of engines, have to differ.
+
+## Limits
 - A mesh can have 2^29 triangles, and a size from 1e-50 to 1e50. Figures that overflow are refused.
+- A large part with a cavity or a sheet on a corner takes as long as if that piece were separate: 140 ms
+  in place of 20 for two million triangles in rows, and two to four times as long in other orders.
+- Pieces that between them repeat every face of a closed shape are refused as having a copy. Three
+  crossing bars of unit squares do, since each has four faces of the cube in the middle.
