@@ -43,6 +43,7 @@ A ship is a folder with meshes, in OBJ or STL (binary or text), and a `ship.json
 | `density` | kg/m³ over the part's whole volume. A hull that's mostly air might be 150, and solid aluminum is 2700 |
 | `object` (optional) | One object or group of an OBJ file, in place of all of it |
 | `fuel_density` (optional) | Makes the part a tank. This is added to `density` while it's full |
+| `drain` (optional) | For a tank, a whole number from 1 up, and 1 if left out. Lower numbers run dry first, and tanks with the same number stay equally full |
 | `scale`, `at` (optional) | Meters for each unit of the mesh, and where its origin goes |
 | `engines`: `name`, `at`, `thrust` | A name, a position, and the force at full power. An engine has no mass unless you also make it a part |
 | `pushes` (optional) | The way that the engine pushes the ship, opposite to its flame, if that isn't `forward` |

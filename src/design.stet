@@ -5,6 +5,7 @@ import ./mesh { Vec }
 
 type Name = Text where not it.is_blank(), "can't be blank"
 type Positive = F64 where 0.0 < it <= F64.max_value(), "must be more than 0"
+type Drain = F64 where it >= 1.0 and it == it.floor(), "must be a whole number from 1 up"
 type Place = [F64; 3] where it.all(number => number.is_finite())
 
 type Direction = [F64; 3]
@@ -17,8 +18,14 @@ pub data Part is Json {
   object: Name? = none,            // one object or group of that file, in place of all of it
   density: Positive,               // with no fuel in it
   fuel_density: Positive? = none,  // what a full tank adds to `density`
+  drain: Drain?? = none,           // a null is kept apart from a missing field, to be refused
   scale: Positive = 1.0,           // meters for each unit of the mesh
   at: Place = [0.0, 0.0, 0.0],     // where the mesh's origin goes
+}
+
+// Tanks with lower numbers run dry first.
+pub fn Part.drain_order(self) -> F64 {
+  if @drain is some(some(number)) { number } else { 1.0 }
 }
 
 pub data Engine is Json {
@@ -61,12 +68,25 @@ fn check_names(kind: Str, names: [Text]) {
   }
 }
 
+fn check_drain(position: Int, part: Part) {
+  given = part.drain else return
+  field = "\"parts[{position}].drain\""
+  if given is none {
+    fail Mistake { message: "{field}: must be a whole number from 1 up" }
+  }
+
+  if part.fuel_density is none {
+    fail Mistake { message: "{field}: is only for a tank, which has a fuel_density" }
+  }
+}
+
 pub fn parse(file: [u8]) -> Design {
   design = json.decode_strict<Design>(file, accepts_non_finite: false) catch e {
     fail Mistake { message: "{e}" }
   }
 
   if design.parts.is_empty() { fail Mistake { message: "the ship has no parts" } }
+  for position, part in design.parts { check_drain(position, part) }
   check_names("parts", design.parts.map(part => part.name))
   check_names("engines", design.engines.map(engine => engine.name))
   if not design.engines.any(engine => is_main_engine(design.force_of(engine), design.nose())) {

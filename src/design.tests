@@ -34,3 +34,25 @@ test "a mistake is described" {
     message: "the ship has no parts",
   }
 }
+
+test "a tank's drain is 1 if it's left out" {
+  (field, order) = each(("", 1.0), (`, "drain": 7`, 7.0), (`, "drain": 2.0`, 2.0))
+  expect parse(sample.replace("800", "800{field}")).parts[1].drain_order() == order
+}
+
+test "a drain has to be a whole number from 1 up" {
+  value = each("0", "-1", "0.5", "1.5", "null")
+  expect complaint("800", "800, \"drain\": {value}")
+    == `"parts[1].drain": must be a whole number from 1 up`
+}
+
+test "a drain that isn't a number is refused by name" {
+  value = each(`"1"`, "true", "[1]", "1e999")
+  expect complaint("800", "800, \"drain\": {value}").starts_with(`"parts[1].drain": `)
+}
+
+test "only a tank can have a drain" {
+  fields = each(`"drain": 1`, `"drain": 2`, `"drain": 1, "fuel_density": null`)
+  expect complaint("100}", "100, {fields}}")
+    == `"parts[0].drain": is only for a tank, which has a fuel_density`
+}
