@@ -62,10 +62,18 @@ pub fn examine(part: Part, surface: Surface) -> Finding {
 pub fn whole_ship(parts: [Surveyed], tanks: Tanks) -> Body? {
   claim (result is none) == (parts.is_empty() or parts.any(one => one.finding is :flawed(_)))
 
+  ship_with_densities(parts, parts.map(one => density_of(one.part, tanks)))
+}
+
+// The same, with a density for each part.
+pub fn ship_with_densities(parts: [Surveyed], densities: [F64]) -> Body? {
+  require densities.size == parts.size
+  claim (result is none) == (parts.is_empty() or parts.any(one => one.finding is :flawed(_)))
+
   var ship: Body? = none
-  for surveyed in parts {
+  for index, surveyed in parts {
     :measured(shape, _) = surveyed.finding else return none
-    added = shape.denser(density_of(surveyed.part, tanks))
+    added = shape.denser(densities[index])
     ship = if ship is some(so_far) { so_far.joined(added) } else { added }
   }
 
