@@ -76,3 +76,21 @@ pub fn Burn.of(ship: Design, parts: [Surveyed]) -> Burn? {
 pub fn Burn.craft_at(self, level: Level) -> Craft {
   Craft.of(@bodies[level], @nose, @thrusters) else panic("every level was found to be in range")
 }
+
+// `rate` is in radians per second squared.
+pub data Spin { level: Level, rate: F64 }
+
+// Returns the worst spin at full power, at the fullest level that has it, or none if the ship spins
+// at no level.
+pub fn Burn.worst_spin(self) -> Spin? {
+  var spins = List<Spin>()
+  for level in 0..=full_level {
+    craft = @craft_at(level)
+    motion = craft.motion(craft.full_power())
+    if not craft.is_steady(motion) { spins.push(Spin { level, rate: motion.spin.length() }) }
+  }
+
+  // Rates that differ only by rounding are a tie.
+  worst = try spins.max_by(spin => spin.rate)
+  spins.last_where(spin => spin.rate >= worst.rate * (1.0 - 1e-13))
+}

@@ -1,4 +1,4 @@
-// balance FOLDER
+// balance [--burn] FOLDER
 //
 // Exits with 0 after a full report, 1 if a part has no volume, and 2 if the ship can't be read.
 import cli
@@ -11,14 +11,15 @@ import ./ship_folder { Unreadable }
 // Finds a spaceship's mass, balance point and inertia, and how to make it fly straight.
 data Options {
   folder: cli.File,  // the folder that has ship.json and the meshes
+  burn: Bool,        // also follow the ship as its fuel burns, from full to empty
 }
 
 Options is cli.Cli { folder as "FOLDER" }
 
-fn check_ship(folder: Path) -> Report {
+fn check_ship(folder: Path, shows_burn: Bool) -> Report {
   design = ship_folder.read_design(folder)
   survey = ship_folder.survey_parts(folder, design.parts)
-  report.write(design, survey.parts, survey.omissions)
+  report.write(design, survey.parts, survey.omissions, shows_burn)
 }
 
 fn main() -> u8 {
@@ -26,7 +27,7 @@ fn main() -> u8 {
   claim cli.read<Options> failed _ or report.write returned _ or result == 2
 
   // It prints just the report, and the exit code says whether that's complete.
-  claim every report.write(_, _, _) returned written {
+  claim every report.write(_, _, _, _) returned written {
     io.printed() == written.text.trim_end() + "\n"
       and result == if written.is_complete { 0 } else { 1 }
   }
@@ -38,7 +39,7 @@ fn main() -> u8 {
   claim if check_ship failed _ { result == 2 and Console.print never called }
 
   options = cli.read<Options>("balance") catch e { return cli.report(e) }
-  checked = check_ship(options.folder.path()) catch e {
+  checked = check_ship(options.folder.path(), options.burn) catch e {
     message: Str = match e {
       Unreadable(file) => file.message
       OutOfRange(_) => "the ship's figures are too large or too small to work out"

@@ -663,3 +663,78 @@ test "different boxes all count, however they overlap or touch" (seed: u32) with
     expect ran.exit_code == 0 and ran.stdout.lines()[1].words().get(2) == "{volume}"
   })
 }
+
+// The hull is a cube of 2 m and one tonne, and each tank is a cube of 1 m.
+fn hull_part(x: F64) -> Text {
+  `{"name": "hull", "mesh": "ship.obj", "object": "hull", "density": 125, "at": [X, 0, 0]}`.replace(
+    "X",
+    "{x}",
+  )
+}
+
+fn tank_part(name: Str, density: Int, fuel: Int, at: Str, more: Str = "") -> Text {
+  "\{\"name\": \"{name}\", \"mesh\": \"ship.obj\", \"object\": \"tank\", \"density\": {density}, "
+    + "\"fuel_density\": {fuel}, \"at\": [{at}]{more}}"
+}
+
+fn engine_pair(thrust: Int = 5000) -> Text { engines.replace("10000", "{thrust}") }
+
+const lone_engine = `{"name": "main", "at": [0, 0, 3], "thrust": 5000}`
+
+fn write_tanker(part_list: [Text], engine_list: Str) {
+  hull_faces = as_obj(cube(-1.0, 1.0))
+  write_file("ship/ship.obj", "o hull\n{hull_faces}o tank\n{as_obj(cube(-0.5, 0.5))}")
+  write_file("ship/ship.json", ship_json(part_list.join(", "), engine_list))
+}
+
+// Checks that the option only adds a section to the report, and returns that without its indent.
+fn burn_section(part_list: [Text], engine_list: Str) -> Text {
+  var section = ""
+  scenarios.run(main, autostart: false, () => {
+    write_tanker(part_list, engine_list)
+    ran = run_command(each("ship --burn", "--burn ship"))
+    expect ran.exit_code == 0 and ran.stderr == ""
+    rest = ran.stdout.strip_prefix("{run_command("ship").stdout}\nWhole burn\n")
+      else panic("the report has changed")
+    section = rest.lines().map(line => line.strip_prefix("  ") else panic("no indent")).join("\n")
+  })
+
+  section
+}
+
+test "a ship that's balanced when full and when empty can spin in between" with scenarios {
+  port = tank_part("port", 50, 400, "-1.5, 0, 0", `, "drain": 1`)
+  starboard = tank_part("starboard", 50, 400, "1.5, 0, 0", `, "drain": 2`)
+  expect burn_section([hull_part(0.0), port, starboard], lone_engine) == `
+    At full power   SPINS by up to 70.1°/s², with 50% of the fuel left
+    `
+}
+
+test "tanks that drain together keep a ship steady" with scenarios {
+  port = tank_part("port", 50, 400, "-1.5, 0, 0")
+  starboard = tank_part("starboard", 50, 400, "1.5, 0, 0", `, "drain": 1`)
+  expect burn_section([hull_part(0.0), port, starboard], engine_pair()) == `
+    At full power   holds steady all the way
+    `
+}
+
+test "there's no burn without a tank, or if a part has no volume" with scenarios {
+  scenarios.run(main, autostart: false, () => {
+    write_tanker([hull_part(0.3)], engine_pair())
+    expect run_command("ship --burn") == CommandResult { stdout: run_command("ship").stdout }
+
+    write_tanker([hull_part(0.3), tank_part("tank", 50, 400, "0, 0, 0")], engine_pair())
+    write_file("ship/ship.obj", "o hull\n{as_obj(hull()[1..])}o tank\n{as_obj(hull())}")
+    expect run_command("ship --burn")
+      == CommandResult { exit_code: 1, stdout: run_command("ship").stdout }
+  })
+}
+
+test "a drain on a part that isn't a tank is refused" with scenarios {
+  drained = hull_part(0.0).replace("]}", `], "drain": 2}`)
+  stderr = "balance: ship.json: \"parts[0].drain\": is only for a tank, which has a fuel_density\n"
+  scenarios.run(main, autostart: false, () => {
+    write_tanker([drained, tank_part("tank", 100, 800, "0, 0, 1.5")], lone_engine)
+    expect run_command(each("ship --burn", "ship")) == CommandResult { exit_code: 2, stderr }
+  })
+}

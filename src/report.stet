@@ -2,6 +2,7 @@
 import unicode
 import ./ballast { Ballast }
 import ./body { Body }
+import ./burn { Burn, Level }
 import ./closure { is_closed }
 import ./design { Design, Engine }
 import ./figures { figure, rounded, triple, vector_figure }
@@ -197,6 +198,18 @@ fn add_flight(edit out: Text, craft: Craft, engines: [Engine]) {
   add_entry(edit out, "Throttles", describe_throttles(craft, engines))
 }
 
+fn fuel_left(level: Level) -> Text { "{rounded(F64(level) / 100.0, 2)}%" }
+
+fn describe_worst(worst: burn.Spin?) -> Text {
+  found = worst else return "holds steady all the way"
+  "SPINS by up to {degrees(found.rate)}/s², with {fuel_left(found.level)} of the fuel left"
+}
+
+fn add_burn(edit out: Text, whole: Burn) {
+  out.add("\nWhole burn\n")
+  add_entry(edit out, "At full power", describe_worst(whole.worst_spin()))
+}
+
 spec fn is_whole_ship(craft: Craft, ship_design: Design, parts: [Surveyed]) -> Bool {
   identical(craft.nose, ship_design.nose())
     and identical(craft.thrusters, flight.thrusters_of(ship_design))
@@ -207,7 +220,12 @@ spec fn is_whole_ship(craft: Craft, ship_design: Design, parts: [Surveyed]) -> B
 
 const no_figures = "\nThe ship can't be balanced until every part has a volume.\n"
 
-pub fn write(ship_design: Design, parts: [Surveyed], left_out: [Omission]) -> Report {
+pub fn write(
+  ship_design: Design,
+  parts: [Surveyed],
+  left_out: [Omission],
+  shows_burn: Bool = false,
+) -> Report {
   // No part of the ship is left out.
   require parts.map(one => one.part) == ship_design.parts
 
@@ -267,6 +285,10 @@ pub fn write(ship_design: Design, parts: [Surveyed], left_out: [Omission]) -> Re
     if state.craft.spins() {
       add_entry(edit text, "Ballast", advise_on_ballast(state, states, parts))
     }
+  }
+
+  if shows_burn and has_tanks {
+    add_burn(edit text, Burn.of(ship_design, parts) else fail OutOfRange {})
   }
 
   Report { text, is_complete: true }
