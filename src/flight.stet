@@ -82,6 +82,12 @@ pub fn Craft.motion(self, throttles: [Throttle]) -> Motion {
   total
 }
 
+// The motion with each throttle this share of the way from one setting to another. Motion is linear
+// in the throttles, so they needn't be blended and rounded one by one.
+pub fn Craft.blended_motion(self, from: [Throttle], to: [Throttle], share: F64) -> Motion {
+  @motion(from) * (1.0 - share) + @motion(to) * share
+}
+
 // How much of the full thrust is pushing the ship forward.
 pub fn Craft.thrust_share(self, motion: Motion) -> F64 { motion.force.dot(@nose) / @full_thrust }
 
