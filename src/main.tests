@@ -707,6 +707,7 @@ test "a ship that's balanced when full and when empty can spin in between" with 
   starboard = tank_part("starboard", 50, 400, "1.5, 0, 0", `, "drain": 2`)
   expect burn_section([hull_part(0.0), port, starboard], lone_engine) == `
     At full power   SPINS by up to 70.1°/s², with 50% of the fuel left
+    100% to 0%      found no setting that flies straight
     `
 }
 
@@ -715,6 +716,55 @@ test "tanks that drain together keep a ship steady" with scenarios {
   starboard = tank_part("starboard", 50, 400, "1.5, 0, 0", `, "drain": 1`)
   expect burn_section([hull_part(0.0), port, starboard], engine_pair()) == `
     At full power   holds steady all the way
+    100% to 0%      Fuel  left  right  Thrust
+                    100%  100%   100%    100%
+                      0%  100%   100%    100%
+    `
+}
+
+test "two rows are enough if their blend flies straight" with scenarios {
+  tank = tank_part("tank", 200, 280, "-1, 0, 1.5")
+  expect burn_section([hull_part(0.6), tank], engine_pair()) == `
+    At full power   SPINS by up to 127°/s², with 0% of the fuel left
+    100% to 0%      Fuel  left  right  Thrust
+                    100%   85%   100%   92.5%
+                      0%   50%   100%     75%
+    `
+}
+
+test "a row is added halfway if the blend would spin" with scenarios {
+  tank = tank_part("tank", 25, 100, "1, 0, 1.5")
+  expect burn_section([hull_part(0.0), tank], engine_pair(100)) == `
+    At full power   SPINS by up to 1.21°/s², with 100% of the fuel left
+    100% to 0%      Fuel    left  right  Thrust
+                    100%     80%   100%     90%
+                     50%  86.96%   100%   93.5%
+                      0%  95.24%   100%   97.6%
+    `
+}
+
+test "there's a row where a tank runs dry" with scenarios {
+  tanks = [("fore", -1.5, 7), ("mid", 0.0, 3), ("aft", 1.5, 7)].map(((name, z, drain)) => {
+    tank_part(name, 50, 100, "-1, 0, {z}", ", \"drain\": {drain}")
+  })
+
+  expect burn_section([hull_part(0.6)] + tanks, engine_pair()) == `
+    At full power   SPINS by up to 179°/s², with 0% of the fuel left
+    100% to 0%        Fuel    left  right  Thrust
+                      100%  81.25%   100%   90.6%
+                    66.67%  68.75%   100%   84.4%
+                        0%  43.75%   100%   71.9%
+    `
+}
+
+test "a table ends where the throttles run out" with scenarios {
+  tank = tank_part("tank", 100, 400, "-1, 0, 0")
+  expect burn_section([hull_part(1.5), tank], engine_pair()) == `
+    At full power   SPINS by up to 583°/s², with 0% of the fuel left
+    100% to 38%     Fuel   left  right  Thrust
+                    100%    20%   100%     60%
+                     38%  0.16%   100%   50.1%
+    38% to 0%       found no setting that flies straight
     `
 }
 

@@ -10,6 +10,7 @@ import ./flight { Craft, Motion, Throttle }
 import ./mesh { Vec }
 import ./omissions { Omission }
 import ./part_report { position_places, quoted }
+import ./schedule { Row }
 import ./survey { Surveyed, Tanks }
 import ./throttles
 
@@ -109,13 +110,16 @@ fn throttle_rows(engines: [Engine], settings: [Throttle]) -> List<List<Text>> {
   })
 }
 
+fn thrust_kept(craft: Craft, motion: Motion) -> Text {
+  "{rounded(100.0 * craft.thrust_share(motion), 1)}%"
+}
+
 fn describe_settings(craft: Craft, engines: [Engine], settings: [Throttle]) -> Text {
   claim result.starts_with(unicode.format_table(throttle_rows(engines, settings), [:left, :right]))
 
   motion = craft.motion(settings)
-  share = rounded(100.0 * craft.thrust_share(motion), 1)
   unicode.format_table(throttle_rows(engines, settings), [:left, :right])
-    + "That keeps {share}% of the thrust, and {describe_flight(craft, motion)}."
+    + "That keeps {thrust_kept(craft, motion)} of the thrust, and {describe_flight(craft, motion)}."
 }
 
 const no_settings = "found no setting that helps"
@@ -205,9 +209,25 @@ fn describe_worst(worst: burn.Spin?) -> Text {
   "SPINS by up to {degrees(found.rate)}/s², with {fuel_left(found.level)} of the fuel left"
 }
 
-fn add_burn(edit out: Text, whole: Burn) {
+fn describe_rows(whole: Burn, engines: [Engine], rows: [Row]) -> Text {
+  var cells: List<List<Text>> = [["Fuel"] + engines.map(engine => engine.name) + ["Thrust"]]
+  for row in rows {
+    craft = whole.craft_at(row.level)
+    kept = thrust_kept(craft, craft.motion(row.settings))
+    cells.push([fuel_left(row.level)] + row.settings.map(percent) + [kept])
+  }
+
+  unicode.format_table(cells, List.filled(engines.size + 2, :right))
+}
+
+fn add_burn(edit out: Text, whole: Burn, engines: [Engine]) {
   out.add("\nWhole burn\n")
   add_entry(edit out, "At full power", describe_worst(whole.worst_spin()))
+  for stretch in schedule.plan(whole) {
+    lines = stretch.rows.map(rows => describe_rows(whole, engines, rows))
+      else "found no setting that flies straight"
+    add_entry(edit out, "{fuel_left(stretch.start)} to {fuel_left(stretch.end)}", lines)
+  }
 }
 
 spec fn is_whole_ship(craft: Craft, ship_design: Design, parts: [Surveyed]) -> Bool {
@@ -246,7 +266,7 @@ pub fn write(
 
   // The only throttles that it prints are one for each engine, from off to full, that stop the
   // spin.
-  claim never uses percent except [describe_settings]
+  claim never uses percent except [describe_settings, describe_rows]
   claim before describe_settings(craft, engines, settings) {
     is_whole_ship(craft, ship_design, parts)
       and identical(engines, ship_design.engines[..])
@@ -288,7 +308,8 @@ pub fn write(
   }
 
   if shows_burn and has_tanks {
-    add_burn(edit text, Burn.of(ship_design, parts) else fail OutOfRange {})
+    whole = Burn.of(ship_design, parts) else fail OutOfRange {}
+    add_burn(edit text, whole, ship_design.engines)
   }
 
   Report { text, is_complete: true }

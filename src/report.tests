@@ -6,6 +6,7 @@ import ./design { Part }
 import ./flight { Thruster }
 import ./plain { Weight }
 import ./shapes { Face, ball, cube, surface_of }
+import ./tankers { any_tanker, hull_at, plain_ship, tank_at, tanker }
 
 fn report_on(faces: [Face], take part: Part, take engines: List<Engine>) -> Text {
   surface = Frozen.of(surface_of(faces))
@@ -204,5 +205,85 @@ test "extreme numbers give a report or a refusal, and never NaN" (
   })
 
   report = report_on(cube(-1.0, 1.0), part, engines) catch OutOfRange(_) { return }
+  expect not report.lower_ascii().contains("nan") and not report.contains("inf")
+}
+
+fn burn_report(ship: Design) -> Text {
+  write(ship, tankers.surveyed(ship), [], shows_burn: true).text
+}
+
+// A stretch as a game would read it. Each row has its level, and then its throttles from 0 to 1.
+data Printed { start: Int, end: Int, rows: List<(Int, List<F64>)> }
+
+fn level_in(word: Str) -> Int {
+  (100.0 * (word.trim_suffix("%").to_float() else panic("it's a level"))).round().to_int()
+    else panic("it's finite")
+}
+
+fn printed_stretches(report: Str) -> List<Printed> {
+  section = report.cut_text("Whole burn\n").1 else panic("there's no burn")
+  var stretches = List<Printed>()
+  for line in section.lines() {
+    words = line.words().list()
+    if not words[0].ends_with("%") { continue }
+    if words[1] == "to" {
+      stretches.push(Printed { start: level_in(words[0]), end: level_in(words[2]), rows: [] })
+      expect words[3] == "Fuel" or line.ends_with("found no setting that flies straight")
+      continue
+    }
+
+    settings = words[1..words.size - 1].map(word => {
+      (word.trim_suffix("%").to_float() else panic("it's a throttle")) / 100.0
+    })
+
+    stretches[stretches.size - 1].rows.push((level_in(words[0]), settings))
+  }
+
+  stretches
+}
+
+// Flies the ship at every level that has a table, by plain physics.
+fn follow_tables(ship: Design) {
+  thrusters = flight.thrusters_of(ship)
+  full_thrust = thrusters.sum(one => one.force.z)
+  var reached = 10_000
+  for Printed { start, end, rows } in printed_stretches(burn_report(ship)) {
+    expect start == reached
+    reached = end
+    if rows.is_empty() { continue }
+    expect rows[0].0 == start and rows[rows.size - 1].0 == end
+    for at in 1..rows.size {
+      ((upper, from), (lower, to)) = (rows[at - 1], rows[at])
+      expect upper > lower
+      for level in lower..=upper {
+        share = F64(level - lower) / F64(upper - lower)
+        blend = List.filled_by(from.size, index => to[index] + (from[index] - to[index]) * share)
+        var pushed = vec3(0.0, 0.0, 0.0)
+        for index, one in thrusters { pushed += one.force * blend[index] }
+        expect blend.all(setting => 0.0 <= setting <= 1.0)
+        expect plain_turn(plain_ship(ship, level), thrusters, blend) <= pushed.z / full_thrust
+        expect pushed.xy().length() <= pushed.z * (1.0).to_radians().tan()
+      }
+    }
+  }
+
+  expect reached == 0
+}
+
+test "a game that follows the printed tables flies straight at every level" (seed: u32) {
+  var rng = random.new(seed)
+  follow_tables(any_tanker(edit rng))
+}
+
+test "extreme tanks give a burn or a refusal, and never NaN" (
+  exponents: [Exponent; 4],
+  is_mild: Bool,
+) {
+  sizes = exponents.map(exponent => (10.0).powi(if is_mild { exponent / 30 } else { exponent }))
+  tanks = [tank_at(-0.5, sizes[0], 1), tank_at(sizes[1], sizes[2], 2)]
+  report = burn_report(tanker([hull_at(0.1)] + tanks, [-1.0, 1.0], sizes[3])) catch OutOfRange(_) {
+    return
+  }
+
   expect not report.lower_ascii().contains("nan") and not report.contains("inf")
 }
