@@ -1,4 +1,5 @@
 // The ship at every level of fuel, as its tanks drain.
+import ./ballast { Ballast }
 import ./body { Body }
 import ./design { Design }
 import ./flight { Craft, Thruster }
@@ -93,4 +94,13 @@ pub fn Burn.worst_spin(self) -> Spin? {
   // Rates that differ only by rounding are a tie.
   worst = try spins.max_by(spin => spin.rate)
   spins.last_where(spin => spin.rate >= worst.rate * (1.0 - 1e-13))
+}
+
+// True if the ship holds steady at full power, at every level, with this weight on it.
+pub fn Burn.is_steadied_by(self, weight: Ballast) -> Bool {
+  for level in 0..=full_level {
+    if not ballast.steadies(@craft_at(level), weight) { return false }
+  }
+
+  true
 }

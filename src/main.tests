@@ -708,6 +708,7 @@ test "a ship that's balanced when full and when empty can spin in between" with 
   expect burn_section([hull_part(0.0), port, starboard], lone_engine) == `
     At full power   SPINS by up to 70.1°/s², with 50% of the fuel left
     100% to 0%      found no setting that flies straight
+    Ballast         no suggested weight holds all the way
     `
 }
 
@@ -729,6 +730,7 @@ test "two rows are enough if their blend flies straight" with scenarios {
     100% to 0%      Fuel  left  right  Thrust
                     100%   85%   100%   92.5%
                       0%   50%   100%     75%
+    Ballast         no suggested weight holds all the way
     `
 }
 
@@ -740,6 +742,7 @@ test "a row is added halfway if the blend would spin" with scenarios {
                     100%     80%   100%     90%
                      50%  86.96%   100%   93.5%
                       0%  95.24%   100%   97.6%
+    Ballast         no suggested weight holds all the way
     `
 }
 
@@ -754,6 +757,7 @@ test "there's a row where a tank runs dry" with scenarios {
                       100%  81.25%   100%   90.6%
                     66.67%  68.75%   100%   84.4%
                         0%  43.75%   100%   71.9%
+    Ballast         no suggested weight holds all the way
     `
 }
 
@@ -765,6 +769,16 @@ test "a table ends where the throttles run out" with scenarios {
                     100%    20%   100%     60%
                      38%  0.16%   100%   50.1%
     38% to 0%       found no setting that flies straight
+    Ballast         no suggested weight holds all the way
+    `
+}
+
+test "a weight holds all the way if the fuel is on the line of thrust" with scenarios {
+  tank = tank_part("tank", 100, 800, "0, 0, 1.5")
+  expect burn_section([hull_part(0.25), tank], lone_engine) == `
+    At full power   SPINS by up to 72.9°/s², with 0% of the fuel left
+    100% to 0%      found no setting that flies straight
+    Ballast         the weight for tanks full holds all the way
     `
 }
 

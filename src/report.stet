@@ -160,15 +160,15 @@ fn describe_fit(weight: Ballast, other: State) -> Text {
 }
 
 // Ballast stays where it's bolted as the fuel burns, so this also says how it suits the other
-// state.
-fn advise_on_ballast(state: State, states: [State], parts: [Surveyed]) -> Text {
+// state. It returns any weight that the advice names.
+fn advise_on_ballast(state: State, states: [State], parts: [Surveyed]) -> (Text, Ballast?) {
   others = states.filter(other => other.tanks != state.tanks)
   weight = ballast.suggest(state.craft, parts, others.map(other => other.craft))
-    else return "found no spot on the ship that helps. Move or aim the engines."
+    else return ("found no spot on the ship that helps. Move or aim the engines.", none)
   var advice = describe_ballast(weight, parts)
   for other in others { advice.add("\n{describe_fit(weight, other)}") }
 
-  advice
+  (advice, weight)
 }
 
 // Returns the fewest places of the line of thrust that are enough to move the engines by.
@@ -220,13 +220,25 @@ fn describe_rows(whole: Burn, engines: [Engine], rows: [Row]) -> Text {
   unicode.format_table(cells, List.filled(engines.size + 2, :right))
 }
 
-fn add_burn(edit out: Text, whole: Burn, engines: [Engine]) {
+fn describe_lasting_weight(whole: Burn, weights: [(Tanks, Ballast)]) -> Text {
+  (tanks, _) = weights.first_where(((_, weight)) => whole.is_steadied_by(weight))
+    else return "no suggested weight holds all the way"
+  "the weight for tanks {tanks.name} holds all the way"
+}
+
+// `weights` has those that the report suggested, with the one for full tanks first.
+fn add_burn(edit out: Text, whole: Burn, engines: [Engine], weights: [(Tanks, Ballast)]) {
+  worst = whole.worst_spin()
   out.add("\nWhole burn\n")
-  add_entry(edit out, "At full power", describe_worst(whole.worst_spin()))
+  add_entry(edit out, "At full power", describe_worst(worst))
   for stretch in schedule.plan(whole) {
     lines = stretch.rows.map(rows => describe_rows(whole, engines, rows))
       else "found no setting that flies straight"
     add_entry(edit out, "{fuel_left(stretch.start)} to {fuel_left(stretch.end)}", lines)
+  }
+
+  if worst is not none {
+    add_entry(edit out, "Ballast", describe_lasting_weight(whole, weights))
   }
 }
 
@@ -296,6 +308,7 @@ pub fn write(
     states.push(State { tanks, craft })
   }
 
+  var weights = List<(Tanks, Ballast)>()
   for state in states {
     text.add(
       if has_tanks { "\nTanks {state.tanks.name}\n" } else { "\nWhole ship, with no tanks\n" }
@@ -303,13 +316,15 @@ pub fn write(
     add_mass_figures(edit text, state.craft.body)
     add_flight(edit text, state.craft, ship_design.engines)
     if state.craft.spins() {
-      add_entry(edit text, "Ballast", advise_on_ballast(state, states, parts))
+      (advice, weight) = advise_on_ballast(state, states, parts)
+      add_entry(edit text, "Ballast", advice)
+      if weight is some(found) { weights.push((state.tanks, found)) }
     }
   }
 
   if shows_burn and has_tanks {
     whole = Burn.of(ship_design, parts) else fail OutOfRange {}
-    add_burn(edit text, whole, ship_design.engines)
+    add_burn(edit text, whole, ship_design.engines, weights)
   }
 
   Report { text, is_complete: true }

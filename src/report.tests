@@ -287,3 +287,19 @@ test "extreme tanks give a burn or a refusal, and never NaN" (
 
   expect not report.lower_ascii().contains("nan") and not report.contains("inf")
 }
+
+test "a weight that works both full and empty can fail in between" {
+  tanks = [tank_at(-1.5, 400.0, 1), tank_at(1.5, 400.0, 2)]
+  report = burn_report(tanker([hull_at(0.25)] + tanks, [0.0]))
+  expect report.count("It works with the tanks") == 2
+  expect report.ends_with("  Ballast         no suggested weight holds all the way\n")
+}
+
+// Fuel that's a hair off the line of thrust matters less while the tank is full, since the ship is
+// then harder to turn.
+test "the weight for empty tanks is named if only it holds" {
+  tank = Part { ..tank_at(0.0, 800.0), at: [1.8e-4, 0.0, 1.5] }
+  report = burn_report(tanker([hull_at(0.25), tank], [0.0], 10_000.0))
+  expect report.contains("But the ship would spin with the tanks empty")
+  expect report.ends_with("  Ballast         the weight for tanks empty holds all the way\n")
+}
