@@ -1,4 +1,5 @@
 // Splits a burn into tables of throttles that a game can follow, and gaps where none were found.
+import parallel
 import ./burn { Burn, Level, full_level }
 import ./flight { Craft, Throttle }
 import ./throttles
@@ -33,24 +34,24 @@ fn blends_well(whole: Burn, upper: Row, lower: Row) -> Bool {
   true
 }
 
-// Adds `next` below the last row, after any rows that are needed between them.
-fn add_row(whole: Burn, edit rows: List<Row>, take next: Row) {
-  last = rows[rows.size - 1]
-  if blends_well(whole, last, next) { return rows.push(next) }
-  add_row(whole, edit rows, row_at(whole, (last.level + next.level) / 2))
-  add_row(whole, edit rows, next)
+// Returns the row that's needed between these two, if any is.
+fn row_between(whole: Burn, upper: Row, lower: Row) -> Row? {
+  if blends_well(whole, upper, lower) { return none }
+  row_at(whole, (upper.level + lower.level) / 2)
 }
 
 fn table_for(whole: Burn, start: Level, end: Level) -> List<Row> {
   // Both ends are tried first, since a stretch beside a gap most often fails there.
-  var rows: List<Row> = [row_at(whole, start)]
-  last = row_at(whole, end)
-  for level in reverse whole.dry_levels {
-    if end < level < start { add_row(whole, edit rows, row_at(whole, level)) }
-  }
+  (first, last) = (row_at(whole, start), row_at(whole, end))
+  dry_levels = whole.dry_levels.reversed().filter(level => end < level < start)
+  var rows = [first] + dry_levels.map(level => row_at(whole, level)) + [last]
 
-  add_row(whole, edit rows, last)
-  rows
+  // A strong ship can need thousands of rows, so each round's are found on all cores.
+  loop {
+    added = parallel.filled_by(rows.size - 1, at => row_between(whole, rows[at], rows[at + 1]))
+    if added.all(row => row is none) { return rows }
+    rows = (rows + added.filter_map(row => row)).sorted_by(row => -row.level)
+  }
 }
 
 fn add_gap(edit stretches: List<Stretch>, start: Level, end: Level) {
