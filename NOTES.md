@@ -72,6 +72,10 @@ None.
   or a gap for each stretch, and whether a suggested weight holds all the way.
 - Each 1% of the burn is a gap if no throttles that fly straight are found at one of its levels. A table
   has a row at each end, where a tank runs dry, and halfway between two rows whose blend fails.
+- A row has the throttles that the report would suggest for that much fuel, with no more places, even if
+  full power would do. If the search finds none, but full power flies straight, it has full power.
+- Spins within one part in 10^13 are a tie for the worst. A ship that only slides holds steady.
+- With `--burn`, a ship whose figures overflow at any level is refused.
 - "Full power" fires every engine that pushes forward at all. The others only fire in suggested throttles.
 - The allowed spin shrinks with the thrust, so turning all the engines down is never offered as a cure.
 - Throttles keep as much thrust as they can, and at least 1%, but give up to 5% of that to leave almost

@@ -18,6 +18,11 @@ fn row_at(whole: Burn, level: Level) -> Row {
     return Row { level, settings }
   }
 
+  // The search can miss settings that are at the very edge of a limit, even full power.
+  if craft.flies_straight(craft.motion(craft.full_power())) {
+    return Row { level, settings: craft.full_power() }
+  }
+
   fail Stuck { level }
 }
 

@@ -45,7 +45,9 @@ fn is_found(whole: Burn, level: Level) -> Bool {
 }
 
 fn settings_at(whole: Burn, level: Level) -> List<Throttle> {
-  throttles.suggest(whole.craft_at(level)) else panic("a row has throttles")
+  craft = whole.craft_at(level)
+  if not is_found(whole, level) { return craft.full_power() }
+  throttles.suggest(craft) else panic("they were found")
 }
 
 // The ticket's rule for the levels of the rows from `upper` down to just above `lower`.
@@ -92,3 +94,23 @@ test "the stretches and rows are just those that the rules call for" (seed: u32)
     expect rows.all(row => row.settings == settings_at(whole, row.level))
   }
 }
+
+// The search can miss settings that use the last 1% of a limit, even if those are full power.
+fn check_edge_of_steady(seed: u32) {
+  var rng = random.new(seed)
+  var places = List.filled_by(1 + rng.below(4), _ => 2.0 * rng.float() - 1.0)
+  places.push(-places.sum())
+  var ship = tanker([hull_at(0.0), tank_at(0.0, 1e-6)], places)
+
+  // The ship's inertia is 675 kg·m² about each axis.
+  miss = (0.99 + 0.0099 * rng.float()) * flight.max_spin * 675.0 / (5000.0 * F64(places.size))
+  for edit engine in ship.engines { engine.at = [engine.at[0], miss, -3.0] }
+  expect burn_of(ship).worst_spin() is none
+  expect outline(ship) == [(10_000, 0, true)]
+}
+
+test "a ship that flies straight at full power has no gap" (seed: u32) {
+  check_edge_of_steady(seed)
+}
+
+test "full power is used where the search finds nothing" { check_edge_of_steady(4) }
