@@ -98,6 +98,8 @@ pub fn Burn.worst_spin(self) -> Spin? {
 
 // True if the ship holds steady at full power, at every level, with this weight on it.
 pub fn Burn.is_steadied_by(self, weight: Ballast) -> Bool {
+  claim result == every level in 0..=full_level { ballast.steadies(@craft_at(level), weight) }
+
   for level in 0..=full_level {
     if not ballast.steadies(@craft_at(level), weight) { return false }
   }

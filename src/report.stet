@@ -276,8 +276,8 @@ pub fn write(
     every one in parts { part_report.names_open_edges(result.text, one) }
   }
 
-  // The only throttles that it prints are one for each engine, from off to full, that stop the
-  // spin.
+  // The only throttles that it prints outside a table are one for each engine, from off to full,
+  // that stop the spin.
   claim never uses percent except [describe_settings, describe_rows]
   claim before describe_settings(craft, engines, settings) {
     is_whole_ship(craft, ship_design, parts)
@@ -285,6 +285,14 @@ pub fn write(
       and settings.size == engines.size
       and (every throttle in settings { 0 <= throttle <= flight.full_throttle })
       and craft.is_steady(craft.motion(settings))
+  }
+
+  // The only tables that it prints are for this ship's burn, and fly straight at every level.
+  claim before describe_rows(whole, engines, rows) {
+    last Burn.of(given, measured) returned some(found)
+      and identical((given, measured, found), (ship_design, parts, whole))
+      and identical(engines, ship_design.engines[..])
+      and schedule.can_be_followed(whole, rows)
   }
 
   claim before describe_ballast(weight, _) {
