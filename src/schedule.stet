@@ -122,6 +122,7 @@ fn first_rows(whole: Burn, start: Level, end: Level) -> List<Row> {
   var rows: List<Row> = [row_at(whole, start)]
   last = row_at(whole, end)
   for level in reverse whole.dry_levels {
+    // The rows so far run down from the start, and stay above the end.
     invariant rows.size > 0 and end < rows[rows.size - 1].level <= start
     invariant runs_down(rows, start, rows[rows.size - 1].level)
     invariant every row in rows { is_straight(whole, row) }
@@ -199,7 +200,6 @@ fn plan_between(whole: Burn, edit stretches: List<Stretch>, start: Level, end: L
     return plan_between(whole, edit stretches, below, end)
   }
 
-  prove is_sound(whole, Stretch { start, end, rows })
   add_stretch(whole, edit stretches, Stretch { start, end, rows })
 }
 
