@@ -1,7 +1,9 @@
 # Notes
 
 ## Open questions
-None.
+1. **Does the second for `--burn` have to cover ships that accelerate at over 100 g?** With 20 engines that
+   are all canted to one side, those can need 3,000 to 7,000 rows, and take up to 1.7 s on four cores.
+   A faster way to find a row could give other throttles than the report does for that much fuel.
 
 ## What must always hold
 1. A part with open edges is named, with the exact number of them. That and the mass figures hold for
@@ -67,7 +69,8 @@ None.
 - Fuel is spread evenly through its tank, however little is left. Without `--burn`, only full and empty
   are worked out. A ship with no tank has one set of figures.
 - Tanks run dry in the order of their `drain`, and those with the same number stay equally full.
-  `drain` is read as the file's other numbers are, so 2.0 is 2. A null is refused.
+  `drain` is read as the file's other numbers are, so 2.0 is 2, and only about 16 digits count. A null is
+  refused.
 - `--burn` adds a section on every level of fuel, in steps of 0.01%: the worst spin, a table of throttles
   or a gap for each stretch, and whether a suggested weight holds all the way.
 - Each 1% of the burn is a gap if no throttles that fly straight are found at one of its levels. A table

@@ -32,6 +32,25 @@ The inertia is the tensor about the balance point, and the spin is how fast turn
 
 The exit code is 0 after a full report, 1 if a part has no volume, and 2 if the ship can't be read.
 
+## The whole burn
+Throttles for full tanks stop working as the fuel burns. `balance --burn FOLDER` adds a section that
+covers every level of fuel, in steps of 0.01% of its whole mass, if the ship has a tank and every part
+has a volume:
+
+    Whole burn
+      At full power   SPINS by up to 583°/s², with 0% of the fuel left
+      100% to 38%     Fuel   left  right  Thrust
+                      100%    20%   100%     60%
+                       38%  0.16%   100%   50.1%
+      38% to 0%       found no setting that flies straight
+      Ballast         no suggested weight holds all the way
+
+Have your game blend each throttle in a straight line, by level, between the two rows around it. A table
+has a row at each end, where a tank runs dry, and halfway between any two rows whose blend wouldn't fly
+straight. Each 1% of the burn is a gap, with no table, if no throttles were found at some level in it.
+Tables assume no ballast. The last line says whether a weight from the report holds the ship steady at
+full power all the way, and is left out if the ship never spins.
+
 ## Describing a ship
 A ship is a folder with meshes, in OBJ or STL (binary or text), and a `ship.json` like
 [the example's](examples/first-light/ship.json). Units are meters, kilograms and newtons.
@@ -100,6 +119,9 @@ without a crash.
   a fixed order. That the formulas are right, and their rounding within the tolerance, is only tested.
 - Suggested throttles are one for each engine, from off to full power, and each is written with its
   exact value. Laying them out in the report is only tested.
+- A burn's stretches run from full to empty, so every level is in a table or a gap. A table's rows run
+  from one end to the other, with a throttle for each engine, from off to full power. Printing them is
+  only tested.
 - Of the names that a reader found faces under, one is listed as unused just if no part asks for some
   of those faces. Finding the names, matching two spellings of a file and printing are only tested.
 - Some steps of the fast readers: testing and converting the digits of an OBJ line, and checking that
@@ -109,6 +131,9 @@ without a crash.
 - Throttles and ballast are tried on the whole ship before they're suggested, and dropped unless they
   leave at most 0.02°/s² of spin, which is 1° in the first ten seconds. That the report can't skip this
   check is proved. The physics that it uses is only tested.
+- A burn table is tried at each row, and blended at every level between two rows, and is only printed
+  if the ship flies straight at all of them. That the report can't skip this check is proved. How the
+  tanks drain, and the blend's formula, are only tested.
 - The report is on just the parts that ship.json lists.
 
 **Only tested**
@@ -121,6 +146,9 @@ without a crash.
   10,000 times their weight. [NOTES.md](NOTES.md) says what the search can miss.
 - That advice works with its numbers as they're printed, including the line of thrust, and that ballast
   works both full and empty if the fuel is on that line.
+- That a game which reads the printed tables flies straight at every level, by plain physics and a
+  [plain version](src/tankers.tests) of draining. That gaps and rows are just where the rules put them,
+  and what the section says of the worst spin and of ballast.
 - That ballast is on the part that it names and has the most leverage, on prisms with concave ends.
 - That the fast searches for folds and ballast give exactly the answers of plain versions, and that a
   second piece is never overlooked.
@@ -146,3 +174,7 @@ is summed on one core. A part with faulty edges, a cavity or a sheet takes about
 million triangles, since all its corners then have to be joined, and over 0.5 s more if they're
 shuffled. One in which most faces are repeated takes about 0.6 s a million, and text STL about 0.8 s.
 An OBJ file with wrapped lines is read by the plain reader, on one core.
+
+For 20 engines and 10 tanks, `--burn` typically takes 0.07 s on four cores. The time grows with the
+rows, which strong engines need more of. Of 600 random ships, those of up to 100 g of acceleration took
+at most 0.8 s, and a few stronger ones, with thousands of rows, took up to 1.7 s.
