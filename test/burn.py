@@ -44,7 +44,9 @@ def burn(name, tank_count, engine_count, reach, cant=0):
     return section, seconds
 
 
-for name, reach, cant, tables, gaps in [("wide", 3, 0, 1, 0), ("narrow", 1, 0, 2, 1), ("canted", 3, 0.05, 1, 0)]:
+# The balance point swings about 1.3 m out, and back. The canted engines all aim at one spot, 17 m
+# ahead, so they slide by over 1° once it's 0.3 m out.
+for name, reach, cant, tables, gaps in [("wide", 3, 0, 1, 0), ("narrow", 1, 0, 2, 1), ("canted", 3, 0.05, 2, 1)]:
     section, seconds = burn(name, 10, 20, reach, cant)
     assert (section.count("Fuel"), section.count("found no setting")) == (tables, gaps), section
     assert seconds <= 1, f"{name} took {seconds} s"
