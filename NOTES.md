@@ -1,9 +1,8 @@
 # Notes
 
 ## Open questions
-1. **Does the second for `--burn` have to cover ships that accelerate at over 100 g?** With 20 engines that
-   are all canted to one side, those can need 3,000 to 7,000 rows, and take up to 1.7 s on four cores.
-   A faster way to find a row could give other throttles than the report does for that much fuel.
+1. **Should a burn with a gap get a CSV for the part that has throttles?** It gets none, and exit code 3.
+   The file can't mark a gap, so a game would blend across it, or run off the end, and spin.
 
 ## What must always hold
 1. A part with open edges is named, with the exact number of them. That and the mass figures hold for
@@ -20,6 +19,8 @@
 9. At every level that a burn table covers, its throttles, blended exactly as printed, fly straight, and
    lie between off and full power.
 10. Every level of fuel is in a table or a gap.
+11. Each number in the CSV has exactly the value that `--burn` prints for it, with nothing rounded.
+12. A CSV is one table from full to empty, so rule 9 holds between any two of its lines.
 
 ## Other rules that a user would notice
 - A ship is a folder with a ship.json, and meshes in STL or OBJ.
@@ -78,7 +79,15 @@
 - A row has the throttles that the report would suggest for that much fuel, with no more places, even if
   full power would do. If the search finds none, but full power flies straight, it has full power.
 - Spins within one part in 10^13 are a tie for the worst. A ship that only slides holds steady.
-- With `--burn`, a ship whose figures overflow at any level is refused.
+- With `--burn` or `--csv`, a ship whose figures overflow at any level is refused.
+- `--csv` prints the burn's table in place of the report, and nothing else goes to standard output.
+  A ship with no tank, or with any gap, gets exit code 3, unless its report would get 1 or 2.
+- With `--csv`, rules 1 and 7 are kept on standard error. It gets the report if a part has no volume,
+  and otherwise the remarks about parts and files, even with exit code 0.
+- A CSV that can't be written, as to a full disk or a closed pipe, gets exit code 3. Part of it may be out.
+- The CSV has engines' names exactly, even `fuel`. A carriage return counts as a line break, and a name
+  that starts with a byte-order mark is quoted too. Only on a terminal are control characters, other
+  than line feeds, replaced as in the report.
 - "Full power" fires every engine that pushes forward at all. The others only fire in suggested throttles.
 - The allowed spin shrinks with the thrust, so turning all the engines down is never offered as a cure.
 - Throttles keep as much thrust as they can, and at least 1%, but give up to 5% of that to leave almost
@@ -100,3 +109,5 @@
   in place of 20 for two million triangles in rows, and two to four times as long in other orders.
 - Pieces that between them repeat every face of a closed shape are refused as having a copy. Three
   crossing bars of unit squares do, since each has four faces of the cube in the middle.
+- The second that `--burn` may take, for 20 engines and 10 tanks, doesn't cover ships that accelerate at
+  over 100 g. Those can need 3,000 to 7,000 rows, and take up to 1.7 s on four cores.
