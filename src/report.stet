@@ -10,7 +10,7 @@ import ./flight { Craft, Motion, Throttle }
 import ./mesh { Vec }
 import ./omissions { Omission }
 import ./part_report { position_places, quoted }
-import ./schedule { Row }
+import ./schedule { Row, Stretch }
 import ./survey { Surveyed, Tanks }
 import ./throttles
 
@@ -204,6 +204,8 @@ fn add_flight(edit out: Text, craft: Craft, engines: [Engine]) {
 
 fn fuel_left(level: Level) -> Text { "{rounded(F64(level) / 100.0, 2)}%" }
 
+pub fn span(stretch: Stretch) -> Text { "{fuel_left(stretch.start)} to {fuel_left(stretch.end)}" }
+
 fn describe_worst(worst: burn.Spin?) -> Text {
   found = worst else return "holds steady all the way"
   "SPINS by up to {degrees(found.rate)}/s², with {fuel_left(found.level)} of the fuel left"
@@ -234,7 +236,7 @@ fn add_burn(edit out: Text, whole: Burn, engines: [Engine], weights: [(Tanks, Ba
   for stretch in schedule.plan(whole) {
     lines = stretch.rows.map(rows => describe_rows(whole, engines, rows))
       else "found no setting that flies straight"
-    add_entry(edit out, "{fuel_left(stretch.start)} to {fuel_left(stretch.end)}", lines)
+    add_entry(edit out, span(stretch), lines)
   }
 
   if worst is not none {
