@@ -1,53 +1,85 @@
-// balance [--burn] FOLDER
+// balance [--burn] [--csv] FOLDER
 //
-// Exits with 0 after a full report, 1 if a part has no volume, and 2 if the ship can't be read.
+// Exits with 0 after a full report or a CSV, 1 if a part has no volume, 2 if the ship can't be
+// read, and 3 if there's any other reason why it can't give a CSV.
 import cli
 import io
 import system
 import ./closure { is_closed }
+import ./design { Design }
 import ./report { OutOfRange, Report }
-import ./ship_folder { Unreadable }
+import ./ship_folder { Survey, Unreadable }
+import ./throttle_file { NoFile }
 
 // Finds a spaceship's mass, balance point and inertia, and how to make it fly straight.
 data Options {
   folder: cli.File,  // the folder that has ship.json and the meshes
   burn: Bool,        // also follow the ship as its fuel burns, from full to empty
+  csv: Bool,         // print the burn's throttles as CSV, in place of the report
 }
 
 Options is cli.Cli { folder as "FOLDER" }
 
-fn check_ship(folder: Path, shows_burn: Bool) -> Report {
-  design = ship_folder.read_design(folder)
-  survey = ship_folder.survey_parts(folder, design.parts)
-  report.write(design, survey.parts, survey.omissions, shows_burn)
+fn refuse(code: u8, message: Str) -> u8 {
+  io.report(code, "balance: {system.unquoted_line(message)}")
+}
+
+// Standard output is kept for the file, so what's wrong with the ship goes to standard error.
+fn print_csv(ship: Design, survey: Survey, checked: Report) -> u8 {
+  if not checked.is_complete {
+    io.print_error(checked.text.trim_end())
+    return 1
+  }
+
+  file = throttle_file.write(ship, survey.parts) catch NoFile(reason) {
+    return refuse(3, reason.message())
+  }
+
+  io.write_stdout(file) catch e { return refuse(3, "the CSV couldn't be written: {e}") }
+
+  0
+}
+
+fn check_ship(options: Options) -> u8 {
+  folder = options.folder.path()
+  ship = ship_folder.read_design(folder)
+  survey = ship_folder.survey_parts(folder, ship.parts)
+
+  // A CSV needs the report too, so that just the same ships get exit codes 1 and 2.
+  checked = report.write(ship, survey.parts, survey.omissions, options.burn and not options.csv)
+  if options.csv { return print_csv(ship, survey, checked) }
+
+  Console.print(checked.text.trim_end())
+  if checked.is_complete { 0 } else { 1 }
 }
 
 fn main() -> u8 {
   // Once it has a folder, it either writes a report or exits with 2.
   claim cli.read<Options> failed _ or report.write returned _ or result == 2
 
-  // It prints just the report, and the exit code says whether that's complete.
-  claim every report.write(_, _, _, _) returned written {
-    io.printed() == written.text.trim_end() + "\n"
-      and result == if written.is_complete { 0 } else { 1 }
+  // Without --csv, it prints just the report, and the exit code says whether that's complete.
+  claim if last cli.read<Options> returned options and not options.csv {
+    every report.write(_, _, _, _) returned written {
+      io.printed() == written.text.trim_end() + "\n"
+        and result == if written.is_complete { 0 } else { 1 }
+    }
   }
 
   claim every ship_folder.survey_parts(_, _) returned survey {
     if any one in survey.parts { not is_closed(one.surface) } { result == 1 }
   }
 
-  claim if check_ship failed _ { result == 2 and Console.print never called }
+  claim if check_ship failed _ {
+    result == 2 and Console.print never called and io.write_stdout never called
+  }
 
   options = cli.read<Options>("balance") catch e { return cli.report(e) }
-  checked = check_ship(options.folder.path(), options.burn) catch e {
+  check_ship(options) catch e {
     message: Str = match e {
       Unreadable(file) => file.message
       OutOfRange(_) => "the ship's figures are too large or too small to work out"
     }
 
-    return io.report(2, "balance: {system.unquoted_line(message)}")
+    refuse(2, message)
   }
-
-  Console.print(checked.text.trim_end())
-  if checked.is_complete { 0 } else { 1 }
 }

@@ -105,6 +105,7 @@ test "an open part is named with its edge count, and the ship gets no figures" w
 
       `
     expect run_command("ship") == CommandResult { exit_code: 1, stdout }
+    expect run_command("ship --csv") == CommandResult { exit_code: 1, stderr: stdout }
   })
 }
 
@@ -166,7 +167,8 @@ test "a ship that can't be read gets one line and exit code 2" with scenarios {
   with_ship(() => {
     write_file("ship/short.stl", "oops")
     write_file("ship/ship.json", ship_json(parts.replace(from, to), engines))
-    expect run_command("ship") == CommandResult { exit_code: 2, stderr: "balance: {message}\n" }
+    expect run_command(each("ship", "ship --csv"))
+      == CommandResult { exit_code: 2, stderr: "balance: {message}\n" }
   })
 }
 
@@ -800,5 +802,75 @@ test "a drain on a part that isn't a tank is refused" with scenarios {
   scenarios.run(main, autostart: false, () => {
     write_tanker([drained, tank_part("tank", 100, 800, "0, 0, 1.5")], lone_engine)
     expect run_command(each("ship --burn", "ship")) == CommandResult { exit_code: 2, stderr }
+  })
+}
+
+fn run_csv(part_list: [Text], engine_list: Str) -> CommandResult {
+  var ran = CommandResult {}
+  scenarios.run(main, autostart: false, () => {
+    write_tanker(part_list, engine_list)
+    ran = run_command(each("ship --csv", "--csv ship", "ship --burn --csv"))
+  })
+
+  ran
+}
+
+test "the CSV has a line for each row of the table" with scenarios {
+  expect run_csv([hull_part(0.0), tank_part("tank", 25, 100, "1, 0, 1.5")], engine_pair(100))
+    == CommandResult { stdout: "fuel,left,right\n1,0.8,1\n0.5,0.8696,1\n0,0.9524,1\n" }
+  expect run_csv([hull_part(0.6), tank_part("tank", 200, 280, "-1, 0, 1.5")], engine_pair())
+    == CommandResult { stdout: "fuel,left,right\n1,0.85,1\n0,0.5,1\n" }
+}
+
+test "the CSV keeps every place of a level" with scenarios {
+  tanks = [("fore", -1.5, 7), ("mid", 0.0, 3), ("aft", 1.5, 7)].map(((name, z, drain)) => {
+    tank_part(name, 50, 100, "-1, 0, {z}", ", \"drain\": {drain}")
+  })
+
+  expect run_csv([hull_part(0.6)] + tanks, engine_pair())
+    == CommandResult { stdout: "fuel,left,right\n1,0.8125,1\n0.6667,0.6875,1\n0,0.4375,1\n" }
+}
+
+test "the CSV keeps every place of a throttle" with scenarios {
+  tank = tank_part("tank", 200, 280, "-1, 0, 1.5")
+  expect run_csv([hull_part(1.19995), tank], engine_pair(500_000))
+    == CommandResult { stdout: "fuel,left,right\n1,0.345485,1\n0,0.090934,1\n" }
+}
+
+test "the CSV quotes names, and has a column for an engine that's off" with scenarios {
+  port = tank_part("port", 50, 400, "-1.5, 0, 0")
+  starboard = tank_part("starboard", 50, 400, "1.5, 0, 0", `, "drain": 1`)
+  named = engine_pair().replace("left", "left, outer").replace("right", `the \"big\" one`)
+  brake = `{"name": "nose brake", "at": [0, 0, -1], "thrust": 500, "pushes": [0, 0, 1]}`
+  heading = `fuel,"left, outer","the ""big"" one",nose brake`
+  expect run_csv([hull_part(0.0), port, starboard], "{named}, {brake}")
+    == CommandResult { stdout: "{heading}\n1,1,1,0\n0,1,1,0\n" }
+}
+
+test "a ship with no tank gets no CSV, and exit code 3" with scenarios {
+  pod = `{"name": "pod", "mesh": "ship.obj", "object": "tank", "density": 200, "at": [-1, 0, 1.5]}`
+  stderr = "balance: the ship has no tank, so there's no burn. Give a part a fuel_density\n"
+  expect run_csv([hull_part(0.6), pod], engine_pair()) == CommandResult { exit_code: 3, stderr }
+}
+
+test "so does a ship whose table ends before its fuel does" with scenarios {
+  stderr = "balance: found no setting that flies straight with 38% to 0% of the fuel left\n"
+  expect run_csv([hull_part(1.5), tank_part("tank", 100, 400, "-1, 0, 0")], engine_pair())
+    == CommandResult { exit_code: 3, stderr }
+}
+
+test "a bad drain gets exit code 2 with --csv too" with scenarios {
+  tank = tank_part("tank", 200, 280, "-1, 0, 1.5", `, "drain": 0`)
+  stderr = "balance: ship.json: \"parts[1].drain\": must be a whole number from 1 up\n"
+  expect run_csv([hull_part(0.6), tank], engine_pair()) == CommandResult { exit_code: 2, stderr }
+}
+
+test "exit codes 1 and 2 come before the lack of a tank" with scenarios {
+  expect run_csv([hull_part(1e200)], engine_pair()).exit_code == 2
+  scenarios.run(main, autostart: false, () => {
+    write_tanker([hull_part(0.0)], engine_pair())
+    write_file("ship/ship.obj", "o hull\n{as_obj(hull()[1..])}")
+    expect run_command("ship --csv")
+      == CommandResult { exit_code: 1, stderr: run_command("ship").stdout }
   })
 }
