@@ -7,6 +7,7 @@ import io
 import system
 import ./closure { is_closed }
 import ./design { Design }
+import ./part_report
 import ./report { OutOfRange, Report }
 import ./ship_folder { Survey, Unreadable }
 import ./throttle_file { NoFile }
@@ -31,6 +32,8 @@ fn print_csv(ship: Design, survey: Survey, checked: Report) -> u8 {
     return 1
   }
 
+  remarks = part_report.all_remarks(survey.parts, survey.omissions)
+  if not remarks.is_empty() { io.print_error(remarks.trim_end()) }
   file = throttle_file.write(ship, survey.parts) catch NoFile(reason) {
     return refuse(3, reason.message())
   }

@@ -874,3 +874,18 @@ test "exit codes 1 and 2 come before the lack of a tank" with scenarios {
       == CommandResult { exit_code: 1, stderr: run_command("ship").stdout }
   })
 }
+
+test "remarks about parts and files go to standard error, beside the CSV" with scenarios {
+  scenarios.run(main, autostart: false, () => {
+    write_tanker([hull_part(0.6), tank_part("tank", 200, 280, "-1, 0, 1.5")], engine_pair())
+    turned = as_obj(inside_out(cube(-1.0, 1.0)))
+    write_file("ship/ship.obj", "o hull\n{turned}o tank\n{as_obj(cube(-0.5, 0.5))}o fin\n{turned}")
+    stderr = `
+      "hull" is inside out. It was measured as if it weren't.
+      ship.obj has faces that no part uses, in: fin
+
+      `
+    expect run_command("ship --csv")
+      == CommandResult { stdout: "fuel,left,right\n1,0.85,1\n0,0.5,1\n", stderr }
+  })
+}

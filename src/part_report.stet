@@ -142,8 +142,8 @@ fn describe_omission(omission: Omission) -> Text {
   lines
 }
 
-pub fn describe(parts: [Surveyed], left_out: [Omission]) -> Text {
-  claim result.starts_with(table_of(parts))
+// The lines that go under the table, if there are any.
+pub fn all_remarks(parts: [Surveyed], left_out: [Omission]) -> Text {
   claim every one in parts { names_open_edges(result, one) }
 
   var lines = ""
@@ -153,6 +153,13 @@ pub fn describe(parts: [Surveyed], left_out: [Omission]) -> Text {
     add_remarks(edit lines, one)
   }
 
-  lines.add(left_out.map(describe_omission).join(""))
+  lines + left_out.map(describe_omission).join("")
+}
+
+pub fn describe(parts: [Surveyed], left_out: [Omission]) -> Text {
+  claim result.starts_with(table_of(parts))
+  claim every one in parts { names_open_edges(result, one) }
+
+  lines = all_remarks(parts, left_out)
   if lines.is_empty() { table_of(parts) } else { "{table_of(parts)}\n{lines}" }
 }
