@@ -4,6 +4,7 @@
 // read, and 3 if there's any other reason why it can't give a CSV.
 import cli
 import io
+import printf
 import system
 import ./closure { is_closed }
 import ./design { Design }
@@ -25,6 +26,11 @@ fn refuse(code: u8, message: Str) -> u8 {
   io.report(code, "balance: {system.unquoted_line(message)}")
 }
 
+// A game needs the engines' exact names, but they mustn't control a terminal.
+fn safe_to_show(file: Str) -> Text {
+  file.split('\n').map(printf.replace_control_chars).join("\n")
+}
+
 // Standard output is kept for the file, so what's wrong with the ship goes to standard error.
 fn print_csv(ship: Design, survey: Survey, checked: Report) -> u8 {
   if not checked.is_complete {
@@ -38,7 +44,8 @@ fn print_csv(ship: Design, survey: Survey, checked: Report) -> u8 {
     return refuse(3, reason.message())
   }
 
-  io.write_stdout(file) catch e { return refuse(3, "the CSV couldn't be written: {e}") }
+  output = if Terminal.is_terminal(:output) { safe_to_show(file) } else { file }
+  io.write_stdout(output) catch e { return refuse(3, "the CSV couldn't be written: {e}") }
 
   0
 }

@@ -889,3 +889,14 @@ test "remarks about parts and files go to standard error, beside the CSV" with s
       == CommandResult { stdout: "fuel,left,right\n1,0.85,1\n0,0.5,1\n", stderr }
   })
 }
+
+test "a name is exact in a file, but can't control a terminal" with scenarios {
+  rows = "1,0.85,1\n0,0.5,1\n"
+  scenarios.run(main, autostart: false, () => {
+    tank = tank_part("tank", 200, 280, "-1, 0, 1.5")
+    write_tanker([hull_part(0.6), tank], engine_pair().replace("left", `\u001b[2J`))
+    expect run_command("ship --csv") == CommandResult { stdout: "fuel,\u{1b}[2J,right\n{rows}" }
+    expect run_command("ship --csv", has_terminal: true)
+      == CommandResult { stdout: "fuel,\u{fffd}[2J,right\n{rows}" }
+  })
+}
