@@ -75,6 +75,18 @@ fn main() -> u8 {
     }
   }
 
+  // With --csv, exit code 0 means that it printed just the file. With any other, it printed
+  // nothing, unless it was the printing that failed.
+  claim not (last cli.read<Options> returned options and options.csv)
+    or if result == 0 {
+      last throttle_file.write returned file
+        and io.printed()
+          == if Terminal.is_terminal returned true { safe_to_show(file) } else { file }
+    } else {
+      io.printed() == "" or (result == 3 and io.write_stdout failed _)
+    }
+
+  claim every report.write(_, _, _, _) returned written { (result == 1) == not written.is_complete }
   claim every ship_folder.survey_parts(_, _) returned survey {
     if any one in survey.parts { not is_closed(one.surface) } { result == 1 }
   }

@@ -94,7 +94,7 @@ fn percent(throttle: Throttle) -> Text {
   "{exact.trim_end_chars("0").trim_suffix(".")}%"
 }
 
-spec fn is_short_for(shown: [u8], exact: [u8]) -> Bool {
+pub spec fn is_short_for(shown: [u8], exact: [u8]) -> Bool {
   shown.is_prefix_of(exact)
     and (shown.has('.') or exact.get(shown.size) == '.')
     and every byte in exact[shown.size..] { byte == '0' or byte == '.' }

@@ -28,7 +28,7 @@ spec fn is_straight_between(whole: Burn, upper: Row, lower: Row) -> Bool {
   }
 }
 
-spec fn runs_down(rows: [Row], start: Level, end: Level) -> Bool {
+pub spec fn runs_down(rows: [Row], start: Level, end: Level) -> Bool {
   rows.size > 0
     and rows[0].level == start
     and rows[rows.size - 1].level == end
@@ -207,6 +207,9 @@ fn plan_between(whole: Burn, edit stretches: List<Stretch>, start: Level, end: L
 pub fn plan(whole: Burn) -> List<Stretch> {
   // Every level is in a table or a gap, and every table flies straight.
   claim is_planned(whole, result, 0)
+  claim if result is [only] and only.rows is some(rows) {
+    runs_down(rows, full_level, 0) and can_be_followed(whole, rows)
+  }
 
   var stretches = List<Stretch>()
   plan_between(whole, edit stretches, full_level, 0)

@@ -1,9 +1,9 @@
 // Writes a burn's throttles as CSV, for a game to load and blend from line to line.
 import csv
-import ./burn { Burn, Level }
+import ./burn { Burn, Level, full_level }
 import ./design { Design, Engine }
 import ./flight { Throttle }
-import ./report { OutOfRange }
+import ./report { OutOfRange, is_short_for }
 import ./schedule { Row, Stretch }
 import ./survey { Surveyed }
 
@@ -23,10 +23,16 @@ pub fn NoFile.message(self) -> Text {
 type LevelFraction = Decimal(4)
 type ThrottleFraction = Decimal(12)
 
-fn level_cell(level: Level) -> Text { LevelFraction.units(level).text().without_trailing_zeros() }
+fn level_cell(level: Level) -> Text {
+  claim is_short_for(result.bytes, fixed_point_text(level, 4))
+
+  LevelFraction.units(level).text().trim_end_chars("0").trim_suffix(".")
+}
 
 fn throttle_cell(throttle: Throttle) -> Text {
-  ThrottleFraction.units(throttle).text().without_trailing_zeros()
+  claim is_short_for(result.bytes, fixed_point_text(throttle, 12))
+
+  ThrottleFraction.units(throttle).text().trim_end_chars("0").trim_suffix(".")
 }
 
 fn lines_of(engines: [Engine], rows: [Row]) -> Text {
@@ -43,6 +49,16 @@ fn lines_of(engines: [Engine], rows: [Row]) -> Text {
 // covers the whole burn.
 pub fn write(ship: Design, parts: [Surveyed]) -> Text {
   require parts.all(one => one.finding is :measured(_, _))
+  claim if succeeds { last lines_of returned lines and result == lines }
+
+  // A game that follows the file has throttles from full to empty, and flies straight all the way.
+  claim before lines_of(engines, rows) {
+    last Burn.of(given, measured) returned some(whole)
+      and identical((given, measured), (ship, parts))
+      and identical(engines, ship.engines[..])
+      and schedule.runs_down(rows, full_level, 0)
+      and schedule.can_be_followed(whole, rows)
+  }
 
   if parts.all(one => one.part.fuel_density is none) { fail NoFile.no_tank }
   whole = Burn.of(ship, parts) else fail OutOfRange {}

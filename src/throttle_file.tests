@@ -48,6 +48,13 @@ fn as_fraction(percentage: Str) -> Text {
   "{digits[..1]}.{digits[1..]}{places else ""}".trim_end_chars("0").trim_suffix(".")
 }
 
+test "every level has the value that the report prints" {
+  for level in 0..=full_level {
+    printed = report.span(Stretch { start: level, end: 0, rows: none }).trim_suffix(" to 0%")
+    expect level_cell(level) == as_fraction(printed)
+  }
+}
+
 // What you'd get by cutting the table out of a report by hand.
 fn cut_from(text: Str) -> Text {
   (_, some(rest)) = text.cut_text("100% to 0%") else panic("there's no such stretch")
