@@ -51,6 +51,23 @@ straight. Each 1% of the burn is a gap, with no table, if no throttles were foun
 Tables assume no ballast. The last line says whether a weight from the report holds the ship steady at
 full power all the way, and is left out if the ship never spins.
 
+### As a file for your game
+`balance --csv FOLDER > throttles.csv` gives that table in place of the report, with or without `--burn`:
+
+    fuel,left,right
+    1,0.8,1
+    0.5,0.8696,1
+    0,0.9524,1
+
+Each line has a level of fuel and each engine's throttle, from full to empty. They're the table's exact
+numbers as fractions, so 86.96% is `0.8696`. A name with a comma, a double quote or a line break goes
+in double quotes, with its own doubled. Lines end with a line feed.
+
+The exit code is 0 with a file, and 1 and 2 mean what they do for a report. It's 3 if the ship has no
+tank, if the burn has a gap, which your game couldn't blend across, or if the file can't be written.
+Standard error says why, and also gets any remarks about parts and unused faces. Unless the code is 0,
+standard output is empty, though a write that fails partway can leave part of the file.
+
 ## Describing a ship
 A ship is a folder with meshes, in OBJ or STL (binary or text), and a `ship.json` like
 [the example's](examples/first-light/ship.json). Units are meters, kilograms and newtons.
@@ -111,8 +128,8 @@ without a crash.
   points](src/edges.stet) gives them. Corners count as one just if they're in the same place, and the
   edges of a face with no repeated corner are the sides that were drawn.
 - Such a part gets no figures, and the report has its name and its count of any open edges. Its ship
-  gets no totals and no advice, and the command prints that report and exits with 1. After a report,
-  the exit code is 0 just if every part was measured.
+  gets no totals and no advice, and the command exits with 1. Without `--csv`, it prints the report,
+  and the exit code is then 0 just if every part was measured.
 - Packing triangles into strips leaves out those with two corners in one place, and no others. Every
   long strip has the rails that the vector code needs.
 - The SIMD sums are, to the last bit, those of [adding a triangle at a time](src/plain_sums.stet) in
@@ -122,6 +139,10 @@ without a crash.
 - A burn's stretches run from full to empty, so every level is in a table or a gap. A table's rows run
   from one end to the other, with a throttle for each engine, from off to full power. Printing them is
   only tested.
+- A CSV is written from one such table, which runs from full to empty, and each level and throttle is
+  written with its exact value. With exit code 0, that file is all that's printed, with its control
+  characters replaced if it goes to a terminal. With any other, nothing is, unless the printing failed.
+  Laying out the lines, quoting names and what goes to standard error are only tested.
 - Of the names that a reader found faces under, one is listed as unused just if no part asks for some
   of those faces. Finding the names, matching two spellings of a file and printing are only tested.
 - Some steps of the fast readers: testing and converting the digits of an OBJ line, and checking that
@@ -132,8 +153,8 @@ without a crash.
   leave at most 0.02°/s² of spin, which is 1° in the first ten seconds. That the report can't skip this
   check is proved. The physics that it uses is only tested.
 - A burn table is tried at each row, and blended at every level between two rows, and is only printed
-  if the ship flies straight at all of them. That the report can't skip this check is proved. How the
-  tanks drain, and the blend's formula, are only tested.
+  if the ship flies straight at all of them. That neither the report nor the CSV can skip this check is
+  proved. How the tanks drain, and the blend's formula, are only tested.
 - The report is on just the parts that ship.json lists.
 
 **Only tested**
@@ -149,6 +170,7 @@ without a crash.
 - That a game which reads the printed tables flies straight at every level, by plain physics and a
   [plain version](src/tankers.tests) of draining. That gaps and rows are just where the rules put them,
   and what the section says of the worst spin and of ballast.
+- That a ship with a tank and no gap gets a CSV, whose rows and numbers are those that `--burn` prints.
 - That ballast is on the part that it names and has the most leverage, on prisms with concave ends.
 - That the fast searches for folds and ballast give exactly the answers of plain versions, and that a
   second piece is never overlooked.
@@ -177,4 +199,4 @@ An OBJ file with wrapped lines is read by the plain reader, on one core.
 
 For 20 engines and 10 tanks, `--burn` typically takes 0.07 s on four cores. The time grows with the
 rows, which strong engines need more of. Of 600 random ships, those of up to 100 g of acceleration took
-at most 0.8 s, and a few stronger ones, with thousands of rows, took up to 1.7 s.
+at most 0.8 s, and a few stronger ones, with thousands of rows, took up to 1.7 s. `--csv` takes as long.
