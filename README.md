@@ -120,47 +120,50 @@ the longest side of the box around the part or ship. That's for parts that fill 
 ten-thousandth of L³. Thinner ones lose digits. The report rounds to about six digits.
 
 **Proved,** starting from the triangles that were read from a file. A proof covers the runs that end
-without a crash.
-- A part is refused for its edges just if it isn't [closed](src/closure.stet): between some two places,
-  more of its triangles' sides run one way than the other. The shortcut for rows of quads never changes
-  what a visit to every edge would find.
+without a crash. Laying out the report and the CSV, with each number in its right place, is only tested.
+- A part is refused for its edges if, and only if, it isn't [closed](src/closure.stet). Closed means that
+  along every edge, as many faces run one way as the other.
 - The counts of open and otherwise faulty edges are exact, as [a look at every pair of
-  points](src/edges.stet) gives them. Corners count as one just if they're in the same place, and the
+  points](src/edges.stet) gives them. Corners are joined if, and only if, they're in the same place. The
   edges of a face with no repeated corner are the sides that were drawn.
-- Such a part gets no figures, and the report has its name and its count of any open edges. Its ship
-  gets no totals and no advice, and the command exits with 1. Without `--csv`, it prints the report,
-  and the exit code is then 0 just if every part was measured.
-- Packing triangles into strips leaves out those with two corners in one place, and no others. Every
-  long strip has the rails that the vector code needs.
+- A part that isn't closed gets no figures, and the report has its name and its count of any open edges.
+  Its ship gets no totals and no advice, and the command exits with 1.
+- Without `--csv`, a report's exit code is 0 if every part was measured, and otherwise 1.
+- Packing triangles for the sums leaves out those with two corners in one place, and no others.
 - The SIMD sums are, to the last bit, those of [adding a triangle at a time](src/plain_sums.stet) in
-  a fixed order. That the formulas are right, and their rounding within the tolerance, is only tested.
-- Suggested throttles are one for each engine, from off to full power, and each is written with its
-  exact value. Laying them out in the report is only tested.
-- A burn's stretches run from full to empty, so every level is in a table or a gap. A table's rows run
-  from one end to the other, with a throttle for each engine, from off to full power. Printing them is
+  a fixed order. That the mass figures are right is only tested: the formulas, their rounding, and
+  scaling, placing and adding up the parts.
+- The throttles for full or empty tanks are one for each engine, from off to full power, and each is
+  written with its exact value.
+- Every level of a burn is in a table or a gap. A table's rows run from one end to the other, and every
+  throttle in them is from off to full power.
+- A CSV is written from one such table, which runs from full to empty. Turning a level or a throttle into
+  text rounds nothing. That the lines hold the table's own numbers, and that names are quoted, is only
+  tested.
+- With `--csv` and exit code 0, standard output has just the file, with its control characters replaced
+  on a terminal. With any other code it's empty, unless the write failed. What goes to standard error is
   only tested.
-- A CSV is written from one such table, which runs from full to empty, and each level and throttle is
-  written with its exact value. With exit code 0, that file is all that's printed, with its control
-  characters replaced if it goes to a terminal. With any other, nothing is, unless the printing failed.
-  Laying out the lines, quoting names and what goes to standard error are only tested.
-- Of the names that a reader found faces under, one is listed as unused just if no part asks for some
-  of those faces. Finding the names, matching two spellings of a file and printing are only tested.
+- Faces that no part asks for are listed as unused, by their group or else their object, and no others
+  are. Finding the names in a file, and matching two spellings of a file, are only tested.
 - Some steps of the fast readers: testing and converting the digits of an OBJ line, and checking that
   an STL point which is shared has the numbers in the file. Reading as a whole is only tested.
 
 **Checked on every run**
 - Throttles and ballast are tried on the whole ship before they're suggested, and dropped unless they
   leave at most 0.02°/s² of spin, which is 1° in the first ten seconds. That the report can't skip this
-  check is proved. The physics that it uses is only tested.
+  check is proved. The physics that it uses is only tested, and so is putting advice for full tanks and
+  for empty ones under the right heading.
 - A burn table is tried at each row, and blended at every level between two rows, and is only printed
   if the ship flies straight at all of them. That neither the report nor the CSV can skip this check is
-  proved. How the tanks drain, and the blend's formula, are only tested.
+  proved. That the ship it tries is yours, with all its engines in order and the right fuel in each tank,
+  is only tested, and so is the blend's formula.
 - The report is on just the parts that ship.json lists.
 
 **Only tested**
-- That a file's faces are read as they're written. The fast readers are compared with plain ones, and
-  the printed count of open edges with one made from the file's faces.
+- That a file's faces are read as they're written, and go to the right part. The fast readers are
+  compared with plain ones, and the printed count of open edges with one made from the file's faces.
 - That a sound ship is measured, and not refused for some other reason, such as rounding.
+  [REVIEWS.md](REVIEWS.md) has some that are refused.
 - The tolerance, against [the plain version](src/plain.tests), on shapes of many sizes and slants, and
   with concave faces from any first corner.
 - That throttles are found when they exist, for ships of 100 g to 10,000 tonnes, with engines of up to
