@@ -528,6 +528,27 @@ test "a small inside-out block on a corner is refused, at its least corner" with
   })
 }
 
+// Takes a mesh that has `;` for some of its line breaks.
+fn unfolded(model: Str) -> Text { model.replace("; ", "\n") + "\n" }
+
+// A frame of 0.1 m bars in an L. The bar on the end of one arm has 9% of the area.
+const frame_with_inside_out_bar = `
+  v 10 0 0; v 0 0 0; v 0 10 0; v 0.1 10 0; v 0.1 0.1 0; v 10 0.1 0
+  v 10 0 0.1; v 10 0.1 0.1; v 0.1 0.1 0.1; v 0.1 10 0.1; v 0 10 0.1; v 0 0 0.1
+  v 12 0 0; v 12 0.1 0; v 12 0.1 0.1; v 12 0 0.1
+  f 1 2 3 4 5 6; f 7 8 9 10 11 12
+  f 1 6 8 7; f 6 5 9 8; f 5 4 10 9; f 4 3 11 10; f 3 2 12 11; f 2 1 7 12
+  f 1 13 14 6; f 7 8 15 16; f 1 7 16 13; f 14 15 8 6; f 13 16 15 14; f 1 6 8 7
+  `
+
+test "an inside-out bar on a frame with concave faces is refused" with scenarios {
+  scenarios.run(main, autostart: false, () => {
+    ran = run_hull("ship.obj", unfolded(frame_with_inside_out_bar))
+    expect ran.exit_code == 1 and ran.stdout.contains(`"hull" has a piece that's inside out, at (1`)
+    expect run_command("ship --csv") == CommandResult { exit_code: 1, stderr: ran.stdout }
+  })
+}
+
 test "a twisted fin with two sides on a corner is left out" with scenarios {
   twisted = "v 1 1 1\nv 3 1 1\nv 3 {each(0.75, 1.25)} 3\nv 1 1 3\nf 1 2 3 4\nf 4 3 2 1\n"
   scenarios.run(main, autostart: false, () => {
