@@ -81,26 +81,88 @@ fn ring(edit rng: Rng) -> Section {
   Section { outline: outer + [outer[0], inner[0]] + inner.reversed(), tiles }
 }
 
-// A closed prism a few meters across, along the axes or at a slant. Each face starts at any corner.
-pub fn prism(edit rng: Rng) -> Drawing {
-  Section { outline, tiles } = match rng.below(3) {
-    0 => star(edit rng)
-    1 => comb(edit rng)
-    else => ring(edit rng)
+// A thin spine with thin teeth, as in an L, a U or an E. Its fans are many times its area.
+fn rake(edit rng: Rng) -> Section {
+  (count, width) = ([1, 1, 2, 3, 20][rng.below(5)], 0.02 + 0.2 * rng.float())
+  spine = [vec3(0.0, width, 0.0), vec3(0.0, 0.0, 0.0), vec3(10.0, 0.0, 0.0), vec3(10.0, width, 0.0)]
+  var outline = copy spine[..3], tiles = halves(spine[0], spine[1], spine[2], spine[3])
+  for tooth in reverse 1..=count {
+    (right, top) = (10.0 * F64(tooth) / F64(count), 2.0 + 8.0 * rng.float())
+    (a, b) = (vec3(right - width, width, 0.0), vec3(right, width, 0.0))
+    (c, d) = (vec3(right, top, 0.0), vec3(right - width, top, 0.0))
+    outline.extend([b, c, d, a])
+    tiles += halves(a, b, c, d)
   }
 
-  up = vec3(0.0, 0.0, 1.0 + 3.0 * rng.float())
-  var outlines: List<List<Vec>> = [outline.reversed(), outline.map(corner => corner + up)]
-  var skin = inside_out(tiles) + moved(tiles, corner => corner + up)
-  for index, from in outline {
-    to = outline[(index + 1) % outline.size]
+  Section { outline, tiles }
+}
+
+// A V with four corners, which may be a dart or just two thin arms.
+fn vee(edit rng: Rng) -> Section {
+  (notch, left) = (vec3(0.0, 3.9 * rng.float(), 0.0), vec3(-5.0, -4.0, 0.0))
+  (nose, right) = (vec3(0.0, 4.0, 0.0), vec3(5.0, -4.0, 0.0))
+  Section { outline: [notch, right, nose, left], tiles: halves(notch, right, nose, left) }
+}
+
+// Each face starts at any corner. The first is the bottom, and the second is the top.
+fn Section.extruded(self, height: F64, edit rng: Rng) -> Drawing {
+  up = vec3(0.0, 0.0, height)
+  var outlines: List<List<Vec>> = [@outline.reversed(), @outline.map(corner => corner + up)]
+  var skin = inside_out(@tiles) + moved(@tiles, corner => corner + up)
+  for index, from in @outline {
+    to = @outline[(index + 1) % @outline.size]
     if from == to { continue }
     outlines.push([from, to, to + up, from + up])
     skin += halves(from, to, to + up, from + up)
   }
 
-  listed = outlines.map(face => starting_at(face, rng.below(face.size)))
+  Drawing { outlines: outlines.map(face => starting_at(face, rng.below(face.size))), skin }
+}
+
+// Leaves it along the axes, or turns it to any slant.
+pub fn Drawing.slanted(self, edit rng: Rng) -> Drawing {
   slant = vec3(rng.float(), rng.float(), rng.float()) * F64(rng.below(4))
   turn = space.Quat.from_rotation_vector(slant)
-  Drawing { outlines: listed, skin }.moved(point => turn.rotate(point))
+  @moved(point => turn.rotate(point))
+}
+
+pub fn Drawing.area(self) -> F64 { @skin.sum(([a, b, c]) => (b - a).cross(c - a).length() / 2.0) }
+
+pub fn Drawing.inside_out(self) -> Drawing {
+  Drawing { outlines: @outlines.map(face => face.reversed()), skin: inside_out(@skin) }
+}
+
+pub fn Drawing.beside(self, other: Drawing) -> Drawing {
+  Drawing { outlines: @outlines + other.outlines, skin: @skin + other.skin }
+}
+
+pub fn block(low: Vec, high: Vec, edit rng: Rng) -> Drawing {
+  outlines = shapes.box_outlines(low, high).map(face => starting_at(face, rng.below(4)))
+  Drawing { outlines, skin: shapes.box(low, high) }
+}
+
+// A closed prism a few meters across, along the axes or at a slant. Each face starts at any corner.
+pub fn prism(edit rng: Rng) -> Drawing {
+  section = match rng.below(3) {
+    0 => star(edit rng)
+    1 => comb(edit rng)
+    else => ring(edit rng)
+  }
+
+  height = 1.0 + 3.0 * rng.float()
+  upright = section.extruded(height, edit rng)
+  upright.slanted(edit rng)
+}
+
+// The same from z = 0 up to `height`, and its ends may be narrow too.
+pub fn plate(height: F64, edit rng: Rng) -> Drawing {
+  section = match rng.below(6) {
+    0 => star(edit rng)
+    1 => comb(edit rng)
+    2 => ring(edit rng)
+    3 => vee(edit rng)
+    else => rake(edit rng)
+  }
+
+  section.extruded(height, edit rng)
 }

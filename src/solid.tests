@@ -7,7 +7,7 @@ import ./exports {
 import ./grids { any_grid }
 import ./obj
 import ./plain
-import ./prisms { outlines_as_obj, prism, starting_at }
+import ./prisms { Drawing, block, outlines_as_obj, plate, prism, starting_at }
 import ./shapes {
   as_obj, ball, box, box_outlines, cube, inside_out, moved, surface_of, tetrahedron, triangles_of,
 }
@@ -219,7 +219,7 @@ test "a prism has the plain version's figures, whatever its faces and its roundi
   expect plain.agree(measure(surface).shape, expected, size)
 
   // Rounding moves the surface by less than one in the last place.
-  area = exact.skin.sum(([a, b, c]) => (b - a).cross(c - a).length() / 2.0)
+  area = exact.area()
   for places in [2, 3, 4, 6] {
     rounded = Surface.of(obj.read(outlines_as_obj(exact.rounded(places).outlines)).whole)
     expect (measure(rounded).shape.mass - expected.mass).abs() < area * (0.1).powi(places)
@@ -318,6 +318,28 @@ test "the order of the faces never decides how a piece on a corner is judged" (s
   for _ in 0..4 {
     expect flaw_of(through_obj(in_any_order(faces, edit rng))) == expected
   }
+}
+
+// A block that shares an upright edge with the plate, and has this share of their area.
+fn block_on_edge(one: Drawing, height: F64, share: F64, edit rng: Rng) -> Drawing {
+  (tip, area) = (least_corner(one.outlines), one.area() * share / (1.0 - share))
+  side = (height * height + area / 2.0).sqrt() - height
+  block(tip - vec3(side, side, 0.0), tip + vec3(0.0, 0.0, height), edit rng)
+}
+
+test "a piece on an edge with 1% of the area is refused just if it's inside out" (seed: u32) {
+  var rng = random.new(seed)
+  height = 0.02 + 0.3 * rng.float()
+  one = plate(height, edit rng)
+  other = block_on_edge(one, height, each(0.01, 0.09, 0.91, 0.99), edit rng)
+  (first, second) = if rng.below(2) == 0 { (one, other) } else { (other, one) }
+  places = 4 + rng.below(9)
+  sound = first.beside(second).slanted(edit rng).rounded(places)
+  volume = volume_of(as_faces(sound.skin))
+  expect (measure(through_obj(sound.outlines)).shape.mass / volume).is_near(1.0, 0.02)
+
+  spoiled = first.beside(second.inside_out()).slanted(edit rng).rounded(places)
+  expect measure(through_obj(spoiled.outlines)) fails :inside_out_piece(_)
 }
 
 fn cube_faces(low: F64, high: F64) -> Faces {
