@@ -12,6 +12,8 @@ data Spot { x: Int, y: Int }
 // About how many steps wide a face is. A turn then fits in an Int.
 const reach = 1 << 28
 
+const stretch: Vec = vec3(0.1487, 0.2453, 0.4)
+
 // Twice the triangle's area, which is negative if it's clockwise.
 inline fn turn(a: Spot, b: Spot, c: Spot) -> Int {
   (b.x - a.x) * (c.y - a.y) - (b.y - a.y) * (c.x - a.x)
@@ -41,8 +43,12 @@ fn spots_of(outline: [Vec]) -> List<Spot>? {
   normal = try doubled_area(base).normalize()
   across = (base[1] - base[0]) / (base[1] - base[0]).length_squared()
   up = normal.cross(across)
+
+  // It's stretched a little at a slant, or rounding would choose between a rectangle's diagonals.
+  slant = stretch - normal * stretch.dot(normal)
   var spots = outline.map(corner => {
-    offset = (corner - base[0]) * F64(reach)
+    way = corner - base[0]
+    offset = (way + slant * way.dot(slant)) * F64(reach)
     Spot { x: whole_steps(offset.dot(across)), y: whole_steps(offset.dot(up)) }
   })
 
@@ -168,9 +174,40 @@ fn cut_up(spots: [Spot]) -> List<Tile>? {
   tiles
 }
 
-// Returns none if the outline crosses itself, or is a line. Some tiles may have no area.
+// True if `d` is inside the circle through a counterclockwise triangle.
+fn is_in_circle(a: Spot, b: Spot, c: Spot, d: Spot) -> Bool {
+  term = [(a, b, c), (b, c, a), (c, a, b)].sum(((one, from, to)) => {
+    i128(dot_at(d, one, one)) * turn(d, from, to)
+  })
+
+  term > 0
+}
+
+// Swaps diagonals until they're Delaunay's, which don't depend on the order of the cuts.
+fn evened(tiles: [Tile], spots: [Spot]) -> List<Tile> {
+  var apexes = Map<(Int, Int), Int>(), untried = tiles.map(([from, _, to]) => (from, to))
+  for tile in tiles { add_sides(edit apexes, tile) }
+  while untried.pop() is some((a, b)) {
+    (some(c), some(d)) = (apexes.get((a, b)), apexes.get((b, a))) else continue
+    is_convex = turn(spots[a], spots[d], spots[c]) > 0 and turn(spots[b], spots[c], spots[d]) > 0
+    if not is_convex or not is_in_circle(spots[a], spots[b], spots[c], spots[d]) { continue }
+    for side in [(a, b), (b, a)] { apexes.swap_remove(side) }
+    for tile in [[a, d, c], [b, c, d]] { add_sides(edit apexes, tile) }
+    untried.extend([(a, d), (d, b), (b, c), (c, a)])
+  }
+
+  apexes.filter_map(((a, b), c) => if a < min(b, c) { some([a, b, c]) } else { none })
+}
+
+fn add_sides(edit apexes: Map<(Int, Int), Int>, tile: Tile) {
+  for at in 0..3 { apexes[(tile[at], tile[(at + 1) % 3])] = tile[(at + 2) % 3] }
+}
+
+// Returns none if the outline crosses itself, or is a line. Some tiles may have no area. The top
+// and the bottom of a plate get the same tiles, so they stay apart however it's bent.
 pub fn tiles_of(outline: [Vec]) -> List<Tile>? {
   require outline.size >= 3
 
-  cut_up(try spots_of(outline))
+  spots = try spots_of(outline)
+  evened(try cut_up(spots), spots)
 }

@@ -22,6 +22,23 @@ test "the tiles of a face have its outline, and just its area" (seed: u32) {
     == List.filled_by(outline.size, at => (at, (at + 1) % outline.size))
 }
 
+// The volume under the tiles if their corners were on a wavy roof, which tells tilings apart.
+fn volume_under(upright: [Vec], turned: [Vec]) -> F64 {
+  tiles = tiles_of(turned) else panic("it doesn't cross itself")
+  tiles.sum(([a, b, c]) => {
+    corners = [upright[a], upright[b], upright[c]]
+    doubled_area(corners).z.abs() * corners.sum(corner => (corner.x * corner.y).sin()) / 6.0
+  })
+}
+
+test "the top and the bottom of a plate get the same tiles, from any corners" (seed: u32) {
+  var rng = random.new(seed)
+  upright = plate(0.1, edit rng)
+  turned = upright.slanted(edit rng).rounded(7)
+  bottom = volume_under(upright.outlines[0], turned.outlines[0])
+  expect volume_under(upright.outlines[1], turned.outlines[1]).is_near(bottom, 1e-9)
+}
+
 fn flat(corners: [(Int, Int)]) -> List<Vec> { corners.map(((x, y)) => vec3(F64(x), F64(y), 0.0)) }
 
 test "a face may have an island, a spike or a slit, and start anywhere" {
