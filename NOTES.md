@@ -47,7 +47,8 @@
   and shares no corner with it can be refused.
 - Folds, and inside-out pieces that share an edge with the rest, are looked for at about 256 points of
   the surface. One with under 1% of the area can pass, or with a few percent if its faces are scattered
-  through the file or a cavity shares a corner, unless no real solid could have the figures.
+  through the file or a cavity shares a corner, unless no real solid could have the figures. A concave
+  face counts for its own area, unless it's warped by over 1% of the part's longest side or crosses itself.
 - A twisted sheet that shares an edge with a solid is measured as part of it, like any warped face. One
   of 2 × 2 m, bent by 0.3 m, adds 0.2 m³ or gets the part refused as inside out.
 - A warped face is split from its first corner, with no remark. A 4 × 2 × 0.1 m wing with one corner bent

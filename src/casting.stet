@@ -64,7 +64,7 @@ fn cross_all(edit rays: [Ray], axis: Int, target: Target) {
 }
 
 // `labels` has the piece of each triangle, or is empty if they're all in piece 0.
-inline fn label_of(labels: [u32], triangle: Int) -> u32 {
+pub inline fn label_of(labels: [u32], triangle: Int) -> u32 {
   if labels.is_empty() { 0 } else { labels[triangle] }
 }
 

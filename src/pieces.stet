@@ -2,10 +2,10 @@
 // are sound, but the sums would subtract its volume. That's only right for a cavity, which faces
 // inward too, but lies within the rest of the solid.
 import vectors { vec3 }
-import ./casting { Ray }
+import ./casting { Ray, label_of }
 import ./fans { Slab, doubled_area }
 import ./joints { Split }
-import ./mesh { Bounds, Mesh, Vec }
+import ./mesh { Bounds, Vec }
 import ./point_set { fingerprint }
 import ./sheets
 import ./strip_list { Strip }
@@ -108,7 +108,7 @@ simd fn rounding_gaps(surface: Surface, relief: Relief, size: F64, height: F64) 
 
 // Visits a triangle or more of each face whose fan may overlap itself. That's any with over two
 // triangles, and any with a crease between its two.
-inline fn each_doubtful(surface: Surface, relief: Relief, visit: fn(Place)) {
+pub inline fn each_doubtful(surface: Surface, relief: Relief, visit: fn(Place)) {
   if relief.creases.is_empty() { return }
   var done: Size = 0, last_joined = false
   for position, strip in surface.strips {
@@ -186,17 +186,10 @@ simd fn sample_rays(surface: Surface, relief: Relief, size: F64, height: F64) ->
 }
 
 // The same, but each triangle draws lots for its share, so the order of the faces doesn't matter.
-fn unordered_rays(
-  surface: Surface,
-  whole: Mesh,
-  relief: Relief,
-  size: F64,
-  height: F64,
-) -> List<Ray> {
+fn unordered_rays(surface: Surface, relief: Relief, size: F64, height: F64) -> List<Ray> {
   gaps = rounding_gaps(surface, relief, size, height)
   var rays = List<Ray>()
-  for index, triangle in whole.triangles {
-    corners = whole.corners(triangle)
+  surface.each_triangle((index, corners) => {
     share = doubled_area(corners).length() / relief.area * F64(sample_count)
     lot = fingerprint(corners[0]) +% fingerprint(corners[1]) +% fingerprint(corners[2])
     var due = share + F64(lot) / F64(1 << 32)
@@ -204,19 +197,19 @@ fn unordered_rays(
       rays.push(ray_over(index, corners, height, gaps))
       due -= 1.0
     }
-  }
+  })
 
   rays
 }
 
 // Returns each piece's signed volume.
-fn volumes_of(split: Split) -> List<F64> {
-  var firsts = List<Vec>(), volumes = List.filled(split.piece_count, 0.0)
-  for index, piece in split.labels {
-    corners = split.whole.corners(split.whole.triangles[index])
+fn volumes_of(surface: Surface, labels: [u32], piece_count: Size) -> List<F64> {
+  var firsts = List<Vec>(), volumes = List.filled(piece_count, 0.0)
+  surface.each_triangle((index, corners) => {
+    piece = label_of(labels, index)
     if piece == firsts.size { firsts.push(corners[0]) }
     volumes[piece] += volume_under(corners, firsts[piece])
-  }
+  })
 
   volumes
 }
@@ -279,8 +272,8 @@ fn describe_suspects(split: Split, is_suspect: [Bool]) -> Map<u32, Suspect> {
 // `outward` is the sign of the largest piece's volume. `suspects` are by their labels.
 data Census { outward: F64, suspects: Map<u32, Suspect> = Map() }
 
-fn take_census(split: Split, noise: F64) -> Census {
-  volumes = volumes_of(split)
+fn take_census(surface: Surface, labels: [u32], split: Split, noise: F64) -> Census {
+  volumes = volumes_of(surface, labels, split.piece_count)
 
   // Of two mirror images, it's the inside-out one that's blamed, however their sums are rounded.
   (lowest, highest) = (volumes.min() else 0.0, volumes.max() else 0.0)
@@ -293,9 +286,10 @@ fn take_census(split: Split, noise: F64) -> Census {
 // Returns the least corner of any piece that faces the other way from the largest one and isn't a
 // cavity, or else a point of a fold. `size` is the surface's longest side, and `volume` is signed.
 // A piece whose volume is under `noise` times the cube of its own size faces neither way. `split`
-// may be none if the pieces are alike.
+// may be none if the pieces are alike. Otherwise `labels` has each triangle's piece in it.
 pub fn find_inside_out(
   surface: Surface,
+  labels: [u32],
   split: Split?,
   relief: Relief,
   size: F64,
@@ -305,18 +299,18 @@ pub fn find_inside_out(
   // A volume that's over this has the same sign however it's added up.
   rounding = 1e-14 * F64(surface.triangle_count) * size * (size * size + relief.area)
   Census { outward, suspects } = if split is some(known) {
-    take_census(known, noise)
+    take_census(surface, labels, known, noise)
   } else if volume.abs() > rounding {
     Census { outward: if volume < 0.0 { -1.0 } else { 1.0 } }
   } else {
-    take_census(Split(surface.welded(), []), noise)
+    take_census(surface, [], Split(surface.welded(), []), noise)
   }
 
   // The samples are for folds, and for a suspect that crosses the wall between its extremes. They
   // start clear of the rounding in an STL file, which can make two sides of a sheet cross.
   height = 1e-5 * size * outward
-  var rays = if split is some(known) and suspects.any((_, suspect) => suspect.touches) {
-    unordered_rays(surface, known.whole, relief, size, height)
+  var rays = if suspects.any((_, suspect) => suspect.touches) {
+    unordered_rays(surface, relief, size, height)
   } else {
     sample_rays(surface, relief, size, height)
   }
@@ -325,7 +319,6 @@ pub fn find_inside_out(
     for start in suspect.test_points() { rays.push(Ray(start, piece)) }
   }
 
-  labels: [u32] = if split is some(known) { known.labels } else { [] }
   wrong = casting.find_wrong(rays, surface, labels, ray => {
     depth = F64(ray.depth) * outward
     if ray.piece is none { depth < 0.0 } else { depth <= 0.0 }

@@ -22,7 +22,8 @@ fn stray_in(surface: Surface, size: F64) -> Vec? {
     some(Split(welded, labels))
   }
 
-  found = find_inside_out(surface, split, relief, size, 1e-9, signed.mass)
+  found =
+    find_inside_out(surface, split?.labels else labels, split, relief, size, 1e-9, signed.mass)
   expect found == plain_pieces.find_inside_out(welded, size, 1e-9)
   found
 }

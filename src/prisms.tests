@@ -126,7 +126,9 @@ pub fn Drawing.slanted(self, edit rng: Rng) -> Drawing {
   @moved(point => turn.rotate(point))
 }
 
-pub fn Drawing.area(self) -> F64 { @skin.sum(([a, b, c]) => (b - a).cross(c - a).length() / 2.0) }
+pub fn Drawing.area(self) -> F64 {
+  @skin.sum(([a, b, c]) => (b - a).cross(c - a).length() / 2.0)
+}
 
 pub fn Drawing.inside_out(self) -> Drawing {
   Drawing { outlines: @outlines.map(face => face.reversed()), skin: inside_out(@skin) }

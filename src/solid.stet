@@ -10,6 +10,7 @@ import ./mesh { Bounds, Vec }
 import ./pieces { Glance }
 import ./seams { Seams }
 import ./sheets
+import ./skin { Patch, Skin }
 import ./sums { Relief }
 import ./surfaces { Surface }
 
@@ -55,9 +56,14 @@ fn bounds_in_range(surface: Surface) -> Bounds {
   bounds
 }
 
-// Takes a closed surface with no sheets. `split` is the same, or none if its pieces are alike.
-// `summed` is what `sums.integrate` makes of it.
-fn measure_pieces(surface: Surface, split: Split?, summed: (Body, Relief)) -> Solid {
+// Takes a closed surface with no sheets, or its skin. `labels` and `split` are as `find_inside_out`
+// has them, and `summed` is what `sums.integrate` makes of the surface.
+fn measure_triangles(
+  surface: Surface,
+  labels: [u32],
+  split: Split?,
+  summed: (Body, Relief),
+) -> Solid {
   claim never fails :unclosed(_)
   claim if succeeds { result.shape.mass > 0.0 }
 
@@ -66,7 +72,7 @@ fn measure_pieces(surface: Surface, split: Split?, summed: (Body, Relief)) -> So
   least_volume = noise * size * size * size
   prove least_volume >= 0.0
   (signed, relief) = summed
-  stray = pieces.find_inside_out(surface, split, relief, size, noise, signed.mass)
+  stray = pieces.find_inside_out(surface, labels, split, relief, size, noise, signed.mass)
   if stray is some(near) { fail Flaw.inside_out_piece(near) }
 
   was_inside_out = signed.mass < 0.0
@@ -74,6 +80,36 @@ fn measure_pieces(surface: Surface, split: Split?, summed: (Body, Relief)) -> So
   if not (shape.mass > least_volume) { fail Flaw.flat }
   if not is_possible(shape, bounds) { fail Flaw.tangled }
   Solid { shape, was_inside_out }
+}
+
+// `labels` and `split` are as `measure_pieces` has them.
+fn measure_skin(surface: Surface, labels: [u32], split: Split?, patches: [Patch]) -> Solid {
+  claim never fails :unclosed(_)
+  claim if succeeds { result.shape.mass > 0.0 }
+
+  tiled = Skin.of(surface, labels, patches)
+  summed = sums.integrate(tiled.surface, bounds_in_range(surface).middle())
+  if split is not none
+      or labels.is_empty()
+      or Glance.at(tiled.surface, tiled.labels).are_alike(summed.0.mass) {
+    return measure_triangles(tiled.surface, tiled.labels, split, summed)
+  }
+
+  // A thin, bent piece can face one way by its fans, and the other way by its tiles.
+  joined = Split(surface.welded(), labels)
+  retiled = Skin.of(surface, joined.labels, patches)
+  measure_triangles(retiled.surface, retiled.labels, joined, summed)
+}
+
+// Takes a closed surface with no sheets. `split` is the same, or none if its pieces are alike.
+// `labels` is the split's, or else as `Seams` has it. `summed` is from `sums.integrate`.
+fn measure_pieces(surface: Surface, labels: [u32], split: Split?, summed: (Body, Relief)) -> Solid {
+  claim never fails :unclosed(_)
+  claim if succeeds { result.shape.mass > 0.0 }
+
+  patches = skin.concave_patches(surface, summed.1, bounds_in_range(surface).longest_side())
+  if not patches.is_empty() { _ = measure_skin(surface, labels, split, patches) }
+  measure_triangles(surface, labels, split, summed)
 }
 
 // Fails with the Flaw of a mesh that has no volume.
@@ -126,12 +162,17 @@ fn measure_closed(surface: Surface, labels: [u32]) -> Solid {
   )
 
   // Joining every corner is slow, and the usual part has no need of it.
-  if glance.are_alike(summed.0.mass) { return measure_pieces(surface, none, summed) }
+  if glance.are_alike(summed.0.mass) { return measure_pieces(surface, labels, none, summed) }
   split = Split(surface.welded(), labels)
   is_sheet = sheets.find(split)
-  if not is_sheet.has(true) { return measure_pieces(surface, split, summed) }
+  if not is_sheet.has(true) { return measure_pieces(surface, split.labels, split, summed) }
   if not is_sheet.has(false) { fail Flaw.flat }
   rest = split.without(is_sheet)
   solids = Surface.of(rest.whole)
-  measure_pieces(solids, rest, sums.integrate(solids, bounds_in_range(solids).middle()))
+  measure_pieces(
+    solids,
+    rest.labels,
+    rest,
+    sums.integrate(solids, bounds_in_range(solids).middle()),
+  )
 }

@@ -361,6 +361,18 @@ pub simd fn Surface.welded(self) -> Mesh {
   welder.finish()
 }
 
+// Visits each triangle's position and corners.
+pub inline fn Surface.each_triangle(self, visit: fn(Size, [Vec; 3])) {
+  var done: Size = 0
+  for strip in @strips {
+    for index in 0..Int(strip.triangle_count) {
+      visit(done + index, @corners(strip.triangle(index)))
+    }
+
+    done += strip.triangle_count
+  }
+}
+
 // Where a triangle is listed.
 pub data Place { strip: Size, index: Size }
 
@@ -388,10 +400,16 @@ pub inline fn Surface.is_whole_row(self, position: Size) -> Bool {
   @strips[position].is_long() and not @joins(Place { strip: position + 1, index: 0 })
 }
 
-// Visits each triangle of the face that has this one, and returns the place after them.
-pub inline fn Surface.each_in_face(self, member: Place, visit: fn(Strip, Size)) -> Place {
+// The first triangle of the face that has this one.
+pub inline fn Surface.face_start(self, member: Place) -> Place {
   var place = member
   while @joins(place) { place = @before(place) }
+  place
+}
+
+// Visits each triangle of the face that has this one, and returns the place after them.
+pub inline fn Surface.each_in_face(self, member: Place, visit: fn(Strip, Size)) -> Place {
+  var place = @face_start(member)
   loop {
     visit(@strips[place.strip], place.index)
     place = @after(place)

@@ -37,6 +37,23 @@ fn base_of(outline: [Vec]) -> [Vec; 3] {
   [a, b, farthest(outline, corner => doubled_area([a, b, corner]).length_squared())]
 }
 
+// How far a face is from flat, as the thickness of its base and the corner that's farthest off it.
+// A face of over four corners may be thicker, but never thinner.
+pub fn warp_of(outline: [Vec]) -> F64 {
+  [a, b, c] = base_of(outline)
+  normal = doubled_area([a, b, c])
+  d = farthest(outline, corner => (corner - a).dot(normal).abs())
+
+  // A tetrahedron is thinnest across two of its edges.
+  edges = [b - a, c - a, d - a, c - b, d - b, d - c]
+  var widest = 0.0
+  for index, one in edges {
+    for other in edges[..index] { widest = max(widest, one.cross(other).length()) }
+  }
+
+  (d - a).dot(normal).abs() / widest
+}
+
 // The outline as it's seen from the side where it runs counterclockwise, or none if it's a line.
 fn spots_of(outline: [Vec]) -> List<Spot>? {
   base = base_of(outline)
@@ -174,26 +191,30 @@ fn cut_up(spots: [Spot]) -> List<Tile>? {
   tiles
 }
 
-// True if `d` is inside the circle through a counterclockwise triangle.
-fn is_in_circle(a: Spot, b: Spot, c: Spot, d: Spot) -> Bool {
-  term = [(a, b, c), (b, c, a), (c, a, b)].sum(((one, from, to)) => {
+// Takes the tiles abc and bad. True if cd is inside them, and d is inside the circle through abc.
+fn should_swap(a: Spot, b: Spot, c: Spot, d: Spot) -> Bool {
+  within = [(a, b, c), (b, c, a), (c, a, b)].sum(((one, from, to)) => {
     i128(dot_at(d, one, one)) * turn(d, from, to)
   })
 
-  term > 0
+  within > 0 and turn(a, d, c) > 0 and turn(b, c, d) > 0
 }
 
-// Swaps diagonals until they're Delaunay's, which don't depend on the order of the cuts.
+// Swaps diagonals until they're Delaunay's, which don't depend on the order of the cuts. Putting
+// the corners back one by one, from the last that was cut, takes far fewer swaps than any other
+// way.
 fn evened(tiles: [Tile], spots: [Spot]) -> List<Tile> {
-  var apexes = Map<(Int, Int), Int>(), untried = tiles.map(([from, _, to]) => (from, to))
-  for tile in tiles { add_sides(edit apexes, tile) }
-  while untried.pop() is some((a, b)) {
-    (some(c), some(d)) = (apexes.get((a, b)), apexes.get((b, a))) else continue
-    is_convex = turn(spots[a], spots[d], spots[c]) > 0 and turn(spots[b], spots[c], spots[d]) > 0
-    if not is_convex or not is_in_circle(spots[a], spots[b], spots[c], spots[d]) { continue }
-    for side in [(a, b), (b, a)] { apexes.swap_remove(side) }
-    for tile in [[a, d, c], [b, c, d]] { add_sides(edit apexes, tile) }
-    untried.extend([(a, d), (d, b), (b, c), (c, a)])
+  var apexes = Map<(Int, Int), Int>(), untried = List<(Int, Int)>()
+  for _, tile in reverse tiles {
+    add_sides(edit apexes, tile)
+    untried.push((tile[0], tile[2]))
+    while untried.pop() is some((a, b)) {
+      (some(c), some(d)) = (apexes.get((a, b)), apexes.get((b, a))) else continue
+      if not should_swap(spots[a], spots[b], spots[c], spots[d]) { continue }
+      for side in [(a, b), (b, a)] { apexes.swap_remove(side) }
+      for half in [[a, d, c], [b, c, d]] { add_sides(edit apexes, half) }
+      untried.extend([(a, d), (d, b), (b, c), (c, a)])
+    }
   }
 
   apexes.filter_map(((a, b), c) => if a < min(b, c) { some([a, b, c]) } else { none })
@@ -204,10 +225,12 @@ fn add_sides(edit apexes: Map<(Int, Int), Int>, tile: Tile) {
 }
 
 // Returns none if the outline crosses itself, or is a line. Some tiles may have no area. The top
-// and the bottom of a plate get the same tiles, so they stay apart however it's bent.
-pub fn tiles_of(outline: [Vec]) -> List<Tile>? {
+// and the bottom of a plate get the same tiles, so they stay apart however it's bent. Any tiles do
+// for a face that `is_flat`, which is quicker.
+pub fn tiles_of(outline: [Vec], is_flat: Bool = false) -> List<Tile>? {
   require outline.size >= 3
 
   spots = try spots_of(outline)
-  evened(try cut_up(spots), spots)
+  tiles = try cut_up(spots)
+  if is_flat { tiles } else { evened(tiles, spots) }
 }

@@ -13,7 +13,7 @@ test "the tiles of a face have its outline, and just its area" (seed: u32) {
   upright = plate(1.0, edit rng)
   area = upright.skin.sum(face => max(doubled_area(face).z / 2.0, 0.0))
   outline = upright.slanted(edit rng).rounded(5 + rng.below(12)).outlines[each(0, 1)]
-  tiles = tiles_of(outline) else panic("it doesn't cross itself")
+  tiles = tiles_of(outline, is_flat: each(true, false)) else panic("it doesn't cross itself")
   expect area_of(outline, tiles).is_near(area, 1e-3)
 
   sides = Set.of(tiles.flat_map(([a, b, c]) => [(a, b), (b, c), (c, a)]))

@@ -1,0 +1,116 @@
+// A surface as it was modeled, with tiles in place of the fans of its concave faces. Those fans
+// stick out of their faces, so they have too much area, and lie where there's no surface.
+import vectors { vec3 }
+import ./fans { doubled_area }
+import ./mesh { Triangle, Vec }
+import ./pieces
+import ./strip_list { Strip }
+import ./sums { Relief }
+import ./surfaces { Place, Surface }
+import ./tiling
+
+// Up to this share of a part's size, a face's warp is only rounding.
+const least_warp = 1e-5
+
+// A face that's warped by more than this share has no single surface, and stays a fan.
+const most_warp = 0.010001
+
+// Rounding can make corners that are in line turn back by this many radians in all, and their fan
+// stick out by this share of its face.
+const least_notch = 0.01
+const least_overhang = 1e-4
+
+// The tiles of the face that runs from `start` up to `end`.
+pub data Patch { start: Place, end: Place, tiles: List<Triangle> }
+
+// The corners of a face in order, by their numbers and their places.
+type Outline { points: List<u32> = [], corners: List<Vec> = [] }
+
+// Takes a triangle of the face, and returns the place after the face.
+inline fn Outline.load(edit self, surface: Surface, member: Place) -> Place {
+  @points.clear()
+  @corners.clear()
+  surface.each_in_face(member, (strip, index) => {
+    triangle = strip.triangle(index)
+    corners = surface.corners(triangle)
+    first_new = if @corners.last() == corners[1] { 2 } else { 0 }
+    @points.extend(triangle[first_new..])
+    @corners.extend(corners[first_new..])
+  })
+}
+
+// A flat face needs tiles if its fan sticks out of it, and a warped one if it's concave at all.
+fn needs_tiles(outline: [Vec], size: F64) -> Bool {
+  var area = vec3(0.0, 0.0, 0.0), notches = 0.0, overhang = 0.0
+  for index in 2..outline.size {
+    area += doubled_area([outline[0], outline[index - 1], outline[index]])
+  }
+
+  normal = area.normalize() else return false
+  var before = outline[outline.size - 2], at = outline[outline.size - 1]
+  for after in outline {
+    turn = (at - before).cross(after - at).dot(normal)
+    if turn < 0.0 { notches += (-turn).atan2((at - before).dot(after - at)) }
+    overhang += max(-doubled_area([outline[0], at, after]).dot(normal), 0.0)
+    (before, at) = (at, after)
+  }
+
+  if notches == 0.0 { return false }
+  if tiling.warp_of(outline) > least_warp * size { return notches > least_notch }
+  overhang > least_overhang * area.length()
+}
+
+// Returns none for a face that has to stay a fan.
+fn Outline.tiles(self, size: F64) -> List<Triangle>? {
+  warp = tiling.warp_of(@corners)
+  if warp > most_warp * size { return none }
+  var tiles = try tiling.tiles_of(@corners, is_flat: warp <= least_warp * size)
+  tiles.retain(([a, b, c]) => not mesh.is_collapsed(@corners[a], @corners[b], @corners[c]))
+  if tiles.is_empty() { return none }
+  tiles.map(([a, b, c]) => [@points[a], @points[b], @points[c]])
+}
+
+// Returns a patch for each concave face that needs one, in order. `size` is the longest side.
+pub simd fn concave_patches(surface: Surface, relief: Relief, size: F64) -> List<Patch> {
+  var patches = List<Patch>(), outline = Outline {}, end = Place { strip: 0, index: 0 }
+  pieces.each_doubtful(surface, relief, place => {
+    if place < end { return }
+    end = outline.load(surface, place)
+    if not needs_tiles(outline.corners, size) { return }
+    tiles = outline.tiles(size) else return
+    patches.push(Patch { start: surface.face_start(place), end, tiles })
+  })
+
+  patches
+}
+
+// `labels` has each triangle's piece, or is empty if there's just one.
+pub data Skin { surface: Surface, labels: List<u32> }
+
+// Takes the surface's own labels.
+pub fn Skin.of(surface: Surface, labels: [u32], patches: [Patch]) -> Skin {
+  var strips = List<Strip>(), new_labels = List<u32>(), done: Size = 0, ahead = patches
+  for position, strip in surface.strips {
+    own = if labels.is_empty() { labels } else { labels[done..][..strip.triangle_count] }
+    done += strip.triangle_count
+    if ahead.is_empty() or position < ahead[0].start.strip {
+      strips.push(strip)
+      new_labels.extend(own)
+      continue
+    }
+
+    for index in 0..Int(strip.triangle_count) {
+      place = Place { strip: position, index }
+      if ahead.first()?.end == place { ahead = ahead[1..] }
+      if ahead.is_empty() or place < ahead[0].start {
+        strip_list.add_triangle(edit strips, strip.triangle(index), strip.joins[index % 2])
+        if own.get(index) is some(label) { new_labels.push(label) }
+      } else if place == ahead[0].start {
+        for tile in ahead[0].tiles { strip_list.add_loose(edit strips, tile, false) }
+        if own.get(index) is some(label) { new_labels.grow_by(ahead[0].tiles.size, label) }
+      }
+    }
+  }
+
+  Skin { surface: Surface(surface.points, [strips[..]]), labels: new_labels }
+}
