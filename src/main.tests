@@ -557,6 +557,23 @@ test "a twisted fin with two sides on a corner is left out" with scenarios {
   })
 }
 
+fn two_sided(faces: Faces) -> Faces { faces + reversed(faces) }
+
+fn sheet_remark(at: Str) -> Text {
+  "has a two-sided piece that's left out, at {at}. If it's a solid, export it with one side."
+}
+
+test "a cube with faces on both sides is left out, with a remark" with scenarios {
+  twice = outlines_as_obj(two_sided(box_outlines(vec3(3.0, 0.0, 0.0), vec3(6.0, 3.0, 3.0))))
+  remark = sheet_remark("(3, 0, 0)")
+  scenarios.run(main, autostart: false, () => {
+    stdout = "{cube_table.replace("12", "36")}\n\"hull\" {remark}\n{cube_totals}"
+    expect run_hull("ship.obj", cube_block() + twice) == CommandResult { stdout }
+    expect run_hull("ship.obj", twice, `, "scale": 2`)
+      == refusal(24, "is flat, and encloses nothing. Give it some thickness.\n\"hull\" {remark}")
+  })
+}
+
 test "a cavity that touches the wall at a corner is subtracted" with scenarios {
   cavity =
     tetrahedron(vec3(1.0, 1.0, 1.0), vec3(0.5, 0.0, 0.5), vec3(0.0, 0.5, 0.5), vec3(0.5, 0.5, 0.0))
