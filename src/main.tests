@@ -677,6 +677,47 @@ test "a piece that's there twice is found, whatever else the part has" (seed: u3
   })
 }
 
+// The sheets may be open or closed, and inside the hull or not. The hull may be inside out, be too
+// thin to measure, or be missing.
+test "a piece is in the figures, or a remark says that it's left out" (seed: u32) with scenarios {
+  var rng = random.new(seed), sheets: Faces = [], expected = List<Text>()
+  is_stl = rng.below(2) == 0
+  for number in 0..rng.below(4) {
+    whole = if is_stl or rng.below(2) == 0 { any_bar(edit rng) } else { prism(edit rng).outlines }
+    offset = vec3(F64(rng.below(3)), 20.0 * F64(number), 0.0)
+    sheets += two_sided(placed(whole[..1 + rng.below(whole.size)], corner => corner + offset))
+  }
+
+  (low, high) = (vec3(-9.0, -9.0, -9.0), vec3(31.0, 11.0, 11.0))
+  flat = "is flat, and encloses nothing. Give it some thickness."
+  (faces, volume, remark) = match rng.below(4) {
+    0 => (box_outlines(low, high), "16000", "")
+    1 => (
+      reversed(box_outlines(low, high)),
+      "16000",
+      "is inside out. It was measured as if it weren't.",
+    )
+    2 => (box_outlines(vec3(-9.0, -9.0, -1e-13), vec3(-8.0, -8.0, 0.0)), "unknown", flat)
+    else => (Faces(), "unknown", flat)
+  }
+
+  if faces.is_empty() and sheets.is_empty() { return }
+  if not remark.is_empty() { expected.push(remark) }
+  if not sheets.is_empty() {
+    expected.push(sheet_remark(vector_figure(least_corner(sheets))))
+  }
+
+  scenarios.run(main, autostart: false, () => {
+    ran = run_in_any_format(faces + sheets, is_stl, edit rng)
+    lines = ran.stdout.lines()
+    expect lines[1].words().get(2) == volume and ran.exit_code == u8(volume == "unknown")
+    expect lines.filter_map(line => line.strip_prefix(`"hull" `).map(rest => Text(rest)))
+      == expected
+    with_csv = run_command("ship --csv").stderr
+    expect expected.all(line => with_csv.contains(line))
+  })
+}
+
 // They have many faces in common, either way round. Two may end where two others start.
 test "different boxes all count, however they overlap or touch" (seed: u32) with scenarios {
   var rng = random.new(seed), spans = List<(Int, Int, Int)>(), faces: Faces = [], volume = 0
