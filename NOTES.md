@@ -14,7 +14,8 @@
    does if the engines are moved by the opposite of the line of thrust, unless the report says it won't.
    Ballast is on a face of the part that it names, as that was modeled, to within the printed digits.
 6. A damaged file gets a message that says what's wrong, and never a crash.
-7. Every face of a ship's mesh files is in some part, or the report says where it was left out.
+7. Every face with any area in a ship's mesh files is in the figures, or the report says where it was
+   left out.
 8. The order of a file's faces never decides whether a copy, or a piece on a corner, is noticed.
 9. At every level that a burn table covers, its throttles, blended exactly as printed, fly straight, and
    lie between off and full power.
@@ -39,6 +40,8 @@
 - A piece that's only a sheet with two sides is left out of its part's figures, however it's
   bent, and a part that has nothing else is refused as flat. A piece is a sheet if its faces are back to
   back at every corner, to about half a degree.
+- A part that's measured, or refused as flat, gets a last remark if any sheet is left out. The place is
+  the least corner of any sheet, in the mesh's own units. A face that's all spikes has no corner to name.
 - A part that's wholly inside out is measured as if it weren't, with a remark.
 - A piece that faces the other way from the largest is a cavity if its outermost points are inside the
   rest of the part, and no fold is found. Otherwise the part is refused, at the least corner of any such

@@ -126,14 +126,5 @@ pub fn find(whole: Mesh) -> Vec? {
     }
   }
 
-  var least: Vec? = none
-  split.each_corner(
-    face => not is_wall[split.piece_of(face)],
-    (_, _, at, _) => {
-      corner = split.whole.points[at]
-      if mesh.rank(corner) <= mesh.rank(least else corner) { least = corner }
-    },
-  )
-
-  least
+  split.least_corner(piece => not is_wall[piece])
 }

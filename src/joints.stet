@@ -2,7 +2,7 @@
 // that only shares corners with the rest is a piece of its own.
 import ./edges
 import ./fans
-import ./mesh { Builder, Mesh }
+import ./mesh { Builder, Mesh, Vec }
 import ./pairing { Side }
 
 // A union-find, in which a parent comes before its children.
@@ -203,4 +203,18 @@ pub inline fn Split.each_corner(self, is_wanted: fn(Int) -> Bool, visit: fn(u32,
       visit(@piece_of(face), before, at, sides[(index + 1) % sides.size].1)
     }
   }
+}
+
+// Returns the least corner of any of the pieces that are wanted.
+pub fn Split.least_corner(self, is_wanted: fn(u32) -> Bool) -> Vec? {
+  var least: Vec? = none
+  @each_corner(
+    face => is_wanted(@piece_of(face)),
+    (_, _, at, _) => {
+      corner = @whole.points[at]
+      if mesh.rank(corner) <= mesh.rank(least else corner) { least = corner }
+    },
+  )
+
+  least
 }

@@ -551,9 +551,9 @@ test "an inside-out bar on a frame with concave faces is refused" with scenarios
 
 test "a twisted fin with two sides on a corner is left out" with scenarios {
   twisted = "v 1 1 1\nv 3 1 1\nv 3 {each(0.75, 1.25)} 3\nv 1 1 3\nf 1 2 3 4\nf 4 3 2 1\n"
+  stdout = "{cube_table.replace("12", "16")}\n\"hull\" {sheet_remark("(1, 1, 1)")}\n{cube_totals}"
   scenarios.run(main, autostart: false, () => {
-    expect run_hull("ship.obj", twisted + cube_block())
-      == CommandResult { stdout: cube_table.replace("12", "16") + cube_totals }
+    expect run_hull("ship.obj", twisted + cube_block()) == CommandResult { stdout }
   })
 }
 

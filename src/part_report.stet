@@ -5,6 +5,7 @@ import vectors { vec3 }
 import ./body { Body }
 import ./edges { FaultyEdges }
 import ./figures { figure, triple, vector_figure }
+import ./mesh { Vec }
 import ./omissions { Omission }
 import ./solid { Flaw }
 import ./survey { Surveyed }
@@ -35,6 +36,11 @@ fn edge_or_edges(count: Int) -> Str {
   if count == 1 { "edge" } else { "edges" }
 }
 
+fn describe_sheet(sheet: Vec?) -> List<Text> {
+  at = vector_figure(sheet else return [])
+  ["has a two-sided piece that's left out, at {at}. If it's a solid, export it with one side."]
+}
+
 fn describe_flaw(flaw: Flaw) -> List<Text> {
   match flaw {
     :unclosed(faults) => faults.map(describe_edges)
@@ -45,7 +51,8 @@ fn describe_flaw(flaw: Flaw) -> List<Text> {
     :inside_out_piece(near) => {
       ["has a piece that's inside out, at {vector_figure(near)}. Recalculate its normals."]
     }
-    :flat => ["is flat, and encloses nothing. Give it some thickness."]
+    :flat(sheet) =>
+      ["is flat, and encloses nothing. Give it some thickness."] + describe_sheet(sheet)
     :tangled => ["passes through itself, so that some of it is inside out."]
     :out_of_range => ["is too large or too small to measure. Check its scale and density."]
   }
@@ -60,8 +67,9 @@ fn remarks(surveyed: Surveyed) -> List<Text> {
 
   match surveyed.finding {
     :flawed(flaw) => describe_flaw(flaw)
-    :measured(_, true) => ["is inside out. It was measured as if it weren't."]
-    :measured(_, false) => []
+    :measured(_, true, sheet) =>
+      ["is inside out. It was measured as if it weren't."] + describe_sheet(sheet)
+    :measured(_, false, sheet) => describe_sheet(sheet)
   }
 }
 
@@ -73,7 +81,7 @@ fn row(surveyed: Surveyed) -> List<Text> {
 
   Surveyed { part, surface, finding } = surveyed
   start: List<Text> = [part.name, "{surface.triangle_count}"]
-  :measured(shape, _) = finding else return start + ["unknown"]
+  :measured(shape, _, _) = finding else return start + ["unknown"]
   inertia = shape.inertia * part.density
   start + [
     figure(shape.mass),

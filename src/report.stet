@@ -265,7 +265,7 @@ pub fn write(
 
   claim if succeeds {
     result.is_complete
-      == (not parts.is_empty() and parts.all(one => one.finding is :measured(_, _)))
+      == (not parts.is_empty() and parts.all(one => one.finding is :measured(_, _, _)))
   }
 
   // One open part is enough to leave the ship with no figures and no advice.

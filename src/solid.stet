@@ -14,18 +14,23 @@ import ./skin { Patch, Skin }
 import ./sums { Relief }
 import ./surfaces { Surface }
 
-// Why a mesh has no volume.
+// Why a mesh has no volume. `sheet` is as a Solid has it.
 pub type Flaw =
   | empty
   | unclosed(List<FaultyEdges>)
   | doubled_piece(at: Vec)
   | inside_out_piece(near: Vec)
-  | flat
+  | flat(sheet: Vec?)
   | tangled       // It passes through itself so far that no real solid has its figures.
   | out_of_range  // It's too large or too small for its figures to fit in a float.
 
-// Only `measure` makes one. `shape` has a density of 1, so its mass is the volume.
-pub type Solid { pub readonly shape: Body, pub readonly was_inside_out: Bool }
+// Only `measure` makes one. `shape` has a density of 1, so its mass is the volume. `sheet` is the
+// least corner of any sheets that were left out.
+pub type Solid {
+  pub readonly shape: Body,
+  pub readonly was_inside_out: Bool,
+  pub readonly sheet: Vec? = none,
+}
 
 // Inertia grows as the fifth power of size, which stays well within a float between these.
 const smallest_size = 1e-50
@@ -77,7 +82,7 @@ fn measure_triangles(
 
   was_inside_out = signed.mass < 0.0
   shape = if was_inside_out { signed.denser(-1.0) } else { signed }
-  if not (shape.mass > least_volume) { fail Flaw.flat }
+  if not (shape.mass > least_volume) { fail Flaw.flat(none) }
   if not is_possible(shape, bounds) { fail Flaw.tangled }
   Solid { shape, was_inside_out }
 }
@@ -166,13 +171,14 @@ fn measure_closed(surface: Surface, labels: [u32]) -> Solid {
   split = Split(surface.welded(), labels)
   is_sheet = sheets.find(split)
   if not is_sheet.has(true) { return measure_pieces(surface, split.labels, split, summed) }
-  if not is_sheet.has(false) { fail Flaw.flat }
+  sheet = split.least_corner(piece => is_sheet[piece])
+  if not is_sheet.has(false) { fail Flaw.flat(sheet) }
   rest = split.without(is_sheet)
   solids = Surface.of(rest.whole)
-  measure_pieces(
-    solids,
-    rest.labels,
-    rest,
-    sums.integrate(solids, bounds_in_range(solids).middle()),
-  )
+  rest_summed = sums.integrate(solids, bounds_in_range(solids).middle())
+  solid = measure_pieces(solids, rest.labels, rest, rest_summed) catch :flat(_) {
+    fail Flaw.flat(sheet)
+  }
+
+  Solid { ..solid, sheet }
 }

@@ -28,7 +28,7 @@ test "a mesh that has lost any one triangle gets no volume" {
 test "nothing, and a sheet with two sides, get no volume" {
   expect measure(surface_of([])) fails :empty
   sheet = [[vec3(0.1, 0.2, 0.3), vec3(1.7, 0.1, 0.9), vec3(0.3, 2.1, 0.7)]]
-  expect measure(surface_of(sheet + inside_out(sheet))) fails :flat
+  expect flaw_of(surface_of(sheet + inside_out(sheet))) == :flat(sheet[0][0])
 }
 
 // A flat fin with a face on each side, at a slant, and rounded to six places.
@@ -45,7 +45,7 @@ const fin = """
 fn measure_obj(file: Str) -> Solid { measure(Surface.of(obj.read(file).whole)) }
 
 test "a slanted or a twisted fin with two sides gets no volume" {
-  expect measure_obj(each(fin, fin.replace("2.577401", "3.1"))) fails :flat
+  expect measure_obj(each(fin, fin.replace("2.577401", "3.1"))) fails :flat(some(_))
 }
 
 test "a fin with two sides doesn't cost a hull its volume" {
@@ -96,22 +96,23 @@ fn has_repeats(faces: Faces) -> Bool {
   Set.of(outlines).size < faces.size
 }
 
-test "a sheet with two sides has no volume, and makes no difference to a solid" (seed: u32) {
+test "a sheet with two sides has no volume, and leaves a solid's figures alone" (seed: u32) {
   var rng = random.new(seed)
   faces = if seed % 3 == 0 { split_sheet(edit rng) } else { bent_sheet(edit rng) }
   sheet = outlines_as_obj(faces)
   hull = as_obj(each(cube(7.0, 9.0), inside_out(cube(7.0, 9.0))))
+  expected = Solid { ..measure_obj(hull), sheet: least_corner(faces) }
 
   // The fronts may repeat a face, or be back to back already. Then there may be a copy, which comes
   // first, so that's set aside.
   if has_repeats(faces) {
-    expect try_to_measure(Surface.of(obj.read(sheet).whole)) == :flawed(:flat)
-    expect try_to_measure(Surface.of(obj.read(sheet + hull).whole)) == :measured(measure_obj(hull))
+    expect try_to_measure(Surface.of(obj.read(sheet).whole)) == :flawed(:flat(expected.sheet))
+    expect try_to_measure(Surface.of(obj.read(sheet + hull).whole)) == :measured(expected)
     return
   }
 
-  expect measure_obj(sheet) fails :flat
-  expect measure_obj(sheet + hull) == measure_obj(hull)
+  expect flaw_of(through_obj(faces)) == :flat(expected.sheet)
+  expect measure_obj(sheet + hull) == expected
 }
 
 // Its rim is as sharp as a sheet's. The peak is over the middle, a side or a corner of the base.

@@ -9,8 +9,9 @@ import ./surfaces { Surface }
 
 pub type Tanks = full | empty
 
-// `shape` is the part as it's placed in the ship, at a density of 1.
-pub type Finding = measured(shape: Body, was_inside_out: Bool) | flawed(Flaw)
+// `shape` is the part as it's placed in the ship, at a density of 1. `sheet` is the least corner of
+// any sheets that were left out, in the mesh's own units.
+pub type Finding = measured(shape: Body, was_inside_out: Bool, sheet: Vec?) | flawed(Flaw)
 
 pub type Surveyed {
   pub readonly part: Part,
@@ -55,7 +56,8 @@ pub fn examine(part: Part, surface: Surface) -> Finding {
   shape = measured.shape.placed(part.scale, design.vector(part.at))
   is_in_range = shape.is_in_range()
     and Tanks.all.all(tanks => shape.denser(density_of(part, tanks)).is_in_range())
-  if is_in_range { :measured(shape, measured.was_inside_out) } else { :flawed(:out_of_range) }
+  if not is_in_range { return :flawed(:out_of_range) }
+  :measured(shape, measured.was_inside_out, measured.sheet)
 }
 
 // Returns none unless every part was measured.
@@ -72,7 +74,7 @@ pub fn ship_with_densities(parts: [Surveyed], densities: [F64]) -> Body? {
 
   var ship: Body? = none
   for index, surveyed in parts {
-    :measured(shape, _) = surveyed.finding else return none
+    :measured(shape, _, _) = surveyed.finding else return none
     added = shape.denser(densities[index])
     ship = if ship is some(so_far) { so_far.joined(added) } else { added }
   }
