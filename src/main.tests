@@ -394,6 +394,38 @@ const cube_totals = `
 
   `
 
+test "a joined export with each facet on one line is read" with scenarios {
+  second = as_text_stl(box(vec3(2.0, -1.0, -1.0), vec3(5.0, 1.0, 1.0)))
+  file = as_text_stl(cube(-1.0, 1.0)) + second.replace("\n ", "").replace("\nendfacet", " endfacet")
+  row = "hull         24         20    2000        -  (2.1, 0, 0)  (1333.33, 7713.33, 7713.33)\n"
+  scenarios.run(main, autostart: false, () => {
+    ran = run_hull("ship.stl", file)
+    expect ran.exit_code == 0 and ran.stdout.contains(row)
+  })
+}
+
+test "lines may end in a carriage return alone" with scenarios {
+  (name, file) =
+    each(("ship.obj", "# hull\n{cube_block()}"), ("ship.stl", as_text_stl(cube(-1.0, 1.0))))
+  scenarios.run(main, autostart: false, () => {
+    expect run_hull(name, file.replace("\n", "\r"))
+      == CommandResult { stdout: cube_table + cube_totals }
+  })
+}
+
+fn as_utf16(ascii: Str, is_big_endian: Bool) -> List<u8> {
+  units = [u16(0xfeff)] + ascii.bytes.map(byte => u16(byte))
+  units.flat_map(unit => copy (if is_big_endian { unit.be_bytes() } else { unit.le_bytes() })[..])
+}
+
+test "a text mesh in UTF-16 is refused as that" with scenarios {
+  (name, file) = each(("ship.obj", cube_block()), ("ship.stl", as_text_stl(cube(-1.0, 1.0))))
+  scenarios.run(main, autostart: false, () => {
+    ran = run_hull(name, as_utf16(file, each(true, false)))
+    expect ran.exit_code == 2 and ran.stdout == "" and ran.stderr.contains("UTF-16")
+  })
+}
+
 const curves = "has curved surfaces, which aren't in the figures. Export them as triangles.\n"
 
 test "objects that no part uses are named" with scenarios {
