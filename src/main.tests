@@ -426,6 +426,32 @@ test "a text mesh in UTF-16 is refused as that" with scenarios {
   })
 }
 
+// Each export has its own line endings and encoding.
+test "all of the exports in a joined OBJ file count, or it's refused" (seed: u32) with scenarios {
+  var rng = random.new(seed), file = List<u8>(), has_utf16 = false
+  count = 1 + rng.below(3)
+  for number in 0..count {
+    lines = ["", "# export\n", "vn 0 0 1\n"][rng.below(3)]
+      + as_obj(cube(2.0 * F64(number), 2.0 * F64(number) + 1.0))
+    text = lines.replace("\n", ["\n", "\r\n", "\r"][rng.below(3)])
+    if rng.below(6) == 0 {
+      file.extend(as_utf16(text, rng.below(2) == 0))
+      has_utf16 = true
+    } else {
+      file.extend(["", "\u{feff}"][rng.below(2)] + text)
+    }
+  }
+
+  scenarios.run(main, autostart: false, () => {
+    ran = run_hull("ship.obj", file)
+    if has_utf16 {
+      expect ran.exit_code == 2 and ran.stderr.contains("UTF-16")
+    } else {
+      expect ran.exit_code == 0 and ran.stdout.lines()[1].words().get(2) == "{count}"
+    }
+  })
+}
+
 const curves = "has curved surfaces, which aren't in the figures. Export them as triangles.\n"
 
 test "objects that no part uses are named" with scenarios {

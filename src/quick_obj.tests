@@ -57,6 +57,18 @@ test "it reads what the plain reader does, however the file is cut up" (seed: u3
   expect_same_as_plain(any_file(edit rng), 200 + rng.below(20_000), 1 + rng.below(3000))
 }
 
+test "both readers find the same faces, whatever each line ends in" (seed: u32) {
+  var rng = random.new(seed), mixed = List<u8>()
+  (file, rarity) = (any_file(edit rng), [1, 3, 300][rng.below(3)])
+  for line in file.split('\n') {
+    mixed.extend(line)
+    mixed.extend(if rng.below(rarity) == 0 { "\r" } else { "\n" })
+  }
+
+  expect obj.read(mixed) == obj.read(file)
+  expect_same_as_plain(mixed, 200 + rng.below(20_000), 1 + rng.below(3000))
+}
+
 test "it reads the example, cut anywhere" {
   expect_same_as_plain(example, each(1, 2, 7, 64, 9999), each(1, 5, 9999))
 }

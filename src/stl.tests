@@ -1,3 +1,4 @@
+import random
 import ./shapes { as_binary_stl, as_text_stl, cube, mesh_of }
 
 test "both forms read back what was written" (corners: List<[[i8; 3]; 3]>) {
@@ -14,6 +15,25 @@ test "text may have capitals, CR LF, a byte-order mark and several solids" {
   file = as_text_stl(cube(0.0, 1.0)) + as_text_stl(cube(2.0, 3.0))
   expect read("\u{feff}" + file.upper_ascii().replace("\n", "\r\n"))
     == mesh_of(cube(0.0, 1.0) + cube(2.0, 3.0))
+}
+
+// A name may have any word in it. The next solid may start right after it, as `cat` leaves them.
+test "every facet is read, however its words are spread over lines" (seed: u32) {
+  var rng = random.new(seed), file = "", faces = List<shapes.Face>()
+  names = ["", " hull", " vertex", " vertex 1 2 3", " facet normal", " endloop #2", " endsolid"]
+  gaps = [" ", "\t ", "\n", "\r", "\r\n", " \n\n "].first_items(1 + rng.below(6))
+  for number in 0..1 + rng.below(3) {
+    (own, name) = (cube(0.0, F64(number + 1))[rng.below(12)..], names[rng.below(names.size)])
+    file.add("solid{name}")
+    for word in as_text_stl(own).trim_prefix("solid shape").trim_suffix("shape\n").words() {
+      file.add("{gaps[rng.below(gaps.size)]}{word}")
+    }
+
+    file.add("{name}{["\n", " ", ""][rng.below(if name.is_empty() { 2 } else { 3 })]}")
+    faces.extend(own)
+  }
+
+  expect read(file) == mesh_of(faces)
 }
 
 test "a file that's cut off anywhere is refused" {
