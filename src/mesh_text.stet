@@ -6,6 +6,7 @@ import ./mesh { BuildError, Vec }
 pub data Damage { message: Text }
 
 const blank = ascii_set(" \t\r")
+pub const line_endings = ascii_set("\r\n")
 
 // The words of one line, which are read from the left.
 pub type Words { rest: [u8] }
@@ -35,10 +36,17 @@ pub fn Words.point(edit self) -> Vec {
   vec3(x, y, z)
 }
 
+// A line ends in LF, CR LF or CR.
+inline fn split_lines<E>(text: [u8], visit: fn([u8]) fails E) {
+  for stretch in text.split('\n') {
+    for line in (stretch.strip_suffix("\r") else stretch).split('\r') { visit(line) }
+  }
+}
+
 // Passes each line to `visit`, and adds the line's number to any failure.
 pub inline fn each_line(text: [u8], visit: fn(edit Words) fails Damage | BuildError) {
   var number = 0
-  for line in (text.strip_prefix("\u{feff}") else text).split('\n') {
+  split_lines(text.strip_prefix("\u{feff}") else text, line => {
     number += 1
     var words = Words(line)
     visit(edit words) catch e {
@@ -49,5 +57,5 @@ pub inline fn each_line(text: [u8], visit: fn(edit Words) fails Damage | BuildEr
 
       fail Damage { message: "line {number}: {message}" }
     }
-  }
+  })
 }

@@ -1,7 +1,7 @@
 // Reads the lines in one stretch of an OBJ file, without knowing what came before them.
 import masks
 import ./mesh { Vec }
-import ./mesh_text { Words }
+import ./mesh_text { Words, line_endings }
 import ./obj
 import ./obj_layout { Batch, Kind, Layout, group_size, lead, window_size }
 import ./point_store { Columns, Coordinate, Sheet }
@@ -188,13 +188,23 @@ simd fn skip_attributes(text: [u8]) -> Size {
   while at + window_size < text.size {
     text.prefetch(at + 1024)
     block = text[at + lead..at + lead + 66]
-    stops =
-      masks.bitmask_x64(k => (block[k] == '\n') & ((block[k + 1] != 'v') | (block[k + 2] <= ' ')))
+    stops = masks.bitmask_x64(k => {
+      ends_line = (block[k] == '\n') | ((block[k] == '\r') & (block[k + 1] != '\n'))
+      ends_line & ((block[k + 1] != 'v') | (block[k + 2] <= ' '))
+    })
+
     if stops != 0 { return at + masks.first_set_bit(stops) + 1 }
     at += 64
   }
 
   at
+}
+
+// Returns the first line without its last byte, and whether that's an LF and not a CR alone.
+inline fn first_line(text: [u8]) -> ([u8], Bool) {
+  end = text.find_in_or_end(line_endings)
+  size = end + Int(text[end..].starts_with("\r\n"))
+  (text[..size], text[size] == '\n')
 }
 
 // `text` is whole lines with their LFs. It has `lead` spare bytes before them, and enough after
@@ -211,8 +221,8 @@ pub fn Reader.add_lines(edit self, text: [u8]) {
 
     edit layout = layouts[obj_layout.hash(window) / 4]
     if second != ' ' or not layout.fits(window) {
-      line = rest[lead..].cut('\n').0
-      layout = Layout.of(line) else {
+      (line, ends_in_feed) = first_line(rest[lead..])
+      layout = (if ends_in_feed { Layout.of(line) } else { none }) else {
         @add_line(line)
         at += line.size + 1
         continue
