@@ -26,6 +26,8 @@
 ## Other rules that a user would notice
 - A ship is a folder with a ship.json, and meshes in STL or OBJ.
 - In a text mesh, a line ends in a line feed, a carriage return, or the two together.
+- A text mesh that starts with UTF-16's byte-order mark is refused, and so is an OBJ file with a line that
+  does, as when exports are joined. UTF-8's mark is skipped in the same places.
 - In an OBJ file, a backslash at the end of a vertex's or a face's line continues it. Elsewhere it's text.
 - A ship flies straight if ten seconds at full power, from rest, turn it by at most 1°, and its push is
   within 1° of its nose.

@@ -36,6 +36,15 @@ pub fn Words.point(edit self) -> Vec {
   vec3(x, y, z)
 }
 
+// Takes a file or a line, since joined exports each start with their own byte-order mark.
+pub inline fn without_mark(text: [u8]) -> [u8] {
+  if text is [0xff, 0xfe, ..] | [0xfe, 0xff, ..] {
+    fail Damage { message: "it's in UTF-16. Save it as UTF-8" }
+  }
+
+  text.strip_prefix("\u{feff}") else text
+}
+
 // A line ends in LF, CR LF or CR.
 inline fn split_lines<E>(text: [u8], visit: fn([u8]) fails E) {
   for stretch in text.split('\n') {
@@ -46,10 +55,12 @@ inline fn split_lines<E>(text: [u8], visit: fn([u8]) fails E) {
 // Passes each line to `visit`, and adds the line's number to any failure.
 pub inline fn each_line(text: [u8], visit: fn(edit Words) fails Damage | BuildError) {
   var number = 0
-  split_lines(text.strip_prefix("\u{feff}") else text, line => {
+  split_lines(text, line => {
     number += 1
-    var words = Words(line)
-    visit(edit words) catch e {
+    {
+      var words = Words(without_mark(line))
+      visit(edit words)
+    } catch e {
       message: Str = match e {
         Damage(damage) => damage.message
         BuildError(error) => error.message

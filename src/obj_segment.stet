@@ -1,7 +1,7 @@
 // Reads the lines in one stretch of an OBJ file, without knowing what came before them.
 import masks
 import ./mesh { Vec }
-import ./mesh_text { Words, line_endings }
+import ./mesh_text { Words, line_endings, without_mark }
 import ./obj
 import ./obj_layout { Batch, Kind, Layout, group_size, lead, window_size }
 import ./point_store { Columns, Coordinate, Sheet }
@@ -104,7 +104,8 @@ fn Reader.start_passage(edit self, take heading: Heading) {
 }
 
 // Reads any line, a word at a time.
-fn Reader.add_line(edit self, line: [u8]) {
+fn Reader.add_line(edit self, marked: [u8]) {
+  line = without_mark(marked) catch _ { fail Unusual {} }
   if obj.is_wrapped(line) { fail Unusual {} }
   var words = Words(line)
   match words.next() {

@@ -43,13 +43,7 @@ pub fn read_segment<E>(
     }
 
     lines = buffer[lead..][..held - added.size + ending + 1]
-    has_mark = at == held and lines.starts_with("\u{feff}")
-    skipped = if replace(edit is_mid_line, false) {
-      lines.find_or_end('\n') + 1
-    } else {
-      3 * Int(has_mark)
-    }
-
+    skipped = if replace(edit is_mid_line, false) { lines.find_or_end('\n') + 1 } else { 0 }
     used = lines.size
     reader.add_lines(buffer[skipped..used + window_size])
     if is_done { return reader.finish() }

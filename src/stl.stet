@@ -2,7 +2,7 @@
 // corners says which side is out.
 import vectors { vec3 }
 import ./mesh { Builder, Mesh, Vec }
-import ./mesh_text { Damage, each_line }
+import ./mesh_text { Damage, each_line, without_mark }
 
 const count_at = 80
 pub const header_size = 84
@@ -82,7 +82,7 @@ fn is_framing(keyword: [u8]) -> Bool {
 // A binary file may begin with "solid" too, but it has a zero byte in its count or its first
 // record.
 fn is_text(file: [u8]) -> Bool {
-  start = (file.strip_prefix("\u{feff}") else file).trim_start()
+  start = without_mark(file).trim_start()
   start.first_items(5).equals_no_case_ascii("solid")
     and not file.first_items(header_size + record_size).has(0)
 }
@@ -96,5 +96,10 @@ pub fn binary_count(start: [u8], file_size: Size) -> Size? {
 }
 
 pub fn read(file: [u8]) -> Mesh {
-  if is_text(file) { read_text(file) } else { read_binary(file) }
+  // A binary file's header may start like a byte-order mark.
+  if binary_count(file, file.size) is none and is_text(file) {
+    read_text(file)
+  } else {
+    read_binary(file)
+  }
 }

@@ -36,6 +36,12 @@ test "every facet is read, however its words are spread over lines" (seed: u32) 
   expect read(file) == mesh_of(faces)
 }
 
+test "a binary file may start like UTF-16" {
+  var file = as_binary_stl(cube(0.0, 1.0))
+  (file[0], file[1]) = each((0xff, 0xfe), (0xfe, 0xff))
+  expect read(file) == mesh_of(cube(0.0, 1.0))
+}
+
 test "a file that's cut off anywhere is refused" {
   faces = cube(0.0, 1.0)[..2]
   binary = as_binary_stl(faces)
