@@ -28,6 +28,8 @@
 - In a text mesh, a line ends in a line feed, a carriage return, or the two together.
 - A text mesh that starts with UTF-16's byte-order mark is refused, and so is an OBJ file with a line that
   does, as when exports are joined. UTF-8's mark is skipped in the same places.
+- In a text STL file, a facet's words may be spread over lines in any way. A solid's name, or any other
+  text after a keyword and its numbers, runs to the end of its line, or to a facet that starts there.
 - In an OBJ file, a backslash at the end of a vertex's or a face's line continues it. Elsewhere it's text.
 - A ship flies straight if ten seconds at full power, from rest, turn it by at most 1°, and its push is
   within 1° of its nose.

@@ -5,15 +5,15 @@ import ./mesh { BuildError, Vec }
 // What's wrong with a mesh file.
 pub data Damage { message: Text }
 
-const blank = ascii_set(" \t\r")
+const blank = ascii_set(" \t\r\n")
 pub const line_endings = ascii_set("\r\n")
 
-// The words of one line, which are read from the left.
-pub type Words { rest: [u8] }
+// The words of some text, which are read from the left.
+pub type Words { pub readonly rest: [u8] }
 
-pub fn Words.new(line: [u8]) -> Words { Words { rest: line } }
+pub fn Words.new(text: [u8]) -> Words { Words { rest: text } }
 
-// Returns the next word, which is empty at the end of the line.
+// Returns the next word, which is empty at the end of the text.
 pub inline fn Words.next(edit self) -> [u8] {
   from_word = @rest[@rest.skip(0, blank)..]
   end = from_word.find_in_or_end(blank)
@@ -21,7 +21,16 @@ pub inline fn Words.next(edit self) -> [u8] {
   from_word[..end]
 }
 
-// Returns the rest of the line, which may be a name with spaces in it.
+// True if a line ends before the next word.
+pub inline fn Words.is_at_line_end(self) -> Bool {
+  for byte in @rest {
+    if byte != ' ' and byte != '\t' { return line_endings.has(byte) }
+  }
+
+  false
+}
+
+// Returns the rest of the text, which may be a name with spaces in it.
 pub fn Words.remainder(self) -> [u8] { @rest.trim() }
 
 fn Words.number(edit self) -> F64 {
@@ -50,6 +59,13 @@ inline fn split_lines<E>(text: [u8], visit: fn([u8]) fails E) {
   for stretch in text.split('\n') {
     for line in (stretch.strip_suffix("\r") else stretch).split('\r') { visit(line) }
   }
+}
+
+// The number of the last line of a file's start.
+pub fn line_number(start: [u8]) -> Int {
+  var number = 0
+  split_lines(start, _ => number += 1)
+  number
 }
 
 // Passes each line to `visit`, and adds the line's number to any failure.

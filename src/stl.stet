@@ -2,7 +2,7 @@
 // corners says which side is out.
 import vectors { vec3 }
 import ./mesh { Builder, Mesh, Vec }
-import ./mesh_text { Damage, each_line, without_mark }
+import ./mesh_text { Damage, Words, line_number, without_mark }
 
 const count_at = 80
 pub const header_size = 84
@@ -49,34 +49,104 @@ fn read_binary(file: [u8]) -> Mesh {
   builder.finish()
 }
 
-fn read_text(file: [u8]) -> Mesh {
-  var builder = Builder(), corners = List<Vec>(), has_ended = false
-  each_line(file, (edit words) => {
-    keyword = words.next()
-    if keyword.is_empty() { return }
-    has_ended = keyword.equals_no_case_ascii("endsolid")
-    if keyword.equals_no_case_ascii("vertex") {
-      corners.push(words.point())
-    } else if keyword.equals_no_case_ascii("endloop") {
-      [a, b, c] = corners else fail Damage { message: "a facet needs three vertices" }
-      builder.add_triangle([a, b, c])
-      corners.clear()
-    } else if not corners.is_empty() {
-      fail Damage { message: "expected vertex or endloop" }
-    } else if not has_ended and not is_framing(keyword) {
-      fail Damage { message: "this isn't a line of STL" }
-    }
-  })
+type Keyword = vertex | endloop | normal | solid | endsolid | framing
 
-  if not has_ended {
+const keywords: List<(Text, Keyword)> = [
+  ("vertex", :vertex),
+  ("facet", :framing),
+  ("normal", :normal),
+  ("outer", :framing),
+  ("loop", :framing),
+  ("endloop", :endloop),
+  ("endfacet", :framing),
+  ("solid", :solid),
+  ("endsolid", :endsolid),
+]
+
+inline fn keyword_in(word: [u8]) -> Keyword? {
+  if not word[0].is_letter() { return none }
+  first = word[0].lower_ascii()
+  keywords.first_where(((name, _)) => name[0] == first and word.equals_no_case_ascii(name))?.1
+}
+
+// A name, or any other word that isn't STL, starts a note. That's skipped to the end of its line,
+// unless a facet's vertices come first. `normal_left` counts the numbers that a normal still needs.
+type TextReader {
+  builder: Builder,
+  corners: List<Vec> = [],
+  normal_left: Int = 0,
+  is_in_note: Bool = false,
+  has_ended: Bool = false,
+}
+
+// A note may have keywords in it, so this also goes by the word before.
+fn ends_note(keyword: Keyword?, previous: [u8]) -> Bool {
+  (keyword == :vertex and previous.equals_no_case_ascii("loop"))
+    or (keyword == :endloop and previous.to_float() is not none)
+}
+
+// Takes the keyword's numbers from `words`.
+inline fn TextReader.obey(edit self, keyword: Keyword, edit words: Words) {
+  @has_ended = keyword is :endsolid
+  @is_in_note = keyword is :solid | :endsolid
+  if keyword is :vertex {
+    corner = words.point()
+    @builder.prefetch(corner)
+    @corners.push(corner)
+  } else if keyword is :endloop {
+    [a, b, c] = @corners else fail Damage { message: "a facet needs three vertices" }
+    @builder.add_triangle([a, b, c]) catch e { fail Damage { message: e.message } }
+    @corners.clear()
+  } else if not @corners.is_empty() {
+    fail Damage { message: "expected vertex or endloop" }
+  }
+}
+
+// Takes a word that isn't a keyword.
+inline fn TextReader.skip(edit self, starts_line: Bool) {
+  if @normal_left > 0 {
+    @normal_left -= 1
+  } else if not starts_line {
+    @is_in_note = true
+  } else if @corners.is_empty() {
+    fail Damage { message: "this isn't a line of STL" }
+  } else {
+    fail Damage { message: "expected vertex or endloop" }
+  }
+}
+
+const bytes_per_point = 256  // A text file seldom has fewer.
+
+// A facet's words may be spread over lines in any way.
+fn read_text(file: [u8]) -> Mesh {
+  var reader = TextReader { builder: Builder(file.size / bytes_per_point) }
+  var words = Words(without_mark(file)), word: [u8] = []
+  loop {
+    (previous, starts_line) = (word, word.is_empty() or words.is_at_line_end())
+    word = words.next()
+    if word.is_empty() { break }
+    (keyword, end) = (keyword_in(word), file.size - words.rest.size)
+    if starts_line or (reader.is_in_note and ends_note(keyword, previous)) {
+      reader.is_in_note = false
+    }
+
+    {
+      if keyword is some(known) {
+        if not reader.is_in_note { reader.obey(known, edit words) }
+        reader.normal_left = if known is :normal { 3 } else { 0 }
+      } else {
+        reader.skip(starts_line)
+      }
+    } catch e {
+      fail Damage { message: "line {line_number(file[..end])}: {e.message}" }
+    }
+  }
+
+  if not reader.has_ended {
     fail Damage { message: "it's cut off before its endsolid line" }
   }
 
-  builder.finish()
-}
-
-fn is_framing(keyword: [u8]) -> Bool {
-  ["facet", "outer", "endfacet", "solid"].any(known => keyword.equals_no_case_ascii(known))
+  (take reader.builder).finish()
 }
 
 // A binary file may begin with "solid" too, but it has a zero byte in its count or its first

@@ -36,6 +36,16 @@ test "every facet is read, however its words are spread over lines" (seed: u32) 
   expect read(file) == mesh_of(faces)
 }
 
+test "a normal may be anything, and a line may end in a note" {
+  (from, to) = each(
+    ("normal 0 0 0", "normal nan\n-1.#IND\nnan"),
+    (" normal 0 0 0", ""),
+    ("\n", " 255 # a vertex of the facet\n"),
+  )
+
+  expect read(as_text_stl(cube(0.0, 1.0)).replace(from, to)) == mesh_of(cube(0.0, 1.0))
+}
+
 test "a binary file may start like UTF-16" {
   var file = as_binary_stl(cube(0.0, 1.0))
   (file[0], file[1]) = each((0xff, 0xfe), (0xfe, 0xff))
@@ -70,6 +80,14 @@ test "damage is described" {
 
   expect read("solid\nvertex 1 2 3\nendsolid\n") fails Damage {
     message: "line 3: expected vertex or endloop",
+  }
+
+  expect read("solid\r\n\rvertex 1 2\nendloop") fails Damage {
+    message: "line 3: a vertex needs three finite numbers",
+  }
+
+  expect read("solid a vertex 0 0 0 vertex 1 0 0 vertex 0 1 0 endloop\nendsolid") fails Damage {
+    message: "line 1: a facet needs three vertices",
   }
 
   expect read("solid\nv 1 2 3\n") fails Damage { message: "line 2: this isn't a line of STL" }
