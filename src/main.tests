@@ -473,6 +473,22 @@ test "so are faces with no name, a group with two words, and curved surfaces" wi
   })
 }
 
+test "side thrusters that are a hair forward don't fire at full power" with scenarios {
+  all_three = `
+    {"name": "main", "at": [0, 0, 3], "thrust": 1000},
+    {"name": "left", "at": [1, 0, -1], "thrust": 100, "pushes": [-1, 0, -4.37e-08]},
+    {"name": "up", "at": [0, -1, -1], "thrust": 100, "pushes": [0, 1, -0.001]}
+    `
+  scenarios.run(main, autostart: false, () => {
+    write_file(
+      "ship/ship.json",
+      ship_json(`{"name": "hull", "mesh": "ship.obj", "density": 100}`, all_three),
+    )
+    write_file("ship/ship.obj", cube_block())
+    expect run_command("ship") == CommandResult { stdout: cube_table + cube_totals }
+  })
+}
+
 // Some faces of an OBJ file, with the names that they come under.
 data Stretch { object: Text, group: Text }
 
