@@ -958,6 +958,40 @@ test "a drain on a part that isn't a tank is refused" with scenarios {
   })
 }
 
+fn as_list(vector: Vec) -> Text { "[{vector.x}, {vector.y}, {vector.z}]" }
+
+// The ship is balanced but for the thruster, which is aimed some degrees forward of sideways.
+test "an engine pushes forward just if it's over 0.1° from sideways" (seed: u32) with scenarios {
+  var rng = random.new(seed)
+  nose = vec3(rng.float() - 0.5, rng.float() - 0.5, 0.1 + rng.float()).normalize_or_zero()
+  across = nose.unit_perpendicular() else panic("the nose has a length")
+  (around, degrees) =
+    (7.0 * rng.float(), [-5.0, 0.0, 2.5e-6, 0.0999, 0.1, 0.1001, 5.0][rng.below(7)])
+  side = across * around.cos() + nose.cross(across) * around.sin()
+  pushes = (side + nose * degrees.to_radians().tan()) * [1.0, 1e-200, 1e200][rng.below(3)]
+  thruster =
+    "\{\"name\": \"side\", \"at\": {as_list(nose)}, \"thrust\": 1e6, \"pushes\": {as_list(pushes)}}"
+  centered = `{"name": "main", "at": [0, 0, 0], "thrust": 1000}`
+  is_forward = degrees > 0.1
+  scenarios.run(main, autostart: false, () => {
+    write_tanker([], "")
+    part_list = "{hull_part(0.0)}, {tank_part("tank", 100, 800, "0, 0, 0")}"
+    write_file(
+      "ship/ship.json",
+      ship_json(part_list, "{centered}, {thruster}").replace("[0, 0, -1]", as_list(nose)),
+    )
+    report = run_command("ship --burn").stdout
+    expect report.contains("SPINS") == is_forward and report.contains(" 1000 N") != is_forward
+    expect report.contains("holds steady all the way") != is_forward
+
+    write_file(
+      "ship/ship.json",
+      ship_json(part_list, thruster).replace("[0, 0, -1]", as_list(nose)),
+    )
+    expect run_command("ship").stderr.contains("no engine pushes the ship forward") != is_forward
+  })
+}
+
 fn run_csv(part_list: [Text], engine_list: Str) -> CommandResult {
   var ran = CommandResult {}
   scenarios.run(main, autostart: false, () => {
