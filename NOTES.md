@@ -97,7 +97,9 @@
 - The CSV has engines' names exactly, even `fuel`. A carriage return counts as a line break, and a name
   that starts with a byte-order mark is quoted too. Only on a terminal are control characters, other
   than line feeds, replaced as in the report.
-- "Full power" fires every engine that pushes forward at all. The others only fire in suggested throttles.
+- An engine pushes forward if it's aimed more than 0.1° forward of sideways. "Full power" fires just those,
+  and a ship with none is refused. The others only fire in suggested throttles and a burn's rows. What
+  they add to the push counts there, so those can keep over 100% of the thrust, but get no more spin for it.
 - The allowed spin shrinks with the thrust, so turning all the engines down is never offered as a cure.
 - Throttles keep as much thrust as they can, and at least 1%, but give up to 5% of that to leave almost
   no spin. If none fly straight, ones that stop the spin and slide at most 45° are offered, and say so.

@@ -55,9 +55,13 @@ pub fn Design.force_of(self, engine: Engine) -> Vec {
   unit_vector(engine.pushes else @forward) * engine.thrust
 }
 
-// Main engines push forward, by more than a rounding error. The others are for steering or braking.
+// The sine of 0.1°, and a hair more, so that rounding can't tip an engine that's at just that.
+const least_forward = (0.1).to_radians().sin() + 1e-12
+
+// Main engines are aimed over 0.1° forward of sideways. The others are for steering or braking.
 pub fn is_main_engine(force: Vec, nose: Vec) -> Bool {
-  force.dot(nose) > 1e-9 * force.max_abs_component()
+  shrunk = force / force.max_abs_component()
+  shrunk.dot(nose) > least_forward * shrunk.length()
 }
 
 fn check_names(kind: Str, names: [Text]) {

@@ -94,10 +94,11 @@ pub fn Craft.thrust_share(self, motion: Motion) -> F64 { motion.force.dot(@nose)
 // The angle between the nose and the way that the ship is pushed.
 pub fn Craft.slide(self, motion: Motion) -> F64 { space.angle_between(@nose, motion.force) }
 
-// The limit shrinks with the thrust, or any ship could pass by turning its engines nearly off.
+// The limit shrinks with the thrust, or any ship could pass by turning its engines nearly off. It
+// doesn't grow when side thrusters add to the full thrust.
 pub fn Craft.is_steady(self, motion: Motion) -> Bool {
   share = @thrust_share(motion)
-  share > 0.0 and motion.spin.length() <= max_spin * share
+  share > 0.0 and motion.spin.length() <= max_spin * min(share, 1.0)
 }
 
 pub fn Craft.spins(self) -> Bool { not @is_steady(@motion(@full_power())) }

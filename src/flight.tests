@@ -42,6 +42,13 @@ test "engines for steering and braking are off at full power" {
   expect craft_with([rear_engine(0.0, 0.0)] + others).full_power() == [full_throttle, 0, 0]
 }
 
+test "side thrusters that add to the thrust don't raise the limit on spin" {
+  pair = [1e6, -1e6].map(x => Thruster { at: vec3(0.0, 0.0, 0.0), force: vec3(x, 0.0, 1500.0) })
+  craft = craft_with([rear_engine(0.000175, 0.0)] + pair)
+  motion = craft.motion([full_throttle; 3])
+  expect craft.thrust_share(motion) == 1.3 and not craft.is_steady(motion)
+}
+
 test "figures that overflow or underflow are refused" {
   craft = craft_with([rear_engine(0.0, 0.0)])
   engine =
