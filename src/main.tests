@@ -623,6 +623,51 @@ test "an inside-out bar on a frame with concave faces is refused" with scenarios
   })
 }
 
+// It's 10 m wide and 0.1 m thick, and its notch is raised by 0.05 m.
+const bent_dart = `
+  v 0 0 0.05; v 5 -4 0; v 0 4 0; v -5 -4 0; v 0 0 0.15; v 5 -4 0.1; v 0 4 0.1; v -5 -4 0.1
+  f 2 1 4 3; f 6 7 8 5; f 1 2 6 5; f 2 3 7 6; f 3 4 8 7; f 4 1 5 8
+  `
+
+// A slab with a tower on one corner. The top of the cavity under that is level with the slab's.
+const cavity_under_tower = `
+  v 4 -4 0; v 4 0 0; v 0 0 0; v 0 4 0; v -4 4 0; v -4 -4 0; v -4 -4 -2; v -4 4 -2; v 4 4 -2
+  v 4 -4 -2; v 0 0 2; v 4 0 2; v 4 4 2; v 0 4 2
+  v 1 1 -1; v 3 1 -1; v 3 3 -1; v 1 3 -1; v 1 1 0; v 3 1 0; v 3 3 0; v 1 3 0
+  f 1 2 3 4 5 6; f 7 8 9 10; f 11 12 13 14; f 7 10 1 6; f 8 7 6 5; f 2 1 10 9 13 12
+  f 4 14 13 9 8 5; f 3 2 12 11; f 4 3 11 14
+  f 15 16 17 18; f 19 22 21 20; f 15 19 20 16; f 17 21 22 18; f 16 20 21 17; f 15 18 22 19
+  `
+
+// Two closed halves, with four corners of the cavity on the seam between them.
+const cavity_on_seam = `
+  v -2 -2 -4; v -2 2 -4; v 0 2 -4; v 0 -2 -4; v -2 -2 4; v 0 -2 4; v 0 2 4; v -2 2 4
+  v 2 2 -4; v 2 -2 -4; v 2 -2 4; v 2 2 4; v 0 1 0; v 1 0 0; v 0 0 1; v 0 0 -1; v -1 0 0; v 0 -1 0
+  f 1 2 3 4; f 5 6 7 8; f 1 4 6 5; f 2 8 7 3; f 1 5 8 2; f 4 3 7 6
+  f 4 3 9 10; f 6 11 12 7; f 4 10 11 6; f 3 7 12 9; f 4 6 7 3; f 10 9 12 11
+  f 13 14 15; f 14 13 16; f 17 13 15; f 13 17 16; f 18 17 15; f 17 18 16; f 14 18 15; f 18 14 16
+  `
+
+fn expect_measured(model: Str, row: Str) {
+  ran = run_hull("ship.obj", unfolded(model))
+  expect ran.exit_code == 0 and ran.stdout.contains("{row}\n\nWhole ship")
+}
+
+test "a dart that's slightly bent is measured" with scenarios {
+  row = "12          2     200        -  (0, 0, 0.0667)  (533.53, 833.53, 1366.67)"
+  scenarios.run(main, autostart: false, () => expect_measured(bent_dart, row))
+}
+
+test "a cavity that's level with a concave face is subtracted" with scenarios {
+  row = "36        156   15600        -  (0.359, 0.359, -0.6026)  (97126, 97126, 163179)"
+  scenarios.run(main, autostart: false, () => expect_measured(cavity_under_tower, row))
+}
+
+test "so is a cavity on the seam between two halves" with scenarios {
+  row = "32    126.667  12666.7        -  (0, 0, 0)  (85306.7, 85306.7, 34106.7)"
+  scenarios.run(main, autostart: false, () => expect_measured(cavity_on_seam, row))
+}
+
 test "a twisted fin with two sides on a corner is left out" with scenarios {
   twisted = "v 1 1 1\nv 3 1 1\nv 3 {each(0.75, 1.25)} 3\nv 1 1 3\nf 1 2 3 4\nf 4 3 2 1\n"
   stdout = "{cube_table.replace("12", "16")}\n\"hull\" {sheet_remark("(1, 1, 1)")}\n{cube_totals}"
