@@ -343,6 +343,122 @@ test "a piece on an edge with 1% of the area is refused just if it's inside out"
   expect measure(through_obj(spoiled.outlines)) fails :inside_out_piece(_)
 }
 
+fn longest_side(drawing: Drawing) -> F64 {
+  through_obj(drawing.outlines).bounds()?.longest_side() else panic("it has faces")
+}
+
+// Bends a plate smoothly, or lifts each place on it by its own amount, by up to `most`.
+fn bent(one: Drawing, most: F64, edit rng: Rng) -> Drawing {
+  (rate, start) = ([0.3, 1.0, 1000.0][rng.below(3)], 7.0 * rng.float())
+  one.moved(p => p + vec3(0.0, 0.0, most * (rate * (p.x + 0.7 * p.y) + start).sin().abs()))
+}
+
+fn is_concave(outline: [Vec]) -> Bool {
+  turns = List.filled_by(outline.size, at => {
+    (a, b, c) = (outline[at], outline[(at + 1) % outline.size], outline[(at + 2) % outline.size])
+    (b - a).cross(c - b).z / ((b - a).length() * (c - b).length())
+  })
+
+  turns.any(turn => turn > 0.02) and turns.any(turn => turn < -0.02)
+}
+
+// A plate may be far thinner than its bend. The block is apart from it, or shares an edge.
+test "a concave plate that's bent by under 1% is refused just if it's inside out" (seed: u32) {
+  var rng = random.new(seed)
+  height = [0.002, 0.02, 0.1][rng.below(3)]
+  flat = plate(height, edit rng)
+  if not is_concave(flat.outlines[0]) { return }
+
+  // Turning a plate can take nearly half off its longest side.
+  is_turned = rng.below(2) == 0
+  most = longest_side(flat) * [0.001, 0.005, 0.01][rng.below(3)] * if is_turned { 0.5 } else { 1.0 }
+  one = bent(flat, most, edit rng)
+  other = if rng.below(2) == 0 {
+    block(vec3(-9.0, 0.0, 0.0), vec3(-6.0, 3.0, 3.0), edit rng)
+  } else {
+    tip = least_corner(one.outlines)
+    top = one.outlines[1].min_by(mesh.rank) else panic("it has corners")
+    block(tip - vec3(3.0, 3.0, 0.0), top, edit rng)
+  }
+
+  (drawing, is_sound) =
+    each((one, true), (one.beside(other), true), (one.inside_out().beside(other), false))
+  faces = if is_turned { drawing.slanted(edit rng).rounded(6).outlines } else { drawing.outlines }
+  if not is_sound {
+    expect measure(through_obj(faces)) fails :inside_out_piece(_)
+    return
+  }
+
+  // The top is the bottom moved up, so the volume is known, unless the fans' own figures are given.
+  Solid { shape, was_inside_out, .. } = measure(through_obj(faces))
+  volumes = [volume_of(as_faces(drawing.skin)), volume_of(faces)]
+  expect not was_inside_out and volumes.any(volume => (shape.mass / volume).is_near(1.0, 0.01))
+}
+
+// A cube from -2 to 2, made of up to eight closed blocks.
+fn blocks_around_origin(edit rng: Rng) -> Drawing {
+  choices: List<List<(F64, F64)>> = [[(-2.0, 2.0)], [(-2.0, 0.0), (0.0, 2.0)]]
+  (xs, ys, zs) = (choices[rng.below(2)], choices[rng.below(2)], choices[rng.below(2)])
+  var whole = Drawing { outlines: [], skin: [] }
+  for x in xs {
+    for y in ys {
+      for z in zs {
+        whole = whole.beside(block(vec3(x.0, y.0, z.0), vec3(x.1, y.1, z.1), edit rng))
+      }
+    }
+  }
+
+  whole
+}
+
+// The same cube in one piece, with a skirt on two sides. The skirt's top is an L, at z = 0.
+fn skirted_cube(edit rng: Rng) -> Drawing {
+  var corners = List<Vec>()
+  for (low, z) in [(-6.0, -2.0), (-6.0, 0.0), (-2.0, 0.0), (-2.0, 2.0)] {
+    corners.extend([vec3(low, low, z), vec3(2.0, low, z), vec3(2.0, 2.0, z), vec3(low, 2.0, z)])
+  }
+
+  faces: List<List<Int>> = [
+    [4, 5, 9, 8, 11, 7],
+    [3, 2, 1, 0],
+    [12, 13, 14, 15],
+    [0, 1, 5, 4],
+    [3, 0, 4, 7],
+    [9, 5, 1, 2, 14, 13],
+    [11, 15, 14, 2, 3, 7],
+    [8, 9, 13, 12],
+    [11, 8, 12, 15],
+  ]
+  outlines = faces.map(face => starting_at(face.map(at => corners[at]), rng.below(face.size)))
+  Drawing { outlines, skin: triangles_of(outlines) }
+}
+
+// A box or an octahedron, whose corners are often on the planes through the origin.
+fn any_cavity(edit rng: Rng, reach: F64) -> Drawing {
+  if rng.below(2) == 0 {
+    low = vec3(-F64(rng.below(2)), -F64(rng.below(2)), -1.0)
+    return block(low, vec3(reach, 1.0, F64(rng.below(2))), edit rng).inside_out()
+  }
+
+  skin = inside_out(moved(ball(2, 4, () => 1.0), p => p.map(F64.round)))
+  stretched = moved(skin, p => if p.x > 0.0 { p * reach } else { p })
+  Drawing { outlines: as_faces(stretched), skin: stretched }
+}
+
+test "a cavity is refused just if it leaves the hull, whatever it lines up with" (seed: u32) {
+  var rng = random.new(seed)
+  hull = if rng.below(2) == 0 { blocks_around_origin(edit rng) } else { skirted_cube(edit rng) }
+  reach = each(1.0, 1.99, 2.01)
+  exact = hull.beside(any_cavity(edit rng, reach))
+  faces =
+    in_any_order(exact.slanted(edit rng).rounded([3, 4, 6, 14][rng.below(4)]).outlines, edit rng)
+  if reach > 2.0 {
+    expect measure(through_obj(faces)) fails :inside_out_piece(_)
+  } else {
+    expect measure(through_obj(faces)).shape.mass.is_near(volume_of(exact.outlines), 0.1)
+  }
+}
+
 fn cube_faces(low: F64, high: F64) -> Faces {
   box_outlines(vec3(low, low, low), vec3(high, high, high))
 }
