@@ -63,6 +63,9 @@
   by 0.2 m gets 0.53, 0.8 or 1.07 m³, by which corners are listed first.
 - A concave face isn't taken for a fold if it's flat to within 1% of the part's longest side. One
   that's warped by more can be, and the part is then refused as inside out.
+- If such faces, split from their first corners, would fold or make no solid, the part's figures come from
+  triangles that stay inside them. Otherwise the first corners decide, as for any warped face: a dart of
+  2 m³ that's bent by 0.5% gets 2 or 2.67 m³.
 - A part gets no volume if it has a closed set of faces that are each there twice or more, with the same
   corners and facing the same way. Only faulty edges come before that as the reason. The place is the
   least corner of any such set, in the mesh's own units.

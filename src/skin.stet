@@ -21,16 +21,20 @@ const least_notch = 0.01
 const least_overhang = 1e-4
 
 // The tiles of the face that runs from `start` up to `end`.
-pub data Patch { start: Place, end: Place, tiles: List<Triangle> }
+pub data Patch { start: Place, end: Place, tiles: List<Triangle>, is_flat: Bool }
 
-// The corners of a face in order, by their numbers and their places.
-type Outline { points: List<u32> = [], corners: List<Vec> = [] }
+// A face's corners in order, by their numbers and their places. It ends before `end`.
+type Outline {
+  points: List<u32> = [],
+  corners: List<Vec> = [],
+  end: Place = Place { strip: 0, index: 0 },
+}
 
-// Takes a triangle of the face, and returns the place after the face.
-inline fn Outline.load(edit self, surface: Surface, member: Place) -> Place {
+// Takes any triangle of the face.
+inline fn Outline.load(edit self, surface: Surface, member: Place) {
   @points.clear()
   @corners.clear()
-  surface.each_in_face(member, (strip, index) => {
+  @end = surface.each_in_face(member, (strip, index) => {
     triangle = strip.triangle(index)
     corners = surface.corners(triangle)
     first_new = if @corners.last() == corners[1] { 2 } else { 0 }
@@ -61,24 +65,25 @@ fn needs_tiles(outline: [Vec], size: F64) -> Bool {
 }
 
 // Returns none for a face that has to stay a fan.
-fn Outline.tiles(self, size: F64) -> List<Triangle>? {
+fn Outline.patch(self, start: Place, size: F64) -> Patch? {
   warp = tiling.warp_of(@corners)
   if warp > most_warp * size { return none }
-  var tiles = try tiling.tiles_of(@corners, is_flat: warp <= least_warp * size)
+  is_flat = warp <= least_warp * size
+  var tiles = try tiling.tiles_of(@corners, is_flat)
   tiles.retain(([a, b, c]) => not mesh.is_collapsed(@corners[a], @corners[b], @corners[c]))
   if tiles.is_empty() { return none }
-  tiles.map(([a, b, c]) => [@points[a], @points[b], @points[c]])
+  numbered = tiles.map(([a, b, c]) => [@points[a], @points[b], @points[c]])
+  Patch { start, end: @end, tiles: numbered, is_flat }
 }
 
 // Returns a patch for each concave face that needs one, in order. `size` is the longest side.
 pub simd fn concave_patches(surface: Surface, relief: Relief, size: F64) -> List<Patch> {
-  var patches = List<Patch>(), outline = Outline {}, end = Place { strip: 0, index: 0 }
+  var patches = List<Patch>(), outline = Outline {}
   pieces.each_doubtful(surface, relief, place => {
-    if place < end { return }
-    end = outline.load(surface, place)
+    if place < outline.end { return }
+    outline.load(surface, place)
     if not needs_tiles(outline.corners, size) { return }
-    tiles = outline.tiles(size) else return
-    patches.push(Patch { start: surface.face_start(place), end, tiles })
+    if outline.patch(surface.face_start(place), size) is some(patch) { patches.push(patch) }
   })
 
   patches

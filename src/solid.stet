@@ -87,23 +87,53 @@ fn measure_triangles(
   Solid { shape, was_inside_out }
 }
 
-// `labels` and `split` are as `measure_pieces` has them.
-fn measure_skin(surface: Surface, labels: [u32], split: Split?, patches: [Patch]) -> Solid {
-  claim never fails :unclosed(_)
-  claim if succeeds { result.shape.mass > 0.0 }
+type Outcome = measured(Solid) | flawed(Flaw)
 
+// True of all that can become of a closed surface.
+spec fn Outcome.is_for_closed(self) -> Bool {
+  match self {
+    :measured(solid) => solid.shape.mass > 0.0
+    :flawed(flaw) => flaw is not :unclosed(_)
+  }
+}
+
+fn judge(surface: Surface, labels: [u32], split: Split?, summed: (Body, Relief)) -> Outcome {
+  claim result.is_for_closed()
+
+  :measured(measure_triangles(surface, labels, split, summed) catch flaw { return :flawed(flaw) })
+}
+
+// Returns none if there are no patches. `labels` and `split` are as `measure_pieces` has them.
+fn judge_skin(surface: Surface, labels: [u32], split: Split?, patches: [Patch]) -> Outcome? {
+  claim if result is some(outcome) { outcome.is_for_closed() }
+
+  if patches.is_empty() { return none }
   tiled = Skin.of(surface, labels, patches)
-  summed = sums.integrate(tiled.surface, bounds_in_range(surface).middle())
+  summed = sums.integrate(tiled.surface, (try surface.bounds()).middle())
   if split is not none
       or labels.is_empty()
       or Glance.at(tiled.surface, tiled.labels).are_alike(summed.0.mass) {
-    return measure_triangles(tiled.surface, tiled.labels, split, summed)
+    return judge(tiled.surface, tiled.labels, split, summed)
   }
 
   // A thin, bent piece can face one way by its fans, and the other way by its tiles.
   joined = Split(surface.welded(), labels)
   retiled = Skin.of(surface, joined.labels, patches)
-  measure_triangles(retiled.surface, retiled.labels, joined, summed)
+  judge(retiled.surface, retiled.labels, joined, summed)
+}
+
+// The tiles say whether a part is sound. But a face is taken to be its fan wherever that makes the
+// same kind of solid, and a fold in the fans counts if it `is_fold_real`.
+fn settle(by_fans: Outcome, by_tiles: Outcome, is_fold_real: Bool) -> Outcome {
+  claim identical(result, by_fans) or identical(result, by_tiles)
+
+  do_fans_stand = match (by_fans, by_tiles) {
+    (:measured(one), :measured(other)) => one.was_inside_out == other.was_inside_out
+    (:flawed(:inside_out_piece(_)), _) => is_fold_real
+    else => false
+  }
+
+  if do_fans_stand { by_fans } else { by_tiles }
 }
 
 // Takes a closed surface with no sheets. `split` is the same, or none if its pieces are alike.
@@ -112,9 +142,20 @@ fn measure_pieces(surface: Surface, labels: [u32], split: Split?, summed: (Body,
   claim never fails :unclosed(_)
   claim if succeeds { result.shape.mass > 0.0 }
 
-  patches = skin.concave_patches(surface, summed.1, bounds_in_range(surface).longest_side())
-  if not patches.is_empty() { _ = measure_skin(surface, labels, split, patches) }
-  measure_triangles(surface, labels, split, summed)
+  size = bounds_in_range(surface).longest_side()
+  (by_fans, (by_tiles, are_flat)) = parallel.both_complete(
+    () => judge(surface, labels, split, summed),
+    () => {
+      patches = skin.concave_patches(surface, summed.1, size)
+      (judge_skin(surface, labels, split, patches), patches.all(patch => patch.is_flat))
+    },
+  )
+
+  // A fan can only mislead if it's warped, or if there's a cavity for it to line up with.
+  match settle(by_fans, by_tiles else by_fans, are_flat and split is none) {
+    :measured(solid) => solid
+    :flawed(flaw) => fail flaw
+  }
 }
 
 // Fails with the Flaw of a mesh that has no volume.
@@ -145,8 +186,6 @@ pub fn measure(surface: Surface) -> Solid {
     :flawed(flaw) => fail flaw
   }
 }
-
-type Outcome = measured(Solid) | flawed(Flaw)
 
 // Takes no notice of copies.
 fn try_to_measure(surface: Surface) -> Outcome {
