@@ -13,7 +13,8 @@ pub inline fn shadow_of(point: Vec) -> Shadow {
 }
 
 // `depth` is how many surfaces the ray leaves, less those it enters. It ignores those of `piece`.
-// A sample of the surface has no piece, and starts `over` a triangle.
+// A sample of the surface has no piece, and starts `over` a triangle. Other rays may use that as a
+// tag.
 pub data Ray { start: Vec, shadow: Shadow, piece: u32?, over: u32 = 0, depth: i32 = 0 }
 
 pub fn Ray.new(start: Vec, piece: u32?) -> Ray { Ray { start, shadow: shadow_of(start), piece } }

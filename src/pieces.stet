@@ -283,6 +283,40 @@ fn take_census(surface: Surface, labels: [u32], split: Split, noise: F64) -> Cen
   Census { outward, suspects }
 }
 
+// Three ways to step off a seam, which don't line up with the axes or lie in one plane.
+const steps: [Vec; 3] = [vec3(0.9, 0.31, 0.23), vec3(-0.29, 0.9, 0.37), vec3(-0.19, -0.41, 0.9)]
+
+// Takes test points that aren't inside the rest of the part, and returns the pieces of those that
+// aren't on a seam either. That's in neither of two closed halves, but has one on each side.
+fn off_seams(rays: [Ray], surface: Surface, labels: [u32], census: Census, size: F64) -> List<u32> {
+  var probes = List<Ray>(), sides_inside = List.filled(rays.size, [2; 3])
+  for index, ray in rays {
+    suspect = census.suspects[ray.piece else panic("a test point has a piece")]
+    length = min(2e-5 * size, 0.01 * suspect.longest_side())
+    for way, step in steps {
+      for along in [length, -length] {
+        probes.push(Ray { ..Ray(ray.start + step * along, ray.piece), over: u32(3 * index + way) })
+      }
+    }
+  }
+
+  for probe in casting.find_wrong(
+    probes,
+    surface,
+    labels,
+    one => F64(one.depth) * census.outward <= 0.0,
+  ) {
+    sides_inside[probe.over / 3][probe.over % 3] -= 1
+  }
+
+  var strays = List<u32>()
+  for index, ray in rays {
+    if not sides_inside[index].has(2) and ray.piece is some(piece) { strays.push(piece) }
+  }
+
+  strays
+}
+
 // Returns the least corner of any piece that faces the other way from the largest one and isn't a
 // cavity, or else a point of a fold. `size` is the surface's longest side, and `volume` is signed.
 // A piece whose volume is under `noise` times the cube of its own size faces neither way. `split`
@@ -298,13 +332,15 @@ pub fn find_inside_out(
 ) -> Vec? {
   // A volume that's over this has the same sign however it's added up.
   rounding = 1e-14 * F64(surface.triangle_count) * size * (size * size + relief.area)
-  Census { outward, suspects } = if split is some(known) {
+  census = if split is some(known) {
     take_census(surface, labels, known, noise)
   } else if volume.abs() > rounding {
     Census { outward: if volume < 0.0 { -1.0 } else { 1.0 } }
   } else {
     take_census(surface, [], Split(surface.welded(), []), noise)
   }
+
+  Census { outward, suspects } = census
 
   // The samples are for folds, and for a suspect that crosses the wall between its extremes. They
   // start clear of the rounding in an STL file, which can make two sides of a sheet cross.
@@ -324,9 +360,15 @@ pub fn find_inside_out(
     if ray.piece is none { depth < 0.0 } else { depth <= 0.0 }
   })
 
+  (tested, sunken) =
+    (wrong.filter(ray => ray.piece is not none), wrong.filter(ray => ray.piece is none))
+  var strays = off_seams(tested, surface, labels, census, size)
+
   // One sample alone may have hit a speck that makes no difference.
-  var strays = wrong.filter_map(ray => ray.piece)
-  if strays.is_empty() and wrong.size > 1 { strays = wrong.filter_map(ray => labels.get(ray.over)) }
+  if strays.is_empty() and sunken.size > 1 {
+    strays = sunken.filter_map(ray => labels.get(ray.over))
+  }
+
   least = strays.filter_map(piece => suspects.get(piece)?.least).min_by(mesh.rank)
-  least else wrong.get(1)?.start
+  least else sunken.get(1)?.start
 }

@@ -81,6 +81,11 @@ fn Piece.extremes(self) -> List<Vec> {
   found
 }
 
+fn Piece.longest_side(self) -> F64 {
+  extremes = @extremes()
+  extremes.flat_map(one => extremes.map(other => (one - other).max_abs_component())).max() else 0.0
+}
+
 // Where a point is seen from along the rays. They're slanted, because models line up with the axes.
 fn shadow_of(point: Vec) -> Shadow { vec2(point.x + 0.3719 * point.z, point.y + 0.6133 * point.z) }
 
@@ -131,6 +136,18 @@ fn cast(edit rays: [Ray], surface: Mesh, labels: [u32]) {
     target = Target { corners, shadows: [a, b, c], low, high, piece: labels[index] }
     cross_all(edit rays, 0, target)
   }
+}
+
+// True if the rest of the part is on both sides of the ray's start, in one of three directions.
+fn is_on_seam(ray: Ray, length: F64, outward: F64, surface: Mesh, labels: [u32]) -> Bool {
+  [vec3(0.9, 0.31, 0.23), vec3(-0.29, 0.9, 0.37), vec3(-0.19, -0.41, 0.9)].any(step => {
+    var sides = [ray.start + step * length, ray.start - step * length].map(start => {
+      Ray { start, shadow: shadow_of(start), piece: ray.piece }
+    })
+
+    cast(edit sides, surface, labels)
+    sides.all(side => F64(side.depth) * outward > 0.0)
+  })
 }
 
 const sample_count = 256
@@ -195,8 +212,10 @@ pub fn find_inside_out(surface: Mesh, size: F64, noise: F64) -> Vec? {
   var suspects = List<u32>(), rays = List<Ray>()
   for label, piece in pieces {
     extremes = piece.extremes()
-    side = extremes.flat_map(one => extremes.map(other => (one - other).max_abs_component())).max()
-    if side is none or piece.volume * outward >= -noise * (side else 0.0).powi(3) { continue }
+    if extremes.is_empty() or piece.volume * outward >= -noise * piece.longest_side().powi(3) {
+      continue
+    }
+
     suspects.push(u32(label))
     var middle = vec3(0.0, 0.0, 0.0)
     for point in extremes { middle += point / F64(extremes.size) }
@@ -211,7 +230,11 @@ pub fn find_inside_out(surface: Mesh, size: F64, noise: F64) -> Vec? {
   by_lot = suspects.any(label => pieces[label].touches)
   rays = sample_rays(surface, size, 1e-5 * size * outward, by_lot) + rays
   cast(edit rays, surface, labels)
-  var strays = rays.filter(ray => F64(ray.depth) * outward <= 0.0).filter_map(ray => ray.piece)
+  var strays = rays.filter(ray => F64(ray.depth) * outward <= 0.0).filter_map(ray => {
+    piece = try ray.piece
+    length = min(2e-5 * size, 0.01 * pieces[piece].longest_side())
+    if is_on_seam(ray, length, outward, surface, labels) { none } else { piece }
+  })
 
   // One sample alone may have hit a speck that makes no difference.
   sunken = rays.filter(ray => ray.piece is none and F64(ray.depth) * outward < 0.0)
