@@ -51,6 +51,8 @@
 - A piece that faces the other way from the largest is a cavity if its outermost points are inside the
   rest of the part, and no fold is found. Otherwise the part is refused, at the least corner of any such
   piece, by x, then y, then z. If the largest two are the same size, the inside-out one is blamed.
+- A cavity may reach or cross the seam between two closed pieces, if that's under about 1e-5 of the part's
+  longest side wide, or its faces have the same corners.
 - A cavity may share corners with the wall, and may then lie along it too. One that reaches the wall
   and shares no corner with it can be refused.
 - Folds, and inside-out pieces that share an edge with the rest, are looked for at about 256 points of

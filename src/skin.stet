@@ -4,6 +4,7 @@ import vectors { vec3 }
 import ./fans { doubled_area }
 import ./mesh { Triangle, Vec }
 import ./pieces
+import ./point_set { fingerprint }
 import ./strip_list { Strip }
 import ./sums { Relief }
 import ./surfaces { Place, Surface }
@@ -84,6 +85,34 @@ pub simd fn concave_patches(surface: Surface, relief: Relief, size: F64) -> List
     outline.load(surface, place)
     if not needs_tiles(outline.corners, size) { return }
     if outline.patch(surface.face_start(place), size) is some(patch) { patches.push(patch) }
+  })
+
+  patches
+}
+
+// Visits each face of over three corners, and where it starts.
+inline fn each_polygon(surface: Surface, visit: fn(Outline, Place)) {
+  var outline = Outline {}
+  while outline.end.strip < surface.strips.size {
+    start = outline.end
+    outline.load(surface, start)
+    if outline.corners.size > 3 { visit(outline, start) }
+  }
+}
+
+// Faces with the same corners have the same key, and others hardly ever do.
+fn Outline.key(self) -> (Int, Int) {
+  (@corners.sum(at => Int(fingerprint(at, 1))), @corners.sum(at => Int(fingerprint(at, 2))))
+}
+
+// The same, and one for each face that has the corners of another, as on the seam between two
+// halves. If rounding has warped those, their fans can leave a gap, where their tiles don't.
+pub fn seam_and_concave_patches(surface: Surface, size: F64) -> List<Patch> {
+  var counts = Map<(Int, Int), Int>(), patches = List<Patch>()
+  each_polygon(surface, (outline, _) => counts.increment(outline.key()))
+  each_polygon(surface, (outline, start) => {
+    if counts[outline.key()] == 1 and not needs_tiles(outline.corners, size) { return }
+    if outline.patch(start, size) is some(patch) { patches.push(patch) }
   })
 
   patches

@@ -152,7 +152,17 @@ fn measure_pieces(surface: Surface, labels: [u32], split: Split?, summed: (Body,
   )
 
   // A fan can only mislead if it's warped, or if there's a cavity for it to line up with.
-  match settle(by_fans, by_tiles else by_fans, are_flat and split is none) {
+  outcome = settle(by_fans, by_tiles else by_fans, are_flat and split is none)
+
+  // Only a cavity minds a gap in a seam, and seams are slow to find.
+  if outcome is :flawed(:inside_out_piece(_))
+      and split is not none
+      and judge_skin(surface, labels, split, skin.seam_and_concave_patches(surface, size))
+        is some(:measured(solid)) {
+    return solid
+  }
+
+  match outcome {
     :measured(solid) => solid
     :flawed(flaw) => fail flaw
   }
