@@ -186,7 +186,7 @@ simd fn sample_rays(surface: Surface, relief: Relief, size: F64, height: F64) ->
 }
 
 // The same, but each triangle draws lots for its share, so the order of the faces doesn't matter.
-fn unordered_rays(surface: Surface, relief: Relief, size: F64, height: F64) -> List<Ray> {
+simd fn unordered_rays(surface: Surface, relief: Relief, size: F64, height: F64) -> List<Ray> {
   gaps = rounding_gaps(surface, relief, size, height)
   var rays = List<Ray>()
   surface.each_triangle((index, corners) => {
@@ -203,7 +203,7 @@ fn unordered_rays(surface: Surface, relief: Relief, size: F64, height: F64) -> L
 }
 
 // Returns each piece's signed volume.
-fn volumes_of(surface: Surface, labels: [u32], piece_count: Size) -> List<F64> {
+simd fn volumes_of(surface: Surface, labels: [u32], piece_count: Size) -> List<F64> {
   var firsts = List<Vec>(), volumes = List.filled(piece_count, 0.0)
   surface.each_triangle((index, corners) => {
     piece = label_of(labels, index)

@@ -21,8 +21,13 @@ const most_warp = 0.010001
 const least_notch = 0.01
 const least_overhang = 1e-4
 
+// Flat fans with under this share of the area between them can't hide a piece that has 1% of it.
+const least_share = 0.001
+
 // The tiles of the face that runs from `start` up to `end`.
 pub data Patch { start: Place, end: Place, tiles: List<Triangle>, is_flat: Bool }
+
+pub fn are_flat(patches: [Patch]) -> Bool { patches.all(patch => patch.is_flat) }
 
 // A face's corners in order, by their numbers and their places. It ends before `end`.
 type Outline {
@@ -79,15 +84,19 @@ fn Outline.patch(self, start: Place, size: F64) -> Patch? {
 
 // Returns a patch for each concave face that needs one, in order. `size` is the longest side.
 pub simd fn concave_patches(surface: Surface, relief: Relief, size: F64) -> List<Patch> {
-  var patches = List<Patch>(), outline = Outline {}
+  var patches = List<Patch>(), outline = Outline {}, area = 0.0
   pieces.each_doubtful(surface, relief, place => {
     if place < outline.end { return }
     outline.load(surface, place)
     if not needs_tiles(outline.corners, size) { return }
-    if outline.patch(surface.face_start(place), size) is some(patch) { patches.push(patch) }
+    patches.push(outline.patch(surface.face_start(place), size) else return)
+    for index in 2..outline.corners.size {
+      corners = [outline.corners[0], outline.corners[index - 1], outline.corners[index]]
+      area += doubled_area(corners).length()
+    }
   })
 
-  patches
+  if are_flat(patches) and area < least_share * relief.area { [] } else { patches }
 }
 
 // Visits each face of over three corners, and where it starts.

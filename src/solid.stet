@@ -108,15 +108,17 @@ fn judge_skin(surface: Surface, labels: [u32], split: Split?, patches: [Patch]) 
   claim if result is some(outcome) { outcome.is_for_closed() }
 
   if patches.is_empty() { return none }
-  tiled = Skin.of(surface, labels, patches)
+
+  // A piece faces the same way by its tiles as by its fans, unless it's thin and bent.
+  stay_alike = split is none and (labels.is_empty() or skin.are_flat(patches))
+  tiled = Skin.of(surface, if stay_alike { [] } else { labels }, patches)
   summed = sums.integrate(tiled.surface, (try surface.bounds()).middle())
-  if split is not none
-      or labels.is_empty()
+  if stay_alike
+      or split is not none
       or Glance.at(tiled.surface, tiled.labels).are_alike(summed.0.mass) {
     return judge(tiled.surface, tiled.labels, split, summed)
   }
 
-  // A thin, bent piece can face one way by its fans, and the other way by its tiles.
   joined = Split(surface.welded(), labels)
   retiled = Skin.of(surface, joined.labels, patches)
   judge(retiled.surface, retiled.labels, joined, summed)
@@ -147,7 +149,7 @@ fn measure_pieces(surface: Surface, labels: [u32], split: Split?, summed: (Body,
     () => judge(surface, labels, split, summed),
     () => {
       patches = skin.concave_patches(surface, summed.1, size)
-      (judge_skin(surface, labels, split, patches), patches.all(patch => patch.is_flat))
+      (judge_skin(surface, labels, split, patches), skin.are_flat(patches))
     },
   )
 
