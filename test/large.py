@@ -121,6 +121,11 @@ for name, write in formats:
     assert abs(volume_in(report) - volume) <= 1e-4, report
     assert "flies straight" in report and "stops the spin" in report, report
 
+# Each of these is one long line to a reader that only looks for line feeds.
+for name, write, ending in [("line.stl", text_stl, b" "), ("returns.obj", modeled_obj, b"\r")]:
+    report = run(name, write(points, triangles).replace(b"\n", ending))
+    assert abs(volume_in(report) - volume) <= 1e-4, report
+
 # No two of the missing triangles share an edge.
 holed = [triangle for index, triangle in enumerate(triangles) if index % 10 != 0]
 report = run("holed.stl", binary_stl(points, holed), exit_code=1)
@@ -132,6 +137,11 @@ assert volume_in(report) == 32**3 * 0.875, report
 # The thrust is toward a gap between two teeth.
 report = run("gear.obj", obj(*gear(250_005)))
 assert abs(volume_in(report) - 19 * math.pi) <= 1e-4 and " kg at (2, 0, " in report, report
+
+# Both ends are bent alike, by under 1% of the width, so they need tiles that match.
+corners, faces = gear(50_001)
+report = run("bent.obj", obj([(x, y, z / 100 + 0.02 * math.sin(x + y)) for x, y, z in corners], faces))
+assert abs(volume_in(report) - 0.19 * math.pi) <= 1e-4, report
 
 report = run("engines.stl", binary_stl(points, triangles), engine_count=2000)
 assert "flies straight" in report, report
