@@ -395,6 +395,13 @@ test "a concave plate that's bent by under 1% is refused just if it's inside out
   expect not was_inside_out and volumes.any(volume => (shape.mass / volume).is_near(1.0, 0.01))
 }
 
+test "a concave speck doesn't crash a part, even if its area underflows" (seed: u32) {
+  var rng = random.new(seed)
+  scale = (10.0).powi(-[20, 80, 150, 158, 160, 161, 162, 163, 300][rng.below(9)])
+  speck = bent(plate(1.0, edit rng), 0.05, edit rng).slanted(edit rng).moved(p => p * scale)
+  expect measure(through_obj(speck.outlines + cube_faces(1.0, 2.0))).shape.mass.is_near(1.0, 1e-9)
+}
+
 // A cube from -2 to 2, made of up to eight closed blocks.
 fn blocks_around_origin(edit rng: Rng) -> Drawing {
   choices: List<List<(F64, F64)>> = [[(-2.0, 2.0)], [(-2.0, 0.0), (0.0, 2.0)]]
