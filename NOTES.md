@@ -1,8 +1,9 @@
 # Notes
 
 ## Open questions
-1. **Should a burn with a gap get a CSV for the part that has throttles?** It gets none, and exit code 3.
-   The file can't mark a gap, so a game would blend across it, or run off the end, and spin.
+1. **Should two-sided faces that share an edge with a solid get the remark too?** They get none, since
+   they're part of that solid's piece, and are in its sums. But they add nothing, so a two-sided cube that
+   shares an edge with the hull weighs nothing without a word.
 
 ## What must always hold
 1. A part with open edges is named, with the exact number of them. That and the mass figures hold for
@@ -22,6 +23,8 @@
 10. Every level of fuel is in a table or a gap.
 11. Each number in the CSV has exactly the value that `--burn` prints for it, with nothing rounded.
 12. A CSV is one table from full to empty, so rule 9 holds between any two of its lines.
+13. Within the limits that are recorded here and in README.md, a sound part is measured and an inside-out
+    piece is refused, whichever corners the faces start at.
 
 ## Other rules that a user would notice
 - A ship is a folder with a ship.json, and meshes in STL or OBJ.

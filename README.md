@@ -70,7 +70,8 @@ standard output is empty, though a write that fails partway can leave part of th
 
 ## Describing a ship
 A ship is a folder with meshes, in OBJ or STL (binary or text), and a `ship.json` like
-[the example's](examples/first-light/ship.json). Units are meters, kilograms and newtons.
+[the example's](examples/first-light/ship.json). Units are meters, kilograms and newtons. A text mesh can
+have any line endings, but can't be in UTF-16.
 
 | Field | Meaning |
 |-|-|
@@ -82,7 +83,7 @@ A ship is a folder with meshes, in OBJ or STL (binary or text), and a `ship.json
 | `drain` (optional) | For a tank, a whole number from 1 up, and 1 if left out. Lower numbers run dry first, and tanks with the same number stay equally full |
 | `scale`, `at` (optional) | Meters for each unit of the mesh, and where its origin goes |
 | `engines`: `name`, `at`, `thrust` | A name, a position, and the force at full power. An engine has no mass unless you also make it a part |
-| `pushes` (optional) | The way that the engine pushes the ship, opposite to its flame, if that isn't `forward` |
+| `pushes` (optional) | The way that the engine pushes the ship, opposite to its flame, if that isn't `forward`. It fires at full power only if that's over 0.1° forward of sideways |
 
 Each part has to be closed. One that isn't gets no volume, and a line such as:
 
@@ -94,9 +95,13 @@ one that was duplicated in place, costs the part its volume. That goes for a pie
 
     "hull" has a piece that's there twice, at (-1, -1, -1). Remove the copy.
 
-**What's left out.** Faces of an OBJ file that no part uses aren't in the figures, and nor are its curved
-(`surf`) surfaces. The report says so under the table of parts:
+An inside-out piece with under 1% of the part's area can be missed, and is then subtracted. So a thin
+inside-out strut can pass as a cavity if its ends are inside the rest, or pass if it shares an edge.
 
+**What's left out.** A piece with faces on both sides isn't in the figures. Nor are the faces of an OBJ
+file that no part uses, or its curved (`surf`) surfaces. The report says so under the table of parts:
+
+    "hull" has a two-sided piece that's left out, at (3, 0, 0). If it's a solid, export it with one side.
     ship.obj has faces that no part uses, in: fin, mast
 
 The whole of an `o` or `g` line is one name. So `g hull fin` is the group "hull fin", which
@@ -109,9 +114,12 @@ A face that's warped, or whose outline crosses itself, has no single surface. It
 of triangles around its first corner. Ballast goes only on its outline, or where the fan is inside the
 outline an odd number of times, as seen facing the largest triangle. The limit is that your game may
 split that face another way. The spot can then be off the game's surface by as much as the face is
-warped, and may not have the most leverage, and the mass figures can differ too. A fan that folds over
-by more than 1% of the part's size can get the part refused as inside out. To be sure, export such
-faces as triangles.
+warped, and may not have the most leverage, and the mass figures can differ too.
+
+The fan of a concave face can fold over. If the face is flat to within 1% of the part's size, the part
+is judged by triangles that stay inside that face, and gets their figures if the fans make no solid. A face
+that's warped by more, or a convex one that's warped by more than its wall is thick, can get the part
+refused as inside out. To be sure, export such faces as triangles.
 
 ## How sure the answers are
 **Tolerance.** The SIMD sums agree with a plain version to one part in a billion: volume and mass
@@ -160,10 +168,11 @@ without a crash. Laying out the report and the CSV, with each number in its righ
 - The report is on just the parts that ship.json lists.
 
 **Only tested**
-- That a file's faces are read as they're written, and go to the right part. The fast readers are
-  compared with plain ones, and the printed count of open edges with one made from the file's faces.
-- That a sound ship is measured, and not refused for some other reason, such as rounding.
-  [REVIEWS.md](REVIEWS.md) has some that are refused.
+- That a file's faces are read as they're written, with any line endings or layout, and go to the right
+  part. The fast readers are compared with plain ones, and the printed count of open edges with one made from the file's faces.
+- That a sound ship is measured, and not refused for some other reason, such as rounding. That's tried
+  from any first corners on thin, bent plates, and on cavities that line up with a face or a seam.
+  [NOTES.md](NOTES.md) has some that are refused.
 - The tolerance, against [the plain version](src/plain.tests), on shapes of many sizes and slants, and
   with concave faces from any first corner.
 - That throttles are found when they exist, for ships of 100 g to 10,000 tonnes, with engines of up to
@@ -178,7 +187,9 @@ without a crash. Laying out the report and the CSV, with each number in its righ
 - That the fast searches for folds and ballast give exactly the answers of plain versions, and that a
   second piece is never overlooked.
 - That a part which is closed, but is no solid, gets no volume. That's telling a sheet with two sides
-  from foil, and an inside-out piece from a cavity. Sheets are left out of the sums, and nothing else is.
+  from foil, and an inside-out piece from a cavity. Sheets are left out of the sums, with a remark, and
+  nothing else is. An inside-out piece on an edge is refused from 1% of the area up.
+- That just the engines that are over 0.1° forward of sideways fire at full power.
 - That a copy is found, and a piece on a corner is judged as a separate one is, in any order of faces.
   The pieces are compared with those of a plain search along every edge.
 - That damaged files are refused without a crash.
@@ -198,8 +209,21 @@ checked as one [strip](src/strip_list.stet). That holds if they're split into tr
 is summed on one core. A part with faulty edges, a cavity or a sheet takes about 0.1 s more for each
 million triangles, since all its corners then have to be joined, and over 0.5 s more if they're
 shuffled. One in which most faces are repeated takes about 0.6 s a million, and text STL about 0.8 s.
-An OBJ file with wrapped lines is read by the plain reader, on one core.
+An OBJ file with wrapped lines is read by the plain reader, on one core, and one with only carriage
+returns takes one core too.
+
+A part with concave faces is checked a second time, which takes about 5 ms more
+for each million triangles, and 1 to 3 µs for each corner of those faces. If they're warped and have tens
+of thousands of corners, that can be 20 µs.
 
 For 20 engines and 10 tanks, `--burn` typically takes 0.07 s on four cores. The time grows with the
 rows, which strong engines need more of. Of 600 random ships, those of up to 100 g of acceleration took
 at most 0.8 s, and a few stronger ones, with thousands of rows, took up to 1.7 s. `--csv` takes as long.
+
+## Limits
+- A burn with any gap gets no CSV, even for the stretch that has throttles. A write that fails can leave
+  part of the file, so go by the exit code.
+- Thousands of copies of a piece in one place are slow, and can run out of memory. 1,000 open domes
+  (480,000 triangles) took 56 s and 5.8 GB, 30,000 closed cubes 18 s, and 30,000 open ones over 24 GB.
+- Thousands of long cavities are slow. 3,600 tubes took 16 s, and 10,000 (640,000 triangles) 90 s or more.
+- [NOTES.md](NOTES.md) has the rest.

@@ -1,4 +1,7 @@
 # Reviews
+Each review is of the commit that it names. The bugs in the two below have since been fixed, apart from
+the time and memory for many copies or long cavities, which README.md gives as limits. The owner asked for
+a remark about sheets, and settled their other questions as built.
 
 ## 2027-01-07, of c6ea098
 Two bugs. Neither gives wrong figures: one refuses a sound part, and one exhausts time and memory.
