@@ -117,7 +117,7 @@ split that face another way. The spot can then be off the game's surface by as m
 warped, and may not have the most leverage, and the mass figures can differ too.
 
 The fan of a concave face can fold over. If the face is flat to within 1% of the part's size, the part
-is judged by triangles that stay inside that face, and gets their figures if the fans make no solid. A face
+is judged by triangles that stay inside that face, and gets their figures if the fans don't pass. A face
 that's warped by more, or a convex one that's warped by more than its wall is thick, can get the part
 refused as inside out. To be sure, export such faces as triangles.
 
@@ -169,7 +169,8 @@ without a crash. Laying out the report and the CSV, with each number in its righ
 
 **Only tested**
 - That a file's faces are read as they're written, with any line endings or layout, and go to the right
-  part. The fast readers are compared with plain ones, and the printed count of open edges with one made from the file's faces.
+  part. The fast readers are compared with plain ones, and the printed count of open edges with one made
+  from the file's faces.
 - That a sound ship is measured, and not refused for some other reason, such as rounding. That's tried
   from any first corners on thin, bent plates, and on cavities that line up with a face or a seam.
   [NOTES.md](NOTES.md) has some that are refused.
