@@ -1,10 +1,5 @@
 # Notes
 
-## Open questions
-1. **Should two-sided faces that share an edge with a solid get the remark too?** They get none, since
-   they're part of that solid's piece, and are in its sums. But they add nothing, so a two-sided cube that
-   shares an edge with the hull weighs nothing without a word.
-
 ## What must always hold
 1. A part with open edges is named, with the exact number of them. That and the mass figures hold for
    a flat face of any shape, whichever corner is listed first.

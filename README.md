@@ -222,6 +222,8 @@ rows, which strong engines need more of. Of 600 random ships, those of up to 100
 at most 0.8 s, and a few stronger ones, with thousands of rows, took up to 1.7 s. `--csv` takes as long.
 
 ## Limits
+- Two-sided faces that share an edge with a solid are part of its piece. They add nothing and get no
+  remark, so a two-sided cube on an edge of the hull weighs nothing.
 - A burn with any gap gets no CSV, even for the stretch that has throttles. A write that fails can leave
   part of the file, so go by the exit code.
 - Thousands of copies of a piece in one place are slow, and can run out of memory. 1,000 open domes
