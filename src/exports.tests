@@ -41,6 +41,9 @@ pub fn from_any_corners(faces: Faces, edit rng: Rng) -> Faces {
   faces.map(face => starting_at(face, rng.below(face.size)))
 }
 
+// Takes a mesh that has `;` for some of its line breaks.
+pub fn unfolded(model: Str) -> Text { model.replace("; ", "\n") + "\n" }
+
 pub fn through_obj(faces: Faces) -> Surface { Surface.of(obj.read(outlines_as_obj(faces)).whole) }
 
 pub fn through_stl(faces: Faces) -> Surface {

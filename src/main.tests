@@ -4,6 +4,7 @@ import vectors { vec3 }
 import server/scenarios { CommandResult, run_command, write_file }
 import ./exports {
   Faces, any_bar, as_faces, from_any_corners, in_any_order, least_corner, placed, reversed,
+  unfolded,
 }
 import ./figures { vector_figure }
 import ./grids { any_grid, plain_open_edges }
@@ -12,6 +13,47 @@ import ./prisms { outlines_as_obj, prism, starting_at }
 import ./shapes {
   as_binary_stl, as_obj, as_text_stl, box, box_outlines, cube, inside_out, tetrahedron,
   triangles_of,
+}
+
+// A ship's folder. Each part and each engine is a JSON object, and `meshes` has the other files.
+pub data Ship {
+  parts: List<Text>,
+  engines: List<Text> = [engine("main", "0, 0, 3", 1000)],
+  forward: Text = "0, 0, -1",
+  meshes: Map<Text, List<u8>> = Map(),
+}
+
+pub fn Ship.with_mesh(take self, name: Str, contents: [u8]) -> Ship {
+  var ship = take self
+  ship.meshes[name] = copy contents
+  ship
+}
+
+// Writes it to the folder "ship", and runs the program with these arguments.
+pub fn Ship.run(self, arguments: Str = "ship", has_terminal: Bool = false) -> CommandResult {
+  lists = "\"parts\": [{@parts.join(", ")}], \"engines\": [{@engines.join(", ")}]"
+  var ran = CommandResult {}
+  scenarios.run(main, autostart: false, () => {
+    write_file("ship/ship.json", "\{\"forward\": [{@forward}], {lists}}")
+    for name, contents in @meshes { write_file("ship/{name}", contents) }
+    ran = run_command(arguments, has_terminal: has_terminal)
+  })
+
+  ran
+}
+
+// `more` has any other fields, each after a comma.
+pub fn part(name: Str, mesh: Str, density: Int, more: Str = "") -> Text {
+  "\{\"name\": \"{name}\", \"mesh\": \"{mesh}\", \"density\": {density}{more}}"
+}
+
+// A part that's the object of its own name in ship.obj.
+pub fn object(name: Str, density: Int, more: Str = "") -> Text {
+  part(name, "ship.obj", density, ", \"object\": \"{name}\"{more}")
+}
+
+pub fn engine(name: Str, at: Str, thrust: Int, more: Str = "") -> Text {
+  "\{\"name\": \"{name}\", \"at\": [{at}], \"thrust\": {thrust}{more}}"
 }
 
 const parts = `
@@ -601,9 +643,6 @@ test "a small inside-out block on a corner is refused, at its least corner" with
     expect run_hull("ship.obj", cube_block() + as_obj(inside_out(speck))) == refusal(16, remark)
   })
 }
-
-// Takes a mesh that has `;` for some of its line breaks.
-fn unfolded(model: Str) -> Text { model.replace("; ", "\n") + "\n" }
 
 // A frame of 0.1 m bars in an L. The bar on the end of one arm has 9% of the area.
 const frame_with_inside_out_bar = `
