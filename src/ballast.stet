@@ -9,7 +9,7 @@ import ./figures
 import ./flight { Craft }
 import ./mesh { Bounds, Mesh, Vec }
 import ./point_store { row_size }
-import ./surfaces { Place, Surface, bundle_size }
+import ./surfaces { Address, Surface, bundle_size }
 import ./survey { Surveyed }
 
 // A point mass. `part` is the position in the ship's list of the part that it's bolted to.
@@ -109,7 +109,7 @@ simd fn Slicer.mark_sides(self, part: Part, surface: Surface, rail: u32, edit si
 }
 
 // A triangle that the plane cuts. It only has that score if its face covers the cut.
-data Lead { part: Size, place: Place, score: F64 }
+data Lead { part: Size, address: Address, score: F64 }
 
 // One of a part's bundles of strips, and the most that it could score.
 data Prospect { part: Size, bundle: Size, ceiling: F64 }
@@ -135,7 +135,7 @@ simd fn Slicer.leads_in(self, parts: [Surveyed], prospect: Prospect, floor: F64)
         if best is some(Cut { score, .. }) and score >= floor {
           leads.push(Lead {
             part: prospect.part,
-            place: Place { strip: first + offset, index },
+            address: Address { strip: first + offset, index },
             score,
           })
         }
@@ -148,10 +148,10 @@ simd fn Slicer.leads_in(self, parts: [Surveyed], prospect: Prospect, floor: F64)
 
 // Returns the first of the best cuts on these triangles' faces, and its part.
 fn Slicer.follow(self, parts: [Surveyed], leads: [Lead]) -> (Cut?, Size) {
-  var best: Cut? = none, winner: Size = 0, untried = (0, Place { strip: 0, index: 0 })
+  var best: Cut? = none, winner: Size = 0, untried = (0, Address { strip: 0, index: 0 })
   for lead in leads {
-    if lead.score <= (best?.score else 0.0) or (lead.part, lead.place) < untried { continue }
-    (face, end) = parts[lead.part].surface.face_at(lead.place)
+    if lead.score <= (best?.score else 0.0) or (lead.part, lead.address) < untried { continue }
+    (face, end) = parts[lead.part].surface.face_at(lead.address)
     untried = (lead.part, end)
     cut = @try_face(parts[lead.part].part, face, best)
     if cut != best { (best, winner) = (cut, lead.part) }

@@ -50,7 +50,7 @@ pub spec fn are_counts_for(surface: Surface, faults: [FaultyEdges]) -> Bool {
   }
 }
 
-// So leaving out seams and spikes never hides a hole, or makes one.
+// So leaving out diagonals and spikes never hides a hole, or makes one.
 pub proof fn closed_just_if_no_edge_is_faulty(surface: Surface, joined: Mesh) {
   require surface.is_same_as(joined)
   claim is_closed(surface) == every fault: Fault { edges.edge_count(joined, fault) == 0 }

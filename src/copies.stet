@@ -7,9 +7,9 @@ import ./joints { Split }
 import ./mesh { Builder, Mesh, Vec }
 import ./pairing { Side }
 import ./repeats
-import ./seams
+import ./closure_check
 import ./sheets
-import ./surfaces { Place, Surface }
+import ./surfaces { Address, Surface }
 
 // The sides of each face, in an order that doesn't depend on its first corner.
 fn outlines_of(whole: Mesh) -> List<List<Side>> {
@@ -58,7 +58,7 @@ fn closed_among(faces: [Int], outlines: [List<Side>]) -> List<Int> {
   faces.filter(face => is_kept[face])
 }
 
-fn have_closed_set(surface: Surface, faces: [Place]) -> Bool {
+fn have_closed_set(surface: Surface, faces: [Address]) -> Bool {
   outlines = outlines_of(surface.faces_at(faces))
   not closed_among(List.filled_by(outlines.size, face => face), outlines).is_empty()
 }
@@ -114,7 +114,7 @@ pub fn find(whole: Mesh) -> Vec? {
   }
 
   copies = builder.finish()
-  split = Split(copies, seams.inspect(Surface.of(copies)).labels)
+  split = Split(copies, closure_check.inspect(Surface.of(copies)).labels)
 
   // Where two pieces end at the face that two others start from, the wall between them is a sheet
   // that's there twice. Unlike a fin, it has no rim.

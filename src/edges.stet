@@ -24,8 +24,8 @@ fn fault_of(forward: Size, backward: Size) -> Fault? {
 // `example` is the two ends of one of the edges, to help the modeler find them.
 pub data FaultyEdges { fault: Fault, count: Int, example: (Vec, Vec) }
 
-// An outline without its spikes of no width, where it turns straight back. Like a seam, one would
-// hide an open edge that it lay along.
+// An outline without its spikes of no width, where it turns straight back. Like a diagonal, one
+// would hide an open edge that it lay along.
 pub spec fn without_spikes(outline: [Side]) -> [Side] {
   (from, to) = outline.last() else return []
   kept = without_spikes(outline[..outline.size - 1])
@@ -180,7 +180,8 @@ pub proof fn a_triangle_has_its_three_sides(triangle: Triangle) {
   claim fans.outline_to([triangle], 1) == [(a, b), (b, c), (c, a)]
 }
 
-// The seams of a fan aren't edges, and no side that was drawn is lost, whatever the face's shape.
+// The diagonals of a fan aren't edges, and no side that was drawn is lost, whatever the face's
+// shape.
 pub proof fn a_polygon_has_the_sides_that_were_drawn(corners: [u32], fan: [Triangle]) {
   require is_fan_of(corners, fan)
   claim face_sides(fan)

@@ -5,17 +5,22 @@ import ./mesh { Mesh, Triangle, Vec }
 import ./pairing { Side }
 
 // True if two triangles of a fan share the side that ends the first and starts the second.
-pub inline fn is_seam(one: Triangle, next: Triangle) -> Bool {
+pub inline fn share_diagonal(one: Triangle, next: Triangle) -> Bool {
   one[0] == next[0] and one[2] == next[1]
 }
 
-// The sides that a triangle gives to its face's outline, which are those that aren't seams.
+// The sides that a triangle gives to its face's outline, which are those that aren't diagonals.
 pub spec fn outer_sides(fan: [Triangle], index: Int) -> [Side] {
   require 0 <= index < fan.size
 
   [hub, from, to] = fan[index]
-  first: [Side] = if index > 0 and is_seam(fan[index - 1], fan[index]) { [] } else { [(hub, from)] }
-  is_shared = index + 1 < fan.size and is_seam(fan[index], fan[index + 1])
+  first: [Side] = if index > 0 and share_diagonal(fan[index - 1], fan[index]) {
+    []
+  } else {
+    [(hub, from)]
+  }
+
+  is_shared = index + 1 < fan.size and share_diagonal(fan[index], fan[index + 1])
   first + [(from, to)] + if is_shared { [] } else { [(to, hub)] }
 }
 
@@ -27,14 +32,16 @@ pub spec fn outline_to(fan: [Triangle], count: Int) -> [Side] {
   if count == 0 { [] } else { outline_to(fan, count - 1) + outer_sides(fan, count - 1) }
 }
 
-// Adds each side of a face's outline, and not the seams between its triangles.
+// Adds each side of a face's outline, and not the diagonals between its triangles.
 pub inline fn add_outline(fan: [Triangle], edit sides: List<Side>) {
   claim sides == old sides + outline_to(fan, fan.size)
 
   for index, [hub, from, to] in fan {
-    if index == 0 or not is_seam(fan[index - 1], fan[index]) { sides.push((hub, from)) }
+    if index == 0 or not share_diagonal(fan[index - 1], fan[index]) { sides.push((hub, from)) }
     sides.push((from, to))
-    if index == fan.size - 1 or not is_seam(fan[index], fan[index + 1]) { sides.push((to, hub)) }
+    if index == fan.size - 1 or not share_diagonal(fan[index], fan[index + 1]) {
+      sides.push((to, hub))
+    }
   }
 }
 

@@ -14,7 +14,8 @@ pub data Grid { vertices: List<Vec> = [], faces: List<List<Int>> = [] }
 
 type Form = torus | ball | box
 
-// `along` and `around` run from 0 to 1, and the two ends of a seam are in exactly the same place.
+// `along` and `around` run from 0 to 1, and where they wrap round, 1 is in exactly the same place
+// as 0.
 fn point_on(form: Form, along: F64, around: F64) -> Vec {
   (u, v) = (tau * (along - along.floor()), tau * (around - around.floor()))
   width = if 0.0 < along < 1.0 { 1.0 } else { 0.0 }
@@ -29,9 +30,9 @@ fn point_on(form: Form, along: F64, around: F64) -> Vec {
 // Adds a closed piece. A negative size turns it inside out.
 fn Grid.add_piece(edit self, edit rng: Rng, center: Vec, size: F64) {
   (form, rows, columns) = (Form.all[rng.below(3)], 3 + rng.below(4), 10 + rng.below(50))
-  (first, has_seams, roughness) = (@vertices.size, rng.below(2), F64(rng.below(3) / 2) * 0.2)
-  point_rows = rows + if form is :torus { has_seams } else { 1 }
-  point_columns = columns + has_seams
+  (first, repeats_start, roughness) = (@vertices.size, rng.below(2), F64(rng.below(3) / 2) * 0.2)
+  point_rows = rows + if form is :torus { repeats_start } else { 1 }
+  point_columns = columns + repeats_start
   for row in 0..point_rows {
     for column in 0..point_columns {
       point = point_on(form, F64(row) / F64(rows), F64(column) / F64(columns))

@@ -51,8 +51,8 @@ data Rail { first: u32, last: u32, patch: u32 }
 
 const batch_size = 128
 
-// A surface's faces and rows, which seams.stet links as it finds the edges that they share. `sizes`
-// has each one's count of triangles.
+// A surface's faces and rows, which closure_check.stet links as it finds the edges that they share.
+// `sizes` has each one's count of triangles.
 pub type Patches {
   unions: Unions = Unions {},
   sizes: List<u32> = [],
@@ -146,7 +146,7 @@ fn find_shared(whole: Mesh, labels: [u32]) -> List<Bool> {
   is_shared
 }
 
-// Takes labels as `Seams` has them, and joins the pieces that they cut.
+// Takes labels as `Inspection` has them, and joins the pieces that they cut.
 pub fn Split.new(take whole: Mesh, rough: [u32]) -> Split {
   var labels = if rough.is_empty() { List.filled(whole.triangles.size, u32(0)) } else { copy rough }
   var pieces = Unions {}, owners = Map<Side, u32>(), is_shared = find_shared(whole, labels)

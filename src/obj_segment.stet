@@ -4,7 +4,7 @@ import ./mesh { Vec }
 import ./mesh_text { Words, line_endings, without_mark }
 import ./obj
 import ./obj_layout { Batch, Kind, Layout, group_size, lead, window_size }
-import ./point_store { Columns, Coordinate, Sheet }
+import ./point_store { Columns, Coordinate, Chunk }
 import ./strip_list { Strip }
 
 // The file is damaged, has a wrapped line, or is too large for this reader.
@@ -21,7 +21,7 @@ pub type Heading = continued | object(Text) | group(Text)
 pub data Passage { heading: Heading, strips: List<Strip> }
 
 // Its faces are only sound if at least `needs_earlier` vertices come before it.
-pub data Segment { sheet: Sheet, passages: List<Passage>, needs_earlier: Int, has_curves: Bool }
+pub data Segment { chunk: Chunk, passages: List<Passage>, needs_earlier: Int, has_curves: Bool }
 
 // The vertices so far are those of `wide` and then those of `narrow`. `layouts` has the ones that
 // were seen, by their hash.
@@ -250,6 +250,6 @@ pub fn Reader.finish(take self) -> Segment {
   reader.narrow.shrink_to_fit()
   reader.wide.shrink_to_fit()
   Reader { wide, narrow, passages, needs_earlier, has_curves, .. } = take reader
-  sheet: Sheet = if wide.x.is_empty() { :millionths(narrow) } else { :doubles(wide) }
-  Segment { sheet, passages, needs_earlier, has_curves }
+  chunk: Chunk = if wide.x.is_empty() { :millionths(narrow) } else { :doubles(wide) }
+  Segment { chunk, passages, needs_earlier, has_curves }
 }

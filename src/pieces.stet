@@ -10,7 +10,7 @@ import ./point_set { fingerprint }
 import ./sheets
 import ./strip_list { Strip }
 import ./sums { Relief, mark_spacing }
-import ./surfaces { Place, Surface, bundle_size }
+import ./surfaces { Address, Surface, bundle_size }
 
 // The signed volume between a triangle and a point.
 inline fn volume_under(corners: [Vec; 3], apex: Vec) -> F64 {
@@ -31,7 +31,7 @@ data Glimpse { first: Vec, volume: F64 = 0.0, corners: Vec = vec3(0.0, 0.0, 0.0)
 
 // Looks at each piece, but leaves the volume of the `main` one unfinished.
 simd fn glimpse_each(surface: Surface, labels: [u32], main: u32) -> List<Glimpse> {
-  var pieces = List<Glimpse>(), done: Size = 0, untried = Place { strip: 0, index: 0 }
+  var pieces = List<Glimpse>(), done: Size = 0, untried = Address { strip: 0, index: 0 }
   var path = List<Vec>()
   for position, strip in surface.strips {
     own = labels[done..][..strip.triangle_count]
@@ -51,9 +51,9 @@ simd fn glimpse_each(surface: Surface, labels: [u32], main: u32) -> List<Glimpse
       if label == pieces.size { pieces.push(Glimpse { first: corners[0] }) }
       edit piece = pieces[label]
       piece.volume += volume_under(corners, piece.first)
-      place = Place { strip: position, index }
-      if not corners.has(piece.first) or place < untried { continue }
-      untried = surface.trace(place, edit path)
+      address = Address { strip: position, index }
+      if not corners.has(piece.first) or address < untried { continue }
+      untried = surface.trace(address, edit path)
       piece.corners += sheets.corners_at(path, piece.first)
     }
   }
@@ -65,7 +65,7 @@ simd fn glimpse_each(surface: Surface, labels: [u32], main: u32) -> List<Glimpse
 // plainly none is a sheet, and `volumes` has the signed volumes of all but one.
 pub type Glance { are_solid: Bool, volumes: List<F64> = [] }
 
-// `labels` is as `Seams` has it.
+// `labels` is as `Inspection` has it.
 pub fn Glance.at(surface: Surface, labels: [u32]) -> Glance {
   if labels.is_empty() { return Glance { are_solid: sheets.has_solid_tip(surface) } }
 
@@ -91,12 +91,12 @@ const sample_count = 256
 // Rounding parts the layers of a fan that overlaps itself, and the gap can look inside out. Returns
 // the gaps that a ray at this height could start in. One that's over 1% of `size` is a real fold.
 simd fn rounding_gaps(surface: Surface, relief: Relief, size: F64, height: F64) -> List<Slab> {
-  var gaps = List<Slab>(), fan = List<[Vec; 3]>(), untried = Place { strip: 0, index: 0 }
-  each_doubtful(surface, relief, place => {
-    if place < untried { return }
+  var gaps = List<Slab>(), fan = List<[Vec; 3]>(), untried = Address { strip: 0, index: 0 }
+  each_doubtful(surface, relief, address => {
+    if address < untried { return }
     fan.clear()
     untried = surface.each_in_face(
-      place,
+      address,
       (strip, index) => fan.push(surface.corners(strip.triangle(index))),
     )
     slab = fans.overlap_of(fan) else return
@@ -108,7 +108,7 @@ simd fn rounding_gaps(surface: Surface, relief: Relief, size: F64, height: F64) 
 
 // Visits a triangle or more of each face whose fan may overlap itself. That's any with over two
 // triangles, and any with a crease between its two.
-pub inline fn each_doubtful(surface: Surface, relief: Relief, visit: fn(Place)) {
+pub inline fn each_doubtful(surface: Surface, relief: Relief, visit: fn(Address)) {
   if relief.creases.is_empty() { return }
   var done: Size = 0, last_joined = false
   for position, strip in surface.strips {
@@ -117,7 +117,7 @@ pub inline fn each_doubtful(surface: Surface, relief: Relief, visit: fn(Place)) 
       ahead = relief.creases[(done + index) / 64] >> ((done + index) % 64)
       is_third = if index == 0 { last_joined } else { strip.joins[(index - 1) % 2] }
       if strip.joins[index % 2] and (is_third or ahead % 2 == 1) {
-        visit(Place { strip: position, index })
+        visit(Address { strip: position, index })
       }
 
       // The faces of a long strip are quads at most, so this can skip to its next crease.

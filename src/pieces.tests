@@ -5,7 +5,7 @@ import ./grids { any_surface }
 import ./obj
 import ./plain_pieces
 import ./prisms { outlines_as_obj, prism }
-import ./seams
+import ./closure_check
 import ./shapes { Face, ball, box, cube, inside_out, moved, surface_of }
 
 // The samples and the answer have to be the plain version's.
@@ -15,7 +15,7 @@ fn stray_in(surface: Surface, size: F64) -> Vec? {
   expect sample_rays(surface, relief, size, 1e-5 * size).map(ray => ray.start)
     == plain_pieces.sample_rays(welded, size, 1e-5 * size).map(ray => ray.start)
 
-  labels = seams.inspect(surface).labels
+  labels = closure_check.inspect(surface).labels
   split = if Glance.at(surface, labels).are_alike(signed.mass) {
     none
   } else {
@@ -95,7 +95,7 @@ test "rows of quads get the plain version's answer" (seed: u32) {
   var rng = random.new(seed)
   surface = any_surface(edit rng)
   size = surface.bounds()?.longest_side() else panic("it has faces")
-  if not seams.inspect(surface).faults.is_empty() { return }
+  if not closure_check.inspect(surface).faults.is_empty() { return }
 
   // At the larger size, a crumpled quad counts as a gap.
   for scale in [1.0, 100.0] { _ = stray_in(surface, size * scale) }

@@ -58,9 +58,9 @@ spec fn Columns.point<T: Coordinate + Plain>(self, index: Int) -> Vec {
 }
 
 // The points that one core read from one stretch of a file.
-pub type Sheet = millionths(Columns<i32>) | singles(Columns<F32>) | doubles(Columns<F64>)
+pub type Chunk = millionths(Columns<i32>) | singles(Columns<F32>) | doubles(Columns<F64>)
 
-pub fn Sheet.count(self) -> Size {
+pub fn Chunk.count(self) -> Size {
   match self {
     :millionths(columns) => columns.x.size
     :singles(columns) => columns.x.size
@@ -68,7 +68,7 @@ pub fn Sheet.count(self) -> Size {
   }
 }
 
-spec fn Sheet.point(self, index: Int) -> Vec {
+spec fn Chunk.point(self, index: Int) -> Vec {
   match self {
     :millionths(columns) => columns.point(index)
     :singles(columns) => columns.point(index)
@@ -76,19 +76,19 @@ spec fn Sheet.point(self, index: Int) -> Vec {
   }
 }
 
-// A sheet that has the points from `start` up to `end`.
-data Page { start: u32, end: u32, sheet: Sheet }
+// A chunk that has the points from `start` up to `end`.
+data Page { start: u32, end: u32, chunk: Chunk }
 
 const hint_spacing = 1024
 
-// The sheets are never joined, since that would copy them. `hints` has the page of every 1024th
+// The chunks are never joined, since that would copy them. `hints` has the page of every 1024th
 // point.
 pub type PointStore { pages: List<Page>, hints: List<u32> }
   claim are_in_order(@pages) and are_hints(@hints, @pages)
 
 spec fn are_in_order(pages: [Page]) -> Bool {
   every later, page in pages {
-    page.end == page.start + page.sheet.count()
+    page.end == page.start + page.chunk.count()
       and every earlier in 0..later { pages[earlier].end <= page.start }
   }
 }
@@ -104,21 +104,21 @@ pub spec fn PointStore.point(self, number: Int) -> Vec {
   opaque
 
   page = @pages.first_where(one => number < one.end) else return vec3(0.0, 0.0, 0.0)
-  page.sheet.point(number - page.start)
+  page.chunk.point(number - page.start)
 }
 
 // Two points are in one place just if these are identical.
 pub spec fn PointStore.place(self, number: Int) -> Vec { normalized(@point(number)) }
 
-pub fn PointStore.of(take sheets: List<Sheet>) -> PointStore {
+pub fn PointStore.of(take chunks: List<Chunk>) -> PointStore {
   var pages = List<Page>(), hints = List<u32>(), start: u32 = 0
-  for sheet in take sheets {
+  for chunk in take chunks {
     invariant hints.size * hint_spacing >= start and every page in pages { page.end <= start }
 
-    end = start + u32(sheet.count())
+    end = start + u32(chunk.count())
     if end == start { continue }
     hints.grow_to(Int(end).ceil_div(hint_spacing), u32(pages.size))
-    pages.push(Page { start, end, sheet })
+    pages.push(Page { start, end, chunk })
     start = end
   }
 
@@ -139,7 +139,7 @@ pub inline fn PointStore.at(self, point: u32) -> Vec {
 
   page = @page_of(point)
   index = Int(point) - page.start
-  match page.sheet {
+  match page.chunk {
     :millionths(columns) => columns.at(index)
     :singles(columns) => columns.at(index)
     :doubles(columns) => columns.at(index)
@@ -161,7 +161,7 @@ pub inline fn PointStore.corners(self, triangle: Triangle) -> [Vec; 3] {
   page = @page_of(max(max(a, b), c))
   start = page.start
   if a < start or b < start or c < start { return @scattered_corners(triangle) }
-  match page.sheet {
+  match page.chunk {
     :millionths(columns) => columns.corners(a - start, b - start, c - start)
     :singles(columns) => columns.corners(a - start, b - start, c - start)
     :doubles(columns) => columns.corners(a - start, b - start, c - start)
@@ -175,7 +175,7 @@ pub inline fn PointStore.map<U: Plain>(self, first: u32, count: Size, f: fn(Vec)
   for page in @pages {
     (start, end) =
       (Int(max(first, page.start)) - page.start, min(first + count, page.end) - page.start)
-    match page.sheet {
+    match page.chunk {
       :millionths(columns) => for index in start..end { mapped.push(f(columns.at(index))) }
       :singles(columns) => for index in start..end { mapped.push(f(columns.at(index))) }
       :doubles(columns) => for index in start..end { mapped.push(f(columns.at(index))) }
@@ -185,8 +185,8 @@ pub inline fn PointStore.map<U: Plain>(self, first: u32, count: Size, f: fn(Vec)
   mapped
 }
 
-// How many points there are from this one to the end of its sheet. The calls below take ranges of
-// points, and each range has to be within one sheet.
+// How many points there are from this one to the end of its chunk. The calls below take ranges of
+// points, and each range has to be within one chunk.
 pub fn PointStore.room_at(self, point: u32) -> Int { Int(@page_of(point).end) - point }
 
 pub const row_size = 16
@@ -227,7 +227,7 @@ inline fn Columns.each_row<T: Coordinate>(
 pub inline fn PointStore.each_row(self, first: u32, count: Size, visit: fn(Size, Row, Row, Row)) {
   page = @page_of(first)
   index = Int(first) - page.start
-  match page.sheet {
+  match page.chunk {
     :millionths(columns) => columns.each_row(index, count, visit)
     :singles(columns) => columns.each_row(index, count, visit)
     :doubles(columns) => columns.each_row(index, count, visit)
@@ -242,7 +242,7 @@ pub inline fn PointStore.copy_points<n>(self, first: u32, count: Size, edit axes
 
   page = @page_of(first)
   index = Int(first) - page.start
-  match page.sheet {
+  match page.chunk {
     :millionths(columns) => columns.copy_points(index, count, edit axes)
     :singles(columns) => columns.copy_points(index, count, edit axes)
     :doubles(columns) => columns.copy_points(index, count, edit axes)
@@ -293,7 +293,7 @@ inline fn Columns.bounds<T: Coordinate + Ordered + Plain>(self, first: Int, coun
 pub simd fn PointStore.bounds(self, first: u32, count: Size) -> Bounds {
   page = @page_of(first)
   index = Int(first) - page.start
-  match page.sheet {
+  match page.chunk {
     :millionths(columns) => columns.bounds(index, count)
     :singles(columns) => columns.bounds(index, count)
     :doubles(columns) => columns.bounds(index, count)
@@ -362,7 +362,7 @@ spec fn are_four(a: Vec, b: Vec, c: Vec, d: Vec) -> Bool {
   a != b and a != c and a != d and b != c and b != d and c != d
 }
 
-pub spec fn PointStore.is_in_one_sheet(self, first: Int, count: Int) -> Bool {
+pub spec fn PointStore.is_in_one_chunk(self, first: Int, count: Int) -> Bool {
   any page in @pages { page.start <= first and first + count <= page.end }
 }
 
@@ -374,12 +374,12 @@ pub simd fn PointStore.make_quads(self, one: u32, other: u32, count: Size) -> Bo
   }
 
   claim if result {
-    @is_in_one_sheet(one, count + 1) and @is_in_one_sheet(other, count + 1)
+    @is_in_one_chunk(one, count + 1) and @is_in_one_chunk(other, count + 1)
   }
 
   (left, right) = (@page_of(one), @page_of(other))
   (i, j) = (Int(one) - left.start, Int(other) - right.start)
-  is_sound = match (left.sheet, right.sheet) {
+  is_sound = match (left.chunk, right.chunk) {
     (:millionths(a), :millionths(b)) => are_apart(a, i, b, j, count)
     (:singles(a), :singles(b)) => are_apart(a, i, b, j, count)
     (:doubles(a), :doubles(b)) => are_apart(a, i, b, j, count)

@@ -4,7 +4,7 @@ import ./mesh
 import ./obj_layout { lead, window_size }
 import ./obj_segment { Reader, Segment, Unusual, max_vertices, own_first }
 import ./omissions { Inventory, Naming }
-import ./point_store { PointStore, Sheet }
+import ./point_store { PointStore, Chunk }
 import ./strip_list { Strip }
 import ./surfaces { Surface }
 
@@ -74,12 +74,12 @@ fn renumber(edit strips: [Strip], first_vertex: Int) {
 
 // Takes all of a file's segments, in order.
 pub fn Model.of(take segments: List<Segment>) -> Model {
-  var sheets = List<Sheet>(), sections = List<Section>(), object = "", group = ""
+  var chunks = List<Chunk>(), sections = List<Section>(), object = "", group = ""
   var vertex_count = 0, inventory = Inventory {}
   for segment in take segments {
-    Segment { sheet, passages, needs_earlier, has_curves } = take segment
+    Segment { chunk, passages, needs_earlier, has_curves } = take segment
     if has_curves { inventory.has_curves = true }
-    if needs_earlier > vertex_count or vertex_count + sheet.count() > max_vertices {
+    if needs_earlier > vertex_count or vertex_count + chunk.count() > max_vertices {
       fail Unusual {}
     }
 
@@ -97,12 +97,12 @@ pub fn Model.of(take segments: List<Segment>) -> Model {
       sections.push(Section { object, group, strips, triangle_count })
     }
 
-    vertex_count += sheet.count()
-    sheets.push(sheet)
+    vertex_count += chunk.count()
+    chunks.push(chunk)
   }
 
   if sections.sum(section => section.triangle_count) > mesh.max_triangles { fail Unusual {} }
-  Model { inventory, points: Frozen.of(PointStore.of(sheets)), sections }
+  Model { inventory, points: Frozen.of(PointStore.of(chunks)), sections }
 }
 
 // The names of the objects and groups, in the file's order.

@@ -6,7 +6,7 @@ import ./mesh { Triangle }
 import ./point_set { fingerprint }
 import ./point_store { PointStore }
 import ./strip_list { Strip }
-import ./surfaces { Place, Surface }
+import ./surfaces { Address, Surface }
 
 // A place's fingerprint, as two coordinates of 16 bits.
 type Spot = u32
@@ -74,11 +74,12 @@ inline fn Seen.add(edit self, prints: [u32], suspect: fn(Int)) {
 
 // Returns a triangle of every face that repeats another, but for one of each, and of about one in a
 // thousand other faces. Only those others depend on the salt.
-pub simd fn find_suspects(surface: Surface, salt: u32) -> List<Place> {
+pub simd fn find_suspects(surface: Surface, salt: u32) -> List<Address> {
   spots = Spots(surface, salt)
   face_count = surface.strips.sum(strip => strip.triangle_count >> Int(strip.joins.has(true)))
-  var seen = Seen { words: List.filled(Int(face_count) / 4 + 1, u64(0)) }, suspects = List<Place>()
-  var prints = List<u32>(), places = List<Place>(), row_prints = List<u32>()
+  var seen = Seen { words: List.filled(Int(face_count) / 4 + 1, u64(0)) }
+  var suspects = List<Address>()
+  var prints = List<u32>(), addresses = List<Address>(), row_prints = List<u32>()
   for position, strip in surface.strips {
     // A row goes a half at a time, unless the halves make one face.
     if surface.is_whole_row(position) and not spots.known.is_empty() {
@@ -91,7 +92,7 @@ pub simd fn find_suspects(surface: Surface, salt: u32) -> List<Place> {
         spots.add_halves(strip, half, edit row_prints)
         if half == 0 and strip.joins[1] { continue }
         seen.add(row_prints, quad => {
-          suspects.push(Place { strip: position, index: 2 * quad + half })
+          suspects.push(Address { strip: position, index: 2 * quad + half })
         })
       }
 
@@ -106,16 +107,16 @@ pub simd fn find_suspects(surface: Surface, salt: u32) -> List<Place> {
       }
 
       if prints.size == 512 {
-        seen.add(prints, face => suspects.push(places[face]))
+        seen.add(prints, face => suspects.push(addresses[face]))
         prints.clear()
-        places.clear()
+        addresses.clear()
       }
 
       prints.push(print)
-      places.push(Place { strip: position, index })
+      addresses.push(Address { strip: position, index })
     }
   }
 
-  seen.add(prints, face => suspects.push(places[face]))
+  seen.add(prints, face => suspects.push(addresses[face]))
   suspects
 }

@@ -7,7 +7,7 @@ import vectors { vec3 }
 import extra/space
 import ./joints { Split }
 import ./mesh { Vec }
-import ./surfaces { Place, Surface, bundle_size }
+import ./surfaces { Address, Surface, bundle_size }
 
 // Corners cancel if they leave less than this angle, in radians. It allows for a file's rounding.
 const negligible_angle = 0.01
@@ -75,11 +75,11 @@ pub fn find(split: Split) -> List<Bool> {
   is_sheet
 }
 
-inline fn each_in_bundle(surface: Surface, bundle: Size, visit: fn(Place, [Vec; 3])) {
+inline fn each_in_bundle(surface: Surface, bundle: Size, visit: fn(Address, [Vec; 3])) {
   first = bundle * bundle_size
   for offset, strip in surface.strips[first..].first_items(bundle_size) {
     for index in 0..Int(strip.triangle_count) {
-      visit(Place { strip: first + offset, index }, surface.corners(strip.triangle(index)))
+      visit(Address { strip: first + offset, index }, surface.corners(strip.triangle(index)))
     }
   }
 }
@@ -95,12 +95,12 @@ pub fn has_solid_tip(surface: Surface) -> Bool {
     }
   })
 
-  var sum = vec3(0.0, 0.0, 0.0), untried = Place { strip: 0, index: 0 }, path = List<Vec>()
+  var sum = vec3(0.0, 0.0, 0.0), untried = Address { strip: 0, index: 0 }, path = List<Vec>()
   for bundle, bounds in surface.bundles {
     if not bounds.holds(tip) { continue }
-    each_in_bundle(surface, bundle, (place, corners) => {
-      if place < untried or not corners.has(tip) { return }
-      untried = surface.trace(place, edit path)
+    each_in_bundle(surface, bundle, (address, corners) => {
+      if address < untried or not corners.has(tip) { return }
+      untried = surface.trace(address, edit path)
       sum += corners_at(path, tip)
     })
   }

@@ -7,7 +7,7 @@ import ./pieces
 import ./point_set { fingerprint }
 import ./strip_list { Strip }
 import ./sums { Relief }
-import ./surfaces { Place, Surface }
+import ./surfaces { Address, Surface }
 import ./tiling
 
 // Up to this share of a part's size, a face's warp is only rounding.
@@ -25,19 +25,19 @@ const least_overhang = 1e-4
 const least_share = 0.001
 
 // The tiles of the face that runs from `start` up to `end`.
-pub data Patch { start: Place, end: Place, tiles: List<Triangle>, is_flat: Bool }
+pub data TiledFace { start: Address, end: Address, tiles: List<Triangle>, is_flat: Bool }
 
-pub fn are_flat(patches: [Patch]) -> Bool { patches.all(patch => patch.is_flat) }
+pub fn are_flat(faces: [TiledFace]) -> Bool { faces.all(face => face.is_flat) }
 
 // A face's corners in order, by their numbers and their places. It ends before `end`.
 type Outline {
   points: List<u32> = [],
   corners: List<Vec> = [],
-  end: Place = Place { strip: 0, index: 0 },
+  end: Address = Address { strip: 0, index: 0 },
 }
 
 // Takes any triangle of the face.
-inline fn Outline.load(edit self, surface: Surface, member: Place) {
+inline fn Outline.load(edit self, surface: Surface, member: Address) {
   @points.clear()
   @corners.clear()
   @end = surface.each_in_face(member, (strip, index) => {
@@ -71,7 +71,7 @@ fn needs_tiles(outline: [Vec], size: F64) -> Bool {
 }
 
 // Returns none for a face that has to stay a fan.
-fn Outline.patch(self, start: Place, size: F64) -> Patch? {
+fn Outline.tiled(self, start: Address, size: F64) -> TiledFace? {
   warp = tiling.warp_of(@corners)
   if warp > most_warp * size { return none }
   is_flat = warp <= least_warp * size
@@ -79,28 +79,28 @@ fn Outline.patch(self, start: Place, size: F64) -> Patch? {
   tiles.retain(([a, b, c]) => not mesh.is_collapsed(@corners[a], @corners[b], @corners[c]))
   if tiles.is_empty() { return none }
   numbered = tiles.map(([a, b, c]) => [@points[a], @points[b], @points[c]])
-  Patch { start, end: @end, tiles: numbered, is_flat }
+  TiledFace { start, end: @end, tiles: numbered, is_flat }
 }
 
-// Returns a patch for each concave face that needs one, in order. `size` is the longest side.
-pub simd fn concave_patches(surface: Surface, relief: Relief, size: F64) -> List<Patch> {
-  var patches = List<Patch>(), outline = Outline {}, area = 0.0
-  pieces.each_doubtful(surface, relief, place => {
-    if place < outline.end { return }
-    outline.load(surface, place)
+// Returns each concave face that needs tiles, in order. `size` is the longest side.
+pub simd fn tile_concave_faces(surface: Surface, relief: Relief, size: F64) -> List<TiledFace> {
+  var faces = List<TiledFace>(), outline = Outline {}, area = 0.0
+  pieces.each_doubtful(surface, relief, address => {
+    if address < outline.end { return }
+    outline.load(surface, address)
     if not needs_tiles(outline.corners, size) { return }
-    patches.push(outline.patch(surface.face_start(place), size) else return)
+    faces.push(outline.tiled(surface.face_start(address), size) else return)
     for index in 2..outline.corners.size {
       corners = [outline.corners[0], outline.corners[index - 1], outline.corners[index]]
       area += doubled_area(corners).length()
     }
   })
 
-  if are_flat(patches) and area < least_share * relief.area { [] } else { patches }
+  if are_flat(faces) and area < least_share * relief.area { [] } else { faces }
 }
 
 // Visits each face of over three corners, and where it starts.
-inline fn each_polygon(surface: Surface, visit: fn(Outline, Place)) {
+inline fn each_polygon(surface: Surface, visit: fn(Outline, Address)) {
   var outline = Outline {}
   while outline.end.strip < surface.strips.size {
     start = outline.end
@@ -114,25 +114,25 @@ fn Outline.key(self) -> (Int, Int) {
   (@corners.sum(at => Int(fingerprint(at, 1))), @corners.sum(at => Int(fingerprint(at, 2))))
 }
 
-// The same, and one for each face that has the corners of another, as on the seam between two
-// halves. If rounding has warped those, their fans can leave a gap, where their tiles don't.
-pub fn seam_and_concave_patches(surface: Surface, size: F64) -> List<Patch> {
-  var counts = Map<(Int, Int), Int>(), patches = List<Patch>()
+// The same, and each face that has the corners of another, as on the seam between two halves. If
+// rounding has warped those, their fans can leave a gap, where their tiles don't.
+pub fn tile_seams_and_concave_faces(surface: Surface, size: F64) -> List<TiledFace> {
+  var counts = Map<(Int, Int), Int>(), faces = List<TiledFace>()
   each_polygon(surface, (outline, _) => counts.increment(outline.key()))
   each_polygon(surface, (outline, start) => {
     if counts[outline.key()] == 1 and not needs_tiles(outline.corners, size) { return }
-    if outline.patch(start, size) is some(patch) { patches.push(patch) }
+    if outline.tiled(start, size) is some(face) { faces.push(face) }
   })
 
-  patches
+  faces
 }
 
 // `labels` has each triangle's piece, or is empty if there's just one.
 pub data Skin { surface: Surface, labels: List<u32> }
 
 // Takes the surface's own labels.
-pub fn Skin.of(surface: Surface, labels: [u32], patches: [Patch]) -> Skin {
-  var strips = List<Strip>(), new_labels = List<u32>(), done: Size = 0, ahead = patches
+pub fn Skin.of(surface: Surface, labels: [u32], faces: [TiledFace]) -> Skin {
+  var strips = List<Strip>(), new_labels = List<u32>(), done: Size = 0, ahead = faces
   for position, strip in surface.strips {
     own = if labels.is_empty() { labels } else { labels[done..][..strip.triangle_count] }
     done += strip.triangle_count
@@ -143,12 +143,12 @@ pub fn Skin.of(surface: Surface, labels: [u32], patches: [Patch]) -> Skin {
     }
 
     for index in 0..Int(strip.triangle_count) {
-      place = Place { strip: position, index }
-      if ahead.first()?.end == place { ahead = ahead[1..] }
-      if ahead.is_empty() or place < ahead[0].start {
+      address = Address { strip: position, index }
+      if ahead.first()?.end == address { ahead = ahead[1..] }
+      if ahead.is_empty() or address < ahead[0].start {
         strip_list.add_triangle(edit strips, strip.triangle(index), strip.joins[index % 2])
         if own.get(index) is some(label) { new_labels.push(label) }
-      } else if place == ahead[0].start {
+      } else if address == ahead[0].start {
         for tile in ahead[0].tiles { strip_list.add_loose(edit strips, tile, false) }
         if own.get(index) is some(label) { new_labels.grow_by(ahead[0].tiles.size, label) }
       }

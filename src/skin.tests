@@ -2,13 +2,13 @@ import random
 import ./exports { through_quick_obj }
 import ./grids { any_surface }
 import ./prisms { plate }
-import ./seams
+import ./closure_check
 
 fn relief_of(surface: Surface) -> Relief { sums.integrate(surface, vec3(0.0, 0.0, 0.0)).1 }
 
 fn skin_of(surface: Surface, size: F64) -> Skin {
-  patches = concave_patches(surface, relief_of(surface), size)
-  Skin.of(surface, seams.inspect(surface).labels, patches)
+  faces = tile_concave_faces(surface, relief_of(surface), size)
+  Skin.of(surface, closure_check.inspect(surface).labels, faces)
 }
 
 test "the skin of two plates has the area of each" (seed: u32) {
@@ -27,9 +27,9 @@ test "the skin of two plates has the area of each" (seed: u32) {
 test "the skin of closed rows is closed, and has a label for each triangle" (seed: u32) {
   var rng = random.new(seed)
   surface = any_surface(edit rng)
-  if not seams.inspect(surface).faults.is_empty() { return }
+  if not closure_check.inspect(surface).faults.is_empty() { return }
   size = surface.bounds()?.longest_side() else panic("it has faces")
   tiled = skin_of(surface, 100.0 * size)
-  expect seams.inspect(tiled.surface).faults.is_empty()
+  expect closure_check.inspect(tiled.surface).faults.is_empty()
   expect tiled.labels.is_empty() or tiled.labels.size == tiled.surface.triangle_count
 }

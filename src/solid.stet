@@ -8,9 +8,9 @@ import ./edges { FaultyEdges }
 import ./joints { Split }
 import ./mesh { Bounds, Vec }
 import ./pieces { Glance }
-import ./seams { Seams }
+import ./closure_check { Inspection }
 import ./sheets
-import ./skin { Patch, Skin }
+import ./skin { TiledFace, Skin }
 import ./sums { Relief }
 import ./surfaces { Surface }
 
@@ -103,15 +103,15 @@ fn judge(surface: Surface, labels: [u32], split: Split?, summed: (Body, Relief))
   :measured(measure_triangles(surface, labels, split, summed) catch flaw { return :flawed(flaw) })
 }
 
-// Returns none if there are no patches. `labels` and `split` are as `measure_pieces` has them.
-fn judge_skin(surface: Surface, labels: [u32], split: Split?, patches: [Patch]) -> Outcome? {
+// Returns none if there are no tiled faces. `labels` and `split` are as `measure_pieces` has them.
+fn judge_skin(surface: Surface, labels: [u32], split: Split?, faces: [TiledFace]) -> Outcome? {
   claim if result is some(outcome) { outcome.is_for_closed() }
 
-  if patches.is_empty() { return none }
+  if faces.is_empty() { return none }
 
   // A piece faces the same way by its tiles as by its fans, unless it's thin and bent.
-  stay_alike = split is none and (labels.is_empty() or skin.are_flat(patches))
-  tiled = Skin.of(surface, if stay_alike { [] } else { labels }, patches)
+  stay_alike = split is none and (labels.is_empty() or skin.are_flat(faces))
+  tiled = Skin.of(surface, if stay_alike { [] } else { labels }, faces)
   summed = sums.integrate(tiled.surface, (try surface.bounds()).middle())
   if stay_alike
       or split is not none
@@ -120,7 +120,7 @@ fn judge_skin(surface: Surface, labels: [u32], split: Split?, patches: [Patch]) 
   }
 
   joined = Split(surface.welded(), labels)
-  retiled = Skin.of(surface, joined.labels, patches)
+  retiled = Skin.of(surface, joined.labels, faces)
   judge(retiled.surface, retiled.labels, joined, summed)
 }
 
@@ -139,7 +139,7 @@ fn settle(by_fans: Outcome, by_tiles: Outcome, is_fold_real: Bool) -> Outcome {
 }
 
 // Takes a closed surface with no sheets. `split` is the same, or none if its pieces are alike.
-// `labels` is the split's, or else as `Seams` has it. `summed` is from `sums.integrate`.
+// `labels` is the split's, or else as `Inspection` has it. `summed` is from `sums.integrate`.
 fn measure_pieces(surface: Surface, labels: [u32], split: Split?, summed: (Body, Relief)) -> Solid {
   claim never fails :unclosed(_)
   claim if succeeds { result.shape.mass > 0.0 }
@@ -148,8 +148,8 @@ fn measure_pieces(surface: Surface, labels: [u32], split: Split?, summed: (Body,
   (by_fans, (by_tiles, are_flat)) = parallel.both_complete(
     () => judge(surface, labels, split, summed),
     () => {
-      patches = skin.concave_patches(surface, summed.1, size)
-      (judge_skin(surface, labels, split, patches), skin.are_flat(patches))
+      faces = skin.tile_concave_faces(surface, summed.1, size)
+      (judge_skin(surface, labels, split, faces), skin.are_flat(faces))
     },
   )
 
@@ -159,7 +159,7 @@ fn measure_pieces(surface: Surface, labels: [u32], split: Split?, summed: (Body,
   // Only a cavity minds a gap in a seam, and seams are slow to find.
   if outcome is :flawed(:inside_out_piece(_))
       and split is not none
-      and judge_skin(surface, labels, split, skin.seam_and_concave_patches(surface, size))
+      and judge_skin(surface, labels, split, skin.tile_seams_and_concave_faces(surface, size))
         is some(:measured(solid)) {
     return solid
   }
@@ -201,12 +201,12 @@ pub fn measure(surface: Surface) -> Solid {
 
 // Takes no notice of copies.
 fn try_to_measure(surface: Surface) -> Outcome {
-  Seams { faults, labels } = seams.inspect(surface)
+  Inspection { faults, labels } = closure_check.inspect(surface)
   if not faults.is_empty() { return :flawed(:unclosed(faults)) }
   :measured(measure_closed(surface, labels) catch flaw { return :flawed(flaw) })
 }
 
-// `labels` is as `Seams` has it.
+// `labels` is as `Inspection` has it.
 fn measure_closed(surface: Surface, labels: [u32]) -> Solid {
   claim never fails :unclosed(_)
   claim if succeeds { result.shape.mass > 0.0 }

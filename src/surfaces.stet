@@ -20,12 +20,12 @@ pub type Surface {
   claim every strip in @strips { not strip.is_long() or is_row(@points, strip) }
   claim every member in members_of(@strips) { not is_collapsed(@points, member) }
 
-// What vector code takes for granted about a long strip: it has rails, each within one sheet, and
+// What vector code takes for granted about a long strip: it has rails, each within one chunk, and
 // its faces are quads at most.
 pub spec fn is_row(points: PointStore, strip: Strip) -> Bool {
   strip_list.rails_of(strip.pair) is some(rails)
-    and points.is_in_one_sheet(rails.up, strip.triangle_count / 2 + 1)
-    and points.is_in_one_sheet(rails.down, strip.triangle_count / 2 + 1)
+    and points.is_in_one_chunk(rails.up, strip.triangle_count / 2 + 1)
+    and points.is_in_one_chunk(rails.down, strip.triangle_count / 2 + 1)
     and not strip.joins[0]
 }
 
@@ -120,7 +120,7 @@ inline fn Surface.add_one(edit self, strip: Strip, index: Size, edit is_face_ope
   cover(edit @bundles, @strips.size, bounds)
 }
 
-// Returns the strip's first few quads, up to the end of a sheet, and their rails if they can stay a
+// Returns the strip's first few quads, up to the end of a chunk, and their rails if they can stay a
 // strip.
 fn Surface.front_of(self, strip: Strip) -> (Strip, Rails?) {
   proved require strip.is_long()
@@ -374,58 +374,58 @@ pub inline fn Surface.each_triangle(self, visit: fn(Size, [Vec; 3])) {
 }
 
 // Where a triangle is listed.
-pub data Place { strip: Size, index: Size }
+pub data Address { strip: Size, index: Size }
 
-pub Place is Ordered
+pub Address is Ordered
 
-fn Surface.before(self, place: Place) -> Place {
-  if place.index > 0 { return Place { ..place, index: place.index - 1 } }
-  Place { strip: place.strip - 1, index: @strips[place.strip - 1].triangle_count - 1 }
+fn Surface.before(self, address: Address) -> Address {
+  if address.index > 0 { return Address { ..address, index: address.index - 1 } }
+  Address { strip: address.strip - 1, index: @strips[address.strip - 1].triangle_count - 1 }
 }
 
-inline fn Surface.after(self, place: Place) -> Place {
-  if place.index + 1 < @strips[place.strip].triangle_count {
-    return Place { ..place, index: place.index + 1 }
+inline fn Surface.after(self, address: Address) -> Address {
+  if address.index + 1 < @strips[address.strip].triangle_count {
+    return Address { ..address, index: address.index + 1 }
   }
 
-  Place { strip: place.strip + 1, index: 0 }
+  Address { strip: address.strip + 1, index: 0 }
 }
 
-inline fn Surface.joins(self, place: Place) -> Bool {
-  place.strip < @strips.size and @strips[place.strip].joins[place.index % 2]
+inline fn Surface.joins(self, address: Address) -> Bool {
+  address.strip < @strips.size and @strips[address.strip].joins[address.index % 2]
 }
 
 // True for a long strip, unless its last quad is only the start of a larger face.
 pub inline fn Surface.is_whole_row(self, position: Size) -> Bool {
-  @strips[position].is_long() and not @joins(Place { strip: position + 1, index: 0 })
+  @strips[position].is_long() and not @joins(Address { strip: position + 1, index: 0 })
 }
 
 // The first triangle of the face that has this one.
-pub inline fn Surface.face_start(self, member: Place) -> Place {
-  var place = member
-  while @joins(place) { place = @before(place) }
-  place
+pub inline fn Surface.face_start(self, member: Address) -> Address {
+  var address = member
+  while @joins(address) { address = @before(address) }
+  address
 }
 
-// Visits each triangle of the face that has this one, and returns the place after them.
-pub inline fn Surface.each_in_face(self, member: Place, visit: fn(Strip, Size)) -> Place {
-  var place = @face_start(member)
+// Visits each triangle of the face that has this one, and returns the address after them.
+pub inline fn Surface.each_in_face(self, member: Address, visit: fn(Strip, Size)) -> Address {
+  var address = @face_start(member)
   loop {
-    visit(@strips[place.strip], place.index)
-    place = @after(place)
-    if not @joins(place) { return place }
+    visit(@strips[address.strip], address.index)
+    address = @after(address)
+    if not @joins(address) { return address }
   }
 }
 
-// Returns the face that has this triangle as a mesh of its own, and the place after it.
-pub fn Surface.face_at(self, member: Place) -> (Mesh, Place) {
+// Returns the face that has this triangle as a mesh of its own, and the address after it.
+pub fn Surface.face_at(self, member: Address) -> (Mesh, Address) {
   var welder = Welder(@points, 4)
   end = @each_in_face(member, (strip, index) => welder.add(strip, index))
   (welder.finish(), end)
 }
 
 // Returns the faces that have these triangles, as a mesh of their own.
-pub fn Surface.faces_at(self, members: [Place]) -> Mesh {
+pub fn Surface.faces_at(self, members: [Address]) -> Mesh {
   var welder = Welder(@points, members.size)
   for member in members {
     _ = @each_in_face(member, (strip, index) => welder.add(strip, index))
@@ -442,9 +442,9 @@ inline fn walk_to(edit path: List<Vec>, corner: Vec) {
   }
 }
 
-// Makes `path` the outline of the face that has this triangle, without its seams and spikes, from a
-// corner round to the same one. Returns the place after the face.
-pub fn Surface.trace(self, member: Place, edit path: List<Vec>) -> Place {
+// Makes `path` the outline of the face that has this triangle, without its diagonals and spikes,
+// from a corner round to the same one. Returns the address after the face.
+pub fn Surface.trace(self, member: Address, edit path: List<Vec>) -> Address {
   path.clear()
   end = @each_in_face(member, (strip, index) => {
     [a, b, c] = @corners(strip.triangle(index))

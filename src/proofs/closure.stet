@@ -84,17 +84,17 @@ spec fn turns(triangles: [Triangle], numbering: Numbering, edge: Edge) -> Int {
   triangles.sum(triangle => turn(numbering, triangle, edge))
 }
 
-proof fn seams_cancel(fan: [Triangle], count: Int, numbering: Numbering, edge: Edge) {
+proof fn diagonals_cancel(fan: [Triangle], count: Int, numbering: Numbering, edge: Edge) {
   require 0 <= count <= fan.size
 
-  spec is_at_seam = 0 < count < fan.size and fans.is_seam(fan[count - 1], fan[count])
+  spec is_at_diagonal = 0 < count < fan.size and fans.share_diagonal(fan[count - 1], fan[count])
   claim flow(fans.outline_to(fan, count), numbering, edge)
     == turns(fan[..count], numbering, edge)
-      + if is_at_seam { step(numbering, fan[count][0], fan[count][1], edge) } else { 0 }
+      + if is_at_diagonal { step(numbering, fan[count][0], fan[count][1], edge) } else { 0 }
 
   decreases count
 
-  if count > 0 { seams_cancel(fan, count - 1, numbering, edge) }
+  if count > 0 { diagonals_cancel(fan, count - 1, numbering, edge) }
 }
 
 proof fn spikes_cancel(outline: [Side], numbering: Numbering, edge: Edge) {
@@ -127,7 +127,7 @@ proof fn faces_flow_as_triangles_do(joined: Mesh, count: Int, edge: Edge) {
     faces_flow_as_triangles_do(joined, count - 1, edge)
     fan = joined.fan_of(count - 1)
     outline = fans.outline_to(fan, fan.size)
-    seams_cancel(fan, fan.size, numbering, edge)
+    diagonals_cancel(fan, fan.size, numbering, edge)
     spikes_cancel(outline, numbering, edge)
     ends_cancel(edges.without_spikes(outline), numbering, edge)
     prove joined.triangles[..joined.face_start(count)]

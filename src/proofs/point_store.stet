@@ -18,7 +18,7 @@ proof fn singles_differ(one: F32, other: F32) {
 }
 
 // Points that differ as they're stored still differ once they're widened.
-spec fn differ_as_stored(left: Sheet, i: Int, right: Sheet, j: Int) -> Bool {
+spec fn differ_as_stored(left: Chunk, i: Int, right: Chunk, j: Int) -> Bool {
   match (left, right) {
     (:millionths(a), :millionths(b)) => has(a, i) and has(b, j) and differ(a, i, b, j)
     (:singles(a), :singles(b)) => has(a, i) and has(b, j) and differ(a, i, b, j)
@@ -31,7 +31,7 @@ spec fn has<T: Plain>(columns: Columns<T>, index: Int) -> Bool {
   0 <= index < min(columns.x.size, min(columns.y.size, columns.z.size))
 }
 
-proof fn widening_keeps_points_apart(left: Sheet, i: Int, right: Sheet, j: Int) {
+proof fn widening_keeps_points_apart(left: Chunk, i: Int, right: Chunk, j: Int) {
   claim if differ_as_stored(left, i, right, j) { left.point(i) != right.point(j) }
 
   if differ_as_stored(left, i, right, j) {
@@ -45,7 +45,7 @@ proof fn widening_keeps_points_apart(left: Sheet, i: Int, right: Sheet, j: Int) 
   }
 }
 
-spec fn is_stored_quad(left: Sheet, i: Int, right: Sheet, j: Int) -> Bool {
+spec fn is_stored_quad(left: Chunk, i: Int, right: Chunk, j: Int) -> Bool {
   differ_as_stored(left, i, left, i + 1)
     and differ_as_stored(right, j, right, j + 1)
     and differ_as_stored(left, i, right, j)
@@ -55,8 +55,8 @@ spec fn is_stored_quad(left: Sheet, i: Int, right: Sheet, j: Int) -> Bool {
 }
 
 proof fn a_point_is_on_its_page(store: PointStore, page: Page, index: Int) {
-  require any one in store.pages { identical(one, page) }, 0 <= index < page.sheet.count()
-  claim identical(store.point(page.start + index), page.sheet.point(index))
+  require any one in store.pages { identical(one, page) }, 0 <= index < page.chunk.count()
+  claim identical(store.point(page.start + index), page.chunk.point(index))
 }
 
 proof fn a_stored_quad_is_a_quad(store: PointStore, left: Page, one: Int, right: Page, other: Int) {
@@ -64,7 +64,7 @@ proof fn a_stored_quad_is_a_quad(store: PointStore, left: Page, one: Int, right:
 
   require any page in store.pages { identical(page, left) }
   require any page in store.pages { identical(page, right) }
-  require is_stored_quad(left.sheet, i, right.sheet, j)
+  require is_stored_quad(left.chunk, i, right.chunk, j)
 
   claim store.is_quad(one, other)
 
@@ -72,10 +72,10 @@ proof fn a_stored_quad_is_a_quad(store: PointStore, left: Page, one: Int, right:
   a_point_is_on_its_page(store, left, i + 1)
   a_point_is_on_its_page(store, right, j)
   a_point_is_on_its_page(store, right, j + 1)
-  widening_keeps_points_apart(left.sheet, i, left.sheet, i + 1)
-  widening_keeps_points_apart(right.sheet, j, right.sheet, j + 1)
-  widening_keeps_points_apart(left.sheet, i, right.sheet, j)
-  widening_keeps_points_apart(left.sheet, i, right.sheet, j + 1)
-  widening_keeps_points_apart(left.sheet, i + 1, right.sheet, j)
-  widening_keeps_points_apart(left.sheet, i + 1, right.sheet, j + 1)
+  widening_keeps_points_apart(left.chunk, i, left.chunk, i + 1)
+  widening_keeps_points_apart(right.chunk, j, right.chunk, j + 1)
+  widening_keeps_points_apart(left.chunk, i, right.chunk, j)
+  widening_keeps_points_apart(left.chunk, i, right.chunk, j + 1)
+  widening_keeps_points_apart(left.chunk, i + 1, right.chunk, j)
+  widening_keeps_points_apart(left.chunk, i + 1, right.chunk, j + 1)
 }

@@ -22,19 +22,19 @@ test "the outline pairs up just if the mesh is closed, and never hides a second 
 
 test "a plain shape is known to be one piece" {
   faces = each(cube(0.0, 1.0), ball(40, 60, () => 1.0))
-  expect inspect(surface_of(faces)) == Seams { faults: [], labels: [] }
+  expect inspect(surface_of(faces)) == Inspection { faults: [], labels: [] }
 }
 
 test "a missing row is a hole, though the ends of the rows still pair up" {
   faces = ball(40, 60, () => 1.0)
-  seams = inspect(surface_of(faces[..600] + faces[720..]))
-  expect seams.faults is [FaultyEdges { fault: :open, count: 120, .. }]
+  found = inspect(surface_of(faces[..600] + faces[720..]))
+  expect found.faults is [FaultyEdges { fault: :open, count: 120, .. }]
 }
 
 fn expect_true_pieces(surface: Surface) {
-  (seams, welded) = (inspect(surface), surface.welded())
-  expect seams.faults.is_empty()
-  expect Split(welded, seams.labels).labels == plain_pieces.label_triangles(welded)
+  (found, welded) = (inspect(surface), surface.welded())
+  expect found.faults.is_empty()
+  expect Split(welded, found.labels).labels == plain_pieces.label_triangles(welded)
 }
 
 test "boxes are one piece just if they share an edge, even in the middle of a row" (seed: u32) {
@@ -45,7 +45,7 @@ test "boxes are one piece just if they share an edge, even in the middle of a ro
 }
 
 // The second piece has an edge across a face of the first, where that's split into triangles.
-test "a seam inside a face joins nothing, even if the face repeats a corner" {
+test "a diagonal inside a face joins nothing, even if the face repeats a corner" {
   cube_corners = "v 0 0 0\nv 0 1 0\nv 1 1 0\nv 1 0 0\nv 0 0 1\nv 1 0 1\nv 1 1 1\nv 0 1 1\n"
   bottom = each("1 2 3 4", "2 3 4 1", "1 2 3 9 4", "1 2 9 3 4")
   file = "{cube_corners}v 1 1 0\nv 1 0 -1\nv 0 1 -1\nf {bottom}\nf 5 6 7 8\nf 1 4 6 5\nf 2 8 7 3\n"

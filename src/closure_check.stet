@@ -3,7 +3,7 @@
 //
 // Inside a long strip every edge has a face on each side, so only its outline matters. The two long
 // sides of that mostly cancel against its neighbors', a whole rail at a time.
-part proofs/seams
+part proofs/closure_check
 
 import ./closure { Edge, Numbering, along, around, excess, flow }
 import ./edges { FaultyEdges }
@@ -16,7 +16,7 @@ import ./surfaces { Surface, Welder, is_extended, stands_for }
 
 // `labels` has each triangle's piece, or is empty if there's just one. Each is closed if the
 // surface is, but a true piece may be cut into several, where more than two faces share an edge.
-pub data Seams { faults: List<FaultyEdges>, labels: List<u32> }
+pub data Inspection { faults: List<FaultyEdges>, labels: List<u32> }
 
 // The sides that are left after canceling, and the patch that owns each.
 //
@@ -82,8 +82,9 @@ inline fn Outline.add_triangle(edit self, triangle: Triangle, joins: Bool) {
   @owners.push(patch)
 }
 
-// Where a face has two corners in one place, the halves of a seam can have different numbers. This
-// gives the triangle the number that the one before it ended on, so that the seam cancels at once.
+// Where a face has two corners in one place, the two sides of a diagonal can have different
+// numbers. This gives the triangle the number that the one before it ended on, so that they cancel
+// at once.
 inline fn stitched(points: PointStore, triangle: Triangle, previous: u32) -> Triangle {
   claim result[0] == triangle[0] and result[2] == triangle[2]
   claim identical(points.place(result[1]), points.place(triangle[1]))
@@ -283,7 +284,7 @@ simd fn check_outline(surface: Surface) -> Verdict {
   Verdict { is_closed, labels: (take outline.patches).into_labels() }
 }
 
-pub fn inspect(surface: Surface) -> Seams {
+pub fn inspect(surface: Surface) -> Inspection {
   // The shortcut never changes the answer that a visit to every edge gives.
   claim if surface.welded() returns joined {
     if edges.find_faults(joined) returns faults { identical(result.faults, faults) }
@@ -302,5 +303,5 @@ pub fn inspect(surface: Surface) -> Seams {
   }
 
   faults = if is_closed { [] } else { edges.find_faults(surface.welded()) }
-  Seams { faults, labels }
+  Inspection { faults, labels }
 }

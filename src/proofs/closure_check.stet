@@ -1,6 +1,6 @@
 // For any edge, the outline's sides and the rails that it still owes flow along it just as the
 // triangles so far do. So if nothing is left in the end, the surface is closed.
-part of seams
+part of closure_check
 
 spec fn Outline.numbering(self) -> Numbering {
   if @lowest is some(lowest) { :counted(@welder.points, lowest) } else { :listed(@welder.places()) }
