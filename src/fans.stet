@@ -69,6 +69,11 @@ pub inline fn doubled_area(corners: [Vec; 3]) -> Vec {
   (corners[1] - corners[0]).cross(corners[2] - corners[0])
 }
 
+// The signed volume between a triangle and a point.
+pub inline fn volume_under(corners: [Vec; 3], apex: Vec) -> F64 {
+  doubled_area(corners).dot(corners[0] - apex) * (1.0 / 6.0)
+}
+
 pub type Shadow = vectors.Vec2<F64>
 
 // How this side winds around the origin. The reversed side gives exactly the opposite, whatever the

@@ -1,9 +1,9 @@
 // A surface as it was modeled, with tiles in place of the fans of its concave faces. Those fans
 // stick out of their faces, so they have too much area, and lie where there's no surface.
 import vectors { vec3 }
+import ./concave
 import ./fans { doubled_area }
 import ./mesh { Triangle, Vec }
-import ./pieces
 import ./point_set { fingerprint }
 import ./strip_list { Strip }
 import ./sums { Relief }
@@ -85,7 +85,7 @@ fn Outline.tiled(self, start: Address, size: F64) -> TiledFace? {
 // Returns each concave face that needs tiles, in order. `size` is the longest side.
 pub simd fn tile_concave_faces(surface: Surface, relief: Relief, size: F64) -> List<TiledFace> {
   var faces = List<TiledFace>(), outline = Outline {}, area = 0.0
-  pieces.each_doubtful(surface, relief, address => {
+  concave.each_doubtful(surface, relief, address => {
     if address < outline.end { return }
     outline.load(surface, address)
     if not needs_tiles(outline.corners, size) { return }

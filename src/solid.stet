@@ -11,6 +11,7 @@ import ./pieces { Glance }
 import ./closure_check { Inspection }
 import ./sheets
 import ./skin { TiledFace, Skin }
+import ./strays
 import ./sums { Relief }
 import ./surfaces { Surface }
 
@@ -61,7 +62,7 @@ fn bounds_in_range(surface: Surface) -> Bounds {
   bounds
 }
 
-// Takes a closed surface with no sheets, or its skin. `labels` and `split` are as `find_inside_out`
+// Takes a closed surface with no sheets, or its skin. `labels` and `split` are as `strays.find`
 // has them, and `summed` is what `sums.integrate` makes of the surface.
 fn measure_triangles(
   surface: Surface,
@@ -77,7 +78,7 @@ fn measure_triangles(
   least_volume = noise * size * size * size
   prove least_volume >= 0.0
   (signed, relief) = summed
-  stray = pieces.find_inside_out(surface, labels, split, relief, size, noise, signed.mass)
+  stray = strays.find(surface, labels, split, relief, size, noise, signed.mass)
   if stray is some(near) { fail Flaw.inside_out_piece(near) }
 
   was_inside_out = signed.mass < 0.0

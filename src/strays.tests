@@ -3,6 +3,7 @@ import vectors { vec3 }
 import ./casting { shadow_of }
 import ./grids { any_surface }
 import ./obj
+import ./pieces { Glance }
 import ./plain_pieces
 import ./prisms { outlines_as_obj, prism }
 import ./closure_check
@@ -12,7 +13,7 @@ import ./shapes { Face, ball, box, cube, inside_out, moved, surface_of }
 fn stray_in(surface: Surface, size: F64) -> Vec? {
   welded = surface.welded()
   (signed, relief) = sums.integrate(surface, surface.bounds()?.middle() else panic("it has faces"))
-  expect sample_rays(surface, relief, size, 1e-5 * size).map(ray => ray.start)
+  expect samples.sample_rays(surface, relief, size, 1e-5 * size).map(ray => ray.start)
     == plain_pieces.sample_rays(welded, size, 1e-5 * size).map(ray => ray.start)
 
   labels = closure_check.inspect(surface).labels
@@ -22,8 +23,7 @@ fn stray_in(surface: Surface, size: F64) -> Vec? {
     some(Split(welded, labels))
   }
 
-  found =
-    find_inside_out(surface, split?.labels else labels, split, relief, size, 1e-9, signed.mass)
+  found = find(surface, split?.labels else labels, split, relief, size, 1e-9, signed.mass)
   expect found == plain_pieces.find_inside_out(welded, size, 1e-9)
   found
 }

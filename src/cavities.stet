@@ -1,0 +1,129 @@
+// Judges the pieces that face the other way from the largest. One that lies within the rest of the
+// solid is a cavity.
+import vectors { vec3 }
+import ./casting { Ray, label_of }
+import ./fans { volume_under }
+import ./joints { Split }
+import ./mesh { Bounds, Vec }
+import ./surfaces { Surface }
+
+// Returns each piece's signed volume.
+simd fn volumes_of(surface: Surface, labels: [u32], piece_count: Size) -> List<F64> {
+  var firsts = List<Vec>(), volumes = List.filled(piece_count, 0.0)
+  surface.each_triangle((index, corners) => {
+    piece = label_of(labels, index)
+    if piece == firsts.size { firsts.push(corners[0]) }
+    volumes[piece] += volume_under(corners, firsts[piece])
+  })
+
+  volumes
+}
+
+// A piece that faces the other way from the largest. `least` is its least corner, and `touches`
+// says whether it shares any. For each axis, `extremes` has the first and the last of its lowest
+// points, and of its highest, which makes all eight corners of a box.
+pub data Suspect { least: Vec, extremes: [Vec; 12], touches: Bool = false }
+
+inline fn Suspect.widen(edit self, point: Vec) {
+  for index in 0..12 {
+    (axis, along, across) = (index / 4, 1.0 - F64(index & 2), 1.0 - 2.0 * F64(index & 1))
+    step = point - @extremes[index]
+    lead = along * step.component(axis)
+    if lead > 0.0 { continue }
+    ties = (across * step.component((axis + 1) % 3), across * step.component((axis + 2) % 3))
+    if lead < 0.0 or ties < (0.0, 0.0) { @extremes[index] = point }
+  }
+}
+
+fn Suspect.longest_side(self) -> F64 {
+  var bounds = Bounds { low: @extremes[0], high: @extremes[0] }
+  for point in @extremes { bounds.widen(point, point) }
+  bounds.longest_side()
+}
+
+// The points that have to be inside the rest of the part, if it's a cavity. One that's on a corner
+// may also lie along the wall there, so its points are drawn in a little.
+pub fn Suspect.test_points(self) -> List<Vec> {
+  var points = List<Vec>()
+  for point in @extremes { points.push_unique(point) }
+  if not @touches { return points }
+  var middle = vec3(0.0, 0.0, 0.0)
+  for point in points { middle += point / F64(points.size) }
+  points.map(point => point.mix(middle, 1e-5))
+}
+
+fn describe_suspects(split: Split, is_suspect: [Bool]) -> Map<u32, Suspect> {
+  points = split.whole.points
+  var suspects = Map<u32, Suspect>(), is_done = List.filled(points.size, false)
+  split.each_corner(
+    face => is_suspect[split.piece_of(face)],
+    (piece, _, at, after) => {
+      is_shared = split.is_shared[at]
+      if replace(edit is_done[at], true) and not is_shared { return }
+
+      // A shared corner is on the wall, so the middles of its edges stand for it.
+      point = if is_shared { (points[at] + points[after]) / 2.0 } else { points[at] }
+      edit suspect =
+        suspects.get_or_insert_by(piece, () => Suspect { least: points[at], extremes: [point; 12] })
+      suspect.widen(point)
+      if is_shared { suspect.touches = true }
+      if mesh.rank(points[at]) < mesh.rank(suspect.least) { suspect.least = points[at] }
+    },
+  )
+
+  suspects
+}
+
+// `outward` is the sign of the largest piece's volume. `suspects` are by their labels.
+pub data Census { outward: F64, suspects: Map<u32, Suspect> = Map() }
+
+pub fn take_census(surface: Surface, labels: [u32], split: Split, noise: F64) -> Census {
+  volumes = volumes_of(surface, labels, split.piece_count)
+
+  // Of two mirror images, it's the inside-out one that's blamed, however their sums are rounded.
+  (lowest, highest) = (volumes.min() else 0.0, volumes.max() else 0.0)
+  outward = if -lowest > highest * (1.0 + 1e-9) { -1.0 } else { 1.0 }
+  var suspects = describe_suspects(split, volumes.map(volume => volume * outward < 0.0))
+  suspects.retain((piece, suspect) => volumes[piece].abs() > noise * suspect.longest_side().powi(3))
+  Census { outward, suspects }
+}
+
+// Three ways to step off a seam, which don't line up with the axes or lie in one plane.
+const steps: [Vec; 3] = [vec3(0.9, 0.31, 0.23), vec3(-0.29, 0.9, 0.37), vec3(-0.19, -0.41, 0.9)]
+
+// Takes test points that aren't inside the rest of the part, and returns the pieces of those that
+// aren't on a seam either. That's in neither of two closed halves, but has one on each side.
+pub fn off_seams(
+  rays: [Ray],
+  surface: Surface,
+  labels: [u32],
+  census: Census,
+  size: F64,
+) -> List<u32> {
+  var probes = List<Ray>(), sides_inside = List.filled(rays.size, [2; 3])
+  for index, ray in rays {
+    suspect = census.suspects[ray.piece else panic("a test point has a piece")]
+    length = min(2e-5 * size, 0.01 * suspect.longest_side())
+    for way, step in steps {
+      for along in [length, -length] {
+        probes.push(Ray { ..Ray(ray.start + step * along, ray.piece), over: u32(3 * index + way) })
+      }
+    }
+  }
+
+  for probe in casting.find_wrong(
+    probes,
+    surface,
+    labels,
+    one => F64(one.depth) * census.outward <= 0.0,
+  ) {
+    sides_inside[probe.over / 3][probe.over % 3] -= 1
+  }
+
+  var strays = List<u32>()
+  for index, ray in rays {
+    if not sides_inside[index].has(2) and ray.piece is some(piece) { strays.push(piece) }
+  }
+
+  strays
+}

@@ -1,0 +1,98 @@
+// Picks points just off a closed surface. Where it's folded, some of them are inside out.
+import ./casting { Ray }
+import ./concave
+import ./fans { Slab, doubled_area }
+import ./mesh { Vec }
+import ./point_set { fingerprint }
+import ./sums { Relief, mark_spacing }
+import ./surfaces { Address, Surface }
+
+const sample_count = 256
+
+// Rounding parts the layers of a fan that overlaps itself, and the gap can look inside out. Returns
+// the gaps that a ray at this height could start in. One that's over 1% of `size` is a real fold.
+simd fn rounding_gaps(surface: Surface, relief: Relief, size: F64, height: F64) -> List<Slab> {
+  var gaps = List<Slab>(), fan = List<[Vec; 3]>(), untried = Address { strip: 0, index: 0 }
+  concave.each_doubtful(surface, relief, address => {
+    if address < untried { return }
+    fan.clear()
+    untried = surface.each_in_face(
+      address,
+      (strip, index) => fan.push(surface.corners(strip.triangle(index))),
+    )
+    slab = fans.overlap_of(fan) else return
+    if height.abs() < slab.thickness() <= 0.01 * size { gaps.push(slab) }
+  })
+
+  gaps
+}
+
+// Returns a ray that starts at this height over the triangle, and clear of the gaps.
+fn ray_over(triangle: Size, corners: [Vec; 3], height: F64, gaps: [Slab]) -> Ray {
+  [a, b, c] = corners
+  normal = doubled_area(corners)
+  lift = normal * (height / normal.length())
+
+  // On a grid, the exact middle of a fan's triangle can be on the edge of another face.
+  var start = (a + b + c) / 3.0 + (b - a) * 3.719e-10 + (c - a) * 6.133e-10 + lift
+  if gaps.first_where(one => one.holds(start)) is some(gap) {
+    away = if gap.normal.dot(lift) < 0.0 { -gap.normal } else { gap.normal }
+    start += away * gap.thickness()
+  }
+
+  Ray { ..Ray(start, none), over: u32(triangle) }
+}
+
+// True if the next sample belongs within the area that's been covered.
+inline fn is_due(taken: Size, covered: F64, total: F64) -> Bool {
+  (F64(taken) + 0.5) * total < covered * F64(sample_count)
+}
+
+// Rays that start at this height over the surface and clear of its gaps, spread evenly by area.
+pub simd fn sample_rays(surface: Surface, relief: Relief, size: F64, height: F64) -> List<Ray> {
+  gaps = rounding_gaps(surface, relief, size, height)
+  var rays = List<Ray>(), mark: Size = 0, strip: Size = 0, strip_start: Size = 0
+  while is_due(rays.size, relief.area, relief.area) {
+    for stride in [256, 16, 1] {
+      while relief.marks.get(mark + stride - 1) is some(area)
+          and not is_due(rays.size, area, relief.area) {
+        mark += stride
+      }
+    }
+
+    var covered = if mark == 0 { 0.0 } else { relief.marks[mark - 1] }
+    var triangle = mark * mark_spacing
+    while is_due(rays.size, relief.marks[mark], relief.area) {
+      while triangle >= strip_start + surface.strips[strip].triangle_count {
+        (strip, strip_start) = (strip + 1, strip_start + surface.strips[strip].triangle_count)
+      }
+
+      corners = surface.corners(surface.strips[strip].triangle(triangle - strip_start))
+      covered += doubled_area(corners).length()
+      while is_due(rays.size, covered, relief.area) {
+        rays.push(ray_over(triangle, corners, height, gaps))
+      }
+
+      triangle += 1
+    }
+  }
+
+  rays
+}
+
+// The same, but each triangle draws lots for its share, so the order of the faces doesn't matter.
+pub simd fn unordered_rays(surface: Surface, relief: Relief, size: F64, height: F64) -> List<Ray> {
+  gaps = rounding_gaps(surface, relief, size, height)
+  var rays = List<Ray>()
+  surface.each_triangle((index, corners) => {
+    share = doubled_area(corners).length() / relief.area * F64(sample_count)
+    lot = fingerprint(corners[0]) +% fingerprint(corners[1]) +% fingerprint(corners[2])
+    var due = share + F64(lot) / F64(1 << 32)
+    while due >= 1.0 {
+      rays.push(ray_over(index, corners, height, gaps))
+      due -= 1.0
+    }
+  })
+
+  rays
+}
