@@ -13,9 +13,8 @@ pub inline fn shadow_of(point: Vec) -> Shadow {
 }
 
 // `depth` is how many surfaces the ray leaves, less those it enters. It ignores those of `piece`.
-// A sample of the surface has no piece, and starts `over` a triangle. Other rays may use that as a
-// tag.
-pub data Ray { start: Vec, shadow: Shadow, piece: u32?, over: u32 = 0, depth: i32 = 0 }
+// Once it's cast, `index` says where it was in the list that was given.
+pub data Ray { start: Vec, shadow: Shadow, piece: u32?, index: u32 = 0, depth: i32 = 0 }
 
 pub fn Ray.new(start: Vec, piece: u32?) -> Ray { Ray { start, shadow: shadow_of(start), piece } }
 
@@ -282,6 +281,10 @@ simd fn cast_by_sieve(edit rays: [Ray], surface: Surface, labels: [u32]) -> Bool
 // Past this many rays, one pass with the tree beats a pass for each sieveful.
 const most_to_sift = 4 * sieve_size
 
+fn numbered(rays: [Ray]) -> List<Ray> {
+  List.filled_by(rays.size, index => Ray { ..rays[index], index: u32(index) })
+}
+
 // Casts the rays, and returns those whose depth `is_wrong`. They come in the tree's order, however
 // they were cast.
 pub fn find_wrong(
@@ -290,14 +293,14 @@ pub fn find_wrong(
   labels: [u32],
   is_wrong: fn(Ray) -> Bool,
 ) -> List<Ray> {
-  var cast = copy rays, is_sifted = rays.size <= most_to_sift
+  var cast = numbered(rays), is_sifted = rays.size <= most_to_sift
   for first in 0..rays.size by sieve_size {
     is_sifted =
       is_sifted and cast_by_sieve(edit cast[first..].first_items(sieve_size), surface, labels)
   }
 
   if not is_sifted {
-    cast = copy rays
+    cast = numbered(rays)
     cast_by_tree(edit cast, surface, labels)
   } else if cast.any(is_wrong) {
     arrange(edit cast, 0)

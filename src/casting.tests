@@ -5,6 +5,7 @@ import ./shapes { ball, moved, surface_of }
 // Tries every ray against every triangle.
 fn plain_cast(take rays: List<Ray>, surface: Surface) -> List<Ray> {
   welded = surface.welded()
+  for index, edit ray in rays { ray.index = u32(index) }
   for triangle in welded.triangles {
     [a, b, c] = welded.corners(triangle)
     for edit ray in rays {

@@ -100,29 +100,22 @@ pub fn off_seams(
   census: Census,
   size: F64,
 ) -> List<u32> {
-  var probes = List<Ray>(), sides_inside = List.filled(rays.size, [2; 3])
-  for index, ray in rays {
+  var probes = List<Ray>(), strays = List<u32>()
+  for ray in rays {
     suspect = census.suspects[ray.piece else panic("a test point has a piece")]
     length = min(2e-5 * size, 0.01 * suspect.longest_side())
-    for way, step in steps {
-      for along in [length, -length] {
-        probes.push(Ray { ..Ray(ray.start + step * along, ray.piece), over: u32(3 * index + way) })
-      }
+    for step in steps {
+      for along in [length, -length] { probes.push(Ray(ray.start + step * along, ray.piece)) }
     }
   }
 
-  for probe in casting.find_wrong(
-    probes,
-    surface,
-    labels,
-    one => F64(one.depth) * census.outward <= 0.0,
-  ) {
-    sides_inside[probe.over / 3][probe.over % 3] -= 1
-  }
-
-  var strays = List<u32>()
-  for index, ray in rays {
-    if not sides_inside[index].has(2) and ray.piece is some(piece) { strays.push(piece) }
+  var is_inside = List.filled(probes.size, true)
+  outside =
+    casting.find_wrong(probes, surface, labels, probe => F64(probe.depth) * census.outward <= 0.0)
+  for probe in outside { is_inside[probe.index] = false }
+  for index, around in is_inside.chunks(2 * steps.size) {
+    is_on_seam = around.chunks(2).any(sides => sides[0] and sides[1])
+    if not is_on_seam and rays[index].piece is some(piece) { strays.push(piece) }
   }
 
   strays

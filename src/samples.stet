@@ -1,5 +1,4 @@
 // Picks points just off a closed surface. Where it's folded, some of them are inside out.
-import ./casting { Ray }
 import ./concave
 import ./fans { Slab, doubled_area }
 import ./mesh { Vec }
@@ -9,8 +8,11 @@ import ./surfaces { Address, Surface }
 
 const sample_count = 256
 
+// A point at some height over a triangle.
+pub data Sample { at: Vec, triangle: u32 }
+
 // Rounding parts the layers of a fan that overlaps itself, and the gap can look inside out. Returns
-// the gaps that a ray at this height could start in. One that's over 1% of `size` is a real fold.
+// the gaps that a sample at this height could be in. One that's over 1% of `size` is a real fold.
 simd fn rounding_gaps(surface: Surface, relief: Relief, size: F64, height: F64) -> List<Slab> {
   var gaps = List<Slab>(), fan = List<[Vec; 3]>(), untried = Address { strip: 0, index: 0 }
   concave.each_doubtful(surface, relief, address => {
@@ -27,20 +29,20 @@ simd fn rounding_gaps(surface: Surface, relief: Relief, size: F64, height: F64) 
   gaps
 }
 
-// Returns a ray that starts at this height over the triangle, and clear of the gaps.
-fn ray_over(triangle: Size, corners: [Vec; 3], height: F64, gaps: [Slab]) -> Ray {
+// Returns a sample at this height over the triangle, and clear of the gaps.
+fn sample_over(triangle: Size, corners: [Vec; 3], height: F64, gaps: [Slab]) -> Sample {
   [a, b, c] = corners
   normal = doubled_area(corners)
   lift = normal * (height / normal.length())
 
   // On a grid, the exact middle of a fan's triangle can be on the edge of another face.
-  var start = (a + b + c) / 3.0 + (b - a) * 3.719e-10 + (c - a) * 6.133e-10 + lift
-  if gaps.first_where(one => one.holds(start)) is some(gap) {
+  var at = (a + b + c) / 3.0 + (b - a) * 3.719e-10 + (c - a) * 6.133e-10 + lift
+  if gaps.first_where(one => one.holds(at)) is some(gap) {
     away = if gap.normal.dot(lift) < 0.0 { -gap.normal } else { gap.normal }
-    start += away * gap.thickness()
+    at += away * gap.thickness()
   }
 
-  Ray { ..Ray(start, none), over: u32(triangle) }
+  Sample { at, triangle: u32(triangle) }
 }
 
 // True if the next sample belongs within the area that's been covered.
@@ -48,51 +50,56 @@ inline fn is_due(taken: Size, covered: F64, total: F64) -> Bool {
   (F64(taken) + 0.5) * total < covered * F64(sample_count)
 }
 
-// Rays that start at this height over the surface and clear of its gaps, spread evenly by area.
-pub simd fn sample_rays(surface: Surface, relief: Relief, size: F64, height: F64) -> List<Ray> {
+// Samples at this height over the surface and clear of its gaps, spread evenly by area.
+pub simd fn spread_evenly(
+  surface: Surface,
+  relief: Relief,
+  size: F64,
+  height: F64,
+) -> List<Sample> {
   gaps = rounding_gaps(surface, relief, size, height)
-  var rays = List<Ray>(), mark: Size = 0, strip: Size = 0, strip_start: Size = 0
-  while is_due(rays.size, relief.area, relief.area) {
+  var taken = List<Sample>(), mark: Size = 0, strip: Size = 0, strip_start: Size = 0
+  while is_due(taken.size, relief.area, relief.area) {
     for stride in [256, 16, 1] {
       while relief.marks.get(mark + stride - 1) is some(area)
-          and not is_due(rays.size, area, relief.area) {
+          and not is_due(taken.size, area, relief.area) {
         mark += stride
       }
     }
 
     var covered = if mark == 0 { 0.0 } else { relief.marks[mark - 1] }
     var triangle = mark * mark_spacing
-    while is_due(rays.size, relief.marks[mark], relief.area) {
+    while is_due(taken.size, relief.marks[mark], relief.area) {
       while triangle >= strip_start + surface.strips[strip].triangle_count {
         (strip, strip_start) = (strip + 1, strip_start + surface.strips[strip].triangle_count)
       }
 
       corners = surface.corners(surface.strips[strip].triangle(triangle - strip_start))
       covered += doubled_area(corners).length()
-      while is_due(rays.size, covered, relief.area) {
-        rays.push(ray_over(triangle, corners, height, gaps))
+      while is_due(taken.size, covered, relief.area) {
+        taken.push(sample_over(triangle, corners, height, gaps))
       }
 
       triangle += 1
     }
   }
 
-  rays
+  taken
 }
 
 // The same, but each triangle draws lots for its share, so the order of the faces doesn't matter.
-pub simd fn unordered_rays(surface: Surface, relief: Relief, size: F64, height: F64) -> List<Ray> {
+pub simd fn drawn_by_lot(surface: Surface, relief: Relief, size: F64, height: F64) -> List<Sample> {
   gaps = rounding_gaps(surface, relief, size, height)
-  var rays = List<Ray>()
+  var taken = List<Sample>()
   surface.each_triangle((index, corners) => {
     share = doubled_area(corners).length() / relief.area * F64(sample_count)
     lot = fingerprint(corners[0]) +% fingerprint(corners[1]) +% fingerprint(corners[2])
     var due = share + F64(lot) / F64(1 << 32)
     while due >= 1.0 {
-      rays.push(ray_over(index, corners, height, gaps))
+      taken.push(sample_over(index, corners, height, gaps))
       due -= 1.0
     }
   })
 
-  rays
+  taken
 }

@@ -37,12 +37,13 @@ pub fn find(
   // The samples are for folds, and for a suspect that crosses the wall between its extremes. They
   // start clear of the rounding in an STL file, which can make two sides of a sheet cross.
   height = 1e-5 * size * outward
-  var rays = if suspects.any((_, suspect) => suspect.touches) {
-    samples.unordered_rays(surface, relief, size, height)
+  sampled = if suspects.any((_, suspect) => suspect.touches) {
+    samples.drawn_by_lot(surface, relief, size, height)
   } else {
-    samples.sample_rays(surface, relief, size, height)
+    samples.spread_evenly(surface, relief, size, height)
   }
 
+  var rays = sampled.map(sample => Ray(sample.at, none))
   for piece, suspect in suspects {
     for start in suspect.test_points() { rays.push(Ray(start, piece)) }
   }
@@ -58,7 +59,7 @@ pub fn find(
 
   // One sample alone may have hit a speck that makes no difference.
   if strays.is_empty() and sunken.size > 1 {
-    strays = sunken.filter_map(ray => labels.get(ray.over))
+    strays = sunken.filter_map(ray => labels.get(sampled[ray.index].triangle))
   }
 
   least = strays.filter_map(piece => suspects.get(piece)?.least).min_by(mesh.rank)

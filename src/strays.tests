@@ -13,7 +13,7 @@ import ./shapes { Face, ball, box, cube, inside_out, moved, surface_of }
 fn stray_in(surface: Surface, size: F64) -> Vec? {
   welded = surface.welded()
   (signed, relief) = sums.integrate(surface, surface.bounds()?.middle() else panic("it has faces"))
-  expect samples.sample_rays(surface, relief, size, 1e-5 * size).map(ray => ray.start)
+  expect samples.spread_evenly(surface, relief, size, 1e-5 * size).map(sample => sample.at)
     == plain_pieces.sample_rays(welded, size, 1e-5 * size).map(ray => ray.start)
 
   labels = closure_check.inspect(surface).labels
