@@ -41,6 +41,9 @@ fn Suspect.longest_side(self) -> F64 {
   bounds.longest_side()
 }
 
+// The share of the way to a suspect's middle that takes a point off the wall.
+const inset = 1e-5
+
 // The points that have to be inside the rest of the part, if it's a cavity. One that's on a corner
 // may also lie along the wall there, so its points are drawn in a little.
 pub fn Suspect.test_points(self) -> List<Vec> {
@@ -49,7 +52,7 @@ pub fn Suspect.test_points(self) -> List<Vec> {
   if not @touches { return points }
   var middle = vec3(0.0, 0.0, 0.0)
   for point in points { middle += point / F64(points.size) }
-  points.map(point => point.mix(middle, 1e-5))
+  points.map(point => point.mix(middle, inset))
 }
 
 fn describe_suspects(split: Split, is_suspect: [Bool]) -> Map<u32, Suspect> {
@@ -91,6 +94,11 @@ pub fn take_census(surface: Surface, labels: [u32], split: Split, noise: F64) ->
 // Three ways to step off a seam, which don't line up with the axes or lie in one plane.
 const steps: [Vec; 3] = [vec3(0.9, 0.31, 0.23), vec3(-0.29, 0.9, 0.37), vec3(-0.19, -0.41, 0.9)]
 
+// A step is this share of the part's size, which crosses a seam that rounding has opened. But it's
+// no more than the second share of the cavity's size, so that a speck in a real gap doesn't pass.
+const step_for_part = 2e-5
+const step_for_cavity = 0.01
+
 // Takes test points that aren't inside the rest of the part, and returns the pieces of those that
 // aren't on a seam either. That's in neither of two closed halves, but has one on each side.
 pub fn off_seams(
@@ -103,7 +111,7 @@ pub fn off_seams(
   var probes = List<Ray>(), strays = List<u32>()
   for ray in rays {
     suspect = census.suspects[ray.piece else panic("a test point has a piece")]
-    length = min(2e-5 * size, 0.01 * suspect.longest_side())
+    length = min(step_for_part * size, step_for_cavity * suspect.longest_side())
     for step in steps {
       for along in [length, -length] { probes.push(Ray(ray.start + step * along, ray.piece)) }
     }

@@ -8,11 +8,15 @@ import ./surfaces { Address, Surface }
 
 const sample_count = 256
 
+// Samples are this share of a part's size off its surface. That's clear of the rounding in an STL
+// file, which can make the two sides of a sheet cross.
+pub const clearance = 1e-5
+
 // A point at some height over a triangle.
 pub data Sample { at: Vec, triangle: u32 }
 
-// Rounding parts the layers of a fan that overlaps itself, and the gap can look inside out. Returns
-// the gaps that a sample at this height could be in. One that's over 1% of `size` is a real fold.
+// Returns the gaps between the layers of concave faces' fans that a sample at this height could be
+// in.
 simd fn rounding_gaps(surface: Surface, relief: Relief, size: F64, height: F64) -> List<Slab> {
   var gaps = List<Slab>(), fan = List<[Vec; 3]>(), untried = Address { strip: 0, index: 0 }
   concave.each_doubtful(surface, relief, address => {
@@ -23,7 +27,7 @@ simd fn rounding_gaps(surface: Surface, relief: Relief, size: F64, height: F64) 
       (strip, index) => fan.push(surface.corners(strip.triangle(index))),
     )
     slab = fans.overlap_of(fan) else return
-    if height.abs() < slab.thickness() <= 0.01 * size { gaps.push(slab) }
+    if height.abs() < slab.thickness() <= concave.most_warp * size { gaps.push(slab) }
   })
 
   gaps

@@ -1,5 +1,5 @@
-// A surface as it was modeled, with tiles in place of the fans of its concave faces. Those fans
-// stick out of their faces, so they have too much area, and lie where there's no surface.
+// A surface as it was modeled, with tiles in place of the fans of its concave faces. concave.stet
+// says why.
 import vectors { vec3 }
 import ./concave
 import ./fans { doubled_area }
@@ -12,9 +12,6 @@ import ./tiling
 
 // Up to this share of a part's size, a face's warp is only rounding.
 const least_warp = 1e-5
-
-// A face that's warped by more than this share has no single surface, and stays a fan.
-const most_warp = 0.010001
 
 // Rounding can make corners that are in line turn back by this many radians in all, and their fan
 // stick out by this share of its face.
@@ -73,7 +70,7 @@ fn needs_tiles(outline: [Vec], size: F64) -> Bool {
 // Returns none for a face that has to stay a fan.
 fn Outline.tiled(self, start: Address, size: F64) -> TiledFace? {
   warp = tiling.warp_of(@corners)
-  if warp > most_warp * size { return none }
+  if warp > concave.most_tiled_warp * size { return none }
   is_flat = warp <= least_warp * size
   var tiles = try tiling.tiles_of(@corners, is_flat)
   tiles.retain(([a, b, c]) => not mesh.is_collapsed(@corners[a], @corners[b], @corners[c]))

@@ -9,6 +9,9 @@ import ./samples
 import ./sums { Relief }
 import ./surfaces { Surface }
 
+// Each triangle's term in a sum of volumes is off by less than this share of what's added up.
+const rounding_per_triangle = 1e-14
+
 // Returns the least corner of any piece that faces the other way from the largest one and isn't a
 // cavity, or else a point of a fold. `size` is the surface's longest side, and `volume` is signed.
 // A piece whose volume is under `noise` times the cube of its own size faces neither way. `split`
@@ -23,7 +26,8 @@ pub fn find(
   volume: F64,
 ) -> Vec? {
   // A volume that's over this has the same sign however it's added up.
-  rounding = 1e-14 * F64(surface.triangle_count) * size * (size * size + relief.area)
+  rounding =
+    rounding_per_triangle * F64(surface.triangle_count) * size * (size * size + relief.area)
   census = if split is some(known) {
     cavities.take_census(surface, labels, known, noise)
   } else if volume.abs() > rounding {
@@ -34,9 +38,8 @@ pub fn find(
 
   Census { outward, suspects } = census
 
-  // The samples are for folds, and for a suspect that crosses the wall between its extremes. They
-  // start clear of the rounding in an STL file, which can make two sides of a sheet cross.
-  height = 1e-5 * size * outward
+  // The samples are for folds, and for a suspect that crosses the wall between its extremes.
+  height = samples.clearance * size * outward
   sampled = if suspects.any((_, suspect) => suspect.touches) {
     samples.drawn_by_lot(surface, relief, size, height)
   } else {
