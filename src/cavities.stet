@@ -5,6 +5,7 @@ import ./casting { Ray, label_of }
 import ./fans { volume_under }
 import ./joints { Split }
 import ./mesh { Bounds, Vec }
+import ./shells { Shell, noise }
 import ./surfaces { Surface }
 
 // Returns each piece's signed volume.
@@ -80,8 +81,25 @@ fn describe_suspects(split: Split, is_suspect: [Bool]) -> Map<u32, Suspect> {
 // `outward` is the sign of the largest piece's volume. `suspects` are by their labels.
 pub data Census { outward: F64, suspects: Map<u32, Suspect> = Map() }
 
-pub fn take_census(surface: Surface, labels: [u32], split: Split, noise: F64) -> Census {
-  volumes = volumes_of(surface, labels, split.piece_count)
+// Each triangle's term in a sum of volumes is off by less than this share of what's added up.
+const rounding_per_triangle = 1e-14
+
+// The signed volume of a shell whose pieces are alike, with a sign that can be trusted.
+fn sure_volume(shell: Shell, size: F64) -> F64 {
+  Shell { surface, signed, relief, .. } = shell
+
+  // A volume that's over this has the same sign however it's added up.
+  rounding =
+    rounding_per_triangle * F64(surface.triangle_count) * size * (size * size + relief.area)
+  if signed.mass.abs() > rounding { signed.mass } else { volumes_of(surface, [], 1)[0] }
+}
+
+// `size` is the shell's longest side. A piece whose volume may be just rounding faces neither way.
+pub fn Census.of(shell: Shell, size: F64) -> Census {
+  :mixed(labels, split) = shell.pieces
+    else return Census { outward: if sure_volume(shell, size) < 0.0 { -1.0 } else { 1.0 } }
+
+  volumes = volumes_of(shell.surface, labels, split.piece_count)
 
   // Of two mirror images, it's the inside-out one that's blamed, however their sums are rounded.
   (lowest, highest) = (volumes.min() else 0.0, volumes.max() else 0.0)
@@ -101,16 +119,10 @@ const step_for_cavity = 0.01
 
 // Takes test points that aren't inside the rest of the part, and returns the pieces of those that
 // aren't on a seam either. That's in neither of two closed halves, but has one on each side.
-pub fn off_seams(
-  rays: [Ray],
-  surface: Surface,
-  labels: [u32],
-  census: Census,
-  size: F64,
-) -> List<u32> {
+pub fn Census.off_seams(self, rays: [Ray], shell: Shell, size: F64) -> List<u32> {
   var probes = List<Ray>(), strays = List<u32>()
   for ray in rays {
-    suspect = census.suspects[ray.piece else panic("a test point has a piece")]
+    suspect = @suspects[ray.piece else panic("a test point has a piece")]
     length = min(step_for_part * size, step_for_cavity * suspect.longest_side())
     for step in steps {
       for along in [length, -length] { probes.push(Ray(ray.start + step * along, ray.piece)) }
@@ -118,8 +130,12 @@ pub fn off_seams(
   }
 
   var is_inside = List.filled(probes.size, true)
-  outside =
-    casting.find_wrong(probes, surface, labels, probe => F64(probe.depth) * census.outward <= 0.0)
+  outside = casting.find_wrong(
+    probes,
+    shell.surface,
+    shell.pieces.labels(),
+    probe => F64(probe.depth) * @outward <= 0.0,
+  )
   for probe in outside { is_inside[probe.index] = false }
   for index, around in is_inside.chunks(2 * steps.size) {
     is_on_seam = around.chunks(2).any(sides => sides[0] and sides[1])

@@ -1,10 +1,29 @@
-// Tells at a glance whether a closed surface's pieces can be measured as one.
+// How a closed surface divides into pieces, and a glance at whether they can be measured as one.
 import vectors { vec3 }
 import ./fans { volume_under }
+import ./joints { Split }
 import ./mesh { Vec }
 import ./sheets
 import ./strip_list { Strip }
 import ./surfaces { Address, Surface, bundle_size }
+
+// The pieces of a closed surface that has no sheets.
+//
+// - `alike`: they all face the same way, as in most parts, so the corners needn't be joined.
+//   `rough` has each triangle's piece, though a true piece may be cut into several, or is empty to
+//   take them all as one.
+// - `mixed`: some may be cavities, or inside out. `labels` has each triangle's true piece, and
+//   `drawn` has those pieces' faces as they were modeled.
+pub type Pieces = alike(rough: [u32]) | mixed(labels: [u32], drawn: read Split)
+
+// For the surface that the split was made from.
+pub fn Pieces.of(split: Split) -> Pieces { :mixed(split.labels, split) }
+
+pub fn Pieces.labels(self) -> [u32] {
+  match self {
+    :alike(labels) | :mixed(labels, _) => labels
+  }
+}
 
 inline fn volume_under_strip(surface: Surface, strip: Strip, apex: Vec) -> F64 {
   var volume = 0.0
@@ -54,7 +73,7 @@ simd fn glimpse_each(surface: Surface, labels: [u32], main: u32) -> List<Glimpse
 // plainly none is a sheet, and `volumes` has the signed volumes of all but one.
 pub type Glance { are_solid: Bool, volumes: List<F64> = [] }
 
-// `labels` is as `Inspection` has it.
+// `labels` has each triangle's piece, or is empty if there's just one.
 pub fn Glance.at(surface: Surface, labels: [u32]) -> Glance {
   if labels.is_empty() { return Glance { are_solid: sheets.has_solid_tip(surface) } }
 

@@ -3,16 +3,17 @@ import parallel
 import extra/space
 import ./body { Body }
 import ./closure { are_counts_for, is_closed }
+import ./closure_check { Inspection }
 import ./copies
 import ./edges { FaultyEdges }
 import ./joints { Split }
 import ./mesh { Bounds, Vec }
-import ./pieces { Glance }
-import ./closure_check { Inspection }
+import ./pieces { Glance, Pieces }
 import ./sheets
-import ./skin { TiledFace, Skin }
+import ./shells { Shell, noise }
+import ./skin { Skin, TiledFace }
 import ./strays
-import ./sums { Relief }
+import ./sums
 import ./surfaces { Surface }
 
 // Why a mesh has no volume. `sheet` is as a Solid has it.
@@ -37,10 +38,6 @@ pub type Solid {
 const smallest_size = 1e-50
 const largest_size = 1e50
 
-// A sum under this share of the size's cube, or for inertia of its fifth power, may be just
-// rounding.
-const noise = 1e-12
-
 // A real solid has its center inside its bounds, and has some width in every direction.
 fn is_possible(shape: Body, bounds: Bounds) -> Bool {
   inertia = shape.inertia / bounds.longest_side().powi(5)
@@ -62,27 +59,18 @@ fn bounds_in_range(surface: Surface) -> Bounds {
   bounds
 }
 
-// Takes a closed surface with no sheets, or its skin. `labels` and `split` are as `strays.find`
-// has them, and `summed` is what `sums.integrate` makes of the surface.
-fn measure_triangles(
-  surface: Surface,
-  labels: [u32],
-  split: Split?,
-  summed: (Body, Relief),
-) -> Solid {
+fn measure_triangles(shell: Shell) -> Solid {
   claim never fails :unclosed(_)
   claim if succeeds { result.shape.mass > 0.0 }
 
-  bounds = bounds_in_range(surface)
+  bounds = bounds_in_range(shell.surface)
   size = bounds.longest_side()
   least_volume = noise * size * size * size
   prove least_volume >= 0.0
-  (signed, relief) = summed
-  stray = strays.find(surface, labels, split, relief, size, noise, signed.mass)
-  if stray is some(near) { fail Flaw.inside_out_piece(near) }
+  if strays.find(shell, size) is some(near) { fail Flaw.inside_out_piece(near) }
 
-  was_inside_out = signed.mass < 0.0
-  shape = if was_inside_out { signed.denser(-1.0) } else { signed }
+  was_inside_out = shell.signed.mass < 0.0
+  shape = if was_inside_out { shell.signed.denser(-1.0) } else { shell.signed }
   if not (shape.mass > least_volume) { fail Flaw.flat(none) }
   if not is_possible(shape, bounds) { fail Flaw.tangled }
   Solid { shape, was_inside_out }
@@ -98,31 +86,33 @@ spec fn Outcome.is_for_closed(self) -> Bool {
   }
 }
 
-fn judge(surface: Surface, labels: [u32], split: Split?, summed: (Body, Relief)) -> Outcome {
+fn judge(shell: Shell) -> Outcome {
   claim result.is_for_closed()
 
-  :measured(measure_triangles(surface, labels, split, summed) catch flaw { return :flawed(flaw) })
+  :measured(measure_triangles(shell) catch flaw { return :flawed(flaw) })
 }
 
-// Returns none if there are no tiled faces. `labels` and `split` are as `measure_pieces` has them.
-fn judge_skin(surface: Surface, labels: [u32], split: Split?, faces: [TiledFace]) -> Outcome? {
+// Returns none if there are no tiled faces.
+fn judge_skin(shell: Shell, faces: [TiledFace]) -> Outcome? {
   claim if result is some(outcome) { outcome.is_for_closed() }
 
   if faces.is_empty() { return none }
 
   // A piece faces the same way by its tiles as by its fans, unless it's thin and bent.
-  stay_alike = split is none and (labels.is_empty() or skin.are_flat(faces))
-  tiled = Skin.of(surface, if stay_alike { [] } else { labels }, faces)
-  summed = sums.integrate(tiled.surface, (try surface.bounds()).middle())
-  if stay_alike
-      or split is not none
-      or Glance.at(tiled.surface, tiled.labels).are_alike(summed.0.mass) {
-    return judge(tiled.surface, tiled.labels, split, summed)
+  stay_alike = shell.pieces is :alike(rough) and (rough.is_empty() or skin.are_flat(faces))
+  tiled = Skin.of(shell.surface, if stay_alike { [] } else { shell.pieces.labels() }, faces)
+  summed = sums.integrate(tiled.surface, (try shell.surface.bounds()).middle())
+  match shell.pieces {
+    :mixed(_, drawn) => judge(Shell(tiled.surface, :mixed(tiled.labels, drawn), summed))
+    :alike(_) if stay_alike or Glance.at(tiled.surface, tiled.labels).are_alike(summed.0.mass) => {
+      judge(Shell(tiled.surface, :alike(tiled.labels), summed))
+    }
+    :alike(rough) => {
+      drawn = Split(shell.surface.welded(), rough)
+      retiled = Skin.of(shell.surface, drawn.labels, faces)
+      judge(Shell(retiled.surface, :mixed(retiled.labels, drawn), summed))
+    }
   }
-
-  joined = Split(surface.welded(), labels)
-  retiled = Skin.of(surface, joined.labels, faces)
-  judge(retiled.surface, retiled.labels, joined, summed)
 }
 
 // The tiles say whether a part is sound. But a face is taken to be its fan wherever that makes the
@@ -139,28 +129,26 @@ fn settle(by_fans: Outcome, by_tiles: Outcome, is_fold_real: Bool) -> Outcome {
   if do_fans_stand { by_fans } else { by_tiles }
 }
 
-// Takes a closed surface with no sheets. `split` is the same, or none if its pieces are alike.
-// `labels` is the split's, or else as `Inspection` has it. `summed` is from `sums.integrate`.
-fn measure_pieces(surface: Surface, labels: [u32], split: Split?, summed: (Body, Relief)) -> Solid {
+fn measure_pieces(shell: Shell) -> Solid {
   claim never fails :unclosed(_)
   claim if succeeds { result.shape.mass > 0.0 }
 
-  size = bounds_in_range(surface).longest_side()
+  size = bounds_in_range(shell.surface).longest_side()
   (by_fans, (by_tiles, are_flat)) = parallel.both_complete(
-    () => judge(surface, labels, split, summed),
+    () => judge(shell),
     () => {
-      faces = skin.tile_concave_faces(surface, summed.1, size)
-      (judge_skin(surface, labels, split, faces), skin.are_flat(faces))
+      faces = skin.tile_concave_faces(shell.surface, shell.relief, size)
+      (judge_skin(shell, faces), skin.are_flat(faces))
     },
   )
 
   // A fan can only mislead if it's warped, or if there's a cavity for it to line up with.
-  outcome = settle(by_fans, by_tiles else by_fans, are_flat and split is none)
+  outcome = settle(by_fans, by_tiles else by_fans, are_flat and shell.pieces is :alike(_))
 
   // Only a cavity minds a gap in a seam, and seams are slow to find.
   if outcome is :flawed(:inside_out_piece(_))
-      and split is not none
-      and judge_skin(surface, labels, split, skin.tile_seams_and_concave_faces(surface, size))
+      and shell.pieces is :mixed(_, _)
+      and judge_skin(shell, skin.tile_seams_and_concave_faces(shell.surface, size))
         is some(:measured(solid)) {
     return solid
   }
@@ -219,16 +207,22 @@ fn measure_closed(surface: Surface, labels: [u32]) -> Solid {
   )
 
   // Joining every corner is slow, and the usual part has no need of it.
-  if glance.are_alike(summed.0.mass) { return measure_pieces(surface, labels, none, summed) }
+  if glance.are_alike(summed.0.mass) {
+    return measure_pieces(Shell(surface, :alike(labels), summed))
+  }
+
   split = Split(surface.welded(), labels)
   is_sheet = sheets.find(split)
-  if not is_sheet.has(true) { return measure_pieces(surface, split.labels, split, summed) }
+  if not is_sheet.has(true) {
+    return measure_pieces(Shell(surface, Pieces.of(split), summed))
+  }
+
   sheet = split.least_corner(piece => is_sheet[piece])
   if not is_sheet.has(false) { fail Flaw.flat(sheet) }
   rest = split.without(is_sheet)
   solids = Surface.of(rest.whole)
   rest_summed = sums.integrate(solids, bounds_in_range(solids).middle())
-  solid = measure_pieces(solids, rest.labels, rest, rest_summed) catch :flat(_) {
+  solid = measure_pieces(Shell(solids, Pieces.of(rest), rest_summed)) catch :flat(_) {
     fail Flaw.flat(sheet)
   }
 

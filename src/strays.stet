@@ -3,39 +3,15 @@
 // inward too, but lies within the rest of the solid.
 import ./casting { Ray }
 import ./cavities { Census }
-import ./joints { Split }
 import ./mesh { Vec }
 import ./samples
-import ./sums { Relief }
-import ./surfaces { Surface }
-
-// Each triangle's term in a sum of volumes is off by less than this share of what's added up.
-const rounding_per_triangle = 1e-14
+import ./shells { Shell }
 
 // Returns the least corner of any piece that faces the other way from the largest one and isn't a
-// cavity, or else a point of a fold. `size` is the surface's longest side, and `volume` is signed.
-// A piece whose volume is under `noise` times the cube of its own size faces neither way. `split`
-// may be none if the pieces are alike. Otherwise `labels` has each triangle's piece in it.
-pub fn find(
-  surface: Surface,
-  labels: [u32],
-  split: Split?,
-  relief: Relief,
-  size: F64,
-  noise: F64,
-  volume: F64,
-) -> Vec? {
-  // A volume that's over this has the same sign however it's added up.
-  rounding =
-    rounding_per_triangle * F64(surface.triangle_count) * size * (size * size + relief.area)
-  census = if split is some(known) {
-    cavities.take_census(surface, labels, known, noise)
-  } else if volume.abs() > rounding {
-    Census { outward: if volume < 0.0 { -1.0 } else { 1.0 } }
-  } else {
-    cavities.take_census(surface, [], Split(surface.welded(), []), noise)
-  }
-
+// cavity, or else a point of a fold. `size` is the shell's longest side.
+pub fn find(shell: Shell, size: F64) -> Vec? {
+  Shell { surface, pieces, relief, .. } = shell
+  census = Census.of(shell, size)
   Census { outward, suspects } = census
 
   // The samples are for folds, and for a suspect that crosses the wall between its extremes.
@@ -51,18 +27,18 @@ pub fn find(
     for start in suspect.test_points() { rays.push(Ray(start, piece)) }
   }
 
-  wrong = casting.find_wrong(rays, surface, labels, ray => {
+  wrong = casting.find_wrong(rays, surface, pieces.labels(), ray => {
     depth = F64(ray.depth) * outward
     if ray.piece is none { depth < 0.0 } else { depth <= 0.0 }
   })
 
   (tested, sunken) =
     (wrong.filter(ray => ray.piece is not none), wrong.filter(ray => ray.piece is none))
-  var strays = cavities.off_seams(tested, surface, labels, census, size)
+  var strays = census.off_seams(tested, shell, size)
 
   // One sample alone may have hit a speck that makes no difference.
   if strays.is_empty() and sunken.size > 1 {
-    strays = sunken.filter_map(ray => labels.get(sampled[ray.index].triangle))
+    strays = sunken.filter_map(ray => pieces.labels().get(sampled[ray.index].triangle))
   }
 
   least = strays.filter_map(piece => suspects.get(piece)?.least).min_by(mesh.rank)

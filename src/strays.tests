@@ -1,30 +1,30 @@
 import random
 import vectors { vec3 }
 import ./casting { shadow_of }
+import ./closure_check
 import ./grids { any_surface }
+import ./joints { Split }
 import ./obj
-import ./pieces { Glance }
+import ./pieces { Glance, Pieces }
 import ./plain_pieces
 import ./prisms { outlines_as_obj, prism }
-import ./closure_check
 import ./shapes { Face, ball, box, cube, inside_out, moved, surface_of }
+import ./sums
+import ./surfaces { Surface }
 
 // The samples and the answer have to be the plain version's.
 fn stray_in(surface: Surface, size: F64) -> Vec? {
   welded = surface.welded()
-  (signed, relief) = sums.integrate(surface, surface.bounds()?.middle() else panic("it has faces"))
-  expect samples.spread_evenly(surface, relief, size, 1e-5 * size).map(sample => sample.at)
+  summed = sums.integrate(surface, surface.bounds()?.middle() else panic("it has faces"))
+  expect samples.spread_evenly(surface, summed.1, size, 1e-5 * size).map(sample => sample.at)
     == plain_pieces.sample_rays(welded, size, 1e-5 * size).map(ray => ray.start)
 
-  labels = closure_check.inspect(surface).labels
-  split = if Glance.at(surface, labels).are_alike(signed.mass) {
-    none
-  } else {
-    some(Split(welded, labels))
-  }
-
-  found = find(surface, split?.labels else labels, split, relief, size, 1e-9, signed.mass)
-  expect found == plain_pieces.find_inside_out(welded, size, 1e-9)
+  rough = closure_check.inspect(surface).labels
+  split = Split(welded, rough)
+  are_alike = Glance.at(surface, rough).are_alike(summed.0.mass)
+  found =
+    find(Shell(surface, if are_alike { :alike(rough) } else { Pieces.of(split) }, summed), size)
+  expect found == plain_pieces.find_inside_out(welded, size, 1e-12)
   found
 }
 
