@@ -30,8 +30,9 @@ fn turns_of(parts: [Surveyed]) -> List<Turn>? {
   densest = try parts.filter_map(one => one.part.fuel_density).max()
   var loads = List<(F64, F64)>()
   for one in parts {
-    :measured(shape, _, _) = one.finding else return none
-    loads.push((one.part.drain_order(), shape.mass * ((one.part.fuel_density else 0.0) / densest)))
+    :measured(solid) = one.finding else return none
+    fuel = solid.shape.mass * ((one.part.fuel_density else 0.0) / densest)
+    loads.push((one.part.drain_order(), fuel))
   }
 
   total = loads.sum(((_, fuel)) => fuel)

@@ -37,7 +37,7 @@ const prism = """
 
 test "faces may be concave, and have textures and normals" {
   whole = read(prism.replace("\n", each("\n", "\r\n"))).whole
-  expect solid.measure(Surface.of(whole)).shape.mass.is_near(15.0, 1e-12)
+  expect solid.solid_of(Surface.of(whole)).shape.mass.is_near(15.0, 1e-12)
   expect whole.points.size == 12
 }
 

@@ -7,7 +7,7 @@ import ./edges { FaultyEdges }
 import ./figures { figure, triple, vector_figure }
 import ./mesh { Vec }
 import ./omissions { Omission }
-import ./solid { Flaw }
+import ./solid { Flaw, Solid }
 import ./survey { Surveyed }
 
 // Names come from a file that may be someone else's, so they mustn't control the terminal.
@@ -67,9 +67,10 @@ fn remarks(surveyed: Surveyed) -> List<Text> {
 
   match surveyed.finding {
     :flawed(flaw) => describe_flaw(flaw)
-    :measured(_, true, sheet) =>
-      ["is inside out. It was measured as if it weren't."] + describe_sheet(sheet)
-    :measured(_, false, sheet) => describe_sheet(sheet)
+    :measured(solid) if solid.was_inside_out => {
+      ["is inside out. It was measured as if it weren't."] + describe_sheet(solid.sheet)
+    }
+    :measured(solid) => describe_sheet(solid.sheet)
   }
 }
 
@@ -81,7 +82,7 @@ fn row(surveyed: Surveyed) -> List<Text> {
 
   Surveyed { part, surface, finding } = surveyed
   start: List<Text> = [part.name, "{surface.triangle_count}"]
-  :measured(shape, _, _) = finding else return start + ["unknown"]
+  :measured(Solid { shape, .. }) = finding else return start + ["unknown"]
   inertia = shape.inertia * part.density
   start + [
     figure(shape.mass),

@@ -264,8 +264,7 @@ pub fn write(
   require parts.map(one => one.part) == ship_design.parts
 
   claim if succeeds {
-    result.is_complete
-      == (not parts.is_empty() and parts.all(one => one.finding is :measured(_, _, _)))
+    result.is_complete == (not parts.is_empty() and parts.all(one => one.finding is :measured(_)))
   }
 
   // One open part is enough to leave the ship with no figures and no advice.

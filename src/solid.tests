@@ -12,21 +12,46 @@ import ./shapes {
   as_obj, ball, box, box_outlines, cube, inside_out, moved, surface_of, tetrahedron, triangles_of,
 }
 
+// Fails with the flaw of a surface that has no volume.
+pub fn solid_of(surface: Surface) -> Solid {
+  match measure(surface) {
+    :measured(solid) => solid
+    :flawed(flaw) => fail flaw
+  }
+}
+
 test "a closed mesh is measured, whichever way it faces" {
-  right_way = measure(surface_of(cube(1.0, 3.0)))
+  right_way = solid_of(surface_of(cube(1.0, 3.0)))
   expect right_way.shape.mass == 8.0 and not right_way.was_inside_out
-  expect measure(surface_of(inside_out(cube(1.0, 3.0))))
+  expect solid_of(surface_of(inside_out(cube(1.0, 3.0))))
     == Solid { ..right_way, was_inside_out: true }
+}
+
+test "the tiles decide, unless the fans make the same kind of solid or show a real fold" {
+  surface = surface_of(cube(0.0, 1.0))
+  split = Split(surface.welded(), [])
+  (alike, mixed) = (Pieces.alike([]), Pieces.of(split))
+  (sound, turned) = (measure(surface), measure(surface_of(inside_out(cube(0.0, 1.0)))))
+  folded = Finding.flawed(:inside_out_piece(vec3(0.0, 0.0, 0.0)))
+  (either, are_flat) = (each(alike, mixed), each(true, false))
+  expect deciding(either, are_flat, sound, sound) == :fans
+  expect deciding(either, are_flat, turned, sound) == :tiles
+  expect deciding(either, are_flat, :flawed(:tangled), sound) == :tiles
+  expect deciding(alike, true, folded, sound) == :fans
+  expect deciding(alike, false, folded, sound) == :tiles
+  expect deciding(mixed, are_flat, folded, sound) == :tiles
+  expect deciding(alike, are_flat, sound, folded) == :tiles
+  expect deciding(mixed, are_flat, each(sound, folded), folded) == :seam_tiles
 }
 
 test "a mesh that has lost any one triangle gets no volume" {
   var faces = cube(0.0, 1.0)
   _ = faces.remove(each(0..12))
-  expect measure(surface_of(faces)) fails :unclosed([FaultyEdges { fault: :open, count: 3, .. }])
+  expect solid_of(surface_of(faces)) fails :unclosed([FaultyEdges { fault: :open, count: 3, .. }])
 }
 
 test "nothing, and a sheet with two sides, get no volume" {
-  expect measure(surface_of([])) fails :empty
+  expect solid_of(surface_of([])) fails :empty
   sheet = [[vec3(0.1, 0.2, 0.3), vec3(1.7, 0.1, 0.9), vec3(0.3, 2.1, 0.7)]]
   expect flaw_of(surface_of(sheet + inside_out(sheet))) == :flat(sheet[0][0])
 }
@@ -42,14 +67,14 @@ const fin = """
 
   """
 
-fn measure_obj(file: Str) -> Solid { measure(Surface.of(obj.read(file).whole)) }
+fn solid_in_obj(file: Str) -> Solid { solid_of(Surface.of(obj.read(file).whole)) }
 
 test "a slanted or a twisted fin with two sides gets no volume" {
-  expect measure_obj(each(fin, fin.replace("2.577401", "3.1"))) fails :flat(some(_))
+  expect solid_in_obj(each(fin, fin.replace("2.577401", "3.1"))) fails :flat(some(_))
 }
 
 test "a fin with two sides doesn't cost a hull its volume" {
-  expect measure_obj(fin + as_obj(cube(-1.0, 1.0))).shape.mass == 8.0
+  expect solid_in_obj(fin + as_obj(cube(-1.0, 1.0))).shape.mass == 8.0
 }
 
 fn any_turn(edit rng: Rng) -> space.Quat<F64> {
@@ -101,18 +126,19 @@ test "a sheet with two sides has no volume, and leaves a solid's figures alone" 
   faces = if seed % 3 == 0 { split_sheet(edit rng) } else { bent_sheet(edit rng) }
   sheet = outlines_as_obj(faces)
   hull = as_obj(each(cube(7.0, 9.0), inside_out(cube(7.0, 9.0))))
-  expected = Solid { ..measure_obj(hull), sheet: least_corner(faces) }
+  expected = Solid { ..solid_in_obj(hull), sheet: least_corner(faces) }
 
   // The fronts may repeat a face, or be back to back already. Then there may be a copy, which comes
   // first, so that's set aside.
   if has_repeats(faces) {
-    expect try_to_measure(Surface.of(obj.read(sheet).whole)) == :flawed(:flat(expected.sheet))
-    expect try_to_measure(Surface.of(obj.read(sheet + hull).whole)) == :measured(expected)
+    expect measure_ignoring_copies(Surface.of(obj.read(sheet).whole))
+      == :flawed(:flat(expected.sheet))
+    expect measure_ignoring_copies(Surface.of(obj.read(sheet + hull).whole)) == :measured(expected)
     return
   }
 
   expect flaw_of(through_obj(faces)) == :flat(expected.sheet)
-  expect measure_obj(sheet + hull) == expected
+  expect solid_in_obj(sheet + hull) == expected
 }
 
 // Its rim is as sharp as a sheet's. The peak is over the middle, a side or a corner of the base.
@@ -123,7 +149,7 @@ test "a pyramid is a solid, however low it is" (seed: u32) {
   peak = each(vec3(1.0, 0.5, height), vec3(1.0, 0.0, height), vec3(3.0, 0.0, height))
   sides = List.filled_by(3, index => [base[index], base[(index + 1) % 3], peak])
   faces = moved(sides + inside_out([base]), point => turn.rotate(point))
-  expect (measure(surface_of(faces)).shape.mass / height).is_near(1.0, 1e-6)
+  expect (solid_of(surface_of(faces)).shape.mass / height).is_near(1.0, 1e-6)
 }
 
 test "foil and wire are solids, at any slant" {
@@ -131,14 +157,14 @@ test "foil and wire are solids, at any slant" {
   far_corner = each(vec3(10.0, 10.0, 1e-5), vec3(100.0, 1e-3, 1e-3))
   faces = moved(box(vec3(0.0, 0.0, 0.0), far_corner), point => turn.rotate(point))
   volume = far_corner.x * far_corner.y * far_corner.z
-  expect (measure(surface_of(faces)).shape.mass / volume).is_near(1.0, 1e-6)
+  expect (solid_of(surface_of(faces)).shape.mass / volume).is_near(1.0, 1e-6)
 }
 
 test "a box that's pulled through itself gets no volume" {
   // One end is mirrored, so the box pinches to a line and is inside out beyond it.
   pinched = moved(cube(-1.0, 1.0), p => if p.z > 0.0 { vec3(-0.8 * p.x, p.y, p.z) } else { p })
   surface = surface_of(pinched)
-  expect measure(surface) fails :inside_out_piece(_)
+  expect solid_of(surface) fails :inside_out_piece(_)
   bounds = surface.bounds() else panic("it has points")
   expect not is_possible(sums.integrate(surface, bounds.middle()).0, bounds)
 }
@@ -148,7 +174,7 @@ test "a fold that's too small to be sampled is refused if it makes the figures i
   (near, far) = (vec3(1.0, 1.0, 1.0), vec3(99.0, 99.0, 99.0))
   ribbon = [[vec3(1.0, 1.0, 0.0), near, far], [near, vec3(99.0, 99.0, 99.04), far]]
   both = cube(0.0, 1.0) + inside_out(cube(99.0, 99.04))
-  expect measure(surface_of(both + ribbon + inside_out(ribbon))) fails :tangled
+  expect solid_of(surface_of(both + ribbon + inside_out(ribbon))) fails :tangled
 
   // A thread only joins their corners, which leaves the speck a piece of its own.
   thread = [[near, near * 50.0, far]]
@@ -157,14 +183,14 @@ test "a fold that's too small to be sampled is refused if it makes the figures i
 
 test "a size that would overflow or underflow is refused" {
   radius = each(1e308, 1e70, 1e-70)
-  expect measure(surface_of(ball(3, 4, () => radius))) fails :out_of_range
+  expect solid_of(surface_of(ball(3, 4, () => radius))) fails :out_of_range
 }
 
 test "an inside-out piece isn't subtracted, but a cavity is" {
-  expect measure(surface_of(cube(0.0, 9.0) + inside_out(cube(10.0, 11.0)))) fails :inside_out_piece(
-    _
-  )
-  expect measure(surface_of(cube(0.0, 9.0) + inside_out(cube(1.0, 2.0)))).shape.mass == 728.0
+  expect solid_of(
+    surface_of(cube(0.0, 9.0) + inside_out(cube(10.0, 11.0)))
+  ) fails :inside_out_piece(_)
+  expect solid_of(surface_of(cube(0.0, 9.0) + inside_out(cube(1.0, 2.0)))).shape.mass == 728.0
 }
 
 // Both ends are listed clockwise from above. Their faces start `first` corners later.
@@ -175,7 +201,7 @@ fn volume_between(back: [Vec], front: [Vec], first: Int) -> F64 {
     outlines.push([back[to], back[from], front[from], front[to]])
   }
 
-  measure(Surface.of(obj.read(outlines_as_obj(outlines)).whole)).shape.mass
+  solid_of(Surface.of(obj.read(outlines_as_obj(outlines)).whole)).shape.mass
 }
 
 test "steps are measured, though a triangle of their fan has its middle on a corner" {
@@ -217,13 +243,13 @@ test "a prism has the plain version's figures, whatever its faces and its roundi
   expected = plain.body_of(plain.weights_of(exact.skin, 1.0))
   surface = Surface.of(obj.read(outlines_as_obj(exact.outlines)).whole)
   size = surface.bounds()?.longest_side() else panic("it has points")
-  expect plain.agree(measure(surface).shape, expected, size)
+  expect plain.agree(solid_of(surface).shape, expected, size)
 
   // Rounding moves the surface by less than one in the last place.
   area = exact.area()
   for places in [2, 3, 4, 6] {
     rounded = Surface.of(obj.read(outlines_as_obj(exact.rounded(places).outlines)).whole)
-    expect (measure(rounded).shape.mass - expected.mass).abs() < area * (0.1).powi(places)
+    expect (solid_of(rounded).shape.mass - expected.mass).abs() < area * (0.1).powi(places)
   }
 }
 
@@ -234,7 +260,7 @@ test "a prism's mirror image is inside out, whatever its faces and its rounding"
   image = one.moved(point => tip - (point - tip) * 0.8)
   places = 2 + rng.below(5)
   both = outlines_as_obj(one.rounded(places).outlines + image.rounded(places).outlines)
-  expect measure(Surface.of(obj.read(both).whole)) fails :inside_out_piece(_)
+  expect solid_of(Surface.of(obj.read(both).whole)) fails :inside_out_piece(_)
 }
 
 // A convex solid that's about 1 from the origin all round: a cube, or a ball in long rows.
@@ -263,8 +289,7 @@ fn spike(tip: Vec, length: F64) -> Faces {
 }
 
 fn flaw_of(surface: Surface) -> Flaw? {
-  _ = measure(surface) catch flaw { return flaw }
-  none
+  if measure(surface) is :flawed(flaw) { flaw } else { none }
 }
 
 fn volume_of(faces: Faces) -> F64 {
@@ -298,7 +323,7 @@ test "a piece on a corner is judged as a separate one is, at any size, in any or
   listed = in_any_order(from_any_corners(each(faces, reversed(faces)), edit rng), edit rng)
   surface = if has_fin or rng.below(2) == 0 { through_obj(listed) } else { through_stl(listed) }
   if strays.is_empty() {
-    expect measure(surface).shape.mass.is_near(volume, 1e-12)
+    expect solid_of(surface).shape.mass.is_near(volume, 1e-12)
   } else {
     expect flaw_of(surface) == :inside_out_piece(least_corner(strays))
   }
@@ -337,10 +362,10 @@ test "a piece on an edge with 1% of the area is refused just if it's inside out"
   places = 4 + rng.below(9)
   sound = first.beside(second).slanted(edit rng).rounded(places)
   volume = volume_of(as_faces(sound.skin))
-  expect (measure(through_obj(sound.outlines)).shape.mass / volume).is_near(1.0, 0.02)
+  expect (solid_of(through_obj(sound.outlines)).shape.mass / volume).is_near(1.0, 0.02)
 
   spoiled = first.beside(second.inside_out()).slanted(edit rng).rounded(places)
-  expect measure(through_obj(spoiled.outlines)) fails :inside_out_piece(_)
+  expect solid_of(through_obj(spoiled.outlines)) fails :inside_out_piece(_)
 }
 
 fn longest_side(drawing: Drawing) -> F64 {
@@ -385,12 +410,12 @@ test "a concave plate that's bent by under 1% is refused just if it's inside out
     each((one, true), (one.beside(other), true), (one.inside_out().beside(other), false))
   faces = if is_turned { drawing.slanted(edit rng).rounded(6).outlines } else { drawing.outlines }
   if not is_sound {
-    expect measure(through_obj(faces)) fails :inside_out_piece(_)
+    expect solid_of(through_obj(faces)) fails :inside_out_piece(_)
     return
   }
 
   // The top is the bottom moved up, so the volume is known, unless the fans' own figures are given.
-  Solid { shape, was_inside_out, .. } = measure(through_obj(faces))
+  Solid { shape, was_inside_out, .. } = solid_of(through_obj(faces))
   volumes = [volume_of(as_faces(drawing.skin)), volume_of(faces)]
   expect not was_inside_out and volumes.any(volume => (shape.mass / volume).is_near(1.0, 0.01))
 }
@@ -399,7 +424,7 @@ test "a concave speck doesn't crash a part, even if its area underflows" (seed: 
   var rng = random.new(seed)
   scale = (10.0).powi(-[20, 80, 150, 158, 160, 161, 162, 163, 300][rng.below(9)])
   speck = bent(plate(1.0, edit rng), 0.05, edit rng).slanted(edit rng).moved(p => p * scale)
-  expect measure(through_obj(speck.outlines + cube_faces(1.0, 2.0))).shape.mass.is_near(1.0, 1e-9)
+  expect solid_of(through_obj(speck.outlines + cube_faces(1.0, 2.0))).shape.mass.is_near(1.0, 1e-9)
 }
 
 // A cube from -2 to 2, made of up to eight closed blocks.
@@ -460,9 +485,9 @@ test "a cavity is refused just if it leaves the hull, whatever it lines up with"
   faces =
     in_any_order(exact.slanted(edit rng).rounded([3, 4, 6, 14][rng.below(4)]).outlines, edit rng)
   if reach > 2.0 {
-    expect measure(through_obj(faces)) fails :inside_out_piece(_)
+    expect solid_of(through_obj(faces)) fails :inside_out_piece(_)
   } else {
-    expect measure(through_obj(faces)).shape.mass.is_near(volume_of(exact.outlines), 0.1)
+    expect solid_of(through_obj(faces)).shape.mass.is_near(volume_of(exact.outlines), 0.1)
   }
 }
 
@@ -477,7 +502,7 @@ test "a cavity may share all of its corners, or lie along the wall from one" (se
   (cavity, volume) =
     each((as_faces(inscribed), 18.0), (cube_faces(0.0, 1.0), 26.0), (cube_faces(2.0, 3.0), 26.0))
   faces = from_any_corners(cube_faces(0.0, 3.0) + reversed(cavity), edit rng)
-  expect measure(through_obj(in_any_order(faces, edit rng))).shape.mass.is_near(volume, 1e-12)
+  expect solid_of(through_obj(in_any_order(faces, edit rng))).shape.mass.is_near(volume, 1e-12)
 }
 
 test "of two mirror images, the place is that of the inside-out one" {

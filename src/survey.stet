@@ -4,15 +4,12 @@ import ./closure { are_counts_for, is_closed }
 import ./design { Part }
 import ./edges
 import ./mesh { Vec }
-import ./solid { Flaw }
+import ./solid { Finding }
 import ./surfaces { Surface }
 
 pub type Tanks = full | empty
 
-// `shape` is the part as it's placed in the ship, at a density of 1. `sheet` is the least corner of
-// any sheets that were left out, in the mesh's own units.
-pub type Finding = measured(shape: Body, was_inside_out: Bool, sheet: Vec?) | flawed(Flaw)
-
+// A part that was measured is as it's placed in the ship.
 pub type Surveyed {
   pub readonly part: Part,
   pub readonly surface: Frozen<Surface>,
@@ -52,12 +49,12 @@ pub fn examine(part: Part, surface: Surface) -> Finding {
     }
   }
 
-  measured = solid.measure(surface) catch flaw { return :flawed(flaw) }
-  shape = measured.shape.placed(part.scale, design.vector(part.at))
-  is_in_range = shape.is_in_range()
-    and Tanks.all.all(tanks => shape.denser(density_of(part, tanks)).is_in_range())
-  if not is_in_range { return :flawed(:out_of_range) }
-  :measured(shape, measured.was_inside_out, measured.sheet)
+  finding = solid.measure(surface)
+  :measured(modeled) = finding else return finding
+  placed = modeled.placed(part.scale, design.vector(part.at))
+  is_in_range = placed.shape.is_in_range()
+    and Tanks.all.all(tanks => placed.shape.denser(density_of(part, tanks)).is_in_range())
+  if is_in_range { :measured(placed) } else { :flawed(:out_of_range) }
 }
 
 // Returns none unless every part was measured.
@@ -74,8 +71,8 @@ pub fn ship_with_densities(parts: [Surveyed], densities: [F64]) -> Body? {
 
   var ship: Body? = none
   for index, surveyed in parts {
-    :measured(shape, _, _) = surveyed.finding else return none
-    added = shape.denser(densities[index])
+    :measured(found) = surveyed.finding else return none
+    added = found.shape.denser(densities[index])
     ship = if ship is some(so_far) { so_far.joined(added) } else { added }
   }
 

@@ -48,7 +48,7 @@ fn lines_of(engines: [Engine], rows: [Row]) -> Text {
 // The file can't mark a gap, and a game would blend straight across one. So it takes one table that
 // covers the whole burn.
 pub fn write(ship: Design, parts: [Surveyed]) -> Text {
-  require parts.all(one => one.finding is :measured(_, _, _))
+  require parts.all(one => one.finding is :measured(_))
   claim if succeeds { last lines_of returned lines and result == lines }
 
   // A game that follows the file has throttles from full to empty, and flies straight all the way.
