@@ -2,6 +2,7 @@
 import ./ballast { Ballast }
 import ./body { Body }
 import ./design { Design }
+import ./figures { rounded }
 import ./flight { Craft, Thruster }
 import ./mesh { Vec }
 import ./survey { Surveyed }
@@ -9,6 +10,8 @@ import ./survey { Surveyed }
 // A level is how much of the ship's whole fuel mass is left, in hundredths of a percent.
 pub const full_level = 10_000
 pub type Level = Int where 0 <= it <= full_level
+
+pub fn fuel_left(level: Level) -> Text { "{rounded(F64(level) / 100.0, 2)}%" }
 
 // A tank is full down to `start`, and runs dry at `end`. These are levels, but needn't be whole.
 data Turn { start: F64, end: F64 }

@@ -11,14 +11,28 @@ pub fn places_for(size: F64, digits: Int) -> Int {
 pub fn rounded(number: F64, places: Int) -> Text {
   if places > 20 or number.abs() >= 1e15 { return printf.format_double(number + 0.0, 'g', 6) }
   fixed = number.to_fixed(max(places, 0))
-  trimmed: Str = if places > 0 { fixed.trim_end_chars("0").trim_suffix(".") } else { fixed }
-  if trimmed == "-0" { "0" } else { trimmed }
+  shown: Str = if places > 0 { trimmed(fixed) } else { fixed }
+  if shown == "-0" { "0" } else { shown }
 }
 
 // The number that `rounded` shows.
 pub fn shortened(number: F64, places: Int) -> F64 {
   if not number.is_finite() { return number }
   rounded(number, places).to_float() else panic("a rounded number reads back")
+}
+
+// True if only zeros, and a point with nothing after it, are left off the exact number.
+pub spec fn is_short_for(shown: [u8], exact: [u8]) -> Bool {
+  shown.is_prefix_of(exact)
+    and (shown.has('.') or exact.get(shown.size) == '.')
+    and every byte in exact[shown.size..] { byte == '0' or byte == '.' }
+}
+
+// Takes a number that has a point.
+pub fn trimmed(exact: Str) -> Str {
+  claim if exact.has('.') { is_short_for(result.bytes, exact.bytes) }
+
+  exact.trim_end_chars("0").trim_suffix(".")
 }
 
 pub fn figure(number: F64, digits: Int = 6) -> Text { rounded(number, places_for(number, digits)) }

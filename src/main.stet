@@ -9,8 +9,9 @@ import system
 import ./closure { is_closed }
 import ./design { Design }
 import ./part_report
-import ./report { OutOfRange, Report }
+import ./report { Report }
 import ./ship_folder { Survey, Unreadable }
+import ./survey { OutOfRange }
 import ./throttle_file { NoFile }
 
 // Finds a spaceship's mass, balance point and inertia, and how to make it fly straight.

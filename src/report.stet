@@ -2,20 +2,17 @@
 import unicode
 import ./ballast { Ballast }
 import ./body { Body }
-import ./burn { Burn, Level }
+import ./burn { Burn, fuel_left }
 import ./closure { is_closed }
 import ./design { Design, Engine }
-import ./figures { figure, rounded, triple, vector_figure }
+import ./figures { figure, is_short_for, rounded, trimmed, triple, vector_figure }
 import ./flight { Craft, Motion, Throttle }
 import ./mesh { Vec }
 import ./omissions { Omission }
 import ./part_report { position_places, quoted }
-import ./schedule { Row, Stretch }
-import ./survey { Surveyed, Tanks }
+import ./schedule { Row }
+import ./survey { OutOfRange, Surveyed, Tanks }
 import ./throttles
-
-// The parts are in range one by one, but the ship's figures overflow or underflow.
-pub data OutOfRange {}
 
 // `is_complete` is false if a part couldn't be measured.
 pub data Report { text: Text, is_complete: Bool }
@@ -86,18 +83,10 @@ fn describe_flight(craft: Craft, motion: Motion) -> Text {
 type Percentage = Decimal(10)
 
 fn percent(throttle: Throttle) -> Text {
-  // Only zeros, and a point with nothing after it, are left off the exact number.
   claim result.ends_with("%")
   claim is_short_for(result.bytes[..result.size - 1], fixed_point_text(throttle, 10))
 
-  exact = Percentage.units(throttle).text()
-  "{exact.trim_end_chars("0").trim_suffix(".")}%"
-}
-
-pub spec fn is_short_for(shown: [u8], exact: [u8]) -> Bool {
-  shown.is_prefix_of(exact)
-    and (shown.has('.') or exact.get(shown.size) == '.')
-    and every byte in exact[shown.size..] { byte == '0' or byte == '.' }
+  "{trimmed(Percentage.units(throttle).text())}%"
 }
 
 fn throttle_rows(engines: [Engine], settings: [Throttle]) -> List<List<Text>> {
@@ -202,10 +191,6 @@ fn add_flight(edit out: Text, craft: Craft, engines: [Engine]) {
   add_entry(edit out, "Throttles", describe_throttles(craft, engines))
 }
 
-fn fuel_left(level: Level) -> Text { "{rounded(F64(level) / 100.0, 2)}%" }
-
-pub fn span(stretch: Stretch) -> Text { "{fuel_left(stretch.start)} to {fuel_left(stretch.end)}" }
-
 fn describe_worst(worst: burn.Spin?) -> Text {
   found = worst else return "holds steady all the way"
   "SPINS by up to {degrees(found.rate)}/s², with {fuel_left(found.level)} of the fuel left"
@@ -236,7 +221,7 @@ fn add_burn(edit out: Text, whole: Burn, engines: [Engine], weights: [(Tanks, Ba
   for stretch in schedule.plan(whole) {
     lines = stretch.rows.map(rows => describe_rows(whole, engines, rows))
       else "found no setting that flies straight"
-    add_entry(edit out, span(stretch), lines)
+    add_entry(edit out, stretch.span(), lines)
   }
 
   if worst is not none {
@@ -304,10 +289,10 @@ pub fn write(
   }
 
   var text = part_report.describe(parts, left_out), states = List<State>()
-  has_tanks = parts.any(one => one.part.fuel_density is not none)
+  has_tank = survey.has_tank(parts)
   thrusters = flight.thrusters_of(ship_design)
   for tanks in Tanks.all {
-    if tanks is :full and not has_tanks { continue }
+    if tanks is :full and not has_tank { continue }
     ship = survey.whole_ship(parts, tanks) else {
       text.add(no_figures)
       return Report { text, is_complete: false }
@@ -320,7 +305,7 @@ pub fn write(
   var weights = List<(Tanks, Ballast)>()
   for state in states {
     text.add(
-      if has_tanks { "\nTanks {state.tanks.name}\n" } else { "\nWhole ship, with no tanks\n" }
+      if has_tank { "\nTanks {state.tanks.name}\n" } else { "\nWhole ship, with no tanks\n" }
     )
     add_mass_figures(edit text, state.craft.body)
     add_flight(edit text, state.craft, ship_design.engines)
@@ -331,7 +316,7 @@ pub fn write(
     }
   }
 
-  if shows_burn and has_tanks {
+  if shows_burn and has_tank {
     whole = Burn.of(ship_design, parts) else fail OutOfRange {}
     add_burn(edit text, whole, ship_design.engines, weights)
   }

@@ -1,6 +1,6 @@
 // Splits a burn into tables of throttles that a game can follow, and gaps where none were found.
 import parallel
-import ./burn { Burn, Level, full_level }
+import ./burn { Burn, Level, fuel_left, full_level }
 import ./flight { Craft, Throttle }
 import ./throttles
 
@@ -8,6 +8,8 @@ pub data Row { level: Level, settings: List<Throttle> }
 
 // It runs down from `start` to `end`, with both included. A gap has no rows.
 pub data Stretch { start: Level, end: Level, rows: List<Row>? }
+
+pub fn Stretch.span(self) -> Text { "{fuel_left(@start)} to {fuel_left(@end)}" }
 
 // No throttles that fly straight were found at this level.
 data Stuck { level: Level }

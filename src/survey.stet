@@ -7,6 +7,9 @@ import ./mesh { Vec }
 import ./solid { Finding }
 import ./surfaces { Surface }
 
+// The parts are in range one by one, but the ship's figures overflow or underflow.
+pub data OutOfRange {}
+
 pub type Tanks = full | empty
 
 // A part that was measured is as it's placed in the ship.
@@ -21,6 +24,8 @@ pub fn Surveyed.new(take part: Part, take surface: Frozen<Surface>) -> Surveyed 
   finding = examine(part, surface)
   Surveyed { part, surface, finding }
 }
+
+pub fn has_tank(parts: [Surveyed]) -> Bool { parts.any(one => one.part.fuel_density is not none) }
 
 pub fn density_of(part: Part, tanks: Tanks) -> F64 {
   match tanks {

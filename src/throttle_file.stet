@@ -2,10 +2,10 @@
 import csv
 import ./burn { Burn, Level, full_level }
 import ./design { Design, Engine }
+import ./figures { is_short_for, trimmed }
 import ./flight { Throttle }
-import ./report { OutOfRange, is_short_for }
 import ./schedule { Row, Stretch }
-import ./survey { Surveyed }
+import ./survey { OutOfRange, Surveyed }
 
 // Why a ship that has a full report has no file.
 pub type NoFile = no_tank | gaps(List<Stretch>)
@@ -14,7 +14,7 @@ pub fn NoFile.message(self) -> Text {
   match self {
     :no_tank => "the ship has no tank, so there's no burn. Give a part a fuel_density"
     :gaps(gaps) => {
-      "found no setting that flies straight with {gaps.map(report.span).join(" or ")} of the fuel left"
+      "found no setting that flies straight with {gaps.map(Stretch.span).join(" or ")} of the fuel left"
     }
   }
 }
@@ -26,13 +26,13 @@ type ThrottleFraction = Decimal(12)
 fn level_cell(level: Level) -> Text {
   claim is_short_for(result.bytes, fixed_point_text(level, 4))
 
-  LevelFraction.units(level).text().trim_end_chars("0").trim_suffix(".")
+  trimmed(LevelFraction.units(level).text())
 }
 
 fn throttle_cell(throttle: Throttle) -> Text {
   claim is_short_for(result.bytes, fixed_point_text(throttle, 12))
 
-  ThrottleFraction.units(throttle).text().trim_end_chars("0").trim_suffix(".")
+  trimmed(ThrottleFraction.units(throttle).text())
 }
 
 fn lines_of(engines: [Engine], rows: [Row]) -> Text {
@@ -60,7 +60,7 @@ pub fn write(ship: Design, parts: [Surveyed]) -> Text {
       and schedule.can_be_followed(whole, rows)
   }
 
-  if parts.all(one => one.part.fuel_density is none) { fail NoFile.no_tank }
+  if not survey.has_tank(parts) { fail NoFile.no_tank }
   whole = Burn.of(ship, parts) else fail OutOfRange {}
   stretches = schedule.plan(whole)
   if stretches is [only] and only.rows is some(rows) { return lines_of(ship.engines, rows) }

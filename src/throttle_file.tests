@@ -1,4 +1,5 @@
 import random
+import ./report
 import ./tankers { any_tanker, hull_at, surveyed, tank_at, tanker }
 
 fn file_for(ship: Design) -> Text { write(ship, surveyed(ship)) }
@@ -50,7 +51,7 @@ fn as_fraction(percentage: Str) -> Text {
 
 test "every level has the value that the report prints" {
   for level in 0..=full_level {
-    printed = report.span(Stretch { start: level, end: 0, rows: none }).trim_suffix(" to 0%")
+    printed = Stretch { start: level, end: 0, rows: none }.span().trim_suffix(" to 0%")
     expect level_cell(level) == as_fraction(printed)
   }
 }
