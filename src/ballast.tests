@@ -4,12 +4,13 @@ import vectors { vec3 }
 import extra/space/shapes as geometry
 import ./crafts { craft_with, plain_turn, rear_engine }
 import ./design { Part }
+import ./exports { as_obj }
 import ./flight { Thruster }
 import ./grids { any_surface }
 import ./obj
 import ./plain_ballast
-import ./prisms { outlines_as_obj, prism, starting_at }
-import ./shapes { Face, ball, box, cube, surface_of }
+import ./prisms { prism }
+import ./shapes { Face, ball, box, cube, starting_at, surface_of, triangles_of }
 
 fn part_of(faces: [Face], at: [F64; 3] = [0.0, 0.0, 0.0]) -> Surveyed {
   part = Part { name: "part", mesh: "part.stl", density: 1.0, at }
@@ -53,23 +54,23 @@ test "a weight is found on a ball's skin for any small miss, and stops the spin"
   expect plain_turn(craft.body.joined(Body.point(weight.mass, weight.at)), engines, [1.0]) <= 1.0
 }
 
-fn part_drawn_as(outlines: [List<Vec>]) -> Surveyed {
+fn part_drawn_as(outlines: [Face]) -> Surveyed {
   part = Part { name: "part", mesh: "part.obj", density: 1.0 }
-  model = obj.read("o part\n{outlines_as_obj(outlines)}")
+  model = obj.read("o part\n{as_obj(outlines)}")
   surface = Frozen.of(Surface.of(model.select("part") else panic("it has that name")))
   Surveyed(part, surface)
 }
 
 fn distance_to(skin: [Face], point: Vec) -> F64 {
-  gaps =
-    skin.map(([a, b, c]) => (geometry.closest_point_on_triangle(point, a, b, c) - point).length())
+  gaps = triangles_of(skin)
+    .map(([a, b, c]) => (geometry.closest_point_on_triangle(point, a, b, c) - point).length())
   gaps.min() else panic("there are triangles")
 }
 
 // How far the skin reaches from the z axis, straight along `outward`.
 fn plain_reach(skin: [Face], outward: Vec) -> F64 {
   var reach = 0.0
-  for [a, b, c] in skin {
+  for [a, b, c] in triangles_of(skin) {
     for (from, to) in [(a.xy(), b.xy()), (b.xy(), c.xy()), (c.xy(), a.xy())] {
       if outward.xy().cross(from) * outward.xy().cross(to) >= 0.0 { continue }
       reach = max(reach, from.cross(to) / outward.xy().cross(to - from))

@@ -1,8 +1,8 @@
 import random
-import ./design { Part }
-import ./tankers { any_tanker, burn_of, hull_at, plain_ship, surveyed, tank_at, tanker }
-import ./plain
 import ./crafts
+import ./design { Part }
+import ./plain
+import ./tankers { any_tanker, burn_of, hull_at, plain_ship, surveyed, tank_at, tanker }
 
 test "lower numbers run dry first, and tanks with one number stay equally full" {
   tanks = [tank_at(1.0, 100.0, 7), tank_at(-2.0, 400.0, 3), tank_at(4.0, 300.0, 7)]

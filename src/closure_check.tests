@@ -1,12 +1,11 @@
 import random
 import ./exports {
-  Faces, any_bar, from_any_corners, in_any_order, read_quickly, through_obj, through_quick_obj,
-  through_stl,
+  from_any_corners, in_any_order, read_quickly, through_obj, through_quick_obj, through_stl,
 }
-import ./grids { any_surface }
+import ./grids { any_bar, any_surface }
 import ./joints { Split }
 import ./plain_pieces
-import ./shapes { ball, cube, surface_of }
+import ./shapes { Faces, ball, cube, surface_of }
 
 test "the outline pairs up just if the mesh is closed, and never hides a second piece" (seed: u32) {
   var rng = random.new(seed)

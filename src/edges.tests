@@ -1,9 +1,9 @@
 import random
 import vectors { vec3 }
-import ./grids { tidied }
+import ./exports { as_obj }
 import ./obj
-import ./prisms { outlines_as_obj, starting_at }
-import ./shapes { Face, ball, box, cube, inside_out, mesh_of }
+import ./plain_edges { tidied }
+import ./shapes { Face, ball, box, cube, inside_out, mesh_of, starting_at, triangles_of }
 
 fn counts(faces: [Face]) -> List<(Fault, Int)> {
   find_faults(mesh_of(faces)).map(edges => (edges.fault, edges.count))
@@ -26,13 +26,13 @@ test "a flipped face, a doubled face and a fin are told apart from a hole" {
   faces = cube(0.0, 1.0)
   expect counts(inside_out(faces[..1]) + faces[1..]) == [(:flipped, 3)]
   expect counts(faces + faces[..1]) == [(:branched, 3)]
-  fin = [vec3(0.0, 0.0, 0.0), vec3(1.0, 0.0, 0.0), vec3(0.0, -1.0, -1.0)]
+  fin: Face = [vec3(0.0, 0.0, 0.0), vec3(1.0, 0.0, 0.0), vec3(0.0, -1.0, -1.0)]
   expect counts(faces + [fin]) == [(:open, 2), (:branched, 1)]
 }
 
 test "a collapsed triangle doesn't hide an open edge" {
   faces = cube(0.0, 1.0)
-  [a, b, _] = faces[0]
+  [a, b, _] = triangles_of(faces)[0]
   expect counts(faces[1..] + [[a, a, b]]) == [(:open, 3)]
 }
 
@@ -60,7 +60,7 @@ test "the counts match a look at every pair of points" (triangles: List<[Corner;
     }
   }
 
-  faces = triangles.map(([a, b, c]) => [place(a), place(b), place(c)])
+  faces = triangles.map(triangle => triangle.map(corner => place(corner)))
   expected: List<(Fault, Int)> = [(:open, open.size), (:branched, branched), (:flipped, flipped)]
   expect counts(faces) == expected.filter(((_, count)) => count > 0)
   if find_faults(mesh_of(faces)).first()
@@ -69,8 +69,8 @@ test "the counts match a look at every pair of points" (triangles: List<[Corner;
   }
 }
 
-fn counts_in_obj(outlines: [List<Vec>]) -> List<(Fault, Int)> {
-  find_faults(obj.read(outlines_as_obj(outlines)).whole).map(edges => (edges.fault, edges.count))
+fn counts_in_obj(outlines: [Face]) -> List<(Fault, Int)> {
+  find_faults(obj.read(as_obj(outlines)).whole).map(edges => (edges.fault, edges.count))
 }
 
 test "an open edge across the notch of a V is counted, whichever corner is listed first" {

@@ -2,11 +2,11 @@
 import math { pi, tau }
 import random { Rng }
 import vectors { vec3 }
+import ./exports { as_obj, read_from, through_stl }
 import ./mesh { Mesh, Vec }
 import ./obj
 import ./quick_obj
-import ./quick_stl
-import ./shapes { Face, as_binary_stl }
+import ./shapes { Faces, quad_box }
 import ./surfaces { Surface }
 
 // A face lists positions in `vertices`.
@@ -85,6 +85,7 @@ pub fn any_grid(edit rng: Rng) -> Grid {
   grid
 }
 
+// Its faces share their vertices, as they have to if the quick reader is to see rows.
 pub fn Grid.as_obj(self) -> Text {
   var file = ""
   for point in @vertices { file.add("v {point.x} {point.y} {point.z}\n") }
@@ -95,29 +96,14 @@ pub fn Grid.as_obj(self) -> Text {
   file
 }
 
-pub fn Grid.triangles(self) -> List<Face> {
-  @faces.flat_map(face => List.filled_by(face.size - 2, index => {
-    [@vertices[face[0]], @vertices[face[index + 1]], @vertices[face[index + 2]]]
-  }))
-}
+pub fn Grid.outlines(self) -> Faces { @faces.map(face => face.map(corner => @vertices[corner])) }
 
 pub fn Grid.mesh(self) -> Mesh { obj.read(@as_obj()).whole.value }
-
-// Reads bytes as an open file would.
-pub fn read_from(file: [u8], at: Size, edit into: [u8]) -> Int {
-  found = file[min(at, file.size)..].first_items(into.size)
-  into[..found.size].copy_from(found)
-  found.size
-}
 
 // A grid as either quick reader leaves it, with its points in any of their forms.
 pub fn any_surface(edit rng: Rng) -> Surface {
   var grid = any_grid(edit rng)
-  if rng.below(3) == 0 {
-    file = as_binary_stl(grid.triangles())
-    return quick_stl.read(file.size, (at, edit into) => read_from(file, at, edit into))
-      else panic("the file is sound")
-  }
+  if rng.below(3) == 0 { return through_stl(grid.outlines()) }
 
   rounded = [0, 1, 2, 2][rng.below(4)] * grid.vertices.size / 2
   for edit point in grid.vertices[..rounded] { point = point.map(n => (n * 1e6).round() / 1e6) }
@@ -133,33 +119,17 @@ pub fn any_surface(edit rng: Rng) -> Surface {
   quick_obj.Model.of(segments).select(none) else panic("no name was asked for")
 }
 
-// Drops repeated corners and spikes of no width, until there are none.
-pub fn tidied(take outline: List<Int>) -> List<Int> {
-  for index in 0..outline.size {
-    (before, after) = ((index + outline.size - 1) % outline.size, (index + 1) % outline.size)
-    if outline[before] == outline[index] or outline[before] == outline[after] {
-      return tidied(outline[..index] + outline[index + 1..])
-    }
-  }
+// A bar of unit squares on a small lattice, along x. It may be long enough for its sides to be
+// rows.
+pub fn any_bar(edit rng: Rng) -> Faces {
+  low = vec3(F64(rng.below(3)), F64(rng.below(3)), F64(rng.below(2)))
+  length = [1, 1, 2, 20][rng.below(4)]
+  cubes = List.filled_by(length, step => {
+    start = low + vec3(F64(step), 0.0, 0.0)
+    quad_box(start, start + 1.0)
+  })
 
-  outline
-}
-
-// Counts the edges that have just one of these faces, with none of the program's code.
-pub fn plain_open_edges(faces: [List<Vec>]) -> Int {
-  var numbers = Map<[u64; 3], Int>(), uses = Map<(Int, Int), Int>()
-  for face in faces {
-    outline = tidied(face.map(corner => {
-      place = [(corner.x + 0.0).bits(), (corner.y + 0.0).bits(), (corner.z + 0.0).bits()]
-      count = numbers.size
-      Int(numbers.get_or_insert(place, count))
-    }))
-
-    for index, from in outline {
-      to = outline[(index + 1) % outline.size]
-      uses.increment((min(from, to), max(from, to)))
-    }
-  }
-
-  uses.count((_, count) => count == 1)
+  var faces: Faces = [cubes[0][4], cubes[length - 1][5]]
+  for side in 0..4 { faces += cubes.map(one => one[side]) }
+  faces
 }

@@ -2,17 +2,15 @@
 import random
 import vectors { vec3 }
 import server/scenarios { CommandResult, run_command, write_file }
-import ./exports {
-  Faces, any_bar, as_faces, from_any_corners, in_any_order, least_corner, placed, reversed,
-  unfolded,
-}
+import ./exports { as_binary_stl, as_obj, as_text_stl, from_any_corners, in_any_order, unfolded }
 import ./figures { vector_figure }
-import ./grids { any_grid, plain_open_edges }
+import ./grids { any_bar, any_grid }
 import ./mesh { Vec }
-import ./prisms { outlines_as_obj, prism, starting_at }
+import ./plain_edges { plain_open_edges }
+import ./prisms { prism }
 import ./shapes {
-  as_binary_stl, as_obj, as_text_stl, box, box_outlines, cube, inside_out, tetrahedron,
-  triangles_of,
+  Faces, box, cube, inside_out, least_corner, moved, quad_box, quad_cube, rounded_to_f32,
+  starting_at, tetrahedron, triangulated, two_sided,
 }
 
 // A ship's folder. Each part and each engine is a JSON object, and `meshes` has the other files.
@@ -71,7 +69,7 @@ fn ship_json(part_list: Str, engine_list: Str) -> Text {
   "\{\"forward\": [0, 0, -1], \"parts\": [{part_list}], \"engines\": [{engine_list}]}"
 }
 
-fn hull() -> List<shapes.Face> { box(vec3(-1.0, -1.0, -3.0), vec3(1.0, 1.0, 3.0)) }
+fn hull() -> Faces { box(vec3(-1.0, -1.0, -3.0), vec3(1.0, 1.0, 3.0)) }
 
 fn with_ship(scene: fn()) {
   scenarios.run(main, autostart: false, () => {
@@ -157,11 +155,11 @@ test "the printed count of open edges is that of the file" (seed: u32) with scen
   var grid = any_grid(edit rng)
   for _ in 0..rng.below(3) { _ = grid.faces.remove(rng.below(grid.faces.size)) }
   for edit point in grid.vertices { point = point.to_f32().to_f64() }
-  polygons = grid.faces.map(face => face.map(corner => grid.vertices[corner]))
-  triangles = grid.triangles().map(face => face.map(corner => corner))
+  polygons = grid.outlines()
+  triangles = triangulated(polygons)
   with_ship(() => {
     write_file("ship/hull.obj", grid.as_obj())
-    write_file("ship/hull.stl", as_binary_stl(grid.triangles()))
+    write_file("ship/hull.stl", as_binary_stl(grid.outlines()))
     for (name, faces) in [("hull.obj", polygons), ("hull.stl", triangles)] {
       write_file("ship/ship.json", ship_json(parts.replace("hull.stl", name), engines))
       (ran, count) = (run_command("ship"), plain_open_edges(faces))
@@ -183,7 +181,7 @@ test "each other flaw is explained" with scenarios {
     ),
     (hull() + inside_out(cube(5.0, 6.0)), 1, "has a piece that's inside out"),
     (hull()[..2] + inside_out(hull()[..2]), 1, "is flat"),
-    (List<shapes.Face>(), 1, "has no triangles."),
+    (Faces(), 1, "has no triangles."),
     (inside_out(hull()), 0, "is inside out. It was measured as if it weren't."),
   )
 
@@ -403,7 +401,7 @@ test "ballast goes on the bar of an H, and not between its posts" with scenarios
 }
 
 // A box as six quads, whose vertices are numbered from the end.
-fn block(low: Vec, high: Vec) -> Text { outlines_as_obj(box_outlines(low, high)) }
+fn block(low: Vec, high: Vec) -> Text { as_obj(quad_box(low, high)) }
 
 fn cube_block() -> Text { block(vec3(-1.0, -1.0, -1.0), vec3(1.0, 1.0, 1.0)) }
 fn fin_block() -> Text { block(vec3(1.25, -0.1, 0.0), vec3(3.0, 0.1, 1.0)) }
@@ -715,14 +713,12 @@ test "a twisted fin with two sides on a corner is left out" with scenarios {
   })
 }
 
-fn two_sided(faces: Faces) -> Faces { faces + reversed(faces) }
-
 fn sheet_remark(at: Str) -> Text {
   "has a two-sided piece that's left out, at {at}. If it's a solid, export it with one side."
 }
 
 test "a cube with faces on both sides is left out, with a remark" with scenarios {
-  twice = outlines_as_obj(two_sided(box_outlines(vec3(3.0, 0.0, 0.0), vec3(6.0, 3.0, 3.0))))
+  twice = as_obj(two_sided(quad_box(vec3(3.0, 0.0, 0.0), vec3(6.0, 3.0, 3.0))))
   remark = sheet_remark("(3, 0, 0)")
   scenarios.run(main, autostart: false, () => {
     stdout = "{cube_table.replace("12", "36")}\n\"hull\" {remark}\n{cube_totals}"
@@ -745,9 +741,9 @@ test "a cavity that touches the wall at a corner is subtracted" with scenarios {
 }
 
 test "a hull that was duplicated in place is refused, from any first corners" with scenarios {
-  faces = box_outlines(vec3(-1.0, -1.0, -1.0), vec3(1.0, 1.0, 1.0))
+  faces = quad_cube(-1.0, 1.0)
   first = each(0..4)
-  again = outlines_as_obj(faces.map(face => starting_at(face, first)))
+  again = as_obj(faces.map(face => starting_at(face, first)))
   scenarios.run(main, autostart: false, () => {
     expect run_hull("ship.obj", "o hull\n{cube_block()}o hull.001\n{again}")
       == refusal(24, "has a piece that's there twice, at (-1, -1, -1). Remove the copy.")
@@ -785,21 +781,21 @@ fn any_piece(edit rng: random.Rng) -> Faces {
     2 | 3 => any_bar(edit rng)
     else => {
       front = prism(edit rng).outlines[..3]
-      front + reversed(front)
+      two_sided(front)
     }
   }
 
-  placed(if rng.below(4) == 0 { reversed(faces) } else { faces }, corner => corner)
+  rounded_to_f32(if rng.below(4) == 0 { inside_out(faces) } else { faces })
 }
 
 // Lists the faces in any order, for any of the four readers.
 fn run_in_any_format(faces: Faces, is_stl: Bool, edit rng: random.Rng) -> CommandResult {
   listed = in_any_order(from_any_corners(faces, edit rng), edit rng)
   match (is_stl, rng.below(2)) {
-    (true, 0) => run_hull("ship.stl", as_binary_stl(triangles_of(listed)))
-    (true, _) => run_hull("ship.stl", as_text_stl(triangles_of(listed)))
-    (false, 0) => run_hull("ship.obj", outlines_as_obj(listed))
-    (false, _) => run_hull("ship.obj", "v 0 \\\n0 0\n{outlines_as_obj(listed)}")
+    (true, 0) => run_hull("ship.stl", as_binary_stl(listed))
+    (true, _) => run_hull("ship.stl", as_text_stl(listed))
+    (false, 0) => run_hull("ship.obj", as_obj(listed))
+    (false, _) => run_hull("ship.obj", "v 0 \\\n0 0\n{as_obj(listed)}")
   }
 }
 
@@ -807,18 +803,20 @@ fn run_in_any_format(faces: Faces, is_stl: Bool, edit rng: random.Rng) -> Comman
 test "a piece that's there twice is found, whatever else the part has" (seed: u32) with scenarios {
   var rng = random.new(seed), copied: Faces = [], others: Faces = []
   for number in 0..1 + rng.below(2) {
-    copied += placed(any_piece(edit rng), corner => corner + vec3(0.0, 0.0, 20.0 * F64(number)))
+    copied += rounded_to_f32(
+      moved(any_piece(edit rng), corner => corner + vec3(0.0, 0.0, 20.0 * F64(number)))
+    )
   }
 
   for number in 0..rng.below(4) {
     low = vec3(F64(rng.below(3) - 1), F64(rng.below(3)), F64(rng.below(2)))
-    other = box_outlines(low, low + vec3(F64(3 + number), 1.0, 1.0))
-    others += if rng.below(4) == 0 { reversed(other) } else { other }
+    other = quad_box(low, low + vec3(F64(3 + number), 1.0, 1.0))
+    others += if rng.below(4) == 0 { inside_out(other) } else { other }
   }
 
   is_stl = rng.below(2) == 0
   if is_stl {
-    (copied, others) = (as_faces(triangles_of(copied)), as_faces(triangles_of(others)))
+    (copied, others) = (triangulated(copied), triangulated(others))
   }
 
   faces = copied + others + List.filled(1 + rng.below(2), copied).flatten()
@@ -829,7 +827,7 @@ test "a piece that's there twice is found, whatever else the part has" (seed: u3
     expect ran.exit_code == 1 and ran.stdout.contains("\n\n\"hull\" {remark}\n\n")
 
     // A hole is all that's reported.
-    hole = as_faces(cube(50.0, 51.0)[1..])
+    hole = cube(50.0, 51.0)[1..]
     holed = run_in_any_format(faces + hole, is_stl, edit rng).stdout
     expect holed.contains("has 3 open edges") and not holed.contains("twice")
   })
@@ -843,19 +841,21 @@ test "a piece is in the figures, or a remark says that it's left out" (seed: u32
   for number in 0..rng.below(4) {
     whole = if is_stl or rng.below(2) == 0 { any_bar(edit rng) } else { prism(edit rng).outlines }
     offset = vec3(F64(rng.below(3)), 20.0 * F64(number), 0.0)
-    sheets += two_sided(placed(whole[..1 + rng.below(whole.size)], corner => corner + offset))
+    sheets += two_sided(
+      rounded_to_f32(moved(whole[..1 + rng.below(whole.size)], corner => corner + offset))
+    )
   }
 
   (low, high) = (vec3(-9.0, -9.0, -9.0), vec3(31.0, 11.0, 11.0))
   flat = "is flat, and encloses nothing. Give it some thickness."
   (faces, volume, remark) = match rng.below(4) {
-    0 => (box_outlines(low, high), "16000", "")
+    0 => (quad_box(low, high), "16000", "")
     1 => (
-      reversed(box_outlines(low, high)),
+      inside_out(quad_box(low, high)),
       "16000",
       "is inside out. It was measured as if it weren't.",
     )
-    2 => (box_outlines(vec3(-9.0, -9.0, -1e-13), vec3(-8.0, -8.0, 0.0)), "unknown", flat)
+    2 => (quad_box(vec3(-9.0, -9.0, -1e-13), vec3(-8.0, -8.0, 0.0)), "unknown", flat)
     else => (Faces(), "unknown", flat)
   }
 
@@ -893,7 +893,7 @@ test "different boxes all count, however they overlap or touch" (seed: u32) with
   if seed % 4 == 0 { spans = [(-2, 2, 0), (-4, 4, 0), (0, 2, 0), (0, 4, 0)] }
   for (start, length, level) in spans {
     low = vec3(F64(start), F64(level), 0.0)
-    faces += box_outlines(low, low + vec3(F64(length), 1.0, 1.0))
+    faces += quad_box(low, low + vec3(F64(length), 1.0, 1.0))
     volume += length
   }
 

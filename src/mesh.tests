@@ -1,5 +1,5 @@
 import vectors { vec3 }
-import ./shapes { ball, cube, mesh_of }
+import ./shapes { ball, cube, mesh_of, triangles_of, without_collapsed }
 
 test "corners in one place become one point" {
   expect mesh_of(cube(0.0, 1.0)).points.size == 8
@@ -7,9 +7,9 @@ test "corners in one place become one point" {
 }
 
 test "every triangle keeps its corners as the table grows" {
-  faces = ball(20, 30, () => 1.0).filter(f => f[0] != f[1] and f[1] != f[2] and f[2] != f[0])
+  faces = without_collapsed(ball(20, 30, () => 1.0))
   built = mesh_of(faces)
-  expect built.triangles.map(triangle => built.corners(triangle)) == faces
+  expect built.triangles.map(triangle => built.corners(triangle)) == triangles_of(faces)
 }
 
 test "-0 is the same place as 0, and the next float isn't" {

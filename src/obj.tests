@@ -1,5 +1,6 @@
 import vectors { vec3 }
-import ./shapes { as_obj, cube, mesh_of }
+import ./exports { as_obj }
+import ./shapes { cube, mesh_of }
 import ./solid
 import ./surfaces { Surface }
 
@@ -42,11 +43,7 @@ test "faces may be concave, and have textures and normals" {
 }
 
 test "a mesh reads back as it was written" (corners: List<[[i8; 3]; 3]>) {
-  faces = corners.map(face => {
-    points = face.map(([x, y, z]) => vec3(F64(x), F64(y), F64(z)) / 7.0)
-    [points[0], points[1], points[2]]
-  })
-
+  faces = corners.map(face => face.map(([x, y, z]) => vec3(F64(x), F64(y), F64(z)) / 7.0))
   expect read(as_obj(faces)).whole == Frozen.of(mesh_of(faces))
 }
 

@@ -4,13 +4,13 @@ import vectors { vec3 }
 import extra/space
 import ./body { Body, Matrix }
 import ./mesh { Vec }
-import ./shapes { Face }
+import ./shapes { Face, triangles_of }
 
 pub data Weight { mass: F64, at: Vec }
 
 pub fn weights_of(faces: [Face], density: F64) -> List<Weight> {
   apex = faces[0][0]
-  faces.flat_map(([a, b, c]) => {
+  triangles_of(faces).flat_map(([a, b, c]) => {
     volume = (b - a).cross(c - a).dot(a - apex) / 6.0
     middle = apex + ((a - apex) + (b - apex) + (c - apex)) / 4.0
     [apex, a, b, c].map(corner => {

@@ -4,14 +4,14 @@ import random { Rng }
 import vectors { vec3 }
 import extra/space
 import ./mesh { Vec }
-import ./shapes { Face, inside_out, moved }
+import ./shapes { Faces, box, inside_out, moved, quad_box, starting_at, triangles_of }
 
 // One surface, twice over: as the faces that a modeler drew, and as triangles that cover just
 // those. The triangles are known from how the shape was made, and not by splitting the faces.
-pub data Drawing { outlines: List<List<Vec>>, skin: List<Face> }
+pub data Drawing { outlines: Faces, skin: Faces }
 
 pub fn Drawing.moved(self, move: fn(Vec) -> Vec) -> Drawing {
-  Drawing { outlines: @outlines.map(outline => outline.map(move)), skin: moved(@skin, move) }
+  Drawing { outlines: moved(@outlines, move), skin: moved(@skin, move) }
 }
 
 // As a file with this many decimal places would have it.
@@ -20,22 +20,10 @@ pub fn Drawing.rounded(self, places: Int) -> Drawing {
   @moved(point => point.map(number => (number * unit).round() / unit))
 }
 
-pub fn outlines_as_obj(outlines: [List<Vec>]) -> Text {
-  var file = ""
-  for outline in outlines {
-    for corner in outline { file.add("v {corner.x} {corner.y} {corner.z}\n") }
-    file.add("f {List.filled_by(outline.size, index => "{index - outline.size}").join(" ")}\n")
-  }
-
-  file
-}
-
-pub fn starting_at(outline: [Vec], first: Int) -> List<Vec> { outline[first..] + outline[..first] }
-
 // A shape in the plane z = 0.
-data Section { outline: List<Vec>, tiles: List<Face> }
+data Section { outline: List<Vec>, tiles: Faces }
 
-fn halves(a: Vec, b: Vec, c: Vec, d: Vec) -> List<Face> { [[a, b, c], [a, c, d]] }
+fn halves(a: Vec, b: Vec, c: Vec, d: Vec) -> Faces { [[a, b, c], [a, c, d]] }
 
 fn around(count: Size, radius: fn() -> F64) -> List<Vec> {
   List.filled_by(count, index => {
@@ -48,13 +36,14 @@ fn around(count: Size, radius: fn() -> F64) -> List<Vec> {
 fn star(edit rng: Rng) -> Section {
   count = 4 + rng.below(9)
   outline = around(count, () => 0.5 + 3.5 * rng.float())
-  tiles = List.filled_by(count, i => [vec3(0.0, 0.0, 0.0), outline[i], outline[(i + 1) % count]])
+  tiles: Faces =
+    List.filled_by(count, i => [vec3(0.0, 0.0, 0.0), outline[i], outline[(i + 1) % count]])
   Section { outline, tiles }
 }
 
 // Columns side by side, as in an L, a U or an H. Corners are often in line, or listed twice.
 fn comb(edit rng: Rng) -> Section {
-  var bottom = List<Vec>(), top = List<Vec>(), tiles = List<Face>()
+  var bottom = List<Vec>(), top = List<Vec>(), tiles = Faces()
   for column in 0..2 + rng.below(5) {
     (left, right) = (F64(column), F64(column + 1))
     (low, high) = (-F64(1 + rng.below(3)), F64(1 + rng.below(3)))
@@ -73,7 +62,7 @@ fn ring(edit rng: Rng) -> Section {
   count = 3 + rng.below(6)
   outer = around(count, () => 2.0 + 2.0 * rng.float())
   inner = around(count, () => 0.5 + rng.float())
-  var tiles = List<Face>()
+  var tiles = Faces()
   for i in 0..count {
     tiles += halves(inner[i], outer[i], outer[(i + 1) % count], inner[(i + 1) % count])
   }
@@ -107,7 +96,7 @@ fn vee(edit rng: Rng) -> Section {
 // Each face starts at any corner. The first is the bottom, and the second is the top.
 fn Section.extruded(self, height: F64, edit rng: Rng) -> Drawing {
   up = vec3(0.0, 0.0, height)
-  var outlines: List<List<Vec>> = [@outline.reversed(), @outline.map(corner => corner + up)]
+  var outlines: Faces = [@outline.reversed(), @outline.map(corner => corner + up)]
   var skin = inside_out(@tiles) + moved(@tiles, corner => corner + up)
   for index, from in @outline {
     to = @outline[(index + 1) % @outline.size]
@@ -127,20 +116,20 @@ pub fn Drawing.slanted(self, edit rng: Rng) -> Drawing {
 }
 
 pub fn Drawing.area(self) -> F64 {
-  @skin.sum(([a, b, c]) => (b - a).cross(c - a).length() / 2.0)
+  triangles_of(@skin).sum(([a, b, c]) => (b - a).cross(c - a).length() / 2.0)
 }
 
 pub fn Drawing.inside_out(self) -> Drawing {
-  Drawing { outlines: @outlines.map(face => face.reversed()), skin: inside_out(@skin) }
+  Drawing { outlines: inside_out(@outlines), skin: inside_out(@skin) }
 }
 
 pub fn Drawing.beside(self, other: Drawing) -> Drawing {
   Drawing { outlines: @outlines + other.outlines, skin: @skin + other.skin }
 }
 
-pub fn block(low: Vec, high: Vec, edit rng: Rng) -> Drawing {
-  outlines = shapes.box_outlines(low, high).map(face => starting_at(face, rng.below(4)))
-  Drawing { outlines, skin: shapes.box(low, high) }
+pub fn drawn_box(low: Vec, high: Vec, edit rng: Rng) -> Drawing {
+  outlines = quad_box(low, high).map(face => starting_at(face, rng.below(4)))
+  Drawing { outlines, skin: box(low, high) }
 }
 
 // A closed prism a few meters across, along the axes or at a slant. Each face starts at any corner.

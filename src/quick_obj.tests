@@ -1,5 +1,6 @@
 import random { Rng }
-import ./grids { any_grid, read_from }
+import ./exports { read_from }
+import ./grids { any_grid }
 import ./obj
 
 const example = embed "../examples/first-light/ship.obj"

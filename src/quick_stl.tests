@@ -1,7 +1,8 @@
 import random
 import vectors { vec3 }
-import ./grids { any_grid, read_from }
-import ./shapes { as_binary_stl, as_text_stl, ball, cube }
+import ./exports { as_binary_stl, as_text_stl, read_from }
+import ./grids { any_grid }
+import ./shapes { ball, cube }
 
 fn read_bytes(file: [u8], piece_size: Size = 2048) -> Surface? {
   read(file.size, (at, edit into) => read_from(file, at, edit into), piece_size)
@@ -9,7 +10,7 @@ fn read_bytes(file: [u8], piece_size: Size = 2048) -> Surface? {
 
 test "it reads what the plain reader does, however the file is cut into pieces" (seed: u32) {
   var rng = random.new(seed)
-  file = as_binary_stl(any_grid(edit rng).triangles())
+  file = as_binary_stl(any_grid(edit rng).outlines())
   expect read_bytes(file, 2048 + rng.below(9000))?.welded() == stl.read(file)
 }
 
@@ -72,8 +73,7 @@ test "thousands of points that differ along just one axis stay apart, as the tab
     vec3(numbers[0], numbers[1], numbers[2])
   })
 
-  faces =
-    List.filled_by(count, face => [corners[3 * face], corners[3 * face + 1], corners[3 * face + 2]])
+  faces = corners.chunks(3).map(face => copy face)
   file = as_binary_stl(faces)
   expect read_bytes(file)?.welded() == stl.read(file)
 }

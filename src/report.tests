@@ -6,7 +6,7 @@ import ./design { Engine, Part }
 import ./flight { Thruster }
 import ./mesh { Vec }
 import ./plain { Weight }
-import ./shapes { Face, ball, cube, surface_of }
+import ./shapes { Face, ball, cube, moved, surface_of }
 
 fn report_on(faces: [Face], take part: Part, take engines: List<Engine>) -> Text {
   surface = Frozen.of(surface_of(faces))
@@ -160,7 +160,7 @@ fn check_tank_on_the_line(seed: u32) {
 
   report = with_tank(at, scale, [engine])
   expect report.count("It works with the tanks") == 2
-  tank = shapes.moved(cube(-1.0, 1.0), point => point * scale + at)
+  tank = moved(cube(-1.0, 1.0), point => point * scale + at)
   for line in report.lines().filter(one => one.contains("Ballast")) {
     [mass, x, y, z] = numbers_beside("Ballast", line) else panic("there's no ballast")
     rest = plain.weights_of(cube(-1.0, 1.0), 400.0) + [Weight { mass, at: vec3(x, y, z) }]

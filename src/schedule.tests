@@ -50,7 +50,8 @@ fn settings_at(whole: Burn, level: Level) -> List<Throttle> {
   throttles.suggest(craft) else panic("they were found")
 }
 
-// The ticket's rule for the levels of the rows from `upper` down to just above `lower`.
+// The levels of the rows from `upper` down to just above `lower`. A row goes halfway between any
+// two whose blend doesn't fly straight.
 fn plain_levels(whole: Burn, upper: Level, lower: Level) -> List<Level> {
   (from, to) = (settings_at(whole, upper), settings_at(whole, lower))
   for level in lower..=upper {

@@ -1,20 +1,33 @@
-// Shapes for tests, as loose triangles.
+// Simple shapes for tests, and the ways to change any shape.
 import math { pi, tau }
 import vectors { vec3 }
 import ./mesh { Builder, Mesh, Vec }
 import ./surfaces { Surface }
 
-pub type Face = [Vec; 3]
+// A face's corners in order. There are three or more.
+pub type Face = List<Vec>
+pub type Faces = List<Face>
 
+// Splits each face around its first corner.
+pub fn triangles_of(faces: [Face]) -> List<[Vec; 3]> {
+  faces.flat_map(face => {
+    List.filled_by(face.size - 2, index => [face[0], face[index + 1], face[index + 2]])
+  })
+}
+
+// Makes each of those triangles a face of its own.
+pub fn triangulated(faces: [Face]) -> Faces { triangles_of(faces).map(corners => copy corners[..]) }
+
+// Like an STL file, it has only triangles.
 pub fn mesh_of(faces: [Face]) -> Mesh {
   var builder = Builder()
-  for face in faces { builder.add_triangle(face) }
+  for corners in triangles_of(faces) { builder.add_triangle(corners) }
   builder.finish()
 }
 
 pub fn surface_of(faces: [Face]) -> Surface { Surface.of(mesh_of(faces)) }
 
-pub fn box_outlines(low: Vec, high: Vec) -> List<List<Vec>> {
+pub fn quad_box(low: Vec, high: Vec) -> Faces {
   corners = List.filled_by(
     8,
     i => vec3(
@@ -28,25 +41,22 @@ pub fn box_outlines(low: Vec, high: Vec) -> List<List<Vec>> {
   sides.map(side => side.map(corner => corners[corner]))
 }
 
-// Splits each outline around its first corner.
-pub fn triangles_of(outlines: [List<Vec>]) -> List<Face> {
-  outlines.flat_map(outline => {
-    List.filled_by(outline.size - 2, index => [outline[0], outline[index + 1], outline[index + 2]])
-  })
+pub fn quad_cube(low: F64, high: F64) -> Faces {
+  quad_box(vec3(low, low, low), vec3(high, high, high))
 }
 
-pub fn box(low: Vec, high: Vec) -> List<Face> { triangles_of(box_outlines(low, high)) }
-
-pub fn cube(low: F64, high: F64) -> List<Face> { box(vec3(low, low, low), vec3(high, high, high)) }
+// These have twelve triangles.
+pub fn box(low: Vec, high: Vec) -> Faces { triangulated(quad_box(low, high)) }
+pub fn cube(low: F64, high: F64) -> Faces { triangulated(quad_cube(low, high)) }
 
 // It faces outward, whichever order its corners come in.
-pub fn tetrahedron(a: Vec, b: Vec, c: Vec, d: Vec) -> List<Face> {
-  faces: List<Face> = [[a, c, b], [a, b, d], [a, d, c], [b, c, d]]
+pub fn tetrahedron(a: Vec, b: Vec, c: Vec, d: Vec) -> Faces {
+  faces: Faces = [[a, c, b], [a, b, d], [a, d, c], [b, c, d]]
   if (b - a).cross(c - a).dot(d - a) > 0.0 { faces } else { inside_out(faces) }
 }
 
 // A closed ball around the origin, whose radius at each point comes from `radius`.
-pub fn ball(rings: Int, segments: Int, radius: fn() -> F64) -> List<Face> {
+pub fn ball(rings: Int, segments: Int, radius: fn() -> F64) -> Faces {
   var rows = [List.filled(segments, vec3(0.0, 0.0, radius()))] + List<List<Vec>>()
   for ring in 1..rings {
     down = pi * F64(ring) / F64(rings)
@@ -57,7 +67,7 @@ pub fn ball(rings: Int, segments: Int, radius: fn() -> F64) -> List<Face> {
   }
 
   rows.push(List.filled(segments, vec3(0.0, 0.0, -radius())))
-  var faces = List<Face>()
+  var faces = Faces()
   for ring in 0..rings {
     for left in 0..segments {
       right = (left + 1) % segments
@@ -69,45 +79,19 @@ pub fn ball(rings: Int, segments: Int, radius: fn() -> F64) -> List<Face> {
   faces
 }
 
-pub fn inside_out(faces: [Face]) -> List<Face> { faces.map(face => [face[0], face[2], face[1]]) }
+pub fn inside_out(faces: [Face]) -> Faces { faces.map(face => face.reversed()) }
+pub fn two_sided(faces: [Face]) -> Faces { faces + inside_out(faces) }
+pub fn moved(faces: [Face], move: fn(Vec) -> Vec) -> Faces { faces.map(face => face.map(move)) }
 
-pub fn moved(faces: [Face], move: fn(Vec) -> Vec) -> List<Face> {
-  faces.map(face => [move(face[0]), move(face[1]), move(face[2])])
+// Moves each corner to the nearest place that an STL file can hold.
+pub fn rounded_to_f32(faces: [Face]) -> Faces { moved(faces, corner => corner.to_f32().to_f64()) }
+
+pub fn without_collapsed(triangles: [Face]) -> Faces {
+  triangles.filter(face => face[0] != face[1] and face[1] != face[2] and face[2] != face[0])
 }
 
-pub fn as_binary_stl(faces: [Face]) -> List<u8> {
-  var file = copy "solid, says this header".pad_end(80).bytes
-  file.put_le32(u32(faces.size))
-  for face in faces {
-    file.grow_by(12, 0)
-    for corner in face {
-      for number in [corner.x, corner.y, corner.z] { file.put_le32(F32(number).bits()) }
-    }
+pub fn starting_at(face: [Vec], first: Int) -> Face { face[first..] + face[..first] }
 
-    file.put_le16(0)
-  }
-
-  file
-}
-
-pub fn as_text_stl(faces: [Face]) -> Text {
-  var file = "solid shape\n"
-  for face in faces {
-    file.add("facet normal 0 0 0\n  outer loop\n")
-    for corner in face { file.add("    vertex {corner.x} {corner.y} {corner.z}\n") }
-    file.add("  endloop\nendfacet\n")
-  }
-
-  file + "endsolid shape\n"
-}
-
-// The vertices are numbered from the end, so that several of these can be joined into one file.
-pub fn as_obj(faces: [Face]) -> Text {
-  var file = ""
-  for face in faces {
-    for corner in face { file.add("v {corner.x} {corner.y} {corner.z}\n") }
-    file.add("f -3 -2 -1\n")
-  }
-
-  file
+pub fn least_corner(faces: [Face]) -> Vec {
+  faces.flatten().min_by(corner => (corner.x, corner.y, corner.z)) else panic("it has faces")
 }

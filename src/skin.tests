@@ -1,8 +1,8 @@
 import random
+import ./closure_check
 import ./exports { through_quick_obj }
 import ./grids { any_surface }
 import ./prisms { plate }
-import ./closure_check
 
 fn relief_of(surface: Surface) -> Relief { sums.integrate(surface, vec3(0.0, 0.0, 0.0)).1 }
 

@@ -1,15 +1,12 @@
 import random { Rng }
 import vectors { vec3 }
-import ./exports {
-  Faces, as_faces, from_any_corners, in_any_order, least_corner, placed, reversed, through_obj,
-  through_stl,
-}
+import ./exports { as_obj, from_any_corners, in_any_order, read_plainly, through_obj, through_stl }
 import ./grids { any_grid }
-import ./obj
 import ./plain
-import ./prisms { Drawing, block, outlines_as_obj, plate, prism, starting_at }
+import ./prisms { Drawing, drawn_box, plate, prism }
 import ./shapes {
-  as_obj, ball, box, box_outlines, cube, inside_out, moved, surface_of, tetrahedron, triangles_of,
+  Face, Faces, ball, box, cube, inside_out, least_corner, moved, quad_cube, rounded_to_f32,
+  starting_at, surface_of, tetrahedron, triangulated, two_sided, without_collapsed,
 }
 
 // Fails with the flaw of a surface that has no volume.
@@ -52,8 +49,8 @@ test "a mesh that has lost any one triangle gets no volume" {
 
 test "nothing, and a sheet with two sides, get no volume" {
   expect solid_of(surface_of([])) fails :empty
-  sheet = [[vec3(0.1, 0.2, 0.3), vec3(1.7, 0.1, 0.9), vec3(0.3, 2.1, 0.7)]]
-  expect flaw_of(surface_of(sheet + inside_out(sheet))) == :flat(sheet[0][0])
+  sheet: Faces = [[vec3(0.1, 0.2, 0.3), vec3(1.7, 0.1, 0.9), vec3(0.3, 2.1, 0.7)]]
+  expect flaw_of(surface_of(two_sided(sheet))) == :flat(sheet[0][0])
 }
 
 // A flat fin with a face on each side, at a slant, and rounded to six places.
@@ -67,7 +64,7 @@ const fin = """
 
   """
 
-fn solid_in_obj(file: Str) -> Solid { solid_of(Surface.of(obj.read(file).whole)) }
+fn solid_in_obj(file: Str) -> Solid { solid_of(read_plainly(file)) }
 
 test "a slanted or a twisted fin with two sides gets no volume" {
   expect solid_in_obj(each(fin, fin.replace("2.577401", "3.1"))) fails :flat(some(_))
@@ -82,10 +79,9 @@ fn any_turn(edit rng: Rng) -> space.Quat<F64> {
 }
 
 // Some faces of a prism, or rows of quads, bent by any amount. Each has a back from any corner.
-fn bent_sheet(edit rng: Rng) -> List<List<Vec>> {
+fn bent_sheet(edit rng: Rng) -> Faces {
   faces = if rng.below(4) == 0 {
-    grid = any_grid(edit rng)
-    grid.faces.map(face => face.map(corner => grid.vertices[corner]))
+    any_grid(edit rng).outlines()
   } else {
     prism(edit rng).rounded(2 + rng.below(5)).outlines
   }
@@ -99,9 +95,9 @@ fn bent_sheet(edit rng: Rng) -> List<List<Vec>> {
 }
 
 // Flat panels in a zigzag, as an STL file has them. The two sides of each are split differently.
-fn split_sheet(edit rng: Rng) -> List<List<Vec>> {
+fn split_sheet(edit rng: Rng) -> Faces {
   (turn, places) = (any_turn(edit rng), 4 + rng.below(5))
-  var sheet = prisms.Drawing { outlines: [], skin: [] }, a = vec3(0.0, 0.0, 0.0)
+  var sheet = Drawing { outlines: [], skin: [] }, a = vec3(0.0, 0.0, 0.0)
   for _ in 0..1 + rng.below(5) {
     b = a + vec3(0.2 + rng.float(), rng.float() - 0.5, 0.0)
     (c, d) = (b + vec3(0.0, 0.0, 2.0), a + vec3(0.0, 0.0, 2.0))
@@ -124,16 +120,15 @@ fn has_repeats(faces: Faces) -> Bool {
 test "a sheet with two sides has no volume, and leaves a solid's figures alone" (seed: u32) {
   var rng = random.new(seed)
   faces = if seed % 3 == 0 { split_sheet(edit rng) } else { bent_sheet(edit rng) }
-  sheet = outlines_as_obj(faces)
+  sheet = as_obj(faces)
   hull = as_obj(each(cube(7.0, 9.0), inside_out(cube(7.0, 9.0))))
   expected = Solid { ..solid_in_obj(hull), sheet: least_corner(faces) }
 
   // The fronts may repeat a face, or be back to back already. Then there may be a copy, which comes
   // first, so that's set aside.
   if has_repeats(faces) {
-    expect measure_ignoring_copies(Surface.of(obj.read(sheet).whole))
-      == :flawed(:flat(expected.sheet))
-    expect measure_ignoring_copies(Surface.of(obj.read(sheet + hull).whole)) == :measured(expected)
+    expect measure_ignoring_copies(through_obj(faces)) == :flawed(:flat(expected.sheet))
+    expect measure_ignoring_copies(read_plainly(sheet + hull)) == :measured(expected)
     return
   }
 
@@ -145,9 +140,9 @@ test "a sheet with two sides has no volume, and leaves a solid's figures alone" 
 test "a pyramid is a solid, however low it is" (seed: u32) {
   var rng = random.new(seed)
   (turn, height) = (any_turn(edit rng), (0.1).powi(rng.below(6)))
-  base = [vec3(0.0, 0.0, 0.0), vec3(3.0, 0.0, 0.0), vec3(0.0, 2.0, 0.0)]
+  base: Face = [vec3(0.0, 0.0, 0.0), vec3(3.0, 0.0, 0.0), vec3(0.0, 2.0, 0.0)]
   peak = each(vec3(1.0, 0.5, height), vec3(1.0, 0.0, height), vec3(3.0, 0.0, height))
-  sides = List.filled_by(3, index => [base[index], base[(index + 1) % 3], peak])
+  sides: Faces = List.filled_by(3, index => [base[index], base[(index + 1) % 3], peak])
   faces = moved(sides + inside_out([base]), point => turn.rotate(point))
   expect (solid_of(surface_of(faces)).shape.mass / height).is_near(1.0, 1e-6)
 }
@@ -172,13 +167,13 @@ test "a box that's pulled through itself gets no volume" {
 test "a fold that's too small to be sampled is refused if it makes the figures impossible" {
   // A ribbon of no thickness joins an edge of the cube to one of a far speck, which is inside out.
   (near, far) = (vec3(1.0, 1.0, 1.0), vec3(99.0, 99.0, 99.0))
-  ribbon = [[vec3(1.0, 1.0, 0.0), near, far], [near, vec3(99.0, 99.0, 99.04), far]]
+  ribbon: Faces = [[vec3(1.0, 1.0, 0.0), near, far], [near, vec3(99.0, 99.0, 99.04), far]]
   both = cube(0.0, 1.0) + inside_out(cube(99.0, 99.04))
-  expect solid_of(surface_of(both + ribbon + inside_out(ribbon))) fails :tangled
+  expect solid_of(surface_of(both + two_sided(ribbon))) fails :tangled
 
   // A thread only joins their corners, which leaves the speck a piece of its own.
-  thread = [[near, near * 50.0, far]]
-  expect flaw_of(surface_of(both + thread + inside_out(thread))) == :inside_out_piece(far)
+  thread: Faces = [[near, near * 50.0, far]]
+  expect flaw_of(surface_of(both + two_sided(thread))) == :inside_out_piece(far)
 }
 
 test "a size that would overflow or underflow is refused" {
@@ -195,13 +190,13 @@ test "an inside-out piece isn't subtracted, but a cavity is" {
 
 // Both ends are listed clockwise from above. Their faces start `first` corners later.
 fn volume_between(back: [Vec], front: [Vec], first: Int) -> F64 {
-  var outlines: List<List<Vec>> = [starting_at(back, first), starting_at(front.reversed(), first)]
+  var outlines: Faces = [starting_at(back, first), starting_at(front.reversed(), first)]
   for from in 0..back.size {
     to = (from + 1) % back.size
     outlines.push([back[to], back[from], front[from], front[to]])
   }
 
-  solid_of(Surface.of(obj.read(outlines_as_obj(outlines)).whole)).shape.mass
+  solid_of(through_obj(outlines)).shape.mass
 }
 
 test "steps are measured, though a triangle of their fan has its middle on a corner" {
@@ -241,14 +236,14 @@ test "a prism has the plain version's figures, whatever its faces and its roundi
   var rng = random.new(seed)
   exact = prism(edit rng)
   expected = plain.body_of(plain.weights_of(exact.skin, 1.0))
-  surface = Surface.of(obj.read(outlines_as_obj(exact.outlines)).whole)
+  surface = through_obj(exact.outlines)
   size = surface.bounds()?.longest_side() else panic("it has points")
   expect plain.agree(solid_of(surface).shape, expected, size)
 
   // Rounding moves the surface by less than one in the last place.
   area = exact.area()
   for places in [2, 3, 4, 6] {
-    rounded = Surface.of(obj.read(outlines_as_obj(exact.rounded(places).outlines)).whole)
+    rounded = through_obj(exact.rounded(places).outlines)
     expect (solid_of(rounded).shape.mass - expected.mass).abs() < area * (0.1).powi(places)
   }
 }
@@ -259,8 +254,8 @@ test "a prism's mirror image is inside out, whatever its faces and its rounding"
   tip = one.outlines[0].max_by(corner => corner.x) else panic("it has corners")
   image = one.moved(point => tip - (point - tip) * 0.8)
   places = 2 + rng.below(5)
-  both = outlines_as_obj(one.rounded(places).outlines + image.rounded(places).outlines)
-  expect solid_of(Surface.of(obj.read(both).whole)) fails :inside_out_piece(_)
+  both = one.rounded(places).outlines + image.rounded(places).outlines
+  expect solid_of(through_obj(both)) fails :inside_out_piece(_)
 }
 
 // A convex solid that's about 1 from the origin all round: a cube, or a ball in long rows.
@@ -268,11 +263,15 @@ fn any_hull(edit rng: Rng) -> Faces {
   turn = any_turn(edit rng)
   if rng.below(2) == 0 {
     faces = ball(4 + rng.below(3), 18 + rng.below(9), () => 1.0)
-    return placed(as_faces(faces.filter(([a, b, c]) => a != b and b != c and c != a)), p => p)
+    return rounded_to_f32(without_collapsed(faces))
   }
 
-  faces = box_outlines(vec3(-1.0, -1.0, -1.0), vec3(1.0, 1.0, 1.0))
-  if rng.below(2) == 0 { faces } else { placed(as_faces(triangles_of(faces)), p => turn.rotate(p)) }
+  faces = quad_cube(-1.0, 1.0)
+  if rng.below(2) == 0 {
+    faces
+  } else {
+    rounded_to_f32(moved(triangulated(faces), p => turn.rotate(p)))
+  }
 }
 
 // Three points around the line from the origin to `tip`, that far beyond it.
@@ -285,16 +284,14 @@ fn points_beyond(tip: Vec, distance: F64) -> List<Vec> {
 
 fn spike(tip: Vec, length: F64) -> Faces {
   base = points_beyond(tip, length)
-  placed(as_faces(tetrahedron(tip, base[0], base[1], base[2])), point => point)
+  rounded_to_f32(tetrahedron(tip, base[0], base[1], base[2]))
 }
 
 fn flaw_of(surface: Surface) -> Flaw? {
   if measure(surface) is :flawed(flaw) { flaw } else { none }
 }
 
-fn volume_of(faces: Faces) -> F64 {
-  plain.weights_of(triangles_of(faces), 1.0).sum(weight => weight.mass)
-}
+fn volume_of(faces: Faces) -> F64 { plain.weights_of(faces, 1.0).sum(weight => weight.mass) }
 
 test "a piece on a corner is judged as a separate one is, at any size, in any order" (seed: u32) {
   var rng = random.new(seed)
@@ -308,9 +305,9 @@ test "a piece on a corner is judged as a separate one is, at any size, in any or
     fin_outline = [tip] + points_beyond(tip, size)
     piece = match kind {
       0 => spike(tip, size)
-      1 => reversed(spike(tip, size))
-      2 => reversed(spike(tip, -0.3 * size))
-      else => placed([fin_outline, fin_outline.reversed()], point => point)
+      1 => inside_out(spike(tip, size))
+      2 => inside_out(spike(tip, -0.3 * size))
+      else => rounded_to_f32(two_sided([fin_outline]))
     }
 
     faces += piece
@@ -320,7 +317,7 @@ test "a piece on a corner is judged as a separate one is, at any size, in any or
   }
 
   // An STL file would turn a twisted fin into a solid.
-  listed = in_any_order(from_any_corners(each(faces, reversed(faces)), edit rng), edit rng)
+  listed = in_any_order(from_any_corners(each(faces, inside_out(faces)), edit rng), edit rng)
   surface = if has_fin or rng.below(2) == 0 { through_obj(listed) } else { through_stl(listed) }
   if strays.is_empty() {
     expect solid_of(surface).shape.mass.is_near(volume, 1e-12)
@@ -339,7 +336,7 @@ test "the order of the faces never decides how a piece on a corner is judged" (s
     tip.mix(hull[rng.below(hull.size)][0] * 0.7 + nudge, size)
   })
 
-  faces = hull + reversed(as_faces(tetrahedron(tip, base[0], base[1], base[2])))
+  faces = hull + inside_out(tetrahedron(tip, base[0], base[1], base[2]))
   expected = flaw_of(through_obj(faces))
   for _ in 0..4 {
     expect flaw_of(through_obj(in_any_order(faces, edit rng))) == expected
@@ -350,7 +347,7 @@ test "the order of the faces never decides how a piece on a corner is judged" (s
 fn block_on_edge(one: Drawing, height: F64, share: F64, edit rng: Rng) -> Drawing {
   (tip, area) = (least_corner(one.outlines), one.area() * share / (1.0 - share))
   side = (height * height + area / 2.0).sqrt() - height
-  block(tip - vec3(side, side, 0.0), tip + vec3(0.0, 0.0, height), edit rng)
+  drawn_box(tip - vec3(side, side, 0.0), tip + vec3(0.0, 0.0, height), edit rng)
 }
 
 test "a piece on an edge with 1% of the area is refused just if it's inside out" (seed: u32) {
@@ -361,7 +358,7 @@ test "a piece on an edge with 1% of the area is refused just if it's inside out"
   (first, second) = if rng.below(2) == 0 { (one, other) } else { (other, one) }
   places = 4 + rng.below(9)
   sound = first.beside(second).slanted(edit rng).rounded(places)
-  volume = volume_of(as_faces(sound.skin))
+  volume = volume_of(sound.skin)
   expect (solid_of(through_obj(sound.outlines)).shape.mass / volume).is_near(1.0, 0.02)
 
   spoiled = first.beside(second.inside_out()).slanted(edit rng).rounded(places)
@@ -399,11 +396,11 @@ test "a concave plate that's bent by under 1% is refused just if it's inside out
   most = longest_side(flat) * [0.001, 0.005, 0.01][rng.below(3)] * if is_turned { 0.5 } else { 1.0 }
   one = bent(flat, most, edit rng)
   other = if rng.below(2) == 0 {
-    block(vec3(-9.0, 0.0, 0.0), vec3(-6.0, 3.0, 3.0), edit rng)
+    drawn_box(vec3(-9.0, 0.0, 0.0), vec3(-6.0, 3.0, 3.0), edit rng)
   } else {
     tip = least_corner(one.outlines)
     top = one.outlines[1].min_by(mesh.rank) else panic("it has corners")
-    block(tip - vec3(3.0, 3.0, 0.0), top, edit rng)
+    drawn_box(tip - vec3(3.0, 3.0, 0.0), top, edit rng)
   }
 
   (drawing, is_sound) =
@@ -416,7 +413,7 @@ test "a concave plate that's bent by under 1% is refused just if it's inside out
 
   // The top is the bottom moved up, so the volume is known, unless the fans' own figures are given.
   Solid { shape, was_inside_out, .. } = solid_of(through_obj(faces))
-  volumes = [volume_of(as_faces(drawing.skin)), volume_of(faces)]
+  volumes = [volume_of(drawing.skin), volume_of(faces)]
   expect not was_inside_out and volumes.any(volume => (shape.mass / volume).is_near(1.0, 0.01))
 }
 
@@ -424,7 +421,7 @@ test "a concave speck doesn't crash a part, even if its area underflows" (seed: 
   var rng = random.new(seed)
   scale = (10.0).powi(-[20, 80, 150, 158, 160, 161, 162, 163, 300][rng.below(9)])
   speck = bent(plate(1.0, edit rng), 0.05, edit rng).slanted(edit rng).moved(p => p * scale)
-  expect solid_of(through_obj(speck.outlines + cube_faces(1.0, 2.0))).shape.mass.is_near(1.0, 1e-9)
+  expect solid_of(through_obj(speck.outlines + quad_cube(1.0, 2.0))).shape.mass.is_near(1.0, 1e-9)
 }
 
 // A cube from -2 to 2, made of up to eight closed blocks.
@@ -435,7 +432,7 @@ fn blocks_around_origin(edit rng: Rng) -> Drawing {
   for x in xs {
     for y in ys {
       for z in zs {
-        whole = whole.beside(block(vec3(x.0, y.0, z.0), vec3(x.1, y.1, z.1), edit rng))
+        whole = whole.beside(drawn_box(vec3(x.0, y.0, z.0), vec3(x.1, y.1, z.1), edit rng))
       }
     }
   }
@@ -462,19 +459,19 @@ fn skirted_cube(edit rng: Rng) -> Drawing {
     [11, 8, 12, 15],
   ]
   outlines = faces.map(face => starting_at(face.map(at => corners[at]), rng.below(face.size)))
-  Drawing { outlines, skin: triangles_of(outlines) }
+  Drawing { outlines, skin: triangulated(outlines) }
 }
 
 // A box or an octahedron, whose corners are often on the planes through the origin.
 fn any_cavity(edit rng: Rng, reach: F64) -> Drawing {
   if rng.below(2) == 0 {
     low = vec3(-F64(rng.below(2)), -F64(rng.below(2)), -1.0)
-    return block(low, vec3(reach, 1.0, F64(rng.below(2))), edit rng).inside_out()
+    return drawn_box(low, vec3(reach, 1.0, F64(rng.below(2))), edit rng).inside_out()
   }
 
   skin = inside_out(moved(ball(2, 4, () => 1.0), p => p.map(F64.round)))
   stretched = moved(skin, p => if p.x > 0.0 { p * reach } else { p })
-  Drawing { outlines: as_faces(stretched), skin: stretched }
+  Drawing { outlines: stretched, skin: stretched }
 }
 
 test "a cavity is refused just if it leaves the hull, whatever it lines up with" (seed: u32) {
@@ -491,23 +488,19 @@ test "a cavity is refused just if it leaves the hull, whatever it lines up with"
   }
 }
 
-fn cube_faces(low: F64, high: F64) -> Faces {
-  box_outlines(vec3(low, low, low), vec3(high, high, high))
-}
-
 test "a cavity may share all of its corners, or lie along the wall from one" (seed: u32) {
   var rng = random.new(seed)
   inscribed =
     tetrahedron(vec3(0.0, 0.0, 0.0), vec3(3.0, 3.0, 0.0), vec3(3.0, 0.0, 3.0), vec3(0.0, 3.0, 3.0))
   (cavity, volume) =
-    each((as_faces(inscribed), 18.0), (cube_faces(0.0, 1.0), 26.0), (cube_faces(2.0, 3.0), 26.0))
-  faces = from_any_corners(cube_faces(0.0, 3.0) + reversed(cavity), edit rng)
+    each((inscribed, 18.0), (quad_cube(0.0, 1.0), 26.0), (quad_cube(2.0, 3.0), 26.0))
+  faces = from_any_corners(quad_cube(0.0, 3.0) + inside_out(cavity), edit rng)
   expect solid_of(through_obj(in_any_order(faces, edit rng))).shape.mass.is_near(volume, 1e-12)
 }
 
 test "of two mirror images, the place is that of the inside-out one" {
-  (left, right) = (cube_faces(0.0, 1.0), cube_faces(1.0, 2.0))
-  faces = each(left + reversed(right), reversed(right) + left)
+  (left, right) = (quad_cube(0.0, 1.0), quad_cube(1.0, 2.0))
+  faces = each(left + inside_out(right), inside_out(right) + left)
   expect flaw_of(through_obj(faces)) == :inside_out_piece(vec3(1.0, 1.0, 1.0))
 }
 
@@ -524,8 +517,8 @@ test "a copy comes before any other reason but faulty edges" {
 }
 
 test "a fin that's there twice is a copy, even on an edge of the hull" {
-  wing = [[vec3(1.0, 1.0, 0.0), vec3(1.0, 1.0, 1.0), vec3(2.0, 2.0, 0.5)]]
-  sheet = wing + inside_out(wing)
+  wing: Faces = [[vec3(1.0, 1.0, 0.0), vec3(1.0, 1.0, 1.0), vec3(2.0, 2.0, 0.5)]]
+  sheet = two_sided(wing)
   expect flaw_of(surface_of(cube(0.0, 1.0) + sheet)) is none
   expect flaw_of(surface_of(cube(0.0, 1.0) + sheet + sheet)) == :doubled_piece(vec3(1.0, 1.0, 0.0))
 }

@@ -1,12 +1,9 @@
 import random
-import ./shapes { as_binary_stl, as_text_stl, cube, mesh_of }
+import ./exports { as_binary_stl, as_text_stl }
+import ./shapes { Faces, cube, mesh_of }
 
 test "both forms read back what was written" (corners: List<[[i8; 3]; 3]>) {
-  faces = corners.map(face => {
-    points = face.map(([x, y, z]) => vec3(F64(x), F64(y), F64(z)) / 8.0)
-    [points[0], points[1], points[2]]
-  })
-
+  faces = corners.map(face => face.map(([x, y, z]) => vec3(F64(x), F64(y), F64(z)) / 8.0))
   expect read(as_binary_stl(faces)) == mesh_of(faces)
   expect read(as_text_stl(faces)) == mesh_of(faces)
 }
@@ -19,7 +16,7 @@ test "text may have capitals, CR LF, a byte-order mark and several solids" {
 
 // A name may have any word in it. The next solid may start right after it, as `cat` leaves them.
 test "every facet is read, however its words are spread over lines" (seed: u32) {
-  var rng = random.new(seed), file = "", faces = List<shapes.Face>()
+  var rng = random.new(seed), file = "", faces = Faces()
   names = ["", " hull", " vertex", " vertex 1 2 3", " facet normal", " endloop #2", " endsolid"]
   gaps = [" ", "\t ", "\n", "\r", "\r\n", " \n\n "].first_items(1 + rng.below(6))
   for number in 0..1 + rng.below(3) {

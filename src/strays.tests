@@ -2,12 +2,12 @@ import random
 import vectors { vec3 }
 import ./casting { shadow_of }
 import ./closure_check
+import ./exports { through_obj }
 import ./grids { any_surface }
 import ./joints { Split }
-import ./obj
 import ./pieces { Glance, Pieces }
 import ./plain_pieces
-import ./prisms { outlines_as_obj, prism }
+import ./prisms { prism }
 import ./shapes { Face, ball, box, cube, inside_out, moved, surface_of }
 import ./sums
 import ./surfaces { Surface }
@@ -104,5 +104,5 @@ test "rows of quads get the plain version's answer" (seed: u32) {
 test "rounded, concave faces get the plain version's answer" (seed: u32) {
   var rng = random.new(seed)
   drawing = prism(edit rng).rounded(2 + rng.below(2))
-  _ = stray_in(Surface.of(obj.read(outlines_as_obj(drawing.outlines)).whole), 10.0)
+  _ = stray_in(through_obj(drawing.outlines), 10.0)
 }

@@ -3,7 +3,9 @@ import random
 import ./grids { any_surface }
 import ./mesh { Mesh }
 import ./plain
-import ./shapes { Face, ball, box, cube, inside_out, surface_of, moved }
+import ./shapes {
+  Face, ball, box, cube, inside_out, moved, surface_of, triangles_of, without_collapsed,
+}
 
 fn integrated(faces: [Face]) -> (Body, F64) {
   surface = surface_of(faces)
@@ -64,9 +66,9 @@ test "lumpy shapes agree with the plain version, at any size, slant and distance
 }
 
 test "any number of triangles can be left over for the last group" {
-  faces = ball(4, 5, () => 1.0).filter(f => f[0] != f[1] and f[1] != f[2] and f[2] != f[0])
+  faces = without_collapsed(ball(4, 5, () => 1.0))
   count = each(0..=2 * lanes + 1)
-  expected = faces[..count].sum(([a, b, c]) => a.dot(b.cross(c)))
+  expected = triangles_of(faces[..count]).sum(([a, b, c]) => a.dot(b.cross(c)))
   (partial, _) = integrate(surface_of(faces[..count]), vec3(0.0, 0.0, 0.0))
   expect (6.0 * partial.mass).is_near(expected, 1e-12)
 }

@@ -1,7 +1,7 @@
 import random
 import vectors { vec3 }
 import ./plain
-import ./shapes { Face, ball, cube, surface_of, moved }
+import ./shapes { Face, Faces, ball, cube, moved, surface_of }
 
 fn surveyed(part: Part, faces: [Face]) -> Surveyed {
   surface = Frozen.of(surface_of(faces))
@@ -31,7 +31,7 @@ type PartCount = Int where 1 <= it <= 5
 
 test "a whole ship agrees with the plain version" (seed: u32, count: PartCount, tanks: Tanks) {
   var rng = random.new(seed), parts = List<Surveyed>(), weights = List<plain.Weight>()
-  var all_faces = List<Face>()
+  var all_faces = Faces()
   for _ in 0..count {
     faces = ball(3, 5, () => 0.3 + rng.float())
     at = vec3(rng.float(), rng.float(), rng.float()) * 20.0

@@ -1,5 +1,6 @@
 import random
-import ./prisms { plate, starting_at }
+import ./prisms { plate }
+import ./shapes { starting_at, triangles_of }
 
 fn area_of(outline: [Vec], tiles: [Tile]) -> F64 {
   tiles.sum(([a, b, c]) => doubled_area([outline[a], outline[b], outline[c]]).length() / 2.0)
@@ -11,7 +12,7 @@ fn area_covered(outline: [Vec]) -> F64? { area_of(outline, try tiles_of(outline)
 test "the tiles of a face have its outline, and just its area" (seed: u32) {
   var rng = random.new(seed)
   upright = plate(1.0, edit rng)
-  area = upright.skin.sum(face => max(doubled_area(face).z / 2.0, 0.0))
+  area = triangles_of(upright.skin).sum(tile => max(doubled_area(tile).z / 2.0, 0.0))
   outline = upright.slanted(edit rng).rounded(5 + rng.below(12)).outlines[each(0, 1)]
   tiles = tiles_of(outline, is_flat: each(true, false)) else panic("it doesn't cross itself")
   expect area_of(outline, tiles).is_near(area, 1e-3)

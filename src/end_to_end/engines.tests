@@ -1,13 +1,11 @@
 // Which engines fire, and what the report says of how they push.
 import vectors { vec3 }
 import server/scenarios { CommandResult }
+import ../exports { as_obj }
 import ../main { Ship, engine, object }
-import ../prisms { outlines_as_obj }
-import ../shapes { box_outlines }
+import ../shapes { quad_cube }
 
-fn cube_hull() -> Text {
-  "o hull\n{outlines_as_obj(box_outlines(vec3(-1.0, -1.0, -1.0), vec3(1.0, 1.0, 1.0)))}"
-}
+fn cube_hull() -> Text { "o hull\n{as_obj(quad_cube(-1.0, 1.0))}" }
 
 test "throttles that stop the spin but slide are offered, and say so" with scenarios {
   stdout = `

@@ -1,7 +1,8 @@
 // Mesh files in every form, and what's said of those that can't be read.
 import server/scenarios { CommandResult }
+import ../exports { as_obj }
 import ../main { Ship, part }
-import ../shapes { as_obj, cube }
+import ../shapes { cube }
 
 test "an object's name has to match in case too" with scenarios {
   model = "o hull\n{as_obj(cube(-1.0, 1.0))}o tank\n{as_obj(cube(-0.5, 0.5))}"
