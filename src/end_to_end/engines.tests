@@ -1,11 +1,15 @@
 // Which engines fire, and what the report says of how they push.
+import random
 import vectors { vec3 }
 import server/scenarios { CommandResult }
-import ../exports { as_obj }
-import ../main { Ship, engine, object }
-import ../shapes { quad_cube }
+import ../main {
+  Ship, cube_block, cube_table, cube_totals, engine, hull_part, lone_hull, tank_part, tanker,
+}
+import ../mesh { Vec }
 
-fn cube_hull() -> Text { "o hull\n{as_obj(quad_cube(-1.0, 1.0))}" }
+fn run_cube(take engines: List<Text>) -> CommandResult {
+  Ship { ..lone_hull("ship.obj", cube_block()), engines }.run()
+}
 
 test "throttles that stop the spin but slide are offered, and say so" with scenarios {
   stdout = `
@@ -32,8 +36,7 @@ test "throttles that stop the spin but slide are offered, and say so" with scena
     engine("main", "0.1, 0, 3", 1000),
     engine("side", "0, 0, -2", 100, `, "pushes": [1, 0, 0]`),
   ]
-  ship = Ship { parts: [object("hull", 100)], engines }
-  expect ship.with_mesh("ship.obj", cube_hull()).run() == CommandResult { stdout }
+  expect run_cube(engines) == CommandResult { stdout }
 }
 
 test "engines that twist the ship get no cure" with scenarios {
@@ -60,6 +63,41 @@ test "engines that twist the ship get no cure" with scenarios {
     engine("left", "-1, 0, 3", 500, `, "pushes": [0, -3, -4]`),
     engine("right", "1, 0, 3", 500, `, "pushes": [0, 3, -4]`),
   ]
-  ship = Ship { parts: [object("hull", 100)], engines }
-  expect ship.with_mesh("ship.obj", cube_hull()).run() == CommandResult { stdout }
+  expect run_cube(engines) == CommandResult { stdout }
+}
+
+test "side thrusters that are a hair forward don't fire at full power" with scenarios {
+  engines = [
+    engine("main", "0, 0, 3", 1000),
+    engine("left", "1, 0, -1", 100, `, "pushes": [-1, 0, -4.37e-08]`),
+    engine("up", "0, -1, -1", 100, `, "pushes": [0, 1, -0.001]`),
+  ]
+  expect run_cube(engines) == CommandResult { stdout: cube_table + cube_totals }
+}
+
+fn listed(vector: Vec) -> Text { "{vector.x}, {vector.y}, {vector.z}" }
+
+// The ship is balanced but for the thruster, which is aimed some degrees forward of sideways.
+test "an engine pushes forward just if it's over 0.1° from sideways" (seed: u32) with scenarios {
+  var rng = random.new(seed)
+  nose = vec3(rng.float() - 0.5, rng.float() - 0.5, 0.1 + rng.float()).normalize_or_zero()
+  across = nose.unit_perpendicular() else panic("the nose has a length")
+  (around, degrees) =
+    (7.0 * rng.float(), [-5.0, 0.0, 2.5e-6, 0.0999, 0.1, 0.1001, 5.0][rng.below(7)])
+  side = across * around.cos() + nose.cross(across) * around.sin()
+  pushes = (side + nose * degrees.to_radians().tan()) * [1.0, 1e-200, 1e200][rng.below(3)]
+  thruster = engine("side", listed(nose), 1_000_000, ", \"pushes\": [{listed(pushes)}]")
+  is_forward = degrees > 0.1
+  parts = [hull_part(0.0), tank_part("tank", 100, 800, "0, 0, 0")]
+  ship = Ship {
+    ..tanker(parts, [engine("main", "0, 0, 0", 1000), thruster]),
+    forward: listed(nose),
+  }
+
+  report = ship.run("ship --burn").stdout
+  expect report.contains("SPINS") == is_forward and report.contains(" 1000 N") != is_forward
+  expect report.contains("holds steady all the way") != is_forward
+
+  alone = Ship { ..ship, engines: [thruster] }
+  expect alone.run().stderr.contains("no engine pushes the ship forward") != is_forward
 }
