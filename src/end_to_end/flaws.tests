@@ -1,7 +1,65 @@
 // What the report says of a part with faulty edges, or with some other flaw.
+import random
 import server/scenarios { CommandResult }
-import ../exports { unfolded }
-import ../main { Ship, object }
+import ../exports { as_binary_stl, unfolded }
+import ../grids { any_grid }
+import ../main { Ship, long_hull, object, with_hull }
+import ../plain_edges { plain_open_edges }
+import ../shapes { Faces, cube, inside_out, triangulated }
+
+test "an open part is named with its edge count, and the ship gets no figures" with scenarios {
+  ship = with_hull("hull.stl", as_binary_stl(long_hull()[2..]))
+  stdout = `
+    Part  Triangles  Volume m³  Dry kg  Fuel kg  Center m     Dry inertia kg·m²
+    hull         10    unknown
+    tank         12          1     100      700  (1.5, 0, 0)  (16.6667, 16.6667, 16.6667)
+
+    "hull" has 4 open edges. One runs from (-1, -1, -3) to (-1, 1, -3). Fill the holes.
+    ./bits/all.OBJ has faces that no part uses, in: Spare
+
+    The ship can't be balanced until every part has a volume.
+
+    `
+  expect ship.run() == CommandResult { exit_code: 1, stdout }
+  expect ship.run("ship --csv") == CommandResult { exit_code: 1, stderr: stdout }
+}
+
+// This covers the readers too, where the proofs about open edges begin only after them.
+test "the printed count of open edges is that of the file" (seed: u32) with scenarios {
+  var rng = random.new(seed)
+  var grid = any_grid(edit rng)
+  for _ in 0..rng.below(3) { _ = grid.faces.remove(rng.below(grid.faces.size)) }
+  for edit point in grid.vertices { point = point.to_f32().to_f64() }
+  polygons = grid.outlines()
+  as_obj_file = (with_hull("hull.obj", grid.as_obj()), polygons)
+  as_stl_file = (with_hull("hull.stl", as_binary_stl(polygons)), triangulated(polygons))
+  for (ship, faces) in [as_obj_file, as_stl_file] {
+    (ran, count) = (ship.run(), plain_open_edges(faces))
+    expect ran.stderr == "" and ran.stdout.contains("open edge") == (count > 0)
+    if count == 0 { continue }
+    expect ran.stdout.contains("\n\"hull\" has {count} open edge") and ran.exit_code == 1
+    expect not ran.stdout.contains("Mass")
+  }
+}
+
+test "each other flaw is explained" with scenarios {
+  (faces, exit_code, remark) = each(
+    (long_hull() + long_hull()[..1], 1, "has 3 edges where an odd number of faces meet."),
+    (
+      inside_out(long_hull()[..2]) + long_hull()[2..],
+      1,
+      "has 4 edges between faces that point opposite ways.",
+    ),
+    (long_hull() + inside_out(cube(5.0, 6.0)), 1, "has a piece that's inside out"),
+    (long_hull()[..2] + inside_out(long_hull()[..2]), 1, "is flat"),
+    (Faces(), 1, "has no triangles."),
+    (inside_out(long_hull()), 0, "is inside out. It was measured as if it weren't."),
+  )
+
+  ran = with_hull("hull.stl", as_binary_stl(faces)).run()
+  expect ran.exit_code == exit_code and ran.stdout.contains("\n\"hull\" {remark}")
+  expect ran.stdout.contains("Mass") == (exit_code == 0)
+}
 
 test "a hull that has lost a face is named, and the closed part is still listed" with scenarios {
   model = `
