@@ -146,7 +146,8 @@ fn find_shared(whole: Mesh, labels: [u32]) -> List<Bool> {
   is_shared
 }
 
-// Takes labels as `Inspection` has them, and joins the pieces that they cut.
+// `rough` has each triangle's piece, or is empty if there's just one. It may cut a true piece into
+// several, which this joins.
 pub fn Split.new(take whole: Mesh, rough: [u32]) -> Split {
   var labels = if rough.is_empty() { List.filled(whole.triangles.size, u32(0)) } else { copy rough }
   var pieces = Unions {}, owners = Map<Side, u32>(), is_shared = find_shared(whole, labels)

@@ -17,7 +17,7 @@ import ./strays
 import ./sums
 import ./surfaces { Surface }
 
-// Why a mesh has no volume. `sheet` is as a Solid has it.
+// Why a mesh has no volume. `sheet` is the least corner of any sheets that were left out.
 pub type Flaw =
   | empty
   | unclosed(List<FaultyEdges>)
@@ -54,7 +54,7 @@ spec fn Finding.is_for_closed(self) -> Bool {
 const smallest_size = 1e-50
 const largest_size = 1e50
 
-// Takes a surface that has faces.
+// Takes a surface that has faces, and returns none if it's too large or too small.
 fn bounds_in_range(surface: Surface) -> Bounds? {
   claim if result is some(bounds) { bounds.longest_side() > 0.0 }
 
